@@ -1,0 +1,64 @@
+// What the pilot enters before the day begins.
+import json { Json }
+
+// A length of time, or a time of day counted from midnight.
+pub type Seconds = Int
+
+pub type Percent = Int where 0 <= it <= 100, "A charge is from 0 to 100%."
+pub type Bearing = Int where 0 <= it <= 359, "A bearing is from 0 to 359°."
+pub type Side = Int where 10 <= it <= 3000, "A field's side is from 10 to 3,000 m."
+pub type Offset = Int where -5000 <= it <= 5000, "A field is within 5,000 m of the pad."
+pub type Spacing = Int where 5 <= it <= 200, "Strips are from 5 to 200 m apart."
+pub type Airspeed = Int where 3 <= it <= 30, "The airspeed is from 3 to 30 m/s."
+pub type WindSpeed = Int where 0 <= it <= 40, "The wind is from 0 to 40 m/s."
+pub type Reserve = Int where 5 <= it <= 60, "The reserve is from 5 to 60%."
+pub type Minutes = Int where 1 <= it <= 240, "That has to be from 1 to 240 minutes."
+pub type Bays = Int where 0 <= it <= 12, "A charger has from 0 to 12 bays."
+pub type MinuteOfDay = Int where 0 <= it < 24 * 60
+
+// A rectangle whose strips run along its length, at the bearing `heading`. Its middle is `east` and
+// `north` meters from the pad.
+pub data Field {
+  key id: Int,
+  name: Text,
+  length: Side,
+  width: Side,
+  heading: Bearing,
+  east: Offset,
+  north: Offset,
+}
+
+// `minutes` is how long the pilot expects it to fly, from full to empty.
+pub data Battery { key id: Int, name: Text, minutes: Minutes, charge: Percent }
+
+pub data Gear {
+  airspeed: Airspeed,
+  spacing: Spacing,
+  reserve: Reserve,
+  cooling_minutes: Minutes,
+  charging_minutes: Minutes,
+  bays: Bays,
+}
+
+pub data Wind { speed: WindSpeed, from: Bearing }
+pub data Light { from: MinuteOfDay, until: MinuteOfDay } where from < until
+pub data Weather { wind: Wind, light: Light }
+
+// The fields are flown in the order that they're listed.
+pub data Plan { fields: List<Field>, batteries: List<Battery>, gear: Gear, weather: Weather }
+pub Plan is Json
+
+// The strips share the width evenly, so they're never further apart than `spacing`.
+pub fn Field.strip_count(self, spacing: Spacing) -> Size {
+  claim result * spacing >= @width and (result - 1) * spacing < @width
+
+  (@width + spacing - 1) / spacing
+}
+
+pub fn Field.hectares(self) -> F64 { F64(@length * @width) / 10_000.0 }
+
+pub fn Gear.cooling_time(self) -> Seconds { @cooling_minutes * 60 }
+
+pub fn Light.start(self) -> Seconds { @from * 60 }
+
+pub fn Light.end(self) -> Seconds { @until * 60 }

@@ -1,0 +1,61 @@
+// How fast a battery empties, and what the flights so far have shown about that.
+import ./plan { Minutes, Percent, Seconds }
+
+// A drain is the charge that's really used, as a percentage of what the battery's rating predicts.
+pub const rated_drain = 100
+
+// One good flight, or one mistyped reading, can't make the estimates more hopeful than this.
+pub const lowest_drain = 90
+
+const flights_to_average = 3
+
+// Charge is read in whole percents, so a hop that uses less than this says little.
+const least_telling_use = 10
+
+pub type Drain = Int where it >= lowest_drain
+pub data Pace { minutes: Minutes, drain: Drain }
+
+// The charge that some time in the air takes, rounded up to a whole percent.
+pub fn Pace.cost(self, time: Seconds) -> Int {
+  require time >= 0
+  claim result * @minutes * 60 >= time * @drain
+  claim (result - 1) * @minutes * 60 < time * @drain
+
+  (time * @drain + @minutes * 60 - 1) / (@minutes * 60)
+}
+
+// What one flight used, for a route that was expected to take `time`.
+pub data Sample { battery: Size, minutes: Minutes, time: Seconds, used: Percent } where time > 0
+
+pub fn Sample.drain(self) -> Int {
+  claim result * @time >= @used * @minutes * 60
+
+  (@used * @minutes * 60 + @time - 1) / @time
+}
+
+pub fn Sample.is_telling(self) -> Bool {
+  @used >= least_telling_use or @time * 100 >= least_telling_use * @minutes * 60
+}
+
+// The heavier of the battery's own last flight, and the average of the latest flights on any
+// battery. The first follows a tired battery, and the second the day's conditions.
+pub fn learned_drain(samples: [Sample], battery: Size) -> Drain {
+  claim if samples.is_empty() { result == rated_drain }
+  claim if samples.last_where(sample => sample.battery == battery) is some(own) {
+    result * own.time >= own.used * own.minutes * 60
+  }
+
+  if samples.is_empty() { return rated_drain }
+
+  latest = samples[max(samples.size - flights_to_average, 0)..]
+  average = latest.sum(sample => sample.drain()).ceil_div(latest.size)
+  own = samples.last_where(sample => sample.battery == battery)?.drain() else 0
+  max(max(own, average), lowest_drain)
+}
+
+// Flying the same route again on the same battery is never estimated at less than it just took.
+pub proof fn experience_is_never_ignored(samples: [Sample], last: Sample, pace: Pace) {
+  require samples.last_where(sample => sample.battery == last.battery) == last
+  require pace.minutes == last.minutes and pace.drain == learned_drain(samples, last.battery)
+  claim pace.cost(last.time) >= last.used
+}

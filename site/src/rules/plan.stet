@@ -62,3 +62,5 @@ pub fn Gear.cooling_time(self) -> Seconds { @cooling_minutes * 60 }
 pub fn Light.start(self) -> Seconds { @from * 60 }
 
 pub fn Light.end(self) -> Seconds { @until * 60 }
+
+pub fn Plan.strip_count(self, field: Size) -> Size { @fields[field].strip_count(@gear.spacing) }

@@ -1,4 +1,5 @@
 // How many strips a battery can fly, and still come home with its reserve, in the light.
+import json { Json }
 import ./pace { Pace }
 import ./plan { Percent, Reserve, Seconds }
 import ./route { Course, Route }
@@ -40,10 +41,13 @@ pub type Sortie {
   pub readonly route: Route,
   pub readonly budget: Budget,
 }
-  claim @count >= 1 and @end() <= @course.field.strip_count(@course.spacing)
+  claim 1 <= @count <= @course.field.strip_count(@course.spacing) - @course.first
   claim @route.out > 0 and @route.strips >= 0 and @route.home > 0
-  claim @budget.reserve == @limits.reserve and @budget.used() + @budget.reserve <= @limits.charge
+  claim @budget.reserve == @limits.reserve
+    and @budget.out + @budget.strips + @budget.home + @budget.reserve <= @limits.charge
   claim is_safe(@route, @limits)
+
+pub Sortie is Json
 
 // The strip after its last one.
 pub fn Sortie.end(self) -> Int { @course.first + @count }

@@ -1,0 +1,92 @@
+import ./helpers { fly, nine_o_clock, small_farm }
+import ./plan { Wind }
+
+// The first and the last strip on offer, as the pilot numbers them.
+fn Day.offered_strips(self, battery: Size) -> (Int, Int)? {
+  launch = try @offer(0, battery)
+  (launch.first() + 1, launch.sortie.end())
+}
+
+test "the next flight begins on the last strip of the one before" {
+  var today = Day(small_farm, nine_o_clock)
+
+  // Twelve strips take 5% out, 69% over the field and 9% home, which is 3% too much.
+  expect today.offered_strips(0) == (1, 11)
+  fly(edit today, 0, 11, 25)
+  expect today.covered == [11] and today.offered_strips(1) == (11, 20)
+}
+
+test "a strip that was interrupted isn't covered, and is flown again" {
+  var today = Day(small_farm, nine_o_clock)
+  fly(edit today, 0, 4, 66)
+
+  // From strip 4, eleven strips would take 6% out, 64% over the field and 13% home.
+  expect today.covered == [4] and today.offered_strips(1) == (4, 13)
+}
+
+test "a flight that's interrupted on its overlap leaves the coverage as it was" {
+  var today = Day(small_farm, nine_o_clock)
+  fly(edit today, 0, 4, 66)
+  fly(edit today, 1, 0, 92)
+  expect today.covered == [4] and today.resume_strip(0) == 3
+}
+
+test "a heavy flight shortens the next one" {
+  var today = Day(small_farm, nine_o_clock)
+
+  // Four strips are 404 seconds, which are rated at 34%.
+  fly(edit today, 0, 4, 50)
+  expect today.pace(1).drain == 149 and today.offered_strips(1) == (4, 9)
+}
+
+test "a flight that wasn't typical doesn't change the estimates" {
+  var today = Day(small_farm, nine_o_clock)
+  today.launch(today.offer(0, 0) else panic("no offer"))
+  today.land(Report { finished: 4, charge_left: 30, is_typical: false })
+  expect today.pace(0).drain == 100
+}
+
+test "nothing is offered that would only fly the overlap, or for a finished field" {
+  var today = Day(small_farm, nine_o_clock)
+  fly(edit today, 0, 11, 25)
+  expect today.sortie(0, Limits { ..today.limits(1), charge: 45 }) is none
+  expect today.sortie(0, Limits { ..today.limits(1), charge: 47 })?.count == 2
+  fly(edit today, 1, 10, 25)
+  expect today.sortie(0, Limits { ..today.limits(1), charge: 100 }) is none
+}
+
+test "nothing is offered before the light, in too much wind, or on a warm battery" {
+  expect Day(small_farm, nine_o_clock - 1).offer(0, 0) is none
+
+  var today = Day(small_farm, nine_o_clock)
+  fly(edit today, 0, 1, 80)
+  expect today.offer(0, 0) is none and today.offer(0, 1) is not none
+  today.set_weather(Weather { ..small_farm.weather, wind: Wind { speed: 7, from: 0 } })
+  expect today.offer(0, 1) is none
+}
+
+test "an offer that the light has overtaken can't be launched" {
+  var today = Day(small_farm, 15 * 3600 - 1000)
+  shown = today.offer(0, 0) else panic("no offer")
+  today.advance_to(today.now + 200)
+  expect today.launch(shown) fails Refusal.not_offered
+}
+
+test "a flight can't be launched or landed twice, or report the impossible" {
+  var today = Day(small_farm, nine_o_clock)
+  shown = today.offer(0, 0) else panic("no offer")
+  report = Report { finished: 11, charge_left: 25, is_typical: true }
+  today.launch(shown)
+  expect today.launch(shown) fails Refusal.not_offered
+  expect today.land(Report { ..report, finished: 12 }) fails Refusal.impossible_report
+  today.land(report)
+  expect today.land(report) fails Refusal.not_flying
+}
+
+test "a saved day reads back, unless it claims a strip that nobody flew" {
+  var today = Day(small_farm, nine_o_clock)
+  fly(edit today, 0, 4, 66)
+  saved = json.encode(today)
+  expect json.try_decode<Day>(saved) == today
+  expect json.try_decode<Day>(saved.replace(`"covered":[4]`, `"covered":[5]`)) is none
+}

@@ -1,0 +1,42 @@
+// A flight, from the offer to what the pilot reports after it lands.
+import ./pace { Sample }
+import ./plan { Percent, Seconds }
+import ./sortie { Sortie }
+
+// `field` and `battery` are positions in the plan.
+pub data Launch { field: Size, battery: Size, at: Seconds, sortie: Sortie }
+
+pub fn Launch.first(self) -> Size { @sortie.course.first }
+
+pub fn Launch.due_at(self) -> Seconds { @at + @sortie.route.duration() }
+
+// `finished` is how many strips were flown from end to end. A flight that hovered or made a detour
+// isn't typical, and is left out of the estimates.
+pub data Report { finished: Size, charge_left: Percent, is_typical: Bool }
+
+pub data Flight { launch: Launch, landed_at: Seconds, report: Report }
+  where report.finished <= launch.sortie.count and report.charge_left <= launch.sortie.limits.charge
+
+// The strip after the last one that it flew in full.
+pub fn Flight.end(self) -> Int { @launch.first() + @report.finished }
+
+pub fn Flight.finished_strip(self, field: Int, strip: Int) -> Bool {
+  @launch.field == field and @launch.first() <= strip < @launch.first() + @report.finished
+}
+
+pub fn Flight.is_cut_short(self) -> Bool { @report.finished < @launch.sortie.count }
+
+pub fn Flight.used(self) -> Percent { @launch.sortie.limits.charge - @report.charge_left }
+
+// What the flight says about its battery, if anything. It gets no credit for a strip that it left
+// unfinished, so an early landing errs toward a heavier drain.
+pub fn Flight.sample(self) -> Sample? {
+  sample = Sample {
+    battery: @launch.battery,
+    minutes: @launch.sortie.limits.pace.minutes,
+    time: @launch.sortie.course.route(@report.finished).duration(),
+    used: @used(),
+  }
+
+  if @report.is_typical and sample.is_telling() { sample } else { none }
+}

@@ -1,0 +1,46 @@
+// A farm whose figures can be worked out by hand.
+import ./day { Day }
+import ./flight { Report }
+import ./plan { Battery, Field, Gear, Light, Percent, Plan, Seconds, Weather, Wind }
+
+pub const nine_o_clock: Seconds = 9 * 3600
+
+// Its twenty strips run north, and each takes 60 seconds in calm air, with 9 for a turn. The first
+// starts 300 m due north of the pad.
+pub const paddock = Field {
+  id: 1,
+  name: "Paddock",
+  length: 600,
+  width: 800,
+  heading: 0,
+  east: 380,
+  north: 600,
+}
+
+// On these batteries, 1% is 12 seconds.
+pub const small_farm = Plan {
+  fields: [paddock],
+  batteries: [
+    Battery { id: 1, name: "A", minutes: 20, charge: 100 },
+    Battery { id: 2, name: "B", minutes: 20, charge: 100 },
+  ],
+  gear: Gear {
+    airspeed: 10,
+    spacing: 40,
+    reserve: 20,
+    cooling_minutes: 15,
+    charging_minutes: 50,
+    bays: 1,
+  },
+  weather: Weather {
+    wind: Wind { speed: 0, from: 0 },
+    light: Light { from: 9 * 60, until: 15 * 60 },
+  },
+}
+
+// Flies a field for ten minutes.
+pub fn fly(edit today: Day, battery: Size, finished: Size, charge_left: Percent, field: Size = 0) {
+  today.launch(today.offer(field, battery) else panic("no flight is offered"))
+  today.advance_to(today.now + 600)
+  today.land(Report { finished, charge_left, is_typical: true })
+}

@@ -3,16 +3,22 @@
 import json { Json }
 import ./flight { Flight, Launch, Report }
 import ./pace { Pace }
+import ./pack { Pack }
 import ./plan { Percent, Plan, Seconds, Weather }
 import ./route { Course }
 import ./sortie { Limits, Sortie }
 
-pub type Place = shelf | aircraft
+pub type Refusal =
+  | not_offered
+  | not_flying
+  | impossible_report
+  | not_on_shelf
+  | still_warm
+  | no_free_bay
+  | in_the_air
 
-// The state of one of the plan's batteries.
-pub data Pack { charge: Percent, place: Place, cool_at: Seconds }
-
-pub type Refusal = not_offered | not_flying | impossible_report
+// A time that a battery spent on the charger, which is over.
+pub data Charge { battery: Size, from: Seconds, until: Seconds }
 
 pub type Day {
   pub readonly plan: Plan,
@@ -22,6 +28,7 @@ pub type Day {
   pub readonly covered: List<Size>,
   pub readonly airborne: Launch? = none,
   pub readonly flights: List<Flight> = [],
+  pub readonly charges: List<Charge> = [],
 }
   claim @packs.size == @plan.batteries.size and @covered.size == @plan.fields.size
   // A strip is covered only if some flight finished it, and every finished strip is covered.
@@ -43,6 +50,16 @@ pub type Day {
       and launch.battery < @packs.size
       and @packs[launch.battery].place == :aircraft
   }
+  // A battery that's on the charger went on after it had cooled from every one of its flights.
+  claim every pack in @packs {
+    if pack.place is :charger(since) { pack.cool_at <= since }
+  }
+  claim every flown in @flights {
+    flown.launch.battery < @packs.size
+      and flown.landed_at + @plan.gear.cooling_minutes * 60 <= @packs[flown.launch.battery].cool_at
+  }
+  claim every flown in @flights { flown.landed_at <= @now }
+  claim @packs.count(pack => pack.is_charging()) <= @plan.gear.bays
 
 pub Day is Json
 
@@ -63,11 +80,6 @@ pub fn Day.set_weather(edit self, weather: Weather) { @plan.weather = weather }
 pub fn Day.pace(self, battery: Size) -> Pace {
   samples = @flights.filter_map(flown => flown.sample())
   Pace { minutes: @plan.batteries[battery].minutes, drain: pace.learned_drain(samples, battery) }
-}
-
-// Whether the battery is on the shelf and has cooled.
-pub fn Day.is_rested(self, battery: Size) -> Bool {
-  @packs[battery].place == :shelf and @packs[battery].cool_at <= @now
 }
 
 // The strip that a field's next flight begins on.
@@ -95,7 +107,7 @@ pub fn Day.offer(self, field: Size, battery: Size) -> Launch? {
   claim if result is some(launch) { @is_sound(launch) }
   claim if result is some(launch) { launch.field == field and launch.battery == battery }
 
-  if @airborne is not none or not @is_rested(battery) { return none }
+  if @airborne is not none or not @packs[battery].is_rested(@now) { return none }
   if @now < @plan.weather.light.start() { return none }
   Launch { field, battery, at: @now, sortie: try @sortie(field, @limits(battery)) }
 }
@@ -156,4 +168,35 @@ pub fn Day.land(edit self, report: Report) {
   @covered[launch.field] = max(@covered[launch.field], flown.end())
   @flights.push(flown)
   @airborne = none
+}
+
+pub fn Day.has_free_bay(self) -> Bool { @packs.count(pack => pack.is_charging()) < @plan.gear.bays }
+
+pub fn Day.put_on_charge(edit self, battery: Size) {
+  claim succeeds == (old @packs[battery].is_rested(@now) and old @has_free_bay())
+  claim if succeeds { @packs[battery].place == :charger(@now) } else { identical(self, old self) }
+
+  // The harm, from the battery's side: it has been out of the aircraft for the whole cooling time.
+  claim if succeeds {
+    @airborne?.battery != battery and every flown in @flights {
+      flown.launch.battery != battery or @now - flown.landed_at >= @plan.gear.cooling_minutes * 60
+    }
+  }
+
+  if @packs[battery].place != :shelf { fail Refusal.not_on_shelf }
+  if @now < @packs[battery].cool_at { fail Refusal.still_warm }
+  if not @has_free_bay() { fail Refusal.no_free_bay }
+  @packs[battery].place = :charger(@now)
+}
+
+// Puts a battery on the shelf with the charge that it reads, or sets it aside as unfit to use. This
+// is also how one comes off the charger.
+pub fn Day.shelve(edit self, battery: Size, charge: Percent, is_fit: Bool = true) {
+  claim fails == (old @packs[battery].place == :aircraft)
+  claim @packs[battery].cool_at == old @packs[battery].cool_at
+
+  before = @packs[battery]
+  if before.place == :aircraft { fail Refusal.in_the_air }
+  if before.place is :charger(since) { @charges.push(Charge { battery, from: since, until: @now }) }
+  @packs[battery] = Pack { ..before, charge, place: if is_fit { :shelf } else { :set_aside } }
 }

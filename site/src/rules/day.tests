@@ -90,3 +90,44 @@ test "a saved day reads back, unless it claims a strip that nobody flew" {
   expect json.try_decode<Day>(saved) == today
   expect json.try_decode<Day>(saved.replace(`"covered":[4]`, `"covered":[5]`)) is none
 }
+
+test "a battery goes on charge only once it has cooled" {
+  var today = Day(small_farm, nine_o_clock)
+  today.launch(today.offer(0, 0) else panic("no offer"))
+  expect today.put_on_charge(0) fails Refusal.not_on_shelf
+  today.advance_to(nine_o_clock + 600)
+  today.land(Report { finished: 4, charge_left: 60, is_typical: true })
+  today.advance_to(nine_o_clock + 600 + 899)
+  expect today.put_on_charge(0) fails Refusal.still_warm
+  today.advance_to(nine_o_clock + 600 + 900)
+  today.put_on_charge(0)
+  expect today.put_on_charge(1) fails Refusal.no_free_bay
+}
+
+test "a new reading, or being set aside, doesn't cool a battery" {
+  var today = Day(small_farm, nine_o_clock)
+  fly(edit today, 0, 4, 60)
+  today.shelve(0, 55, is_fit: false)
+  today.shelve(0, 55)
+  expect today.put_on_charge(0) fails Refusal.still_warm
+}
+
+test "a battery fills at an even rate, and flies on what it reads afterward" {
+  var today = Day(small_farm, nine_o_clock)
+  today.shelve(0, 40)
+  today.put_on_charge(0)
+  expect today.packs[0].full_at(small_farm.gear) == nine_o_clock + 30 * 60
+  today.advance_to(nine_o_clock + 15 * 60)
+  expect today.packs[0].likely_charge(small_farm.gear, today.now) == 70
+  expect today.offer(0, 0) is none
+  today.shelve(0, 43)
+  expect today.offered_strips(0) == (1, 2)
+  expect today.charges == [Charge { battery: 0, from: nine_o_clock, until: today.now }]
+}
+
+test "a battery that's set aside neither flies nor charges" {
+  var today = Day(small_farm, nine_o_clock)
+  today.shelve(0, 90, is_fit: false)
+  expect today.offer(0, 0) is none
+  expect today.put_on_charge(0) fails Refusal.not_on_shelf
+}

@@ -59,6 +59,8 @@ pub fn Field.hectares(self) -> F64 { F64(@length * @width) / 10_000.0 }
 
 pub fn Gear.cooling_time(self) -> Seconds { @cooling_minutes * 60 }
 
+pub fn Gear.charging_time(self) -> Seconds { @charging_minutes * 60 }
+
 pub fn Light.start(self) -> Seconds { @from * 60 }
 
 pub fn Light.end(self) -> Seconds { @until * 60 }

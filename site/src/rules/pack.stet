@@ -1,0 +1,24 @@
+// Where one of the plan's batteries is during the day, and how it's doing.
+import ./plan { Gear, Percent, Seconds }
+
+pub type Place = shelf | aircraft | charger(since: Seconds) | set_aside
+
+// `charge` is the pilot's last reading, and never a guess.
+pub data Pack { charge: Percent, place: Place, cool_at: Seconds }
+
+pub fn Pack.is_charging(self) -> Bool { @place is :charger(_) }
+
+// Whether it's on the shelf and has cooled.
+pub fn Pack.is_rested(self, now: Seconds) -> Bool { @place == :shelf and @cool_at <= now }
+
+// When it should be full, if it's on charge.
+pub fn Pack.full_at(self, gear: Gear) -> Seconds? {
+  :charger(since) = @place else return none
+  since + ((100 - @charge) * gear.charging_time()).ceil_div(100)
+}
+
+// What it should read by now, if the charger fills it at an even rate.
+pub fn Pack.likely_charge(self, gear: Gear, now: Seconds) -> Percent {
+  :charger(since) = @place else return @charge
+  min(@charge + max(now - since, 0) * 100 / gear.charging_time(), 100)
+}

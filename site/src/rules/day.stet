@@ -77,6 +77,18 @@ pub fn Day.advance_to(edit self, time: Seconds) { @now = max(@now, time) }
 
 pub fn Day.set_weather(edit self, weather: Weather) { @plan.weather = weather }
 
+// The fields that still have strips to fly.
+pub fn Day.open_fields(self) -> List<Size> {
+  positions(@covered.size).filter(field => @covered[field] < @plan.strip_count(field))
+}
+
+// The batteries that haven't been set aside.
+pub fn Day.fit_batteries(self) -> List<Size> {
+  positions(@packs.size).filter(battery => @packs[battery].place != :set_aside)
+}
+
+fn positions(size: Size) -> List<Size> { List.filled_by(size, position => position) }
+
 pub fn Day.pace(self, battery: Size) -> Pace {
   samples = @flights.filter_map(flown => flown.sample())
   Pace { minutes: @plan.batteries[battery].minutes, drain: pace.learned_drain(samples, battery) }
@@ -170,10 +182,10 @@ pub fn Day.land(edit self, report: Report) {
   @airborne = none
 }
 
-pub fn Day.has_free_bay(self) -> Bool { @packs.count(pack => pack.is_charging()) < @plan.gear.bays }
+pub fn Day.free_bays(self) -> Size { @plan.gear.bays - @packs.count(pack => pack.is_charging()) }
 
 pub fn Day.put_on_charge(edit self, battery: Size) {
-  claim succeeds == (old @packs[battery].is_rested(@now) and old @has_free_bay())
+  claim succeeds == (old @packs[battery].is_rested(@now) and old @free_bays() > 0)
   claim if succeeds { @packs[battery].place == :charger(@now) } else { identical(self, old self) }
 
   // The harm, from the battery's side: it has been out of the aircraft for the whole cooling time.
@@ -185,7 +197,7 @@ pub fn Day.put_on_charge(edit self, battery: Size) {
 
   if @packs[battery].place != :shelf { fail Refusal.not_on_shelf }
   if @now < @packs[battery].cool_at { fail Refusal.still_warm }
-  if not @has_free_bay() { fail Refusal.no_free_bay }
+  if @free_bays() == 0 { fail Refusal.no_free_bay }
   @packs[battery].place = :charger(@now)
 }
 

@@ -1,0 +1,115 @@
+// What the pilot should do next. This only proposes, and the Day decides what's allowed.
+import ./day { Day }
+import ./flight { Launch }
+import ./plan { Seconds }
+import ./route
+import ./sortie { Limits }
+
+// In the last half hour of light, there's no time for a charge, so any flight is worth making.
+const last_call = 30 * 60
+
+// Why no flight is recommended. Only `too_early` and `no_battery` pass with time.
+pub type Hold = finished | too_windy | out_of_reach | too_dark | too_early | no_battery
+
+pub type Step = fly(Launch) | flying(Launch) | hold(Hold)
+pub type Chore = unplug(battery: Size) | charge(battery: Size)
+pub data Advice { step: Step, chores: List<Chore> }
+
+pub fn advise(today: Day) -> Advice {
+  step = next_step(today)
+  Advice { step, chores: batteries_to_unplug(today, step) + batteries_to_charge(today, step) }
+}
+
+fn next_step(today: Day) -> Step {
+  if today.airborne is some(launch) { return :flying(launch) }
+  for field in today.open_fields() {
+    worthwhile = offers(today, field).filter(launch => is_worthwhile(today, launch))
+    if best_of(worthwhile) is some(launch) { return :fly(launch) }
+  }
+
+  :hold(reason_to_hold(today))
+}
+
+// Every flight that could be made over a field now, one for each battery that's up to it.
+pub fn offers(today: Day, field: Size) -> List<Launch> {
+  today.fit_batteries().filter_map(battery => today.offer(field, battery))
+}
+
+// The most strips, and then the emptiest battery, which leaves a fuller one for a longer flight.
+pub fn best_of(launches: [Launch]) -> Launch? {
+  launches.min_by(launch => (-launch.sortie.count, launch.sortie.limits.charge))
+}
+
+// A hop on a spent battery is mostly overlap and travel, and then delays its charge while it cools.
+fn is_worthwhile(today: Day, launch: Launch) -> Bool {
+  finishes_field = launch.sortie.end() == today.plan.strip_count(launch.field)
+  is_over_half = launch.sortie.limits.charge * 2 >= 100 + today.plan.gear.reserve
+  finishes_field or is_over_half or not can_recharge(today)
+}
+
+fn can_recharge(today: Day) -> Bool {
+  today.plan.gear.bays > 0 and today.now < today.plan.weather.light.end() - last_call
+}
+
+fn reason_to_hold(today: Day) -> Hold {
+  (gear, weather) = (today.plan.gear, today.plan.weather)
+  if today.open_fields().is_empty() { return :finished }
+  if route.flyable_air(gear.airspeed, weather.wind) is none { return :too_windy }
+  if today.fit_batteries().is_empty() { return :no_battery }
+  if not today.open_fields().any(field => is_in_reach(today, field)) { return :out_of_reach }
+
+  light_left = weather.light.end() - max(today.now, weather.light.start())
+  if not today.open_fields().any(field => is_in_reach(today, field, light_left: light_left)) {
+    return :too_dark
+  }
+
+  if today.now < weather.light.start() { :too_early } else { :no_battery }
+}
+
+// Whether some battery could add a strip to the field, if it were full.
+pub fn is_in_reach(today: Day, field: Size, light_left: Seconds = 24 * 3600) -> Bool {
+  today.fit_batteries().any(battery => {
+    today.sortie(field, Limits { ..today.limits(battery), charge: 100, light_left }) is not none
+  })
+}
+
+// A battery comes off when it's full, or sooner if that's the only way to use the last of the
+// light.
+fn batteries_to_unplug(today: Day, step: Step) -> List<Chore> {
+  is_last_chance = step == :hold(:no_battery) and not can_recharge(today)
+  today.fit_batteries().filter_map(battery => {
+    pack = today.packs[battery]
+    full_at = try pack.full_at(today.plan.gear)
+    limits = Limits {
+      ..today.limits(battery),
+      charge: pack.likely_charge(today.plan.gear, today.now),
+    }
+
+    is_needed =
+      is_last_chance and today.open_fields().any(it => today.sortie(it, limits) is not none)
+    if full_at <= today.now or is_needed { Chore.unplug(battery) } else { none }
+  })
+}
+
+// The fullest go on first, since they'll be ready soonest.
+fn batteries_to_charge(today: Day, step: Step) -> List<Chore> {
+  if step == :hold(:finished) or not can_recharge(today) { return [] }
+
+  var waiting = today.fit_batteries().filter(battery => {
+    is_about_to_fly = step is :fly(launch) and launch.battery == battery
+    pack = today.packs[battery]
+    pack.is_rested(today.now) and pack.charge < 100 and not is_about_to_fly
+  })
+
+  waiting.sort_by(battery => -today.packs[battery].charge)
+  waiting.truncate(today.free_bays())
+  waiting.map(battery => Chore.charge(battery))
+}
+
+// The next time that waiting could change the advice, while there's still light.
+pub fn next_change(today: Day) -> Seconds? {
+  light = today.plan.weather.light
+  var times: List<Seconds> = [light.start(), light.end() - last_call]
+  for pack in today.packs { times.push(pack.full_at(today.plan.gear) else pack.cool_at) }
+  times.filter(time => today.now < time < light.end()).min()
+}

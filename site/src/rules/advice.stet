@@ -80,10 +80,7 @@ fn batteries_to_unplug(today: Day, step: Step) -> List<Chore> {
   today.fit_batteries().filter_map(battery => {
     pack = today.packs[battery]
     full_at = try pack.full_at(today.plan.gear)
-    limits = Limits {
-      ..today.limits(battery),
-      charge: pack.likely_charge(today.plan.gear, today.now),
-    }
+    limits = Limits { ..today.limits(battery), charge: today.likely_charge(battery) }
 
     is_needed =
       is_last_chance and today.open_fields().any(it => today.sortie(it, limits) is not none)

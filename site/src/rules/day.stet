@@ -182,6 +182,10 @@ pub fn Day.land(edit self, report: Report) {
   @airborne = none
 }
 
+pub fn Day.likely_charge(self, battery: Size) -> Percent {
+  @packs[battery].likely_charge(@plan.gear, @now)
+}
+
 pub fn Day.free_bays(self) -> Size { @plan.gear.bays - @packs.count(pack => pack.is_charging()) }
 
 pub fn Day.put_on_charge(edit self, battery: Size) {

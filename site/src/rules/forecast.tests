@@ -1,0 +1,94 @@
+import ./example
+import ./helpers { nine_o_clock, paddock, small_farm }
+import ./plan { Battery, Field, Gear, Light, Percent, Plan, Weather, Wind }
+import ./route
+
+test "two batteries fly the paddock back to back" {
+  future = forecast(Day(small_farm, 8 * 3600))
+
+  // Eleven strips take 60 + 750 + 144 seconds.
+  expect future.day.flights.map(flown => flown.launch.at - nine_o_clock) == [0, 954 + turnaround]
+  expect future.ending == :finished and future.day.covered == [20]
+}
+
+test "one battery has to cool and charge between its flights" {
+  future = forecast(Day(Plan { ..small_farm, batteries: small_farm.batteries[..1] }, nine_o_clock))
+
+  // It lands with 20%, cools for 15 minutes, and takes 40 to fill.
+  expect future.day.flights.map(flown => flown.launch.at - nine_o_clock) == [0, 954 + 55 * 60]
+}
+
+test "a short day leaves strips unflown" {
+  future = forecast(Day(small_farm, 15 * 3600 - 1000))
+  expect future.ending == :too_dark and future.day.covered == [11]
+}
+
+test "the example farm can be finished" {
+  expect forecast(Day(example.farm, 0)).ending == :finished
+}
+
+test "any plan's forecast ends, and its flights keep to the light" (
+  fields: [Field; 2],
+  batteries: [Battery; 2],
+  gear: Gear,
+  weather: Weather,
+) {
+  future = forecast(Day(Plan { fields: fields[..], batteries: batteries[..], gear, weather }, 0))
+  for flown in future.day.flights {
+    expect weather.light.start() <= flown.launch.at < flown.landed_at <= weather.light.end()
+  }
+}
+
+type Few = Int where 0 <= it <= 2
+
+// A pilot who ignores the advice.
+type Deed =
+  | wait(minutes: u8)
+  | launch(field: Few, battery: Few)
+  | land(strips: u8, used: Percent)
+  | charge(battery: Few)
+  | shelve(battery: Few, charge: Percent)
+  | blow(speed: Few, from: u8)
+
+// What someone with a notebook would have written down.
+data Notebook { finished: Set<(Int, Int)> = Set(), landed_at: Map<Int, Int> = Map() }
+
+test "whatever the pilot does, the day agrees with a notebook" (deeds: [Deed; 40]) {
+  var today = Day(example.farm, 10 * 3600), notes = Notebook {}
+  for deed in deeds {
+    // A refusal changes nothing, and is no mistake of the page's.
+    act(edit today, edit notes, deed) catch _ { continue }
+    for field, count in today.covered {
+      expect every strip in 0..30 { notes.finished.has((field, strip)) == (strip < count) }
+    }
+  }
+}
+
+fn act(edit today: Day, edit notes: Notebook, deed: Deed) {
+  match deed {
+    :wait(minutes) => today.advance_to(today.now + Int(minutes % 20) * 60)
+    :launch(field, battery) => {
+      launch = today.offer(field, battery) else return
+      strips = List.filled_by(launch.sortie.count, nth => launch.first() + nth)
+      overlap = strips.count(strip => notes.finished.has((field, strip)))
+      expect overlap == (if notes.finished.has((field, 0)) { 1 } else { 0 })
+      today.launch(launch)
+    }
+    :land(strips, used) => {
+      launch = today.airborne else return
+      finished = strips % (launch.sortie.count + 1)
+      charge_left = max(launch.sortie.limits.charge - used, 0)
+      today.land(Report { finished, charge_left, is_typical: used % 2 == 0 })
+      for nth in 0..finished { notes.finished.add((launch.field, launch.first() + nth)) }
+      notes.landed_at[launch.battery] = today.now
+    }
+    :charge(battery) => {
+      today.put_on_charge(battery)
+      expect today.now - (notes.landed_at.get(battery) else 0) >= 15 * 60
+    }
+    :shelve(battery, charge) => today.shelve(battery, charge)
+    :blow(speed, from) => {
+      today.set_weather(Weather { ..today.plan.weather, wind: Wind { speed: speed * 3, from } })
+    }
+  }
+}

@@ -1,7 +1,6 @@
 import ./example
 import ./helpers { nine_o_clock, paddock, small_farm }
 import ./plan { Battery, Field, Gear, Light, Percent, Plan, Weather, Wind }
-import ./route
 
 test "two batteries fly the paddock back to back" {
   future = forecast(Day(small_farm, 8 * 3600))

@@ -1,0 +1,64 @@
+// The first screen, where the pilot enters the plan and sees how the day would go.
+import ../rules/advice { Hold }
+import ../rules/coverage
+import ../rules/day { Day }
+import ../rules/example
+import ../rules/forecast { Forecast }
+import ../words
+import ./farm_map { FarmMap }
+import ./frame
+
+pub view Planning() {
+  live plan = example.farm
+  live future = forecast.forecast(Day(@plan, @plan.weather.light.start()))
+
+  <div class="intro">
+    <h1>"Plan the day"</h1>
+    <p class="muted">
+      "Enter your fields, batteries and weather. The guide works out every flight, and revises them "
+      "each time you land."
+    </p>
+  </div>
+  <div class="workspace">
+    <div class="panel map-panel is-forecast">
+      <FarmMap today={@future.day} frame={frame.around(@plan.fields)} label="The planned flights">
+        ""
+      </FarmMap>
+    </div>
+    <div class="side">
+      <section class="panel padded" aria-label="Forecast">
+        <Outlook future={@future}/>
+      </section>
+    </div>
+  </div>
+}
+
+view Outlook(future: Forecast) {
+  tally = coverage.farm_tally(future.day)
+
+  <dl class="figures">
+    <div><dt>"Flights"</dt><dd>"{future.day.flights.size}"</dd></div>
+    <div><dt>"Covered"</dt><dd>{words.hectares(tally.hectares)}</dd></div>
+    <div>
+      <dt>"Last landing"</dt>
+      <dd>
+        if future.day.flights.last() is some(last) { {words.clock(last.landed_at)} } else { "–" }
+      </dd>
+    </div>
+  </dl>
+  <p class="verdict" class.is-short={future.ending != :finished}>{verdict(future)}</p>
+}
+
+pub fn verdict(future: Forecast) -> Text {
+  tally = coverage.farm_tally(future.day)
+  if tally.strips == 0 { return "Add a field to see its flights." }
+  if tally.is_complete() { return "Every strip fits in the light." }
+  "{tally.strips - tally.covered} of {words.strips(tally.strips)} won't be flown. {cause(future.ending)}"
+}
+
+table cause(ending: Hold) -> Str {
+  :too_windy    => "The wind is too strong for this aircraft."
+  :out_of_reach => "Even a full battery can't reach them and come home."
+  :too_dark     => "The light runs out first."
+  else          => "No battery will be ready while there's light."
+}

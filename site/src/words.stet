@@ -1,0 +1,35 @@
+// How times, strips and the like are written on the page.
+import ./rules/plan { Bearing, Seconds, Wind }
+
+pub fn clock(time: Seconds) -> Text {
+  minute = time.floor_div(60).floor_mod(24 * 60)
+  "{(minute / 60).zero_pad(2)}:{(minute % 60).zero_pad(2)}"
+}
+
+// Rounded up, so that a wait is never shown as shorter than it is.
+pub fn duration(time: Seconds) -> Text {
+  minutes = time.ceil_div(60)
+  if minutes < 60 { "{minutes} min" } else { "{minutes / 60} h {minutes % 60} min" }
+}
+
+// The rules count strips from 0, and the pilot counts them from 1.
+pub fn strip_range(first: Int, count: Int) -> Text {
+  if count == 1 { "{first + 1}" } else { "{first + 1}–{first + count}" }
+}
+
+pub fn strips(count: Int) -> Text { count.with_noun("strip", "strips") }
+
+pub fn hectares(area: F64) -> Text { "{area.to_fixed(1)} ha" }
+
+pub fn compass(bearing: Bearing) -> Text {
+  ["N", "NE", "E", "SE", "S", "SW", "W", "NW"][(bearing + 22) / 45 % 8]
+}
+
+pub fn wind(blowing: Wind) -> Text {
+  if blowing.speed == 0 { "Calm" } else { "{blowing.speed} m/s from {compass(blowing.from)}" }
+}
+
+expect [0, 9 * 3600 + 5 * 60 + 59, 25 * 3600].map(clock) == ["00:00", "09:05", "01:00"]
+expect [0, 1, 3540, 3541].map(duration) == ["0 min", "1 min", "59 min", "1 h 0 min"]
+expect (strip_range(0, 1), strip_range(10, 3)) == ("1", "11–13")
+expect (compass(22), compass(23), compass(250), compass(338)) == ("N", "NE", "W", "N")

@@ -30,7 +30,7 @@
   --overlapped: light-dark(#6ba46a, #6fa870);
 }
 
-body { background: var(--paper) }
+html, body { background: var(--paper) }
 h1, h2 { font-family: var(--font-heading); letter-spacing: 0 }
 h1 { font-size: 1.9rem }
 h2 { font-size: 1.25rem }
@@ -62,6 +62,12 @@ main { display: grid; gap: 1rem; grid-template-columns: minmax(0, 1fr); padding-
 .panel { background: var(--card); border: 1px solid var(--border); border-radius: 12px; min-width: 0 }
 .padded { display: grid; gap: 0.9rem; grid-template-columns: minmax(0, 1fr); padding: 1.1rem }
 .map-panel { overflow: hidden }
+
+.heading { align-items: center; display: flex; flex-wrap: wrap; gap: 0.4rem 1rem; justify-content: space-between }
+
+.legend { display: flex; flex-wrap: wrap; font-size: 0.85rem; gap: 0.2rem 1rem; list-style: none; margin: 0; padding: 0 }
+.legend li { align-items: center; display: flex; gap: 0.35rem; margin: 0 }
+.legend li::before { background: var(--mark); border: 1px solid var(--furrow); border-radius: 3px; content: ""; height: 0.75rem; width: 0.75rem }
 
 .workspace { align-items: start; display: grid; gap: 1rem; grid-template-columns: minmax(0, 1fr) 26rem }
 .side, .stage { display: grid; gap: 1rem; grid-template-columns: minmax(0, 1fr) }

@@ -1,5 +1,6 @@
 // A field guide for a day of crop survey flights.
 import icons { Icon }
+import widgets/tooltips
 import ./views/planning { Planning }
 
 view Page() {
@@ -9,4 +10,5 @@ view Page() {
   <main>
     <Planning/>
   </main>
+  <tooltips.Tooltips/>
 }

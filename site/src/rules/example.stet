@@ -18,8 +18,8 @@ pub const farm = Plan {
       length: 480,
       width: 660,
       heading: 10,
-      east: 330,
-      north: 220,
+      east: 380,
+      north: 250,
     },
     Field {
       id: 3,
@@ -27,7 +27,7 @@ pub const farm = Plan {
       length: 760,
       width: 300,
       heading: 100,
-      east: 250,
+      east: 360,
       north: -250,
     },
     Field {

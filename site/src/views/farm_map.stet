@@ -73,7 +73,7 @@ view FlightNumbers(today: Day, frame: Frame) {
     room = F64(flown.report.finished * course.field.width) / strips * frame.scale
     if room < 20.0 { continue }
     across = (F64(course.first) + F64(flown.report.finished) / 2.0) / strips
-    spot = ground.point_in(course.field, across, 0.2)
+    spot = ground.point_in(course.field, across, 0.15)
     <g class="flight-number" transform="translate({frame.x(spot)} {frame.y(spot)})">
       <circle r="11"/>
       <text>"{index + 1}"</text>

@@ -3,8 +3,8 @@ import ../rules/ground { Point, pad }
 import ../rules/plan { Field }
 
 pub const map_width = 800.0
-pub const map_height = 560.0
-const margin = 44.0
+pub const map_height = 490.0
+const margin = 30.0
 
 // `scale` is in the map's units to the meter.
 pub data Frame { middle: Point, scale: F64 }

@@ -7,6 +7,7 @@ import ../rules/forecast { Forecast }
 import ../words
 import ./farm_map { FarmMap }
 import ./frame
+import ./timeline { Timeline }
 
 pub view Planning() {
   live plan = example.farm
@@ -20,10 +21,13 @@ pub view Planning() {
     </p>
   </div>
   <div class="workspace">
-    <div class="panel map-panel is-forecast">
-      <FarmMap today={@future.day} frame={frame.around(@plan.fields)} label="The planned flights">
-        ""
-      </FarmMap>
+    <div class="stage">
+      <div class="panel map-panel is-forecast">
+        <FarmMap today={@future.day} frame={frame.around(@plan.fields)} label="The planned flights">
+          ""
+        </FarmMap>
+      </div>
+      <Timeline today={@future.day}/>
     </div>
     <div class="side">
       <section class="panel padded" aria-label="Forecast">

@@ -76,6 +76,11 @@ main { display: grid; gap: 1rem; grid-template-columns: minmax(0, 1fr); padding-
 .figures dt { color: var(--muted-foreground); font-size: 0.85rem }
 .figures dd { font-size: 1.5rem; font-variant-numeric: tabular-nums; font-weight: 650; margin: 0 }
 
+.entries { display: grid; gap: 0.75rem; grid-template-columns: repeat(2, minmax(0, 1fr)) }
+.entries .across { grid-column: 1 / -1 }
+.entries input, .entries select { min-width: 0; width: 100% }
+.hint { color: var(--muted-foreground); font-size: 0.9rem }
+
 .verdict { border-inline-start: 3px solid var(--covered); padding-inline-start: 0.6rem }
 .verdict.is-short { border-color: var(--interrupted) }
 

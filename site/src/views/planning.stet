@@ -1,16 +1,19 @@
 // The first screen, where the pilot enters the plan and sees how the day would go.
+import widgets/tabs
 import ../rules/advice { Hold }
 import ../rules/coverage
 import ../rules/day { Day }
-import ../rules/example
 import ../rules/forecast { Forecast }
+import ../rules/plan { Plan }
+import ../store
 import ../words
 import ./farm_map { FarmMap }
 import ./frame
+import ./settings { GearFields, WeatherFields }
 import ./timeline { Timeline }
 
 pub view Planning() {
-  live plan = example.farm
+  live plan = store.plan
   live future = forecast.forecast(Day(@plan, @plan.weather.light.start()))
 
   <div class="intro">
@@ -33,8 +36,40 @@ pub view Planning() {
       <section class="panel padded" aria-label="Forecast">
         <Outlook future={@future}/>
       </section>
+      <PlanTabs plan={@plan}/>
     </div>
   </div>
+}
+
+table Tab | label: Str {
+  weather | "Weather"
+  gear    | "Gear"
+}
+
+view PlanTabs(plan: Plan) {
+  var selected = Tab.weather
+
+  <section class="panel padded" aria-label="The plan">
+    <tabs.Tabs
+      id="plan"
+      aria-label="Parts of the plan"
+      items={Tab.all}
+      selected={@selected}
+      on.select={@selected = value}
+    >
+      view label(tab) { {tab.label} }
+    </tabs.Tabs>
+    <tabs.Panel id="plan" class="stack">
+      match @selected {
+        :weather => <WeatherFields
+          weather={plan.weather}
+          gear={plan.gear}
+          on.change={store.change_plan(it => it.weather = value)}
+        />
+        :gear => <GearFields gear={plan.gear}/>
+      }
+    </tabs.Panel>
+  </section>
 }
 
 view Outlook(future: Forecast) {

@@ -81,6 +81,11 @@ main { display: grid; gap: 1rem; grid-template-columns: minmax(0, 1fr); padding-
 .entries input, .entries select { min-width: 0; width: 100% }
 .hint { color: var(--muted-foreground); font-size: 0.9rem }
 
+.plan-rows { list-style: none; margin: 0; padding: 0 }
+.plan-row { align-items: center; display: flex; flex: 1; margin: 0; min-width: 0; padding-block: 0.3rem }
+.plan-row > div { display: grid; flex: 1; overflow-wrap: anywhere }
+.plan-row small { color: var(--muted-foreground) }
+
 .verdict { border-inline-start: 3px solid var(--covered); padding-inline-start: 0.6rem }
 .verdict.is-short { border-color: var(--interrupted) }
 

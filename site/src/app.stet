@@ -1,5 +1,6 @@
 // A field guide for a day of crop survey flights.
 import icons { Icon }
+import widgets/toasts
 import widgets/tooltips
 import ./views/planning { Planning }
 
@@ -10,5 +11,6 @@ view Page() {
   <main>
     <Planning/>
   </main>
+  <toasts.ToastList/>
   <tooltips.Tooltips/>
 }

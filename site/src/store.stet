@@ -1,8 +1,10 @@
 // What's kept in the browser, and is the same in every tab.
 import json { Json }
 import storage
+import widgets/toasts
 import ./rules/example
-import ./rules/plan { Plan }
+import ./rules/ground
+import ./rules/plan { Battery, Field, Plan }
 
 data Saved { plan: Plan }
 Saved is Json
@@ -12,3 +14,61 @@ live slot = storage.slot("flight-day", Saved { plan: example.farm })
 pub live plan = @slot.value.plan
 
 pub fn change_plan(change: pure fn(edit Plan)) { @slot.change(saved => change(edit saved.plan)) }
+
+// Ids are random, so that neither another tab nor an undone removal can bring in the same one.
+fn new_id() -> Int { Random.below(1 << 48) }
+
+// A field that lies just east of the others.
+pub fn new_field() -> Field {
+  corners = @plan.fields.flat_map(field => ground.corners(field))
+  east_edge = corners.map(corner => corner.east.to_int_clamped(0, 4500)).max() else 0
+  Field {
+    id: new_id(),
+    name: "",
+    length: 400,
+    width: 300,
+    heading: 0,
+    east: east_edge + 200,
+    north: 0,
+  }
+}
+
+pub fn new_battery() -> Battery {
+  Battery { id: new_id(), name: "", minutes: @plan.batteries.last()?.minutes else 20, charge: 100 }
+}
+
+// Replaces the field that has this id, or else adds it, at the end or at `position`.
+pub fn save_field(field: Field, position: Size? = none) {
+  change_plan(plan => put(edit plan.fields, field, it => it.id == field.id, position))
+}
+
+pub fn save_battery(battery: Battery, position: Size? = none) {
+  change_plan(plan => put(edit plan.batteries, battery, it => it.id == battery.id, position))
+}
+
+fn put<T: Copy + Owned>(edit rows: List<T>, row: T, is_same: fn(T) -> Bool, position: Size?) {
+  match rows.find_where(is_same) {
+    some(found) => rows[found] = row
+    none => rows.insert(min(position else rows.size, rows.size), row)
+  }
+}
+
+pub action remove_field(field: Field) {
+  overlap if running
+
+  position = @plan.fields.find_where(it => it.id == field.id)
+  change_plan(plan => plan.fields.retain(it => it.id != field.id))
+  if await toasts.show_with_button("Removed {field.name}.", "Put it back") {
+    save_field(field, position: position)
+  }
+}
+
+pub action remove_battery(battery: Battery) {
+  overlap if running
+
+  position = @plan.batteries.find_where(it => it.id == battery.id)
+  change_plan(plan => plan.batteries.retain(it => it.id != battery.id))
+  if await toasts.show_with_button("Removed battery {battery.name}.", "Put it back") {
+    save_battery(battery, position: position)
+  }
+}

@@ -7,7 +7,9 @@ import ../rules/forecast { Forecast }
 import ../rules/plan { Plan }
 import ../store
 import ../words
+import ./batteries { BatteryList }
 import ./farm_map { FarmMap }
+import ./fields { FieldList }
 import ./frame
 import ./settings { GearFields, WeatherFields }
 import ./timeline { Timeline }
@@ -41,13 +43,15 @@ pub view Planning() {
   </div>
 }
 
-table Tab | label: Str {
-  weather | "Weather"
-  gear    | "Gear"
+table Tab   | label: Str {
+  fields    | "Fields"
+  batteries | "Batteries"
+  weather   | "Weather"
+  gear      | "Gear"
 }
 
 view PlanTabs(plan: Plan) {
-  var selected = Tab.weather
+  var selected = Tab.fields
 
   <section class="panel padded" aria-label="The plan">
     <tabs.Tabs
@@ -61,6 +65,8 @@ view PlanTabs(plan: Plan) {
     </tabs.Tabs>
     <tabs.Panel id="plan" class="stack">
       match @selected {
+        :fields => <FieldList plan={plan}/>
+        :batteries => <BatteryList batteries={plan.batteries}/>
         :weather => <WeatherFields
           weather={plan.weather}
           gear={plan.gear}
@@ -91,6 +97,7 @@ view Outlook(future: Forecast) {
 pub fn verdict(future: Forecast) -> Text {
   tally = coverage.farm_tally(future.day)
   if tally.strips == 0 { return "Add a field to see its flights." }
+  if future.day.packs.is_empty() { return "Add a battery to see the flights." }
   if tally.is_complete() { return "Every strip fits in the light." }
   "{tally.strips - tally.covered} of {words.strips(tally.strips)} won't be flown. {cause(future.ending)}"
 }

@@ -51,3 +51,77 @@ test "each entry for the gear is saved, and one that's out of range isn't" {
   for (label, text) in entries { expect tab.value(label) == text }
   expect tab.count(css(".strip")) == 10
 }
+
+test "a new field joins the map and the forecast" {
+  tab = open_small_farm()
+  tab.click("Add a field")
+  tab.type("Name", " Orchard ")
+  tab.type("Length of a strip m", "200")
+  tab.type("Width across strips m", "90")
+  tab.type("Middle, east of pad m", "-150")
+  tab.click("Save")
+  expect tab.texts(css(".plan-row small"))
+    == ["600 × 800 m · 48.0 ha · 20 strips", "200 × 90 m · 1.8 ha · 3 strips"]
+  expect tab.texts(css(".field-name")) == ["Paddock", "Orchard"]
+  expect outlook(tab)[..2] == ["3", "49.8 ha"]
+}
+
+test "a field isn't saved with a blank or taken name, or a missing or impossible size" {
+  tab = open_small_farm()
+  tab.click("Add a field")
+  expect tab.is_disabled("Save")
+  tab.type("Name", "paddock ")
+  expect tab.is_disabled("Save") and tab.is_visible("Another one has that name.")
+  tab.type("Name", "Orchard")
+  for length in ["", "9", "long"] {
+    tab.type("Length of a strip m", length)
+    tab.click("Save")
+    expect tab.count(css("dialog")) == 1
+  }
+
+  tab.click("Cancel")
+  expect tab.texts(css(".field-name")) == ["Paddock"]
+}
+
+test "editing a field changes it in place, unless that's canceled" {
+  tab = open_small_farm()
+  for (width, button) in [("400", "Save"), ("120", "Cancel")] {
+    tab.click("Edit Paddock")
+    tab.type("Width across strips m", width)
+    tab.click(button)
+    expect tab.texts(css(".plan-row small")) == ["600 × 400 m · 24.0 ha · 10 strips"]
+  }
+}
+
+test "a removed field can be put back where it was" {
+  tab = open_tab("/")
+  tab.click("Remove Mill Field")
+  expect tab.texts(css(".plan-row b")) == ["Long Acre", "Brook Meadow", "Church Piece"]
+  tab.click("Put it back")
+  expect tab.texts(css(".plan-row b"))
+    == ["Long Acre", "Mill Field", "Brook Meadow", "Church Piece"]
+}
+
+test "a plan with no fields or no batteries says what's missing" {
+  tab = open_small_farm()
+  tab.click("Batteries")
+  tab.click("Remove battery A")
+  tab.click("Remove battery B")
+  expect tab.is_visible("Add a battery to see the flights.")
+  tab.click("Fields")
+  tab.click("Remove Paddock")
+  expect tab.is_visible("Add a field to see its flights.")
+}
+
+test "a battery can be added part charged, and marked as full" {
+  tab = open_small_farm()
+  tab.click("Batteries")
+  tab.click("Add a battery")
+  tab.type("Name", "Big")
+  tab.type("Full to empty in min", "45")
+  tab.type("Charge now %", "30")
+  tab.click("Save")
+  expect tab.texts(css(".plan-row small"))[2] == "45 min from full · 30% now"
+  tab.click("They're all full")
+  expect outlook(tab)[0] == "1"
+}

@@ -3,6 +3,7 @@ import ../rules/plan { Gear, Light, Weather, Wind }
 import ../rules/route
 import ../store
 import ../words
+import ./entry { Entry }
 
 const light_step = 15
 
@@ -98,9 +99,4 @@ pub view GearFields(gear: Gear) {
       <input inputmode="numeric" value={gear.bays} on.change={save(Gear { ..gear, bays: value })}/>
     </Entry>
   </div>
-}
-
-// A labeled field, with its unit inside the box.
-pub view Entry(label: Str, unit: Str, children: view()) {
-  <label>{label} " " <span class="input">children() <span class="muted">{unit}</span></span></label>
 }

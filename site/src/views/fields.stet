@@ -1,0 +1,98 @@
+// The list of fields, and the form for one of them.
+import icons { Icon }
+import extra/sortable { Sortable }
+import widgets/dialog
+import ../rules/plan { Field, Plan }
+import ../store
+import ../words
+import ./entry { Entry, NameEntry, RowButtons }
+
+pub view FieldList(plan: Plan) {
+  var editing: Field? = none
+
+  if plan.fields.is_empty() {
+    <p class="hint">"There are no fields yet."</p>
+  } else {
+    <Sortable
+      class="plan-rows"
+      items={plan.fields}
+      id={field => field.id}
+      name={field => field.name}
+      label="Fields, in the order to fly them"
+      on.move={store.change_plan(it => value.apply(edit it.fields, field => field.id))}
+    >
+      view row(field) {
+        <div class="plan-row">
+          <div>
+            <b>{field.name}</b>
+            <small>
+              "{field.length} × {field.width} m · {words.hectares(field.hectares())} · "
+              {words.strips(field.strip_count(plan.gear.spacing))}
+            </small>
+          </div>
+          <RowButtons
+            name={field.name}
+            on.edit={@editing = field}
+            on.remove={store.remove_field(field)}
+          />
+        </div>
+      }
+    </Sortable>
+  }
+  <div class="heading">
+    <button on.click={@editing = store.new_field()}><Icon name={icons.plus}/>"Add a field"</button>
+    if plan.fields.size > 1 { <span class="hint">"They're flown in this order."</span> }
+  </div>
+  if @editing is some(field) {
+    <FieldForm
+      key={field.id}
+      field={field}
+      others={plan.fields.filter(it => it.id != field.id)}
+      on.close={@editing = none}
+    />
+  }
+}
+
+view FieldForm(field: Field, others: [Field], on.close) {
+  var draft = field
+  live is_name_free = words.is_free_name(@draft.name, others.map(other => other.name))
+
+  fn save() {
+    if not @is_name_free { return }
+    store.save_field(Field { ..@draft, name: @draft.name.trim() })
+    on.close()
+  }
+
+  <dialog.Dialog aria-label="Field" on.close={on.close()}>
+    <h2>
+      if field.name.is_empty() { "New field" } else { {field.name} }
+    </h2>
+    <form on.submit={save()}>
+      <div class="entries">
+        <NameEntry name={edit @draft.name} is_free={@is_name_free}/>
+        <Entry label="Length of a strip" unit="m">
+          <input required inputmode="numeric" value={edit @draft.length}/>
+        </Entry>
+        <Entry label="Width across strips" unit="m">
+          <input required inputmode="numeric" value={edit @draft.width}/>
+        </Entry>
+        <Entry label="Middle, east of pad" unit="m">
+          <input required value={edit @draft.east}/>
+        </Entry>
+        <Entry label="Middle, north of pad" unit="m">
+          <input required value={edit @draft.north}/>
+        </Entry>
+        <Entry label="Bearing of strips" unit="°">
+          <input required inputmode="numeric" value={edit @draft.heading}/>
+        </Entry>
+      </div>
+      <p class="hint">
+        "West and south are negative. Strip 1 is on the left as you face the bearing."
+      </p>
+      <footer>
+        <button class="primary" disabled={not @is_name_free}>"Save"</button>
+        <button type="button" on.click={on.close()}>"Cancel"</button>
+      </footer>
+    </form>
+  </dialog.Dialog>
+}

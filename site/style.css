@@ -62,6 +62,7 @@ main { display: grid; gap: 1rem; grid-template-columns: minmax(0, 1fr); padding-
 .panel { background: var(--card); border: 1px solid var(--border); border-radius: 12px; min-width: 0 }
 .padded { display: grid; gap: 0.9rem; grid-template-columns: minmax(0, 1fr); padding: 1.1rem }
 .map-panel { overflow: hidden }
+.map-key { padding: 0.5rem 1.1rem }
 
 .heading { align-items: center; display: flex; flex-wrap: wrap; gap: 0.4rem 1rem; justify-content: space-between }
 

@@ -28,7 +28,7 @@ pub const farm = Plan {
       width: 300,
       heading: 100,
       east: 360,
-      north: -250,
+      north: -290,
     },
     Field {
       id: 4,

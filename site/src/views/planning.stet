@@ -4,18 +4,22 @@ import ../rules/advice { Hold }
 import ../rules/coverage
 import ../rules/day { Day }
 import ../rules/forecast { Forecast }
-import ../rules/plan { Plan }
+import ../rules/plan { Field, Plan }
 import ../store
 import ../words
 import ./batteries { BatteryList }
-import ./farm_map { FarmMap }
 import ./fields { FieldList }
-import ./frame
+import ./plan_map { PlanMap }
 import ./settings { GearFields, WeatherFields }
 import ./timeline { Timeline }
 
 pub view Planning() {
-  live plan = store.plan
+  var moved: Field? = none
+  live fields = store.plan.fields.map(field => {
+    if @moved is some(held) and held.id == field.id { held } else { field }
+  })
+
+  live plan = Plan { ..store.plan, fields: @fields }
   live future = forecast.forecast(Day(@plan, @plan.weather.light.start()))
 
   <div class="intro">
@@ -27,11 +31,7 @@ pub view Planning() {
   </div>
   <div class="workspace">
     <div class="stage">
-      <div class="panel map-panel is-forecast">
-        <FarmMap today={@future.day} frame={frame.around(@plan.fields)} label="The planned flights">
-          ""
-        </FarmMap>
-      </div>
+      <PlanMap today={@future.day} moved={edit @moved}/>
       <Timeline today={@future.day}/>
     </div>
     <div class="side">

@@ -125,3 +125,19 @@ test "a battery can be added part charged, and marked as full" {
   tab.click("They're all full")
   expect outlook(tab)[0] == "1"
 }
+
+test "a dragged field is saved where it's let go, and not before" {
+  tab = open_small_farm()
+  box = tab.bounding_box(css(".grip"))
+  saved = tab.stored(:local, "flight-day")
+
+  // The field is 800 m wide and 600 m long, so this is 200 m east and 150 m south.
+  tab.point_at(css(".grip"), box.width / 2.0, box.height / 2.0)
+  tab.pointer_down()
+  tab.point_at(css(".grip"), box.width * 0.75, box.height * 0.75)
+  expect tab.stored(:local, "flight-day") == saved
+  tab.pointer_up()
+  tab.click("Edit Paddock")
+  expect tab.value("Middle, east of pad m") == "580"
+    and tab.value("Middle, north of pad m") == "450"
+}

@@ -1,0 +1,3 @@
+.grip { cursor: grab; fill: transparent; stroke-linejoin: round; stroke-width: 3; touch-action: none }
+.grip:hover, .grip.is-held { stroke: var(--flying) }
+.grip.is-held { cursor: grabbing }

@@ -62,7 +62,7 @@ main { display: grid; gap: 1rem; grid-template-columns: minmax(0, 1fr); padding-
 .panel { background: var(--card); border: 1px solid var(--border); border-radius: 12px; min-width: 0 }
 .padded { display: grid; gap: 0.9rem; grid-template-columns: minmax(0, 1fr); padding: 1.1rem }
 .map-panel { overflow: hidden }
-.map-key { padding: 0.5rem 1.1rem }
+.map-panel .map-key { padding: 0.5rem 1.1rem }
 
 .heading { align-items: center; display: flex; flex-wrap: wrap; gap: 0.4rem 1rem; justify-content: space-between }
 
@@ -71,6 +71,7 @@ main { display: grid; gap: 1rem; grid-template-columns: minmax(0, 1fr); padding-
 .legend li::before { background: var(--mark); border: 1px solid var(--furrow); border-radius: 3px; content: ""; height: 0.75rem; width: 0.75rem }
 
 .workspace { align-items: start; display: grid; gap: 1rem; grid-template-columns: minmax(0, 1fr) 26rem }
+.workspace.is-under-way { grid-template-columns: 27rem minmax(0, 1fr) }
 .side, .stage { display: grid; gap: 1rem; grid-template-columns: minmax(0, 1fr) }
 
 .figures { display: flex; flex-wrap: wrap; gap: 0.5rem 1.5rem; justify-content: space-between; margin: 0 }
@@ -87,9 +88,16 @@ main { display: grid; gap: 1rem; grid-template-columns: minmax(0, 1fr); padding-
 .plan-row > div { display: grid; flex: 1; overflow-wrap: anywhere }
 .plan-row small { color: var(--muted-foreground) }
 
+button.big { font-size: 1rem; min-height: 2.75rem }
+.eyebrow { color: var(--flying); font-size: 0.95rem; font-weight: 700 }
+.step header { display: grid; gap: 0.15rem }
+.step h2 { font-size: 1.6rem; margin: 0; overflow-wrap: anywhere }
+.callout { background: var(--unflown); border-radius: 8px; padding: 0.55rem 0.75rem }
+h1 time { color: var(--primary-text); font-variant-numeric: tabular-nums }
+
 .verdict { border-inline-start: 3px solid var(--covered); padding-inline-start: 0.6rem }
 .verdict.is-short { border-color: var(--interrupted) }
 
 @media (width < 60rem) {
-  .workspace { grid-template-columns: minmax(0, 1fr) }
+  .workspace, .workspace.is-under-way { grid-template-columns: minmax(0, 1fr) }
 }

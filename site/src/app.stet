@@ -2,6 +2,8 @@
 import icons { Icon }
 import widgets/toasts
 import widgets/tooltips
+import ./logbook
+import ./views/flying { Flying }
 import ./views/planning { Planning }
 
 view Page() {
@@ -9,7 +11,7 @@ view Page() {
     <span class="title"><Icon name={icons.drone}/>"Survey Flight Day"</span>
   </header>
   <main>
-    <Planning/>
+    if logbook.today is some(today) { <Flying today={today}/> } else { <Planning/> }
   </main>
   <toasts.ToastList/>
   <tooltips.Tooltips/>

@@ -4,14 +4,26 @@ import storage
 import widgets/toasts
 import ./rules/example
 import ./rules/ground
+import ./rules/outing { Outing }
 import ./rules/plan { Battery, Field, Plan }
 
-data Saved { plan: Plan }
+data Saved { plan: Plan, outing: Outing? = none }
 Saved is Json
 
 live slot = storage.slot("flight-day", Saved { plan: example.farm })
 
 pub live plan = @slot.value.plan
+pub live outing = @slot.value.outing
+
+// A day that another tab has just begun is left as it is.
+pub fn begin(new: Outing) {
+  @slot.change(saved => if saved.outing is none { saved.outing = new })
+}
+
+// Nothing is saved if the change fails.
+pub fn change_outing<E>(change: pure fn(edit Outing) fails E) fails E {
+  @slot.change(saved => if edit saved.outing is some(current) { change(edit current) })
+}
 
 pub fn change_plan(change: pure fn(edit Plan)) { @slot.change(saved => change(edit saved.plan)) }
 

@@ -1,5 +1,6 @@
 // How times, strips and the like are written on the page.
 import unicode
+import ./rules/flight { Launch }
 import ./rules/plan { Bearing, Seconds, Wind }
 
 pub fn clock(time: Seconds) -> Text {
@@ -18,6 +19,11 @@ pub fn strip_range(first: Int, count: Int) -> Text {
   if count == 1 { "{first + 1}" } else { "{first + 1}–{first + count}" }
 }
 
+pub fn mission(launch: Launch) -> Text {
+  noun = if launch.sortie.count == 1 { "strip" } else { "strips" }
+  "{launch.sortie.course.field.name}, {noun} {strip_range(launch.first(), launch.sortie.count)}"
+}
+
 pub fn strips(count: Int) -> Text { count.with_noun("strip", "strips") }
 
 pub fn hectares(area: F64) -> Text { "{area.to_fixed(1)} ha" }
@@ -27,7 +33,7 @@ pub fn compass(bearing: Bearing) -> Text {
 }
 
 pub fn wind(blowing: Wind) -> Text {
-  if blowing.speed == 0 { "Calm" } else { "{blowing.speed} m/s from {compass(blowing.from)}" }
+  if blowing.speed == 0 { "calm" } else { "{blowing.speed} m/s from {compass(blowing.from)}" }
 }
 
 // Two names that look alike would let the pilot pick up the wrong battery, or fly the wrong field.

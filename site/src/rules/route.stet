@@ -1,6 +1,6 @@
 // How long it takes to fly out to a run of strips, along them, and home again, in the wind.
 import ./ground { Point, pad }
-import ./plan { Airspeed, Field, Seconds, Spacing, Wind }
+import ./plan { Airspeed, Bearing, Field, Seconds, Spacing, Wind }
 
 const climb_time = 30
 const descent_time = 45
@@ -41,12 +41,22 @@ pub data Route { out: Seconds, strips: Seconds, home: Seconds }
 
 pub fn Route.duration(self) -> Seconds { @out + @strips + @home }
 
+fn Course.starts_at_back(self) -> Bool {
+  (back, front) = ground.strip_ends(@field, @spacing, @first)
+  pad.distance_to(back) <= pad.distance_to(front) + 0.001
+}
+
+// Which way the starting end lies from the middle of the field.
+pub fn Course.starting_side(self) -> Bearing {
+  if @starts_at_back() { (@field.heading + 180) % 360 } else { @field.heading }
+}
+
+pub fn Course.starting_point(self) -> Point { @pass(0).0 }
+
 // Where the course's nth strip is entered and left, counting from 0.
 fn Course.pass(self, nth: Int) -> (Point, Point) {
-  (first_back, first_front) = ground.strip_ends(@field, @spacing, @first)
-  starts_at_back = pad.distance_to(first_back) <= pad.distance_to(first_front) + 0.001
   (back, front) = ground.strip_ends(@field, @spacing, @first + nth)
-  if starts_at_back == (nth % 2 == 0) { (back, front) } else { (front, back) }
+  if @starts_at_back() == (nth % 2 == 0) { (back, front) } else { (front, back) }
 }
 
 // The whole flight, if it turns for home after `count` strips.

@@ -38,6 +38,7 @@ test "a crosswind of 6 m/s slows 10 m/s to 8, both ways" {
 test "a field that's turned round is still entered at its nearer end" {
   turned = Course { ..course(calm, first: 9), field: Field { ..paddock, heading: 180 } }
   expect turned.route(1) == course(calm).route(1)
+  expect turned.starting_side() == 180 and course(calm).starting_side() == 180
 }
 
 test "the wind may be up to two thirds of the airspeed" {

@@ -97,3 +97,12 @@ view WindRose(wind: Wind) {
     <text class="wind-words" x="48" y="46">{words.wind(wind)}</text>
   </g>
 }
+
+pub view CoverageKey() {
+  <ul class="legend map-key">
+    <li data-mark="covered">"Covered"</li>
+    <li data-mark="overlapped">"Overlap, flown twice"</li>
+    <li data-mark="interrupted">"Interrupted"</li>
+    <li data-mark="unflown">"Not flown"</li>
+  </ul>
+}

@@ -1,5 +1,7 @@
 // The first screen, where the pilot enters the plan and sees how the day would go.
+import icons { Icon }
 import widgets/tabs
+import ../logbook
 import ../rules/advice { Hold }
 import ../rules/coverage
 import ../rules/day { Day }
@@ -37,10 +39,23 @@ pub view Planning() {
     <div class="side">
       <section class="panel padded" aria-label="Forecast">
         <Outlook future={@future}/>
+        <StartButtons is_disabled={@plan.fields.is_empty() or @plan.batteries.is_empty()}/>
       </section>
       <PlanTabs plan={@plan}/>
     </div>
   </div>
+}
+
+view StartButtons(is_disabled: Bool) {
+  <div class="entries">
+    <button class="primary big" disabled={is_disabled} on.click={logbook.begin_rehearsal()}>
+      <Icon name={icons.play}/>"Rehearse it"
+    </button>
+    <button class="big" disabled={is_disabled} on.click={logbook.begin_real_day()}>
+      <Icon name={icons.sun}/>"Start the day"
+    </button>
+  </div>
+  <p class="hint">"A rehearsal runs on a fast clock. The real day follows this device's."</p>
 }
 
 table Tab   | label: Str {

@@ -1,5 +1,5 @@
 import test_tabs { BrowserTab, css, open_tab }
-import ../helpers { enter, open_small_farm }
+import ../steps { enter, open_small_farm }
 
 with test_tabs
 

@@ -1,0 +1,73 @@
+// The day that's under way: its clock, and the one path by which the pilot's steps are recorded.
+import widgets/toasts
+import ./rules/day { Day, Refusal }
+import ./rules/flight { Launch }
+import ./rules/outing { Outing }
+import ./rules/plan { Seconds }
+import ./store
+
+var wall_clock = Clock.now()
+var lead: Seconds = 0
+
+pub live is_rehearsal = store.outing?.is_rehearsal() else false
+
+pub live today = store.outing.map(outing => {
+  var day_now = outing.day
+  day_now.advance_to(outing.time(@wall_clock, @lead))
+  day_now
+})
+
+task tick {
+  run while store.outing is not none and not @is_rehearsal
+
+  loop {
+    @wall_clock = Clock.now()
+    await sleep(1s)
+  }
+}
+
+pub fn begin_rehearsal() {
+  begin(Outing { day: Day(store.plan, store.plan.weather.light.start()), timing: :rehearsal })
+}
+
+pub fn begin_real_day() {
+  @wall_clock = Clock.now()
+  now = (@wall_clock.seconds() + Window.utc_offset_minutes() * 60).floor_mod(24 * 3600)
+  midnight = Moment.from_seconds(@wall_clock.seconds() - now)
+  begin(Outing { day: Day(store.plan, now), timing: :real(midnight) })
+}
+
+fn begin(outing: Outing) {
+  @lead = 0
+  store.begin(outing)
+}
+
+// The clock is read again here, since a phone that has been asleep hasn't been ticking.
+fn record(step: pure fn(edit Day) fails Refusal) {
+  @wall_clock = Clock.now()
+  (moment, ahead) = (@wall_clock, @lead)
+  store.change_outing(outing => {
+    outing.day.advance_to(outing.time(moment, ahead))
+    step(edit outing.day)
+  }) catch refusal {
+    return toasts.show(explain(refusal), kind: :error)
+  }
+
+  @lead = 0
+}
+
+table explain(refusal: Refusal) -> Str {
+  :not_offered       => "That flight no longer fits, so don't take off. Look at the new one first."
+  :not_flying        => "That landing has been recorded already."
+  :impossible_report => "That report doesn't match the flight."
+  :not_on_shelf      => "That battery isn't on the shelf."
+  :still_warm        => "That battery hasn't cooled yet."
+  :no_free_bay       => "The charger has no free bay."
+  :in_the_air        => "Record the landing first."
+}
+
+pub fn launch(shown: Launch) { record(it => it.launch(shown)) }
+
+pub fn skip_to(time: Seconds) {
+  if @is_rehearsal { record(it => it.advance_to(time)) }
+}

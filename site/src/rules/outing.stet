@@ -1,0 +1,20 @@
+// A day that's under way, and the clock that it goes by.
+import json { Json }
+import ./day { Day }
+import ./plan { Seconds }
+
+// A real day counts its seconds from `midnight`. A rehearsal's clock moves only when it's told to.
+pub type Timing = rehearsal | real(midnight: Moment)
+
+pub data Outing { day: Day, timing: Timing }
+pub Outing is Json
+
+pub fn Outing.is_rehearsal(self) -> Bool { @timing == :rehearsal }
+
+// `lead` is how far a rehearsal has run on since the day was last saved.
+pub fn Outing.time(self, wall_clock: Moment, lead: Seconds) -> Seconds {
+  match @timing {
+    :rehearsal => @day.now + lead
+    :real(midnight) => wall_clock.seconds() - midnight.seconds()
+  }
+}

@@ -1,0 +1,42 @@
+// Steps that the page tests share.
+import json
+import test_tabs { BrowserTab, css, open_blank_tab, wait }
+import ./rules/helpers { small_farm }
+import ./rules/plan { Plan }
+
+// The pilot is nine hours ahead of UTC, so a slip between the two would show.
+pub fn open_plan(plan: Plan) -> BrowserTab {
+  tab = open_blank_tab()
+  tab.set_time_zone("Asia/Tokyo")
+  tab.visit("/")
+  tab.store(:local, "flight-day", "\{\"plan\":{json.encode(plan)}}")
+  tab
+}
+
+pub fn open_small_farm() -> BrowserTab { open_plan(small_farm) }
+
+pub fn enter(tab: BrowserTab, label: Str, text: Str) {
+  tab.type(label, text)
+  tab.press("enter")
+}
+
+pub fn rehearse(plan: Plan) -> BrowserTab {
+  tab = open_plan(plan)
+  tab.click("Rehearse it")
+  tab
+}
+
+// Waits for a minute of the day, and then begins a real day.
+pub fn start_at(tab: BrowserTab, minute: Int) {
+  wait(1s * (minute * 60 - 9 * 3600 - Clock.now().seconds()).floor_mod(24 * 3600))
+  tab.click("Start the day")
+}
+
+pub fn tick_checks(tab: BrowserTab) {
+  for check in tab.texts(css(".checklist label")) { tab.click(check) }
+}
+
+pub fn launch(tab: BrowserTab) {
+  tick_checks(tab)
+  tab.click("Launch")
+}

@@ -1,0 +1,91 @@
+// The screen for a day that's under way.
+import extra/zoomable { Zoomable }
+import ../logbook
+import ../rules/advice { Step }
+import ../rules/coverage
+import ../rules/day { Day }
+import ../rules/flight { Launch }
+import ../rules/forecast
+import ../words
+import ./farm_map { CoverageKey, FarmMap }
+import ./frame
+import ./hold_card { HoldCard }
+import ./launch_card { LaunchCard }
+import ./planning { verdict }
+import ./timeline { Timeline }
+import ./track { Track }
+
+// A field and a battery that the pilot prefers to the recommended ones, for one flight.
+data Pick { flights_before: Size, field: Size, battery: Size }
+
+pub view Flying(today: Day) {
+  var pick: Pick? = none
+  live advised = advice.advise(today)
+  live future = forecast.forecast(today)
+  live step: Step = if @pick is some(it)
+      and it.flights_before == today.flights.size
+      and today.offer(it.field, it.battery) is some(launch) {
+    :fly(launch)
+  } else {
+    @advised.step
+  }
+
+  fn choose(launch: Launch?) {
+    @pick = launch.map(it => Pick {
+      flights_before: today.flights.size,
+      field: it.field,
+      battery: it.battery,
+    })
+  }
+
+  <Status today={today}/>
+  <div class="workspace is-under-way">
+    <div class="side">
+      <section class="panel padded step" aria-label="Next step">
+        match @step {
+          :fly(launch) => <LaunchCard today={today} launch={launch} on.pick={choose(value)}/>
+          :flying(launch) => <h2>{words.mission(launch)}</h2>
+          :hold(hold) => {
+            next = @future.day.flights.get(today.flights.size)?.launch
+            <HoldCard today={today} hold={hold} next={next} on.pick={choose(value)}/>
+          }
+        }
+      </section>
+      if @step is not :hold(:finished) {
+        <p class="verdict" class.is-short={@future.ending != :finished}>{verdict(@future)}</p>
+      }
+    </div>
+    <div class="stage">
+      <ProgressMap today={today} step={@step}/>
+      <Timeline today={@future.day} now={today.now}/>
+    </div>
+  </div>
+}
+
+view Status(today: Day) {
+  tally = coverage.farm_tally(today)
+
+  <div class="intro">
+    <h1>
+      if logbook.is_rehearsal { "Rehearsal" } else { "Flight day" } " "
+      <time>{words.clock(today.now)}</time>
+    </h1>
+    <p class="muted progress">
+      "{tally.covered} of {words.strips(tally.strips)} covered · "
+      "light until {words.clock(today.plan.weather.light.end())}"
+    </p>
+  </div>
+}
+
+view ProgressMap(today: Day, step: Step) {
+  live fitted = frame.around(today.plan.fields)
+
+  <div class="panel map-panel">
+    <Zoomable label="Map">
+      <FarmMap today={today} frame={@fitted} label="The strips covered so far">
+        if step is :fly(launch) | :flying(launch) { <Track launch={launch} frame={@fitted}/> }
+      </FarmMap>
+    </Zoomable>
+    <CoverageKey/>
+  </div>
+}

@@ -92,6 +92,7 @@ button.big { font-size: 1rem; min-height: 2.75rem }
 .eyebrow { color: var(--flying); font-size: 0.95rem; font-weight: 700 }
 .step header { display: grid; gap: 0.15rem }
 .step h2 { font-size: 1.6rem; margin: 0; overflow-wrap: anywhere }
+.step progress { accent-color: var(--flying); width: 100% }
 .callout { background: var(--unflown); border-radius: 8px; padding: 0.55rem 0.75rem }
 h1 time { color: var(--primary-text); font-variant-numeric: tabular-nums }
 

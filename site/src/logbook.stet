@@ -1,7 +1,8 @@
 // The day that's under way: its clock, and the one path by which the pilot's steps are recorded.
 import widgets/toasts
 import ./rules/day { Day, Refusal }
-import ./rules/flight { Launch }
+import ./rules/flight { Launch, Report }
+import ./rules/forecast
 import ./rules/outing { Outing }
 import ./rules/plan { Seconds }
 import ./store
@@ -67,6 +68,18 @@ table explain(refusal: Refusal) -> Str {
 }
 
 pub fn launch(shown: Launch) { record(it => it.launch(shown)) }
+
+// A rehearsal then moves on by the time that it takes to get ready again.
+pub fn land(report: Report) {
+  pause = if @is_rehearsal { forecast.turnaround } else { 0 }
+  record(it => {
+    it.land(report)
+    it.advance_to(it.now + pause)
+  })
+}
+
+// Runs a rehearsal's clock on, without saving at every tick.
+pub fn let_pass(time: Seconds) { @lead += time }
 
 pub fn skip_to(time: Seconds) {
   if @is_rehearsal { record(it => it.advance_to(time)) }

@@ -40,3 +40,18 @@ pub fn launch(tab: BrowserTab) {
   tick_checks(tab)
   tab.click("Launch")
 }
+
+// Fills in the landing form and records it. `strip` is as the list words it.
+pub fn report(tab: BrowserTab, strip: Str, charge: Int) {
+  tab.type("Last strip flown in full", strip)
+  tab.type("Charge left %", "{charge}")
+  tick_checks(tab)
+  tab.click("Record the landing")
+}
+
+// Rehearses the flight on offer.
+pub fn fly(tab: BrowserTab, strip: Str, charge: Int) {
+  launch(tab)
+  tab.click("Skip to the landing")
+  report(tab, strip, charge)
+}

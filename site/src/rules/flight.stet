@@ -10,6 +10,18 @@ pub fn Launch.first(self) -> Size { @sortie.course.first }
 
 pub fn Launch.due_at(self) -> Seconds { @at + @sortie.route.duration() }
 
+// The charge that it takes to come home from the worst point of the flight, and keep the reserve.
+pub fn Launch.turn_back_charge(self) -> Int {
+  limits = @sortie.limits
+  limits.reserve + limits.pace.cost(@sortie.course.longest_way_home(@sortie.count))
+}
+
+// What a battery that's exactly as rated would have left, if it came home after `finished` strips.
+pub fn Launch.rated_charge_after(self, finished: Size) -> Percent {
+  used = @sortie.course.route(finished).duration() * 100 / (@sortie.limits.pace.minutes * 60)
+  max(@sortie.limits.charge - used, 0)
+}
+
 // `finished` is how many strips were flown from end to end. A flight that hovered or made a detour
 // isn't typical, and is left out of the estimates.
 pub data Report { finished: Size, charge_left: Percent, is_typical: Bool }

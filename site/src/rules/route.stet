@@ -96,6 +96,11 @@ pub fn Course.waypoints(self, count: Size) -> List<Waypoint> {
   path + [overhead, Waypoint { ..overhead, at: overhead.at + descent_time }]
 }
 
+// No point between two waypoints is further from home, in time, than both of them.
+pub fn Course.longest_way_home(self, count: Size) -> Seconds {
+  descent_time + (@waypoints(count).map(it => @air.leg_time(it.point, pad)).max() else 0)
+}
+
 // Where the aircraft should be, some time after its launch.
 pub fn progress(path: [Waypoint], elapsed: Seconds) -> Waypoint {
   next = path.find_where(waypoint => waypoint.at > elapsed) else return path[path.size - 1]

@@ -85,3 +85,7 @@ test "a strip is finished only at its far end" {
   expect [-5, 119, 120, 188, 189, 9999].map(at => progress(path, at).finished) == [0, 0, 1, 1, 2, 2]
   expect progress(path, 90).point.distance_to(Point { east: 0.0, north: 600.0 }) < 0.001
 }
+
+test "the longest way home may be from the middle of a flight" {
+  expect course(calm).longest_way_home(2) == 91 + 45
+}

@@ -7,6 +7,7 @@ import ../rules/day { Day }
 import ../rules/flight { Launch }
 import ../rules/forecast
 import ../words
+import ./air_card { AirCard }
 import ./farm_map { CoverageKey, FarmMap }
 import ./frame
 import ./hold_card { HoldCard }
@@ -44,7 +45,7 @@ pub view Flying(today: Day) {
       <section class="panel padded step" aria-label="Next step">
         match @step {
           :fly(launch) => <LaunchCard today={today} launch={launch} on.pick={choose(value)}/>
-          :flying(launch) => <h2>{words.mission(launch)}</h2>
+          :flying(launch) => <AirCard key={today.flights.size} today={today} launch={launch}/>
           :hold(hold) => {
             next = @future.day.flights.get(today.flights.size)?.launch
             <HoldCard today={today} hold={hold} next={next} on.pick={choose(value)}/>
@@ -83,7 +84,9 @@ view ProgressMap(today: Day, step: Step) {
   <div class="panel map-panel">
     <Zoomable label="Map">
       <FarmMap today={today} frame={@fitted} label="The strips covered so far">
-        if step is :fly(launch) | :flying(launch) { <Track launch={launch} frame={@fitted}/> }
+        if step is :fly(launch) | :flying(launch) {
+          <Track launch={launch} frame={@fitted} now={today.now}/>
+        }
       </FarmMap>
     </Zoomable>
     <CoverageKey/>

@@ -1,5 +1,5 @@
 import test_tabs { BrowserTab, css, wait }
-import ../steps { launch, open_plan, open_small_farm, rehearse, start_at, tick_checks }
+import ../steps { fly, launch, open_plan, open_small_farm, rehearse, report, start_at, tick_checks }
 import ../rules/helpers { paddock, small_farm }
 import ../rules/plan { Battery, Field, Plan, Weather, Wind }
 
@@ -63,4 +63,93 @@ test "no flight is offered in too much wind" {
   gale = Weather { ..small_farm.weather, wind: Wind { speed: 7, from: 0 } }
   tab = rehearse(Plan { ..small_farm, weather: gale })
   expect tab.is_visible("The wind is 7 m/s, and the limit is 6. Enter it again when it drops.")
+}
+
+test "a rehearsal flies the route, and stops with the landing filled in" {
+  tab = rehearse(small_farm)
+  launch(tab)
+  expect tab.texts(css(".step dd")) == ["Flying out", "09:15"]
+
+  // The worst point is the far end of strip 11, which is 12% from home.
+  expect tab.is_visible("From the worst point, it needs 32% to come home with its reserve.")
+  wait(3s)
+  expect tab.texts(css(".step dd"))[0] == "On strip 4"
+  wait(20s)
+  expect tab.texts(css("h1 time")) == ["09:15"] and tab.value("Charge left %") == "21"
+  expect tab.is_visible("Paddock will resume at strip 11.")
+  tick_checks(tab)
+  tab.click("Record the landing")
+  expect headline(tab) == ["Flight 2 · take battery B", "Paddock, strips 11–20"]
+  expect tab.is_visible("Resume at strip 11, as the overlap. New ground begins at strip 12.")
+}
+
+test "after an early landing, the page says which strip to resume" {
+  tab = rehearse(small_farm)
+  launch(tab)
+  wait(3s)
+  tab.click("Land early")
+  wait(20s)
+  tick_checks(tab)
+  tab.click("Record the landing")
+  expect tab.texts(css(".resume"))
+    == ["Resume at strip 3, as the overlap. Strip 4 wasn't finished, so it's flown again in full."]
+  expect tab.texts(css(".progress")) == ["3 of 20 strips covered · light until 15:00"]
+  expect tab.count(css(".strip[data-mark=covered]")) == 3
+  expect tab.attribute(css(".strip:nth-of-type(5)"), "data-mark") == "interrupted"
+  expect tab.texts(css(".start")) == ["Strip 3"]
+}
+
+test "a heavy flight shortens the next, and the page says by how much" {
+  tab = rehearse(small_farm)
+  fly(tab, "Strip 4", 50)
+  expect headline(tab)[1] == "Paddock, strips 4–9"
+  expect tab.has_text(
+    css(".estimate"),
+    "Revised for 49% more drain than rated: 6 strips in place of 10.",
+  )
+}
+
+test "a flight that hovered doesn't shorten the next" {
+  tab = rehearse(small_farm)
+  launch(tab)
+  tab.click("Land early")
+  tab.click("It hovered or made a detour, so don't learn from it")
+  report(tab, "Strip 4", 50)
+  expect headline(tab)[1] == "Paddock, strips 4–13"
+}
+
+test "a real landing assumes nothing, and isn't recorded until it's complete and possible" {
+  tab = open_plan(Plan {
+    ..small_farm,
+    batteries: [Battery { id: 1, name: "A", minutes: 20, charge: 80 }],
+  })
+
+  start_at(tab, 10 * 60)
+  launch(tab)
+  tab.click("It has landed")
+  expect tab.value("Last strip flown in full") == "" and tab.value("Charge left %") == ""
+  tab.type("Charge left %", "12")
+  tick_checks(tab)
+  expect tab.is_disabled("Record the landing") and tab.is_visible("That's into the 20% reserve.")
+  tab.type("Last strip flown in full", "None")
+  expect tab.is_visible("Paddock will start again at strip 1.")
+  expect not tab.is_disabled("Record the landing")
+  for charge in ["", "101", "lots", "81"] {
+    tab.type("Charge left %", charge)
+    expect tab.is_disabled("Record the landing")
+  }
+
+  expect tab.is_visible("It took off with only 80%.")
+}
+
+test "a real flight outlasts a reload, and is overdue once its time is up" {
+  tab = open_small_farm()
+  start_at(tab, 10 * 60)
+  launch(tab)
+  wait(15m)
+  tab.reload()
+  overdue = "It's overdue, and may be using its reserve. Bring it home."
+  expect tab.texts(css(".step dd")) == ["Coming home", "10:15"] and not tab.is_visible(overdue)
+  wait(1m)
+  expect tab.is_visible(overdue)
 }

@@ -1,0 +1,91 @@
+// What the pilot reports after a landing, and the checks that go with it.
+import ../logbook
+import ../rules/day { Day }
+import ../rules/flight { Launch, Report }
+import ../rules/plan { Percent }
+import ./checklist { Checklist }
+import ./entry { Entry }
+
+// A rehearsal fills in what would have happened. A real day leaves it blank, since only the pilot
+// knows which strips were flown in full.
+pub view LandingForm(today: Day, launch: Launch, finished_so_far: Size) {
+  var finished: Size? = if logbook.is_rehearsal { finished_so_far } else { none }
+  var charge: Percent? = if logbook.is_rehearsal {
+    launch.rated_charge_after(finished_so_far)
+  } else {
+    none
+  }
+
+  var did_hover = false
+  var is_checked = false
+  live starting_charge = launch.sortie.limits.charge
+  live report = if @finished is some(strips)
+      and @charge is some(left)
+      and left <= @starting_charge {
+    some(Report { finished: strips, charge_left: left, is_typical: not @did_hover })
+  } else {
+    none
+  }
+
+  fn submit() {
+    if @is_checked and @report is some(it) { logbook.land(it) }
+  }
+
+  <form on.submit={submit()}>
+    <div class="entries">
+      <label>
+        "Last strip flown in full"
+        <select autofocus value={edit @finished}><StripOptions launch={launch}/></select>
+      </label>
+      <Entry label="Charge left" unit="%"><input inputmode="numeric" value={edit @charge}/></Entry>
+    </div>
+    if @charge is some(left) and left > @starting_charge {
+      <p class="danger" role="alert">"It took off with only {@starting_charge}%."</p>
+    } else if @charge is some(left) and left < today.plan.gear.reserve {
+      <p class="danger" role="alert">"That's into the {today.plan.gear.reserve}% reserve."</p>
+    } else if logbook.is_rehearsal {
+      <p class="hint">"Try a lower charge or an earlier strip, and watch the plan change."</p>
+    }
+    if @finished is some(strips) {
+      <p class="callout outcome">{outcome(today, launch, strips)}</p>
+    }
+    <label>
+      <input type="checkbox" checked={edit @did_hover}/>
+      "It hovered or made a detour, so don't learn from it"
+    </label>
+    <Checklist
+      title="After landing"
+      checks={landing_checks(today, launch)}
+      on.change={@is_checked = value}
+    />
+    <button class="primary big" disabled={not @is_checked or @report is none}>
+      "Record the landing"
+    </button>
+  </form>
+}
+
+view StripOptions(launch: Launch) {
+  <option value="">"Choose…"</option>
+  <option value={launch.sortie.count}>"Strip {launch.sortie.end()} (all of them)"</option>
+  for count in reverse 1..launch.sortie.count {
+    <option value={count}>"Strip {launch.first() + count}"</option>
+  }
+  <option value={0}>"None"</option>
+}
+
+// Tries the landing on a copy of the day, so that this can't differ from what recording it does.
+fn outcome(take today: Day, launch: Launch, finished: Size) -> Text {
+  today.land(Report { finished, charge_left: 0, is_typical: false }) catch _ { return "" }
+  name = launch.sortie.course.field.name
+  if not today.open_fields().has(launch.field) { return "That finishes {name}." }
+  if today.covered[launch.field] == 0 { return "{name} will start again at strip 1." }
+  "{name} will resume at strip {today.resume_strip(launch.field) + 1}."
+}
+
+fn landing_checks(today: Day, launch: Launch) -> List<Text> {
+  [
+    "Motors stopped, and the aircraft is off",
+    "Battery {today.plan.batteries[launch.battery].name} is out, and in the shade",
+    "The photos are on the card",
+  ]
+}

@@ -94,6 +94,7 @@ button.big { font-size: 1rem; min-height: 2.75rem }
 .step h2 { font-size: 1.6rem; margin: 0; overflow-wrap: anywhere }
 .step progress { accent-color: var(--flying); width: 100% }
 .callout { background: var(--unflown); border-radius: 8px; padding: 0.55rem 0.75rem }
+.chores { list-style: none; margin: 0 }
 h1 time { color: var(--primary-text); font-variant-numeric: tabular-nums }
 
 .verdict { border-inline-start: 3px solid var(--covered); padding-inline-start: 0.6rem }

@@ -4,7 +4,7 @@ import ./rules/day { Day, Refusal }
 import ./rules/flight { Launch, Report }
 import ./rules/forecast
 import ./rules/outing { Outing }
-import ./rules/plan { Seconds }
+import ./rules/plan { Percent, Seconds }
 import ./store
 
 var wall_clock = Clock.now()
@@ -76,6 +76,12 @@ pub fn land(report: Report) {
     it.land(report)
     it.advance_to(it.now + pause)
   })
+}
+
+pub fn put_on_charge(battery: Size) { record(it => it.put_on_charge(battery)) }
+
+pub fn shelve(battery: Size, charge: Percent, is_fit: Bool) {
+  record(it => it.shelve(battery, charge, is_fit: is_fit))
 }
 
 // Runs a rehearsal's clock on, without saving at every tick.

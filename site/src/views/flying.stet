@@ -13,6 +13,7 @@ import ./frame
 import ./hold_card { HoldCard }
 import ./launch_card { LaunchCard }
 import ./planning { verdict }
+import ./rack { Rack }
 import ./timeline { Timeline }
 import ./track { Track }
 
@@ -48,7 +49,13 @@ pub view Flying(today: Day) {
           :flying(launch) => <AirCard key={today.flights.size} today={today} launch={launch}/>
           :hold(hold) => {
             next = @future.day.flights.get(today.flights.size)?.launch
-            <HoldCard today={today} hold={hold} next={next} on.pick={choose(value)}/>
+            <HoldCard
+              today={today}
+              hold={hold}
+              chores={@advised.chores}
+              next={next}
+              on.pick={choose(value)}
+            />
           }
         }
       </section>
@@ -57,6 +64,7 @@ pub view Flying(today: Day) {
       }
     </div>
     <div class="stage">
+      <Rack today={today} chores={@advised.chores}/>
       <ProgressMap today={today} step={@step}/>
       <Timeline today={@future.day} now={today.now}/>
     </div>

@@ -1,20 +1,24 @@
 // Why no flight is recommended just now, and what the pilot can do about it.
 import icons { Icon }
 import ../logbook
-import ../rules/advice { Hold }
+import ../rules/advice { Chore, Hold }
 import ../rules/day { Day }
 import ../rules/flight { Launch }
 import ../rules/route
 import ../words
 
 // `next` is the first flight of the forecast.
-pub view HoldCard(today: Day, hold: Hold, next: Launch?, on.pick: Launch?) {
+pub view HoldCard(today: Day, hold: Hold, chores: [Chore], next: Launch?, on.pick: Launch?) {
   <header>
     <p class="eyebrow">"On the ground"</p>
     <h2>{title(hold)}</h2>
   </header>
   <p class="reason">{detail(today, hold, next)}</p>
-  if logbook.is_rehearsal and next is not none and advice.next_change(today) is some(time) {
+  if not chores.is_empty() {
+    <ul class="callout chores">
+      for chore in chores key chore { <li>{instruction(today, chore)}</li> }
+    </ul>
+  } else if logbook.is_rehearsal and next is not none and advice.next_change(today) is some(time) {
     <button class="big" on.click={logbook.skip_to(time)}>
       <Icon name={icons.fast_forward}/>"Skip to {words.clock(time)}"
     </button>
@@ -50,5 +54,13 @@ fn detail(today: Day, hold: Hold, next: Launch?) -> Text {
       name = today.plan.batteries[launch.battery].name
       "The next flight should be at about {words.clock(launch.at)}, on battery {name}."
     }
+  }
+}
+
+fn instruction(today: Day, chore: Chore) -> Text {
+  batteries = today.plan.batteries
+  match chore {
+    :charge(it) => "Feel that battery {batteries[it].name} is cool, and put it on charge."
+    :unplug(it) => "Take battery {batteries[it].name} off the charger, and read it."
   }
 }

@@ -1,0 +1,80 @@
+import test_tabs { BrowserTab, css, open_tab, wait }
+import ../rules/helpers { small_farm }
+import ../rules/plan { Battery, Plan }
+import ../steps { fly, launch, open_plan, open_small_farm, rehearse, report, start_at }
+
+with test_tabs
+
+const lone_battery = Plan { ..small_farm, batteries: small_farm.batteries[..1] }
+
+fn cards(tab: BrowserTab) -> List<Text> { tab.texts(css(".level, .stage-words")) }
+
+test "on a real day, a battery can't be charged until fifteen minutes after it lands" {
+  tab = open_small_farm()
+  start_at(tab, 10 * 60)
+  launch(tab)
+  expect cards(tab) == ["100%", "In the aircraft", "100%", "Full"] and tab.is_disabled("Charge A")
+  wait(2m)
+  tab.click("It has landed")
+  report(tab, "Strip 1", 80)
+  expect cards(tab)[..2] == ["80%", "Cooling, 15 min to go"]
+  wait(14m + 58s)
+  tab.reload()
+  expect cards(tab)[..2] == ["80%", "Cooling, 1 min to go"] and tab.is_disabled("Charge A")
+  wait(3s)
+  tab.click("Charge A")
+  wait(5m + 1s)
+  expect cards(tab)[..2] == ["≈90%", "Charging, 5 min to go"]
+
+  // The pilot has to read it, and the estimate isn't put in the field.
+  tab.click("Unplug A")
+  tab.click("Save")
+  expect tab.value("Reading %") == ""
+  tab.type("Reading %", "87")
+  tab.click("Save")
+  expect cards(tab)[..2] == ["87%", "Cool"]
+}
+
+test "a rehearsal goes through use, cooling and charging, and back to use" {
+  tab = rehearse(lone_battery)
+  fly(tab, "Strip 11 (all of them)", 21)
+  tab.click("Skip to 09:30")
+  expect tab.texts(css(".chores li")) == ["Feel that battery A is cool, and put it on charge."]
+  tab.click("Charge A")
+  expect tab.is_visible("The next flight should be at about 10:10, on battery A.")
+  tab.click("Skip to 10:10")
+  expect tab.texts(css(".chores li")) == ["Take battery A off the charger, and read it."]
+  tab.click("Unplug A")
+  tab.click("Save")
+  expect tab.is_visible("Paddock, strips 11–20")
+}
+
+test "a corrected reading changes the offer, and a battery that's set aside isn't offered" {
+  tab = rehearse(lone_battery)
+  tab.click("Correct battery A")
+  tab.type("Reading %", "43")
+  tab.click("Save")
+  expect tab.is_visible("No battery is ready")
+  tab.click("Make a short flight now")
+  expect tab.is_visible("Paddock, strips 1–2")
+  tab.click("Correct battery A")
+  tab.click("Set it aside: it's swollen or damaged")
+  tab.click("Save")
+  expect cards(tab) == ["43%", "Set aside"] and tab.is_disabled("Charge A")
+  expect tab.is_visible("No battery will be ready while there's light.")
+}
+
+test "two tabs share one charger and one aircraft" {
+  batteries = small_farm.batteries.map(battery => Battery { ..battery, charge: 90 })
+  first = open_plan(Plan { ..small_farm, batteries })
+  first.click("Rehearse it")
+  second = open_tab("/")
+  first.click("Charge B")
+  expect second.is_disabled("Charge A") and second.has_text(css(".rack"), "No free bay")
+  launch(second)
+  first.click("Land early")
+  second.click("Land early")
+  report(first, "Strip 2", 68)
+  expect not second.is_visible("Record the landing")
+  expect second.texts(css(".progress")) == ["2 of 20 strips covered · light until 15:00"]
+}

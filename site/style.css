@@ -13,7 +13,7 @@
   --unflown: light-dark(#f6edc8, #4a4630);
   --covered: light-dark(#66a564, #4b8f52);
   --overlapped: light-dark(#245c36, #a3dc9c);
-  --interrupted: light-dark(#d6452f, #f0705a);
+  --interrupted: light-dark(#b81e66, #f56fab);
   --flying: light-dark(#c2510c, #f5954a);
   --cooling: light-dark(#2f7fb5, #6db7e6);
   --charging: light-dark(#d9a514, #e3bb45);
@@ -91,8 +91,8 @@ main { display: grid; gap: 1rem; grid-template-columns: minmax(0, 1fr); padding-
 button.big { font-size: 1rem; min-height: 2.75rem }
 .eyebrow { color: var(--flying); font-size: 0.95rem; font-weight: 700 }
 .step header { display: grid; gap: 0.15rem }
-.step h2 { font-size: 1.6rem; margin: 0; overflow-wrap: anywhere }
-.step progress { accent-color: var(--flying); width: 100% }
+.step h2 { font-size: 1.6rem; margin: 0; padding: 0; overflow-wrap: anywhere }
+.step progress { width: 100% }
 .callout { background: var(--unflown); border-radius: 8px; padding: 0.55rem 0.75rem }
 .chores { list-style: none; margin: 0 }
 h1 time { color: var(--primary-text); font-variant-numeric: tabular-nums }

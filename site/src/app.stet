@@ -11,7 +11,11 @@ view Page() {
     <span class="title"><Icon name={icons.drone}/>"Survey Flight Day"</span>
   </header>
   <main>
-    if logbook.today is some(today) { <Flying today={today}/> } else { <Planning/> }
+    if logbook.today is some(today) and logbook.this_minute is some(this_minute) {
+      <Flying today={today} this_minute={this_minute}/>
+    } else {
+      <Planning/>
+    }
   </main>
   <toasts.ToastList/>
   <tooltips.Tooltips/>

@@ -12,11 +12,11 @@ var lead: Seconds = 0
 
 pub live is_rehearsal = store.outing?.is_rehearsal() else false
 
-pub live today = store.outing.map(outing => {
-  var day_now = outing.day
-  day_now.advance_to(outing.time(@wall_clock, @lead))
-  day_now
-})
+pub live today = store.outing.map(outing => outing.day_at(outing.time(@wall_clock, @lead)))
+
+// The map and the forecast are costly to work out, so they follow the clock only by the minute.
+live minute = (@today?.now else 0) / 60
+pub live this_minute = store.outing?.day_at(@minute * 60)
 
 task tick {
   run while store.outing is not none and not @is_rehearsal

@@ -1,6 +1,6 @@
 // Steps that the page tests share.
 import json
-import test_tabs { BrowserTab, css, open_blank_tab, wait }
+import test_tabs { BrowserTab, css, open_blank_tab, open_tab, wait }
 import ./rules/helpers { small_farm }
 import ./rules/plan { Plan }
 
@@ -54,4 +54,11 @@ pub fn fly(tab: BrowserTab, strip: Str, charge: Int) {
   launch(tab)
   tab.click("Skip to the landing")
   report(tab, strip, charge)
+}
+
+// Lets time pass with the page closed, which is much quicker to test than its ticking.
+pub fn come_back_after(tab: BrowserTab, time: Duration) -> BrowserTab {
+  tab.close()
+  wait(time)
+  open_tab("/")
 }

@@ -18,3 +18,9 @@ pub fn Outing.time(self, wall_clock: Moment, lead: Seconds) -> Seconds {
     :real(midnight) => wall_clock.seconds() - midnight.seconds()
   }
 }
+
+pub fn Outing.day_at(self, time: Seconds) -> Day {
+  var later = @day
+  later.advance_to(time)
+  later
+}

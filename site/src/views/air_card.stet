@@ -41,7 +41,7 @@ pub view AirCard(today: Day, launch: Launch) {
     }
   } else {
     <Progress launch={launch} expected={@expected} time_left={@time_left}/>
-    <button class="primary big" on.click={@has_landed = true}>
+    <button class="big" class.primary={not logbook.is_rehearsal} on.click={@has_landed = true}>
       <Icon name={icons.plane_landing}/>
       if logbook.is_rehearsal { "Land early" } else { "It has landed" }
     </button>

@@ -6,6 +6,7 @@ import ../rules/coverage
 import ../rules/day { Day }
 import ../rules/flight { Launch }
 import ../rules/forecast
+import ../rules/plan { Seconds }
 import ../words
 import ./air_card { AirCard }
 import ./farm_map { CoverageKey, FarmMap }
@@ -20,10 +21,10 @@ import ./track { Track }
 // A field and a battery that the pilot prefers to the recommended ones, for one flight.
 data Pick { flights_before: Size, field: Size, battery: Size }
 
-pub view Flying(today: Day) {
+pub view Flying(today: Day, this_minute: Day) {
   var pick: Pick? = none
   live advised = advice.advise(today)
-  live future = forecast.forecast(today)
+  live future = forecast.forecast(this_minute)
   live step: Step = if @pick is some(it)
       and it.flights_before == today.flights.size
       and today.offer(it.field, it.battery) is some(launch) {
@@ -65,7 +66,7 @@ pub view Flying(today: Day) {
     </div>
     <div class="stage">
       <Rack today={today} chores={@advised.chores}/>
-      <ProgressMap today={today} step={@step}/>
+      <ProgressMap today={this_minute} step={@step} now={today.now}/>
       <Timeline today={@future.day} now={today.now}/>
     </div>
   </div>
@@ -86,14 +87,14 @@ view Status(today: Day) {
   </div>
 }
 
-view ProgressMap(today: Day, step: Step) {
+view ProgressMap(today: Day, step: Step, now: Seconds) {
   live fitted = frame.around(today.plan.fields)
 
   <div class="panel map-panel">
     <Zoomable label="Map">
       <FarmMap today={today} frame={@fitted} label="The strips covered so far">
         if step is :fly(launch) | :flying(launch) {
-          <Track launch={launch} frame={@fitted} now={today.now}/>
+          <Track launch={launch} frame={@fitted} now={now}/>
         }
       </FarmMap>
     </Zoomable>

@@ -1,5 +1,7 @@
 import test_tabs { BrowserTab, css, wait }
-import ../steps { fly, launch, open_plan, open_small_farm, rehearse, report, start_at, tick_checks }
+import ../steps {
+  come_back_after, fly, launch, open_plan, open_small_farm, rehearse, report, start_at, tick_checks,
+}
 import ../rules/helpers { paddock, small_farm }
 import ../rules/plan { Battery, Field, Plan, Weather, Wind }
 
@@ -51,9 +53,7 @@ test "a real day waits for the light, and shortens its offer as the light goes" 
   expect headline(tab)[1] == "Paddock, strips 1–11"
 
   // Ten minutes are enough for six strips, which take 60 + 405 + 82 seconds.
-  tab.close()
-  wait(5h + 49m + 58s)
-  later = test_tabs.open_tab("/")
+  later = come_back_after(tab, 5h + 49m + 58s)
   expect headline(later)[1] == "Paddock, strips 1–6"
   wait(6m)
   expect headline(later)[1] == "Not enough light" and not later.is_visible("Launch")
@@ -143,11 +143,10 @@ test "a real landing assumes nothing, and isn't recorded until it's complete and
 }
 
 test "a real flight outlasts a reload, and is overdue once its time is up" {
-  tab = open_small_farm()
+  var tab = open_small_farm()
   start_at(tab, 10 * 60)
   launch(tab)
-  wait(15m)
-  tab.reload()
+  tab = come_back_after(tab, 15m)
   overdue = "It's overdue, and may be using its reserve. Bring it home."
   expect tab.texts(css(".step dd")) == ["Coming home", "10:15"] and not tab.is_visible(overdue)
   wait(1m)

@@ -1,5 +1,7 @@
 .budget { display: grid; gap: 0.4rem }
-.budget .legend { font-size: 0.8rem; gap: 0.1rem 0.6rem; justify-content: space-between }
+.budget .legend { font-size: 0.8rem; gap: 0.1rem 0.4rem; justify-content: space-between }
+.budget .legend li { gap: 0.25rem }
+.budget .legend li::before { width: 0.3rem }
 
 /* The bar is drawn as a battery, whose whole length is 100%. */
 .cell { border: 2px solid var(--foreground); border-radius: 6px; display: flex; height: 1.9rem; margin-inline-end: 6px; padding: 2px; position: relative }

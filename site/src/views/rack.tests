@@ -1,7 +1,9 @@
 import test_tabs { BrowserTab, css, open_tab, wait }
 import ../rules/helpers { small_farm }
 import ../rules/plan { Battery, Plan }
-import ../steps { fly, launch, open_plan, open_small_farm, rehearse, report, start_at }
+import ../steps {
+  come_back_after, fly, launch, open_plan, open_small_farm, rehearse, report, start_at,
+}
 
 with test_tabs
 
@@ -10,20 +12,19 @@ const lone_battery = Plan { ..small_farm, batteries: small_farm.batteries[..1] }
 fn cards(tab: BrowserTab) -> List<Text> { tab.texts(css(".level, .stage-words")) }
 
 test "on a real day, a battery can't be charged until fifteen minutes after it lands" {
-  tab = open_small_farm()
+  var tab = open_small_farm()
   start_at(tab, 10 * 60)
   launch(tab)
   expect cards(tab) == ["100%", "In the aircraft", "100%", "Full"] and tab.is_disabled("Charge A")
-  wait(2m)
+  tab = come_back_after(tab, 2m)
   tab.click("It has landed")
   report(tab, "Strip 1", 80)
   expect cards(tab)[..2] == ["80%", "Cooling, 15 min to go"]
-  wait(14m + 58s)
-  tab.reload()
+  tab = come_back_after(tab, 14m + 58s)
   expect cards(tab)[..2] == ["80%", "Cooling, 1 min to go"] and tab.is_disabled("Charge A")
   wait(3s)
   tab.click("Charge A")
-  wait(5m + 1s)
+  tab = come_back_after(tab, 5m + 1s)
   expect cards(tab)[..2] == ["≈90%", "Charging, 5 min to go"]
 
   // The pilot has to read it, and the estimate isn't put in the field.

@@ -11,10 +11,6 @@ pub view Track(launch: Launch, frame: Frame, now: Seconds) {
 
   <polyline class="casing" points={frame.outline(@path.map(waypoint => waypoint.point))}/>
   <polyline class="path" points={frame.outline(@path.map(waypoint => waypoint.point))}/>
-  <g class="start" transform="translate({frame.x(@start)} {frame.y(@start)})">
-    <rect x="-28" y="-10" width="56" height="20" rx="10"/>
-    <text>"Strip {launch.first() + 1}"</text>
-  </g>
   if now > launch.at {
     here = route.progress(@path, now - launch.at).point
     behind =
@@ -25,6 +21,11 @@ pub view Track(launch: Launch, frame: Frame, now: Seconds) {
       for x in [-7, 7] {
         for y in [-7, 7] { <circle cx={x} cy={y} r="4.5"/> }
       }
+    </g>
+  } else {
+    <g class="start" transform="translate({frame.x(@start)} {frame.y(@start)})">
+      <rect x="-28" y="-10" width="56" height="20" rx="10"/>
+      <text>"Strip {launch.first() + 1}"</text>
     </g>
   }
 }

@@ -57,6 +57,7 @@ main { display: grid; gap: 1rem; grid-template-columns: minmax(0, 1fr); padding-
   margin-inline-end: auto;
 }
 
+.tools { display: flex; flex-wrap: wrap; gap: 0.25rem 0.4rem }
 .intro { align-items: baseline; display: flex; flex-wrap: wrap; gap: 0.25rem 1rem }
 
 .panel { background: var(--card); border: 1px solid var(--border); border-radius: 12px; min-width: 0 }

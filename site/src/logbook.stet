@@ -1,15 +1,18 @@
 // The day that's under way: its clock, and the one path by which the pilot's steps are recorded.
+import extra/undo
 import widgets/toasts
 import ./rules/day { Day, Refusal }
 import ./rules/flight { Launch, Report }
 import ./rules/forecast
 import ./rules/outing { Outing }
-import ./rules/plan { Percent, Seconds }
+import ./rules/plan { Percent, Seconds, Weather }
 import ./store
 
 var wall_clock = Clock.now()
 var lead: Seconds = 0
+var history = undo.History<Outing>.new(max_steps: 50)
 
+pub live can_undo = @history.can_undo()
 pub live is_rehearsal = store.outing?.is_rehearsal() else false
 
 pub live today = store.outing.map(outing => outing.day_at(outing.time(@wall_clock, @lead)))
@@ -39,22 +42,42 @@ pub fn begin_real_day() {
 }
 
 fn begin(outing: Outing) {
-  @lead = 0
+  start_afresh()
   store.begin(outing)
 }
 
 // The clock is read again here, since a phone that has been asleep hasn't been ticking.
-fn record(step: pure fn(edit Day) fails Refusal) {
+fn record(name: Str, step: pure fn(edit Day) fails Refusal) {
   @wall_clock = Clock.now()
   (moment, ahead) = (@wall_clock, @lead)
-  store.change_outing(outing => {
+  before = store.change_outing(outing => {
     outing.day.advance_to(outing.time(moment, ahead))
+    unchanged = copy outing
     step(edit outing.day)
+    outing.last_step = name
+    unchanged
   }) catch refusal {
     return toasts.show(explain(refusal), kind: :error)
   }
 
   @lead = 0
+  @history.record(before else return)
+}
+
+pub fn undo_step() {
+  var outing = copy store.outing else return
+  name = copy outing.last_step
+  if not @history.undo(edit outing) { return }
+
+  @lead = 0
+  _ = store.change_outing(current => current = copy outing)
+  toasts.show("Undid {name}.")
+}
+
+// Called when the day is replaced, or changed by another tab, whose work Undo would erase.
+pub fn start_afresh() {
+  @lead = 0
+  @history.clear()
 }
 
 table explain(refusal: Refusal) -> Str {
@@ -67,26 +90,32 @@ table explain(refusal: Refusal) -> Str {
   :in_the_air        => "Record the landing first."
 }
 
-pub fn launch(shown: Launch) { record(it => it.launch(shown)) }
+pub fn launch(shown: Launch) { record("the launch", it => it.launch(shown)) }
 
 // A rehearsal then moves on by the time that it takes to get ready again.
 pub fn land(report: Report) {
   pause = if @is_rehearsal { forecast.turnaround } else { 0 }
-  record(it => {
+  record("the landing", it => {
     it.land(report)
     it.advance_to(it.now + pause)
   })
 }
 
-pub fn put_on_charge(battery: Size) { record(it => it.put_on_charge(battery)) }
+pub fn put_on_charge(battery: Size) {
+  record("putting a battery on charge", it => it.put_on_charge(battery))
+}
 
 pub fn shelve(battery: Size, charge: Percent, is_fit: Bool) {
-  record(it => it.shelve(battery, charge, is_fit: is_fit))
+  record("the battery's reading", it => it.shelve(battery, charge, is_fit: is_fit))
+}
+
+pub fn set_weather(weather: Weather) {
+  record("the change of weather", it => it.set_weather(weather))
 }
 
 // Runs a rehearsal's clock on, without saving at every tick.
 pub fn let_pass(time: Seconds) { @lead += time }
 
 pub fn skip_to(time: Seconds) {
-  if @is_rehearsal { record(it => it.advance_to(time)) }
+  if @is_rehearsal { record("the wait", it => it.advance_to(time)) }
 }

@@ -2,6 +2,7 @@
 import json { Json }
 import storage
 import widgets/toasts
+import ./logbook
 import ./rules/example
 import ./rules/ground
 import ./rules/outing { Outing }
@@ -10,7 +11,11 @@ import ./rules/plan { Battery, Field, Plan }
 data Saved { plan: Plan, outing: Outing? = none }
 Saved is Json
 
-live slot = storage.slot("flight-day", Saved { plan: example.farm })
+live slot = storage.slot(
+  "flight-day",
+  Saved { plan: example.farm },
+  on.outside_change: logbook.start_afresh(),
+)
 
 pub live plan = @slot.value.plan
 pub live outing = @slot.value.outing
@@ -20,9 +25,13 @@ pub fn begin(new: Outing) {
   @slot.change(saved => if saved.outing is none { saved.outing = new })
 }
 
-// Nothing is saved if the change fails.
-pub fn change_outing<E>(change: pure fn(edit Outing) fails E) fails E {
-  @slot.change(saved => if edit saved.outing is some(current) { change(edit current) })
+// Nothing is saved if the change fails. Returns none if no day is under way.
+pub fn change_outing<R: Owned, E>(change: pure fn(edit Outing) -> R fails E) -> R? fails E {
+  @slot.change(saved => if edit saved.outing is some(current) {
+    some(change(edit current))
+  } else {
+    none
+  })
 }
 
 pub fn change_plan(change: pure fn(edit Plan)) { @slot.change(saved => change(edit saved.plan)) }

@@ -6,7 +6,8 @@ import ./plan { Seconds }
 // A real day counts its seconds from `midnight`. A rehearsal's clock moves only when it's told to.
 pub type Timing = rehearsal | real(midnight: Moment)
 
-pub data Outing { day: Day, timing: Timing }
+// `last_step` names what was recorded last, for Undo to say what it took back.
+pub data Outing { day: Day, timing: Timing, last_step: Text = "" }
 pub Outing is Json
 
 pub fn Outing.is_rehearsal(self) -> Bool { @timing == :rehearsal }

@@ -16,6 +16,7 @@ import ./launch_card { LaunchCard }
 import ./planning { verdict }
 import ./rack { Rack }
 import ./timeline { Timeline }
+import ./toolbar { Toolbar }
 import ./track { Track }
 
 // A field and a battery that the pilot prefers to the recommended ones, for one flight.
@@ -41,7 +42,7 @@ pub view Flying(today: Day, this_minute: Day) {
     })
   }
 
-  <Status today={today}/>
+  <Toolbar today={today}/>
   <div class="workspace is-under-way">
     <div class="side">
       <section class="panel padded step" aria-label="Next step">
@@ -69,21 +70,6 @@ pub view Flying(today: Day, this_minute: Day) {
       <ProgressMap today={this_minute} step={@step} now={today.now}/>
       <Timeline today={@future.day} now={today.now}/>
     </div>
-  </div>
-}
-
-view Status(today: Day) {
-  tally = coverage.farm_tally(today)
-
-  <div class="intro">
-    <h1>
-      if logbook.is_rehearsal { "Rehearsal" } else { "Flight day" } " "
-      <time>{words.clock(today.now)}</time>
-    </h1>
-    <p class="muted progress">
-      "{tally.covered} of {words.strips(tally.strips)} covered · "
-      "light until {words.clock(today.plan.weather.light.end())}"
-    </p>
   </div>
 }
 

@@ -1,0 +1,59 @@
+// The clock, the progress so far, and what the pilot can do at any point in the day.
+import icons { Icon }
+import widgets/dialog
+import ../logbook
+import ../rules/coverage
+import ../rules/day { Day }
+import ../rules/plan { Plan }
+import ../words
+import ./settings { WeatherFields }
+
+pub view Toolbar(today: Day) {
+  var is_changing_weather = false
+
+  tally = coverage.farm_tally(today)
+
+  <div class="heading">
+    <div class="intro">
+      <h1>
+        if logbook.is_rehearsal { "Rehearsal" } else { "Flight day" } " "
+        <time>{words.clock(today.now)}</time>
+      </h1>
+      <p class="muted progress">
+        "{tally.covered} of {words.strips(tally.strips)} covered · "
+        "light until {words.clock(today.plan.weather.light.end())}"
+      </p>
+    </div>
+    <div class="tools">
+      <button class="ghost" disabled={not logbook.can_undo} on.click={logbook.undo_step()}>
+        <Icon name={icons.undo_2}/>"Undo"
+      </button>
+      <button class="ghost" on.click={@is_changing_weather = true}>
+        <Icon name={icons.wind}/>"Weather"
+      </button>
+    </div>
+  </div>
+  if @is_changing_weather {
+    <WeatherForm plan={today.plan} on.close={@is_changing_weather = false}/>
+  }
+}
+
+view WeatherForm(plan: Plan, on.close) {
+  var draft = plan.weather
+
+  fn save() {
+    logbook.set_weather(@draft)
+    on.close()
+  }
+
+  <dialog.Dialog aria-label="The weather now" on.close={on.close()}>
+    <h2>"The weather now"</h2>
+    <form on.submit={save()}>
+      <WeatherFields weather={@draft} gear={plan.gear} on.change={@draft = value}/>
+      <footer>
+        <button class="primary">"Save"</button>
+        <button type="button" on.click={on.close()}>"Cancel"</button>
+      </footer>
+    </form>
+  </dialog.Dialog>
+}

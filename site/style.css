@@ -104,3 +104,10 @@ h1 time { color: var(--primary-text); font-variant-numeric: tabular-nums }
 @media (width < 60rem) {
   .workspace, .workspace.is-under-way { grid-template-columns: minmax(0, 1fr) }
 }
+
+@media print {
+  html, body { background: none }
+  main { print-color-adjust: exact }
+  .masthead, .tools, main button { display: none }
+  .panel { break-inside: avoid }
+}

@@ -22,7 +22,7 @@ live minute = (@today?.now else 0) / 60
 pub live this_minute = store.outing?.day_at(@minute * 60)
 
 task tick {
-  run while store.outing is not none and not @is_rehearsal
+  run while store.outing?.is_over == false and not @is_rehearsal
 
   loop {
     @wall_clock = Clock.now()
@@ -118,4 +118,26 @@ pub fn let_pass(time: Seconds) { @lead += time }
 
 pub fn skip_to(time: Seconds) {
   if @is_rehearsal { record("the wait", it => it.advance_to(time)) }
+}
+
+// Ends a rehearsal as the forecast says that it would go.
+pub fn play_out() {
+  if not @is_rehearsal { return }
+  record("playing out the rest", it => it = forecast.forecast(it).day)
+  end()
+}
+
+pub fn end() {
+  _ = store.change_outing(outing => outing.is_over = outing.day.airborne is none)
+}
+
+pub fn reopen() {
+  @wall_clock = Clock.now()
+  _ = store.change_outing(outing => outing.is_over = false)
+}
+
+// Puts the day away, and goes back to the plan.
+pub fn close() {
+  start_afresh()
+  store.close_outing()
 }

@@ -25,6 +25,8 @@ pub fn begin(new: Outing) {
   @slot.change(saved => if saved.outing is none { saved.outing = new })
 }
 
+pub fn close_outing() { @slot.change(saved => saved.outing = none) }
+
 // Nothing is saved if the change fails. Returns none if no day is under way.
 pub fn change_outing<R: Owned, E>(change: pure fn(edit Outing) -> R fails E) -> R? fails E {
   @slot.change(saved => if edit saved.outing is some(current) {

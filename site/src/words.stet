@@ -1,6 +1,6 @@
 // How times, strips and the like are written on the page.
 import unicode
-import ./rules/flight { Launch }
+import ./rules/flight { Flight, Launch }
 import ./rules/plan { Bearing, Seconds, Wind }
 
 pub fn clock(time: Seconds) -> Text {
@@ -22,6 +22,13 @@ pub fn strip_range(first: Int, count: Int) -> Text {
 pub fn mission(launch: Launch) -> Text {
   noun = if launch.sortie.count == 1 { "strip" } else { "strips" }
   "{launch.sortie.course.field.name}, {noun} {strip_range(launch.first(), launch.sortie.count)}"
+}
+
+// The strips that a flight finished.
+pub fn finished(flown: Flight) -> Text {
+  count = flown.report.finished
+  range = if count == 0 { "none" } else { strip_range(flown.launch.first(), count) }
+  if flown.is_cut_short() { "{range}, landed early" } else { range }
 }
 
 pub fn strips(count: Int) -> Text { count.with_noun("strip", "strips") }

@@ -7,7 +7,7 @@ import ./plan { Seconds }
 pub type Timing = rehearsal | real(midnight: Moment)
 
 // `last_step` names what was recorded last, for Undo to say what it took back.
-pub data Outing { day: Day, timing: Timing, last_step: Text = "" }
+pub data Outing { day: Day, timing: Timing, last_step: Text = "", is_over: Bool = false }
 pub Outing is Json
 
 pub fn Outing.is_rehearsal(self) -> Bool { @timing == :rehearsal }

@@ -23,6 +23,9 @@ pub view HoldCard(today: Day, hold: Hold, chores: [Chore], next: Launch?, on.pic
       <Icon name={icons.fast_forward}/>"Skip to {words.clock(time)}"
     </button>
   }
+  if hold is :finished | :out_of_reach | :too_dark {
+    <button class="primary big" on.click={logbook.end()}>"See the coverage"</button>
+  }
   if advice.best_of(today.open_fields().flat_map(field => advice.offers(today, field)))
       is some(hop) {
     <button class="ghost" on.click={on.pick(hop)}>"Make a short flight now"</button>
@@ -41,7 +44,7 @@ table title(hold: Hold) -> Str {
 fn detail(today: Day, hold: Hold, next: Launch?) -> Text {
   (gear, weather) = (today.plan.gear, today.plan.weather)
   match hold {
-    :finished => "End the day to see the coverage diagram."
+    :finished => "That was the last flight. Let the batteries cool before you charge them."
     :too_windy => {
       limit = route.wind_limit(gear.airspeed)
       "The wind is {weather.wind.speed} m/s, and the limit is {limit}. Enter it again when it drops."

@@ -31,6 +31,14 @@ pub view Toolbar(today: Day) {
       <button class="ghost" on.click={@is_changing_weather = true}>
         <Icon name={icons.wind}/>"Weather"
       </button>
+      if logbook.is_rehearsal {
+        <button class="ghost" on.click={logbook.play_out()}>
+          <Icon name={icons.fast_forward}/>"Play out the rest"
+        </button>
+      }
+      <button disabled={today.airborne is not none} on.click={logbook.end()}>
+        <Icon name={icons.flag}/>"End the day"
+      </button>
     </div>
   </div>
   if @is_changing_weather {

@@ -1,0 +1,94 @@
+// The end of the day: what was covered, and where to pick up what wasn't.
+import icons { Icon }
+import locale
+import extra/zoomable { Zoomable }
+import widgets/dialog
+import ../logbook
+import ../rules/coverage
+import ../rules/day { Day }
+import ../rules/outing { Outing }
+import ../words
+import ./farm_map { CoverageKey, FarmMap }
+import ./frame
+import ./strip_diagram { StripDiagram }
+import ./timeline { Timeline }
+
+pub view Summary(outing: Outing) {
+  today = outing.day
+
+  <div class="heading">
+    <div class="intro">
+      <h1>"Coverage"</h1>
+      <p class="muted">
+        match outing.timing {
+          :rehearsal => "A rehearsal. Nothing was really flown."
+          :real(midnight) => "{locale.moment_date(midnight + 12h, :long)}"
+        }
+      </p>
+    </div>
+    <div class="tools">
+      <button class="ghost" on.click={logbook.reopen()}>
+        <Icon name={icons.undo_2}/>"Back to flying"
+      </button>
+      <button class="ghost" on.click={Window.print()}><Icon name={icons.printer}/>"Print"</button>
+      if outing.is_rehearsal() {
+        <button class="primary" on.click={logbook.close()}>"Back to the plan"</button>
+      } else {
+        <button class="primary" on.click={ask_to_close()}>"Plan the next day"</button>
+      }
+    </div>
+  </div>
+  <div class="workspace">
+    <div class="stage">
+      <div class="panel map-panel">
+        <Zoomable label="Coverage map">
+          <FarmMap
+            today={today}
+            frame={frame.around(today.plan.fields)}
+            label="The strips that were covered"
+          >
+            ""
+          </FarmMap>
+        </Zoomable>
+        <CoverageKey/>
+      </div>
+      <Timeline today={today}/>
+    </div>
+    <div class="side">
+      <Totals today={today}/>
+      <section class="panel padded" aria-label="Strips of each field">
+        for position, field in today.plan.fields { <StripDiagram today={today} field={position}/> }
+        <p class="hint">"Each numbered bar is a flight, under the strips that it finished."</p>
+      </section>
+    </div>
+  </div>
+}
+
+action ask_to_close() {
+  skip if running
+
+  detail = "Today's diagram and log will be cleared, so print them first if you need them."
+  if await dialog.confirm("Plan the next day?", detail: detail, accept: "Clear and plan") {
+    logbook.close()
+  }
+}
+
+view Totals(today: Day) {
+  tally = coverage.farm_tally(today)
+  air_time = today.flights.sum(flown => flown.landed_at - flown.launch.at)
+
+  <section class="panel padded" aria-label="Totals">
+    <dl class="figures">
+      <div><dt>"Covered"</dt><dd>{words.hectares(tally.hectares)}</dd></div>
+      <div><dt>"Flights"</dt><dd>"{today.flights.size}"</dd></div>
+      <div><dt>"In the air"</dt><dd>{words.duration(air_time)}</dd></div>
+    </dl>
+    <p class="verdict" class.is-short={not tally.is_complete()}>
+      if tally.is_complete() {
+        "Every strip is covered."
+      } else {
+        "Still to fly: {tally.strips - tally.covered} of {words.strips(tally.strips)}."
+      }
+    </p>
+  </section>
+}

@@ -10,6 +10,7 @@ import ../rules/plan { Seconds }
 import ../words
 import ./air_card { AirCard }
 import ./farm_map { CoverageKey, FarmMap }
+import ./flight_log { FlightLog }
 import ./frame
 import ./hold_card { HoldCard }
 import ./launch_card { LaunchCard }
@@ -71,6 +72,7 @@ pub view Flying(today: Day, this_minute: Day) {
       <Timeline today={@future.day} now={today.now}/>
     </div>
   </div>
+  if not today.flights.is_empty() { <FlightLog today={this_minute}/> }
 }
 
 view ProgressMap(today: Day, step: Step, now: Seconds) {

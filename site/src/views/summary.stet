@@ -9,6 +9,7 @@ import ../rules/day { Day }
 import ../rules/outing { Outing }
 import ../words
 import ./farm_map { CoverageKey, FarmMap }
+import ./flight_log { FlightLog }
 import ./frame
 import ./strip_diagram { StripDiagram }
 import ./timeline { Timeline }
@@ -62,6 +63,7 @@ pub view Summary(outing: Outing) {
       </section>
     </div>
   </div>
+  <FlightLog today={today}/>
 }
 
 action ask_to_close() {

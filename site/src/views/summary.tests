@@ -69,3 +69,11 @@ test "a real day is cleared only once that's confirmed" {
   tab.click("Clear and plan")
   expect tab.is_visible("Plan the day")
 }
+
+test "the log lists each flight as it was reported" {
+  tab = broken_day()
+  expect tab.texts(css("tbody td")) == [
+    "1", "09:00–09:15", "Paddock", "1–4, landed early", "A", "34", "66",
+    "2", "09:18–09:33", "Paddock", "4–9, landed early", "B", "55", "45",
+  ]
+}

@@ -38,7 +38,7 @@ pub fn begin_real_day() {
   @wall_clock = Clock.now()
   now = (@wall_clock.seconds() + Window.utc_offset_minutes() * 60).floor_mod(24 * 3600)
   midnight = Moment.from_seconds(@wall_clock.seconds() - now)
-  begin(Outing { day: Day(store.plan, now), timing: :real(midnight) })
+  begin(Outing { day: Day(store.plan, now, midnight: midnight.seconds()), timing: :real(midnight) })
 }
 
 fn begin(outing: Outing) {

@@ -5,6 +5,7 @@ import widgets/toasts
 import ./logbook
 import ./rules/example
 import ./rules/ground
+import ./rules/next_day
 import ./rules/outing { Outing }
 import ./rules/plan { Battery, Field, Plan }
 
@@ -25,7 +26,13 @@ pub fn begin(new: Outing) {
   @slot.change(saved => if saved.outing is none { saved.outing = new })
 }
 
-pub fn close_outing() { @slot.change(saved => saved.outing = none) }
+pub fn close_outing() {
+  @slot.change(saved => {
+    if saved.outing.take() is some(closed) and closed.timing is :real(midnight) {
+      next_day.carry_over(closed.day, midnight.seconds(), edit saved.plan)
+    }
+  })
+}
 
 // Nothing is saved if the change fails. Returns none if no day is under way.
 pub fn change_outing<R: Owned, E>(change: pure fn(edit Outing) -> R fails E) -> R? fails E {

@@ -4,11 +4,13 @@ import ./day { Day }
 pub type Mark = unflown | interrupted | covered | overlapped
 
 pub fn mark(today: Day, field: Size, strip: Size) -> Mark {
+  spec is_finished_today = any flown in today.flights { flown.finished_strip(field, strip) }
   claim (result is :covered | :overlapped)
-    == any flown in today.flights { flown.finished_strip(field, strip) }
+    == (is_finished_today or strip < today.plan.covered_earlier(field))
 
   if strip < today.covered[field] {
-    passes = today.flights.count(flown => flown.finished_strip(field, strip))
+    earlier_passes = if strip < today.plan.covered_earlier(field) { 1 } else { 0 }
+    passes = earlier_passes + today.flights.count(flown => flown.finished_strip(field, strip))
     return if passes > 1 { :overlapped } else { :covered }
   }
 

@@ -31,17 +31,20 @@ pub type Day {
   pub readonly charges: List<Charge> = [],
 }
   claim @packs.size == @plan.batteries.size and @covered.size == @plan.fields.size
-  // A strip is covered only if some flight finished it, and every finished strip is covered.
+  // A strip is covered only if some flight finished it, today or on an earlier day, and every
+  // finished strip is covered.
   // allow(slow-guard): A day has tens of flights, and a field at most 600 strips.
   claim every field, count in @covered {
-    every strip in 0..count {
+    every strip in @plan.covered_earlier(field)..count {
       any flown in @flights { flown.finished_strip(field, strip) }
     }
   }
   claim every flown in @flights {
     flown.launch.field < @covered.size and flown.end() <= @covered[flown.launch.field]
   }
-  claim every field, count in @covered { count <= @plan.strip_count(field) }
+  claim every field, count in @covered {
+    @plan.covered_earlier(field) <= count <= @plan.strip_count(field)
+  }
   // The flight in the air began on the last covered strip, and its battery is in the aircraft.
   claim if @airborne is some(launch) {
     launch.field < @covered.size
@@ -63,13 +66,20 @@ pub type Day {
 
 pub Day is Json
 
-pub fn Day.new(plan: Plan, now: Seconds) -> Day {
-  Day {
-    plan,
-    now,
-    packs: plan.batteries.map(it => Pack { charge: it.charge, place: :shelf, cool_at: now }),
-    covered: List.filled(plan.fields.size, 0),
+// A real day has a `midnight`, in seconds since 1970, since its batteries may still be warm from a
+// day that has only just ended.
+pub fn Day.new(plan: Plan, now: Seconds, midnight: Int? = none) -> Day {
+  claim if midnight is some(start) {
+    every i, battery in plan.batteries { start + result.packs[i].cool_at >= battery.cool_at }
   }
+
+  packs = plan.batteries.map(battery => {
+    cool_at = if midnight is some(start) { max(now, battery.cool_at - start) } else { now }
+    Pack { charge: battery.charge, place: :shelf, cool_at }
+  })
+
+  covered = plan.fields.map(field => field.covered_earlier(plan.gear.spacing))
+  Day { plan, now, packs, covered }
 }
 
 // The day's clock never runs backward, even if the device's does.

@@ -26,10 +26,18 @@ pub data Field {
   heading: Bearing,
   east: Offset,
   north: Offset,
+  earlier: Earlier? = none,
 }
 
-// `minutes` is how long the pilot expects it to fly, from full to empty.
-pub data Battery { key id: Int, name: Text, minutes: Minutes, charge: Percent }
+// All that decides where a field's strips lie in it.
+pub data Layout { length: Side, width: Side, heading: Bearing, strips: Size }
+
+// How many of a field's strips were covered on earlier days, and how they were laid out then.
+pub data Earlier { covered: Size, layout: Layout } where covered <= layout.strips
+
+// `minutes` is how long the pilot expects it to fly, from full to empty. `cool_at` is when it had
+// cooled from its last flight on an earlier day, in seconds since 1970.
+pub data Battery { key id: Int, name: Text, minutes: Minutes, charge: Percent, cool_at: Int = 0 }
 
 pub data Gear {
   airspeed: Airspeed,
@@ -55,6 +63,15 @@ pub fn Field.strip_count(self, spacing: Spacing) -> Size {
   (@width + spacing - 1) / spacing
 }
 
+pub fn Field.layout(self, spacing: Spacing) -> Layout {
+  Layout { length: @length, width: @width, heading: @heading, strips: @strip_count(spacing) }
+}
+
+// Strips that have since been laid out differently aren't the ones that were flown.
+pub fn Field.covered_earlier(self, spacing: Spacing) -> Size {
+  if @earlier is some(it) and it.layout == @layout(spacing) { it.covered } else { 0 }
+}
+
 pub fn Field.hectares(self) -> F64 { F64(@length * @width) / 10_000.0 }
 
 pub fn Gear.cooling_time(self) -> Seconds { @cooling_minutes * 60 }
@@ -66,3 +83,7 @@ pub fn Light.start(self) -> Seconds { @from * 60 }
 pub fn Light.end(self) -> Seconds { @until * 60 }
 
 pub fn Plan.strip_count(self, field: Size) -> Size { @fields[field].strip_count(@gear.spacing) }
+
+pub fn Plan.covered_earlier(self, field: Size) -> Size {
+  @fields[field].covered_earlier(@gear.spacing)
+}

@@ -28,6 +28,8 @@ pub view FieldList(plan: Plan) {
             <small>
               "{field.length} × {field.width} m · {words.hectares(field.hectares())} · "
               {words.strips(field.strip_count(plan.gear.spacing))}
+              earlier = field.covered_earlier(plan.gear.spacing)
+              if earlier > 0 { ", {earlier} covered already" }
             </small>
           </div>
           <RowButtons
@@ -43,6 +45,9 @@ pub view FieldList(plan: Plan) {
     <button on.click={@editing = store.new_field()}><Icon name={icons.plus}/>"Add a field"</button>
     if plan.fields.size > 1 { <span class="hint">"They're flown in this order."</span> }
   </div>
+  if plan.fields.any(field => field.covered_earlier(plan.gear.spacing) > 0) {
+    <button class="ghost" on.click={ask_to_start_over()}>"Start the survey over"</button>
+  }
   if @editing is some(field) {
     <FieldForm
       key={field.id}
@@ -50,6 +55,18 @@ pub view FieldList(plan: Plan) {
       others={plan.fields.filter(it => it.id != field.id)}
       on.close={@editing = none}
     />
+  }
+}
+
+action ask_to_start_over() {
+  skip if running
+
+  if await dialog.confirm(
+    "Forget the strips that are covered already?",
+    accept: "Forget them",
+    is_destructive: true,
+  ) {
+    store.change_plan(plan => for edit field in plan.fields { field.earlier = none })
   }
 }
 

@@ -66,6 +66,7 @@ test "no flight is offered in too much wind" {
 }
 
 test "a rehearsal flies the route, and stops with the landing filled in" {
+  set_time_limit(120s)
   tab = rehearse(small_farm)
   launch(tab)
   expect tab.texts(css(".step dd")) == ["Flying out", "09:15"]

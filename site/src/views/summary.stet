@@ -69,7 +69,8 @@ pub view Summary(outing: Outing) {
 action ask_to_close() {
   skip if running
 
-  detail = "Today's diagram and log will be cleared, so print them first if you need them."
+  detail = "Today's log will be cleared, so print it first if you need it. An unfinished survey "
+    + "carries on where it stopped, and a battery that you set aside is taken off the list."
   if await dialog.confirm("Plan the next day?", detail: detail, accept: "Clear and plan") {
     logbook.close()
   }

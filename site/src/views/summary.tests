@@ -1,6 +1,6 @@
 import test_tabs { BrowserTab, css }
 import ../rules/helpers { small_farm }
-import ../steps { fly, launch, open_small_farm, rehearse, start_at }
+import ../steps { fly, launch, open_small_farm, rehearse, report, start_at }
 
 with test_tabs
 
@@ -76,4 +76,22 @@ test "the log lists each flight as it was reported" {
     "1", "09:00–09:15", "Paddock", "1–4, landed early", "A", "34", "66",
     "2", "09:18–09:33", "Paddock", "4–9, landed early", "B", "55", "45",
   ]
+}
+
+test "an unfinished survey carries on, with its warm battery, until it's started over" {
+  tab = open_small_farm()
+  start_at(tab, 10 * 60)
+  launch(tab)
+  tab.click("It has landed")
+  report(tab, "Strip 4", 66)
+  for button in ["End the day", "Plan the next day", "Clear and plan"] { tab.click(button) }
+  expect tab.texts(css(".plan-row small"))
+    == ["600 × 800 m · 48.0 ha · 20 strips, 4 covered already"]
+
+  tab.click("Start the day")
+  expect tab.is_visible("Paddock, strips 4–13") and tab.is_disabled("Charge A")
+  for button in ["End the day", "Plan the next day", "Clear and plan"] { tab.click(button) }
+  tab.click("Start the survey over")
+  tab.click("Forget them")
+  expect tab.texts(css(".plan-row small")) == ["600 × 800 m · 48.0 ha · 20 strips"]
 }

@@ -1,0 +1,50 @@
+import ./coverage
+import ./day { Refusal }
+import ./helpers { fly, nine_o_clock, small_farm }
+
+const midnight = 1_800_000_000
+
+// The plan after one flight, which landed at 09:10 with four strips covered.
+fn plan_after_one_flight() -> Plan {
+  var today = Day(small_farm, nine_o_clock, midnight: midnight), plan = small_farm
+  fly(edit today, 0, 4, 66)
+  carry_over(today, midnight, edit plan)
+  plan
+}
+
+test "the next day resumes with an overlap too" {
+  var tomorrow = Day(plan_after_one_flight(), nine_o_clock, midnight: midnight + 24 * 3600)
+  expect tomorrow.offer(0, 1)?.first() == 3 and tomorrow.packs.map(pack => pack.charge) == [66, 100]
+  fly(edit tomorrow, 1, 2, 77)
+  expect [2, 3, 4].map(strip => coverage.mark(tomorrow, 0, strip))
+    == [:covered, :overlapped, :covered]
+}
+
+test "beginning a new day doesn't cool a battery" {
+  var again = Day(plan_after_one_flight(), nine_o_clock + 24 * 60, midnight: midnight)
+  expect again.put_on_charge(0) fails Refusal.still_warm
+  again.advance_to(nine_o_clock + 25 * 60)
+  again.put_on_charge(0)
+}
+
+test "earlier strips count only while they lie where they did" {
+  field = plan_after_one_flight().fields[0]
+  expect Field { ..field, east: 0, name: "Moved" }.covered_earlier(40) == 4
+  expect field.covered_earlier(50) == 0
+  for changed in [
+    Field { ..field, heading: 180 },
+    Field { ..field, length: 601 },
+    Field { ..field, width: 799 },
+  ] {
+    expect changed.covered_earlier(40) == 0
+  }
+}
+
+test "a finished farm starts over, without the battery that was set aside" {
+  var today = Day(small_farm, nine_o_clock), plan = small_farm
+  fly(edit today, 0, 11, 21)
+  fly(edit today, 1, 10, 26)
+  today.shelve(0, 21, is_fit: false)
+  carry_over(today, midnight, edit plan)
+  expect plan.covered_earlier(0) == 0 and plan.batteries.map(battery => battery.name) == ["B"]
+}

@@ -39,6 +39,15 @@ test "a heavy flight shortens the next one" {
   expect today.pace(1).drain == 149 and today.offered_strips(1) == (4, 9)
 }
 
+test "a flight that finished no strip counts only if it used more than a whole one takes" {
+  // Out, along the first strip and home is 255 seconds, which is rated at 22%.
+  for (used, drain) in [(5, 100), (22, 100), (34, 160)] {
+    var today = Day(small_farm, nine_o_clock)
+    fly(edit today, 0, 0, 100 - used)
+    expect today.pace(0).drain == drain
+  }
+}
+
 test "a flight that wasn't typical doesn't change the estimates" {
   var today = Day(small_farm, nine_o_clock)
   today.launch(today.offer(0, 0) else panic("no offer"))

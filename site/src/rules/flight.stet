@@ -43,12 +43,16 @@ pub fn Flight.used(self) -> Percent { @launch.sortie.limits.charge - @report.cha
 // What the flight says about its battery, if anything. It gets no credit for a strip that it left
 // unfinished, so an early landing errs toward a heavier drain.
 pub fn Flight.sample(self) -> Sample? {
+  limits = @launch.sortie.limits
   sample = Sample {
     battery: @launch.battery,
-    minutes: @launch.sortie.limits.pace.minutes,
-    time: @launch.sortie.course.route(@report.finished).duration(),
+    minutes: limits.pace.minutes,
+    time: @launch.sortie.course.route(max(@report.finished, 1)).duration(),
     used: @used(),
   }
 
-  if @report.is_typical and sample.is_telling() { sample } else { none }
+  // If it finished nothing, the unfinished strip may be most of what it flew, and leaving that out
+  // could ground a sound battery. So it counts only if even the whole strip can't explain the use.
+  is_explained = @report.finished == 0 and sample.used <= limits.pace.cost(sample.time)
+  if @report.is_typical and sample.is_telling() and not is_explained { sample } else { none }
 }

@@ -48,7 +48,7 @@ pub fn learned_drain(samples: [Sample], battery: Size) -> Drain {
   if samples.is_empty() { return rated_drain }
 
   latest = samples[max(samples.size - flights_to_average, 0)..]
-  average = latest.sum(sample => sample.drain()).ceil_div(latest.size)
+  average = latest.sum(sample => max(sample.drain(), lowest_drain)).ceil_div(latest.size)
   own = samples.last_where(sample => sample.battery == battery)?.drain() else 0
   max(max(own, average), lowest_drain)
 }

@@ -27,6 +27,7 @@ test "a good battery is marked down when the latest flights are heavy" {
 test "a reading that's too good to be true gains only a little" {
   expect learned_drain([half_flight(0, 48)], 0) == 96
   expect learned_drain([half_flight(0, 0)], 0) == 90
+  expect learned_drain([half_flight(0, 70), half_flight(1, 0)], 2) == 115
 }
 
 test "a hop says nothing, unless the battery sagged" {

@@ -1,6 +1,6 @@
 @import "stet/look";
 
-@palette { color: #2f6b3f; gray: warm }
+@palette { color: #2f6b3f }
 
 /* Each color means one thing, on the map, in the timeline and on the cards. */
 :root {
@@ -60,7 +60,7 @@ main { display: grid; gap: 1rem; grid-template-columns: minmax(0, 1fr); padding-
 .tools { display: flex; flex-wrap: wrap; gap: 0.25rem 0.4rem }
 .intro { align-items: baseline; display: flex; flex-wrap: wrap; gap: 0.25rem 1rem }
 
-.panel { background: var(--card); border: 1px solid var(--border); border-radius: 12px; min-width: 0 }
+.panel { --background: var(--card); background: var(--card); border: 1px solid var(--border); border-radius: 12px; min-width: 0 }
 .padded { display: grid; gap: 0.9rem; grid-template-columns: minmax(0, 1fr); padding: 1.1rem }
 .map-panel { overflow: hidden }
 .map-panel .map-key { padding: 0.5rem 1.1rem }
@@ -96,6 +96,7 @@ button.big { font-size: 1rem; min-height: 2.75rem }
 .step progress { width: 100% }
 .callout { background: var(--unflown); border-radius: 8px; padding: 0.55rem 0.75rem }
 .chores { list-style: none; margin: 0 }
+.step:focus { outline: none }
 h1 time { color: var(--primary-text); font-variant-numeric: tabular-nums }
 
 .verdict { border-inline-start: 3px solid var(--covered); padding-inline-start: 0.6rem }
@@ -103,6 +104,16 @@ h1 time { color: var(--primary-text); font-variant-numeric: tabular-nums }
 
 @media (width < 60rem) {
   .workspace, .workspace.is-under-way { grid-template-columns: minmax(0, 1fr) }
+}
+
+/* On a phone, the zoom buttons would cover the fields, and the map can be pinched. */
+@media (width < 40rem) {
+  .map-panel button { display: none }
+  .tools button { padding-inline: 0.5rem }
+}
+
+@media (prefers-reduced-motion: reduce) {
+  * { transition: none !important }
 }
 
 @media print {

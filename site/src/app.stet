@@ -10,13 +10,26 @@ import ./views/planning { Planning }
 import ./views/summary { Summary }
 
 view Page() {
-  <header class="masthead">
+  // Each screen opens at its top, wherever the last one was left.
+  task scroll_to_top {
+    restart on store.outing?.is_over
+
+    Window.scroll_to("masthead")
+  }
+
+  <header id="masthead" class="masthead">
     <span class="title"><Icon name={icons.drone}/>"Survey Flight Day"</span>
-    if logbook.is_rehearsal {
+    if logbook.is_rehearsal and store.outing?.is_over == false {
       <button class="small" on.click={logbook.close()}>"Stop rehearsing"</button>
     }
   </header>
   <main>
+    if store.is_unreadable {
+      <p class="alert warning" role="alert">
+        "What this browser had saved couldn't be read, so this is the example farm. If you were "
+        "flying, treat every battery as warm."
+      </p>
+    }
     if store.outing is some(outing) and outing.is_over {
       <Summary outing={outing}/>
     } else if logbook.today is some(today) and logbook.this_minute is some(this_minute) {

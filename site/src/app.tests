@@ -1,4 +1,7 @@
-import test_tabs { css, open_tab }
+import test_tabs { BrowserTab, css, open_tab }
+import ./rules/example
+import ./rules/plan { Battery, Field, Gear, Light, Plan, Weather }
+import ./steps { come_back_after, launch, open_plan, open_small_farm, start_at, tick_checks }
 
 with test_tabs
 
@@ -15,4 +18,64 @@ test "the timeline has a lane for each battery, and a bar for each flight" {
   tab = open_tab("/")
   expect tab.texts(css(".lane:has(.track) b")) == ["A", "B", "C"]
   expect tab.texts(css(".bar.flying")).sorted() == ["1", "2", "3", "4", "5", "6"]
+}
+
+test "a large farm is planned, flown and summed up" {
+  set_time_limit(120s)
+  fields = List.filled_by(16, id => {
+    (east, north) = (id % 4 * 800 - 1200, id / 4 * 800 - 1200)
+    Field { id, name: "Field {id}", length: 500, width: 700, heading: 0, east, north }
+  })
+
+  tab = open_plan(Plan {
+    fields,
+    batteries: List.filled_by(10, id => Battery { id, name: "{id}", minutes: 30, charge: 100 }),
+    gear: Gear { ..example.farm.gear, spacing: 10, bays: 6 },
+    weather: Weather { ..example.farm.weather, light: Light { from: 5 * 60, until: 21 * 60 } },
+  })
+
+  expect tab.count(css(".strip")) == 16 * 70
+  tab.click("Rehearse it")
+  launch(tab)
+  tab.click("Play out the rest")
+  expect tab.count(css(".standing")) == 16
+}
+
+test "saved data that can't be read is reported" {
+  tab = open_tab("/")
+  expect tab.count(css(".alert")) == 0
+  tab.store(:local, "flight-day", "[]")
+  expect tab.has_text(css(".alert"), "treat every battery as warm")
+}
+
+test "a day that was left open overnight offers nothing the next morning" {
+  tab = open_small_farm()
+  start_at(tab, 10 * 60)
+  morning = come_back_after(tab, 24h)
+  expect morning.is_visible("This day was begun on an earlier date. End it, and plan the next.")
+}
+
+fn fits(tab: BrowserTab) -> Bool { not tab.overflows_horizontally(css("html")) }
+
+test "every screen fits a phone, and the next step stays in sight" {
+  tab = open_tab("/")
+  tab.resize(360, 640)
+  expect fits(tab)
+  tab.click("Rehearse it")
+  expect fits(tab) and tab.bounding_box(css("h1")).y >= 0.0
+  launch(tab)
+  expect fits(tab) and tab.bounding_box(css(".step h2")).y >= 0.0
+  tab.click("Land early")
+  tick_checks(tab)
+  tab.click("Record the landing")
+  expect fits(tab) and tab.bounding_box(css(".step h2")).y >= 0.0
+  tab.click("Play out the rest")
+  expect fits(tab)
+}
+
+test "random steps break nothing" {
+  set_time_limit(120s)
+  tab = open_tab("/")
+  tab.click(each("Gear", "Rehearse it", "Start the day"))
+  tab.run_random_steps(40)
 }

@@ -20,6 +20,7 @@ live slot = storage.slot(
 
 pub live plan = @slot.value.plan
 pub live outing = @slot.value.outing
+pub live is_unreadable = @slot.is_unreadable
 
 // A day that another tab has just begun is left as it is.
 pub fn begin(new: Outing) {

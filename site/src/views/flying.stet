@@ -15,7 +15,7 @@ import ./frame
 import ./hold_card { HoldCard }
 import ./launch_card { LaunchCard }
 import ./planning { verdict }
-import ./rack { Rack }
+import ./rack { ChoreList, Rack }
 import ./timeline { Timeline }
 import ./toolbar { Toolbar }
 import ./track { Track }
@@ -35,6 +35,15 @@ pub view Flying(today: Day, this_minute: Day) {
     @advised.step
   }
 
+  // The buttons that launch and land are at the foot of a tall card, which then changes under them.
+  task show_new_step {
+    restart on today.flights.size, today.airborne is none
+
+    if not today.flights.is_empty() or today.airborne is not none {
+      Window.scroll_into_view("step")
+    }
+  }
+
   fn choose(launch: Launch?) {
     @pick = launch.map(it => Pick {
       flights_before: today.flights.size,
@@ -46,7 +55,7 @@ pub view Flying(today: Day, this_minute: Day) {
   <Toolbar today={today}/>
   <div class="workspace is-under-way">
     <div class="side">
-      <section class="panel padded step" aria-label="Next step">
+      <section id="step" class="panel padded step" tabindex="-1" aria-label="Next step">
         match @step {
           :fly(launch) => <LaunchCard today={today} launch={launch} on.pick={choose(value)}/>
           :flying(launch) => <AirCard key={today.flights.size} today={today} launch={launch}/>
@@ -55,12 +64,13 @@ pub view Flying(today: Day, this_minute: Day) {
             <HoldCard
               today={today}
               hold={hold}
-              chores={@advised.chores}
+              has_chores={not @advised.chores.is_empty()}
               next={next}
               on.pick={choose(value)}
             />
           }
         }
+        <ChoreList today={today} chores={@advised.chores}/>
       </section>
       if @step is not :hold(:finished) {
         <p class="verdict" class.is-short={@future.ending != :finished}>{verdict(@future)}</p>

@@ -1,24 +1,23 @@
 // Why no flight is recommended just now, and what the pilot can do about it.
 import icons { Icon }
 import ../logbook
-import ../rules/advice { Chore, Hold }
+import ../rules/advice { Hold }
 import ../rules/day { Day }
 import ../rules/flight { Launch }
 import ../rules/route
 import ../words
 
 // `next` is the first flight of the forecast.
-pub view HoldCard(today: Day, hold: Hold, chores: [Chore], next: Launch?, on.pick: Launch?) {
+pub view HoldCard(today: Day, hold: Hold, has_chores: Bool, next: Launch?, on.pick: Launch?) {
   <header>
     <p class="eyebrow">"On the ground"</p>
     <h2>{title(hold)}</h2>
   </header>
   <p class="reason">{detail(today, hold, next)}</p>
-  if not chores.is_empty() {
-    <ul class="callout chores">
-      for chore in chores key chore { <li>{instruction(today, chore)}</li> }
-    </ul>
-  } else if logbook.is_rehearsal and next is not none and advice.next_change(today) is some(time) {
+  if not has_chores
+      and logbook.is_rehearsal
+      and next is not none
+      and advice.next_change(today) is some(time) {
     <button class="big" on.click={logbook.skip_to(time)}>
       <Icon name={icons.fast_forward}/>"Skip to {words.clock(time)}"
     </button>
@@ -50,6 +49,8 @@ fn detail(today: Day, hold: Hold, next: Launch?) -> Text {
       "The wind is {weather.wind.speed} m/s, and the limit is {limit}. Enter it again when it drops."
     }
     :out_of_reach => "Even a full battery can't add a strip and come home with its reserve."
+    :too_dark if today.now >= 24 * 3600 =>
+      "This day was begun on an earlier date. End it, and plan the next."
     :too_dark =>
       "No flight would be home by {words.clock(weather.light.end())}, when the light ends."
     :too_early | :no_battery => {
@@ -57,13 +58,5 @@ fn detail(today: Day, hold: Hold, next: Launch?) -> Text {
       name = today.plan.batteries[launch.battery].name
       "The next flight should be at about {words.clock(launch.at)}, on battery {name}."
     }
-  }
-}
-
-fn instruction(today: Day, chore: Chore) -> Text {
-  batteries = today.plan.batteries
-  match chore {
-    :charge(it) => "Feel that battery {batteries[it].name} is cool, and put it on charge."
-    :unplug(it) => "Take battery {batteries[it].name} off the charger, and read it."
   }
 }

@@ -22,6 +22,23 @@ pub view Rack(today: Day, chores: [Chore]) {
   }
 }
 
+// The same chores that the rack highlights, in words.
+pub view ChoreList(today: Day, chores: [Chore]) {
+  if not chores.is_empty() {
+    <ul class="callout chores" aria-label="To do">
+      for chore in chores key chore { <li>{instruction(today, chore)}</li> }
+    </ul>
+  }
+}
+
+fn instruction(today: Day, chore: Chore) -> Text {
+  batteries = today.plan.batteries
+  match chore {
+    :charge(it) => "Feel that battery {batteries[it].name} is cool, and put it on charge."
+    :unplug(it) => "Take battery {batteries[it].name} off the charger, and read it."
+  }
+}
+
 type Stage = ready | flying | cooling | charging | aside
 
 fn stage_of(today: Day, battery: Size) -> Stage {

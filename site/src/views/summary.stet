@@ -33,7 +33,10 @@ pub view Summary(outing: Outing) {
       </button>
       <button class="ghost" on.click={Window.print()}><Icon name={icons.printer}/>"Print"</button>
       if outing.is_rehearsal() {
-        <button class="primary" on.click={logbook.close()}>"Back to the plan"</button>
+        // This is where "End the day" was, so it would hear the second half of a double click.
+        <button class="primary" on.click={if event.click_count < 2 { logbook.close() }}>
+          "Back to the plan"
+        </button>
       } else {
         <button class="primary" on.click={ask_to_close()}>"Plan the next day"</button>
       }
@@ -59,7 +62,9 @@ pub view Summary(outing: Outing) {
       <Totals today={today}/>
       <section class="panel padded" aria-label="Strips of each field">
         for position, field in today.plan.fields { <StripDiagram today={today} field={position}/> }
-        <p class="hint">"Each numbered bar is a flight, under the strips that it finished."</p>
+        <p class="hint">
+          "Each numbered bar is a flight, under the strips that it finished. Stripes show where it broke off."
+        </p>
       </section>
     </div>
   </div>

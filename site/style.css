@@ -2,7 +2,7 @@
 
 @palette { color: #2f6b3f }
 
-/* Each color means one thing, on the map, in the timeline and on the cards. */
+/* The colors that the map, the timeline and the cards share. */
 :root {
   --font-heading: "Iowan Old Style", "Palatino Linotype", Palatino, Georgia, "Liberation Serif", serif;
   --paper: light-dark(#f5f2e8, #151814);
@@ -60,7 +60,8 @@ main { display: grid; gap: 1rem; grid-template-columns: minmax(0, 1fr); padding-
 .tools { display: flex; flex-wrap: wrap; gap: 0.25rem 0.4rem }
 .intro { align-items: baseline; display: flex; flex-wrap: wrap; gap: 0.25rem 1rem }
 
-.panel { --background: var(--card); background: var(--card); border: 1px solid var(--border); border-radius: 12px; min-width: 0 }
+.panel tr { --row-background: var(--card) }
+.panel { background: var(--card); border: 1px solid var(--border); border-radius: 12px; min-width: 0 }
 .padded { display: grid; gap: 0.9rem; grid-template-columns: minmax(0, 1fr); padding: 1.1rem }
 .map-panel { overflow: hidden }
 .map-panel .map-key { padding: 0.5rem 1.1rem }

@@ -14,6 +14,7 @@ pub view HoldCard(today: Day, hold: Hold, has_chores: Bool, next: Launch?, on.pi
     <h2>{title(hold)}</h2>
   </header>
   <p class="reason">{detail(today, hold, next)}</p>
+  if next is some(launch) { <p class="hint">"Coming up: {words.mission(launch)}."</p> }
   if not has_chores
       and logbook.is_rehearsal
       and next is not none

@@ -34,7 +34,7 @@ pub view ChoreList(today: Day, chores: [Chore]) {
 fn instruction(today: Day, chore: Chore) -> Text {
   batteries = today.plan.batteries
   match chore {
-    :charge(it) => "Feel that battery {batteries[it].name} is cool, and put it on charge."
+    :charge(it) => "Check by hand that battery {batteries[it].name} is cool, then put it on charge."
     :unplug(it) => "Take battery {batteries[it].name} off the charger, and read it."
   }
 }

@@ -39,8 +39,10 @@ test "on a real day, a battery can't be charged until fifteen minutes after it l
 test "a rehearsal goes through use, cooling and charging, and back to use" {
   tab = rehearse(lone_battery)
   fly(tab, "Strip 11 (all of them)", 21)
+  expect tab.is_visible("Coming up: Paddock, strips 11–20.")
   tab.click("Skip to 09:30")
-  expect tab.texts(css(".chores li")) == ["Feel that battery A is cool, and put it on charge."]
+  expect tab.texts(css(".chores li"))
+    == ["Check by hand that battery A is cool, then put it on charge."]
   tab.click("Charge A")
   expect tab.is_visible("The next flight should be at about 10:10, on battery A.")
   tab.click("Skip to 10:10")

@@ -153,3 +153,26 @@ test "a real flight outlasts a reload, and is overdue once its time is up" {
   wait(1m)
   expect tab.is_visible(overdue)
 }
+
+fn center(tab: BrowserTab, selector: Str) -> (F64, F64) {
+  box = tab.bounding_box(css(selector))
+  (box.x + box.width / 2.0, box.y + box.height / 2.0)
+}
+
+test "halfway along a strip, the aircraft is drawn over the middle of that strip" {
+  var tab = open_plan(Plan {
+    ..small_farm,
+    fields: [Field { ..paddock, heading: 90, east: 600, north: -380 }],
+  })
+
+  start_at(tab, 10 * 60)
+  launch(tab)
+
+  // The trip out takes 60 seconds, two strips with their turns 138, and half of the third 30.
+  tab = come_back_after(tab, 228s)
+  (aircraft, strip) = (center(tab, ".aircraft"), center(tab, ".strip:nth-of-type(4)"))
+  expect aircraft.0.is_near(strip.0, 2.0) and aircraft.1.is_near(strip.1, 2.0)
+
+  // The field lies to the east and the south of the pad.
+  expect strip.0 > center(tab, ".pad").0 and strip.1 > center(tab, ".pad").1
+}

@@ -141,3 +141,34 @@ test "a dragged field is saved where it's let go, and not before" {
   expect tab.value("Middle, east of pad m") == "580"
     and tab.value("Middle, north of pad m") == "450"
 }
+
+test "a drag that's interrupted leaves the field where it was" {
+  tab = open_small_farm()
+  before = tab.attribute(css(".grip"), "points")
+  tab.finger_down(css(".grip"), 100.0, 100.0)
+  tab.finger_move(css(".grip"), 160.0, 100.0)
+  expect tab.attribute(css(".grip"), "points") != before
+  tab.cancel_touch()
+  expect tab.attribute(css(".grip"), "points") == before
+}
+
+test "the fields are flown in the order that they're put in" {
+  tab = open_tab("/")
+  tab.press_in("Move Mill Field", "space")
+  tab.press("up")
+  tab.press("space")
+  tab.click("Rehearse it")
+  expect tab.has_text(css(".step h2"), "Mill Field")
+}
+
+test "a bar's place on the timeline is its time" {
+  tab = open_small_farm()
+  (track, bar) = (
+    tab.bounding_box(css(".lane:first-child .track")),
+    tab.bounding_box(css(".bar.flying", text: "2")),
+  )
+  pixels_per_second = track.width / 3600.0
+  expect (bar.x - track.x).is_near(1134.0 * pixels_per_second, 1.0)
+  expect bar.width.is_near(888.0 * pixels_per_second, 1.0)
+  expect tab.texts(css(".hours span")) == ["09:00", "10:00"]
+}

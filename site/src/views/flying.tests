@@ -14,6 +14,12 @@ test "the first offer shows its strips, its battery and where the charge goes" {
   expect headline(tab) == ["Flight 1 · take battery A", "Paddock, strips 1–11"]
   expect tab.texts(css(".budget li"))
     == ["Out 5%", "Strips 63%", "Home 12%", "Reserve 20%", "Spare 0%"]
+  (strips, reserve) = (
+    tab.bounding_box(css(".cell [data-part=Strips]")),
+    tab.bounding_box(css(".cell [data-part=Reserve]")),
+  )
+  inside = tab.bounding_box(css(".cell")).width - 8.0
+  expect strips.width.is_near(inside * 0.63, 1.0) and reserve.width.is_near(inside * 0.2, 1.0)
   expect tab.texts(css(".estimate")) == ["16 min in the air, home by 09:15."]
   expect tab.is_visible("Mission loaded: Paddock, strips 1–11, from the S end")
 }
@@ -25,6 +31,26 @@ test "a launch needs every check" {
   expect not tab.is_disabled("Launch")
   tab.click("The pad and the sky are clear")
   expect tab.is_disabled("Launch")
+}
+
+test "a landing needs every check too" {
+  tab = rehearse(small_farm)
+  launch(tab)
+  tab.click("Skip to the landing")
+  expect tab.is_disabled("Record the landing")
+  tick_checks(tab)
+  expect not tab.is_disabled("Record the landing")
+}
+
+test "the timeline's line is at the present" {
+  tab = rehearse(small_farm)
+  launch(tab)
+  tab.click("Skip to the landing")
+  (flight, line) = (
+    tab.bounding_box(css(".bar.flying", text: "1")),
+    tab.bounding_box(css(".lane:first-child .to-come")),
+  )
+  expect line.x.is_near(flight.x + flight.width, 1.0)
 }
 
 test "choosing another battery or field changes the flight, and starts the checks over" {

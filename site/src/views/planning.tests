@@ -33,6 +33,9 @@ test "too much wind grounds the plan" {
   enter(tab, "Wind from °", "90")
   expect outlook(tab) == ["0", "0.0 ha", "–"]
   expect tab.texts(css(".wind-words")) == ["7 m/s from E"]
+
+  // The arrow is drawn pointing south, so a quarter turn points it west.
+  expect tab.attribute(css(".wind-rose path"), "transform") == "rotate(90)"
   expect tab.is_visible("20 of 20 strips won't be flown. The wind is too strong for this aircraft.")
 }
 
@@ -171,4 +174,11 @@ test "a bar's place on the timeline is its time" {
   expect (bar.x - track.x).is_near(1134.0 * pixels_per_second, 1.0)
   expect bar.width.is_near(888.0 * pixels_per_second, 1.0)
   expect tab.texts(css(".hours span")) == ["09:00", "10:00"]
+}
+
+test "the scale bar is as long as it says" {
+  tab = open_small_farm()
+  (bar, field) = (tab.bounding_box(css(".scale path")), tab.bounding_box(css(".grip")))
+  expect tab.texts(css(".scale text")) == ["250 m"]
+  expect bar.width.is_near(field.width * 250.0 / 800.0, 3.0)
 }

@@ -40,7 +40,9 @@ test "a rehearsal goes through use, cooling and charging, and back to use" {
   tab = rehearse(lone_battery)
   fly(tab, "Strip 11 (all of them)", 21)
   expect tab.is_visible("Coming up: Paddock, strips 11–20.")
+  expect tab.count(css(".is-due")) == 0
   tab.click("Skip to 09:30")
+  expect tab.texts(css(".is-due b")) == ["Battery A"]
   expect tab.texts(css(".chores li"))
     == ["Check by hand that battery A is cool, then put it on charge."]
   tab.click("Charge A")

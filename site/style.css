@@ -61,22 +61,65 @@ main { display: grid; gap: 1rem; grid-template-columns: minmax(0, 1fr); padding-
 .intro { align-items: baseline; display: flex; flex-wrap: wrap; gap: 0.25rem 1rem }
 
 .panel tr { --row-background: var(--card) }
-.panel { background: var(--card); border: 1px solid var(--border); border-radius: 12px; min-width: 0 }
+
+.panel {
+  background: var(--card);
+  border: 1px solid var(--border);
+  border-radius: 12px;
+  min-width: 0;
+}
+
 .padded { display: grid; gap: 0.9rem; grid-template-columns: minmax(0, 1fr); padding: 1.1rem }
 .map-panel { overflow: hidden }
 .map-panel .map-key { padding: 0.5rem 1.1rem }
 
-.heading { align-items: center; display: flex; flex-wrap: wrap; gap: 0.4rem 1rem; justify-content: space-between }
+.heading {
+  align-items: center;
+  display: flex;
+  flex-wrap: wrap;
+  gap: 0.4rem 1rem;
+  justify-content: space-between;
+}
 
-.legend { display: flex; flex-wrap: wrap; font-size: 0.85rem; gap: 0.2rem 1rem; list-style: none; margin: 0; padding: 0 }
+.legend {
+  display: flex;
+  flex-wrap: wrap;
+  font-size: 0.85rem;
+  gap: 0.2rem 1rem;
+  list-style: none;
+  margin: 0;
+  padding: 0;
+}
+
 .legend li { align-items: center; display: flex; gap: 0.35rem; margin: 0 }
-.legend li::before { background: var(--mark); border: 1px solid var(--furrow); border-radius: 3px; content: ""; height: 0.75rem; width: 0.75rem }
 
-.workspace { align-items: start; display: grid; gap: 1rem; grid-template-columns: minmax(0, 1fr) 26rem }
+.legend li::before {
+  background: var(--mark);
+  border: 1px solid var(--furrow);
+  border-radius: 3px;
+  content: "";
+  height: 0.75rem;
+  width: 0.75rem;
+}
+
+.workspace {
+  align-items: start;
+  display: grid;
+  gap: 1rem;
+  grid-template-columns: minmax(0, 1fr) 26rem;
+}
+
 .workspace.is-under-way { grid-template-columns: 27rem minmax(0, 1fr) }
 .side, .stage { display: grid; gap: 1rem; grid-template-columns: minmax(0, 1fr) }
 
-.figures { display: flex; flex-wrap: wrap; gap: 0.5rem 1.5rem; justify-content: space-between; margin: 0 }
+.figures {
+  display: flex;
+  flex-wrap: wrap;
+  gap: 0.5rem 1.5rem;
+  justify-content: space-between;
+  margin: 0;
+}
+
 .figures dt { color: var(--muted-foreground); font-size: 0.85rem }
 .figures dd { font-size: 1.5rem; font-variant-numeric: tabular-nums; font-weight: 650; margin: 0 }
 
@@ -86,7 +129,16 @@ main { display: grid; gap: 1rem; grid-template-columns: minmax(0, 1fr); padding-
 .hint { color: var(--muted-foreground); font-size: 0.9rem }
 
 .plan-rows { list-style: none; margin: 0; padding: 0 }
-.plan-row { align-items: center; display: flex; flex: 1; margin: 0; min-width: 0; padding-block: 0.3rem }
+
+.plan-row {
+  align-items: center;
+  display: flex;
+  flex: 1;
+  margin: 0;
+  min-width: 0;
+  padding-block: 0.3rem;
+}
+
 .plan-row > div { display: grid; flex: 1; overflow-wrap: anywhere }
 .plan-row small { color: var(--muted-foreground) }
 

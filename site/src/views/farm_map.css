@@ -22,7 +22,14 @@ text { fill: var(--foreground); font-size: calc(13px * var(--map-text, 1)); text
 }
 
 .flight-number circle { fill: var(--card); scale: var(--map-text, 1) }
-.pad circle { fill: var(--foreground); scale: var(--map-text, 1); stroke: var(--card); stroke-width: 2.5 }
+
+.pad circle {
+  fill: var(--foreground);
+  scale: var(--map-text, 1);
+  stroke: var(--card);
+  stroke-width: 2.5;
+}
+
 .pad text { fill: var(--card) }
 .flight-number text, .pad text { dominant-baseline: central; font-weight: 700 }
 

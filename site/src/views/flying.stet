@@ -2,7 +2,6 @@
 import extra/zoomable { Zoomable }
 import ../logbook
 import ../rules/advice { Step }
-import ../rules/coverage
 import ../rules/day { Day }
 import ../rules/flight { Launch }
 import ../rules/forecast

@@ -4,8 +4,25 @@
 .budget .legend li::before { width: 0.3rem }
 
 /* The bar is drawn as a battery, whose whole length is 100%. */
-.cell { border: 2px solid var(--foreground); border-radius: 6px; display: flex; height: 1.9rem; margin-inline-end: 6px; padding: 2px; position: relative }
-.cell::after { background: var(--foreground); border-radius: 0 3px 3px 0; content: ""; inset: 25% -7px 25% auto; position: absolute; width: 5px }
+.cell {
+  border: 2px solid var(--foreground);
+  border-radius: 6px;
+  display: flex;
+  height: 1.9rem;
+  margin-inline-end: 6px;
+  padding: 2px;
+  position: relative;
+}
+
+.cell::after {
+  background: var(--foreground);
+  border-radius: 0 3px 3px 0;
+  content: "";
+  inset: 25% -7px 25% auto;
+  position: absolute;
+  width: 5px;
+}
+
 .cell span { background: var(--mark); box-shadow: inset -1px 0 var(--card); transition: width 0.3s }
 
 [data-part="Out"] { --mark: var(--cooling) }

@@ -1,3 +1,10 @@
-.grip { cursor: grab; fill: transparent; stroke-linejoin: round; stroke-width: 3; touch-action: none }
+.grip {
+  cursor: grab;
+  fill: transparent;
+  stroke-linejoin: round;
+  stroke-width: 3;
+  touch-action: none;
+}
+
 .grip:hover, .grip.is-held { stroke: var(--flying) }
 .grip.is-held { cursor: grabbing }

@@ -1,4 +1,10 @@
-.chart { display: grid; gap: 0.3rem 0.7rem; grid-template-columns: fit-content(6rem) 1fr; padding-inline-end: 0.6rem }
+.chart {
+  display: grid;
+  gap: 0.3rem 0.7rem;
+  grid-template-columns: fit-content(6rem) 1fr;
+  padding-inline-end: 0.6rem;
+}
+
 .lane { align-items: center; display: grid; grid-column: 1 / -1; grid-template-columns: subgrid }
 .lane b { overflow: hidden; text-overflow: ellipsis; white-space: nowrap }
 .track { background: var(--muted); border-radius: 5px; height: 1.5rem; position: relative }

@@ -4,7 +4,14 @@ polyline { fill: none; stroke-linecap: round; stroke-linejoin: round }
 
 .start > * { scale: var(--map-text, 1) }
 .start rect { fill: var(--flying) }
-.start text { dominant-baseline: central; fill: var(--card); font-size: 11px; font-weight: 700; text-anchor: middle }
+
+.start text {
+  dominant-baseline: central;
+  fill: var(--card);
+  font-size: 11px;
+  font-weight: 700;
+  text-anchor: middle;
+}
 
 .flown { stroke: var(--flying); stroke-width: 3.5 }
 .aircraft { stroke: var(--foreground); stroke-width: 2.5 }

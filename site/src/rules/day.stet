@@ -147,6 +147,7 @@ pub spec fn Day.is_sound(self, launch: Launch) -> Bool {
     and limits.reserve == @plan.gear.reserve
     and limits.pace == @pace(launch.battery)
     and launch.sortie.route == course.route(launch.sortie.count)
+    and course.has_every_leg(launch.sortie.route, launch.sortie.count)
     and sortie.is_safe(launch.sortie.route, limits)
     and launch.at == @now
     and @now >= @plan.weather.light.from * 60

@@ -62,6 +62,7 @@ fn Course.pass(self, nth: Int) -> (Point, Point) {
 // The whole flight, if it turns for home after `count` strips.
 pub fn Course.route(self, count: Size) -> Route {
   claim result.out >= climb_time and result.strips >= 0 and result.home >= descent_time
+  claim if count > 0 { @has_every_leg(result, count) }
 
   (entry, exit) = @pass(0)
   (next_entry, _) = @pass(1)
@@ -76,6 +77,26 @@ pub fn Course.route(self, count: Size) -> Route {
     strips: there + back + turns,
     home: @air.leg_time(last_point, pad) + descent_time,
   }
+}
+
+// A route allows for the climb and the leg from the pad, for each strip and each turn, and for the
+// leg back to the pad from where its last strip ends, and the descent. The strips go there and
+// back, so an odd number of them ends on the far side. The seconds are the ones that README.md
+// gives.
+pub spec fn Course.has_every_leg(self, route: Route, count: Size) -> Bool {
+  (start, first_end) = @near_and_far(@first)
+  (last_near, last_far) = @near_and_far(@first + count - 1)
+  (there, back) = (@air.leg_time(start, first_end), @air.leg_time(first_end, start))
+  turn = 5 + @air.leg_time(first_end, @near_and_far(@first + 1).1)
+  route.out == 30 + @air.leg_time(pad, start)
+    and route.strips == (count - count / 2) * there + count / 2 * back + (count - 1) * turn
+    and route.home == @air.leg_time(if count % 2 == 1 { last_far } else { last_near }, pad) + 45
+}
+
+// A strip's end on the side where the course starts, and its other end.
+fn Course.near_and_far(self, strip: Int) -> (Point, Point) {
+  (back, front) = ground.strip_ends(@field, @spacing, strip)
+  if @starts_at_back() { (back, front) } else { (front, back) }
 }
 
 // A point on the way, the time after launch that it's reached, and the strips finished by then.

@@ -89,3 +89,18 @@ test "a strip is finished only at its far end" {
 test "the longest way home may be from the middle of a flight" {
   expect course(calm).longest_way_home(2) == 91 + 45
 }
+
+test "no moment of a flight is further from home than its longest way" (
+  any_course: Course,
+  extra: u8,
+) {
+  strips = any_course.field.strip_count(any_course.spacing)
+  flown = Course { ..any_course, first: any_course.first % strips }
+  count = 1 + extra % min(strips - flown.first, 8)
+  (path, duration) = (flown.waypoints(count), flown.route(count).duration())
+  longest = flown.longest_way_home(count)
+  for part in 0..=50 {
+    here = progress(path, duration * part / 50).point
+    expect flown.air.leg_time(here, pad) + 45 <= longest
+  }
+}

@@ -13,6 +13,10 @@ pub data Budget { out: Int, strips: Int, home: Int, reserve: Reserve }
 pub fn Budget.used(self) -> Int { @out + @strips + @home }
 
 fn Limits.budget(self, route: Route) -> Budget {
+  claim result.out == share(route.out, self)
+  claim result.strips == share(route.strips, self)
+  claim result.home == share(route.home, self)
+
   Budget {
     out: @pace.cost(route.out),
     strips: @pace.cost(route.strips),
@@ -22,6 +26,9 @@ fn Limits.budget(self, route: Route) -> Budget {
 }
 
 fn Limits.allow(self, route: Route) -> Bool {
+  claim result == fits(route, self)
+  claim if result { is_safe(route, self) }
+
   @budget(route).used() + @reserve <= @charge and route.duration() <= @light_left
 }
 
@@ -31,6 +38,17 @@ pub spec fn is_safe(route: Route, limits: Limits) -> Bool {
   time = route.out + route.strips + route.home
   time * limits.pace.drain <= (limits.charge - limits.reserve) * limits.pace.minutes * 60
     and time <= limits.light_left
+}
+
+// The same, with each part's charge rounded up to a whole percent, as the pilot is shown it.
+pub spec fn fits(route: Route, limits: Limits) -> Bool {
+  parts = share(route.out, limits) + share(route.strips, limits) + share(route.home, limits)
+  parts + limits.reserve <= limits.charge
+    and route.out + route.strips + route.home <= limits.light_left
+}
+
+spec fn share(time: Int, limits: Limits) -> Int {
+  (time * limits.pace.drain + limits.pace.minutes * 60 - 1) / (limits.pace.minutes * 60)
 }
 
 // A flight of `count` strips that can be offered. Only `longest` makes one.
@@ -62,11 +80,19 @@ pub fn longest(course: Course, least: Size, limits: Limits) -> Sortie? {
       and sortie.limits == limits
       and sortie.count >= least
       and sortie.route == course.route(sortie.count)
-      and (sortie.count == left or not limits.allow(course.route(sortie.count + 1)))
+      and course.has_every_leg(sortie.route, sortie.count)
+      and (sortie.count == left or not fits(course.route(sortie.count + 1), limits))
+  }
+
+  claim if result is some(sortie) { sortie.budget == limits.budget(sortie.route) }
+
+  // The harm: whichever strip the pilot turns back after, the aircraft isn't left short.
+  claim if result is some(sortie) {
+    every count in 1..=sortie.count { is_safe(course.route(count), limits) }
   }
 
   claim if result is none {
-    left < least or any count in 1..=least { not limits.allow(course.route(count)) }
+    left < least or any count in 1..=least { not fits(course.route(count), limits) }
   }
 
   strips_left = course.field.strip_count(course.spacing) - course.first

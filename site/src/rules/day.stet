@@ -63,6 +63,11 @@ pub type Day {
   }
   claim every flown in @flights { flown.landed_at <= @now }
   claim @packs.count(pack => pack.is_charging()) <= @plan.gear.bays
+  // A battery's reading changes only when the pilot gives a new one.
+  claim every method except [land, shelve] {
+    @packs.size == old @packs.size
+      and every battery, pack in old @packs { @packs[battery].charge == pack.charge }
+  }
 
 pub Day is Json
 
@@ -72,6 +77,8 @@ pub fn Day.new(plan: Plan, now: Seconds, midnight: Int? = none) -> Day {
   claim if midnight is some(start) {
     every i, battery in plan.batteries { start + result.packs[i].cool_at >= battery.cool_at }
   }
+
+  claim every i, battery in plan.batteries { result.packs[i].charge == battery.charge }
 
   packs = plan.batteries.map(battery => {
     cool_at = if midnight is some(start) { max(now, battery.cool_at - start) } else { now }
@@ -85,7 +92,11 @@ pub fn Day.new(plan: Plan, now: Seconds, midnight: Int? = none) -> Day {
 // The day's clock never runs backward, even if the device's does.
 pub fn Day.advance_to(edit self, time: Seconds) { @now = max(@now, time) }
 
-pub fn Day.set_weather(edit self, weather: Weather) { @plan.weather = weather }
+pub fn Day.set_weather(edit self, weather: Weather) {
+  claim identical(self, Day { ..old self, plan: Plan { ..old @plan, weather } })
+
+  @plan.weather = weather
+}
 
 // The fields that still have strips to fly.
 pub fn Day.open_fields(self) -> List<Size> {
@@ -116,6 +127,9 @@ pub fn Day.sortie(self, field: Size, limits: Limits) -> Sortie? {
 }
 
 pub fn Day.limits(self, battery: Size) -> Limits {
+  claim result.charge == @packs[battery].charge and result.reserve == @plan.gear.reserve
+  claim result.pace == @pace(battery) and @now + result.light_left == @plan.weather.light.until * 60
+
   Limits {
     charge: @packs[battery].charge,
     reserve: @plan.gear.reserve,
@@ -126,12 +140,44 @@ pub fn Day.limits(self, battery: Size) -> Limits {
 
 // The flight that this battery could make over this field, if it took off now.
 pub fn Day.offer(self, field: Size, battery: Size) -> Launch? {
+  require field < @covered.size, battery < @packs.size
   claim if result is some(launch) { @is_sound(launch) }
   claim if result is some(launch) { launch.field == field and launch.battery == battery }
+  claim if result is none { not @could_fly(field, battery) }
+
+  // The harm, from the battery's side: it isn't sent up again while it's warm from any flight.
+  claim if result is not none {
+    every flown in @flights {
+      flown.launch.battery != battery or @now - flown.landed_at >= @plan.gear.cooling_minutes * 60
+    }
+  }
 
   if @airborne is not none or not @packs[battery].is_rested(@now) { return none }
   if @now < @plan.weather.light.start() { return none }
   Launch { field, battery, at: @now, sortie: try @sortie(field, @limits(battery)) }
+}
+
+// The aircraft is down, and the battery is on the shelf and has cooled.
+spec fn Day.is_ready(self, battery: Size) -> Bool {
+  @airborne is none and @packs[battery].place == :shelf and @packs[battery].cool_at <= @now
+}
+
+// Nothing stands in the way of the shortest flight that would add a strip to the field.
+spec fn Day.could_fly(self, field: Size, battery: Size) -> Bool {
+  (gear, wind, covered) = (@plan.gear, @plan.weather.wind, @covered[field])
+  if wind.speed * 3 > gear.airspeed * 2 or covered == @plan.strip_count(field) { return false }
+
+  course = Course {
+    field: @plan.fields[field],
+    spacing: gear.spacing,
+    first: max(covered - 1, 0),
+    air: route.Air { airspeed: gear.airspeed, wind },
+  }
+
+  @is_ready(battery)
+    and @now >= @plan.weather.light.from * 60
+    and sortie.fits(course.route(1), @limits(battery))
+    and (covered == 0 or sortie.fits(course.route(2), @limits(battery)))
 }
 
 // What every offer promises. Its estimate is for the real field, wind and battery, and leaves the
@@ -139,10 +185,12 @@ pub fn Day.offer(self, field: Size, battery: Size) -> Launch? {
 pub spec fn Day.is_sound(self, launch: Launch) -> Bool {
   (course, limits) = (launch.sortie.course, launch.sortie.limits)
   covered = @covered[launch.field]
-  course.field == @plan.fields[launch.field]
+  @is_ready(launch.battery)
+    and course.field == @plan.fields[launch.field]
     and course.spacing == @plan.gear.spacing
     and course.air.wind == @plan.weather.wind
     and course.air.airspeed == @plan.gear.airspeed
+    and course.air.wind.speed * 3 <= course.air.airspeed * 2
     and limits.charge == @packs[launch.battery].charge
     and limits.reserve == @plan.gear.reserve
     and limits.pace == @pace(launch.battery)
@@ -160,6 +208,9 @@ pub spec fn Day.is_sound(self, launch: Launch) -> Bool {
 // passed, and it has to be for the same strips.
 pub fn Day.launch(edit self, shown: Launch) {
   claim if succeeds { @airborne is some(launch) and (old self).is_sound(launch) }
+  claim if succeeds { @airborne is some(launch) and launch.is_same_mission(shown) }
+  claim succeeds
+    == (old @offer(shown.field, shown.battery) is some(launch) and launch.is_same_mission(shown))
   claim if fails { identical(self, old self) }
 
   fresh = @offer(shown.field, shown.battery) else fail Refusal.not_offered
@@ -176,8 +227,14 @@ pub fn Day.land(edit self, report: Report) {
     old @airborne is some(launch)
       and @flights == old @flights + [Flight { launch, landed_at: @now, report }]
       and @packs[launch.battery].charge == report.charge_left
+      and @packs[launch.battery].place == :shelf
+      and every battery, pack in old @packs { battery == launch.battery or @packs[battery] == pack }
   }
 
+  claim succeeds
+    == (old @airborne is some(launch)
+      and report.finished <= launch.sortie.count
+      and report.charge_left <= launch.sortie.limits.charge)
   claim if fails { identical(self, old self) }
 
   launch = @airborne else fail Refusal.not_flying
@@ -200,7 +257,11 @@ pub fn Day.likely_charge(self, battery: Size) -> Percent {
 pub fn Day.free_bays(self) -> Size { @plan.gear.bays - @packs.count(pack => pack.is_charging()) }
 
 pub fn Day.put_on_charge(edit self, battery: Size) {
-  claim succeeds == (old @packs[battery].is_rested(@now) and old @free_bays() > 0)
+  spec before = old @packs[battery]
+  claim succeeds
+    == (before.place == :shelf
+      and before.cool_at <= @now
+      and (old @packs).count(pack => pack.is_charging()) < @plan.gear.bays)
   claim if succeeds { @packs[battery].place == :charger(@now) } else { identical(self, old self) }
 
   // The harm, from the battery's side: it has been out of the aircraft for the whole cooling time.
@@ -221,6 +282,13 @@ pub fn Day.put_on_charge(edit self, battery: Size) {
 pub fn Day.shelve(edit self, battery: Size, charge: Percent, is_fit: Bool = true) {
   claim fails == (old @packs[battery].place == :aircraft)
   claim @packs[battery].cool_at == old @packs[battery].cool_at
+  claim if succeeds {
+    @packs[battery].charge == charge
+      and @packs[battery].place == (if is_fit { :shelf } else { :set_aside })
+      and every other, pack in old @packs { other == battery or @packs[other] == pack }
+  }
+
+  claim if fails { identical(self, old self) }
 
   before = @packs[battery]
   if before.place == :aircraft { fail Refusal.in_the_air }

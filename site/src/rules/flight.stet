@@ -8,6 +8,14 @@ pub data Launch { field: Size, battery: Size, at: Seconds, sortie: Sortie }
 
 pub fn Launch.first(self) -> Size { @sortie.course.first }
 
+// The same strips of the same field, on the same battery.
+pub spec fn Launch.is_same_mission(self, other: Launch) -> Bool {
+  @field == other.field
+    and @battery == other.battery
+    and @sortie.course.first == other.sortie.course.first
+    and @sortie.count == other.sortie.count
+}
+
 pub fn Launch.due_at(self) -> Seconds { @at + @sortie.route.duration() }
 
 // The charge that it takes to come home from the worst point of the flight, and keep the reserve.

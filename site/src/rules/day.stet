@@ -111,8 +111,15 @@ pub fn Day.fit_batteries(self) -> List<Size> {
 fn positions(size: Size) -> List<Size> { List.filled_by(size, position => position) }
 
 pub fn Day.pace(self, battery: Size) -> Pace {
-  samples = @flights.filter_map(flown => flown.sample())
-  Pace { minutes: @plan.batteries[battery].minutes, drain: pace.learned_drain(samples, battery) }
+  claim result.minutes == @plan.batteries[battery].minutes
+  claim pace.is_learned_from(
+    result.drain,
+    flight.what_each_says(@flights).filter_map(it => it),
+    battery,
+  )
+  claim flight.heeds_last(@flights, battery, result.drain)
+
+  Pace { minutes: @plan.batteries[battery].minutes, drain: flight.drain_after(@flights, battery) }
 }
 
 // The strip that a field's next flight begins on.
@@ -194,6 +201,7 @@ pub spec fn Day.is_sound(self, launch: Launch) -> Bool {
     and limits.charge == @packs[launch.battery].charge
     and limits.reserve == @plan.gear.reserve
     and limits.pace == @pace(launch.battery)
+    and flight.heeds_last(@flights, launch.battery, limits.pace.drain)
     and launch.sortie.route == course.route(launch.sortie.count)
     and course.has_every_leg(launch.sortie.route, launch.sortie.count)
     and sortie.is_safe(launch.sortie.route, limits)

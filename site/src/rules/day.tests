@@ -39,6 +39,20 @@ test "a heavy flight shortens the next one" {
   expect today.pace(1).drain == 149 and today.offered_strips(1) == (4, 9)
 }
 
+test "a heavy flight late in the day shortens the next one too" {
+  var today = Day(small_farm, nine_o_clock)
+  for battery in [0, 1, 0, 1, 0] {
+    // The first four flights are lighter than rated.
+    fly(edit today, battery, 2, if today.flights.size < 4 { 80 } else { 50 })
+    today.shelve(battery, 100)
+    today.advance_to(today.now + 900)
+  }
+
+  // Strips 5 and 6 took 64 seconds out, 129 over the field and 82 home, which are rated at 23%.
+  // The other battery goes by the average of that flight's 219 and two of 90.
+  expect [0, 1].map(battery => today.offer(0, battery)?.sortie.limits.pace.drain) == [219, 133]
+}
+
 test "a flight that finished no strip counts only if it used more than a whole one takes" {
   // Out, along the first strip and home is 255 seconds, which is rated at 22%.
   for (used, drain) in [(5, 100), (22, 100), (34, 160)] {

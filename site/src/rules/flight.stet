@@ -1,5 +1,5 @@
 // A flight, from the offer to what the pilot reports after it lands.
-import ./pace { Sample }
+import ./pace { Drain, Sample }
 import ./plan { Percent, Seconds }
 import ./sortie { Sortie }
 
@@ -46,11 +46,42 @@ pub fn Flight.finished_strip(self, field: Int, strip: Int) -> Bool {
 
 pub fn Flight.is_cut_short(self) -> Bool { @report.finished < @launch.sortie.count }
 
-pub fn Flight.used(self) -> Percent { @launch.sortie.limits.charge - @report.charge_left }
+pub fn Flight.used(self) -> Percent {
+  claim result + @report.charge_left == @launch.sortie.limits.charge
+
+  @launch.sortie.limits.charge - @report.charge_left
+}
+
+// The time for the strips that it finished, or for the first if there were none, with the trips.
+spec fn Flight.credited_time(self) -> Int {
+  route = @launch.sortie.course.route(if @report.finished == 0 { 1 } else { @report.finished })
+  route.out + route.strips + route.home
+}
+
+// A flight counts toward the drain unless it hovered, or was a hop that both used and was rated at
+// under 10%, or finished no strip and used no more than one would take.
+spec fn Flight.counts(self) -> Bool {
+  assumed = @launch.sortie.limits.pace
+  is_hop = @used() < 10 and @credited_time() < assumed.minutes * 6
+  is_within_a_strip = (@used() - 1) * assumed.minutes * 60 < @credited_time() * assumed.drain
+  @report.is_typical and not is_hop and not (@report.finished == 0 and is_within_a_strip)
+}
+
+// A flight has a sample just when it counts, and the sample has the flight's own figures.
+spec fn Flight.says(self, said: Sample?) -> Bool {
+  sample = said else return not @counts()
+  @counts()
+    and sample.battery == @launch.battery
+    and sample.minutes == @launch.sortie.limits.pace.minutes
+    and sample.time == @credited_time()
+    and sample.used == @used()
+}
 
 // What the flight says about its battery, if anything. It gets no credit for a strip that it left
 // unfinished, so an early landing errs toward a heavier drain.
 pub fn Flight.sample(self) -> Sample? {
+  claim @says(result)
+
   limits = @launch.sortie.limits
   sample = Sample {
     battery: @launch.battery,
@@ -63,4 +94,50 @@ pub fn Flight.sample(self) -> Sample? {
   // could ground a sound battery. So it counts only if even the whole strip can't explain the use.
   is_explained = @report.finished == 0 and sample.used <= limits.pace.cost(sample.time)
   if @report.is_typical and sample.is_telling() and not is_explained { sample } else { none }
+}
+
+// This is a loop because the prover can't follow `map` or `filter_map` over flights.
+pub fn what_each_says(flights: [Flight]) -> List<Sample?> {
+  claim result.size == flights.size and every at, flown in flights { flown.says(result[at]) }
+
+  var said = List<Sample?>()
+  for flown in flights { said.push(flown.sample()) }
+  said
+}
+
+// The drain to expect of a battery, after these flights.
+pub fn drain_after(flights: [Flight], battery: Size) -> Drain {
+  claim pace.is_learned_from(result, what_each_says(flights).filter_map(it => it), battery)
+  claim heeds_last(flights, battery, result)
+
+  said = what_each_says(flights)
+  samples = said.filter_map(it => it)
+  prove every at in 0..flights.size {
+    if is_last_counted(flights, battery, at) {
+      samples.last_where(it => it.battery == battery) == said[at]
+    }
+  } by {
+    pace.last_sample_is_kept(said, battery, at)
+  }
+
+  pace.learned_drain(samples, battery)
+}
+
+// However many flights there have been, the drain is no more hopeful than what the battery used on
+// the last of its own that counts.
+pub spec fn heeds_last(flights: [Flight], battery: Size, drain: Int) -> Bool {
+  every at, flown in flights {
+    if is_last_counted(flights, battery, at) {
+      drain * flown.credited_time() >= flown.used() * flown.launch.sortie.limits.pace.minutes * 60
+    }
+  }
+}
+
+spec fn is_last_counted(flights: [Flight], battery: Size, at: Int) -> Bool {
+  0 <= at < flights.size
+    and flights[at].launch.battery == battery
+    and flights[at].counts()
+    and every later in at + 1..flights.size {
+      flights[later].launch.battery != battery or not flights[later].counts()
+    }
 }

@@ -29,6 +29,7 @@ pub data Sample { battery: Size, minutes: Minutes, time: Seconds, used: Percent 
 
 pub fn Sample.drain(self) -> Int {
   claim result * @time >= @used * @minutes * 60
+  claim (result - 1) * @time < @used * @minutes * 60
 
   (@used * @minutes * 60 + @time - 1) / @time
 }
@@ -41,6 +42,7 @@ pub fn Sample.is_telling(self) -> Bool {
 // battery. The first follows a tired battery, and the second the day's conditions.
 pub fn learned_drain(samples: [Sample], battery: Size) -> Drain {
   claim if samples.is_empty() { result == rated_drain }
+  claim is_learned_from(result, samples, battery)
   claim if samples.last_where(sample => sample.battery == battery) is some(own) {
     result * own.time >= own.used * own.minutes * 60
   }
@@ -53,9 +55,47 @@ pub fn learned_drain(samples: [Sample], battery: Size) -> Drain {
   max(max(own, average), lowest_drain)
 }
 
+// The drain is the least one that's no lighter than the battery's own last flight, the average of
+// the last three on any battery, and 90% of the rating. Before any flight, it's the rating.
+pub spec fn is_learned_from(drain: Int, samples: [Sample], battery: Size) -> Bool {
+  if samples.is_empty() { return drain == 100 }
+  is_heavy_enough(drain, samples, battery) and not is_heavy_enough(drain - 1, samples, battery)
+}
+
+spec fn is_heavy_enough(drain: Int, samples: [Sample], battery: Size) -> Bool {
+  latest = samples[max(samples.size - 3, 0)..]
+  drain >= 90
+    and drain * latest.size >= latest.sum(sample => max(sample.drain(), 90))
+    and if samples.last_where(sample => sample.battery == battery) is some(own) {
+      drain * own.time >= own.used * own.minutes * 60
+    }
+}
+
 // Flying the same route again on the same battery is never estimated at less than it just took.
 pub proof fn experience_is_never_ignored(samples: [Sample], last: Sample, pace: Pace) {
   require samples.last_where(sample => sample.battery == last.battery) == last
   require pace.minutes == last.minutes and pace.drain == learned_drain(samples, last.battery)
   claim pace.cost(last.time) >= last.used
+}
+
+// Leaving out the flights that say nothing doesn't change which sample is a battery's last.
+pub proof fn last_sample_is_kept(said: [Sample?], battery: Size, at: Int) {
+  require 0 <= at < said.size and said[at]?.battery == battery
+  require every later in at + 1..said.size { said[later]?.battery != battery }
+  claim said.filter_map(it => it).last_where(it => it.battery == battery) == said[at]
+
+  before = said[..said.size - 1]
+  (samples, earlier) = (said.filter_map(it => it), before.filter_map(it => it))
+  if at < before.size { last_sample_is_kept(before, battery, at) }
+  if said[before.size] is some(newest) {
+    prove samples == earlier + [newest]
+    prove samples.last_where(it => it.battery == battery)
+      == (if newest.battery == battery {
+        some(newest)
+      } else {
+        earlier.last_where(it => it.battery == battery)
+      })
+  } else {
+    prove samples == earlier
+  }
 }

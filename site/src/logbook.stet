@@ -67,11 +67,24 @@ fn record(name: Str, step: pure fn(edit Day) fails Refusal) {
 pub fn undo_step() {
   var outing = copy store.outing else return
   name = copy outing.last_step
+  was_flying = outing.day.airborne?.battery
   if not @history.undo(edit outing) { return }
 
+  @wall_clock = Clock.now()
+  moment = @wall_clock
+  _ = store.change_outing(current => current.go_back_to(outing, moment)) catch refusal {
+    return toasts.show(explain(refusal), kind: :error)
+  }
+
   @lead = 0
-  _ = store.change_outing(current => current = copy outing)
-  toasts.show("Undid {name}.")
+  if not @is_rehearsal and was_flying is some(battery) and outing.day.airborne is none {
+    label = outing.day.plan.batteries[battery].name
+    toasts.show(
+      "Undid {name}. Battery {label} has to cool in case it flew. If it did, correct its reading."
+    )
+  } else {
+    toasts.show("Undid {name}.")
+  }
 }
 
 // Called when the day is replaced, or changed by another tab, whose work Undo would erase.
@@ -88,6 +101,7 @@ table explain(refusal: Refusal) -> Str {
   :still_warm        => "That battery hasn't cooled yet."
   :no_free_bay       => "The charger has no free bay."
   :in_the_air        => "Record the landing first."
+  :another_day       => "That step was part of another day."
 }
 
 pub fn launch(shown: Launch) { record("the launch", it => it.launch(shown)) }

@@ -16,6 +16,7 @@ pub type Refusal =
   | still_warm
   | no_free_bay
   | in_the_air
+  | another_day
 
 // A time that a battery spent on the charger, which is over.
 pub data Charge { battery: Size, from: Seconds, until: Seconds }
@@ -53,9 +54,12 @@ pub type Day {
       and launch.battery < @packs.size
       and @packs[launch.battery].place == :aircraft
   }
+  claim every battery, pack in @packs {
+    if pack.place == :aircraft { @airborne?.battery == battery }
+  }
   // A battery that's on the charger went on after it had cooled from every one of its flights.
   claim every pack in @packs {
-    if pack.place is :charger(since) { pack.cool_at <= since }
+    if pack.place is :charger(since) { pack.cool_at <= since <= @now }
   }
   claim every flown in @flights {
     flown.launch.battery < @packs.size
@@ -63,13 +67,37 @@ pub type Day {
   }
   claim every flown in @flights { flown.landed_at <= @now }
   claim @packs.count(pack => pack.is_charging()) <= @plan.gear.bays
-  // A battery's reading changes only when the pilot gives a new one.
-  claim every method except [land, shelve] {
+  claim every method { @keeps_warmth_of(old self) }
+  // A battery's reading changes only when the pilot gives a new one, or takes one back.
+  claim every method except [land, shelve, rewind] {
     @packs.size == old @packs.size
       and every battery, pack in old @packs { @packs[battery].charge == pack.charge }
   }
 
 pub Day is Json
+
+// Nothing cools a battery but time. However one comes out of the aircraft, it has the whole cooling
+// time ahead of it, and that's never brought forward.
+pub spec fn Day.keeps_warmth_of(self, before: Day) -> Bool {
+  @has_plan_of(before) and @now >= before.now and every battery, was in before.packs {
+    pack = @packs[battery]
+    has_come_out = was.place == :aircraft and pack.place != :aircraft
+    pack.cool_at >= was.cool_at
+      and if has_come_out {
+        pack.cool_at >= before.now + before.plan.gear.cooling_minutes * 60
+      }
+  }
+}
+
+// Only the weather can change during a day.
+pub fn Day.has_plan_of(self, other: Day) -> Bool {
+  claim result
+    == (@plan.fields == other.plan.fields
+      and @plan.batteries == other.plan.batteries
+      and @plan.gear == other.plan.gear)
+
+  Plan { ..@plan, weather: other.plan.weather } == other.plan
+}
 
 // A real day has a `midnight`, in seconds since 1970, since its batteries may still be warm from a
 // day that has only just ended.
@@ -251,7 +279,7 @@ pub fn Day.land(edit self, report: Report) {
   }
 
   flown = Flight { launch, landed_at: @now, report }
-  cool_at = @now + @plan.gear.cooling_time()
+  cool_at = max(@packs[launch.battery].cool_at, @now + @plan.gear.cooling_time())
   @packs[launch.battery] = Pack { charge: report.charge_left, place: :shelf, cool_at }
   @covered[launch.field] = max(@covered[launch.field], flown.end())
   @flights.push(flown)
@@ -302,4 +330,29 @@ pub fn Day.shelve(edit self, battery: Size, charge: Percent, is_fit: Bool = true
   if before.place == :aircraft { fail Refusal.in_the_air }
   if before.place is :charger(since) { @charges.push(Charge { battery, from: since, until: @now }) }
   @packs[battery] = Pack { ..before, charge, place: if is_fit { :shelf } else { :set_aside } }
+}
+
+// Takes back what was recorded since `earlier`, for Undo on a real day. The time has still passed,
+// and the aircraft may have flown, so no battery is any cooler for it. One that has been in the
+// aircraft since it was on the charger stays on the shelf.
+pub fn Day.rewind(edit self, earlier: Day) {
+  claim succeeds == (old self).has_plan_of(earlier)
+  claim if fails { identical(self, old self) }
+  claim if succeeds {
+    identical(self, Day { ..earlier, now: max(old @now, earlier.now), packs: @packs })
+      and every battery, was in earlier.packs { @packs[battery].is_no_cooler_copy_of(was) }
+  }
+
+  if not @has_plan_of(earlier) { fail Refusal.another_day }
+
+  var packs = earlier.packs
+  for battery, current in @packs {
+    is_coming_out = current.place == :aircraft and packs[battery].place != :aircraft
+    packs[battery].keep_warm_until(current.cool_at)
+    if is_coming_out {
+      packs[battery].keep_warm_until(@now + @plan.gear.cooling_time())
+    }
+  }
+
+  self = Day { ..earlier, now: max(@now, earlier.now), packs }
 }

@@ -154,3 +154,30 @@ test "a battery that's set aside neither flies nor charges" {
   expect today.offer(0, 0) is none
   expect today.put_on_charge(0) fails Refusal.not_on_shelf
 }
+
+test "going back past a flight leaves its battery warm, and off the charger" {
+  var today = Day(small_farm, nine_o_clock)
+  today.shelve(0, 40)
+  today.put_on_charge(0)
+  while_charging = copy today
+  today.advance_to(nine_o_clock + 1800)
+  today.shelve(0, 100)
+  fly(edit today, 0, 4, 66)
+
+  today.rewind(while_charging)
+  expect today.flights == [] and today.covered == [0] and today.now == nine_o_clock + 2400
+  expect today.packs[0] == Pack { charge: 40, place: :shelf, cool_at: today.now + 900 }
+  expect today.packs[1] == while_charging.packs[1]
+}
+
+test "going back past an unplugging, or a change of weather, restores the day as it was" {
+  var today = Day(small_farm, nine_o_clock)
+  today.put_on_charge(0)
+  today.launch(today.offer(0, 1) else panic("no offer"))
+  before = copy today
+  today.shelve(0, 100)
+  today.set_weather(Weather { ..small_farm.weather, wind: Wind { speed: 7, from: 0 } })
+  today.rewind(before)
+  expect today == before
+  expect today.rewind(Day(Plan { ..small_farm, fields: [] }, 0)) fails Refusal.another_day
+}

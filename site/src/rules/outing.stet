@@ -1,6 +1,6 @@
 // A day that's under way, and the clock that it goes by.
 import json { Json }
-import ./day { Day }
+import ./day { Day, Refusal }
 import ./plan { Seconds }
 
 // A real day counts its seconds from `midnight`. A rehearsal's clock moves only when it's told to.
@@ -24,4 +24,17 @@ pub fn Outing.day_at(self, time: Seconds) -> Day {
   var later = @day
   later.advance_to(time)
   later
+}
+
+// Undo. A rehearsal goes back in time as well, since nothing was really flown.
+pub fn Outing.go_back_to(edit self, earlier: Outing, wall_clock: Moment) {
+  if earlier.timing != @timing { fail Refusal.another_day }
+  if @is_rehearsal() {
+    @day = earlier.day
+  } else {
+    @day.advance_to(@time(wall_clock, 0))
+    @day.rewind(earlier.day)
+  }
+
+  @last_step = earlier.last_step
 }

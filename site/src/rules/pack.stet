@@ -22,3 +22,17 @@ pub fn Pack.likely_charge(self, gear: Gear, now: Seconds) -> Percent {
   :charger(since) = @place else return @charge
   min(@charge + max(now - since, 0) * 100 / gear.charging_time(), 100)
 }
+
+// A battery that turns out to have been warm can't have been on the charger.
+pub fn Pack.keep_warm_until(edit self, time: Seconds) {
+  @cool_at = max(@cool_at, time)
+  if @place is :charger(since) and since < @cool_at { @place = :shelf }
+}
+
+// It's as it was, except that it may be warmer, and then off the charger.
+pub spec fn Pack.is_no_cooler_copy_of(self, was: Pack) -> Bool {
+  is_too_warm = was.place is :charger(since) and since < @cool_at
+  @charge == was.charge
+    and @cool_at >= was.cool_at
+    and @place == (if is_too_warm { :shelf } else { was.place })
+}

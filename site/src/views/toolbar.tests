@@ -1,6 +1,7 @@
-import test_tabs { css, open_tab }
+import test_tabs { css, open_tab, wait }
 import ../rules/helpers { small_farm }
-import ../steps { fly, rehearse, report, tick_checks }
+import ../rules/plan { Battery, Plan }
+import ../steps { fly, launch, open_plan, rehearse, report, start_at, tick_checks }
 
 with test_tabs
 
@@ -42,4 +43,33 @@ test "Undo can't take back what another tab has recorded" {
   expect not first.is_disabled("Undo")
   fly(open_tab("/"), "Strip 6", 66)
   expect first.is_disabled("Undo")
+}
+
+const part_charged = Plan {
+  ..small_farm,
+  batteries: [Battery { id: 1, name: "A", minutes: 20, charge: 70 }],
+}
+
+test "on a real day, a battery whose launch is undone cools as if it had just landed" {
+  set_time_limit(120s)
+  tab = open_plan(part_charged)
+  start_at(tab, 10 * 60)
+  launch(tab)
+  tab.hide()
+  wait(9m)
+  tab.show()
+  tab.click("Undo")
+  expect tab.texts(css(".stage-words")) == ["Cooling, 15 min to go"] and tab.is_disabled("Charge A")
+  expect tab.is_visible(
+    "Undid the launch. Battery A has to cool in case it flew. If it did, correct its reading."
+  )
+}
+
+test "in a rehearsal, undoing a launch turns the clock back, and leaves the battery cool" {
+  tab = rehearse(part_charged)
+  launch(tab)
+  tab.click("Skip to the landing")
+  tab.click("Undo")
+  expect tab.texts(css("h1 time, .stage-words")) == ["09:00", "Cool"]
+  expect tab.is_visible("Undid the launch.") and not tab.is_disabled("Charge A")
 }

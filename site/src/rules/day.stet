@@ -102,11 +102,19 @@ pub fn Day.has_plan_of(self, other: Day) -> Bool {
 // A real day has a `midnight`, in seconds since 1970, since its batteries may still be warm from a
 // day that has only just ended.
 pub fn Day.new(plan: Plan, now: Seconds, midnight: Int? = none) -> Day {
+  claim result.plan == plan and result.now == now and result.flights.is_empty()
+  claim every i, _ in plan.fields { result.covered[i] == plan.covered_earlier(i) }
+  claim every i, battery in plan.batteries {
+    pack = result.packs[i]
+    pack.charge == battery.charge
+      and pack.place == :shelf
+      and pack.cool_at
+        == (if midnight is some(start) { max(now, battery.cool_at - start) } else { now })
+  }
+
   claim if midnight is some(start) {
     every i, battery in plan.batteries { start + result.packs[i].cool_at >= battery.cool_at }
   }
-
-  claim every i, battery in plan.batteries { result.packs[i].charge == battery.charge }
 
   packs = plan.batteries.map(battery => {
     cool_at = if midnight is some(start) { max(now, battery.cool_at - start) } else { now }
@@ -128,6 +136,9 @@ pub fn Day.set_weather(edit self, weather: Weather) {
 
 // The fields that still have strips to fly.
 pub fn Day.open_fields(self) -> List<Size> {
+  claim every field in result { field < @covered.size }
+  claim every field, count in @covered { result.has(field) == (count < @plan.strip_count(field)) }
+
   positions(@covered.size).filter(field => @covered[field] < @plan.strip_count(field))
 }
 
@@ -264,6 +275,8 @@ pub fn Day.land(edit self, report: Report) {
       and @flights == old @flights + [Flight { launch, landed_at: @now, report }]
       and @packs[launch.battery].charge == report.charge_left
       and @packs[launch.battery].place == :shelf
+      and @packs[launch.battery].cool_at
+        == max((old @packs)[launch.battery].cool_at, @now + @plan.gear.cooling_minutes * 60)
       and every battery, pack in old @packs { battery == launch.battery or @packs[battery] == pack }
   }
 

@@ -1,10 +1,17 @@
 // What a real day leaves behind in the plan, for the day after it.
 import ./day { Day }
-import ./plan { Battery, Earlier, Field, Plan }
+import ./plan { Battery, Earlier, Field, Plan, Seconds }
 
 // A farm that has been finished starts a new survey. A battery that was set aside leaves the plan.
 pub fn carry_over(today: Day, midnight: Int, edit plan: Plan) {
+  claim keeps_coverage(today, old plan, plan)
+  claim keeps_batteries(today, midnight, plan)
+  claim drops_only_unfit(today, old plan, plan)
+  claim plan.gear == old plan.gear and plan.weather == old plan.weather
+
+  // A field can be put back in the plan just after the day has begun without it.
   is_finished = today.open_fields().is_empty()
+    and plan.fields.all(field => today.plan.fields.any(it => it.id == field.id))
   for edit field in plan.fields {
     field.earlier = if is_finished { none } else { coverage_of(today, field) }
   }
@@ -23,4 +30,103 @@ fn after_use(today: Day, midnight: Int, battery: Battery) -> Battery? {
   pack = today.packs[position]
   if pack.place == :set_aside { return none }
   Battery { ..battery, charge: pack.charge, cool_at: midnight + pack.cool_at }
+}
+
+// Fields and batteries are known from one day to the next by their ids.
+pub spec fn has_distinct_ids(plan: Plan) -> Bool {
+  (every i, a in plan.fields {
+    every j, b in plan.fields { i == j or a.id != b.id }
+  })
+    and every i, a in plan.batteries {
+      every j, b in plan.batteries { i == j or a.id != b.id }
+    }
+}
+
+// Every strip of every field in the plan is covered.
+pub spec fn finishes_survey(today: Day, plan: Plan) -> Bool {
+  (every at, count in today.covered { count == today.plan.strip_count(at) })
+    and every field in plan.fields {
+      any flown in today.plan.fields { flown.id == field.id }
+    }
+}
+
+// Each field is as it was, but for its coverage. That's today's, with the layout that it was flown
+// in, unless the survey is finished.
+pub spec fn keeps_coverage(today: Day, before: Plan, after: Plan) -> Bool {
+  after.fields.size == before.fields.size and every at, field in after.fields {
+    field == Field { ..before.fields[at], earlier: field.earlier }
+      and if finishes_survey(today, before) {
+        field.earlier is none
+      } else {
+        has_coverage(today, before.fields[at], field.earlier)
+      }
+  }
+}
+
+spec fn has_coverage(today: Day, field: Field, earlier: Earlier?) -> Bool {
+  if every flown in today.plan.fields { flown.id != field.id } { return earlier == field.earlier }
+  any at, flown in today.plan.fields {
+    flown.id == field.id
+      and earlier is some(it)
+      and it.covered == today.covered[at]
+      and it.layout == flown.layout(today.plan.gear.spacing)
+  }
+}
+
+// Each of today's batteries that's in the plan has its last reading, and the time that it's cool.
+pub spec fn keeps_batteries(today: Day, midnight: Int, after: Plan) -> Bool {
+  not has_distinct_ids(today.plan) or every battery in after.batteries {
+    every at, pack in today.packs {
+      if today.plan.batteries[at].id == battery.id {
+        battery.charge == pack.charge
+          and battery.cool_at == midnight + pack.cool_at
+          and pack.place != :set_aside
+      }
+    }
+  }
+}
+
+// No battery is added or altered otherwise, and none is lost unless it was set aside.
+spec fn drops_only_unfit(today: Day, before: Plan, after: Plan) -> Bool {
+  (every battery in after.batteries {
+    any was in before.batteries { is_same_battery(battery, was) }
+  })
+    and every was in before.batteries {
+      (any battery in after.batteries { is_same_battery(battery, was) })
+        or any at, pack in today.packs {
+          today.plan.batteries[at].id == was.id and pack.place == :set_aside
+        }
+    }
+}
+
+spec fn is_same_battery(a: Battery, b: Battery) -> Bool {
+  a.id == b.id and a.name == b.name and a.minutes == b.minutes
+}
+
+// The harm, from one day to the next: a day that's begun on the plan that was left, whenever that
+// is, has no battery cool sooner or read fuller, and no strip covered that wasn't.
+pub proof fn a_new_day_gains_nothing(
+  today: Day,
+  midnight: Int,
+  plan: Plan,
+  now: Seconds,
+  next_midnight: Int,
+) {
+  require has_distinct_ids(today.plan)
+  require keeps_coverage(today, today.plan, plan) and keeps_batteries(today, midnight, plan)
+  require plan.gear == today.plan.gear
+
+  spec tomorrow = Day(plan, now, midnight: next_midnight)
+  claim every at, pack in today.packs {
+    every next, battery in plan.batteries {
+      if battery.id == today.plan.batteries[at].id {
+        next_midnight + tomorrow.packs[next].cool_at >= midnight + pack.cool_at
+          and tomorrow.packs[next].charge == pack.charge
+      }
+    }
+  }
+
+  claim every at, count in today.covered {
+    tomorrow.covered[at] == (if finishes_survey(today, today.plan) { 0 } else { count })
+  }
 }

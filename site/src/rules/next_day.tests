@@ -1,6 +1,6 @@
 import ./coverage
 import ./day { Refusal }
-import ./helpers { fly, nine_o_clock, small_farm }
+import ./helpers { fly, nine_o_clock, paddock, small_farm }
 
 const midnight = 1_800_000_000
 
@@ -47,4 +47,14 @@ test "a finished farm starts over, without the battery that was set aside" {
   today.shelve(0, 21, is_fit: false)
   carry_over(today, midnight, edit plan)
   expect plan.covered_earlier(0) == 0 and plan.batteries.map(battery => battery.name) == ["B"]
+}
+
+test "a survey isn't finished while the plan has a field that the day began without" {
+  orchard = Field { ..plan_after_one_flight().fields[0], id: 2, name: "Orchard" }
+  var today = Day(small_farm, nine_o_clock)
+  var plan = Plan { ..small_farm, fields: [orchard, paddock] }
+  fly(edit today, 0, 11, 21)
+  fly(edit today, 1, 10, 26)
+  carry_over(today, midnight, edit plan)
+  expect [0, 1].map(field => plan.covered_earlier(field)) == [4, 20]
 }

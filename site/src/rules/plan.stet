@@ -64,11 +64,23 @@ pub fn Field.strip_count(self, spacing: Spacing) -> Size {
 }
 
 pub fn Field.layout(self, spacing: Spacing) -> Layout {
+  claim result.length == @length and result.width == @width and result.heading == @heading
+  claim result.strips == @strip_count(spacing)
+
   Layout { length: @length, width: @width, heading: @heading, strips: @strip_count(spacing) }
 }
 
 // Strips that have since been laid out differently aren't the ones that were flown.
 pub fn Field.covered_earlier(self, spacing: Spacing) -> Size {
+  spec layout = Layout {
+    length: @length,
+    width: @width,
+    heading: @heading,
+    strips: @strip_count(spacing),
+  }
+
+  claim result == (if @earlier is some(it) and it.layout == layout { it.covered } else { 0 })
+
   if @earlier is some(it) and it.layout == @layout(spacing) { it.covered } else { 0 }
 }
 

@@ -3,8 +3,7 @@ import extra/undo
 import widgets/toasts
 import ./rules/day { Day, Refusal }
 import ./rules/flight { Launch, Report }
-import ./rules/forecast
-import ./rules/outing { Outing }
+import ./rules/outing { Deed, Outing }
 import ./rules/plan { Percent, Seconds, Weather }
 import ./store
 
@@ -47,16 +46,10 @@ fn begin(outing: Outing) {
 }
 
 // The clock is read again here, since a phone that has been asleep hasn't been ticking.
-fn record(name: Str, step: pure fn(edit Day) fails Refusal) {
+fn record(deed: Deed) {
   @wall_clock = Clock.now()
   (moment, ahead) = (@wall_clock, @lead)
-  before = store.change_outing(outing => {
-    outing.day.advance_to(outing.time(moment, ahead))
-    unchanged = copy outing
-    step(edit outing.day)
-    outing.last_step = name
-    unchanged
-  }) catch refusal {
+  before = store.change_outing(outing => outing.record(deed, moment, ahead)) catch refusal {
     return toasts.show(explain(refusal), kind: :error)
   }
 
@@ -102,42 +95,30 @@ table explain(refusal: Refusal) -> Str {
   :no_free_bay       => "The charger has no free bay."
   :in_the_air        => "Record the landing first."
   :another_day       => "That step was part of another day."
+  :not_a_rehearsal   => "Only a rehearsal can skip ahead."
 }
 
-pub fn launch(shown: Launch) { record("the launch", it => it.launch(shown)) }
+pub fn launch(shown: Launch) { record(:launch(shown)) }
 
-// A rehearsal then moves on by the time that it takes to get ready again.
-pub fn land(report: Report) {
-  pause = if @is_rehearsal { forecast.turnaround } else { 0 }
-  record("the landing", it => {
-    it.land(report)
-    it.advance_to(it.now + pause)
-  })
-}
+pub fn land(report: Report) { record(:land(report)) }
 
-pub fn put_on_charge(battery: Size) {
-  record("putting a battery on charge", it => it.put_on_charge(battery))
-}
+pub fn put_on_charge(battery: Size) { record(:put_on_charge(battery)) }
 
 pub fn shelve(battery: Size, charge: Percent, is_fit: Bool) {
-  record("the battery's reading", it => it.shelve(battery, charge, is_fit: is_fit))
+  record(:shelve(battery, charge, is_fit))
 }
 
-pub fn set_weather(weather: Weather) {
-  record("the change of weather", it => it.set_weather(weather))
-}
+pub fn set_weather(weather: Weather) { record(:set_weather(weather)) }
 
 // Runs a rehearsal's clock on, without saving at every tick.
 pub fn let_pass(time: Seconds) { @lead += time }
 
-pub fn skip_to(time: Seconds) {
-  if @is_rehearsal { record("the wait", it => it.advance_to(time)) }
-}
+pub fn skip_to(time: Seconds) { record(:skip_to(time)) }
 
 // Ends a rehearsal as the forecast says that it would go.
 pub fn play_out() {
   if not @is_rehearsal { return }
-  record("playing out the rest", it => it = forecast.forecast(it).day)
+  record(:play_out)
   end()
 }
 

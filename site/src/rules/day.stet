@@ -17,6 +17,7 @@ pub type Refusal =
   | no_free_bay
   | in_the_air
   | another_day
+  | not_a_rehearsal
 
 // A time that a battery spent on the charger, which is over.
 pub data Charge { battery: Size, from: Seconds, until: Seconds }

@@ -1,7 +1,7 @@
 // The day that's under way: its clock, and the one path by which the pilot's steps are recorded.
 import extra/undo
 import widgets/toasts
-import ./rules/day { Day, Refusal }
+import ./rules/day { Refusal }
 import ./rules/flight { Launch, Report }
 import ./rules/outing { Deed, Outing }
 import ./rules/plan { Percent, Seconds, Weather }
@@ -30,26 +30,22 @@ task tick {
 }
 
 pub fn begin_rehearsal() {
-  begin(Outing { day: Day(store.plan, store.plan.weather.light.start()), timing: :rehearsal })
+  start_afresh()
+  store.change(saved => saved.begin_rehearsal())
 }
 
 pub fn begin_real_day() {
-  @wall_clock = Clock.now()
-  now = (@wall_clock.seconds() + Window.utc_offset_minutes() * 60).floor_mod(24 * 3600)
-  midnight = Moment.from_seconds(@wall_clock.seconds() - now)
-  begin(Outing { day: Day(store.plan, now, midnight: midnight.seconds()), timing: :real(midnight) })
-}
-
-fn begin(outing: Outing) {
   start_afresh()
-  store.begin(outing)
+  @wall_clock = Clock.now()
+  (moment, utc_offset) = (@wall_clock, Window.utc_offset_minutes())
+  store.change(saved => saved.begin_real_day(moment, utc_offset))
 }
 
 // The clock is read again here, since a phone that has been asleep hasn't been ticking.
 fn record(deed: Deed) {
   @wall_clock = Clock.now()
   (moment, ahead) = (@wall_clock, @lead)
-  before = store.change_outing(outing => outing.record(deed, moment, ahead)) catch refusal {
+  before = store.change(saved => saved.record(deed, moment, ahead)) catch refusal {
     return toasts.show(explain(refusal), kind: :error)
   }
 
@@ -65,7 +61,7 @@ pub fn undo_step() {
 
   @wall_clock = Clock.now()
   moment = @wall_clock
-  _ = store.change_outing(current => current.go_back_to(outing, moment)) catch refusal {
+  store.change(saved => saved.undo(outing, moment)) catch refusal {
     return toasts.show(explain(refusal), kind: :error)
   }
 
@@ -96,6 +92,7 @@ table explain(refusal: Refusal) -> Str {
   :in_the_air        => "Record the landing first."
   :another_day       => "That step was part of another day."
   :not_a_rehearsal   => "Only a rehearsal can skip ahead."
+  :not_over          => "The day has been taken up again, so it wasn't cleared."
 }
 
 pub fn launch(shown: Launch) { record(:launch(shown)) }
@@ -122,17 +119,18 @@ pub fn play_out() {
   end()
 }
 
-pub fn end() {
-  _ = store.change_outing(outing => outing.is_over = outing.day.airborne is none)
-}
+pub fn end() { store.change(saved => saved.end_day()) }
 
 pub fn reopen() {
   @wall_clock = Clock.now()
-  _ = store.change_outing(outing => outing.is_over = false)
+  store.change(saved => saved.reopen())
 }
 
 // Puts the day away, and goes back to the plan.
 pub fn close() {
+  store.change(saved => saved.close()) catch refusal {
+    return toasts.show(explain(refusal), kind: :error)
+  }
+
   start_afresh()
-  store.close_outing()
 }

@@ -1,50 +1,25 @@
 // What's kept in the browser, and is the same in every tab.
-import json { Json }
 import storage
 import widgets/toasts
 import ./logbook
 import ./rules/example
 import ./rules/ground
-import ./rules/next_day
-import ./rules/outing { Outing }
 import ./rules/plan { Battery, Field, Plan }
+import ./rules/saved { Saved }
 
-data Saved { plan: Plan, outing: Outing? = none }
-Saved is Json
-
-live slot = storage.slot(
-  "flight-day",
-  Saved { plan: example.farm },
-  on.outside_change: logbook.start_afresh(),
-)
+live slot =
+  storage.slot("flight-day", Saved(example.farm), on.outside_change: logbook.start_afresh())
 
 pub live plan = @slot.value.plan
 pub live outing = @slot.value.outing
 pub live is_unreadable = @slot.is_unreadable
 
-// A day that another tab has just begun is left as it is.
-pub fn begin(new: Outing) {
-  @slot.change(saved => if saved.outing is none { saved.outing = new })
+// Nothing is saved if the step fails.
+pub fn change<R: Owned, E>(step: pure fn(edit Saved) -> R fails E) -> R fails E {
+  @slot.change(step)
 }
 
-pub fn close_outing() {
-  @slot.change(saved => {
-    if saved.outing.take() is some(closed) and closed.timing is :real(midnight) {
-      next_day.carry_over(closed.day, midnight.seconds(), edit saved.plan)
-    }
-  })
-}
-
-// Nothing is saved if the change fails. Returns none if no day is under way.
-pub fn change_outing<R: Owned, E>(change: pure fn(edit Outing) -> R fails E) -> R? fails E {
-  @slot.change(saved => if edit saved.outing is some(current) {
-    some(change(edit current))
-  } else {
-    none
-  })
-}
-
-pub fn change_plan(change: pure fn(edit Plan)) { @slot.change(saved => change(edit saved.plan)) }
+pub fn change_plan(alter: pure fn(edit Plan)) { @slot.change(it => it.change_plan(alter)) }
 
 // Ids are random, so that neither another tab nor an undone removal can bring in the same one.
 fn new_id() -> Int { Random.below(1 << 48) }

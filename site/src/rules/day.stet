@@ -18,6 +18,7 @@ pub type Refusal =
   | in_the_air
   | another_day
   | not_a_rehearsal
+  | not_over
 
 // A time that a battery spent on the charger, which is over.
 pub data Charge { battery: Size, from: Seconds, until: Seconds }

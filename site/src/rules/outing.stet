@@ -111,7 +111,7 @@ pub spec fn Outing.follows(self, before: Outing) -> Bool {
 
 // On a real day, a battery that has just come out of the aircraft is warm for the whole cooling
 // time by the device's clock, however long ago the step before was.
-spec fn Outing.goes_by_clock(self, before: Outing, wall_clock: Moment) -> Bool {
+pub spec fn Outing.goes_by_clock(self, before: Outing, wall_clock: Moment) -> Bool {
   :real(midnight) = @timing else return true
   every battery, was in before.day.packs {
     pack = @day.packs[battery]

@@ -1,4 +1,4 @@
-import test_tabs { BrowserTab, css }
+import test_tabs { BrowserTab, css, open_tab }
 import ../rules/helpers { small_farm }
 import ../steps { fly, launch, open_small_farm, rehearse, report, start_at }
 
@@ -94,4 +94,17 @@ test "an unfinished survey carries on, with its warm battery, until it's started
   tab.click("Start the survey over")
   tab.click("Forget them")
   expect tab.texts(css(".plan-row small")) == ["600 × 800 m · 48.0 ha · 20 strips"]
+}
+
+test "a day that another tab has taken up again isn't cleared with its battery in the air" {
+  first = open_small_farm()
+  start_at(first, 10 * 60)
+  for button in ["End the day", "Plan the next day"] { first.click(button) }
+  second = open_tab("/")
+  second.click("Back to flying")
+  launch(second)
+
+  first.click("Clear and plan")
+  expect second.texts(css(".stage-words")) == ["In the aircraft", "Full"]
+  expect first.is_visible("The day has been taken up again, so it wasn't cleared.")
 }

@@ -1,0 +1,102 @@
+// All that the page keeps. Only the methods here can change it, so the claims below cover each step
+// of a real day, from the plan that it begins with to the one that it leaves.
+import json { Json }
+import ./day { Day, Refusal }
+import ./next_day
+import ./outing { Deed, Outing }
+import ./plan { Plan, Seconds }
+
+pub type Saved { pub readonly plan: Plan, pub readonly outing: Outing? = none }
+  // An outing is never replaced, and on a real day nothing but time cools a battery.
+  claim every method {
+    if old @outing is some(before) and @outing is some(after) { after.follows(before) }
+  }
+  // A real day begins with the plan's readings, cooling times and coverage.
+  claim every method {
+    if old @outing is none and @outing is some(begun) and begun.timing is :real(midnight) {
+      begun.day == Day(old @plan, begun.day.now, midnight: midnight.seconds())
+    }
+  }
+  // It's put away only with the aircraft down, and then leaves them in the plan. Nothing else
+  // changes the plan but the pilot, so a rehearsal doesn't.
+  claim every method except [change_plan] {
+    if old @outing is some(ended) and ended.timing is :real(midnight) and @outing is none {
+      ended.day.airborne is none
+        and next_day.keeps_batteries(ended.day, midnight.seconds(), @plan)
+        and next_day.keeps_coverage(ended.day, old @plan, @plan)
+    } else {
+      @plan == old @plan
+    }
+  }
+
+pub Saved is Json
+
+pub fn Saved.new(plan: Plan) -> Saved { Saved { plan } }
+
+pub fn Saved.change_plan(edit self, change: pure fn(edit Plan)) {
+  claim @outing == old @outing
+
+  change(edit @plan)
+}
+
+// Here and below, a day that another tab has just begun is left as it is.
+pub fn Saved.begin_rehearsal(edit self) {
+  if @outing is none {
+    @outing = Outing { day: Day(@plan, @plan.weather.light.start()), timing: :rehearsal }
+  }
+}
+
+pub fn Saved.begin_real_day(edit self, wall_clock: Moment, utc_offset_minutes: Int) {
+  claim if old @outing is none {
+    @outing is some(begun)
+      and begun.timing is :real(midnight)
+      and midnight.seconds() + begun.day.now == wall_clock.seconds()
+  }
+
+  if @outing is not none { return }
+
+  now = (wall_clock.seconds() + utc_offset_minutes * 60).floor_mod(24 * 3600)
+  midnight = Moment.from_seconds(wall_clock.seconds() - now)
+  @outing = Outing { day: Day(@plan, now, midnight: midnight.seconds()), timing: :real(midnight) }
+}
+
+// Returns the outing as it was just before, or none if no day is under way.
+pub fn Saved.record(edit self, deed: Deed, wall_clock: Moment, lead: Seconds) -> Outing? {
+  claim if old @outing is some(before) and @outing is some(after) {
+    after.goes_by_clock(before, wall_clock)
+  }
+
+  if edit @outing is some(current) { current.record(deed, wall_clock, lead) } else { none }
+}
+
+pub fn Saved.undo(edit self, earlier: Outing, wall_clock: Moment) {
+  claim if succeeds and old @outing is some(before) and @outing is some(after) {
+    after.goes_by_clock(before, wall_clock)
+  }
+
+  if edit @outing is some(current) { current.go_back_to(earlier, wall_clock) }
+}
+
+pub fn Saved.end_day(edit self) {
+  if edit @outing is some(current) { current.is_over = current.day.airborne is none }
+}
+
+pub fn Saved.reopen(edit self) {
+  if edit @outing is some(current) { current.is_over = false }
+}
+
+// Puts the day away. Another tab may have taken it up again while the pilot was being asked.
+pub fn Saved.close(edit self) {
+  claim fails
+    == (old @outing is some(it)
+      and it.timing is :real(_)
+      and not (it.is_over and it.day.airborne is none))
+  claim if succeeds { @outing is none }
+
+  if @outing is some(closed) and closed.timing is :real(midnight) {
+    if not closed.is_over or closed.day.airborne is not none { fail Refusal.not_over }
+    next_day.carry_over(closed.day, midnight.seconds(), edit @plan)
+  }
+
+  @outing = none
+}

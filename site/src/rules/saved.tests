@@ -1,0 +1,138 @@
+import ./flight { Report }
+import ./helpers { small_farm }
+import ./plan { Light, Percent, Weather }
+
+type Which = Int where 0 <= it <= 1
+
+type Move =
+  | wait(minutes: u8)
+  | launch(battery: Which)
+  | land(strips: u8, used: u8)
+  | charge(battery: Which)
+  | read(battery: Which, charge: Percent)
+  | undo
+  | plan_next_day(utc_offset: i8)
+
+// What Undo takes back.
+data Entries { covered: Int = 0, readings: List<Int> = [100, 100] }
+
+// A pilot on real days, with a notebook and a watch. `last_in_aircraft` is never taken back.
+data Pilot {
+  saved: Saved,
+  clock: Moment,
+  entries: Entries = Entries {},
+  history: List<(Outing, Entries)> = [],
+  last_in_aircraft: List<Moment?> = [none, none],
+}
+
+const all_day = Plan {
+  ..small_farm,
+  weather: Weather { ..small_farm.weather, light: Light { from: 0, until: 24 * 60 - 1 } },
+}
+
+// The first day begins half an hour before midnight.
+fn Pilot.new() -> Pilot {
+  var pilot = Pilot { saved: Saved(all_day), clock: Moment.from_seconds(20_000 * 24 * 3600) - 30m }
+  pilot.saved.begin_real_day(pilot.clock, 0)
+  pilot
+}
+
+fn Pilot.today(self) -> Day {
+  outing = @saved.outing else panic("no day is under way")
+  outing.day_at(outing.time(@clock, 0))
+}
+
+fn Pilot.is_warm(self, battery: Size) -> Bool {
+  @last_in_aircraft[battery] is some(time) and @clock - time < 15m
+}
+
+// Returns false if the deed is refused.
+fn Pilot.record(edit self, deed: Deed) -> Bool {
+  var changed = @saved
+  before = changed.record(deed, @clock, 0) catch _ { return false }
+  @history.push((before else panic("no day is under way"), @entries))
+  @saved = changed
+  true
+}
+
+fn Pilot.make(edit self, move: Move) {
+  today = @today()
+  if today.airborne is some(launch) { @last_in_aircraft[launch.battery] = @clock }
+
+  match move {
+    :wait(minutes) => @clock += 1m * Int(minutes % 17)
+    :launch(battery) => if today.offer(0, battery) is some(launch) {
+      expect not @is_warm(battery) and launch.sortie.limits.charge == @entries.readings[battery]
+      expect launch.first() == max(@entries.covered - 1, 0)
+      is_launched = @record(:launch(launch))
+      expect is_launched
+    }
+    :land(strips, used) => if today.airborne is some(launch) {
+      finished = strips % (launch.sortie.count + 1)
+      charge_left = max(@entries.readings[launch.battery] - used % 40, 0)
+      is_landed = @record(:land(Report { finished, charge_left, is_typical: false }))
+      expect is_landed
+      @entries.covered = max(@entries.covered, launch.first() + finished)
+      @entries.readings[launch.battery] = charge_left
+    }
+    :charge(battery) => {
+      has_room = today.packs[battery].place == :shelf and today.free_bays() > 0
+      is_charging = @record(:put_on_charge(battery))
+      expect is_charging == (has_room and not @is_warm(battery))
+    }
+    :read(battery, charge) => if @record(:shelve(battery, charge, true)) {
+      @entries.readings[battery] = charge
+    }
+    :undo => if @history.pop() is some((earlier, entries)) {
+      @saved.undo(earlier, @clock)
+      @entries = entries
+    }
+    :plan_next_day(utc_offset) => if today.airborne is none {
+      @saved.end_day()
+      @saved.close()
+      @saved.begin_real_day(@clock, Int(utc_offset) * 5)
+      @history.clear()
+      if @entries.covered == 20 { @entries.covered = 0 }
+    }
+  }
+
+  // What's saved has to read back, or a reload would lose the day.
+  expect json.try_decode<Saved>(json.encode(@saved)) == @saved
+
+  later = @today()
+  expect later.covered == [@entries.covered]
+  for battery, pack in later.packs {
+    expect pack.charge == @entries.readings[battery]
+    expect not (pack.is_charging() and @is_warm(battery))
+  }
+}
+
+test "whatever the pilot does, undoes or carries over, the days agree with a notebook" (
+  moves: [Move; 40],
+) {
+  var pilot = Pilot()
+  for move in moves { pilot.make(move) }
+}
+
+test "a battery that lands just before midnight is still warm on the next date" {
+  var pilot = Pilot()
+  for move in [
+    Move.launch(0), :wait(12), :wait(12), :land(4, 34), :wait(14), :plan_next_day(0), :charge(0),
+  ] {
+    pilot.make(move)
+  }
+
+  expect pilot.today().now == 8 * 60 and pilot.today().packs[0].place == :shelf
+
+  for move in [Move.wait(1), :charge(0)] { pilot.make(move) }
+  expect pilot.today().packs[0].is_charging()
+}
+
+test "a day that's under way is neither replaced nor put away" {
+  var pilot = Pilot()
+  before = copy pilot.saved
+  pilot.saved.begin_rehearsal()
+  pilot.saved.begin_real_day(pilot.clock + 1h, 0)
+  expect pilot.saved.close() fails Refusal.not_over
+  expect pilot.saved == before
+}

@@ -16,11 +16,31 @@ pub type Chore = unplug(battery: Size) | charge(battery: Size)
 pub data Advice { step: Step, chores: List<Chore> }
 
 pub fn advise(today: Day) -> Advice {
+  claim if result.step is :fly(launch) { is_offered(today, launch) }
+  claim every chore in result.chores { is_safe_chore(today, chore) }
+  claim if result.step == :hold(:finished) { today.is_all_covered() }
+
   step = next_step(today)
   Advice { step, chores: batteries_to_unplug(today, step) + batteries_to_charge(today, step) }
 }
 
+// The pilot acts on what's shown before the day hears of it, so the advice has to keep the rules
+// too.
+spec fn is_offered(today: Day, launch: Launch) -> Bool {
+  launch.field < today.covered.size and launch.battery < today.packs.size and today.is_sound(launch)
+}
+
+spec fn is_safe_chore(today: Day, chore: Chore) -> Bool {
+  :charge(battery) = chore else return true
+  battery < today.packs.size
+    and today.packs[battery].place == :shelf
+    and today.packs[battery].cool_at <= today.now
+}
+
 fn next_step(today: Day) -> Step {
+  claim if result is :fly(launch) { is_offered(today, launch) }
+  claim if result == :hold(:finished) { today.is_all_covered() }
+
   if today.airborne is some(launch) { return :flying(launch) }
   for field in today.open_fields() {
     worthwhile = offers(today, field).filter(launch => is_worthwhile(today, launch))
@@ -32,11 +52,15 @@ fn next_step(today: Day) -> Step {
 
 // Every flight that could be made over a field now, one for each battery that's up to it.
 pub fn offers(today: Day, field: Size) -> List<Launch> {
+  claim every launch in result { is_offered(today, launch) and launch.field == field }
+
   today.fit_batteries().filter_map(battery => today.offer(field, battery))
 }
 
 // The most strips, and then the emptiest battery, which leaves a fuller one for a longer flight.
 pub fn best_of(launches: [Launch]) -> Launch? {
+  claim if result is some(launch) { launches.has(launch) }
+
   launches.min_by(launch => (-launch.sortie.count, launch.sortie.limits.charge))
 }
 
@@ -52,6 +76,8 @@ fn can_recharge(today: Day) -> Bool {
 }
 
 fn reason_to_hold(today: Day) -> Hold {
+  claim (result == :finished) == today.is_all_covered()
+
   (gear, weather) = (today.plan.gear, today.plan.weather)
   if today.open_fields().is_empty() { return :finished }
   if route.flyable_air(gear.airspeed, weather.wind) is none { return :too_windy }
@@ -76,6 +102,8 @@ pub fn is_in_reach(today: Day, field: Size, light_left: Seconds = 24 * 3600) -> 
 // A battery comes off when it's full, or sooner if that's the only way to use the last of the
 // light.
 fn batteries_to_unplug(today: Day, step: Step) -> List<Chore> {
+  claim every chore in result { chore is :unplug(_) }
+
   is_last_chance = step == :hold(:no_battery) and not can_recharge(today)
   today.fit_batteries().filter_map(battery => {
     pack = today.packs[battery]
@@ -90,6 +118,8 @@ fn batteries_to_unplug(today: Day, step: Step) -> List<Chore> {
 
 // The fullest go on first, since they'll be ready soonest.
 fn batteries_to_charge(today: Day, step: Step) -> List<Chore> {
+  claim every chore in result { is_safe_chore(today, chore) }
+
   if step == :hold(:finished) or not can_recharge(today) { return [] }
 
   var waiting = today.fit_batteries().filter(battery => {

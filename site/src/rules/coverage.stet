@@ -26,12 +26,19 @@ pub data Tally { covered: Int, strips: Int, hectares: F64 }
 pub fn Tally.is_complete(self) -> Bool { @covered == @strips }
 
 pub fn field_tally(today: Day, field: Size) -> Tally {
+  claim result.covered == today.covered[field] and result.strips == today.plan.strip_count(field)
+
   (covered, strips) = (today.covered[field], today.plan.strip_count(field))
   hectares = today.plan.fields[field].hectares() * F64(covered) / F64(strips)
   Tally { covered, strips, hectares }
 }
 
 pub fn farm_tally(today: Day) -> Tally {
+  claim result.covered == today.covered.sum()
+
+  // The harm: the pilot isn't told that every strip is covered, and sent home, with one left.
+  claim result.is_complete() == today.is_all_covered()
+
   fields = List.filled_by(today.covered.size, field => field_tally(today, field))
   Tally {
     covered: fields.sum(tally => tally.covered),

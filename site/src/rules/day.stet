@@ -144,6 +144,10 @@ pub fn Day.open_fields(self) -> List<Size> {
   positions(@covered.size).filter(field => @covered[field] < @plan.strip_count(field))
 }
 
+pub spec fn Day.is_all_covered(self) -> Bool {
+  every field, count in @covered { count == @plan.strip_count(field) }
+}
+
 // The batteries that haven't been set aside.
 pub fn Day.fit_batteries(self) -> List<Size> {
   positions(@packs.size).filter(battery => @packs[battery].place != :set_aside)

@@ -44,10 +44,9 @@ pub spec fn has_distinct_ids(plan: Plan) -> Bool {
 
 // Every strip of every field in the plan is covered.
 pub spec fn finishes_survey(today: Day, plan: Plan) -> Bool {
-  (every at, count in today.covered { count == today.plan.strip_count(at) })
-    and every field in plan.fields {
-      any flown in today.plan.fields { flown.id == field.id }
-    }
+  today.is_all_covered() and every field in plan.fields {
+    any flown in today.plan.fields { flown.id == field.id }
+  }
 }
 
 // Each field is as it was, but for its coverage. That's today's, with the layout that it was flown

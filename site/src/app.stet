@@ -4,10 +4,16 @@ import widgets/dialog
 import widgets/toasts
 import widgets/tooltips
 import ./logbook
+import ./rules/saved { Saved }
 import ./store
 import ./views/flying { Flying }
 import ./views/planning { Planning }
 import ./views/summary { Summary }
+
+// A step goes by the clock as it is, and not by its last tick, which may be from before a phone
+// slept.
+claim before Saved.record(_, _, time, _) { Clock.now returned time }
+claim before Saved.undo(_, _, time) { Clock.now returned time }
 
 view Page() {
   // Each screen opens at its top, wherever the last one was left.

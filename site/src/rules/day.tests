@@ -16,6 +16,15 @@ test "the next flight begins on the last strip of the one before" {
   expect today.covered == [11] and today.offered_strips(1) == (11, 20)
 }
 
+test "the charge for turning back is that for the worst point of the whole flight" {
+  var today = Day(small_farm, nine_o_clock)
+  fly(edit today, 0, 11, 25)
+
+  // The far end of strip 20 is 1,178 m out, so it's 118 + 45 seconds from home, which is 13% at
+  // the first flight's drain of 95. That of strip 11, where the flight begins, is only 12%.
+  expect today.offer(0, 1)?.turn_back_charge() == 20 + 13
+}
+
 test "a strip that was interrupted isn't covered, and is flown again" {
   var today = Day(small_farm, nine_o_clock)
   fly(edit today, 0, 4, 66)

@@ -128,6 +128,27 @@ test "a battery that lands just before midnight is still warm on the next date" 
   expect pilot.today().packs[0].is_charging()
 }
 
+test "undoing a whole flight doesn't put its battery back on the charger" {
+  var pilot = Pilot()
+  for move in [Move.charge(0), :read(0, 100), :launch(0), :wait(9), :land(4, 34)] {
+    pilot.make(move)
+  }
+
+  for _ in 0..3 { pilot.make(:undo) }
+  expect pilot.saved.outing?.last_step == "putting a battery on charge"
+  expect pilot.today().packs[0].place == :shelf and pilot.is_warm(0)
+}
+
+test "a longer cooling time applies from the next landing" {
+  var pilot = Pilot()
+  for move in [Move.launch(0), :wait(9), :land(4, 34)] { pilot.make(move) }
+  pilot.saved.end_day()
+  pilot.saved.close()
+  pilot.saved.change_plan(plan => plan.gear.cooling_minutes = 30)
+  pilot.saved.begin_real_day(pilot.clock, 0)
+  expect pilot.today().packs[0].cool_at - pilot.today().now == 15 * 60
+}
+
 test "a day that's under way is neither replaced nor put away" {
   var pilot = Pilot()
   before = copy pilot.saved

@@ -70,6 +70,15 @@ test "choosing another battery or field changes the flight, and starts the check
   expect headline(tab)[1] == "Orchard, strips 1–2"
 }
 
+test "the battery that's launched is the one that was chosen, and its reading is checked" {
+  small = Battery { id: 3, name: "C", minutes: 20, charge: 43 }
+  tab = rehearse(Plan { ..small_farm, batteries: small_farm.batteries + [small] })
+  tab.type("Battery", "C · 2 strips")
+  expect tab.is_visible("Battery C is locked in, and reads 43%")
+  launch(tab)
+  expect headline(tab) == ["Flight 1 · battery C · in the air", "Paddock, strips 1–2"]
+}
+
 test "a real day waits for the light, and shortens its offer as the light goes" {
   tab = open_small_farm()
   start_at(tab, 9 * 60 - 1)

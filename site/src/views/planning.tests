@@ -129,6 +129,18 @@ test "a battery can be added part charged, and marked as full" {
   expect outlook(tab)[0] == "1"
 }
 
+test "each battery that's added is one of its own" {
+  tab = open_small_farm()
+  tab.click("Batteries")
+  for name in ["C", "D"] {
+    tab.click("Add a battery")
+    tab.type("Name", name)
+    tab.click("Save")
+  }
+
+  expect tab.texts(css(".plan-row b")) == ["Battery A", "Battery B", "Battery C", "Battery D"]
+}
+
 test "a dragged field is saved where it's let go, and not before" {
   tab = open_small_farm()
   box = tab.bounding_box(css(".grip"))

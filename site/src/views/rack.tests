@@ -83,3 +83,11 @@ test "two tabs share one charger and one aircraft" {
   expect not second.is_visible("Record the landing")
   expect second.texts(css(".progress")) == ["2 of 20 strips covered · light until 15:00"]
 }
+
+test "a reading goes to the battery that it was given for" {
+  tab = rehearse(small_farm)
+  tab.click("Correct battery B")
+  tab.type("Reading %", "43")
+  tab.click("Save")
+  expect cards(tab) == ["100%", "Full", "43%", "Cool"]
+}

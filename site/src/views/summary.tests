@@ -108,3 +108,25 @@ test "a day that another tab has taken up again isn't cleared with its battery i
   expect second.texts(css(".stage-words")) == ["In the aircraft", "Full"]
   expect first.is_visible("The day has been taken up again, so it wasn't cleared.")
 }
+
+test "editing the plan between days keeps a battery warm, and a field's coverage" {
+  set_time_limit(120s)
+  tab = open_small_farm()
+  start_at(tab, 10 * 60)
+  launch(tab)
+  tab.click("It has landed")
+  report(tab, "Strip 4", 66)
+  for button in ["End the day", "Plan the next day", "Clear and plan"] { tab.click(button) }
+
+  for button in ["Edit Paddock", "Save", "Remove Paddock", "Put it back", "Batteries"] {
+    tab.click(button)
+  }
+
+  for button in ["Edit battery A", "Save", "They're all full", "Remove battery A", "Put it back"] {
+    tab.click(button)
+  }
+
+  tab.click("Start the day")
+  expect tab.texts(css(".stage-words")) == ["Cooling, 15 min to go", "Full"]
+  expect tab.is_visible("Paddock, strips 4–13")
+}

@@ -85,17 +85,5 @@ pub proof fn last_sample_is_kept(said: [Sample?], battery: Size, at: Int) {
   claim said.filter_map(it => it).last_where(it => it.battery == battery) == said[at]
 
   before = said[..said.size - 1]
-  (samples, earlier) = (said.filter_map(it => it), before.filter_map(it => it))
   if at < before.size { last_sample_is_kept(before, battery, at) }
-  if said[before.size] is some(newest) {
-    prove samples == earlier + [newest]
-    prove samples.last_where(it => it.battery == battery)
-      == (if newest.battery == battery {
-        some(newest)
-      } else {
-        earlier.last_where(it => it.battery == battery)
-      })
-  } else {
-    prove samples == earlier
-  }
 }

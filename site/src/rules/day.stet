@@ -56,6 +56,7 @@ pub type Day {
       and launch.battery < @packs.size
       and @packs[launch.battery].place == :aircraft
   }
+  // No other battery is in the aircraft.
   claim every battery, pack in @packs {
     if pack.place == :aircraft { @airborne?.battery == battery }
   }
@@ -75,6 +76,9 @@ pub type Day {
     @packs.size == old @packs.size
       and every battery, pack in old @packs { @packs[battery].charge == pack.charge }
   }
+  // The same goes for the weather, and for the flights that the coverage rests on.
+  claim every method except [set_weather, rewind] { @plan.weather == old @plan.weather }
+  claim every method except [land, rewind] { @flights == old @flights and @covered == old @covered }
 
 pub Day is Json
 

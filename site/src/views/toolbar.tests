@@ -1,7 +1,7 @@
 import test_tabs { css, open_tab, wait }
 import ../rules/helpers { small_farm }
 import ../rules/plan { Battery, Plan }
-import ../steps { fly, launch, open_plan, rehearse, report, start_at, tick_checks }
+import ../steps { come_back_after, fly, launch, open_plan, rehearse, report, start_at, tick_checks }
 
 with test_tabs
 
@@ -72,4 +72,20 @@ test "in a rehearsal, undoing a launch turns the clock back, and leaves the batt
   tab.click("Undo")
   expect tab.texts(css("h1 time, .stage-words")) == ["09:00", "Cool"]
   expect tab.is_visible("Undid the launch.") and not tab.is_disabled("Charge A")
+}
+
+test "a battery whose flight is undone isn't offered another until it has been read" {
+  var tab = open_plan(part_charged)
+  start_at(tab, 10 * 60)
+  launch(tab)
+  tab.click("It has landed")
+  report(tab, "Strip 5", 21)
+  for _ in 0..2 { tab.click("Undo") }
+
+  tab = come_back_after(tab, 16m)
+  expect tab.texts(css(".step h2")) == ["No battery is ready"]
+  tab.click("Correct battery A")
+  tab.type("Reading %", "100")
+  tab.click("Save")
+  expect tab.texts(css(".step h2")) == ["Paddock, strips 1–11"]
 }

@@ -79,6 +79,14 @@ pub type Day {
   // The same goes for the weather, and for the flights that the coverage rests on.
   claim every method except [set_weather, rewind] { @plan.weather == old @plan.weather }
   claim every method except [land, rewind] { @flights == old @flights and @covered == old @covered }
+  // The harm: a reading from before a flight isn't relied on after it. A battery that leaves the
+  // aircraft without a landing report counts as empty.
+  claim every method except [land] {
+    every battery, was in old @packs {
+      pack = @packs[battery]
+      if was.place == :aircraft and pack.place != :aircraft { pack.charge == 0 }
+    }
+  }
 
 pub Day is Json
 
@@ -364,6 +372,15 @@ pub fn Day.rewind(edit self, earlier: Day) {
   claim if succeeds {
     identical(self, Day { ..earlier, now: max(old @now, earlier.now), packs: @packs })
       and every battery, was in earlier.packs { @packs[battery].is_no_cooler_copy_of(was) }
+  }
+
+  // However far back it goes, a battery that has been warmed since then isn't taken to be charged.
+  claim if succeeds {
+    every battery, pack in @packs {
+      if pack.place != :aircraft and pack.cool_at > earlier.packs[battery].cool_at {
+        pack.charge == 0
+      }
+    }
   }
 
   if not @has_plan_of(earlier) { fail Refusal.another_day }

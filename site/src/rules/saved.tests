@@ -13,16 +13,21 @@ type Move =
   | undo
   | plan_next_day(utc_offset: i8)
 
-// What Undo takes back.
-data Entries { covered: Int = 0, readings: List<Int> = [100, 100] }
+// A battery's charge, and how many times it had been launched when that was read.
+data Reading { charge: Int = 100, launches: Int = 0 }
 
-// A pilot on real days, with a notebook and a watch. `last_in_aircraft` is never taken back.
+// What Undo takes back.
+data Entries { covered: Int = 0, readings: List<Reading> = [Reading {}, Reading {}] }
+
+// A pilot on real days, with a notebook and a watch. `last_in_aircraft` and `launches` are never
+// taken back.
 data Pilot {
   saved: Saved,
   clock: Moment,
   entries: Entries = Entries {},
   history: List<(Outing, Entries)> = [],
   last_in_aircraft: List<Moment?> = [none, none],
+  launches: List<Int> = [0, 0],
 }
 
 const all_day = Plan {
@@ -46,6 +51,16 @@ fn Pilot.is_warm(self, battery: Size) -> Bool {
   @last_in_aircraft[battery] is some(time) and @clock - time < 15m
 }
 
+fn Pilot.read(edit self, battery: Size, charge: Int) {
+  @entries.readings[battery] = Reading { charge, launches: @launches[battery] }
+}
+
+// A reading says nothing of a battery that has been launched since.
+fn Pilot.known_charge(self, battery: Size) -> Int {
+  reading = @entries.readings[battery]
+  if reading.launches == @launches[battery] { reading.charge } else { 0 }
+}
+
 // Returns false if the deed is refused.
 fn Pilot.record(edit self, deed: Deed) -> Bool {
   var changed = @saved
@@ -62,27 +77,26 @@ fn Pilot.make(edit self, move: Move) {
   match move {
     :wait(minutes) => @clock += 1m * Int(minutes % 17)
     :launch(battery) => if today.offer(0, battery) is some(launch) {
-      expect not @is_warm(battery) and launch.sortie.limits.charge == @entries.readings[battery]
+      expect not @is_warm(battery) and launch.sortie.limits.charge == @known_charge(battery)
       expect launch.first() == max(@entries.covered - 1, 0)
       is_launched = @record(:launch(launch))
       expect is_launched
+      @launches[battery] += 1
     }
     :land(strips, used) => if today.airborne is some(launch) {
       finished = strips % (launch.sortie.count + 1)
-      charge_left = max(@entries.readings[launch.battery] - used % 40, 0)
+      charge_left = max(@entries.readings[launch.battery].charge - used % 40, 0)
       is_landed = @record(:land(Report { finished, charge_left, is_typical: false }))
       expect is_landed
       @entries.covered = max(@entries.covered, launch.first() + finished)
-      @entries.readings[launch.battery] = charge_left
+      @read(launch.battery, charge_left)
     }
     :charge(battery) => {
       has_room = today.packs[battery].place == :shelf and today.free_bays() > 0
       is_charging = @record(:put_on_charge(battery))
       expect is_charging == (has_room and not @is_warm(battery))
     }
-    :read(battery, charge) => if @record(:shelve(battery, charge, true)) {
-      @entries.readings[battery] = charge
-    }
+    :read(battery, charge) => if @record(:shelve(battery, charge, true)) { @read(battery, charge) }
     :undo => if @history.pop() is some((earlier, entries)) {
       @saved.undo(earlier, @clock)
       @entries = entries
@@ -102,7 +116,9 @@ fn Pilot.make(edit self, move: Move) {
   later = @today()
   expect later.covered == [@entries.covered]
   for battery, pack in later.packs {
-    expect pack.charge == @entries.readings[battery]
+    is_flying = pack.place == :aircraft
+    expect pack.charge
+      == (if is_flying { @entries.readings[battery].charge } else { @known_charge(battery) })
     expect not (pack.is_charging() and @is_warm(battery))
   }
 }

@@ -69,7 +69,7 @@ pub fn undo_step() {
   if not @is_rehearsal and was_flying is some(battery) and outing.day.airborne is none {
     label = outing.day.plan.batteries[battery].name
     toasts.show(
-      "Undid {name}. Battery {label} has to cool in case it flew. If it did, correct its reading."
+      "Undid {name}. Battery {label} may have flown, so it has to cool and be read again."
     )
   } else {
     toasts.show("Undid {name}.")

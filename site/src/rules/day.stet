@@ -365,13 +365,15 @@ pub fn Day.shelve(edit self, battery: Size, charge: Percent, is_fit: Bool = true
 
 // Takes back what was recorded since `earlier`, for Undo on a real day. The time has still passed,
 // and the aircraft may have flown, so no battery is any cooler for it. One that has been in the
-// aircraft since it was on the charger stays on the shelf.
+// aircraft since counts as empty until it's read, and doesn't go back on the charger.
 pub fn Day.rewind(edit self, earlier: Day) {
   claim succeeds == (old self).has_plan_of(earlier)
   claim if fails { identical(self, old self) }
   claim if succeeds {
     identical(self, Day { ..earlier, now: max(old @now, earlier.now), packs: @packs })
-      and every battery, was in earlier.packs { @packs[battery].is_no_cooler_copy_of(was) }
+      and every battery, was in earlier.packs {
+        @packs[battery].is_no_cooler_copy_of(was, (old @packs)[battery])
+      }
   }
 
   // However far back it goes, a battery that has been warmed since then isn't taken to be charged.
@@ -391,6 +393,7 @@ pub fn Day.rewind(edit self, earlier: Day) {
     packs[battery].keep_warm_until(current.cool_at)
     if is_coming_out {
       packs[battery].keep_warm_until(@now + @plan.gear.cooling_time())
+      packs[battery].charge = 0
     }
   }
 

@@ -164,7 +164,7 @@ test "a battery that's set aside neither flies nor charges" {
   expect today.put_on_charge(0) fails Refusal.not_on_shelf
 }
 
-test "going back past a flight leaves its battery warm, and off the charger" {
+test "going back past a flight leaves its battery warm, unread and off the charger" {
   var today = Day(small_farm, nine_o_clock)
   today.shelve(0, 40)
   today.put_on_charge(0)
@@ -175,7 +175,7 @@ test "going back past a flight leaves its battery warm, and off the charger" {
 
   today.rewind(while_charging)
   expect today.flights == [] and today.covered == [0] and today.now == nine_o_clock + 2400
-  expect today.packs[0] == Pack { charge: 40, place: :shelf, cool_at: today.now + 900 }
+  expect today.packs[0] == Pack { charge: 0, place: :shelf, cool_at: today.now + 900 }
   expect today.packs[1] == while_charging.packs[1]
 }
 

@@ -3,7 +3,8 @@ import ./plan { Gear, Percent, Seconds }
 
 pub type Place = shelf | aircraft | charger(since: Seconds) | set_aside
 
-// `charge` is the pilot's last reading, and never a guess.
+// `charge` is the pilot's last reading, and never a guess. It's 0 if the battery may have flown
+// since.
 pub data Pack { charge: Percent, place: Place, cool_at: Seconds }
 
 pub fn Pack.is_charging(self) -> Bool { @place is :charger(_) }
@@ -23,16 +24,21 @@ pub fn Pack.likely_charge(self, gear: Gear, now: Seconds) -> Percent {
   min(@charge + max(now - since, 0) * 100 / gear.charging_time(), 100)
 }
 
-// A battery that turns out to have been warm can't have been on the charger.
+// A battery that turns out to be warmer than was thought has been in the aircraft since. So its
+// reading is out of date, and it can't have stayed on the charger.
 pub fn Pack.keep_warm_until(edit self, time: Seconds) {
-  @cool_at = max(@cool_at, time)
+  if time <= @cool_at { return }
+  @cool_at = time
+  if @place != :aircraft { @charge = 0 }
   if @place is :charger(since) and since < @cool_at { @place = :shelf }
 }
 
-// It's as it was, except that it may be warmer, and then off the charger.
-pub spec fn Pack.is_no_cooler_copy_of(self, was: Pack) -> Bool {
+// Undo has put it back as it was, from how it's been `lately`. But if it has flown in between, it's
+// warmer, off the charger and counted as empty.
+pub spec fn Pack.is_no_cooler_copy_of(self, was: Pack, lately: Pack) -> Bool {
+  has_flown = was.place != :aircraft and (lately.place == :aircraft or @cool_at > was.cool_at)
   is_too_warm = was.place is :charger(since) and since < @cool_at
-  @charge == was.charge
+  @charge == (if has_flown { 0 } else { was.charge })
     and @cool_at >= was.cool_at
     and @place == (if is_too_warm { :shelf } else { was.place })
 }

@@ -61,7 +61,7 @@ test "on a real day, a battery whose launch is undone cools as if it had just la
   tab.click("Undo")
   expect tab.texts(css(".stage-words")) == ["Cooling, 15 min to go"] and tab.is_disabled("Charge A")
   expect tab.is_visible(
-    "Undid the launch. Battery A has to cool in case it flew. If it did, correct its reading."
+    "Undid the launch. Battery A may have flown, so it has to cool and be read again."
   )
 }
 

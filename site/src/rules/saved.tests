@@ -155,14 +155,15 @@ test "undoing a whole flight doesn't put its battery back on the charger" {
   expect pilot.today().packs[0].place == :shelf and pilot.is_warm(0)
 }
 
-test "a longer cooling time applies from the next landing" {
+test "a longer cooling time applies to a battery that has already landed, and only to that" {
   var pilot = Pilot()
   for move in [Move.launch(0), :wait(9), :land(4, 34)] { pilot.make(move) }
   pilot.saved.end_day()
   pilot.saved.close()
   pilot.saved.change_plan(plan => plan.gear.cooling_minutes = 30)
   pilot.saved.begin_real_day(pilot.clock, 0)
-  expect pilot.today().packs[0].cool_at - pilot.today().now == 15 * 60
+  expect pilot.today().packs[0].cool_at - pilot.today().now == 30 * 60
+  expect pilot.today().packs[1].is_rested(pilot.today().now)
 }
 
 test "a day that's under way is neither replaced nor put away" {

@@ -129,3 +129,25 @@ pub proof fn a_new_day_gains_nothing(
     tomorrow.covered[at] == (if finishes_survey(today, today.plan) { 0 } else { count })
   }
 }
+
+// The harm, whatever the gear is changed to: no battery is called cool before the cooling time
+// that's then in the plan has passed since it landed.
+pub proof fn a_battery_cools_for_the_time_that_is_set(
+  today: Day,
+  midnight: Int,
+  plan: Plan,
+  now: Seconds,
+  next_midnight: Int,
+) {
+  require has_distinct_ids(today.plan) and keeps_batteries(today, midnight, plan)
+
+  spec tomorrow = Day(plan, now, midnight: next_midnight)
+  claim every flown in today.flights {
+    every next, battery in plan.batteries {
+      if battery.id == today.plan.batteries[flown.launch.battery].id {
+        next_midnight + tomorrow.packs[next].cool_at
+          >= midnight + flown.landed_at + plan.gear.cooling_minutes * 60
+      }
+    }
+  }
+}

@@ -11,7 +11,7 @@ type Move =
   | charge(battery: Which)
   | read(battery: Which, charge: Percent)
   | undo
-  | plan_next_day(utc_offset: i8)
+  | plan_next_day(utc_offset: i8, more_cooling: u8)
 
 // A battery's charge, and how many times it had been launched when that was read.
 data Reading { charge: Int = 100, launches: Int = 0 }
@@ -48,7 +48,7 @@ fn Pilot.today(self) -> Day {
 }
 
 fn Pilot.is_warm(self, battery: Size) -> Bool {
-  @last_in_aircraft[battery] is some(time) and @clock - time < 15m
+  @last_in_aircraft[battery] is some(time) and @clock - time < 1m * @saved.plan.gear.cooling_minutes
 }
 
 fn Pilot.read(edit self, battery: Size, charge: Int) {
@@ -101,9 +101,10 @@ fn Pilot.make(edit self, move: Move) {
       @saved.undo(earlier, @clock)
       @entries = entries
     }
-    :plan_next_day(utc_offset) => if today.airborne is none {
+    :plan_next_day(utc_offset, more_cooling) => if today.airborne is none {
       @saved.end_day()
       @saved.close()
+      @saved.change_plan(plan => plan.gear.cooling_minutes += more_cooling % 5)
       @saved.begin_real_day(@clock, Int(utc_offset) * 5)
       @history.clear()
       if @entries.covered == 20 { @entries.covered = 0 }
@@ -120,6 +121,7 @@ fn Pilot.make(edit self, move: Move) {
     expect pack.charge
       == (if is_flying { @entries.readings[battery].charge } else { @known_charge(battery) })
     expect not (pack.is_charging() and @is_warm(battery))
+    expect is_flying or (pack.cool_at > later.now) == @is_warm(battery)
   }
 }
 
@@ -133,7 +135,7 @@ test "whatever the pilot does, undoes or carries over, the days agree with a not
 test "a battery that lands just before midnight is still warm on the next date" {
   var pilot = Pilot()
   for move in [
-    Move.launch(0), :wait(12), :wait(12), :land(4, 34), :wait(14), :plan_next_day(0), :charge(0),
+    Move.launch(0), :wait(12), :wait(12), :land(4, 34), :wait(14), :plan_next_day(0, 0), :charge(0),
   ] {
     pilot.make(move)
   }

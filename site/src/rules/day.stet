@@ -123,7 +123,7 @@ pub fn Day.new(plan: Plan, now: Seconds, midnight: Int? = none) -> Day {
     pack.charge == battery.charge
       and pack.place == :shelf
       and pack.cool_at
-        == (if midnight is some(start) { max(now, battery.cool_at - start) } else { now })
+        == (if midnight is some(start) { battery.warm_until(plan.gear) - start } else { now })
   }
 
   claim if midnight is some(start) {
@@ -131,7 +131,7 @@ pub fn Day.new(plan: Plan, now: Seconds, midnight: Int? = none) -> Day {
   }
 
   packs = plan.batteries.map(battery => {
-    cool_at = if midnight is some(start) { max(now, battery.cool_at - start) } else { now }
+    cool_at = if midnight is some(start) { battery.warm_until(plan.gear) - start } else { now }
     Pack { charge: battery.charge, place: :shelf, cool_at }
   })
 

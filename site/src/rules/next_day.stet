@@ -29,7 +29,10 @@ fn after_use(today: Day, midnight: Int, battery: Battery) -> Battery? {
   position = today.plan.batteries.find_where(it => it.id == battery.id) else return battery
   pack = today.packs[position]
   if pack.place == :set_aside { return none }
-  Battery { ..battery, charge: pack.charge, cool_at: midnight + pack.cool_at }
+
+  cool_at = midnight + pack.cool_at
+  landed_at = cool_at - today.plan.gear.cooling_time()
+  Battery { ..battery, charge: pack.charge, cool_at, landed_at }
 }
 
 // Fields and batteries are known from one day to the next by their ids.
@@ -79,6 +82,7 @@ pub spec fn keeps_batteries(today: Day, midnight: Int, after: Plan) -> Bool {
       if today.plan.batteries[at].id == battery.id {
         battery.charge == pack.charge
           and battery.cool_at == midnight + pack.cool_at
+          and battery.landed_at + today.plan.gear.cooling_minutes * 60 == battery.cool_at
           and pack.place != :set_aside
       }
     }

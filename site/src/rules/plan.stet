@@ -35,9 +35,17 @@ pub data Layout { length: Side, width: Side, heading: Bearing, strips: Size }
 // How many of a field's strips were covered on earlier days, and how they were laid out then.
 pub data Earlier { covered: Size, layout: Layout } where covered <= layout.strips
 
-// `minutes` is how long the pilot expects it to fly, from full to empty. `cool_at` is when it had
-// cooled from its last flight on an earlier day, in seconds since 1970.
-pub data Battery { key id: Int, name: Text, minutes: Minutes, charge: Percent, cool_at: Int = 0 }
+// `minutes` is how long the pilot expects it to fly, from full to empty. Its last flight on an
+// earlier day was over by `landed_at`, and the cooling time that was set then ran until `cool_at`.
+// Both are in seconds since 1970.
+pub data Battery {
+  key id: Int,
+  name: Text,
+  minutes: Minutes,
+  charge: Percent,
+  cool_at: Int = 0,
+  landed_at: Int = 0,
+}
 
 pub data Gear {
   airspeed: Airspeed,
@@ -85,6 +93,11 @@ pub fn Field.covered_earlier(self, spacing: Spacing) -> Size {
 }
 
 pub fn Field.hectares(self) -> F64 { F64(@length * @width) / 10_000.0 }
+
+// A longer cooling time applies to a battery that has already landed, and a shorter one doesn't.
+pub fn Battery.warm_until(self, gear: Gear) -> Int {
+  max(@cool_at, @landed_at + gear.cooling_time())
+}
 
 pub fn Gear.cooling_time(self) -> Seconds { @cooling_minutes * 60 }
 

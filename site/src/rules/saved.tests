@@ -176,3 +176,13 @@ test "a day that's under way is neither replaced nor put away" {
   expect pilot.saved.close() fails Refusal.not_over
   expect pilot.saved == before
 }
+
+test "a shorter cooling time doesn't cool a battery that has already landed" {
+  var pilot = Pilot()
+  for move in [Move.launch(0), :wait(9), :land(4, 34)] { pilot.make(move) }
+  pilot.saved.end_day()
+  pilot.saved.close()
+  pilot.saved.change_plan(plan => plan.gear.cooling_minutes = 5)
+  pilot.saved.begin_real_day(pilot.clock, 0)
+  expect pilot.today().packs[0].cool_at - pilot.today().now == 15 * 60
+}

@@ -130,3 +130,18 @@ test "editing the plan between days keeps a battery warm, and a field's coverage
   expect tab.texts(css(".stage-words")) == ["Cooling, 15 min to go", "Full"]
   expect tab.is_visible("Paddock, strips 4–13")
 }
+
+test "the next day begins with the weather that was entered last" {
+  tab = open_small_farm()
+  start_at(tab, 10 * 60)
+  tab.click("Weather")
+  tab.type("Wind speed m/s", "9")
+  tab.type("Light until", "12:00")
+  tab.click("Save")
+  for button in ["End the day", "Plan the next day", "Clear and plan", "Start the day"] {
+    tab.click(button)
+  }
+
+  expect tab.texts(css(".step h2")) == ["Too windy to fly"]
+  expect tab.texts(css(".progress")) == ["0 of 20 strips covered · light until 12:00"]
+}

@@ -17,13 +17,14 @@ pub type Saved { pub readonly plan: Plan, pub readonly outing: Outing? = none }
       begun.day == Day(old @plan, begun.day.now, midnight: midnight.seconds())
     }
   }
-  // It's put away only with the aircraft down, and then leaves them in the plan. Nothing else
-  // changes the plan but the pilot, so a rehearsal doesn't.
+  // It's put away only with the aircraft down, and then leaves them in the plan, with the weather
+  // that was entered last. Nothing else changes the plan but the pilot, so a rehearsal doesn't.
   claim every method except [change_plan] {
     if old @outing is some(ended) and ended.timing is :real(midnight) and @outing is none {
       ended.day.airborne is none
         and next_day.keeps_batteries(ended.day, midnight.seconds(), @plan)
         and next_day.keeps_coverage(ended.day, old @plan, @plan)
+        and @plan.weather == ended.day.plan.weather
     } else {
       @plan == old @plan
     }

@@ -7,7 +7,7 @@ pub fn carry_over(today: Day, midnight: Int, edit plan: Plan) {
   claim keeps_coverage(today, old plan, plan)
   claim keeps_batteries(today, midnight, plan)
   claim drops_only_unfit(today, old plan, plan)
-  claim plan.gear == old plan.gear and plan.weather == old plan.weather
+  claim plan.gear == old plan.gear and plan.weather == today.plan.weather
 
   // A field can be put back in the plan just after the day has begun without it.
   is_finished = today.open_fields().is_empty()
@@ -17,6 +17,7 @@ pub fn carry_over(today: Day, midnight: Int, edit plan: Plan) {
   }
 
   plan.batteries = plan.batteries.filter_map(battery => after_use(today, midnight, battery))
+  plan.weather = today.plan.weather
 }
 
 fn coverage_of(today: Day, field: Field) -> Earlier? {

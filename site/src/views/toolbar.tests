@@ -1,4 +1,4 @@
-import test_tabs { css, open_tab, wait }
+import test_tabs { BrowserTab, css, open_tab, wait }
 import ../rules/helpers { small_farm }
 import ../rules/plan { Battery, Plan }
 import ../steps { come_back_after, fly, launch, open_plan, rehearse, report, start_at, tick_checks }
@@ -88,4 +88,30 @@ test "a battery whose flight is undone isn't offered another until it has been r
   tab.type("Reading %", "100")
   tab.click("Save")
   expect tab.texts(css(".step h2")) == ["Paddock, strips 1–11"]
+}
+
+fn enter_southerly(tab: BrowserTab, speed: Int) {
+  tab.click("Weather")
+  tab.type("Wind speed m/s", "{speed}")
+  tab.type("Wind from °", "180")
+  tab.click("Save")
+}
+
+test "a wind that's entered during a flight revises what it takes to come home" {
+  tab = open_plan(part_charged)
+  start_at(tab, 10 * 60)
+  launch(tab)
+  warnings = css(".step .alert, .step .callout")
+  expect tab.texts(warnings)
+    == ["From the worst point, it needs 32% to come home with its reserve."]
+
+  // The far end of strip 6 is 922 m out, which is 227 + 45 seconds against this wind, or 23%.
+  enter_southerly(tab, 6)
+  expect tab.texts(warnings) == [
+    "The wind has changed since the launch, so these times are off, and it may not finish.",
+    "From the worst point, it needs 43% to come home with its reserve.",
+  ]
+
+  enter_southerly(tab, 7)
+  expect tab.texts(warnings) == ["The wind is now over the limit. Bring it home."]
 }

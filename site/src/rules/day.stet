@@ -287,6 +287,15 @@ pub fn Day.launch(edit self, shown: Launch) {
   @airborne = fresh
 }
 
+// The charge that it takes to come home from the worst point of a flight, and keep the reserve, in
+// the wind as it is now. There's no figure for a wind that's over the limit.
+pub fn Day.turn_back_charge(self, launch: Launch) -> Int? {
+  claim (result is none) == (@plan.weather.wind.speed * 3 > @plan.gear.airspeed * 2)
+
+  (course, limits) = (launch.sortie.course, launch.sortie.limits)
+  limits.reserve + limits.pace.cost(course.longest_way_home(launch.sortie.count))
+}
+
 pub fn Day.land(edit self, report: Report) {
   claim if succeeds {
     old @airborne is some(launch)

@@ -1,5 +1,5 @@
 import ./helpers { fly, nine_o_clock, small_farm }
-import ./plan { Wind }
+import ./plan { Bearing, Wind }
 
 // The first and the last strip on offer, as the pilot numbers them.
 fn Day.offered_strips(self, battery: Size) -> (Int, Int)? {
@@ -22,7 +22,22 @@ test "the charge for turning back is that for the worst point of the whole fligh
 
   // The far end of strip 20 is 1,178 m out, so it's 118 + 45 seconds from home, which is 13% at
   // the first flight's drain of 95. That of strip 11, where the flight begins, is only 12%.
-  expect today.offer(0, 1)?.turn_back_charge() == 20 + 13
+  expect today.turn_back_charge(today.offer(0, 1) else panic("no offer")) == 20 + 13
+}
+
+test "whatever wind is entered in mid-flight, the charge for turning back gets home in it" (
+  speed: u8,
+  from: Bearing,
+) {
+  var today = Day(small_farm, nine_o_clock)
+  launch = today.offer(0, 0) else panic("no offer")
+  today.launch(launch)
+  wind = Wind { speed: speed % 7, from }
+  today.set_weather(Weather { ..small_farm.weather, wind })
+
+  charge = today.turn_back_charge(launch) else panic("the wind is within the limit")
+  course = Course { ..launch.sortie.course, air: route.Air { airspeed: 10, wind } }
+  for count in 0..=launch.sortie.count { expect (charge - 20) * 12 >= course.route(count).home }
 }
 
 test "a strip that was interrupted isn't covered, and is flown again" {

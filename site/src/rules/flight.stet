@@ -18,12 +18,6 @@ pub spec fn Launch.is_same_mission(self, other: Launch) -> Bool {
 
 pub fn Launch.due_at(self) -> Seconds { @at + @sortie.route.duration() }
 
-// The charge that it takes to come home from the worst point of the flight, and keep the reserve.
-pub fn Launch.turn_back_charge(self) -> Int {
-  limits = @sortie.limits
-  limits.reserve + limits.pace.cost(@sortie.course.longest_way_home(@sortie.count))
-}
-
 // What a battery that's exactly as rated would have left, if it came home after `finished` strips.
 pub fn Launch.rated_charge_after(self, finished: Size) -> Percent {
   used = @sortie.course.route(finished).duration() * 100 / (@sortie.limits.pace.minutes * 60)

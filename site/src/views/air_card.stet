@@ -40,7 +40,7 @@ pub view AirCard(today: Day, launch: Launch) {
       <button class="ghost" on.click={@has_landed = false}>"It's still flying"</button>
     }
   } else {
-    <Progress launch={launch} expected={@expected} time_left={@time_left}/>
+    <Progress today={today} launch={launch} expected={@expected} time_left={@time_left}/>
     <button class="big" class.primary={not logbook.is_rehearsal} on.click={@has_landed = true}>
       <Icon name={icons.plane_landing}/>
       if logbook.is_rehearsal { "Land early" } else { "It has landed" }
@@ -51,7 +51,7 @@ pub view AirCard(today: Day, launch: Launch) {
   }
 }
 
-view Progress(launch: Launch, expected: Waypoint, time_left: Int) {
+view Progress(today: Day, launch: Launch, expected: Waypoint, time_left: Int) {
   duration = launch.sortie.route.duration()
 
   <dl class="figures">
@@ -68,9 +68,9 @@ view Progress(launch: Launch, expected: Waypoint, time_left: Int) {
       "It's overdue, and may be using its reserve. Bring it home."
     </p>
   }
-  <p class="callout">
-    "From the worst point, it needs {launch.turn_back_charge()}% to come home with its reserve."
-  </p>
+  if today.turn_back_charge(launch) is some(charge) {
+    <p class="callout">"From the worst point, it needs {charge}% to come home with its reserve."</p>
+  }
 }
 
 fn phase(launch: Launch, expected: Waypoint) -> Text {

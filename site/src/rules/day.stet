@@ -292,7 +292,8 @@ pub fn Day.launch(edit self, shown: Launch) {
 pub fn Day.turn_back_charge(self, launch: Launch) -> Int? {
   claim (result is none) == (@plan.weather.wind.speed * 3 > @plan.gear.airspeed * 2)
 
-  (course, limits) = (launch.sortie.course, launch.sortie.limits)
+  air = try route.flyable_air(@plan.gear.airspeed, @plan.weather.wind)
+  (course, limits) = (Course { ..launch.sortie.course, air }, launch.sortie.limits)
   limits.reserve + limits.pace.cost(course.longest_way_home(launch.sortie.count))
 }
 

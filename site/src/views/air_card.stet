@@ -69,7 +69,14 @@ view Progress(today: Day, launch: Launch, expected: Waypoint, time_left: Int) {
     </p>
   }
   if today.turn_back_charge(launch) is some(charge) {
+    if today.plan.weather.wind != launch.sortie.course.air.wind {
+      <p class="alert warning" role="alert">
+        "The wind has changed since the launch, so these times are off, and it may not finish."
+      </p>
+    }
     <p class="callout">"From the worst point, it needs {charge}% to come home with its reserve."</p>
+  } else {
+    <p class="alert danger" role="alert">"The wind is now over the limit. Bring it home."</p>
   }
 }
 

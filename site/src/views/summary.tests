@@ -78,13 +78,19 @@ test "the log lists each flight as it was reported" {
   ]
 }
 
-test "an unfinished survey carries on, with its warm battery, until it's started over" {
+// A real day on which battery A covered four strips and landed with 66%, just put away.
+fn between_days() -> BrowserTab {
   tab = open_small_farm()
   start_at(tab, 10 * 60)
   launch(tab)
   tab.click("It has landed")
   report(tab, "Strip 4", 66)
   for button in ["End the day", "Plan the next day", "Clear and plan"] { tab.click(button) }
+  tab
+}
+
+test "an unfinished survey carries on, with its warm battery, until it's started over" {
+  tab = between_days()
   expect tab.texts(css(".plan-row small"))
     == ["600 × 800 m · 48.0 ha · 20 strips, 4 covered already"]
 
@@ -111,13 +117,7 @@ test "a day that another tab has taken up again isn't cleared with its battery i
 
 test "editing the plan between days keeps a battery warm, and a field's coverage" {
   set_time_limit(120s)
-  tab = open_small_farm()
-  start_at(tab, 10 * 60)
-  launch(tab)
-  tab.click("It has landed")
-  report(tab, "Strip 4", 66)
-  for button in ["End the day", "Plan the next day", "Clear and plan"] { tab.click(button) }
-
+  tab = between_days()
   for button in ["Edit Paddock", "Save", "Remove Paddock", "Put it back", "Batteries"] {
     tab.click(button)
   }
@@ -144,4 +144,33 @@ test "the next day begins with the weather that was entered last" {
 
   expect tab.texts(css(".step h2")) == ["Too windy to fly"]
   expect tab.texts(css(".progress")) == ["0 of 20 strips covered · light until 12:00"]
+}
+
+const changed_elsewhere = "That has been changed in another tab. Cancel, and open it again."
+
+test "a form that was left open doesn't bring back the strips of a survey that was started over" {
+  first = between_days()
+  first.click("Edit Paddock")
+  second = open_tab("/")
+  for button in ["Start the survey over", "Forget them"] { second.click(button) }
+
+  first.click("Save")
+  expect second.texts(css(".plan-row small")) == ["600 × 800 m · 48.0 ha · 20 strips"]
+  expect first.is_visible(changed_elsewhere)
+}
+
+test "a form that was left open doesn't cool or fill a battery that has flown since" {
+  flown = between_days()
+  after_the_day = flown.stored(:local, "flight-day") else panic("nothing was saved")
+  flown.close()
+
+  // A tab that's asleep through a day hears only how it ended.
+  asleep = open_small_farm()
+  for button in ["Batteries", "Edit battery A"] { asleep.click(button) }
+  asleep.store(:local, "flight-day", after_the_day)
+  asleep.click("Save")
+
+  other = open_tab("/")
+  other.click("Start the day")
+  expect other.texts(css(".level, .stage-words"))[..2] == ["66%", "Cooling, 15 min to go"]
 }

@@ -2,6 +2,7 @@
 // of a real day, from the plan that it begins with to the one that it leaves.
 import json { Json }
 import ./day { Day, Refusal }
+import ./edits
 import ./next_day
 import ./outing { Deed, Outing }
 import ./plan { Plan, Seconds }
@@ -36,6 +37,7 @@ pub fn Saved.new(plan: Plan) -> Saved { Saved { plan } }
 
 pub fn Saved.change_plan(edit self, change: pure fn(edit Plan)) {
   claim @outing == old @outing
+  claim edits.keeps_what_was_flown(old @plan, @plan)
 
   change(edit @plan)
 }

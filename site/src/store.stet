@@ -2,6 +2,7 @@
 import storage
 import widgets/toasts
 import ./logbook
+import ./rules/edits { Clash }
 import ./rules/example
 import ./rules/ground
 import ./rules/plan { Battery, Field, Plan }
@@ -43,20 +44,29 @@ pub fn new_battery() -> Battery {
   Battery { id: new_id(), name: "", minutes: @plan.batteries.last()?.minutes else 20, charge: 100 }
 }
 
-// Replaces the field that has this id, or else adds it, at the end or at `position`.
-pub fn save_field(field: Field, position: Size? = none) {
-  change_plan(plan => put(edit plan.fields, field, it => it.id == field.id, position))
+// Here and below, `shown` is what the form opened with, which has no name if it's new. Returns false
+// if nothing was saved.
+pub fn save_field(shown: Field, entered: Field) -> Bool {
+  if shown.name.is_empty() { return try_edit(plan => edits.add_field(edit plan, entered)) }
+  try_edit(plan => edits.change_field(edit plan, shown, entered))
 }
 
-pub fn save_battery(battery: Battery, position: Size? = none) {
-  change_plan(plan => put(edit plan.batteries, battery, it => it.id == battery.id, position))
+pub fn save_battery(shown: Battery, entered: Battery) -> Bool {
+  if shown.name.is_empty() { return try_edit(plan => edits.add_battery(edit plan, entered)) }
+  try_edit(plan => edits.change_battery(edit plan, shown, entered))
 }
 
-fn put<T: Copy + Owned>(edit rows: List<T>, row: T, is_same: fn(T) -> Bool, position: Size?) {
-  match rows.find_where(is_same) {
-    some(found) => rows[found] = row
-    none => rows.insert(min(position else rows.size, rows.size), row)
+fn try_edit(alter: pure fn(edit Plan) fails Clash) -> ignorable Bool {
+  @slot.change(it => it.change_plan(alter)) catch clash {
+    toasts.show(explain(clash), kind: :error)
+    return false
   }
+
+  true
+}
+
+table explain(clash: Clash) -> Str {
+  :changed_elsewhere => "That has been changed in another tab. Cancel, and open it again."
 }
 
 pub action remove_field(field: Field) {
@@ -65,7 +75,7 @@ pub action remove_field(field: Field) {
   position = @plan.fields.find_where(it => it.id == field.id)
   change_plan(plan => plan.fields.retain(it => it.id != field.id))
   if await toasts.show_with_button("Removed {field.name}.", "Put it back") {
-    save_field(field, position: position)
+    try_edit(plan => edits.add_field(edit plan, field, position: position))
   }
 }
 
@@ -75,6 +85,6 @@ pub action remove_battery(battery: Battery) {
   position = @plan.batteries.find_where(it => it.id == battery.id)
   change_plan(plan => plan.batteries.retain(it => it.id != battery.id))
   if await toasts.show_with_button("Removed battery {battery.name}.", "Put it back") {
-    save_battery(battery, position: position)
+    try_edit(plan => edits.add_battery(edit plan, battery, position: position))
   }
 }

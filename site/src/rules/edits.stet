@@ -1,5 +1,35 @@
 // The pilot's changes to the plan's fields and batteries.
-import ./plan { Plan }
+import ./plan { Battery, Field, Plan }
+
+pub type Clash = changed_elsewhere
+
+// Adds a new field at the end, or puts a removed one back at `position`.
+pub fn add_field(edit plan: Plan, field: Field, position: Size? = none) {
+  if plan.fields.any(it => it.id == field.id) { fail Clash.changed_elsewhere }
+  plan.fields.insert(min(position else plan.fields.size, plan.fields.size), field)
+}
+
+pub fn add_battery(edit plan: Plan, battery: Battery, position: Size? = none) {
+  if plan.batteries.any(it => it.id == battery.id) { fail Clash.changed_elsewhere }
+  plan.batteries.insert(min(position else plan.batteries.size, plan.batteries.size), battery)
+}
+
+// Here and below, `shown` is what the pilot began from. If it has changed since, the rest of what
+// was entered is out of date too.
+pub fn change_field(edit plan: Plan, shown: Field, entered: Field) {
+  claim succeeds == (old plan.fields).has(shown)
+
+  at = plan.fields.find(shown) else fail Clash.changed_elsewhere
+  plan.fields[at] = Field { ..entered, id: shown.id, earlier: shown.earlier }
+}
+
+pub fn change_battery(edit plan: Plan, shown: Battery, entered: Battery) {
+  claim succeeds == (old plan.batteries).has(shown)
+
+  at = plan.batteries.find(shown) else fail Clash.changed_elsewhere
+  plan.batteries[at] =
+    Battery { ..shown, name: entered.name, minutes: entered.minutes, charge: entered.charge }
+}
 
 // Only flying covers a strip, and only time cools a battery. So whatever else is changed, a field
 // that stays in the plan has its coverage or none, and a battery has its times.

@@ -35,7 +35,7 @@ pub Saved is Json
 
 pub fn Saved.new(plan: Plan) -> Saved { Saved { plan } }
 
-pub fn Saved.change_plan(edit self, change: pure fn(edit Plan)) {
+pub fn Saved.change_plan<E>(edit self, change: pure fn(edit Plan) fails E) fails E {
   claim @outing == old @outing
   claim edits.keeps_what_was_flown(old @plan, @plan)
 

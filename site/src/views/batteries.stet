@@ -53,8 +53,7 @@ view BatteryForm(battery: Battery, others: [Battery], on.close) {
 
   fn save() {
     if not @is_name_free { return }
-    store.save_battery(Battery { ..@draft, name: @draft.name.trim() })
-    on.close()
+    if store.save_battery(battery, Battery { ..@draft, name: @draft.name.trim() }) { on.close() }
   }
 
   <dialog.Dialog aria-label="Battery" on.close={on.close()}>

@@ -76,8 +76,7 @@ view FieldForm(field: Field, others: [Field], on.close) {
 
   fn save() {
     if not @is_name_free { return }
-    store.save_field(Field { ..@draft, name: @draft.name.trim() })
-    on.close()
+    if store.save_field(field, Field { ..@draft, name: @draft.name.trim() }) { on.close() }
   }
 
   <dialog.Dialog aria-label="Field" on.close={on.close()}>

@@ -32,7 +32,7 @@ pub view PlanMap(today: Day, edit moved: Field?) {
   }
 
   fn drop() {
-    if @moved is some(field) { store.save_field(field) }
+    if @grip is some(held) and @moved is some(field) { _ = store.save_field(held.field, field) }
     let_go()
   }
 

@@ -194,3 +194,18 @@ test "the scale bar is as long as it says" {
   expect tab.texts(css(".scale text")) == ["250 m"]
   expect bar.width.is_near(field.width * 250.0 / 800.0, 3.0)
 }
+
+test "a battery or a field isn't put back if its name has been given to another" {
+  tab = open_small_farm()
+  (part, remove, add, name, rows) = each(
+    ("Batteries", "Remove battery A", "Add a battery", "a", "Battery B, Battery a"),
+    ("Fields", "Remove Paddock", "Add a field", "paddock", "paddock"),
+  )
+
+  for button in [part, remove, add] { tab.click(button) }
+  tab.type("Name", name)
+  tab.click("Save")
+  tab.click("Put it back")
+  expect tab.texts(css(".plan-row b")).join(", ") == rows
+  expect tab.is_visible("Another one has that name now.")
+}

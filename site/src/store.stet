@@ -44,15 +44,18 @@ pub fn new_battery() -> Battery {
   Battery { id: new_id(), name: "", minutes: @plan.batteries.last()?.minutes else 20, charge: 100 }
 }
 
-// Here and below, `shown` is what the form opened with, which has no name if it's new. Returns false
-// if nothing was saved.
+// Here and below, `shown` is what the form opened with, which has no name if it's new. Returns
+// false if nothing was saved.
 pub fn save_field(shown: Field, entered: Field) -> Bool {
   if shown.name.is_empty() { return try_edit(plan => edits.add_field(edit plan, entered)) }
   try_edit(plan => edits.change_field(edit plan, shown, entered))
 }
 
 pub fn save_battery(shown: Battery, entered: Battery) -> Bool {
-  if shown.name.is_empty() { return try_edit(plan => edits.add_battery(edit plan, entered)) }
+  if shown.name.is_empty() {
+    return try_edit(plan => edits.add_battery(edit plan, entered))
+  }
+
   try_edit(plan => edits.change_battery(edit plan, shown, entered))
 }
 

@@ -1,4 +1,5 @@
 // The pilot's changes to the plan's fields and batteries.
+import unicode
 import ./plan { Battery, Field, Plan }
 
 pub type Clash = changed_elsewhere
@@ -27,8 +28,12 @@ pub fn change_battery(edit plan: Plan, shown: Battery, entered: Battery) {
   claim succeeds == (old plan.batteries).has(shown)
 
   at = plan.batteries.find(shown) else fail Clash.changed_elsewhere
-  plan.batteries[at] =
-    Battery { ..shown, name: entered.name, minutes: entered.minutes, charge: entered.charge }
+  plan.batteries[at] = Battery {
+    ..shown,
+    name: entered.name,
+    minutes: entered.minutes,
+    charge: entered.charge,
+  }
 }
 
 // Only flying covers a strip, and only time cools a battery. So whatever else is changed, a field
@@ -47,3 +52,22 @@ pub spec fn keeps_what_was_flown(before: Plan, after: Plan) -> Bool {
       }
     }
 }
+
+// Two names that look alike would let the pilot pick up the wrong battery, or fly the wrong field.
+// So a row that's added or renamed doesn't share its name.
+pub spec fn adds_no_namesake(before: Plan, after: Plan) -> Bool {
+  (every field in after.fields {
+    (any was in before.fields { was.id == field.id and was.name == field.name })
+      or every other in after.fields {
+        other.id == field.id or not are_alike(other.name, field.name)
+      }
+  })
+    and every battery in after.batteries {
+      (any was in before.batteries { was.id == battery.id and was.name == battery.name })
+        or every other in after.batteries {
+          other.id == battery.id or not are_alike(other.name, battery.name)
+        }
+    }
+}
+
+fn are_alike(a: Str, b: Str) -> Bool { unicode.name_key(a) == unicode.name_key(b) }

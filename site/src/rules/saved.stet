@@ -38,6 +38,7 @@ pub fn Saved.new(plan: Plan) -> Saved { Saved { plan } }
 pub fn Saved.change_plan<E>(edit self, change: pure fn(edit Plan) fails E) fails E {
   claim @outing == old @outing
   claim edits.keeps_what_was_flown(old @plan, @plan)
+  claim edits.adds_no_namesake(old @plan, @plan)
 
   change(edit @plan)
 }

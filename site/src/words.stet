@@ -1,5 +1,4 @@
 // How times, strips and the like are written on the page.
-import unicode
 import ./rules/flight { Flight, Launch }
 import ./rules/plan { Bearing, Seconds, Wind }
 
@@ -41,11 +40,6 @@ pub fn compass(bearing: Bearing) -> Text {
 
 pub fn wind(blowing: Wind) -> Text {
   if blowing.speed == 0 { "calm" } else { "{blowing.speed} m/s from {compass(blowing.from)}" }
-}
-
-// Two names that look alike would let the pilot pick up the wrong battery, or fly the wrong field.
-pub fn is_free_name(name: Str, taken: [Text]) -> Bool {
-  not name.is_blank() and taken.all(other => unicode.name_key(other) != unicode.name_key(name))
 }
 
 expect [0, 9 * 3600 + 5 * 60 + 59, 25 * 3600].map(clock) == ["00:00", "09:05", "01:00"]

@@ -2,32 +2,49 @@
 import unicode
 import ./plan { Battery, Field, Plan }
 
-pub type Clash = changed_elsewhere
+pub type Clash = changed_elsewhere | name_taken
+
+// Two names that look alike would let the pilot pick up the wrong battery, or fly the wrong field.
+pub fn can_name_field(plan: Plan, id: Int, name: Str) -> Bool {
+  not name.is_blank() and plan.fields.all(it => it.id == id or not are_alike(it.name, name))
+}
+
+pub fn can_name_battery(plan: Plan, id: Int, name: Str) -> Bool {
+  not name.is_blank() and plan.batteries.all(it => it.id == id or not are_alike(it.name, name))
+}
+
+fn are_alike(a: Str, b: Str) -> Bool { unicode.name_key(a) == unicode.name_key(b) }
 
 // Adds a new field at the end, or puts a removed one back at `position`.
 pub fn add_field(edit plan: Plan, field: Field, position: Size? = none) {
   if plan.fields.any(it => it.id == field.id) { fail Clash.changed_elsewhere }
+  if not can_name_field(plan, field.id, field.name) { fail Clash.name_taken }
   plan.fields.insert(min(position else plan.fields.size, plan.fields.size), field)
 }
 
 pub fn add_battery(edit plan: Plan, battery: Battery, position: Size? = none) {
   if plan.batteries.any(it => it.id == battery.id) { fail Clash.changed_elsewhere }
+  if not can_name_battery(plan, battery.id, battery.name) { fail Clash.name_taken }
   plan.batteries.insert(min(position else plan.batteries.size, plan.batteries.size), battery)
 }
 
 // Here and below, `shown` is what the pilot began from. If it has changed since, the rest of what
 // was entered is out of date too.
 pub fn change_field(edit plan: Plan, shown: Field, entered: Field) {
-  claim succeeds == (old plan.fields).has(shown)
+  claim succeeds
+    == ((old plan.fields).has(shown) and can_name_field(old plan, shown.id, entered.name))
 
   at = plan.fields.find(shown) else fail Clash.changed_elsewhere
+  if not can_name_field(plan, shown.id, entered.name) { fail Clash.name_taken }
   plan.fields[at] = Field { ..entered, id: shown.id, earlier: shown.earlier }
 }
 
 pub fn change_battery(edit plan: Plan, shown: Battery, entered: Battery) {
-  claim succeeds == (old plan.batteries).has(shown)
+  claim succeeds
+    == ((old plan.batteries).has(shown) and can_name_battery(old plan, shown.id, entered.name))
 
   at = plan.batteries.find(shown) else fail Clash.changed_elsewhere
+  if not can_name_battery(plan, shown.id, entered.name) { fail Clash.name_taken }
   plan.batteries[at] = Battery {
     ..shown,
     name: entered.name,
@@ -53,21 +70,18 @@ pub spec fn keeps_what_was_flown(before: Plan, after: Plan) -> Bool {
     }
 }
 
-// Two names that look alike would let the pilot pick up the wrong battery, or fly the wrong field.
-// So a row that's added or renamed doesn't share its name.
+// A field or a battery that's added or renamed doesn't share its name with another.
 pub spec fn adds_no_namesake(before: Plan, after: Plan) -> Bool {
   (every field in after.fields {
     (any was in before.fields { was.id == field.id and was.name == field.name })
       or every other in after.fields {
-        other.id == field.id or not are_alike(other.name, field.name)
+        other.id == field.id or unicode.name_key(other.name) != unicode.name_key(field.name)
       }
   })
     and every battery in after.batteries {
       (any was in before.batteries { was.id == battery.id and was.name == battery.name })
         or every other in after.batteries {
-          other.id == battery.id or not are_alike(other.name, battery.name)
+          other.id == battery.id or unicode.name_key(other.name) != unicode.name_key(battery.name)
         }
     }
 }
-
-fn are_alike(a: Str, b: Str) -> Bool { unicode.name_key(a) == unicode.name_key(b) }

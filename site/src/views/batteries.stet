@@ -1,9 +1,9 @@
 // The plan's list of batteries, and the form for one of them.
 import icons { Icon }
 import widgets/dialog
+import ../rules/edits
 import ../rules/plan { Battery }
 import ../store
-import ../words
 import ./entry { Entry, NameEntry, RowButtons }
 
 pub view BatteryList(batteries: [Battery]) {
@@ -38,18 +38,13 @@ pub view BatteryList(batteries: [Battery]) {
     }
   </div>
   if @editing is some(battery) {
-    <BatteryForm
-      key={battery.id}
-      battery={battery}
-      others={batteries.filter(it => it.id != battery.id)}
-      on.close={@editing = none}
-    />
+    <BatteryForm key={battery.id} battery={battery} on.close={@editing = none}/>
   }
 }
 
-view BatteryForm(battery: Battery, others: [Battery], on.close) {
+view BatteryForm(battery: Battery, on.close) {
   var draft = battery
-  live is_name_free = words.is_free_name(@draft.name, others.map(other => other.name))
+  live is_name_free = edits.can_name_battery(store.plan, battery.id, @draft.name)
 
   fn save() {
     if not @is_name_free { return }

@@ -2,6 +2,7 @@
 import icons { Icon }
 import extra/sortable { Sortable }
 import widgets/dialog
+import ../rules/edits
 import ../rules/plan { Field, Plan }
 import ../store
 import ../words
@@ -49,12 +50,7 @@ pub view FieldList(plan: Plan) {
     <button class="ghost" on.click={ask_to_start_over()}>"Start the survey over"</button>
   }
   if @editing is some(field) {
-    <FieldForm
-      key={field.id}
-      field={field}
-      others={plan.fields.filter(it => it.id != field.id)}
-      on.close={@editing = none}
-    />
+    <FieldForm key={field.id} field={field} on.close={@editing = none}/>
   }
 }
 
@@ -70,9 +66,9 @@ action ask_to_start_over() {
   }
 }
 
-view FieldForm(field: Field, others: [Field], on.close) {
+view FieldForm(field: Field, on.close) {
   var draft = field
-  live is_name_free = words.is_free_name(@draft.name, others.map(other => other.name))
+  live is_name_free = edits.can_name_field(store.plan, field.id, @draft.name)
 
   fn save() {
     if not @is_name_free { return }

@@ -91,3 +91,13 @@ test "a reading goes to the battery that it was given for" {
   tab.click("Save")
   expect cards(tab) == ["100%", "Full", "43%", "Cool"]
 }
+
+test "the battery that the pilot has chosen to fly isn't sent to the charger" {
+  batteries = small_farm.batteries.map(battery => Battery { ..battery, charge: 90 })
+  tab = rehearse(Plan { ..small_farm, batteries })
+  expect tab.texts(css(".eyebrow, .is-due b")) == ["Flight 1 · take battery A", "Battery B"]
+  tab.type("Battery", "B · 10 strips")
+  expect tab.texts(css(".eyebrow, .is-due b")) == ["Flight 1 · take battery B", "Battery A"]
+  expect tab.texts(css(".chores li"))
+    == ["Check by hand that battery A is cool, then put it on charge."]
+}

@@ -70,7 +70,7 @@ fn try_edit(alter: pure fn(edit Plan) fails Clash) -> ignorable Bool {
 
 table explain(clash: Clash) -> Str {
   :changed_elsewhere => "That has been changed in another tab. Cancel, and open it again."
-  :name_taken => "Another one has that name now."
+  :name_taken        => "Another one has that name now."
 }
 
 pub action remove_field(field: Field) {

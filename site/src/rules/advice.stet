@@ -15,13 +15,30 @@ pub type Step = fly(Launch) | flying(Launch) | hold(Hold)
 pub type Chore = unplug(battery: Size) | charge(battery: Size)
 pub data Advice { step: Step, chores: List<Chore> }
 
-pub fn advise(today: Day) -> Advice {
+// A field and a battery that the pilot prefers to the recommended ones, for one flight.
+pub data Pick { flights_before: Size, field: Size, battery: Size }
+
+pub fn advise(today: Day, pick: Pick? = none) -> Advice {
   claim if result.step is :fly(launch) { is_offered(today, launch) }
   claim every chore in result.chores { is_safe_chore(today, chore) }
   claim if result.step == :hold(:finished) { today.is_all_covered() }
 
-  step = next_step(today)
-  Advice { step, chores: batteries_to_unplug(today, step) + batteries_to_charge(today, step) }
+  // The harm: the pilot isn't told to fly a battery and to charge it.
+  claim if result.step is :fly(launch) { not result.chores.has(:charge(launch.battery)) }
+
+  advised = next_step(today)
+  step: Step = if picked_flight(today, pick) is some(launch) { :fly(launch) } else { advised }
+  Advice { step, chores: batteries_to_unplug(today, advised) + batteries_to_charge(today, advised) }
+}
+
+// A pick lapses with the next flight, and a tab that has slept may have one from another day.
+fn picked_flight(today: Day, pick: Pick?) -> Launch? {
+  claim if result is some(launch) { is_offered(today, launch) }
+
+  it = try pick
+  if it.flights_before != today.flights.size { return none }
+  if it.field >= today.covered.size or it.battery >= today.packs.size { return none }
+  today.offer(it.field, it.battery)
 }
 
 // The pilot acts on what's shown before the day hears of it, so the advice has to keep the rules
@@ -119,6 +136,7 @@ fn batteries_to_unplug(today: Day, step: Step) -> List<Chore> {
 // The fullest go on first, since they'll be ready soonest.
 fn batteries_to_charge(today: Day, step: Step) -> List<Chore> {
   claim every chore in result { is_safe_chore(today, chore) }
+  claim if step is :fly(launch) { not result.has(:charge(launch.battery)) }
 
   if step == :hold(:finished) or not can_recharge(today) { return [] }
 

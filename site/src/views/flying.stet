@@ -1,7 +1,7 @@
 // The screen for a day that's under way.
 import extra/zoomable { Zoomable }
 import ../logbook
-import ../rules/advice { Step }
+import ../rules/advice { Pick, Step }
 import ../rules/day { Day }
 import ../rules/flight { Launch }
 import ../rules/forecast
@@ -19,20 +19,10 @@ import ./timeline { Timeline }
 import ./toolbar { Toolbar }
 import ./track { Track }
 
-// A field and a battery that the pilot prefers to the recommended ones, for one flight.
-data Pick { flights_before: Size, field: Size, battery: Size }
-
 pub view Flying(today: Day, this_minute: Day) {
   var pick: Pick? = none
-  live advised = advice.advise(today)
+  live advised = advice.advise(today, pick: @pick)
   live future = forecast.forecast(this_minute)
-  live step: Step = if @pick is some(it)
-      and it.flights_before == today.flights.size
-      and today.offer(it.field, it.battery) is some(launch) {
-    :fly(launch)
-  } else {
-    @advised.step
-  }
 
   // The buttons that launch and land are at the foot of a tall card, which then changes under them.
   task show_new_step {
@@ -55,7 +45,7 @@ pub view Flying(today: Day, this_minute: Day) {
   <div class="workspace is-under-way">
     <div class="side">
       <section id="step" class="panel padded step" tabindex="-1" aria-label="Next step">
-        match @step {
+        match @advised.step {
           :fly(launch) => <LaunchCard today={today} launch={launch} on.pick={choose(value)}/>
           :flying(launch) => <AirCard key={today.flights.size} today={today} launch={launch}/>
           :hold(hold) => {
@@ -71,13 +61,13 @@ pub view Flying(today: Day, this_minute: Day) {
         }
         <ChoreList today={today} chores={@advised.chores}/>
       </section>
-      if @step is not :hold(:finished) {
+      if @advised.step is not :hold(:finished) {
         <p class="verdict" class.is-short={@future.ending != :finished}>{verdict(@future)}</p>
       }
     </div>
     <div class="stage">
       <Rack today={today} chores={@advised.chores}/>
-      <ProgressMap today={this_minute} step={@step} now={today.now}/>
+      <ProgressMap today={this_minute} step={@advised.step} now={today.now}/>
       <Timeline today={@future.day} now={today.now}/>
     </div>
   </div>

@@ -26,9 +26,13 @@ pub fn advise(today: Day, pick: Pick? = none) -> Advice {
   // The harm: the pilot isn't told to fly a battery and to charge it.
   claim if result.step is :fly(launch) { not result.chores.has(:charge(launch.battery)) }
 
-  advised = next_step(today)
-  step: Step = if picked_flight(today, pick) is some(launch) { :fly(launch) } else { advised }
-  Advice { step, chores: batteries_to_unplug(today, advised) + batteries_to_charge(today, advised) }
+  step: Step = if picked_flight(today, pick) is some(launch) {
+    :fly(launch)
+  } else {
+    next_step(today)
+  }
+
+  Advice { step, chores: batteries_to_unplug(today, step) + batteries_to_charge(today, step) }
 }
 
 // A pick lapses with the next flight, and a tab that has slept may have one from another day.

@@ -82,3 +82,15 @@ test "each hold gives its own reason" {
   expect advise(Day(Plan { ..small_farm, fields: [] }, nine_o_clock)).step == :hold(:finished)
   expect advise(Day(with_charges([]), nine_o_clock)).step == :hold(:no_battery)
 }
+
+test "a pick lapses with the next flight, or if the day has no such field or battery" {
+  var today = Day(with_charges([100, 100, 70]), nine_o_clock)
+  pick = Pick { flights_before: 0, field: 0, battery: 2 }
+  expect advise(today, pick: pick).step == :fly(today.offer(0, 2) else panic("no offer"))
+  for stale in [Pick { ..pick, field: 1 }, Pick { ..pick, battery: 3 }] {
+    expect advise(today, pick: stale) == advise(today)
+  }
+
+  fly(edit today, 0, 4, 66)
+  expect advise(today, pick: pick) == advise(today)
+}

@@ -1,4 +1,4 @@
-import test_tabs { BrowserTab, css, open_tab }
+import test_tabs { BrowserTab, css, open_tab, wait }
 import ../steps { enter, open_small_farm }
 
 with test_tabs
@@ -155,6 +155,21 @@ test "a dragged field is saved where it's let go, and not before" {
   tab.click("Edit Paddock")
   expect tab.value("Middle, east of pad m") == "580"
     and tab.value("Middle, north of pad m") == "450"
+}
+
+test "a finger moves a field only if it rests there first, since a swipe is for scrolling" {
+  tab = open_small_farm()
+  tab.resize(390, 800)
+  box = tab.bounding_box(css(".grip"))
+  (rest, north) = each((0s, "600"), (1s, "900"))
+
+  // The field is 600 m long, so this is 300 m north.
+  tab.finger_down(css(".grip"), box.width / 2.0, box.height * 0.75)
+  wait(rest)
+  tab.finger_move(css(".grip"), box.width / 2.0, box.height * 0.25)
+  tab.finger_up()
+  tab.click("Edit Paddock")
+  expect tab.value("Middle, north of pad m") == north
 }
 
 test "a drag that's interrupted leaves the field where it was" {

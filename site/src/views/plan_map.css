@@ -3,7 +3,6 @@
   fill: transparent;
   stroke-linejoin: round;
   stroke-width: 3;
-  touch-action: none;
 }
 
 .grip:hover, .grip.is-held { stroke: var(--flying) }

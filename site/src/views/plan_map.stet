@@ -1,4 +1,6 @@
 // The planning screen's map, where a field can be dragged to its place.
+import page
+import extra/sortable/dragging
 import ../rules/day { Day }
 import ../rules/ground { Point }
 import ../rules/plan { Field }
@@ -7,28 +9,41 @@ import ./farm_map { FarmMap }
 import ./frame { Frame, around, map_width }
 
 // The frame stays as it was when the drag began, or the map would slide away under the pointer.
-data Grip { field: Field, frame: Frame, pointer: Int, pull: Point = ground.pad }
+data Grip { field: Field, frame: Frame, from: dragging.Point, meters_per_pixel: F64 }
 
 // `moved` is the field at the place it has been dragged to, which isn't saved until it's let go.
 pub view PlanMap(today: Day, edit moved: Field?) {
   var grip: Grip? = none
   live frame = @grip?.frame else around(today.plan.fields)
 
-  fn grab(field: Field, press: PointerEvent) {
-    if press.button == 0 and @grip is none {
-      @grip = Grip { field, frame: @frame, pointer: press.id }
-    }
+  // A finger has to rest on a field to lift it, since one that moves at once is scrolling.
+  live drag = dragging.drag<Grip>(
+    on.lift: lift(value),
+    on.follow: follow(),
+    on.drop: drop(),
+    on.cancel: let_go(),
+  )
+
+  fn press(field: Field, pointer: PointerEvent) {
+    map = page.rect(".farm-map") else panic("a field is pressed only while its map is drawn")
+    from = dragging.Point { x: pointer.client_x, y: pointer.client_y }
+    meters_per_pixel = map_width / map.width / @frame.scale
+    @drag.begin(Grip { field, frame: @frame, from, meters_per_pixel }, pointer.handle)
   }
 
-  fn pull(motion: PointerEvent) {
-    var held = @grip else return
-    if held.pointer != motion.id { return }
-
-    meters_per_pixel = map_width / motion.width / held.frame.scale
-    held.pull.east += motion.dx * meters_per_pixel
-    held.pull.north -= motion.dy * meters_per_pixel
-    @moved = shifted(held.field, held.pull)
+  fn lift(held: Grip) {
     @grip = held
+    follow()
+  }
+
+  fn follow() {
+    held = @grip else return
+    pull = Point {
+      east: (@drag.pointer.x - held.from.x) * held.meters_per_pixel,
+      north: (held.from.y - @drag.pointer.y) * held.meters_per_pixel,
+    }
+
+    @moved = shifted(held.field, pull)
   }
 
   fn drop() {
@@ -43,10 +58,7 @@ pub view PlanMap(today: Day, edit moved: Field?) {
       today={today}
       frame={@frame}
       label="The planned flights"
-      on.pointermove={pull(event)}
-      on.pointerup={drop()}
-      on.pointercancel={let_go()}
-      on.touchmove={if @grip is not none { event.prevent_default() }}
+      on.touchmove={if @drag.is_lifted { event.prevent_default() }}
     >
       for field in today.plan.fields {
         <polygon
@@ -54,8 +66,7 @@ pub view PlanMap(today: Day, edit moved: Field?) {
           class.is-held={@grip?.field.id == field.id}
           data-field={field.name}
           points={@frame.outline(ground.corners(field))}
-          on.pointerdown={grab(field, event)}
-          on.pointermove={}
+          on.pointerdown={press(field, event)}
         />
       }
     </FarmMap>
@@ -65,7 +76,7 @@ pub view PlanMap(today: Day, edit moved: Field?) {
         <li data-mark="overlapped">"Overlap"</li>
         <li data-mark="unflown">"Won't be flown"</li>
       </ul>
-      <span class="hint">"H is the pad. Drag a field to move it."</span>
+      <span class="hint">"H is the pad. Hold and drag a field to move it."</span>
     </footer>
   </div>
 }

@@ -176,6 +176,7 @@ test "a drag that's interrupted leaves the field where it was" {
   tab = open_small_farm()
   before = tab.attribute(css(".grip"), "points")
   tab.finger_down(css(".grip"), 100.0, 100.0)
+  wait(1s)
   tab.finger_move(css(".grip"), 160.0, 100.0)
   expect tab.attribute(css(".grip"), "points") != before
   tab.cancel_touch()

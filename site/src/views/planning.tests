@@ -225,3 +225,12 @@ test "a battery or a field isn't put back if its name has been given to another"
   expect tab.texts(css(".plan-row b")).join(", ") == rows
   expect tab.is_visible("Another one has that name now.")
 }
+
+test "the rotation's times can be read without a mouse" {
+  tab = open_small_farm()
+  tab.press_in("List the times", "enter")
+  expect tab.texts(css(".times li")) == [
+    "Flight 1, 09:00–09:15", "Cooling, 09:15–09:30", "Charging, 09:30–10:10",
+    "Flight 2, 09:18–09:33", "Cooling, 09:33–09:48",
+  ]
+}

@@ -79,3 +79,15 @@ test "random steps break nothing" {
   tab.click(each("Gear", "Rehearse it", "Start the day"))
   tab.run_random_steps(40)
 }
+
+test "on every screen, what a tooltip says can be had without a mouse" {
+  set_time_limit(120s)
+  tab = open_tab("/")
+  for next in ["Rehearse it", "Play out the rest", "Back to the plan"] {
+    // A button takes the focus, and the log gives the strips that the diagram's tips do.
+    bars = tab.count(css(".bar"))
+    expect tab.count(css("[data-tip]:not(button, .diagram *)")) == bars
+    expect tab.count(css(".times li")) == bars
+    tab.click(next)
+  }
+}

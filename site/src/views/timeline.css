@@ -41,3 +41,12 @@
 
 .hours { color: var(--muted-foreground); font-size: 0.8rem; height: 1rem; position: relative }
 .hours span { position: absolute; translate: -50% }
+
+.times { font-size: 0.9rem }
+.times dl { display: flex; flex-wrap: wrap; gap: 0.7rem 2rem }
+.times dt { font-weight: 700 }
+.times dd, .times ul { list-style: none; margin: 0; padding: 0 }
+
+@media print {
+  .times:not([open]) { display: none }
+}

@@ -23,10 +23,8 @@ pub view Timeline(today: Day, now: Seconds? = none) {
         <div class="lane">
           <b>{entered.name}</b>
           <div class="track">
-            for index, spell in spells.of_battery(today, battery) key index {
-              if spell.from < axis.until and spell.until >= axis.from {
-                <Bar spell={spell} axis={axis}/>
-              }
+            for index, spell in axis.spells(today, battery) key index {
+              <Bar spell={spell} axis={axis}/>
             }
             if now is some(time) {
               <div class="to-come" style.left="{axis.percent(time)}%"></div>
@@ -36,7 +34,29 @@ pub view Timeline(today: Day, now: Seconds? = none) {
       }
       <div class="lane" aria-hidden="true"><b></b><Hours axis={axis}/></div>
     </div>
+    <Times today={today} axis={axis}/>
   </section>
+}
+
+// What the bars' tooltips say, for a pilot who has no mouse.
+view Times(today: Day, axis: Axis) {
+  <details class="times">
+    <summary>"List the times"</summary>
+    <dl>
+      for battery, entered in today.plan.batteries {
+        <div>
+          <dt>"Battery {entered.name}"</dt>
+          <dd>
+            <ul>
+              for index, spell in axis.spells(today, battery) key index {
+                <li>{describe(spell)}</li>
+              }
+            </ul>
+          </dd>
+        </div>
+      }
+    </dl>
+  </details>
 }
 
 data Axis { from: Seconds, until: Seconds }
@@ -45,8 +65,12 @@ fn Axis.percent(self, time: Seconds) -> F64 {
   (F64(time - @from) * 100.0 / F64(@until - @from)).clamp(0.0, 100.0).round_to(2)
 }
 
+fn Axis.spells(self, today: Day, battery: Size) -> List<Spell> {
+  spells.of_battery(today, battery).filter(spell => spell.from < @until and spell.until >= @from)
+}
+
 view Bar(spell: Spell, axis: Axis) {
-  description = "{activity_name(spell)}, {words.clock(spell.from)}–{words.clock(spell.until)}"
+  description = describe(spell)
 
   <div
     class="bar"
@@ -61,6 +85,10 @@ view Bar(spell: Spell, axis: Axis) {
   >
     if spell.activity is :flying(number) { "{number}" }
   </div>
+}
+
+fn describe(spell: Spell) -> Text {
+  "{activity_name(spell)}, {words.clock(spell.from)}–{words.clock(spell.until)}"
 }
 
 fn activity_name(spell: Spell) -> Text {

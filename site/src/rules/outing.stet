@@ -54,6 +54,7 @@ pub fn Outing.record(edit self, deed: Deed, wall_clock: Moment, lead: Seconds) -
   }
 
   claim if succeeds and deed is :shelve(battery, charge, _) { @day.packs[battery].charge == charge }
+  claim if succeeds { @has_just_the_entries_of(old self, deed) }
 
   @day.advance_to(@time(wall_clock, lead))
   if deed is :skip_to(_) | :play_out and not @is_rehearsal() { fail Refusal.not_a_rehearsal }
@@ -107,6 +108,20 @@ pub fn Outing.go_back_to(edit self, earlier: Outing, wall_clock: Moment) {
 // It's still the same outing, and if that's a real day, nothing but time has cooled a battery.
 pub spec fn Outing.follows(self, before: Outing) -> Bool {
   @timing == before.timing and if @timing is :real(_) { @day.keeps_warmth_of(before.day) }
+}
+
+// On a real day, a deed sets the reading or the weather that it gives, and changes no other.
+pub spec fn Outing.has_just_the_entries_of(self, before: Outing, deed: Deed) -> Bool {
+  if @timing == :rehearsal { return true }
+
+  weather = if deed is :set_weather(entered) { entered } else { before.day.plan.weather }
+  @day.plan.weather == weather and every battery, was in before.day.packs {
+    @day.packs[battery].charge == match deed {
+      :shelve(which, charge, _) if which == battery => charge
+      :land(report) if was.place == :aircraft => report.charge_left
+      else => was.charge
+    }
+  }
 }
 
 // On a real day, a battery that has just come out of the aircraft is warm for the whole cooling

@@ -12,6 +12,10 @@ pub type Saved { pub readonly plan: Plan, pub readonly outing: Outing? = none }
   claim every method {
     if old @outing is some(before) and @outing is some(after) { after.follows(before) }
   }
+  // Nothing changes a day that's under way but a step that's recorded or undone.
+  claim every method except [record, undo] {
+    if old @outing is some(before) and @outing is some(after) { after.day == before.day }
+  }
   // A real day begins with the plan's readings, cooling times and coverage.
   claim every method {
     if old @outing is none and @outing is some(begun) and begun.timing is :real(midnight) {
@@ -68,6 +72,7 @@ pub fn Saved.begin_real_day(edit self, wall_clock: Moment, utc_offset_minutes: I
 pub fn Saved.record(edit self, deed: Deed, wall_clock: Moment, lead: Seconds) -> Outing? {
   claim if old @outing is some(before) and @outing is some(after) {
     after.goes_by_clock(before, wall_clock)
+      and if succeeds { after.has_just_the_entries_of(before, deed) }
   }
 
   if edit @outing is some(current) { current.record(deed, wall_clock, lead) } else { none }
@@ -75,7 +80,7 @@ pub fn Saved.record(edit self, deed: Deed, wall_clock: Moment, lead: Seconds) ->
 
 pub fn Saved.undo(edit self, earlier: Outing, wall_clock: Moment) {
   claim if succeeds and old @outing is some(before) and @outing is some(after) {
-    after.goes_by_clock(before, wall_clock)
+    after.goes_by_clock(before, wall_clock) and after.day.flights == earlier.day.flights
   }
 
   if edit @outing is some(current) { current.go_back_to(earlier, wall_clock) }

@@ -75,7 +75,8 @@ action ask_to_close() {
   skip if running
 
   detail = "Today's log will be cleared, so print it first if you need it. An unfinished survey "
-    + "carries on where it stopped, and a battery that you set aside is taken off the list."
+    + "carries on where it stopped, and a battery that you set aside is taken off the list. "
+    + "Estimates go back to the batteries' flying times, so shorten those if they fell short today."
   if await dialog.confirm("Plan the next day?", detail: detail, accept: "Clear and plan") {
     logbook.close()
   }

@@ -64,6 +64,7 @@ test "a real day is cleared only once that's confirmed" {
   tab.click("End the day")
   expect tab.texts(css(".standing")) == ["None of 20 strips"]
   tab.click("Plan the next day")
+  expect tab.has_text(css("dialog"), "Estimates go back to the batteries' flying times")
   tab.click("Cancel")
   tab.click("Plan the next day")
   tab.click("Clear and plan")

@@ -71,6 +71,11 @@ test "a leg takes as long as drifting with the air does" (air: Air, east: i8, no
   expect air.leg_time(pad, to) == seconds
 }
 
+test "a leg that takes a millionth of a second over is rounded up" {
+  air = Air { airspeed: 4, wind: Wind { speed: 2, from: 27 } }
+  expect air.leg_time(pad, Point { east: -220.0, north: -320.0 }) == 66
+}
+
 test "the estimate is the time along the path that's drawn" (any_course: Course, extra: u8) {
   strips = any_course.field.strip_count(any_course.spacing)
   flown = Course { ..any_course, first: any_course.first % strips }

@@ -59,12 +59,14 @@ test "a leg takes as long as drifting with the air does" (air: Air, east: i8, no
   to = Point { east: F64(east) * 20.0, north: F64(north) * 20.0 }
 
   // After some time, the aircraft can be anywhere in a circle that the wind has carried along.
+  // A billionth of a second allows for rounding.
   angle = F64(air.wind.from).to_radians()
   var seconds = 0
   loop {
-    drift = F64(air.wind.speed * seconds)
+    time = F64(seconds) + 0.000_000_001
+    drift = F64(air.wind.speed) * time
     center = Point { east: -drift * angle.sin(), north: -drift * angle.cos() }
-    if center.distance_to(to) <= F64(air.airspeed * seconds) + 0.000_001 { break }
+    if center.distance_to(to) <= F64(air.airspeed) * time { break }
     seconds += 1
   }
 

@@ -29,7 +29,7 @@ fn Air.leg_time(self, from: Point, to: Point) -> LegTime {
   ground_speed = (F64(@airspeed * @airspeed) - crosswind * crosswind).sqrt() - headwind
 
   // Without the allowance, rounding in the trigonometry could add a second to an exact answer.
-  seconds = (distance / ground_speed - 0.000_001).ceil()
+  seconds = (distance / ground_speed - 0.000_000_001).ceil()
   seconds.to_int(0, 100_000) else panic("the limits on a plan keep every leg under a day")
 }
 

@@ -56,6 +56,20 @@ pub fn fly(tab: BrowserTab, strip: Str, charge: Int) {
   report(tab, strip, charge)
 }
 
+// A real day on the small farm, where battery A's first flight is recorded at 10:00.
+pub fn after_first_landing(strip: Str, charge: Int) -> BrowserTab {
+  tab = open_small_farm()
+  start_at(tab, 10 * 60)
+  launch(tab)
+  tab.click("It has landed")
+  report(tab, strip, charge)
+  tab
+}
+
+pub fn plan_next_day(tab: BrowserTab) {
+  for button in ["End the day", "Plan the next day", "Clear and plan"] { tab.click(button) }
+}
+
 // Lets time pass with the page closed, which is much quicker to test than its ticking.
 pub fn come_back_after(tab: BrowserTab, time: Duration) -> BrowserTab {
   tab.close()

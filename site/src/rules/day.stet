@@ -2,6 +2,7 @@
 // of them has to keep the claims below.
 import json { Json }
 import ./flight { Flight, Launch, Report }
+import ./history
 import ./pace { Pace }
 import ./pack { Pack }
 import ./plan { Percent, Plan, Seconds, Weather }
@@ -108,7 +109,8 @@ pub fn Day.has_plan_of(self, other: Day) -> Bool {
   claim result
     == (@plan.fields == other.plan.fields
       and @plan.batteries == other.plan.batteries
-      and @plan.gear == other.plan.gear)
+      and @plan.gear == other.plan.gear
+      and @plan.past_flights == other.plan.past_flights)
 
   Plan { ..@plan, weather: other.plan.weather } == other.plan
 }
@@ -171,12 +173,14 @@ pub fn Day.pace(self, battery: Size) -> Pace {
   claim result.minutes == @plan.batteries[battery].minutes
   claim pace.is_learned_from(
     result.drain,
+    history.samples(@plan),
     flight.what_each_says(@flights).filter_map(it => it),
     battery,
   )
   claim flight.heeds_last(@flights, battery, result.drain)
 
-  Pace { minutes: @plan.batteries[battery].minutes, drain: flight.drain_after(@flights, battery) }
+  drain = flight.drain_after(history.samples(@plan), @flights, battery)
+  Pace { minutes: @plan.batteries[battery].minutes, drain }
 }
 
 // The strip that a field's next flight begins on.

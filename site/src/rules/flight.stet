@@ -99,9 +99,9 @@ pub fn what_each_says(flights: [Flight]) -> List<Sample?> {
   said
 }
 
-// The drain to expect of a battery, after these flights.
-pub fn drain_after(flights: [Flight], battery: Size) -> Drain {
-  claim pace.is_learned_from(result, what_each_says(flights).filter_map(it => it), battery)
+// The drain to expect of a battery, after the `earlier` days and then these flights.
+pub fn drain_after(earlier: [Sample], flights: [Flight], battery: Size) -> Drain {
+  claim pace.is_learned_from(result, earlier, what_each_says(flights).filter_map(it => it), battery)
   claim heeds_last(flights, battery, result)
 
   said = what_each_says(flights)
@@ -114,7 +114,7 @@ pub fn drain_after(flights: [Flight], battery: Size) -> Drain {
     pace.last_sample_is_kept(said, battery, at)
   }
 
-  pace.learned_drain(samples, battery)
+  pace.learned_drain(earlier, samples, battery)
 }
 
 // However many flights there have been, the drain is no more hopeful than what the battery used on

@@ -1,6 +1,7 @@
 // What a real day leaves behind in the plan, for the day after it.
 import ./day { Day }
-import ./plan { Battery, Earlier, Field, Plan, Seconds }
+import ./history
+import ./plan { Battery, Earlier, Field, PastFlight, Plan, Seconds }
 
 // A farm that has been finished starts a new survey. A battery that was set aside leaves the plan.
 pub fn carry_over(today: Day, midnight: Int, edit plan: Plan) {
@@ -18,6 +19,19 @@ pub fn carry_over(today: Day, midnight: Int, edit plan: Plan) {
 
   plan.batteries = plan.batteries.filter_map(battery => after_use(today, midnight, battery))
   plan.weather = today.plan.weather
+  remember_flights(today, edit plan.past_flights)
+}
+
+fn remember_flights(today: Day, edit past_flights: List<PastFlight>) {
+  for flown in today.flights {
+    sample = flown.sample() else continue
+    battery_id = today.plan.batteries[sample.battery].id
+    history.remember(edit past_flights, PastFlight {
+      battery_id,
+      time: sample.time,
+      used: sample.used,
+    })
+  }
 }
 
 fn coverage_of(today: Day, field: Field) -> Earlier? {

@@ -7,7 +7,7 @@ pub const rated_drain = 100
 // One good flight, or one mistyped reading, can't make the estimates more hopeful than this.
 pub const lowest_drain = 90
 
-const flights_to_average = 3
+pub const flights_to_average = 3
 
 // Charge is read in whole percents, so a hop that uses less than this says little.
 const least_telling_use = 10
@@ -39,32 +39,40 @@ pub fn Sample.is_telling(self) -> Bool {
 }
 
 // The heavier of the battery's own last flight, and the average of the latest flights on any
-// battery. The first follows a tired battery, and the second the day's conditions.
-pub fn learned_drain(samples: [Sample], battery: Size) -> Drain {
-  claim if samples.is_empty() { result == rated_drain }
-  claim is_learned_from(result, samples, battery)
-  claim if samples.last_where(sample => sample.battery == battery) is some(own) {
+// battery. The first follows a tired battery, and the second the conditions. Those may have been
+// kinder on `earlier` days, so it takes one of `todays` flights to go below the rating.
+pub fn learned_drain(earlier: [Sample], todays: [Sample], battery: Size) -> Drain {
+  claim if earlier.is_empty() and todays.is_empty() { result == rated_drain }
+  claim is_learned_from(result, earlier, todays, battery)
+  claim if (earlier + todays).last_where(sample => sample.battery == battery) is some(own) {
     result * own.time >= own.used * own.minutes * 60
   }
 
+  samples = earlier + todays
   if samples.is_empty() { return rated_drain }
 
   latest = samples[max(samples.size - flights_to_average, 0)..]
   average = latest.sum(sample => max(sample.drain(), lowest_drain)).ceil_div(latest.size)
   own = samples.last_where(sample => sample.battery == battery)?.drain() else 0
-  max(max(own, average), lowest_drain)
+  max(max(own, average), if todays.is_empty() { rated_drain } else { lowest_drain })
 }
 
 // The drain is the least one that's no lighter than the battery's own last flight, the average of
-// the last three on any battery, and 90% of the rating. Before any flight, it's the rating.
-pub spec fn is_learned_from(drain: Int, samples: [Sample], battery: Size) -> Bool {
-  if samples.is_empty() { return drain == 100 }
-  is_heavy_enough(drain, samples, battery) and not is_heavy_enough(drain - 1, samples, battery)
+// the last three on any battery, and 90% of the rating, or all of it before today's first flight.
+pub spec fn is_learned_from(
+  drain: Int,
+  earlier: [Sample],
+  todays: [Sample],
+  battery: Size,
+) -> Bool {
+  is_heavy_enough(drain, earlier, todays, battery)
+    and not is_heavy_enough(drain - 1, earlier, todays, battery)
 }
 
-spec fn is_heavy_enough(drain: Int, samples: [Sample], battery: Size) -> Bool {
+spec fn is_heavy_enough(drain: Int, earlier: [Sample], todays: [Sample], battery: Size) -> Bool {
+  samples = earlier + todays
   latest = samples[max(samples.size - 3, 0)..]
-  drain >= 90
+  drain >= (if todays.is_empty() { 100 } else { 90 })
     and drain * latest.size >= latest.sum(sample => max(sample.drain(), 90))
     and if samples.last_where(sample => sample.battery == battery) is some(own) {
       drain * own.time >= own.used * own.minutes * 60
@@ -72,9 +80,15 @@ spec fn is_heavy_enough(drain: Int, samples: [Sample], battery: Size) -> Bool {
 }
 
 // Flying the same route again on the same battery is never estimated at less than it just took.
-pub proof fn experience_is_never_ignored(samples: [Sample], last: Sample, pace: Pace) {
-  require samples.last_where(sample => sample.battery == last.battery) == last
-  require pace.minutes == last.minutes and pace.drain == learned_drain(samples, last.battery)
+pub proof fn experience_is_never_ignored(
+  earlier: [Sample],
+  todays: [Sample],
+  last: Sample,
+  pace: Pace,
+) {
+  require (earlier + todays).last_where(sample => sample.battery == last.battery) == last
+  require pace.minutes == last.minutes
+    and pace.drain == learned_drain(earlier, todays, last.battery)
   claim pace.cost(last.time) >= last.used
 }
 

@@ -10,24 +10,24 @@ test "a cost is rounded up" {
 }
 
 test "a battery that hasn't flown goes by the others" {
-  expect learned_drain([], 0) == 100
-  expect learned_drain([half_flight(0, 60), half_flight(1, 50)], 2) == 110
+  expect learned_drain([], [], 0) == 100
+  expect learned_drain([], [half_flight(0, 60), half_flight(1, 50)], 2) == 110
 }
 
 test "a tired battery keeps its own drain, after the average has forgotten it" {
   samples = [half_flight(0, 70), half_flight(1, 50), half_flight(2, 50), half_flight(1, 50)]
-  expect learned_drain(samples, 0) == 140
-  expect learned_drain(samples, 1) == 100
+  expect learned_drain([], samples, 0) == 140
+  expect learned_drain([], samples, 1) == 100
 }
 
 test "a good battery is marked down when the latest flights are heavy" {
-  expect learned_drain([half_flight(0, 50), half_flight(1, 65)], 0) == 115
+  expect learned_drain([], [half_flight(0, 50), half_flight(1, 65)], 0) == 115
 }
 
 test "a reading that's too good to be true gains only a little" {
-  expect learned_drain([half_flight(0, 48)], 0) == 96
-  expect learned_drain([half_flight(0, 0)], 0) == 90
-  expect learned_drain([half_flight(0, 70), half_flight(1, 0)], 2) == 115
+  expect learned_drain([], [half_flight(0, 48)], 0) == 96
+  expect learned_drain([], [half_flight(0, 0)], 0) == 90
+  expect learned_drain([], [half_flight(0, 70), half_flight(1, 0)], 2) == 115
 }
 
 test "a hop says nothing, unless the battery sagged" {

@@ -60,8 +60,19 @@ pub data Wind { speed: WindSpeed, from: Bearing }
 pub data Light { from: MinuteOfDay, until: MinuteOfDay } where from < until
 pub data Weather { wind: Wind, light: Light }
 
-// The fields are flown in the order that they're listed.
-pub data Plan { fields: List<Field>, batteries: List<Battery>, gear: Gear, weather: Weather }
+// A flight of an earlier day that counts toward the drain. It has no drain of its own, since it's
+// measured against whatever its battery's flying time is now.
+pub data PastFlight { battery_id: Int, time: Seconds, used: Percent } where time > 0
+
+// The fields are flown in the order that they're listed, and the past flights are oldest first.
+pub data Plan {
+  fields: List<Field>,
+  batteries: List<Battery>,
+  gear: Gear,
+  weather: Weather,
+  past_flights: List<PastFlight> = [],
+}
+
 pub Plan is Json
 
 // The strips share the width evenly, so they're never further apart than `spacing`.

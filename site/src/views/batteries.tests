@@ -1,6 +1,8 @@
 // What the page remembers of each battery, from one flight and one day to the next.
 import test_tabs { BrowserTab, css }
-import ../steps { after_first_landing, come_back_after, plan_next_day }
+import ../steps {
+  after_first_landing, come_back_after, launch, open_small_farm, plan_next_day, report, start_at,
+}
 
 with test_tabs
 
@@ -10,6 +12,7 @@ fn offers(tab: BrowserTab, battery: Str, strips: Str) -> Bool {
 }
 
 test "a heavy flight shortens the next day's flights, and a rehearsal's, whatever the date" {
+  set_time_limit(120s)
   var tab = after_first_landing("Strip 8", 20)
   expect offers(tab, "B", "8–13")
   plan_next_day(tab)
@@ -17,4 +20,62 @@ test "a heavy flight shortens the next day's flights, and a rehearsal's, whateve
   tab.click(each("Start the day", "Rehearse it"))
   expect offers(tab, "B", "8–13")
   expect tab.has_text(css(".estimate"), "Revised for 40% more drain than rated")
+}
+
+test "the plan's forecast starts from the earlier flights" {
+  tab = after_first_landing("Strip 8", 20)
+  plan_next_day(tab)
+
+  // As rated, strips 8 to 20 would take two flights. Now they're 8–13, 13–18 and 18–20.
+  expect tab.texts(css(".figures dd"))[0] == "3"
+}
+
+test "a battery's flights are measured against its new flying time" {
+  set_time_limit(120s)
+  tab = after_first_landing("Strip 8", 20)
+  plan_next_day(tab)
+  for button in ["Batteries", "Edit battery A"] { tab.click(button) }
+  tab.type("Full to empty in min", "16")
+  for button in ["Save", "Start the day"] { tab.click(button) }
+  expect offers(tab, "B", "8–16")
+  expect tab.has_text(css(".estimate"), "Revised for 12% more drain than rated")
+}
+
+test "in a new survey on the next date, each battery still has its own drain" {
+  set_time_limit(120s)
+  var tab = after_first_landing("Strip 8", 20)
+  launch(tab)
+  tab.click("It has landed")
+  report(tab, "Strip 13 (all of them)", 51)
+  plan_next_day(tab)
+  tab = come_back_after(tab, 24h)
+  for button in ["Start the survey over", "Forget them", "Batteries", "They're all full"] {
+    tab.click(button)
+  }
+
+  tab.click("Start the day")
+  expect offers(tab, "B", "1–8") and tab.has_text(css(".estimate"), "for 21% more drain")
+  tab.type("Battery", "A · 7 strips")
+  expect offers(tab, "A", "1–7") and tab.has_text(css(".estimate"), "for 40% more drain")
+}
+
+test "a new day is no lighter than rated until it has a flight of its own" {
+  tab = after_first_landing("Strip 4", 72)
+  expect offers(tab, "B", "4–15") and tab.has_text(css(".estimate"), "Revised for 10% less drain")
+  plan_next_day(tab)
+  tab.click("Start the day")
+  expect offers(tab, "B", "4–13") and not tab.has_text(css(".estimate"), "Revised")
+}
+
+// The page saved this before plans had past flights. A has just landed with 20% after strip 8.
+const older_day: [u8] = embed "older_day.json"
+
+test "a day that an older page saved still opens, and its flights count on the next" {
+  tab = open_small_farm()
+  start_at(tab, 10 * 60)
+  tab.store(:local, "flight-day", older_day.utf8_lossy())
+  expect offers(tab, "B", "8–13")
+  plan_next_day(tab)
+  tab.click("Start the day")
+  expect offers(tab, "B", "8–13")
 }

@@ -76,7 +76,7 @@ action ask_to_close() {
 
   detail = "Today's log will be cleared, so print it first if you need it. An unfinished survey "
     + "carries on where it stopped, and a battery that you set aside is taken off the list. "
-    + "Estimates go back to the batteries' flying times, so shorten those if they fell short today."
+    + "What the other batteries' flights have shown still counts toward the estimates."
   if await dialog.confirm("Plan the next day?", detail: detail, accept: "Clear and plan") {
     logbook.close()
   }

@@ -64,7 +64,7 @@ test "a real day is cleared only once that's confirmed" {
   tab.click("End the day")
   expect tab.texts(css(".standing")) == ["None of 20 strips"]
   tab.click("Plan the next day")
-  expect tab.has_text(css("dialog"), "Estimates go back to the batteries' flying times")
+  expect tab.has_text(css("dialog"), "still counts toward the estimates")
   tab.click("Cancel")
   tab.click("Plan the next day")
   tab.click("Clear and plan")

@@ -79,3 +79,36 @@ test "a day that an older page saved still opens, and its flights count on the n
   tab.click("Start the day")
   expect offers(tab, "B", "8–13")
 }
+
+fn set_aside_or_bring_back(tab: BrowserTab, battery: Str) {
+  for target in ["Correct battery {battery}", "Set it aside: it's swollen or damaged", "Save"] {
+    tab.click(target)
+  }
+}
+
+fn is_grounded(tab: BrowserTab) -> Bool { tab.is_visible("The rest is out of reach") }
+
+test "a damaged battery's flight doesn't ground the others while it's set aside" {
+  set_time_limit(120s)
+  tab = after_first_landing("Strip 2", 20)
+  expect is_grounded(tab)
+  set_aside_or_bring_back(tab, "A")
+  expect offers(tab, "B", "2–11")
+  tab.click("Undo")
+  expect is_grounded(tab)
+  for _ in 0..2 { set_aside_or_bring_back(tab, "A") }
+  expect is_grounded(tab)
+  set_aside_or_bring_back(tab, "A")
+  plan_next_day(tab)
+  tab.click("Start the day")
+  expect offers(tab, "B", "2–11")
+}
+
+test "a removed battery's flights count again once it's put back" {
+  tab = after_first_landing("Strip 2", 20)
+  plan_next_day(tab)
+  for button in ["Batteries", "Remove battery A"] { tab.click(button) }
+  expect tab.is_visible("Every strip fits in the light.")
+  for button in ["Put it back", "Start the day"] { tab.click(button) }
+  expect is_grounded(tab)
+}

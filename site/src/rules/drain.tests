@@ -3,7 +3,7 @@ import ./day { Day }
 import ./edits
 import ./flight { Report }
 import ./helpers { small_farm }
-import ./outing { Deed }
+import ./outing { Deed, Outing }
 import ./plan { Battery, Light, Plan, Weather }
 import ./saved { Saved }
 
@@ -13,12 +13,31 @@ type Which = Int where 0 <= it <= 3
 data Trip { battery: Which, strips: u8, drain: u8, did_hover: Bool }
 
 // What the pilot does in the plan, between two days.
-type Edit = nothing | rehearse(Trip) | rate(battery: Which, minutes: u8) | start_over
+type Edit =
+  | nothing
+  | rehearse(Trip)
+  | rate(battery: Which, minutes: u8)
+  | start_over
+  | remove(battery: Which)
+  | put_back
 
-type Move = fly(Trip) | fly_twice(Trip, Trip) | next_day(Edit, is_next_date: Bool)
+type Move =
+  | fly(Trip)
+  | fly_twice(Trip, Trip)
+  | correct(battery: Which, is_fit: Bool)
+  | undo
+  | next_day(Edit, is_next_date: Bool)
 
 data Noted { id: Int, day: Int, time: Int, used: Int }
-data Pilot { saved: Saved, clock: Moment, day: Int = 0, notebook: List<Noted> = [] }
+
+data Pilot {
+  saved: Saved,
+  clock: Moment,
+  day: Int = 0,
+  notebook: List<Noted> = [],
+  removed: List<Battery> = [],
+  history: List<(Outing, List<Noted>)> = [],
+}
 
 // The ids differ from the positions, so that a slip between the two would show.
 const farm = Plan {
@@ -34,7 +53,10 @@ const farm = Plan {
 
 fn Pilot.today(self) -> Day { @saved.outing?.day else panic("no day is under way") }
 
-fn Pilot.record(edit self, deed: Deed) { _ = @saved.record(deed, @clock, 0) }
+fn Pilot.record(edit self, deed: Deed) {
+  before = @saved.record(deed, @clock, 0) else panic("no day is under way")
+  @history.push((before, @notebook))
+}
 
 // Returns the flight if it counts. It finishes a strip, so it's never a hop.
 fn Pilot.fly(edit self, trip: Trip) -> Noted? {
@@ -65,6 +87,14 @@ fn Pilot.change_plan(edit self, change: Edit) {
       @saved.change_plan(plan => edits.change_battery(edit plan, shown, entered))
     }
     :start_over => @saved.change_plan(plan => plan.fields[0].earlier = none)
+    :remove(position) => {
+      battery = copy @saved.plan.batteries.get(position) else return
+      @saved.change_plan(plan => plan.batteries.retain(it => it.id != battery.id))
+      @removed.push(battery)
+    }
+    :put_back => if @removed.pop() is some(battery) {
+      @saved.change_plan(plan => edits.add_battery(edit plan, battery, position: 0))
+    }
   }
 }
 
@@ -72,6 +102,16 @@ fn Pilot.make(edit self, move: Move) {
   match move {
     :fly(trip) => if @fly(trip) is some(noted) { @notebook.push(noted) }
     :fly_twice(first, second) => for trip in [first, second] { @make(:fly(trip)) }
+    :correct(battery, is_fit) => if battery < @today().packs.size {
+      @record(:shelve(battery, 50, is_fit))
+    }
+    :undo => if @history.pop() is some((earlier, notebook)) {
+      @saved.undo(earlier, @clock)
+      @notebook = notebook
+
+      // A landing is undone along with its launch, so that the day can be ended.
+      if earlier.day.airborne is not none { @make(:undo) }
+    }
     :next_day(change, is_next_date) => {
       @saved.end_day()
       @saved.close()
@@ -79,6 +119,7 @@ fn Pilot.make(edit self, move: Move) {
       @change_plan(change)
       if is_next_date { @clock = Moment.from_seconds((20_000 + @day) * 24 * 3600) }
       @saved.begin_real_day(@clock, 0)
+      @history.clear()
     }
   }
 
@@ -90,8 +131,13 @@ fn Pilot.measured(self, noted: Noted) -> Int {
   max((noted.used * battery.minutes * 60).ceil_div(noted.time), 90)
 }
 
+fn Pilot.is_in_use(self, id: Int) -> Bool {
+  position = @saved.plan.batteries.find_where(it => it.id == id) else return false
+  @today().packs[position].place != :set_aside
+}
+
 fn Pilot.expected_drain(self, id: Int) -> Int {
-  counted = @notebook
+  counted = @notebook.filter(it => it.id == id or @is_in_use(it.id))
   latest = counted[max(counted.size - 3, 0)..]
   average = latest.sum(it => @measured(it)).ceil_div(max(latest.size, 1))
   own = counted.last_where(it => it.id == id).map(it => @measured(it)) else 0
@@ -107,7 +153,7 @@ fn Pilot.check(self) {
 }
 
 test "on every day, each battery's drain is the one that all the flights so far give" (
-  moves: [Move; 30],
+  moves: [Move; 40],
 ) {
   var pilot = Pilot { saved: Saved(farm), clock: Moment.from_seconds(20_000 * 24 * 3600) }
   pilot.saved.begin_real_day(pilot.clock, 0)

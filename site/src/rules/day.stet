@@ -173,13 +173,13 @@ pub fn Day.pace(self, battery: Size) -> Pace {
   claim result.minutes == @plan.batteries[battery].minutes
   claim pace.is_learned_from(
     result.drain,
-    history.samples(@plan),
-    flight.what_each_says(@flights).filter_map(it => it),
+    pace.counting_for(battery, history.samples(@plan), @packs),
+    pace.counting_for(battery, flight.what_each_says(@flights).filter_map(it => it), @packs),
     battery,
   )
   claim flight.heeds_last(@flights, battery, result.drain)
 
-  drain = flight.drain_after(history.samples(@plan), @flights, battery)
+  drain = flight.drain_after(history.samples(@plan), @flights, @packs, battery)
   Pace { minutes: @plan.batteries[battery].minutes, drain }
 }
 

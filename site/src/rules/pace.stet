@@ -1,4 +1,5 @@
 // How fast a battery empties, and what the flights so far have shown about that.
+import ./pack { Pack }
 import ./plan { Minutes, Percent, Seconds }
 
 // A drain is the charge that's really used, as a percentage of what the battery's rating predicts.
@@ -36,6 +37,11 @@ pub fn Sample.drain(self) -> Int {
 
 pub fn Sample.is_telling(self) -> Bool {
   @used >= least_telling_use or @time * 100 >= least_telling_use * @minutes * 60
+}
+
+// A battery that's set aside is damaged, so its flights say nothing about the others.
+pub fn counting_for(battery: Size, samples: [Sample], packs: [Pack]) -> List<Sample> {
+  samples.filter(it => it.battery == battery or packs[it.battery].place != :set_aside)
 }
 
 // The heavier of the battery's own last flight, and the average of the latest flights on any

@@ -140,6 +140,7 @@ main { display: grid; gap: 1rem; grid-template-columns: minmax(0, 1fr); padding-
 }
 
 .plan-row > div { display: grid; flex: 1; overflow-wrap: anywhere }
+.plan-row > div > button { justify-self: start; margin-block: 0.3rem }
 .plan-row small { color: var(--muted-foreground) }
 
 button.big { font-size: 1rem; min-height: 2.75rem }

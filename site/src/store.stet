@@ -5,7 +5,7 @@ import ./logbook
 import ./rules/edits { Clash }
 import ./rules/example
 import ./rules/ground
-import ./rules/plan { Battery, Field, Plan }
+import ./rules/plan { Battery, Field, PastFlight, Plan }
 import ./rules/saved { Saved }
 
 live slot =
@@ -90,5 +90,11 @@ pub action remove_battery(battery: Battery) {
   change_plan(plan => plan.batteries.retain(it => it.id != battery.id))
   if await toasts.show_with_button("Removed battery {battery.name}.", "Put it back") {
     try_edit(plan => edits.add_battery(edit plan, battery, position: position))
+  }
+}
+
+pub fn forget_flights(shown: PastFlight) {
+  @slot.change(it => it.forget_flights(shown)) catch _ {
+    toasts.show("That has been changed in another tab, so nothing was forgotten.", kind: :error)
   }
 }

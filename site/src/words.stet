@@ -1,5 +1,6 @@
 // How times, strips and the like are written on the page.
 import ./rules/flight { Flight, Launch }
+import ./rules/pace { rated_drain }
 import ./rules/plan { Bearing, Seconds, Wind }
 
 pub fn clock(time: Seconds) -> Text {
@@ -32,6 +33,12 @@ pub fn finished(flown: Flight) -> Text {
 
 pub fn strips(count: Int) -> Text { count.with_noun("strip", "strips") }
 
+pub fn drain(percent: Int) -> Text {
+  extra = percent - rated_drain
+  if extra == 0 { return "the same drain as rated" }
+  "{extra.abs()}% {if extra > 0 { "more" } else { "less" }} drain than rated"
+}
+
 pub fn hectares(area: F64) -> Text { "{area.to_fixed(1)} ha" }
 
 pub fn compass(bearing: Bearing) -> Text {
@@ -46,3 +53,6 @@ expect [0, 9 * 3600 + 5 * 60 + 59, 25 * 3600].map(clock) == ["00:00", "09:05", "
 expect [0, 1, 3540, 3541].map(duration) == ["0 min", "1 min", "59 min", "1 h 0 min"]
 expect (strip_range(0, 1), strip_range(10, 3)) == ("1", "11–13")
 expect (compass(22), compass(23), compass(250), compass(338)) == ("N", "NE", "W", "N")
+
+expect [99, 100, 140].map(drain)
+  == ["1% less drain than rated", "the same drain as rated", "40% more drain than rated"]

@@ -3,6 +3,7 @@ import ./day { Day }
 import ./edits
 import ./flight { Report }
 import ./helpers { small_farm }
+import ./history { last_of }
 import ./outing { Deed, Outing }
 import ./plan { Battery, Light, Plan, Weather }
 import ./saved { Saved }
@@ -20,6 +21,7 @@ type Edit =
   | start_over
   | remove(battery: Which)
   | put_back
+  | forget(battery: Which)
 
 type Move =
   | fly(Trip)
@@ -91,6 +93,14 @@ fn Pilot.change_plan(edit self, change: Edit) {
       battery = copy @saved.plan.batteries.get(position) else return
       @saved.change_plan(plan => plan.batteries.retain(it => it.id != battery.id))
       @removed.push(battery)
+    }
+    :forget(position) => {
+      id = @saved.plan.batteries.get(position)?.id else return
+      last = last_of(@saved.plan.past_flights, id)
+      expect last.map(it => (it.time, it.used))
+        == @notebook.last_where(it => it.id == id).map(it => (it.time, it.used))
+      @saved.forget_flights(last else return)
+      @notebook.retain(it => it.id != id)
     }
     :put_back => if @removed.pop() is some(battery) {
       @saved.change_plan(plan => edits.add_battery(edit plan, battery, position: 0))

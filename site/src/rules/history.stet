@@ -2,6 +2,10 @@
 import ./pace { Sample, flights_to_average }
 import ./plan { PastFlight, Plan }
 
+pub fn last_of(flights: [PastFlight], battery_id: Int) -> PastFlight? {
+  flights.last_where(it => it.battery_id == battery_id)
+}
+
 // No estimate goes back beyond a battery's last three flights, so older ones aren't kept.
 pub fn remember(edit flights: List<PastFlight>, flown: PastFlight) {
   if flights.count(it => it.battery_id == flown.battery_id) >= flights_to_average
@@ -13,7 +17,7 @@ pub fn remember(edit flights: List<PastFlight>, flown: PastFlight) {
 }
 
 // A flight says nothing while its battery is out of the plan.
-fn sample(plan: Plan, flown: PastFlight) -> Sample? {
+pub fn sample(plan: Plan, flown: PastFlight) -> Sample? {
   battery = try plan.batteries.find_where(it => it.id == flown.battery_id)
   Sample { battery, minutes: plan.batteries[battery].minutes, time: flown.time, used: flown.used }
 }

@@ -2,10 +2,11 @@
 // of a real day, from the plan that it begins with to the one that it leaves.
 import json { Json }
 import ./day { Day, Refusal }
-import ./edits
+import ./edits { Clash }
+import ./history
 import ./next_day
 import ./outing { Deed, Outing }
-import ./plan { Plan, Seconds }
+import ./plan { PastFlight, Plan, Seconds }
 
 pub type Saved { pub readonly plan: Plan, pub readonly outing: Outing? = none }
   // An outing is never replaced, and on a real day nothing but time cools a battery.
@@ -24,7 +25,7 @@ pub type Saved { pub readonly plan: Plan, pub readonly outing: Outing? = none }
   }
   // It's put away only with the aircraft down, and then leaves them in the plan, with the weather
   // that was entered last. Nothing else changes the plan but the pilot, so a rehearsal doesn't.
-  claim every method except [change_plan] {
+  claim every method except [change_plan, forget_flights] {
     if old @outing is some(ended) and ended.timing is :real(midnight) and @outing is none {
       ended.day.airborne is none
         and next_day.keeps_batteries(ended.day, midnight.seconds(), @plan)
@@ -43,8 +44,29 @@ pub fn Saved.change_plan<E>(edit self, change: pure fn(edit Plan) fails E) fails
   claim @outing == old @outing
   claim edits.keeps_what_was_flown(old @plan, @plan)
   claim edits.adds_no_namesake(old @plan, @plan)
+  claim @plan.past_flights == old @plan.past_flights
 
   change(edit @plan)
+}
+
+// Forgets every flight of the battery whose last one the pilot was `shown`. Another tab may have
+// begun a day on them, or flown more, while the pilot was being asked.
+pub fn Saved.forget_flights(edit self, shown: PastFlight) {
+  spec before = old @plan.past_flights
+  claim succeeds == (old @outing is none and history.last_of(before, shown.battery_id) == shown)
+  claim if succeeds {
+    @plan.past_flights == before.filter(it => it.battery_id != shown.battery_id)
+  } else {
+    @plan.past_flights == before
+  }
+
+  claim @outing == old @outing and @plan == Plan { ..old @plan, past_flights: @plan.past_flights }
+
+  if @outing is not none or history.last_of(@plan.past_flights, shown.battery_id) != shown {
+    fail Clash.changed_elsewhere
+  }
+
+  @plan.past_flights.retain(it => it.battery_id != shown.battery_id)
 }
 
 // Here and below, a day that another tab has just begun is left as it is.

@@ -2,24 +2,27 @@
 import icons { Icon }
 import widgets/dialog
 import ../rules/edits
-import ../rules/plan { Battery }
+import ../rules/history
+import ../rules/plan { Battery, PastFlight, Plan }
 import ../store
+import ../words
 import ./entry { Entry, NameEntry, RowButtons }
 
-pub view BatteryList(batteries: [Battery]) {
+pub view BatteryList(plan: Plan) {
   var editing: Battery? = none
 
   fn fill_all() {
-    store.change_plan(plan => for edit battery in plan.batteries { battery.charge = 100 })
+    store.change_plan(it => for edit battery in it.batteries { battery.charge = 100 })
   }
 
-  if batteries.is_empty() { <p class="hint">"There are no batteries yet."</p> }
+  if plan.batteries.is_empty() { <p class="hint">"There are no batteries yet."</p> }
   <ul class="plan-rows">
-    for battery in batteries {
+    for battery in plan.batteries {
       <li class="plan-row">
         <div>
           <b>"Battery {battery.name}"</b>
           <small>"{battery.minutes} min from full · {battery.charge}% now"</small>
+          <LastFlight plan={plan} battery={battery}/>
         </div>
         <RowButtons
           name="battery {battery.name}"
@@ -33,12 +36,39 @@ pub view BatteryList(batteries: [Battery]) {
     <button on.click={@editing = store.new_battery()}>
       <Icon name={icons.plus}/>"Add a battery"
     </button>
-    if batteries.any(battery => battery.charge < 100) {
+    if plan.batteries.any(battery => battery.charge < 100) {
       <button class="ghost" on.click={fill_all()}>"They're all full"</button>
     }
   </div>
   if @editing is some(battery) {
     <BatteryForm key={battery.id} battery={battery} on.close={@editing = none}/>
+  }
+}
+
+view LastFlight(plan: Plan, battery: Battery) {
+  last = history.last_of(plan.past_flights, battery.id) else return
+  sample = history.sample(plan, last) else return
+
+  <small>"Last flight: {words.drain(sample.drain())}"</small>
+  <button
+    class="small"
+    aria-label="Forget flights of battery {battery.name}"
+    on.click={ask_to_forget(battery.name, last)}
+  >
+    "Forget flights"
+  </button>
+}
+
+action ask_to_forget(name: Text, last: PastFlight) {
+  skip if running
+
+  if await dialog.confirm(
+    "Forget battery {name}'s flights?",
+    detail: "They'll no longer count toward any battery's estimates. Do this if a reading was mistyped.",
+    accept: "Forget them",
+    is_destructive: true,
+  ) {
+    store.forget_flights(last)
   }
 }
 

@@ -1,5 +1,5 @@
 // What the page remembers of each battery, from one flight and one day to the next.
-import test_tabs { BrowserTab, css }
+import test_tabs { BrowserTab, css, open_tab }
 import ../steps {
   after_first_landing, come_back_after, launch, open_small_farm, plan_next_day, report, start_at,
 }
@@ -111,4 +111,36 @@ test "a removed battery's flights count again once it's put back" {
   expect tab.is_visible("Every strip fits in the light.")
   for button in ["Put it back", "Start the day"] { tab.click(button) }
   expect is_grounded(tab)
+}
+
+test "a battery's flights are shown in the plan, and forgotten once that's confirmed" {
+  set_time_limit(120s)
+  tab = after_first_landing("Strip 8", 20)
+  plan_next_day(tab)
+  for button in ["Batteries", "Forget flights of battery A", "Cancel"] { tab.click(button) }
+  (a, b) = ("20 min from full · 20% now", "20 min from full · 100% now")
+  expect tab.texts(css(".plan-row small")) == [a, "Last flight: 40% more drain than rated", b]
+  expect not tab.is_visible("Forget flights of battery B")
+
+  for button in ["Forget flights of battery A", "Forget them"] { tab.click(button) }
+  expect tab.texts(css(".plan-row small")) == [a, b]
+  tab.click("Start the day")
+  expect offers(tab, "B", "8–17")
+  expect tab.texts(css(".progress")) == ["8 of 20 strips covered · light until 15:00"]
+  expect tab.texts(css(".level, .stage-words"))[..2] == ["20%", "Cooling, 15 min to go"]
+}
+
+test "flights aren't forgotten if another tab has begun a day on them meanwhile" {
+  set_time_limit(120s)
+  first = after_first_landing("Strip 8", 20)
+  plan_next_day(first)
+  for button in ["Batteries", "Forget flights of battery A"] { first.click(button) }
+  second = open_tab("/")
+  second.click("Start the day")
+
+  first.click("Forget them")
+  expect first.is_visible("That has been changed in another tab, so nothing was forgotten.")
+  plan_next_day(second)
+  second.click("Start the day")
+  expect offers(second, "B", "8–13")
 }

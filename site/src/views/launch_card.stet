@@ -48,12 +48,11 @@ fn resume_note(today: Day, launch: Launch) -> Text? {
 // Says how the charge that was really used has changed this flight.
 fn revision_note(today: Day, launch: Launch) -> Text {
   limits = launch.sortie.limits
-  extra = limits.pace.drain - rated_drain
-  if extra == 0 { return "" }
+  if limits.pace.drain == rated_drain { return "" }
 
   as_rated = Limits { ..limits, pace: Pace { ..limits.pace, drain: rated_drain } }
   rated_count = today.sortie(launch.field, as_rated)?.count else 0
-  revision = "Revised for {extra.abs()}% {if extra > 0 { "more" } else { "less" }} drain than rated"
+  revision = "Revised for {words.drain(limits.pace.drain)}"
   if rated_count == launch.sortie.count { return "{revision}." }
   "{revision}: {words.strips(launch.sortie.count)} in place of {rated_count}."
 }

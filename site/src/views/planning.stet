@@ -81,7 +81,7 @@ view PlanTabs(plan: Plan) {
     <tabs.Panel id="plan" class="stack">
       match @selected {
         :fields => <FieldList plan={plan}/>
-        :batteries => <BatteryList batteries={plan.batteries}/>
+        :batteries => <BatteryList plan={plan}/>
         :weather => <WeatherFields
           weather={plan.weather}
           gear={plan.gear}

@@ -1,12 +1,15 @@
 // What the pilot should do next. This only proposes, and the Day decides what's allowed.
 import ./day { Day }
 import ./flight { Launch }
+import ./pace { Pace, rated_drain }
 import ./plan { Seconds }
 import ./route
 import ./sortie { Limits }
 
 // In the last half hour of light, there's no time for a charge, so any flight is worth making.
 const last_call = 30 * 60
+
+const whole_day = 24 * 3600
 
 // Why no flight is recommended. Only `too_early` and `no_battery` pass with time.
 pub type Hold = finished | too_windy | out_of_reach | too_dark | too_early | no_battery
@@ -114,9 +117,22 @@ fn reason_to_hold(today: Day) -> Hold {
 }
 
 // Whether some battery could add a strip to the field, if it were full.
-pub fn is_in_reach(today: Day, field: Size, light_left: Seconds = 24 * 3600) -> Bool {
+pub fn is_in_reach(today: Day, field: Size, light_left: Seconds = whole_day) -> Bool {
   today.fit_batteries().any(battery => {
     today.sortie(field, Limits { ..today.limits(battery), charge: 100, light_left }) is not none
+  })
+}
+
+// Whether some field is out of reach only because of what the flights have shown.
+pub fn is_held_back_by_drain(today: Day) -> Bool {
+  today.open_fields().any(field => not is_in_reach(today, field) and is_in_reach_as_rated(today, field))
+}
+
+fn is_in_reach_as_rated(today: Day, field: Size) -> Bool {
+  today.fit_batteries().any(battery => {
+    as_rated = Pace { minutes: today.plan.batteries[battery].minutes, drain: rated_drain }
+    limits = Limits { charge: 100, reserve: today.plan.gear.reserve, pace: as_rated, light_left: whole_day }
+    today.sortie(field, limits) is not none
   })
 }
 

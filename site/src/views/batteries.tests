@@ -1,7 +1,10 @@
 // What the page remembers of each battery, from one flight and one day to the next.
 import test_tabs { BrowserTab, css, open_tab }
+import ../rules/helpers { paddock, small_farm }
+import ../rules/plan { Field, PastFlight, Plan }
 import ../steps {
-  after_first_landing, come_back_after, launch, open_small_farm, plan_next_day, report, start_at,
+  after_first_landing, come_back_after, launch, open_plan, open_small_farm, plan_next_day, report,
+  start_at,
 }
 
 with test_tabs
@@ -143,4 +146,29 @@ test "flights aren't forgotten if another tab has begun a day on them meanwhile"
   plan_next_day(second)
   second.click("Start the day")
   expect offers(second, "B", "8–13")
+}
+
+test "when the learned drain leaves strips out of reach, each screen points to the way out" {
+  set_time_limit(120s)
+  tab = after_first_landing("Strip 2", 20)
+  expect tab.has_text(css(".way-out"), "plan the next, and forget that battery's flights")
+  plan_next_day(tab)
+  expect tab.has_text(css(".way-out"), "mistyped, forget that battery's flights, under Batteries.")
+  tab.click("Rehearse it")
+  expect tab.has_text(css(".way-out"), "stop rehearsing and forget")
+  for button in ["Stop rehearsing", "Batteries", "Forget flights of battery A", "Forget them"] {
+    tab.click(button)
+  }
+
+  expect tab.count(css(".way-out")) == 0 and tab.is_visible("Every strip fits in the light.")
+}
+
+test "the drain is blamed only for a field that the ratings would reach" {
+  // One strip 3,500 m out takes 835 seconds, which is 70% as rated and 98% at this drain.
+  (north, hints) = each((3500, 1), (5000, 0))
+  far = Field { ..paddock, id: 2, name: "Far", width: 40, east: 0, north }
+  past_flights: List<PastFlight> = [PastFlight { battery_id: 1, time: 600, used: 70 }]
+  tab = open_plan(Plan { ..small_farm, fields: [paddock, far], past_flights })
+  expect tab.has_text(css(".verdict"), "1 of 21 strips won't be flown. Even a full battery can't")
+  expect tab.count(css(".way-out")) == hints
 }

@@ -13,7 +13,7 @@ import ./flight_log { FlightLog }
 import ./frame
 import ./hold_card { HoldCard }
 import ./launch_card { LaunchCard }
-import ./planning { verdict }
+import ./planning { Verdict }
 import ./rack { ChoreList, Rack }
 import ./timeline { Timeline }
 import ./toolbar { Toolbar }
@@ -62,7 +62,7 @@ pub view Flying(today: Day, this_minute: Day) {
         <ChoreList today={today} chores={@advised.chores}/>
       </section>
       if @advised.step is not :hold(:finished) {
-        <p class="verdict" class.is-short={@future.ending != :finished}>{verdict(@future)}</p>
+        <Verdict future={@future} way_out={way_out(logbook.is_rehearsal)}/>
       }
     </div>
     <div class="stage">
@@ -72,6 +72,11 @@ pub view Flying(today: Day, this_minute: Day) {
     </div>
   </div>
   if not today.flights.is_empty() { <FlightLog today={this_minute}/> }
+}
+
+table way_out(is_rehearsal: Bool) -> Str {
+  true => "undo it, or stop rehearsing and forget that battery's earlier flights, under Batteries"
+  false => "end the day, plan the next, and forget that battery's flights, under Batteries"
 }
 
 view ProgressMap(today: Day, step: Step, now: Seconds) {

@@ -106,10 +106,20 @@ view Outlook(future: Forecast) {
       </dd>
     </div>
   </dl>
-  <p class="verdict" class.is-short={future.ending != :finished}>{verdict(future)}</p>
+  <Verdict future={future} way_out="forget that battery's flights, under Batteries"/>
 }
 
-pub fn verdict(future: Forecast) -> Text {
+// `way_out` says how a mistyped reading is taken back from this screen.
+pub view Verdict(future: Forecast, way_out: Str) {
+  <p class="verdict" class.is-short={future.ending != :finished}>{verdict(future)}</p>
+  if advice.is_held_back_by_drain(future.day) {
+    <p class="callout way-out">
+      "The drain that was learned leaves strips out of reach. If a reading was mistyped, {way_out}."
+    </p>
+  }
+}
+
+fn verdict(future: Forecast) -> Text {
   tally = coverage.farm_tally(future.day)
   if tally.strips == 0 { return "Add a field to see its flights." }
   if future.day.packs.is_empty() { return "Add a battery to see the flights." }

@@ -172,3 +172,39 @@ test "the drain is blamed only for a field that the ratings would reach" {
   expect tab.has_text(css(".verdict"), "1 of 21 strips won't be flown. Even a full battery can't")
   expect tab.count(css(".way-out")) == hints
 }
+
+test "a warm battery that's set aside and entered again under its name is still warm" {
+  set_time_limit(120s)
+  var tab = after_first_landing("Strip 2", 20)
+  set_aside_or_bring_back(tab, "A")
+  plan_next_day(tab)
+  tab = come_back_after(tab, 5m)
+  tab.click("Batteries")
+  for name in ["a", "C"] {
+    tab.click("Add a battery")
+    tab.type("Name", name)
+    tab.type("Charge now %", "20")
+    tab.click("Save")
+  }
+
+  tab.click("Start the day")
+  expect tab.texts(css(".stage-words")) == ["Full", "Cooling, 10 min to go", "Cool"]
+  expect tab.is_disabled("Charge a") and not tab.is_disabled("Charge C")
+  expect offers(tab, "B", "2–11")
+  tab = come_back_after(tab, 9m + 58s)
+  expect tab.is_disabled("Charge a")
+  tab = come_back_after(tab, 2s)
+  expect not tab.is_disabled("Charge a")
+}
+
+test "a battery that's given the name of a removed one takes over its cooling, and no flights" {
+  set_time_limit(120s)
+  tab = after_first_landing("Strip 8", 20)
+  plan_next_day(tab)
+  for button in ["Batteries", "Remove battery A", "Edit battery B"] { tab.click(button) }
+  tab.type("Name", "A")
+  tab.click("Save")
+  expect tab.texts(css(".plan-row small")) == ["20 min from full · 100% now"]
+  tab.click("Start the day")
+  expect tab.texts(css(".stage-words")) == ["Cooling, 15 min to go"]
+}

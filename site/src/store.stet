@@ -87,7 +87,7 @@ pub action remove_battery(battery: Battery) {
   overlap if running
 
   position = @plan.batteries.find_where(it => it.id == battery.id)
-  change_plan(plan => plan.batteries.retain(it => it.id != battery.id))
+  change_plan(plan => edits.remove_battery(edit plan, battery.id))
   if await toasts.show_with_button("Removed battery {battery.name}.", "Put it back") {
     try_edit(plan => edits.add_battery(edit plan, battery, position: position))
   }

@@ -91,7 +91,7 @@ fn Pilot.change_plan(edit self, change: Edit) {
     :start_over => @saved.change_plan(plan => plan.fields[0].earlier = none)
     :remove(position) => {
       battery = copy @saved.plan.batteries.get(position) else return
-      @saved.change_plan(plan => plan.batteries.retain(it => it.id != battery.id))
+      @saved.change_plan(plan => edits.remove_battery(edit plan, battery.id))
       @removed.push(battery)
     }
     :forget(position) => {

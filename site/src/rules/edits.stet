@@ -28,6 +28,8 @@ pub fn add_battery(edit plan: Plan, battery: Battery, position: Size? = none) {
   plan.batteries.insert(min(position else plan.batteries.size, plan.batteries.size), battery)
 }
 
+pub fn remove_battery(edit plan: Plan, id: Int) { plan.batteries.retain(it => it.id != id) }
+
 // Here and below, `shown` is what the pilot began from. If it has changed since, the rest of what
 // was entered is out of date too.
 pub fn change_field(edit plan: Plan, shown: Field, entered: Field) {

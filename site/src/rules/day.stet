@@ -110,7 +110,8 @@ pub fn Day.has_plan_of(self, other: Day) -> Bool {
     == (@plan.fields == other.plan.fields
       and @plan.batteries == other.plan.batteries
       and @plan.gear == other.plan.gear
-      and @plan.past_flights == other.plan.past_flights)
+      and @plan.past_flights == other.plan.past_flights
+      and @plan.departed == other.plan.departed)
 
   Plan { ..@plan, weather: other.plan.weather } == other.plan
 }

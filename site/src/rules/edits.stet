@@ -25,10 +25,25 @@ pub fn add_field(edit plan: Plan, field: Field, position: Size? = none) {
 pub fn add_battery(edit plan: Plan, battery: Battery, position: Size? = none) {
   if plan.batteries.any(it => it.id == battery.id) { fail Clash.changed_elsewhere }
   if not can_name_battery(plan, battery.id, battery.name) { fail Clash.name_taken }
-  plan.batteries.insert(min(position else plan.batteries.size, plan.batteries.size), battery)
+  at = min(position else plan.batteries.size, plan.batteries.size)
+  plan.batteries.insert(at, with_cooling_of_namesakes(battery, plan.departed))
 }
 
-pub fn remove_battery(edit plan: Plan, id: Int) { plan.batteries.retain(it => it.id != id) }
+// A battery that has the name of one that left may well be that one.
+fn with_cooling_of_namesakes(take battery: Battery, departed: [Battery]) -> Battery {
+  for gone in departed {
+    if not are_alike(gone.name, battery.name) { continue }
+    battery.cool_at = max(battery.cool_at, gone.cool_at)
+    battery.landed_at = max(battery.landed_at, gone.landed_at)
+  }
+
+  battery
+}
+
+pub fn remove_battery(edit plan: Plan, id: Int) {
+  plan.departed += plan.batteries.filter(it => it.id == id)
+  plan.batteries.retain(it => it.id != id)
+}
 
 // Here and below, `shown` is what the pilot began from. If it has changed since, the rest of what
 // was entered is out of date too.
@@ -47,16 +62,14 @@ pub fn change_battery(edit plan: Plan, shown: Battery, entered: Battery) {
 
   at = plan.batteries.find(shown) else fail Clash.changed_elsewhere
   if not can_name_battery(plan, shown.id, entered.name) { fail Clash.name_taken }
-  plan.batteries[at] = Battery {
-    ..shown,
-    name: entered.name,
-    minutes: entered.minutes,
-    charge: entered.charge,
-  }
+  changed = Battery { ..shown, name: entered.name, minutes: entered.minutes, charge: entered.charge }
+  plan.batteries[at] =
+    if changed.name == shown.name { changed } else { with_cooling_of_namesakes(changed, plan.departed) }
 }
 
 // Only flying covers a strip, and only time cools a battery. So whatever else is changed, a field
-// that stays in the plan has its coverage or none, and a battery has its times.
+// that stays in the plan has its coverage or none, and a battery has its times, or later ones if
+// it's renamed.
 pub spec fn keeps_what_was_flown(before: Plan, after: Plan) -> Bool {
   (every field in after.fields {
     field.earlier is none
@@ -66,8 +79,8 @@ pub spec fn keeps_what_was_flown(before: Plan, after: Plan) -> Bool {
     and every battery in after.batteries {
       (every was in before.batteries { was.id != battery.id }) or any was in before.batteries {
         was.id == battery.id
-          and was.cool_at == battery.cool_at
-          and was.landed_at == battery.landed_at
+          and battery.is_as_warm_as(was)
+          and (was.name != battery.name or was.is_as_warm_as(battery))
       }
     }
 }

@@ -1,7 +1,7 @@
 // What a real day leaves behind in the plan, for the day after it.
 import ./day { Day }
 import ./history
-import ./plan { Battery, Earlier, Field, PastFlight, Plan, Seconds }
+import ./plan { Battery, Earlier, Field, Gear, PastFlight, Plan, Seconds }
 
 // A farm that has been finished starts a new survey. A battery that was set aside leaves the plan.
 pub fn carry_over(today: Day, midnight: Int, edit plan: Plan) {
@@ -18,6 +18,7 @@ pub fn carry_over(today: Day, midnight: Int, edit plan: Plan) {
   }
 
   plan.batteries = plan.batteries.filter_map(battery => after_use(today, midnight, battery))
+  plan.departed = departed_after(today, midnight, plan)
   plan.weather = today.plan.weather
   remember_flights(today, edit plan.past_flights)
 }
@@ -45,9 +46,27 @@ fn after_use(today: Day, midnight: Int, battery: Battery) -> Battery? {
   pack = today.packs[position]
   if pack.place == :set_aside { return none }
 
-  cool_at = midnight + pack.cool_at
-  landed_at = cool_at - today.plan.gear.cooling_time()
-  Battery { ..battery, charge: pack.charge, cool_at, landed_at }
+  cooling_until(
+    Battery { ..battery, charge: pack.charge },
+    midnight + pack.cool_at,
+    today.plan.gear,
+  )
+}
+
+// A battery that has left goes on cooling just as it would have in the plan.
+fn departed_after(today: Day, midnight: Int, plan: Plan) -> List<Battery> {
+  gear = today.plan.gear
+  var departed = plan.departed.map(gone => cooling_until(gone, gone.warm_until(gear), gear))
+  for position, battery in today.plan.batteries {
+    if plan.batteries.any(it => it.id == battery.id) { continue }
+    departed.push(cooling_until(battery, midnight + today.packs[position].cool_at, gear))
+  }
+
+  departed
+}
+
+fn cooling_until(battery: Battery, cool_at: Int, gear: Gear) -> Battery {
+  Battery { ..battery, cool_at, landed_at: cool_at - gear.cooling_time() }
 }
 
 // Fields and batteries are known from one day to the next by their ids.

@@ -65,12 +65,14 @@ pub data Weather { wind: Wind, light: Light }
 pub data PastFlight { battery_id: Int, time: Seconds, used: Percent } where time > 0
 
 // The fields are flown in the order that they're listed, and the past flights are oldest first.
+// `departed` has each battery that has left the plan, which may still be warm.
 pub data Plan {
   fields: List<Field>,
   batteries: List<Battery>,
   gear: Gear,
   weather: Weather,
   past_flights: List<PastFlight> = [],
+  departed: List<Battery> = [],
 }
 
 pub Plan is Json
@@ -108,6 +110,11 @@ pub fn Field.hectares(self) -> F64 { F64(@length * @width) / 10_000.0 }
 // A longer cooling time applies to a battery that has already landed, and a shorter one doesn't.
 pub fn Battery.warm_until(self, gear: Gear) -> Int {
   max(@cool_at, @landed_at + gear.cooling_time())
+}
+
+// Whatever the cooling time is set to, it's cool no sooner than the other.
+pub spec fn Battery.is_as_warm_as(self, other: Battery) -> Bool {
+  @cool_at >= other.cool_at and @landed_at >= other.landed_at
 }
 
 pub fn Gear.cooling_time(self) -> Seconds { @cooling_minutes * 60 }

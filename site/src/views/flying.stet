@@ -75,7 +75,7 @@ pub view Flying(today: Day, this_minute: Day) {
 }
 
 table way_out(is_rehearsal: Bool) -> Str {
-  true => "undo it, or stop rehearsing and forget that battery's earlier flights, under Batteries"
+  true  => "undo it, or stop rehearsing and forget that battery's earlier flights, under Batteries"
   false => "end the day, plan the next, and forget that battery's flights, under Batteries"
 }
 

@@ -211,3 +211,9 @@ test "halfway along a strip, the aircraft is drawn over the middle of that strip
   // The field lies to the east and the south of the pad.
   expect strip.0 > center(tab, ".pad").0 and strip.1 > center(tab, ".pad").1
 }
+
+test "a flight of 16 minutes at 10:00 is home by 10:16" {
+  tab = open_small_farm()
+  start_at(tab, 10 * 60)
+  expect tab.texts(css(".estimate")) == ["16 min in the air, home by 10:16."]
+}

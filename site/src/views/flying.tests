@@ -217,3 +217,18 @@ test "a flight of 16 minutes at 10:00 is home by 10:16" {
   start_at(tab, 10 * 60)
   expect tab.texts(css(".estimate")) == ["16 min in the air, home by 10:16."]
 }
+
+test "at any second, \"home by\" is the first whole minute that the flight is home by" {
+  set_time_limit(120s)
+  tab = open_small_farm()
+  start_at(tab, 10 * 60)
+
+  // The flight takes 954 seconds.
+  for second in 0..60 {
+    expect tab.has_text(css(".estimate"), "home by 10:{(second + 954).ceil_div(60)}.")
+    wait(1s)
+  }
+
+  launch(tab)
+  expect tab.texts(css(".step dt, .step dd"))[2..] == ["Home by", "10:17"]
+}

@@ -14,6 +14,9 @@ pub fn duration(time: Seconds) -> Text {
   if minutes < 60 { "{minutes} min" } else { "{minutes / 60} h {minutes % 60} min" }
 }
 
+// Rounded up too, so that the aircraft isn't still out at the time that's shown.
+pub fn home_by(launch: Launch) -> Text { clock(launch.due_at().ceil_div(60) * 60) }
+
 // The rules count strips from 0, and the pilot counts them from 1.
 pub fn strip_range(first: Int, count: Int) -> Text {
   if count == 1 { "{first + 1}" } else { "{first + 1}–{first + count}" }

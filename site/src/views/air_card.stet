@@ -56,7 +56,7 @@ view Progress(today: Day, launch: Launch, expected: Waypoint, time_left: Int) {
 
   <dl class="figures">
     <div><dt>"Should be"</dt><dd>{phase(launch, expected)}</dd></div>
-    <div><dt>"Home by"</dt><dd>{words.clock(launch.due_at())}</dd></div>
+    <div><dt>"Home by"</dt><dd>{words.home_by(launch)}</dd></div>
   </dl>
   <progress
     aria-label="Time flown"

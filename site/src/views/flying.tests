@@ -20,7 +20,7 @@ test "the first offer shows its strips, its battery and where the charge goes" {
   )
   inside = tab.bounding_box(css(".cell")).width - 8.0
   expect strips.width.is_near(inside * 0.63, 1.0) and reserve.width.is_near(inside * 0.2, 1.0)
-  expect tab.texts(css(".estimate")) == ["16 min in the air, home by 09:15."]
+  expect tab.texts(css(".estimate")) == ["16 min in the air, home by 09:16."]
   expect tab.is_visible("Mission loaded: Paddock, strips 1–11, from the S end")
 }
 
@@ -104,7 +104,7 @@ test "a rehearsal flies the route, and stops with the landing filled in" {
   set_time_limit(120s)
   tab = rehearse(small_farm)
   launch(tab)
-  expect tab.texts(css(".step dd")) == ["Flying out", "09:15"]
+  expect tab.texts(css(".step dd")) == ["Flying out", "09:16"]
 
   // The worst point is the far end of strip 11, which is 12% from home.
   expect tab.is_visible("From the worst point, it needs 32% to come home with its reserve.")
@@ -184,7 +184,7 @@ test "a real flight outlasts a reload, and is overdue once its time is up" {
   launch(tab)
   tab = come_back_after(tab, 15m)
   overdue = "It's overdue, and may be using its reserve. Bring it home."
-  expect tab.texts(css(".step dd")) == ["Coming home", "10:15"] and not tab.is_visible(overdue)
+  expect tab.texts(css(".step dd")) == ["Coming home", "10:16"] and not tab.is_visible(overdue)
   wait(1m)
   expect tab.is_visible(overdue)
 }

@@ -22,7 +22,7 @@ pub view LaunchCard(today: Day, launch: Launch, on.pick: Launch?) {
   if resume_note(today, launch) is some(note) { <p class="callout resume">{note}</p> }
   <BudgetBar sortie={sortie}/>
   <p class="estimate">
-    "{words.duration(sortie.route.duration())} in the air, home by {words.clock(launch.due_at())}. "
+    "{words.duration(sortie.route.duration())} in the air, home by {words.home_by(launch)}. "
     {revision_note(today, launch)}
   </p>
   <Alternatives today={today} launch={launch} on.pick={on.pick(value)}/>

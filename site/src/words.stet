@@ -42,6 +42,10 @@ pub fn drain(percent: Int) -> Text {
   "{extra.abs()}% {if extra > 0 { "more" } else { "less" }} drain than rated"
 }
 
+pub fn whole_number(low: Int, high: Int) -> Text {
+  "It has to be a whole number from {low.with_commas()} to {high.with_commas()}."
+}
+
 pub fn hectares(area: F64) -> Text { "{area.to_fixed(1)} ha" }
 
 pub fn compass(bearing: Bearing) -> Text {

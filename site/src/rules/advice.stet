@@ -125,13 +125,20 @@ pub fn is_in_reach(today: Day, field: Size, light_left: Seconds = whole_day) -> 
 
 // Whether some field is out of reach only because of what the flights have shown.
 pub fn is_held_back_by_drain(today: Day) -> Bool {
-  today.open_fields().any(field => not is_in_reach(today, field) and is_in_reach_as_rated(today, field))
+  today.open_fields()
+    .any(field => not is_in_reach(today, field) and is_in_reach_as_rated(today, field))
 }
 
 fn is_in_reach_as_rated(today: Day, field: Size) -> Bool {
   today.fit_batteries().any(battery => {
     as_rated = Pace { minutes: today.plan.batteries[battery].minutes, drain: rated_drain }
-    limits = Limits { charge: 100, reserve: today.plan.gear.reserve, pace: as_rated, light_left: whole_day }
+    limits = Limits {
+      charge: 100,
+      reserve: today.plan.gear.reserve,
+      pace: as_rated,
+      light_left: whole_day,
+    }
+
     today.sortie(field, limits) is not none
   })
 }

@@ -62,9 +62,18 @@ pub fn change_battery(edit plan: Plan, shown: Battery, entered: Battery) {
 
   at = plan.batteries.find(shown) else fail Clash.changed_elsewhere
   if not can_name_battery(plan, shown.id, entered.name) { fail Clash.name_taken }
-  changed = Battery { ..shown, name: entered.name, minutes: entered.minutes, charge: entered.charge }
-  plan.batteries[at] =
-    if changed.name == shown.name { changed } else { with_cooling_of_namesakes(changed, plan.departed) }
+  changed = Battery {
+    ..shown,
+    name: entered.name,
+    minutes: entered.minutes,
+    charge: entered.charge,
+  }
+
+  plan.batteries[at] = if changed.name == shown.name {
+    changed
+  } else {
+    with_cooling_of_namesakes(changed, plan.departed)
+  }
 }
 
 // Only flying covers a strip, and only time cools a battery. So whatever else is changed, a field

@@ -102,7 +102,12 @@ pub fn what_each_says(flights: [Flight]) -> List<Sample?> {
 
 // The drain to expect of a battery, after the `earlier` days and then these flights.
 pub fn drain_after(earlier: [Sample], flights: [Flight], packs: [Pack], battery: Size) -> Drain {
-  claim pace.is_learned_from(result, pace.counting_for(battery, earlier, packs), pace.counting_for(battery, what_each_says(flights).filter_map(it => it), packs), battery)
+  claim pace.is_learned_from(
+    result,
+    pace.counting_for(battery, earlier, packs),
+    pace.counting_for(battery, what_each_says(flights).filter_map(it => it), packs),
+    battery,
+  )
   claim heeds_last(flights, battery, result)
 
   said = what_each_says(flights)
@@ -115,7 +120,11 @@ pub fn drain_after(earlier: [Sample], flights: [Flight], packs: [Pack], battery:
     pace.last_sample_is_kept(said, battery, at)
   }
 
-  pace.learned_drain(pace.counting_for(battery, earlier, packs), pace.counting_for(battery, samples, packs), battery)
+  pace.learned_drain(
+    pace.counting_for(battery, earlier, packs),
+    pace.counting_for(battery, samples, packs),
+    battery,
+  )
 }
 
 // However many flights there have been, the drain is no more hopeful than what the battery used on

@@ -88,10 +88,10 @@ view BatteryForm(battery: Battery, on.close) {
     <form on.submit={save()}>
       <div class="entries">
         <NameEntry name={edit @draft.name} is_free={@is_name_free}/>
-        <Entry label="Full to empty in" unit="min">
+        <Entry label="Full to empty in" unit="min" accepts={:minutes}>
           <input required inputmode="numeric" value={edit @draft.minutes}/>
         </Entry>
-        <Entry label="Charge now" unit="%">
+        <Entry label="Charge now" unit="%" accepts={:percent}>
           <input required inputmode="numeric" value={edit @draft.charge}/>
         </Entry>
       </div>

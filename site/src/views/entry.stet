@@ -1,9 +1,37 @@
 // Small parts that the forms share.
+import browser
 import icons { Icon }
+import ../rules/accepted { Accepted }
+import ../words
 
-// A labeled field, with its unit inside the box.
-pub view Entry(label: Str, unit: Str, children: view()) {
-  <label>{label} " " <span class="input">children() <span class="muted">{unit}</span></span></label>
+// A labeled field for a number, with its unit inside the box.
+pub view Entry(label: Str, unit: Str, accepts: Accepted, children: view()) {
+  var is_refused = false
+  live rule = words.whole_number(accepts.low, accepts.high)
+
+  // Stet reads the number, but says only "This isn't valid" of one that it refuses. Its notice and
+  // the browser's bubble both show the field's message, so that's reworded here.
+  fn reword(raised: browser.Event?) {
+    input = raised?.target?.as<HTMLInputElement>() else return
+    if input.validity.custom_error { input.set_custom_validity(@rule) }
+  }
+
+  fn watch(entry: HTMLElement) {
+    input = entry.query_selector("input")?.as<HTMLInputElement>() else panic("an entry has a field")
+    input.on_invalid(_ => @is_refused = true)
+    input.on_input(_ => @is_refused = false)
+  }
+
+  <div
+    on.mount={watch(element)}
+    on.input={reword(browser.event_of(event.handle))}
+    on.change={reword(browser.event_of(event.handle))}
+  >
+    <label>
+      {label} " " <span class="input">children() <span class="muted">{unit}</span></span>
+    </label>
+    if @is_refused { <small class="danger" role="alert">{@rule}</small> }
+  </div>
 }
 
 pub view NameEntry(edit name: Text, is_free: Bool) {

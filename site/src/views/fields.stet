@@ -82,19 +82,19 @@ view FieldForm(field: Field, on.close) {
     <form on.submit={save()}>
       <div class="entries">
         <NameEntry name={edit @draft.name} is_free={@is_name_free}/>
-        <Entry label="Length of a strip" unit="m">
+        <Entry label="Length of a strip" unit="m" accepts={:side}>
           <input required inputmode="numeric" value={edit @draft.length}/>
         </Entry>
-        <Entry label="Width across strips" unit="m">
+        <Entry label="Width across strips" unit="m" accepts={:side}>
           <input required inputmode="numeric" value={edit @draft.width}/>
         </Entry>
-        <Entry label="Middle, east of pad" unit="m">
+        <Entry label="Middle, east of pad" unit="m" accepts={:offset}>
           <input required value={edit @draft.east}/>
         </Entry>
-        <Entry label="Middle, north of pad" unit="m">
+        <Entry label="Middle, north of pad" unit="m" accepts={:offset}>
           <input required value={edit @draft.north}/>
         </Entry>
-        <Entry label="Bearing of strips" unit="°">
+        <Entry label="Bearing of strips" unit="°" accepts={:bearing}>
           <input required inputmode="numeric" value={edit @draft.heading}/>
         </Entry>
       </div>

@@ -173,6 +173,7 @@ test "a real landing assumes nothing, and isn't recorded until it's complete and
   for charge in ["", "101", "lots", "81"] {
     tab.type("Charge left %", charge)
     expect tab.is_disabled("Record the landing")
+    expect tab.has_text(css("form [role=alert]"), "It has to be a whole number from 0 to 80.")
   }
 
   expect tab.is_visible("It took off with only 80%.")

@@ -3,6 +3,7 @@ import ../logbook
 import ../rules/day { Day }
 import ../rules/flight { Launch, Report }
 import ../rules/plan { Percent }
+import ../words
 import ./checklist { Checklist }
 import ./entry { Entry }
 
@@ -16,6 +17,7 @@ pub view LandingForm(today: Day, launch: Launch, finished_so_far: Size) {
     none
   }
 
+  var has_typed_charge = false
   var did_hover = false
   var is_checked = false
   live starting_charge = launch.sortie.limits.charge
@@ -37,10 +39,17 @@ pub view LandingForm(today: Day, launch: Launch, finished_so_far: Size) {
         "Last strip flown in full"
         <select autofocus value={edit @finished}><StripOptions launch={launch}/></select>
       </label>
-      <Entry label="Charge left" unit="%"><input inputmode="numeric" value={edit @charge}/></Entry>
+      <Entry label="Charge left" unit="%" accepts={:percent}>
+        <input inputmode="numeric" value={edit @charge} on.input={@has_typed_charge = true}/>
+      </Entry>
     </div>
-    if @charge is some(left) and left > @starting_charge {
-      <p class="danger" role="alert">"It took off with only {@starting_charge}%."</p>
+    rule = words.whole_number(0, @starting_charge)
+    if @charge is none and @has_typed_charge {
+      <p class="danger" role="alert">{rule}</p>
+    } else if @charge is some(left) and left > @starting_charge {
+      <p class="danger" role="alert">
+        <span>"It took off with only {@starting_charge}%."</span> " {rule}"
+      </p>
     } else if @charge is some(left) and left < today.plan.gear.reserve {
       <p class="danger" role="alert">"That's into the {today.plan.gear.reserve}% reserve."</p>
     } else if logbook.is_rehearsal {

@@ -141,7 +141,7 @@ view ReadingForm(today: Day, battery: Size, on.close) {
   <dialog.Dialog aria-label="Battery reading" on.close={on.close()}>
     <h2>"What does battery {today.plan.batteries[battery].name} read?"</h2>
     <form on.submit={save()}>
-      <Entry label="Reading" unit="%">
+      <Entry label="Reading" unit="%" accepts={:percent}>
         <input required autofocus inputmode="numeric" value={edit @charge}/>
       </Entry>
       <label>

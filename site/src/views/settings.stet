@@ -17,14 +17,14 @@ pub view WeatherFields(weather: Weather, gear: Gear, on.change: Weather) {
   (wind, light) = (weather.wind, weather.light)
 
   <div class="entries">
-    <Entry label="Wind speed" unit="m/s">
+    <Entry label="Wind speed" unit="m/s" accepts={:wind_speed}>
       <input
         inputmode="numeric"
         value={wind.speed}
         on.change={set_wind(Wind { ..wind, speed: value })}
       />
     </Entry>
-    <Entry label="Wind from" unit="°">
+    <Entry label="Wind from" unit="°" accepts={:bearing}>
       <input
         inputmode="numeric"
         value={wind.from}
@@ -60,42 +60,42 @@ pub view GearFields(gear: Gear) {
   fn save(changed: Gear) { store.change_plan(plan => plan.gear = changed) }
 
   <div class="entries">
-    <Entry label="Airspeed" unit="m/s">
+    <Entry label="Airspeed" unit="m/s" accepts={:airspeed}>
       <input
         inputmode="numeric"
         value={gear.airspeed}
         on.change={save(Gear { ..gear, airspeed: value })}
       />
     </Entry>
-    <Entry label="Strip spacing" unit="m">
+    <Entry label="Strip spacing" unit="m" accepts={:spacing}>
       <input
         inputmode="numeric"
         value={gear.spacing}
         on.change={save(Gear { ..gear, spacing: value })}
       />
     </Entry>
-    <Entry label="Reserve" unit="%">
+    <Entry label="Reserve" unit="%" accepts={:reserve}>
       <input
         inputmode="numeric"
         value={gear.reserve}
         on.change={save(Gear { ..gear, reserve: value })}
       />
     </Entry>
-    <Entry label="Cooling time" unit="min">
+    <Entry label="Cooling time" unit="min" accepts={:minutes}>
       <input
         inputmode="numeric"
         value={gear.cooling_minutes}
         on.change={save(Gear { ..gear, cooling_minutes: value })}
       />
     </Entry>
-    <Entry label="Full charge takes" unit="min">
+    <Entry label="Full charge takes" unit="min" accepts={:minutes}>
       <input
         inputmode="numeric"
         value={gear.charging_minutes}
         on.change={save(Gear { ..gear, charging_minutes: value })}
       />
     </Entry>
-    <Entry label="Charger has" unit="bays">
+    <Entry label="Charger has" unit="bays" accepts={:bays}>
       <input inputmode="numeric" value={gear.bays} on.change={save(Gear { ..gear, bays: value })}/>
     </Entry>
   </div>

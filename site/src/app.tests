@@ -91,3 +91,18 @@ test "on every screen, what a tooltip says can be had without a mouse" {
     tab.click(next)
   }
 }
+
+// A select that cuts its text off doesn't count as overflowing, so this goes by its width. A
+// character takes about 6 pixels, and the padding and the arrow 44.
+fn has_room_for(tab: BrowserTab, select: Str, text: Str) -> Bool {
+  tab.bounding_box(select).width >= F64(text.char_count() * 6 + 44)
+}
+
+test "on a phone, the landing form shows all of the strip that's chosen" {
+  tab = open_small_farm()
+  tab.resize(360, 640)
+  tab.click("Rehearse it")
+  launch(tab)
+  tab.click("Skip to the landing")
+  expect has_room_for(tab, "Last strip flown in full", "Strip 600 (all of them)")
+}

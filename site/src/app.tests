@@ -106,3 +106,23 @@ test "on a phone, the landing form shows all of the strip that's chosen" {
   tab.click("Skip to the landing")
   expect has_room_for(tab, "Last strip flown in full", "Strip 600 (all of them)")
 }
+
+test "on a phone, every list has room for what's chosen in it, even with the longest names" {
+  set_time_limit(120s)
+  name = "A name that's 24 letters"
+  tab = open_plan(Plan {
+    ..example.farm,
+    fields: [Field { ..example.farm.fields[0], name }],
+    batteries: [Battery { ..example.farm.batteries[0], name }],
+  })
+
+  tab.resize(360, 640)
+  for button in ["Weather", "Rehearse it", "Launch", "Skip to the landing"] {
+    if button == "Launch" { launch(tab) } else { tab.click(button) }
+    for chosen in tab.texts(css("option:checked")) {
+      for label in tab.texts(css("label:has(select)", showing: chosen)) {
+        expect has_room_for(tab, css("label", text: label), chosen)
+      }
+    }
+  }
+}

@@ -125,6 +125,7 @@ main { display: grid; gap: 1rem; grid-template-columns: minmax(0, 1fr); padding-
 
 .entries { display: grid; gap: 0.75rem; grid-template-columns: repeat(2, minmax(0, 1fr)) }
 .entries .across { grid-column: 1 / -1 }
+@media (width < 40rem) { .entries.has-long-choices { grid-template-columns: minmax(0, 1fr) } }
 .entries input, .entries select { min-width: 0; width: 100% }
 .hint { color: var(--muted-foreground); font-size: 0.9rem }
 

@@ -34,7 +34,7 @@ pub view LandingForm(today: Day, launch: Launch, finished_so_far: Size) {
   }
 
   <form on.submit={submit()}>
-    <div class="entries">
+    <div class="entries has-long-choices">
       <label>
         "Last strip flown in full"
         <select autofocus value={edit @finished}><StripOptions launch={launch}/></select>

@@ -76,7 +76,7 @@ view BudgetBar(sortie: Sortie) {
 }
 
 view Alternatives(today: Day, launch: Launch, on.pick: Launch?) {
-  <div class="entries">
+  <div class="entries has-long-choices">
     <label>
       "Field"
       <select value={launch.field} on.change={on.pick(advice.best_of(advice.offers(today, value)))}>

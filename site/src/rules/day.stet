@@ -178,7 +178,11 @@ pub fn Day.pace(self, battery: Size) -> Pace {
     pace.counting_for(battery, flight.what_each_says(@flights).filter_map(it => it), @packs),
     battery,
   )
+  claim if every flown in @flights { not flown.counts() } { result.drain >= 100 }
+
+  // The harm: a battery isn't estimated lighter than on its own last flight, whenever that was.
   claim flight.heeds_last(@flights, battery, result.drain)
+  claim flight.has_counted(@flights, battery) or history.heeds_last(@plan, battery, result.drain)
 
   drain = flight.drain_after(history.samples(@plan), @flights, @packs, battery)
   Pace { minutes: @plan.batteries[battery].minutes, drain }

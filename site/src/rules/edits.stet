@@ -30,14 +30,21 @@ pub fn add_battery(edit plan: Plan, battery: Battery, position: Size? = none) {
 }
 
 // A battery that has the name of one that left may well be that one.
-fn with_cooling_of_namesakes(take battery: Battery, departed: [Battery]) -> Battery {
-  for gone in departed {
-    if not are_alike(gone.name, battery.name) { continue }
-    battery.cool_at = max(battery.cool_at, gone.cool_at)
-    battery.landed_at = max(battery.landed_at, gone.landed_at)
+fn with_cooling_of_namesakes(battery: Battery, departed: [Battery]) -> Battery {
+  claim result == Battery { ..battery, cool_at: result.cool_at, landed_at: result.landed_at }
+  claim result.is_as_warm_as(battery)
+  claim every gone in departed {
+    unicode.name_key(gone.name) != unicode.name_key(battery.name) or result.is_as_warm_as(gone)
   }
 
-  battery
+  var cool_at = battery.cool_at, landed_at = battery.landed_at
+  for gone in departed {
+    if not are_alike(gone.name, battery.name) { continue }
+    cool_at = max(cool_at, gone.cool_at)
+    landed_at = max(landed_at, gone.landed_at)
+  }
+
+  Battery { ..battery, cool_at, landed_at }
 }
 
 pub fn remove_battery(edit plan: Plan, id: Int) {
@@ -108,4 +115,26 @@ pub spec fn adds_no_namesake(before: Plan, after: Plan) -> Bool {
           other.id == battery.id or unicode.name_key(other.name) != unicode.name_key(battery.name)
         }
     }
+}
+
+pub spec fn is_remembered(battery: Battery, plan: Plan) -> Bool {
+  any gone in plan.departed { gone.name == battery.name and gone.is_as_warm_as(battery) }
+}
+
+// A battery that leaves the plan is remembered from then on.
+pub spec fn forgets_no_battery(before: Plan, after: Plan) -> Bool {
+  (every gone in before.departed { is_remembered(gone, after) }) and every was in before.batteries {
+    (any battery in after.batteries { battery.id == was.id }) or is_remembered(was, after)
+  }
+}
+
+// The harm: a battery isn't cooled by entering it again. One that's added or renamed is as warm as
+// each that left under its name.
+pub spec fn keeps_namesakes_warm(before: Plan, after: Plan) -> Bool {
+  every battery in after.batteries {
+    (any was in before.batteries { was.id == battery.id and was.name == battery.name })
+      or every gone in after.departed {
+        unicode.name_key(gone.name) != unicode.name_key(battery.name) or battery.is_as_warm_as(gone)
+      }
+  }
 }

@@ -48,14 +48,14 @@ pub fn Flight.used(self) -> Percent {
 }
 
 // The time for the strips that it finished, or for the first if there were none, with the trips.
-spec fn Flight.credited_time(self) -> Int {
+pub spec fn Flight.credited_time(self) -> Int {
   route = @launch.sortie.course.route(if @report.finished == 0 { 1 } else { @report.finished })
   route.out + route.strips + route.home
 }
 
 // A flight counts toward the drain unless it hovered, or was a hop that both used and was rated at
 // under 10%, or finished no strip and used no more than one would take.
-spec fn Flight.counts(self) -> Bool {
+pub spec fn Flight.counts(self) -> Bool {
   assumed = @launch.sortie.limits.pace
   is_hop = @used() < 10 and @credited_time() < assumed.minutes * 6
   is_within_a_strip = (@used() - 1) * assumed.minutes * 60 < @credited_time() * assumed.drain
@@ -109,17 +109,22 @@ pub fn drain_after(earlier: [Sample], flights: [Flight], packs: [Pack], battery:
     battery,
   )
   claim heeds_last(flights, battery, result)
+  claim if not has_counted(flights, battery) and pace.last_of(earlier, battery) is some(own) {
+    own.is_heeded_by(result)
+  }
+
+  claim if every flown in flights { not flown.counts() } { result >= 100 }
 
   said = what_each_says(flights)
   samples = said.filter_map(it => it)
   prove every at in 0..flights.size {
-    if is_last_counted(flights, battery, at) {
-      samples.last_where(it => it.battery == battery) == said[at]
-    }
+    if is_last_counted(flights, battery, at) { pace.last_of(samples, battery) == said[at] }
   } by {
     pace.last_sample_is_kept(said, battery, at)
   }
 
+  prove if not has_counted(flights, battery) { pace.last_of(samples, battery) is none }
+  prove if every flown in flights { not flown.counts() } { samples.is_empty() }
   pace.learned_drain(
     pace.counting_for(battery, earlier, packs),
     pace.counting_for(battery, samples, packs),
@@ -144,4 +149,8 @@ spec fn is_last_counted(flights: [Flight], battery: Size, at: Int) -> Bool {
     and every later in at + 1..flights.size {
       flights[later].launch.battery != battery or not flights[later].counts()
     }
+}
+
+pub spec fn has_counted(flights: [Flight], battery: Size) -> Bool {
+  any flown in flights { flown.launch.battery == battery and flown.counts() }
 }

@@ -1,5 +1,6 @@
 // What a real day leaves behind in the plan, for the day after it.
 import ./day { Day }
+import ./edits
 import ./history
 import ./plan { Battery, Earlier, Field, Gear, PastFlight, Plan, Seconds }
 
@@ -8,6 +9,8 @@ pub fn carry_over(today: Day, midnight: Int, edit plan: Plan) {
   claim keeps_coverage(today, old plan, plan)
   claim keeps_batteries(today, midnight, plan)
   claim drops_only_unfit(today, old plan, plan)
+  claim keeps_last_flights(today, old plan.past_flights, plan.past_flights)
+  claim keeps_departed(today, midnight, old plan, plan)
   claim plan.gear == old plan.gear and plan.weather == today.plan.weather
 
   // A field can be put back in the plan just after the day has begun without it.
@@ -24,7 +27,11 @@ pub fn carry_over(today: Day, midnight: Int, edit plan: Plan) {
 }
 
 fn remember_flights(today: Day, edit past_flights: List<PastFlight>) {
-  for flown in today.flights {
+  claim keeps_last_flights(today, old past_flights, past_flights)
+
+  for done, flown in today.flights {
+    invariant keeps_last_of_first(today, done, old past_flights, past_flights)
+
     sample = flown.sample() else continue
     battery_id = today.plan.batteries[sample.battery].id
     history.remember(edit past_flights, PastFlight {
@@ -55,6 +62,8 @@ fn after_use(today: Day, midnight: Int, battery: Battery) -> Battery? {
 
 // A battery that has left goes on cooling just as it would have in the plan.
 fn departed_after(today: Day, midnight: Int, plan: Plan) -> List<Battery> {
+  claim keeps_departed(today, midnight, plan, Plan { ..plan, departed: result })
+
   gear = today.plan.gear
   var departed = plan.departed.map(gone => cooling_until(gone, gone.warm_until(gear), gear))
   for position, battery in today.plan.batteries {
@@ -121,6 +130,51 @@ pub spec fn keeps_batteries(today: Day, midnight: Int, after: Plan) -> Bool {
       }
     }
   }
+}
+
+// Each battery's last flight is its last that counted today, or else the one that it had.
+pub spec fn keeps_last_flights(today: Day, before: [PastFlight], after: [PastFlight]) -> Bool {
+  keeps_last_of_first(today, today.flights.size, before, after)
+}
+
+// The same, for just the day's first `count` flights.
+spec fn keeps_last_of_first(
+  today: Day,
+  count: Size,
+  before: [PastFlight],
+  after: [PastFlight],
+) -> Bool {
+  (every id: Int {
+    history.last_of(after, id) == history.last_of(before, id)
+      or any at in 0..count { counts_for(today, at, id) }
+  })
+    and every id: Int {
+      every at in 0..count {
+        if counts_for(today, at, id)
+            and every later in at + 1..count { not counts_for(today, later, id) } {
+          history.last_of(after, id) is some(last)
+            and last.time == today.flights[at].credited_time()
+            and last.used == today.flights[at].used()
+        }
+      }
+    }
+}
+
+spec fn counts_for(today: Day, at: Int, battery_id: Int) -> Bool {
+  flown = today.flights[at]
+  flown.counts() and today.plan.batteries[flown.launch.battery].id == battery_id
+}
+
+// No battery that has left the plan, today or before, is forgotten or any cooler.
+pub spec fn keeps_departed(today: Day, midnight: Int, before: Plan, after: Plan) -> Bool {
+  (every gone in before.departed { edits.is_remembered(gone, after) })
+    and every at, battery in today.plan.batteries {
+      (any kept in after.batteries { kept.id == battery.id }) or any gone in after.departed {
+        gone.name == battery.name
+          and gone.cool_at == midnight + today.packs[at].cool_at
+          and gone.landed_at + today.plan.gear.cooling_minutes * 60 == gone.cool_at
+      }
+    }
 }
 
 // No battery is added or altered otherwise, and none is lost unless it was set aside.

@@ -35,12 +35,20 @@ pub fn Sample.drain(self) -> Int {
   (@used * @minutes * 60 + @time - 1) / @time
 }
 
+pub spec fn Sample.is_heeded_by(self, drain: Int) -> Bool { drain * @time >= @used * @minutes * 60 }
+
 pub fn Sample.is_telling(self) -> Bool {
   @used >= least_telling_use or @time * 100 >= least_telling_use * @minutes * 60
 }
 
+pub fn last_of(samples: [Sample], battery: Size) -> Sample? {
+  samples.last_where(it => it.battery == battery)
+}
+
 // A battery that's set aside is damaged, so its flights say nothing about the others.
 pub fn counting_for(battery: Size, samples: [Sample], packs: [Pack]) -> List<Sample> {
+  claim last_of(result, battery) == last_of(samples, battery)
+
   samples.filter(it => it.battery == battery or packs[it.battery].place != :set_aside)
 }
 
@@ -50,8 +58,10 @@ pub fn counting_for(battery: Size, samples: [Sample], packs: [Pack]) -> List<Sam
 pub fn learned_drain(earlier: [Sample], todays: [Sample], battery: Size) -> Drain {
   claim if earlier.is_empty() and todays.is_empty() { result == rated_drain }
   claim is_learned_from(result, earlier, todays, battery)
-  claim if (earlier + todays).last_where(sample => sample.battery == battery) is some(own) {
-    result * own.time >= own.used * own.minutes * 60
+  claim if todays.is_empty() { result >= rated_drain }
+  claim if last_of(todays, battery) is some(own) { own.is_heeded_by(result) }
+  claim if last_of(todays, battery) is none and last_of(earlier, battery) is some(own) {
+    own.is_heeded_by(result)
   }
 
   samples = earlier + todays
@@ -59,7 +69,7 @@ pub fn learned_drain(earlier: [Sample], todays: [Sample], battery: Size) -> Drai
 
   latest = samples[max(samples.size - flights_to_average, 0)..]
   average = latest.sum(sample => max(sample.drain(), lowest_drain)).ceil_div(latest.size)
-  own = samples.last_where(sample => sample.battery == battery)?.drain() else 0
+  own = last_of(samples, battery)?.drain() else 0
   max(max(own, average), if todays.is_empty() { rated_drain } else { lowest_drain })
 }
 
@@ -102,7 +112,7 @@ pub proof fn experience_is_never_ignored(
 pub proof fn last_sample_is_kept(said: [Sample?], battery: Size, at: Int) {
   require 0 <= at < said.size and said[at]?.battery == battery
   require every later in at + 1..said.size { said[later]?.battery != battery }
-  claim said.filter_map(it => it).last_where(it => it.battery == battery) == said[at]
+  claim last_of(said.filter_map(it => it), battery) == said[at]
 
   before = said[..said.size - 1]
   if at < before.size { last_sample_is_kept(before, battery, at) }

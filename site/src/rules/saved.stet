@@ -23,13 +23,15 @@ pub type Saved { pub readonly plan: Plan, pub readonly outing: Outing? = none }
       begun.day == Day(old @plan, begun.day.now, midnight: midnight.seconds())
     }
   }
-  // It's put away only with the aircraft down, and then leaves them in the plan, with the weather
-  // that was entered last. Nothing else changes the plan but the pilot, so a rehearsal doesn't.
+  // It's put away only with the aircraft down, and then leaves them in the plan, with its flights
+  // and its last weather. Nothing else changes the plan but the pilot, so a rehearsal doesn't.
   claim every method except [change_plan, forget_flights] {
     if old @outing is some(ended) and ended.timing is :real(midnight) and @outing is none {
       ended.day.airborne is none
         and next_day.keeps_batteries(ended.day, midnight.seconds(), @plan)
         and next_day.keeps_coverage(ended.day, old @plan, @plan)
+        and next_day.keeps_last_flights(ended.day, old @plan.past_flights, @plan.past_flights)
+        and next_day.keeps_departed(ended.day, midnight.seconds(), old @plan, @plan)
         and @plan.weather == ended.day.plan.weather
     } else {
       @plan == old @plan
@@ -44,6 +46,8 @@ pub fn Saved.change_plan<E>(edit self, change: pure fn(edit Plan) fails E) fails
   claim @outing == old @outing
   claim edits.keeps_what_was_flown(old @plan, @plan)
   claim edits.adds_no_namesake(old @plan, @plan)
+  claim edits.forgets_no_battery(old @plan, @plan)
+  claim edits.keeps_namesakes_warm(old @plan, @plan)
   claim @plan.past_flights == old @plan.past_flights
 
   change(edit @plan)

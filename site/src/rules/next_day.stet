@@ -4,7 +4,7 @@ import ./edits
 import ./history
 import ./plan { Battery, Earlier, Field, Gear, PastFlight, Plan, Seconds }
 
-// A farm that has been finished starts a new survey. A battery that was set aside leaves the plan.
+// The survey stays, even if it's finished. A battery that was set aside leaves the plan.
 pub fn carry_over(today: Day, midnight: Int, edit plan: Plan) {
   claim keeps_coverage(today, old plan, plan)
   claim keeps_batteries(today, midnight, plan)
@@ -13,13 +13,7 @@ pub fn carry_over(today: Day, midnight: Int, edit plan: Plan) {
   claim keeps_departed(today, midnight, old plan, plan)
   claim plan.gear == old plan.gear and plan.weather == today.plan.weather
 
-  // A field can be put back in the plan just after the day has begun without it.
-  is_finished = today.open_fields().is_empty()
-    and plan.fields.all(field => today.plan.fields.any(it => it.id == field.id))
-  for edit field in plan.fields {
-    field.earlier = if is_finished { none } else { coverage_of(today, field) }
-  }
-
+  for edit field in plan.fields { field.earlier = coverage_of(today, field) }
   plan.batteries = plan.batteries.filter_map(battery => after_use(today, midnight, battery))
   plan.departed = departed_after(today, midnight, plan)
   plan.weather = today.plan.weather
@@ -42,6 +36,7 @@ fn remember_flights(today: Day, edit past_flights: List<PastFlight>) {
   }
 }
 
+// A field can be put back in the plan just after the day has begun without it.
 fn coverage_of(today: Day, field: Field) -> Earlier? {
   position = today.plan.fields.find_where(it => it.id == field.id) else return field.earlier
   layout = today.plan.fields[position].layout(today.plan.gear.spacing)
@@ -88,23 +83,12 @@ pub spec fn has_distinct_ids(plan: Plan) -> Bool {
     }
 }
 
-// Every strip of every field in the plan is covered.
-pub spec fn finishes_survey(today: Day, plan: Plan) -> Bool {
-  today.is_all_covered() and every field in plan.fields {
-    any flown in today.plan.fields { flown.id == field.id }
-  }
-}
-
 // Each field is as it was, but for its coverage. That's today's, with the layout that it was flown
-// in, unless the survey is finished.
+// in.
 pub spec fn keeps_coverage(today: Day, before: Plan, after: Plan) -> Bool {
   after.fields.size == before.fields.size and every at, field in after.fields {
     field == Field { ..before.fields[at], earlier: field.earlier }
-      and if finishes_survey(today, before) {
-        field.earlier is none
-      } else {
-        has_coverage(today, before.fields[at], field.earlier)
-      }
+      and has_coverage(today, before.fields[at], field.earlier)
   }
 }
 
@@ -217,9 +201,7 @@ pub proof fn a_new_day_gains_nothing(
     }
   }
 
-  claim every at, count in today.covered {
-    tomorrow.covered[at] == (if finishes_survey(today, today.plan) { 0 } else { count })
-  }
+  claim every at, count in today.covered { tomorrow.covered[at] == count }
 }
 
 // The harm, whatever the gear is changed to: no battery is called cool before the cooling time

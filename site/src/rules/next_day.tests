@@ -40,16 +40,16 @@ test "earlier strips count only while they lie where they did" {
   }
 }
 
-test "a finished farm starts over, without the battery that was set aside" {
+test "a finished farm stays covered, without the battery that was set aside" {
   var today = Day(small_farm, nine_o_clock), plan = small_farm
   fly(edit today, 0, 11, 21)
   fly(edit today, 1, 10, 26)
   today.shelve(0, 21, is_fit: false)
   carry_over(today, midnight, edit plan)
-  expect plan.covered_earlier(0) == 0 and plan.batteries.map(battery => battery.name) == ["B"]
+  expect plan.covered_earlier(0) == 20 and plan.batteries.map(battery => battery.name) == ["B"]
 }
 
-test "a survey isn't finished while the plan has a field that the day began without" {
+test "a field that the day began without keeps its coverage" {
   orchard = Field { ..plan_after_one_flight().fields[0], id: 2, name: "Orchard" }
   var today = Day(small_farm, nine_o_clock)
   var plan = Plan { ..small_farm, fields: [orchard, paddock] }

@@ -107,7 +107,6 @@ fn Pilot.make(edit self, move: Move) {
       @saved.change_plan(plan => plan.gear.cooling_minutes += more_cooling % 5)
       @saved.begin_real_day(@clock, Int(utc_offset) * 5)
       @history.clear()
-      if @entries.covered == 20 { @entries.covered = 0 }
     }
   }
 

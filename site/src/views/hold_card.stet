@@ -44,6 +44,7 @@ table title(hold: Hold) -> Str {
 fn detail(today: Day, hold: Hold, next: Launch?) -> Text {
   (gear, weather) = (today.plan.gear, today.plan.weather)
   match hold {
+    :finished if today.flights.is_empty() => "The survey was complete before this day began."
     :finished => "That was the last flight. Let the batteries cool before you charge them."
     :too_windy => {
       limit = route.wind_limit(gear.airspeed)

@@ -122,6 +122,10 @@ pub view Verdict(future: Forecast, way_out: Str) {
 fn verdict(future: Forecast) -> Text {
   tally = coverage.farm_tally(future.day)
   if tally.strips == 0 { return "Add a field to see its flights." }
+  if tally.is_complete() and future.day.flights.is_empty() {
+    return "The survey is complete. To fly it all again, start it over, under Fields."
+  }
+
   if future.day.packs.is_empty() { return "Add a battery to see the flights." }
   if tally.is_complete() { return "Every strip fits in the light." }
   "{tally.strips - tally.covered} of {words.strips(tally.strips)} won't be flown. {cause(future.ending)}"

@@ -74,8 +74,8 @@ pub view Summary(outing: Outing) {
 action ask_to_close() {
   skip if running
 
-  detail = "Today's log will be cleared, so print it first if you need it. An unfinished survey "
-    + "carries on where it stopped, and a battery that you set aside is taken off the list. "
+  detail = "Today's log will be cleared, so print it first if you need it. The survey stays in "
+    + "the plan until you start it over, and a battery that you set aside is taken off the list. "
     + "What the other batteries' flights have shown still counts toward the estimates."
   if await dialog.confirm("Plan the next day?", detail: detail, accept: "Clear and plan") {
     logbook.close()

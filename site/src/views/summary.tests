@@ -1,6 +1,8 @@
 import test_tabs { BrowserTab, css, open_tab }
 import ../rules/helpers { small_farm }
-import ../steps { fly, launch, open_small_farm, rehearse, report, start_at }
+import ../steps {
+  after_first_landing, fly, launch, open_small_farm, plan_next_day, rehearse, report, start_at,
+}
 
 with test_tabs
 
@@ -101,6 +103,23 @@ test "an unfinished survey carries on, with its warm battery, until it's started
   tab.click("Start the survey over")
   tab.click("Forget them")
   expect tab.texts(css(".plan-row small")) == ["600 × 800 m · 48.0 ha · 20 strips"]
+}
+
+test "a finished survey stays in the plan until it's started over" {
+  set_time_limit(120s)
+  tab = after_first_landing("Strip 11 (all of them)", 20)
+  launch(tab)
+  tab.click("It has landed")
+  report(tab, "Strip 20 (all of them)", 22)
+  plan_next_day(tab)
+  expect tab.texts(css(".figures dd")) == ["0", "48.0 ha", "–"]
+  expect tab.has_text(css(".verdict"), "The survey is complete.")
+
+  tab.click("Start the day")
+  expect tab.texts(css(".reason")) == ["The survey was complete before this day began."]
+  plan_next_day(tab)
+  for button in ["Start the survey over", "Forget them"] { tab.click(button) }
+  expect tab.texts(css(".verdict")) == ["Every strip fits in the light."]
 }
 
 test "a day that another tab has taken up again isn't cleared with its battery in the air" {

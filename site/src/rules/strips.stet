@@ -1,0 +1,86 @@
+// Which of a field's strips are covered, and how the gaps between them are flown.
+
+// A flight carries on from covered ground, so the strips that have ever been covered are always the
+// first `reached`. The `rejected` ones are those among them that aren't covered now.
+pub data Strips { count: Size, reached: Size = 0, rejected: Set<Size> = Set() }
+  where reached <= count and rejected.all(strip => strip < reached)
+
+pub fn Strips.is_covered(self, strip: Int) -> Bool {
+  0 <= strip < @reached and not @rejected.has(strip)
+}
+
+pub fn Strips.is_left(self, strip: Int) -> Bool { 0 <= strip < @count and not @is_covered(strip) }
+
+pub fn Strips.is_begun(self) -> Bool { @reached > 0 }
+
+pub fn Strips.is_complete(self) -> Bool {
+  claim result == every strip in 0..@count { @is_covered(strip) }
+
+  @reached == @count and @rejected.is_empty()
+}
+
+pub fn Strips.covered(self) -> List<Size> { between(0, @count).filter(it => @is_covered(it)) }
+
+pub fn Strips.left(self) -> List<Size> { between(0, @count).filter(it => @is_left(it)) }
+
+// Here and below, `end` is the strip after the last.
+pub fn between(first: Size, end: Size) -> List<Size> {
+  List.filled_by(end - first, nth => first + nth)
+}
+
+// A run is an unbroken stretch of these.
+pub fn Strips.is_in_a_run(self, strip: Int) -> Bool {
+  0 <= strip < @count and (@is_left(strip - 1) or @is_left(strip) or @is_left(strip + 1))
+}
+
+pub fn Strips.starts_a_run(self, strip: Size) -> Bool {
+  @is_in_a_run(strip) and not @is_in_a_run(strip - 1)
+}
+
+pub fn Strips.run_starts(self) -> List<Size> {
+  between(0, @count).filter(strip => @starts_a_run(strip))
+}
+
+// Whether a flight that has come this far along a run covers more by finishing this strip.
+pub fn Strips.is_worth_finishing(self, strip: Size) -> Bool {
+  if @is_covered(strip) { @is_left(strip - 1) } else { not @is_covered(strip + 1) }
+}
+
+// Whether one flight over these strips would cover this one. Its last strip doesn't join up with a
+// covered one beyond it.
+pub fn Strips.is_gained(self, strip: Int, first: Size, end: Size) -> Bool {
+  first <= strip < end and @is_left(strip) and (strip + 1 < end or not @is_covered(end))
+}
+
+pub fn Strips.gain(self, first: Size, end: Size) -> Size {
+  between(first, end).count(strip => @is_gained(strip, first, end))
+}
+
+pub fn Strips.after_flying(self, first: Size, end: Size) -> Strips {
+  require first <= @reached and end <= @count
+  claim result.count == @count and result.reached == max(@reached, end)
+  claim every strip in 0..@count {
+    result.is_covered(strip) == (@is_covered(strip) or @is_gained(strip, first, end))
+  }
+
+  Strips {
+    count: @count,
+    reached: max(@reached, end),
+    rejected: @rejected.filter(strip => not @is_gained(strip, first, end)),
+  }
+}
+
+pub fn Strips.after_rejecting(self, first: Size, end: Size) -> Strips {
+  require first <= end
+  claim result.count == @count and result.reached == @reached
+  claim every strip in 0..@count {
+    result.is_covered(strip) == (@is_covered(strip) and not (first <= strip < end))
+  }
+
+  var rejected = @rejected
+  for strip in first..end {
+    if @is_covered(strip) { rejected.add(strip) }
+  }
+
+  Strips { ..self, rejected }
+}

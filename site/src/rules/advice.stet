@@ -44,14 +44,16 @@ fn picked_flight(today: Day, pick: Pick?) -> Launch? {
 
   it = try pick
   if it.flights_before != today.flights.size { return none }
-  if it.field >= today.covered.size or it.battery >= today.packs.size { return none }
+  if it.field >= today.plan.fields.size or it.battery >= today.packs.size { return none }
   today.offer(it.field, it.battery)
 }
 
 // The pilot acts on what's shown before the day hears of it, so the advice has to keep the rules
 // too.
 spec fn is_offered(today: Day, launch: Launch) -> Bool {
-  launch.field < today.covered.size and launch.battery < today.packs.size and today.is_sound(launch)
+  launch.field < today.plan.fields.size
+    and launch.battery < today.packs.size
+    and today.is_sound(launch)
 }
 
 spec fn is_safe_chore(today: Day, chore: Chore) -> Bool {

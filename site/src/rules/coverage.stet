@@ -1,19 +1,28 @@
 // What the diagrams and the totals say about the strips.
 import ./day { Day }
 
-pub type Mark = unflown | interrupted | covered | overlapped
+pub type Mark = unflown | interrupted | rejected | covered | overlapped
 
-pub fn mark(today: Day, field: Size, strip: Size) -> Mark {
-  spec is_finished_today = any flown in today.flights { flown.finished_strip(field, strip) }
-  claim (result is :covered | :overlapped)
-    == (is_finished_today or strip < today.plan.covered_earlier(field))
-
-  if strip < today.covered[field] {
-    earlier_passes = if strip < today.plan.covered_earlier(field) { 1 } else { 0 }
-    passes = earlier_passes + today.flights.count(flown => flown.finished_strip(field, strip))
-    return if passes > 1 { :overlapped } else { :covered }
+// A mark for each of a field's strips.
+pub fn marks(today: Day, field: Size) -> List<Mark> {
+  spec now = today.strips(field)
+  claim result.size == now.count and every strip, mark in result {
+    (mark is :covered | :overlapped) == now.is_covered(strip)
+      and (mark == :rejected) == now.rejected.has(strip)
   }
 
+  (earlier, strips) = (today.plan.strips(field), today.strips(field))
+  List.filled_by(strips.count, strip => {
+    if strips.rejected.has(strip) { return :rejected }
+    if not strips.is_covered(strip) { return unflown_mark(today, field, strip) }
+
+    earlier_passes = if earlier.is_covered(strip) { 1 } else { 0 }
+    passes = earlier_passes + today.flights.count(flown => flown.finished_strip(field, strip))
+    if passes > 1 { :overlapped } else { :covered }
+  })
+}
+
+fn unflown_mark(today: Day, field: Size, strip: Size) -> Mark {
   was_broken_off = today.flights.any(flown => {
     flown.launch.field == field and flown.is_cut_short() and flown.end() == strip
   })
@@ -26,20 +35,22 @@ pub data Tally { covered: Int, strips: Int, hectares: F64 }
 pub fn Tally.is_complete(self) -> Bool { @covered == @strips }
 
 pub fn field_tally(today: Day, field: Size) -> Tally {
-  claim result.covered == today.covered[field] and result.strips == today.plan.strip_count(field)
+  claim result.covered == today.strips(field).covered().size
+  claim result.strips == today.plan.strip_count(field)
 
-  (covered, strips) = (today.covered[field], today.plan.strip_count(field))
+  (covered, strips) = (today.strips(field).covered().size, today.plan.strip_count(field))
   hectares = today.plan.fields[field].hectares() * F64(covered) / F64(strips)
   Tally { covered, strips, hectares }
 }
 
 pub fn farm_tally(today: Day) -> Tally {
-  claim result.covered == today.covered.sum()
+  claim result.covered
+    == range_list(0, today.plan.fields.size).sum(field => today.strips(field).covered().size)
 
   // The harm: the pilot isn't told that every strip is covered, and sent home, with one left.
   claim result.is_complete() == today.is_all_covered()
 
-  fields = List.filled_by(today.covered.size, field => field_tally(today, field))
+  fields = List.filled_by(today.plan.fields.size, field => field_tally(today, field))
   Tally {
     covered: fields.sum(tally => tally.covered),
     strips: fields.sum(tally => tally.strips),

@@ -5,9 +5,8 @@ test "strips are marked by what was flown over them" {
   var today = Day(Plan { ..small_farm, fields: [paddock, paddock] }, nine_o_clock)
   fly(edit today, 0, 2, 78)
   fly(edit today, 1, 2, 78)
-  expect [0, 1, 2, 3, 4].map(strip => mark(today, 0, strip))
-    == [:covered, :overlapped, :covered, :interrupted, :unflown]
-  expect [0, 3].map(strip => mark(today, 1, strip)) == [:unflown, :unflown]
+  expect marks(today, 0)[..5] == [:covered, :overlapped, :covered, :interrupted, :unflown]
+  expect [0, 3].map(strip => marks(today, 1)[strip]) == [:unflown, :unflown]
 }
 
 test "an overlap is counted once" {

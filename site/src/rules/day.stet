@@ -8,6 +8,7 @@ import ./pack { Pack }
 import ./plan { Percent, Plan, Seconds, Weather }
 import ./route { Course }
 import ./sortie { Limits, Sortie }
+import ./strips { Strips }
 
 pub type Refusal =
   | not_offered
@@ -28,31 +29,34 @@ pub type Day {
   pub readonly plan: Plan,
   pub readonly now: Seconds,
   pub readonly packs: List<Pack>,
-  // For each field, how many strips are covered. They're always its first ones.
-  pub readonly covered: List<Size>,
+  // These two are by field, and make up its `Strips`. An older page's days have no `rejected`.
+  reached: List<Size>,
+  rejected: Map<Size, Set<Size>> = Map(),
   pub readonly airborne: Launch? = none,
   pub readonly flights: List<Flight> = [],
   pub readonly charges: List<Charge> = [],
 }
-  claim @packs.size == @plan.batteries.size and @covered.size == @plan.fields.size
-  // A strip is covered only if some flight finished it, today or on an earlier day, and every
-  // finished strip is covered.
+  claim @packs.size == @plan.batteries.size and @reached.size == @plan.fields.size
+  claim every field, count in @reached {
+    @plan.strips(field).reached <= count <= @plan.strip_count(field)
+  }
+  claim every field, strips in @rejected {
+    field < @reached.size and every strip in strips { strip < @reached[field] }
+  }
+  // A strip is covered only if some flight finished it, today or on an earlier day.
   // allow(slow-guard): A day has tens of flights, and a field at most 600 strips.
-  claim every field, count in @covered {
-    every strip in @plan.covered_earlier(field)..count {
+  claim every field, count in @reached {
+    every strip in @plan.strips(field).reached..count {
       any flown in @flights { flown.finished_strip(field, strip) }
     }
   }
   claim every flown in @flights {
-    flown.launch.field < @covered.size and flown.end() <= @covered[flown.launch.field]
+    flown.launch.field < @reached.size and flown.end() <= @reached[flown.launch.field]
   }
-  claim every field, count in @covered {
-    @plan.covered_earlier(field) <= count <= @plan.strip_count(field)
-  }
-  // The flight in the air began on the last covered strip, and its battery is in the aircraft.
+  // The flight in the air began on a run's first strip, and its battery is in the aircraft.
   claim if @airborne is some(launch) {
-    launch.field < @covered.size
-      and launch.first() == max(@covered[launch.field] - 1, 0)
+    launch.field < @reached.size
+      and @strips(launch.field).starts_a_run(launch.first())
       and launch.sortie.end() <= @plan.strip_count(launch.field)
       and launch.battery < @packs.size
       and @packs[launch.battery].place == :aircraft
@@ -79,7 +83,9 @@ pub type Day {
   }
   // The same goes for the weather, and for the flights that the coverage rests on.
   claim every method except [set_weather, rewind] { @plan.weather == old @plan.weather }
-  claim every method except [land, rewind] { @flights == old @flights and @covered == old @covered }
+  claim every method except [land, rewind] {
+    @flights == old @flights and @reached == old @reached and @rejected == old @rejected
+  }
   // The harm: a reading from before a flight isn't relied on after it. A battery that leaves the
   // aircraft without a landing report counts as empty.
   claim every method except [land] {
@@ -89,7 +95,7 @@ pub type Day {
     }
   }
 
-pub Day is Json
+pub Day is Json { reached as "covered" }
 
 // Nothing cools a battery but time. However one comes out of the aircraft, it has the whole cooling
 // time ahead of it, and that's never brought forward.
@@ -120,7 +126,7 @@ pub fn Day.has_plan_of(self, other: Day) -> Bool {
 // day that has only just ended.
 pub fn Day.new(plan: Plan, now: Seconds, midnight: Int? = none) -> Day {
   claim result.plan == plan and result.now == now and result.flights.is_empty()
-  claim every i, _ in plan.fields { result.covered[i] == plan.covered_earlier(i) }
+  claim every i, _ in plan.fields { result.strips(i) == plan.strips(i) }
   claim every i, battery in plan.batteries {
     pack = result.packs[i]
     pack.charge == battery.charge
@@ -138,8 +144,9 @@ pub fn Day.new(plan: Plan, now: Seconds, midnight: Int? = none) -> Day {
     Pack { charge: battery.charge, place: :shelf, cool_at }
   })
 
-  covered = plan.fields.map(field => field.covered_earlier(plan.gear.spacing))
-  Day { plan, now, packs, covered }
+  reached = positions(plan.fields.size).map(field => plan.strips(field).reached)
+  rejected = Map.of(positions(plan.fields.size), field => (field, plan.strips(field).rejected))
+  Day { plan, now, packs, reached, rejected }
 }
 
 // The day's clock never runs backward, even if the device's does.
@@ -151,16 +158,26 @@ pub fn Day.set_weather(edit self, weather: Weather) {
   @plan.weather = weather
 }
 
+pub fn Day.strips(self, field: Size) -> Strips {
+  Strips {
+    count: @plan.strip_count(field),
+    reached: @reached[field],
+    rejected: @rejected.get(field) else Set(),
+  }
+}
+
 // The fields that still have strips to fly.
 pub fn Day.open_fields(self) -> List<Size> {
-  claim every field in result { field < @covered.size }
-  claim every field, count in @covered { result.has(field) == (count < @plan.strip_count(field)) }
+  claim every field in result { field < @plan.fields.size }
+  claim every field, _ in @plan.fields { result.has(field) == not @strips(field).is_complete() }
 
-  positions(@covered.size).filter(field => @covered[field] < @plan.strip_count(field))
+  positions(@plan.fields.size).filter(field => not @strips(field).is_complete())
 }
 
 pub spec fn Day.is_all_covered(self) -> Bool {
-  every field, count in @covered { count == @plan.strip_count(field) }
+  every field, _ in @plan.fields {
+    every strip in 0..@plan.strip_count(field) { @strips(field).is_covered(strip) }
+  }
 }
 
 // The batteries that haven't been set aside.
@@ -188,15 +205,20 @@ pub fn Day.pace(self, battery: Size) -> Pace {
   Pace { minutes: @plan.batteries[battery].minutes, drain }
 }
 
-// The strip that a field's next flight begins on.
-pub fn Day.resume_strip(self, field: Size) -> Size { max(@covered[field] - 1, 0) }
-
-// The longest flight that adds to a field within some limits, in the wind as it is now.
+// The longest flight within some limits, over the lowest of a field's runs that it can add to.
 pub fn Day.sortie(self, field: Size, limits: Limits) -> Sortie? {
+  for first in @strips(field).run_starts() {
+    if @sortie_from(field, first, limits) is some(found) { return found }
+  }
+
+  none
+}
+
+// The same, over the run that starts at `first`. It's for the wind as it is now.
+pub fn Day.sortie_from(self, field: Size, first: Size, limits: Limits) -> Sortie? {
   air = try route.flyable_air(@plan.gear.airspeed, @plan.weather.wind)
-  first = @resume_strip(field)
   course = Course { field: @plan.fields[field], spacing: @plan.gear.spacing, first, air }
-  sortie.longest(course, @covered[field] - first + 1, limits)
+  sortie.longest(course, @strips(field), limits)
 }
 
 pub fn Day.limits(self, battery: Size) -> Limits {
@@ -213,10 +235,14 @@ pub fn Day.limits(self, battery: Size) -> Limits {
 
 // The flight that this battery could make over this field, if it took off now.
 pub fn Day.offer(self, field: Size, battery: Size) -> Launch? {
-  require field < @covered.size, battery < @packs.size
+  require field < @plan.fields.size, battery < @packs.size
   claim if result is some(launch) { @is_sound(launch) }
   claim if result is some(launch) { launch.field == field and launch.battery == battery }
-  claim if result is none { not @could_fly(field, battery) }
+
+  // It passes over no run that the battery could add to.
+  claim every first in 0..(result?.first() else @plan.strip_count(field)) {
+    not @could_fly(field, battery, first)
+  }
 
   // The harm, from the battery's side: it isn't sent up again while it's warm from any flight.
   claim if result is not none {
@@ -235,29 +261,29 @@ spec fn Day.is_ready(self, battery: Size) -> Bool {
   @airborne is none and @packs[battery].place == :shelf and @packs[battery].cool_at <= @now
 }
 
-// Nothing stands in the way of the shortest flight that would add a strip to the field.
-spec fn Day.could_fly(self, field: Size, battery: Size) -> Bool {
-  (gear, wind, covered) = (@plan.gear, @plan.weather.wind, @covered[field])
-  if wind.speed * 3 > gear.airspeed * 2 or covered == @plan.strip_count(field) { return false }
+// A run starts at `first`, and nothing stands in the way of a flight that would add a strip to it.
+spec fn Day.could_fly(self, field: Size, battery: Size, first: Size) -> Bool {
+  (gear, wind) = (@plan.gear, @plan.weather.wind)
+  if wind.speed * 3 > gear.airspeed * 2 or not @strips(field).starts_a_run(first) { return false }
 
   course = Course {
     field: @plan.fields[field],
     spacing: gear.spacing,
-    first: max(covered - 1, 0),
+    first,
     air: route.Air { airspeed: gear.airspeed, wind },
   }
 
   @is_ready(battery)
     and @now >= @plan.weather.light.from * 60
-    and sortie.fits(course.route(1), @limits(battery))
-    and (covered == 0 or sortie.fits(course.route(2), @limits(battery)))
+    and not sortie.gains_nothing_after(course, @strips(field), @limits(battery), 0)
 }
 
 // What every offer promises. Its estimate is for the real field, wind and battery, and leaves the
-// reserve and some light once it's home. It overlaps by exactly one strip, and adds at least one.
+// reserve and some light once it's home. It begins on a run's first strip, stays within that run,
+// and ends on the last strip that fits and that adds to the coverage.
 pub spec fn Day.is_sound(self, launch: Launch) -> Bool {
   (course, limits) = (launch.sortie.course, launch.sortie.limits)
-  covered = @covered[launch.field]
+  strips = @strips(launch.field)
   @is_ready(launch.battery)
     and course.field == @plan.fields[launch.field]
     and course.spacing == @plan.gear.spacing
@@ -274,8 +300,10 @@ pub spec fn Day.is_sound(self, launch: Launch) -> Bool {
     and launch.at == @now
     and @now >= @plan.weather.light.from * 60
     and @now + limits.light_left == @plan.weather.light.until * 60
-    and course.first == (if covered == 0 { 0 } else { covered - 1 })
-    and course.first + launch.sortie.count > covered
+    and strips.starts_a_run(course.first)
+    and sortie.can_fly(course, strips, limits, launch.sortie.count)
+    and strips.is_worth_finishing(course.first + launch.sortie.count - 1)
+    and sortie.gains_nothing_after(course, strips, limits, launch.sortie.count)
 }
 
 // Takes off on a flight that the pilot was shown. The offer is worked out again, since time has
@@ -329,9 +357,11 @@ pub fn Day.land(edit self, report: Report) {
   }
 
   flown = Flight { launch, landed_at: @now, report }
+  strips = @strips(launch.field).after_flying(launch.first(), flown.end())
   cool_at = max(@packs[launch.battery].cool_at, @now + @plan.gear.cooling_time())
   @packs[launch.battery] = Pack { charge: report.charge_left, place: :shelf, cool_at }
-  @covered[launch.field] = max(@covered[launch.field], flown.end())
+  @reached[launch.field] = strips.reached
+  @rejected[launch.field] = strips.rejected
   @flights.push(flown)
   @airborne = none
 }

@@ -1,4 +1,4 @@
-import ./helpers { fly, nine_o_clock, small_farm }
+import ./helpers { begun_farm, fly, has_covered_first, nine_o_clock, small_farm }
 import ./plan { Bearing, Wind }
 
 // The first and the last strip on offer, as the pilot numbers them.
@@ -13,7 +13,7 @@ test "the next flight begins on the last strip of the one before" {
   // Twelve strips take 5% out, 69% over the field and 9% home, which is 3% too much.
   expect today.offered_strips(0) == (1, 11)
   fly(edit today, 0, 11, 25)
-  expect today.covered == [11] and today.offered_strips(1) == (11, 20)
+  expect has_covered_first(today, 11) and today.offered_strips(1) == (11, 20)
 }
 
 test "the charge for turning back is that for the worst point of the whole flight" {
@@ -45,14 +45,50 @@ test "a strip that was interrupted isn't covered, and is flown again" {
   fly(edit today, 0, 4, 66)
 
   // From strip 4, eleven strips would take 6% out, 64% over the field and 13% home.
-  expect today.covered == [4] and today.offered_strips(1) == (4, 13)
+  expect has_covered_first(today, 4) and today.offered_strips(1) == (4, 13)
 }
 
 test "a flight that's interrupted on its overlap leaves the coverage as it was" {
   var today = Day(small_farm, nine_o_clock)
   fly(edit today, 0, 4, 66)
   fly(edit today, 1, 0, 92)
-  expect today.covered == [4] and today.resume_strip(0) == 3
+  expect has_covered_first(today, 4) and today.strips(0).run_starts() == [3]
+}
+
+test "a flight takes the lowest run, from its first strip, and stays within it" {
+  (reached, rejected, offered) = each<(Size, List<Size>, (Int, Int))>(
+    (11, [5, 6, 7], (4, 8)),
+    (11, [3, 6], (2, 7)),
+    (11, [3, 7], (2, 4)),
+    (11, [1], (1, 2)),
+    (11, [8], (7, 9)),
+    (11, [9], (8, 17)),
+    (20, [20], (19, 20)),
+  )
+
+  expect Day(begun_farm(reached, rejected), nine_o_clock).offered_strips(0) == offered
+}
+
+test "a flight goes no further than the strips that it covers need" {
+  var today = Day(begun_farm(11, [5, 6, 7]), nine_o_clock)
+
+  // Strips 4 to 7 would fit, but 7 wouldn't join up with 8.
+  today.shelve(0, 60)
+  expect today.offered_strips(0) == (4, 6)
+}
+
+test "a battery that can add nothing to a run is offered the next" {
+  var today = Day(begun_farm(11, [5]), nine_o_clock)
+  today.shelve(0, 55)
+  today.shelve(1, 54)
+  expect today.offered_strips(0) == (4, 6) and today.offered_strips(1) == (11, 12)
+}
+
+test "a flight that's interrupted on the far side of a gap leaves the gap's last strip uncovered" {
+  var today = Day(begun_farm(11, [5, 6, 7]), nine_o_clock)
+  fly(edit today, 0, 4, 65)
+  expect today.strips(0).covered() == [0, 1, 2, 3, 4, 5, 7, 8, 9, 10]
+  expect today.offered_strips(1) == (6, 8)
 }
 
 test "a heavy flight shortens the next one" {
@@ -189,7 +225,7 @@ test "going back past a flight leaves its battery warm, unread and off the charg
   fly(edit today, 0, 4, 66)
 
   today.rewind(while_charging)
-  expect today.flights == [] and today.covered == [0] and today.now == nine_o_clock + 2400
+  expect today.flights == [] and has_covered_first(today, 0) and today.now == nine_o_clock + 2400
   expect today.packs[0] == Pack { charge: 0, place: :shelf, cool_at: today.now + 900 }
   expect today.packs[1] == while_charging.packs[1]
 }

@@ -1,5 +1,5 @@
 import ./example
-import ./helpers { nine_o_clock, paddock, small_farm }
+import ./helpers { has_covered_first, nine_o_clock, paddock, small_farm }
 import ./plan { Battery, Field, Gear, Light, Percent, Plan, Weather, Wind }
 
 test "two batteries fly the paddock back to back" {
@@ -7,7 +7,7 @@ test "two batteries fly the paddock back to back" {
 
   // Eleven strips take 60 + 750 + 144 seconds.
   expect future.day.flights.map(flown => flown.launch.at - nine_o_clock) == [0, 954 + turnaround]
-  expect future.ending == :finished and future.day.covered == [20]
+  expect future.ending == :finished and has_covered_first(future.day, 20)
 }
 
 test "one battery has to cool and charge between its flights" {
@@ -19,7 +19,7 @@ test "one battery has to cool and charge between its flights" {
 
 test "a short day leaves strips unflown" {
   future = forecast(Day(small_farm, 15 * 3600 - 1000))
-  expect future.ending == :too_dark and future.day.covered == [11]
+  expect future.ending == :too_dark and has_covered_first(future.day, 11)
 }
 
 test "the example farm can be finished" {
@@ -57,8 +57,11 @@ test "whatever the pilot does, the day agrees with a notebook" (deeds: [Deed; 40
   for deed in deeds {
     // A refusal changes nothing, and is no mistake of the page's.
     act(edit today, edit notes, deed) catch _ { continue }
-    for field, count in today.covered {
-      expect every strip in 0..30 { notes.finished.has((field, strip)) == (strip < count) }
+    for field in 0..today.plan.fields.size {
+      strips = today.strips(field)
+      expect every strip in 0..30 {
+        notes.finished.has((field, strip)) == strips.is_covered(strip)
+      }
     }
   }
 }

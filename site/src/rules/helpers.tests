@@ -1,7 +1,7 @@
 // A farm whose figures can be worked out by hand.
 import ./day { Day }
 import ./flight { Report }
-import ./plan { Battery, Field, Gear, Light, Percent, Plan, Seconds, Weather, Wind }
+import ./plan { Battery, Earlier, Field, Gear, Light, Percent, Plan, Seconds, Weather, Wind }
 
 pub const nine_o_clock: Seconds = 9 * 3600
 
@@ -43,4 +43,20 @@ pub fn fly(edit today: Day, battery: Size, finished: Size, charge_left: Percent,
   today.launch(today.offer(field, battery) else panic("no flight is offered"))
   today.advance_to(today.now + 600)
   today.land(Report { finished, charge_left, is_typical: true })
+}
+
+// The small farm, after earlier days that covered the first strips. The pilot numbers them from 1.
+pub fn begun_farm(reached: Size, rejected: [Size]) -> Plan {
+  earlier = Earlier {
+    reached,
+    layout: paddock.layout(40),
+    rejected: Set.of(rejected.map(strip => strip - 1)),
+  }
+
+  Plan { ..small_farm, fields: [Field { ..paddock, earlier }] }
+}
+
+// The first field has its first `count` strips covered, and no other.
+pub fn has_covered_first(today: Day, count: Size) -> Bool {
+  today.strips(0).covered() == List.filled_by(count, strip => strip)
 }

@@ -40,7 +40,8 @@ fn remember_flights(today: Day, edit past_flights: List<PastFlight>) {
 fn coverage_of(today: Day, field: Field) -> Earlier? {
   position = today.plan.fields.find_where(it => it.id == field.id) else return field.earlier
   layout = today.plan.fields[position].layout(today.plan.gear.spacing)
-  Earlier { covered: today.covered[position], layout }
+  strips = today.strips(position)
+  Earlier { reached: strips.reached, layout, rejected: strips.rejected }
 }
 
 fn after_use(today: Day, midnight: Int, battery: Battery) -> Battery? {
@@ -97,7 +98,8 @@ spec fn has_coverage(today: Day, field: Field, earlier: Earlier?) -> Bool {
   any at, flown in today.plan.fields {
     flown.id == field.id
       and earlier is some(it)
-      and it.covered == today.covered[at]
+      and it.reached == today.strips(at).reached
+      and it.rejected == today.strips(at).rejected
       and it.layout == flown.layout(today.plan.gear.spacing)
   }
 }
@@ -201,7 +203,7 @@ pub proof fn a_new_day_gains_nothing(
     }
   }
 
-  claim every at, count in today.covered { tomorrow.covered[at] == count }
+  claim every at, _ in today.plan.fields { tomorrow.strips(at) == today.strips(at) }
 }
 
 // The harm, whatever the gear is changed to: no battery is called cool before the cooling time

@@ -1,6 +1,6 @@
 import ./coverage
 import ./day { Refusal }
-import ./helpers { fly, nine_o_clock, paddock, small_farm }
+import ./helpers { begun_farm, fly, nine_o_clock, paddock, small_farm }
 
 const midnight = 1_800_000_000
 
@@ -16,8 +16,16 @@ test "the next day resumes with an overlap too" {
   var tomorrow = Day(plan_after_one_flight(), nine_o_clock, midnight: midnight + 24 * 3600)
   expect tomorrow.offer(0, 1)?.first() == 3 and tomorrow.packs.map(pack => pack.charge) == [66, 100]
   fly(edit tomorrow, 1, 2, 77)
-  expect [2, 3, 4].map(strip => coverage.mark(tomorrow, 0, strip))
-    == [:covered, :overlapped, :covered]
+  expect coverage.marks(tomorrow, 0)[2..5] == [:covered, :overlapped, :covered]
+}
+
+test "rejections carry over until they're covered, and count only while the coverage does" {
+  var plan = begun_farm(11, [5, 6, 7])
+  var today = Day(plan, nine_o_clock, midnight: midnight)
+  fly(edit today, 0, 2, 75)
+  carry_over(today, midnight, edit plan)
+  expect plan.strips(0) == begun_farm(11, [6, 7]).strips(0)
+  expect plan.fields[0].strips(50).rejected.is_empty()
 }
 
 test "beginning a new day doesn't cool a battery" {
@@ -29,14 +37,14 @@ test "beginning a new day doesn't cool a battery" {
 
 test "earlier strips count only while they lie where they did" {
   field = plan_after_one_flight().fields[0]
-  expect Field { ..field, east: 0, name: "Moved" }.covered_earlier(40) == 4
-  expect field.covered_earlier(50) == 0
+  expect Field { ..field, east: 0, name: "Moved" }.strips(40).covered().size == 4
+  expect field.strips(50).covered().size == 0
   for changed in [
     Field { ..field, heading: 180 },
     Field { ..field, length: 601 },
     Field { ..field, width: 799 },
   ] {
-    expect changed.covered_earlier(40) == 0
+    expect changed.strips(40).covered().size == 0
   }
 }
 
@@ -46,7 +54,8 @@ test "a finished farm stays covered, without the battery that was set aside" {
   fly(edit today, 1, 10, 26)
   today.shelve(0, 21, is_fit: false)
   carry_over(today, midnight, edit plan)
-  expect plan.covered_earlier(0) == 20 and plan.batteries.map(battery => battery.name) == ["B"]
+  expect plan.strips(0).covered().size == 20
+    and plan.batteries.map(battery => battery.name) == ["B"]
 }
 
 test "a field that the day began without keeps its coverage" {
@@ -56,5 +65,5 @@ test "a field that the day began without keeps its coverage" {
   fly(edit today, 0, 11, 21)
   fly(edit today, 1, 10, 26)
   carry_over(today, midnight, edit plan)
-  expect [0, 1].map(field => plan.covered_earlier(field)) == [4, 20]
+  expect [0, 1].map(field => plan.strips(field).covered().size) == [4, 20]
 }

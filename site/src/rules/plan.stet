@@ -1,5 +1,6 @@
 // What the pilot enters before the day begins.
 import json { Json }
+import ./strips { Strips }
 
 // A length of time, or a time of day counted from midnight.
 pub type Seconds = Int
@@ -32,8 +33,11 @@ pub data Field {
 // All that decides where a field's strips lie in it.
 pub data Layout { length: Side, width: Side, heading: Bearing, strips: Size }
 
-// How many of a field's strips were covered on earlier days, and how they were laid out then.
-pub data Earlier { covered: Size, layout: Layout } where covered <= layout.strips
+// A field's `Strips` after the earlier days, and how they were laid out then.
+pub data Earlier { reached: Size, layout: Layout, rejected: Set<Size> = Set() }
+  where reached <= layout.strips and rejected.all(strip => strip < reached)
+
+pub Earlier is Json { reached as "covered" }
 
 // `minutes` is how long the pilot expects it to fly, from full to empty. Its last flight on an
 // earlier day was over by `landed_at`, and the cooling time that was set then ran until `cool_at`.
@@ -92,7 +96,7 @@ pub fn Field.layout(self, spacing: Spacing) -> Layout {
 }
 
 // Strips that have since been laid out differently aren't the ones that were flown.
-pub fn Field.covered_earlier(self, spacing: Spacing) -> Size {
+pub fn Field.strips(self, spacing: Spacing) -> Strips {
   spec layout = Layout {
     length: @length,
     width: @width,
@@ -100,9 +104,19 @@ pub fn Field.covered_earlier(self, spacing: Spacing) -> Size {
     strips: @strip_count(spacing),
   }
 
-  claim result == (if @earlier is some(it) and it.layout == layout { it.covered } else { 0 })
+  claim result.count == layout.strips
+  claim if @earlier is some(it) and it.layout == layout {
+    result.reached == it.reached and result.rejected == it.rejected
+  } else {
+    result.reached == 0
+  }
 
-  if @earlier is some(it) and it.layout == @layout(spacing) { it.covered } else { 0 }
+  count = @strip_count(spacing)
+  if @earlier is some(it) and it.layout == @layout(spacing) {
+    return Strips { count, reached: it.reached, rejected: it.rejected }
+  }
+
+  Strips { count }
 }
 
 pub fn Field.hectares(self) -> F64 { F64(@length * @width) / 10_000.0 }
@@ -127,6 +141,4 @@ pub fn Light.end(self) -> Seconds { @until * 60 }
 
 pub fn Plan.strip_count(self, field: Size) -> Size { @fields[field].strip_count(@gear.spacing) }
 
-pub fn Plan.covered_earlier(self, field: Size) -> Size {
-  @fields[field].covered_earlier(@gear.spacing)
-}
+pub fn Plan.strips(self, field: Size) -> Strips { @fields[field].strips(@gear.spacing) }

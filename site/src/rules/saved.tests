@@ -1,5 +1,5 @@
 import ./flight { Report }
-import ./helpers { small_farm }
+import ./helpers { has_covered_first, small_farm }
 import ./plan { Light, Percent, Weather }
 
 type Which = Int where 0 <= it <= 1
@@ -114,7 +114,7 @@ fn Pilot.make(edit self, move: Move) {
   expect json.try_decode<Saved>(json.encode(@saved)) == @saved
 
   later = @today()
-  expect later.covered == [@entries.covered]
+  expect has_covered_first(later, @entries.covered)
   for battery, pack in later.packs {
     is_flying = pack.place == :aircraft
     expect pack.charge

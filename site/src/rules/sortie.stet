@@ -3,6 +3,7 @@ import json { Json }
 import ./pace { Pace }
 import ./plan { Percent, Reserve, Seconds }
 import ./route { Course, Route }
+import ./strips { Strips }
 
 // What a flight has to fit into.
 pub data Limits { charge: Percent, reserve: Reserve, pace: Pace, light_left: Seconds }
@@ -70,20 +71,41 @@ pub Sortie is Json
 // The strip after its last one.
 pub fn Sortie.end(self) -> Int { @course.first + @count }
 
-// Adds strips for as long as the flight could still turn for home after each of them. Returns none
-// if that comes to fewer than `least`.
-pub fn longest(course: Course, least: Size, limits: Limits) -> Sortie? {
-  require least >= 1
-  spec left = course.field.strip_count(course.spacing) - course.first
+// The flight could go on for `count` strips. They're all in its run, and it could turn for home
+// after each of them.
+pub spec fn can_fly(course: Course, strips: Strips, limits: Limits, count: Int) -> Bool {
+  0 <= count <= strips.count - course.first and every nth in 0..count {
+    strips.is_in_a_run(course.first + nth) and fits(course.route(nth + 1), limits)
+  }
+}
+
+// No flight of more than `count` strips that it could make would cover any more.
+pub spec fn gains_nothing_after(
+  course: Course,
+  strips: Strips,
+  limits: Limits,
+  count: Size,
+) -> Bool {
+  every last in course.first + count..strips.count {
+    not (can_fly(course, strips, limits, last + 1 - course.first)
+      and strips.is_worth_finishing(last))
+  }
+}
+
+// Goes along the run for as long as the flight could still turn for home after each strip, and ends
+// on the last one that's worth finishing. Returns none if there's no such strip.
+pub fn longest(course: Course, strips: Strips, limits: Limits) -> Sortie? {
+  require strips.count == course.field.strip_count(course.spacing)
   claim if result is some(sortie) {
     sortie.course == course
       and sortie.limits == limits
-      and sortie.count >= least
       and sortie.route == course.route(sortie.count)
       and course.has_every_leg(sortie.route, sortie.count)
-      and (sortie.count == left or not fits(course.route(sortie.count + 1), limits))
+      and can_fly(course, strips, limits, sortie.count)
+      and strips.is_worth_finishing(course.first + sortie.count - 1)
   }
 
+  claim gains_nothing_after(course, strips, limits, result?.count else 0)
   claim if result is some(sortie) { sortie.budget == limits.budget(sortie.route) }
 
   // The harm: whichever strip the pilot turns back after, the aircraft isn't left short.
@@ -91,14 +113,13 @@ pub fn longest(course: Course, least: Size, limits: Limits) -> Sortie? {
     every count in 1..=sortie.count { is_safe(course.route(count), limits) }
   }
 
-  claim if result is none {
-    left < least or any count in 1..=least { not fits(course.route(count), limits) }
+  var tried: Size = 0, count: Size = 0
+  while strips.is_in_a_run(course.first + tried) and limits.allow(course.route(tried + 1)) {
+    if strips.is_worth_finishing(course.first + tried) { count = tried + 1 }
+    tried += 1
   }
 
-  strips_left = course.field.strip_count(course.spacing) - course.first
-  var count: Size = 0
-  while count < strips_left and limits.allow(course.route(count + 1)) { count += 1 }
-  if count < least { return none }
+  if count == 0 { return none }
 
   route = course.route(count)
   Sortie { course, count, limits, route, budget: limits.budget(route) }

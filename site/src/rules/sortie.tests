@@ -17,33 +17,39 @@ const course = Course {
   air: Air { airspeed: 10, wind: Wind { speed: 0, from: 0 } },
 }
 
+const unflown = Strips { count: 10 }
+
 fn limits(charge: Percent, light_left: Seconds = 9999) -> Limits {
   Limits { charge, reserve: 20, pace: Pace { minutes: 20, drain: 100 }, light_left }
 }
 
 test "a flight may use all but the reserve" {
   // Two strips take 60 seconds out, 129 over the field and 76 home.
-  expect longest(course, 1, limits(43))?.count == 2
-  expect longest(course, 1, limits(43))?.budget
+  expect longest(course, unflown, limits(43))?.count == 2
+  expect longest(course, unflown, limits(43))?.budget
     == Budget { out: 5, strips: 11, home: 7, reserve: 20 }
 }
 
 test "a strip isn't offered if only the trip home is too much" {
   // One strip takes 5% out and 5% over the field, and then 12% to come home from its far end.
-  expect longest(course, 1, limits(42))?.count == 1
-  expect longest(course, 1, limits(41)) is none
+  expect longest(course, unflown, limits(42))?.count == 1
+  expect longest(course, unflown, limits(41)) is none
 }
 
 test "a flight has to be home before the light goes" {
-  expect longest(course, 1, limits(100, light_left: 265))?.count == 2
-  expect longest(course, 1, limits(100, light_left: 264))?.count == 1
-  expect longest(course, 1, limits(100, light_left: 254)) is none
+  expect longest(course, unflown, limits(100, light_left: 265))?.count == 2
+  expect longest(course, unflown, limits(100, light_left: 264))?.count == 1
+  expect longest(course, unflown, limits(100, light_left: 254)) is none
 }
 
 test "a flight stops at the edge of the field" {
-  expect longest(Course { ..course, first: 7 }, 2, limits(100))?.count == 3
+  expect longest(
+    Course { ..course, first: 7 },
+    Strips { count: 10, reached: 8 },
+    limits(100),
+  )?.count == 3
 }
 
-test "a flight that's shorter than was asked for isn't offered" {
-  expect longest(course, 2, limits(42)) is none
+test "a flight that would only be the overlap isn't offered" {
+  expect longest(course, Strips { count: 10, reached: 1 }, limits(42)) is none
 }

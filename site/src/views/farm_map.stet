@@ -52,8 +52,7 @@ view Strips(today: Day, position: Size, frame: Frame) {
     transform="translate({frame.x(middle)} {frame.y(middle)}) rotate({field.heading}) translate({-across / 2.0} {-along / 2.0})"
   >
     <rect class="hedge" x="-2" y="-2" width={across + 4.0} height={along + 4.0} rx="3"/>
-    for strip in 0..count {
-      mark = coverage.mark(today, position, strip)
+    for strip, mark in coverage.marks(today, position) key strip {
       <rect
         class="strip"
         data-mark={mark.name}

@@ -29,7 +29,7 @@ pub view FieldList(plan: Plan) {
             <small>
               "{field.length} × {field.width} m · {words.hectares(field.hectares())} · "
               {words.strips(field.strip_count(plan.gear.spacing))}
-              earlier = field.covered_earlier(plan.gear.spacing)
+              earlier = field.strips(plan.gear.spacing).covered().size
               if earlier > 0 { ", {earlier} covered already" }
             </small>
           </div>
@@ -46,7 +46,7 @@ pub view FieldList(plan: Plan) {
     <button on.click={@editing = store.new_field()}><Icon name={icons.plus}/>"Add a field"</button>
     if plan.fields.size > 1 { <span class="hint">"They're flown in this order."</span> }
   </div>
-  if plan.fields.any(field => field.covered_earlier(plan.gear.spacing) > 0) {
+  if plan.fields.any(field => field.strips(plan.gear.spacing).is_begun()) {
     <button class="ghost" on.click={ask_to_start_over()}>"Start the survey over"</button>
   }
   if @editing is some(field) {

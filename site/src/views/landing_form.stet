@@ -86,9 +86,10 @@ view StripOptions(launch: Launch) {
 fn outcome(take today: Day, launch: Launch, finished: Size) -> Text {
   today.land(Report { finished, charge_left: 0, is_typical: false }) catch _ { return "" }
   name = launch.sortie.course.field.name
-  if not today.open_fields().has(launch.field) { return "That finishes {name}." }
-  if today.covered[launch.field] == 0 { return "{name} will start again at strip 1." }
-  "{name} will resume at strip {today.resume_strip(launch.field) + 1}."
+  strips = today.strips(launch.field)
+  resume = strips.run_starts().first() else return "That finishes {name}."
+  if strips.covered().is_empty() { return "{name} will start again at strip 1." }
+  "{name} will resume at strip {resume + 1}."
 }
 
 fn landing_checks(today: Day, launch: Launch) -> List<Text> {

@@ -34,11 +34,11 @@ pub view LaunchCard(today: Day, launch: Launch, on.pick: Launch?) {
 }
 
 fn resume_note(today: Day, launch: Launch) -> Text? {
-  covered = today.covered[launch.field]
+  covered = today.strips(launch.field).reached
   if covered == 0 { return none }
 
   resume = "Resume at strip {launch.first() + 1}, as the overlap."
-  if coverage.mark(today, launch.field, covered) == :interrupted {
+  if coverage.marks(today, launch.field).get(covered) == :interrupted {
     "{resume} Strip {covered + 1} wasn't finished, so it's flown again in full."
   } else {
     "{resume} New ground begins at strip {covered + 1}."
@@ -51,7 +51,7 @@ fn revision_note(today: Day, launch: Launch) -> Text {
   if limits.pace.drain == rated_drain { return "" }
 
   as_rated = Limits { ..limits, pace: Pace { ..limits.pace, drain: rated_drain } }
-  rated_count = today.sortie(launch.field, as_rated)?.count else 0
+  rated_count = today.sortie_from(launch.field, launch.first(), as_rated)?.count else 0
   revision = "Revised for {words.drain(limits.pace.drain)}"
   if rated_count == launch.sortie.count { return "{revision}." }
   "{revision}: {words.strips(launch.sortie.count)} in place of {rated_count}."

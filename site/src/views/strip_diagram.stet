@@ -13,11 +13,8 @@ pub view StripDiagram(today: Day, field: Size) {
       <span class="hint standing">{standing(today, field)}</span>
     </div>
     <div class="cells" class.is-fine={tally.strips > 80} aria-hidden="true">
-      for strip in 0..tally.strips {
-        <span
-          data-mark={coverage.mark(today, field, strip).name}
-          data-tip="Strip {strip + 1}"
-        ></span>
+      for strip, mark in coverage.marks(today, field) key strip {
+        <span data-mark={mark.name} data-tip="Strip {strip + 1}"></span>
       }
     </div>
     for index, flown in today.flights key index {
@@ -30,9 +27,10 @@ pub view StripDiagram(today: Day, field: Size) {
 
 fn standing(today: Day, field: Size) -> Text {
   tally = coverage.field_tally(today, field)
-  if tally.is_complete() { return "Complete, {words.strips(tally.strips)}" }
+  resume =
+    today.strips(field).run_starts().first() else return "Complete, {words.strips(tally.strips)}"
   if tally.covered == 0 { return "None of {words.strips(tally.strips)}" }
-  "{tally.covered} of {tally.strips}. Resume at strip {today.resume_strip(field) + 1}"
+  "{tally.covered} of {tally.strips}. Resume at strip {resume + 1}"
 }
 
 view Pass(number: Int, flown: Flight, strips: Int) {

@@ -1,7 +1,7 @@
 // What the pilot should do next. This only proposes, and the Day decides what's allowed.
 import ./day { Day }
 import ./flight { Launch }
-import ./pace { Pace, rated_drain }
+import ./pace { Drain, rated_drain }
 import ./plan { Seconds }
 import ./route
 import ./sortie { Limits }
@@ -70,7 +70,7 @@ fn next_step(today: Day) -> Step {
   if today.airborne is some(launch) { return :flying(launch) }
   for field in today.open_fields() {
     worthwhile = offers(today, field).filter(launch => is_worthwhile(today, launch))
-    if best_of(worthwhile) is some(launch) { return :fly(launch) }
+    if best_of(today, worthwhile) is some(launch) { return :fly(launch) }
   }
 
   :hold(reason_to_hold(today))
@@ -83,18 +83,29 @@ pub fn offers(today: Day, field: Size) -> List<Launch> {
   today.fit_batteries().filter_map(battery => today.offer(field, battery))
 }
 
-// The most strips, and then the emptiest battery, which leaves a fuller one for a longer flight.
-pub fn best_of(launches: [Launch]) -> Launch? {
+// The most strips that are newly covered, and then the emptiest battery, which leaves a fuller one
+// for a longer flight.
+pub fn best_of(today: Day, launches: [Launch]) -> Launch? {
   claim if result is some(launch) { launches.has(launch) }
 
-  launches.min_by(launch => (-launch.sortie.count, launch.sortie.limits.charge))
+  launches.min_by(launch => {
+    gain = today.strips(launch.field).gain(launch.first(), launch.sortie.end())
+    (-gain, launch.sortie.limits.charge)
+  })
+}
+
+// For a pilot who won't wait: the longest of the fields' best flights, worthwhile or not.
+pub fn short_flight(today: Day) -> Launch? {
+  today.open_fields()
+    .filter_map(field => best_of(today, offers(today, field)))
+    .min_by(launch => (-launch.sortie.count, launch.sortie.limits.charge))
 }
 
 // A hop on a spent battery is mostly overlap and travel, and then delays its charge while it cools.
 fn is_worthwhile(today: Day, launch: Launch) -> Bool {
-  finishes_field = launch.sortie.end() == today.plan.strip_count(launch.field)
+  finishes_run = not today.strips(launch.field).is_in_a_run(launch.sortie.end())
   is_over_half = launch.sortie.limits.charge * 2 >= 100 + today.plan.gear.reserve
-  finishes_field or is_over_half or not can_recharge(today)
+  finishes_run or is_over_half or not can_recharge(today)
 }
 
 fn can_recharge(today: Day) -> Bool {
@@ -119,29 +130,28 @@ fn reason_to_hold(today: Day) -> Hold {
 }
 
 // Whether some battery could add a strip to the field, if it were full.
-pub fn is_in_reach(today: Day, field: Size, light_left: Seconds = whole_day) -> Bool {
+fn is_in_reach(today: Day, field: Size, light_left: Seconds = whole_day) -> Bool {
   today.fit_batteries().any(battery => {
     today.sortie(field, Limits { ..today.limits(battery), charge: 100, light_left }) is not none
   })
 }
 
-// Whether some field is out of reach only because of what the flights have shown.
+// Whether some run is out of reach only because of what the flights have shown.
 pub fn is_held_back_by_drain(today: Day) -> Bool {
-  today.open_fields()
-    .any(field => not is_in_reach(today, field) and is_in_reach_as_rated(today, field))
+  today.open_fields().any(field => {
+    today.strips(field).run_starts().any(first => {
+      not is_run_in_reach(today, field, first)
+        and is_run_in_reach(today, field, first, drain: rated_drain)
+    })
+  })
 }
 
-fn is_in_reach_as_rated(today: Day, field: Size) -> Bool {
+// A `drain` takes the place of the one that was learned.
+fn is_run_in_reach(today: Day, field: Size, first: Size, drain: Drain? = none) -> Bool {
   today.fit_batteries().any(battery => {
-    as_rated = Pace { minutes: today.plan.batteries[battery].minutes, drain: rated_drain }
-    limits = Limits {
-      charge: 100,
-      reserve: today.plan.gear.reserve,
-      pace: as_rated,
-      light_left: whole_day,
-    }
-
-    today.sortie(field, limits) is not none
+    var limits = Limits { ..today.limits(battery), charge: 100, light_left: whole_day }
+    if drain is some(assumed) { limits.pace.drain = assumed }
+    today.sortie_from(field, first, limits) is not none
   })
 }
 

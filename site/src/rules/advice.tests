@@ -1,5 +1,5 @@
-import ./helpers { fly, nine_o_clock, paddock, small_farm }
-import ./plan { Battery, Field, Gear, Percent, Plan, Weather, Wind }
+import ./helpers { begun_farm, fly, nine_o_clock, paddock, small_farm }
+import ./plan { Battery, Field, Gear, PastFlight, Percent, Plan, Weather, Wind }
 
 fn with_charges(charges: [Percent]) -> Plan {
   batteries = List.filled_by(charges.size, id => Battery {
@@ -26,6 +26,38 @@ test "the battery that covers the most flies, and the fullest of the rest is cha
 test "a small field takes the emptiest battery that can finish it" {
   plan = Plan { ..with_charges([100, 50, 30]), fields: [Field { ..paddock, width: 80, east: 20 }] }
   expect recommended(Day(plan, nine_o_clock)) == (0, 1)
+}
+
+test "the battery that newly covers the most flies, and then the emptiest, however far they fly" {
+  // The first would fly 4 to 6 for strip 5, and the second 11 and 12 for strip 12.
+  plan = Plan { ..with_charges([100, 54]), fields: begun_farm(11, [5]).fields }
+  today = Day(Plan { ..plan, gear: Gear { ..plan.gear, bays: 0 } }, nine_o_clock)
+  expect offers(today, 0).map(launch => launch.sortie.count) == [3, 2]
+  expect recommended(today) == (0, 1)
+}
+
+test "a low battery flies if it can finish its run" {
+  plan = Plan { ..with_charges([55]), fields: begun_farm(11, [5]).fields }
+  var today = Day(plan, nine_o_clock)
+  expect recommended(today) == (0, 0)
+  today.shelve(0, 54)
+  expect recommended(today) is none and short_flight(today)?.first() == 10
+}
+
+test "the short flight is the longest over any field, with its overlap" {
+  fresh = Field { ..paddock, id: 2, east: 780 }
+  today =
+    Day(Plan { ..with_charges([48]), fields: begun_farm(11, []).fields + [fresh] }, nine_o_clock)
+  expect [0, 1].map(field => today.offer(field, 0)?.sortie.count) == [2, 2]
+  expect short_flight(today)?.field == 0
+}
+
+test "the drain is blamed for a gap that's out of reach, even while another run isn't" {
+  // At a drain of 250, strips 4 to 6 take 85%, and 11 and 12 take 66%.
+  past_flights: List<PastFlight> = [PastFlight { battery_id: 1, time: 240, used: 50 }]
+  today = Day(Plan { ..begun_farm(11, [5]), past_flights }, nine_o_clock)
+  expect today.offer(0, 0)?.first() == 10 and is_held_back_by_drain(today)
+  expect not is_held_back_by_drain(Day(Plan { ..begun_farm(11, []), past_flights }, nine_o_clock))
 }
 
 test "a battery that turned out to be tired is passed over" {

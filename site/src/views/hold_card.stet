@@ -26,8 +26,7 @@ pub view HoldCard(today: Day, hold: Hold, has_chores: Bool, next: Launch?, on.pi
   if hold is :finished | :out_of_reach | :too_dark {
     <button class="primary big" on.click={logbook.end()}>"See the coverage"</button>
   }
-  if advice.best_of(today.open_fields().flat_map(field => advice.offers(today, field)))
-      is some(hop) {
+  if advice.short_flight(today) is some(hop) {
     <button class="ghost" on.click={on.pick(hop)}>"Make a short flight now"</button>
   }
 }

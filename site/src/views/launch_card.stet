@@ -79,7 +79,10 @@ view Alternatives(today: Day, launch: Launch, on.pick: Launch?) {
   <div class="entries has-long-choices">
     <label>
       "Field"
-      <select value={launch.field} on.change={on.pick(advice.best_of(advice.offers(today, value)))}>
+      <select
+        value={launch.field}
+        on.change={on.pick(advice.best_of(today, advice.offers(today, value)))}
+      >
         for field in today.open_fields() {
           <option value={field} disabled={advice.offers(today, field).is_empty()}>
             {today.plan.fields[field].name}

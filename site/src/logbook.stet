@@ -93,6 +93,7 @@ table explain(refusal: Refusal) -> Str {
   :another_day       => "That step was part of another day."
   :not_a_rehearsal   => "Only a rehearsal can skip ahead."
   :not_over          => "The day has been taken up again, so it wasn't cleared."
+  :strips_changed    => "That has been changed in another tab, so nothing was rejected."
 }
 
 pub fn launch(shown: Launch) { record(:launch(shown)) }

@@ -1,5 +1,7 @@
 // What the diagrams and the totals say about the strips.
 import ./day { Day }
+import ./rejection { are_kept, earlier_flight }
+import ./strips { Strips }
 
 pub type Mark = unflown | interrupted | rejected | covered | overlapped
 
@@ -15,11 +17,25 @@ pub fn marks(today: Day, field: Size) -> List<Mark> {
   List.filled_by(strips.count, strip => {
     if strips.rejected.has(strip) { return :rejected }
     if not strips.is_covered(strip) { return unflown_mark(today, field, strip) }
-
-    earlier_passes = if earlier.is_covered(strip) { 1 } else { 0 }
-    passes = earlier_passes + today.flights.count(flown => flown.finished_strip(field, strip))
-    if passes > 1 { :overlapped } else { :covered }
+    if passes(today, earlier, field, strip) > 1 { :overlapped } else { :covered }
   })
+}
+
+// How many flights have finished a strip since it was last rejected. The `earlier` days count as
+// one.
+fn passes(today: Day, earlier: Strips, field: Size, strip: Size) -> Int {
+  var count = 0
+  if earlier.is_covered(strip) and are_kept(today.rejections, field, strip, earlier_flight) {
+    count += 1
+  }
+
+  for at, flown in today.flights {
+    if flown.finished_strip(field, strip) and are_kept(today.rejections, field, strip, at) {
+      count += 1
+    }
+  }
+
+  count
 }
 
 fn unflown_mark(today: Day, field: Size, strip: Size) -> Mark {

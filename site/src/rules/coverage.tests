@@ -1,4 +1,4 @@
-import ./helpers { fly, nine_o_clock, paddock, small_farm }
+import ./helpers { begun_farm, fly, nine_o_clock, paddock, reject, small_farm }
 import ./plan { Field, Plan }
 
 test "strips are marked by what was flown over them" {
@@ -15,4 +15,16 @@ test "an overlap is counted once" {
   fly(edit today, 0, 3, 72)
   fly(edit today, 1, 3, 72)
   expect farm_tally(today) == Tally { covered: 5, strips: 23, hectares: 12.0 }
+}
+
+test "a strip is marked as rejected until it's covered again, and its bad photos are no overlap" {
+  var today = Day(begun_farm(4, []), nine_o_clock)
+  fly(edit today, 0, 3, 70)
+  reject(edit today, 3, 5)
+  expect marks(today, 0)[1..7]
+    == [:covered, :rejected, :rejected, :rejected, :covered, :interrupted]
+  expect farm_tally(today) == Tally { covered: 3, strips: 20, hectares: 7.2 }
+
+  fly(edit today, 1, 4, 60)
+  expect marks(today, 0)[1..6] == [:overlapped, :covered, :covered, :rejected, :covered]
 }

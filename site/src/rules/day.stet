@@ -6,6 +6,7 @@ import ./history
 import ./pace { Pace }
 import ./pack { Pack }
 import ./plan { Percent, Plan, Seconds, Weather }
+import ./rejection { Choice, Rejection, are_kept, earlier_flight }
 import ./route { Course }
 import ./sortie { Limits, Sortie }
 import ./strips { Strips }
@@ -21,6 +22,7 @@ pub type Refusal =
   | another_day
   | not_a_rehearsal
   | not_over
+  | strips_changed
 
 // A time that a battery spent on the charger, which is over.
 pub data Charge { battery: Size, from: Seconds, until: Seconds }
@@ -35,6 +37,7 @@ pub type Day {
   pub readonly airborne: Launch? = none,
   pub readonly flights: List<Flight> = [],
   pub readonly charges: List<Charge> = [],
+  pub readonly rejections: List<Rejection> = [],
 }
   claim @packs.size == @plan.batteries.size and @reached.size == @plan.fields.size
   claim every field, count in @reached {
@@ -43,20 +46,28 @@ pub type Day {
   claim every field, strips in @rejected {
     field < @reached.size and every strip in strips { strip < @reached[field] }
   }
-  // A strip is covered only if some flight finished it, today or on an earlier day.
+  // A strip is covered only if it was flown in full since it was last rejected. If the next one is
+  // covered too, one flight finished both, since either was.
   // allow(slow-guard): A day has tens of flights, and a field at most 600 strips.
   claim every field, count in @reached {
-    every strip in @plan.strips(field).reached..count {
-      any flown in @flights { flown.finished_strip(field, strip) }
+    (earlier, strips) = (@plan.strips(field), strips_of(@plan, @reached, @rejected, field))
+    every strip in 0..count {
+      if strips.is_covered(strip) {
+        were_flown_together(earlier, @flights, @rejections, field, strip, strip)
+          and if strips.is_covered(strip + 1) {
+            were_flown_together(earlier, @flights, @rejections, field, strip, strip + 1)
+          }
+      }
     }
   }
+  claim every it in @rejections { it.flights_before <= @flights.size }
   claim every flown in @flights {
     flown.launch.field < @reached.size and flown.end() <= @reached[flown.launch.field]
   }
   // The flight in the air began on a run's first strip, and its battery is in the aircraft.
   claim if @airborne is some(launch) {
     launch.field < @reached.size
-      and @strips(launch.field).starts_a_run(launch.first())
+      and strips_of(@plan, @reached, @rejected, launch.field).starts_a_run(launch.first())
       and launch.sortie.end() <= @plan.strip_count(launch.field)
       and launch.battery < @packs.size
       and @packs[launch.battery].place == :aircraft
@@ -81,11 +92,11 @@ pub type Day {
     @packs.size == old @packs.size
       and every battery, pack in old @packs { @packs[battery].charge == pack.charge }
   }
-  // The same goes for the weather, and for the flights that the coverage rests on.
+  // The same goes for the weather, and for the flights and rejections that the coverage rests on.
   claim every method except [set_weather, rewind] { @plan.weather == old @plan.weather }
-  claim every method except [land, rewind] {
-    @flights == old @flights and @reached == old @reached and @rejected == old @rejected
-  }
+  claim every method except [land, rewind] { @flights == old @flights and @reached == old @reached }
+  claim every method except [reject, rewind] { @rejections == old @rejections }
+  claim every method except [land, reject, rewind] { @rejected == old @rejected }
   // The harm: a reading from before a flight isn't relied on after it. A battery that leaves the
   // aircraft without a landing report counts as empty.
   claim every method except [land] {
@@ -96,6 +107,28 @@ pub type Day {
   }
 
 pub Day is Json { reached as "covered" }
+
+// One of the day's flights finished both strips, or the `earlier` days left both covered, and
+// neither has been rejected since.
+spec fn were_flown_together(
+  earlier: Strips,
+  flights: [Flight],
+  rejections: [Rejection],
+  field: Size,
+  a: Int,
+  b: Int,
+) -> Bool {
+  (earlier.is_covered(a)
+      and earlier.is_covered(b)
+      and are_kept(rejections, field, a, earlier_flight)
+      and are_kept(rejections, field, b, earlier_flight))
+    or any at, flown in flights {
+      flown.finished_strip(field, a)
+        and flown.finished_strip(field, b)
+        and are_kept(rejections, field, a, at)
+        and are_kept(rejections, field, b, at)
+    }
+}
 
 // Nothing cools a battery but time. However one comes out of the aircraft, it has the whole cooling
 // time ahead of it, and that's never brought forward.
@@ -158,11 +191,14 @@ pub fn Day.set_weather(edit self, weather: Weather) {
   @plan.weather = weather
 }
 
-pub fn Day.strips(self, field: Size) -> Strips {
+pub fn Day.strips(self, field: Size) -> Strips { strips_of(@plan, @reached, @rejected, field) }
+
+// The claims on a Day are tested when one is read back, so they can't call its methods.
+fn strips_of(plan: Plan, reached: [Size], rejected: Map<Size, Set<Size>>, field: Size) -> Strips {
   Strips {
-    count: @plan.strip_count(field),
-    reached: @reached[field],
-    rejected: @rejected.get(field) else Set(),
+    count: plan.strip_count(field),
+    reached: reached[field],
+    rejected: rejected.get(field) else Set(),
   }
 }
 
@@ -345,6 +381,20 @@ pub fn Day.land(edit self, report: Report) {
       and every battery, pack in old @packs { battery == launch.battery or @packs[battery] == pack }
   }
 
+  // A finished strip is covered, unless the next one already was and this flight didn't finish it.
+  claim if succeeds and old @airborne is some(launch) {
+    end = launch.first() + report.finished
+    every field, _ in @plan.fields {
+      before = (old self).strips(field)
+      every strip in 0..before.count {
+        is_finished = field == launch.field and launch.first() <= strip < end
+        @strips(field).is_covered(strip)
+          == (before.is_covered(strip)
+            or (is_finished and not (strip + 1 == end and before.is_covered(end))))
+      }
+    }
+  }
+
   claim succeeds
     == (old @airborne is some(launch)
       and report.finished <= launch.sortie.count
@@ -364,6 +414,41 @@ pub fn Day.land(edit self, report: Report) {
   @rejected[launch.field] = strips.rejected
   @flights.push(flown)
   @airborne = none
+}
+
+// Another tab may have changed the field's strips since the pilot was shown them.
+pub fn Day.reject(edit self, choice: Choice) {
+  spec position = (old @plan).fields.find_where(it => it.id == choice.field_id)
+  claim succeeds
+    == (@airborne is none and position is some(at) and (old self).strips(at) == choice.shown)
+  claim if succeeds and position is some(at) {
+    choice.turns((old self).strips(at), @strips(at))
+      and (every other, _ in @plan.fields {
+        other == at or @strips(other) == (old self).strips(other)
+      })
+      and @rejections
+        == old @rejections + [
+          Rejection {
+            field: at,
+            first: choice.first,
+            end: choice.end,
+            flights_before: @flights.size,
+          },
+        ]
+  }
+
+  claim if fails { identical(self, old self) }
+
+  // The log, the readings, the cooling and so the drain all stay as they were.
+  claim identical(self, Day { ..old self, rejected: @rejected, rejections: @rejections })
+
+  if @airborne is not none { fail Refusal.in_the_air }
+  field = @plan.fields.find_where(it => it.id == choice.field_id) else fail Refusal.strips_changed
+  if @strips(field) != choice.shown { fail Refusal.strips_changed }
+
+  (first, end) = (choice.first, choice.end)
+  @rejected[field] = choice.shown.after_rejecting(first, end).rejected
+  @rejections.push(Rejection { field, first, end, flights_before: @flights.size })
 }
 
 pub fn Day.likely_charge(self, battery: Size) -> Percent {

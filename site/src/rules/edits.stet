@@ -1,6 +1,7 @@
 // The pilot's changes to the plan's fields and batteries.
 import unicode
-import ./plan { Battery, Field, Plan }
+import ./plan { Battery, Earlier, Field, Plan }
+import ./rejection { Choice }
 
 pub type Clash = changed_elsewhere | name_taken
 
@@ -80,6 +81,18 @@ pub fn change_battery(edit plan: Plan, shown: Battery, entered: Battery) {
     changed
   } else {
     with_cooling_of_namesakes(changed, plan.departed)
+  }
+}
+
+pub fn reject(edit plan: Plan, choice: Choice) {
+  at = plan.fields.find_where(it => it.id == choice.field_id) else fail Clash.changed_elsewhere
+  if plan.strips(at) != choice.shown { fail Clash.changed_elsewhere }
+
+  strips = choice.shown.after_rejecting(choice.first, choice.end)
+  plan.fields[at].earlier = Earlier {
+    reached: strips.reached,
+    layout: plan.fields[at].layout(plan.gear.spacing),
+    rejected: strips.rejected,
   }
 }
 

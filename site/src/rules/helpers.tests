@@ -2,6 +2,7 @@
 import ./day { Day }
 import ./flight { Report }
 import ./plan { Battery, Earlier, Field, Gear, Light, Percent, Plan, Seconds, Weather, Wind }
+import ./rejection
 
 pub const nine_o_clock: Seconds = 9 * 3600
 
@@ -59,4 +60,9 @@ pub fn begun_farm(reached: Size, rejected: [Size]) -> Plan {
 // The first field has its first `count` strips covered, and no other.
 pub fn has_covered_first(today: Day, count: Size) -> Bool {
   today.strips(0).covered() == List.filled_by(count, strip => strip)
+}
+
+// Rejects strips of the first field, as the pilot numbers them.
+pub fn reject(edit today: Day, first: Int, last: Int) {
+  today.reject(rejection.choose(today.plan.fields[0].id, today.strips(0), first, last))
 }

@@ -4,6 +4,7 @@ import ./day { Day, Refusal }
 import ./flight { Flight, Launch, Report }
 import ./forecast
 import ./plan { Percent, Seconds, Weather }
+import ./rejection { Choice }
 
 // A real day counts its seconds from `midnight`. A rehearsal's clock moves only when it's told to.
 pub type Timing = rehearsal | real(midnight: Moment)
@@ -15,6 +16,7 @@ pub type Deed =
   | put_on_charge(battery: Size)
   | shelve(battery: Size, charge: Percent, is_fit: Bool)
   | set_weather(Weather)
+  | reject(Choice)
   | skip_to(Seconds)
   | play_out
 
@@ -71,6 +73,7 @@ pub fn Outing.record(edit self, deed: Deed, wall_clock: Moment, lead: Seconds) -
     :put_on_charge(battery) => @day.put_on_charge(battery)
     :shelve(battery, charge, is_fit) => @day.shelve(battery, charge, is_fit: is_fit)
     :set_weather(weather) => @day.set_weather(weather)
+    :reject(choice) => @day.reject(choice)
     :skip_to(time) => @day.advance_to(time)
     :play_out => @day = forecast.forecast(@day).day
   }
@@ -85,6 +88,7 @@ table name_of(deed: Deed) -> Str {
   :put_on_charge(_) => "putting a battery on charge"
   :shelve(_, _, _)  => "the battery's reading"
   :set_weather(_)   => "the change of weather"
+  :reject(_)        => "the rejection"
   :skip_to(_)       => "the wait"
   :play_out         => "playing out the rest"
 }

@@ -6,7 +6,8 @@ import ./edits { Clash }
 import ./history
 import ./next_day
 import ./outing { Deed, Outing }
-import ./plan { PastFlight, Plan, Seconds }
+import ./plan { Field, PastFlight, Plan, Seconds }
+import ./rejection { Choice }
 
 pub type Saved { pub readonly plan: Plan, pub readonly outing: Outing? = none }
   // An outing is never replaced, and on a real day nothing but time cools a battery.
@@ -25,7 +26,7 @@ pub type Saved { pub readonly plan: Plan, pub readonly outing: Outing? = none }
   }
   // It's put away only with the aircraft down, and then leaves them in the plan, with its flights
   // and its last weather. Nothing else changes the plan but the pilot, so a rehearsal doesn't.
-  claim every method except [change_plan, forget_flights] {
+  claim every method except [change_plan, forget_flights, reject_in_plan] {
     if old @outing is some(ended) and ended.timing is :real(midnight) and @outing is none {
       ended.day.airborne is none
         and next_day.keeps_batteries(ended.day, midnight.seconds(), @plan)
@@ -71,6 +72,28 @@ pub fn Saved.forget_flights(edit self, shown: PastFlight) {
   }
 
   @plan.past_flights.retain(it => it.battery_id != shown.battery_id)
+}
+
+// A day that another tab has begun meanwhile would put its own coverage over the rejection.
+pub fn Saved.reject_in_plan(edit self, choice: Choice) {
+  spec before = old @plan
+  spec position = before.fields.find_where(it => it.id == choice.field_id)
+  claim succeeds
+    == (old @outing is none and position is some(at) and before.strips(at) == choice.shown)
+  claim @outing == old @outing and @plan == Plan { ..before, fields: @plan.fields }
+  claim if succeeds and position is some(at) {
+    @plan.fields.size == before.fields.size
+      and choice.turns(before.strips(at), @plan.strips(at))
+      and every other, field in @plan.fields {
+        was = before.fields[other]
+        field == (if other == at { Field { ..was, earlier: field.earlier } } else { was })
+      }
+  } else {
+    @plan == before
+  }
+
+  if @outing is not none { fail Clash.changed_elsewhere }
+  edits.reject(edit @plan, choice)
 }
 
 // Here and below, a day that another tab has just begun is left as it is.

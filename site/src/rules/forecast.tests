@@ -1,5 +1,5 @@
 import ./example
-import ./helpers { has_covered_first, nine_o_clock, paddock, small_farm }
+import ./helpers { begun_farm, has_covered_first, nine_o_clock, paddock, small_farm }
 import ./plan { Battery, Field, Gear, Light, Percent, Plan, Weather, Wind }
 
 test "two batteries fly the paddock back to back" {
@@ -20,6 +20,18 @@ test "one battery has to cool and charge between its flights" {
 test "a short day leaves strips unflown" {
   future = forecast(Day(small_farm, 15 * 3600 - 1000))
   expect future.ending == :too_dark and has_covered_first(future.day, 11)
+}
+
+test "the forecast flies every gap, and leaves one that's out of reach" {
+  plan = begun_farm(11, [3, 7])
+  future = forecast(Day(plan, nine_o_clock))
+  expect future.day.flights[..2].map(it => (it.launch.first() + 1, it.end())) == [(2, 4), (6, 8)]
+  expect future.ending == :finished and has_covered_first(future.day, 20)
+
+  // These batteries have the charge for two strips, and joining up a gap of one takes three.
+  weak = plan.batteries.map(battery => Battery { ..battery, minutes: 8 })
+  stuck = forecast(Day(Plan { ..begun_farm(18, [7]), batteries: weak }, nine_o_clock))
+  expect stuck.ending == :out_of_reach and stuck.day.strips(0).left() == [6]
 }
 
 test "the example farm can be finished" {

@@ -1,0 +1,237 @@
+// Flies and rejects strips over several days, and compares the coverage and every offer with a
+// notebook that's kept by the pilot's own rules.
+import json
+import ./advice
+import ./day { Day }
+import ./flight { Report }
+import ./helpers { paddock, small_farm }
+import ./outing { Deed, Outing }
+import ./plan { Field, Light, Plan, Weather }
+import ./rejection { Choice }
+import ./route { Air, Course }
+import ./saved { Saved }
+import ./strips { Strips }
+
+type Which = Int where 0 <= it <= 1
+
+// A flight that's cut short finishes `strips` of them, and any other finishes all.
+data Trip { field: Which, charge: u8, is_cut_short: Bool, strips: u8 }
+data Range { field: Which, first: u8, more: u8 }
+type Edit = nothing | reject(Range) | rehearse(Range, Trip) | start_over
+
+type Move = fly(Trip) | reject_and_fly(Range, Trip) | reject(Range) | undo | next_day(Edit)
+
+// `photos` has the flights that finished the strip since it was last rejected.
+data Noted { is_covered: Bool = false, is_rejected: Bool = false, photos: List<Int> = [] }
+
+const blank: List<List<Noted>> = [List.filled(20, Noted {}), List.filled(9, Noted {})]
+
+data Pilot {
+  saved: Saved,
+  clock: Moment = Moment.from_seconds(20_000 * 24 * 3600),
+  flights: Int = 0,
+  notebook: List<List<Noted>> = blank,
+  history: List<(Outing, List<List<Noted>>)> = [],
+}
+
+// The ids differ from the positions, so that a slip between the two would show.
+const farm = Plan {
+  ..small_farm,
+  fields: [paddock, Field { ..paddock, id: 0, name: "Orchard", width: 360, east: -200 }],
+  weather: Weather { ..small_farm.weather, light: Light { from: 0, until: 24 * 60 - 1 } },
+}
+
+fn is_uncovered(notes: [Noted], strip: Int) -> Bool {
+  0 <= strip < notes.size and not notes[strip].is_covered
+}
+
+// Each run's first strip and its last.
+fn runs(notes: [Noted]) -> List<(Size, Size)> {
+  var found = List<(Size, Size)>()
+  for strip in 0..notes.size {
+    if not [strip - 1, strip, strip + 1].any(it => is_uncovered(notes, it)) { continue }
+    if found.last()?.1 == strip - 1 {
+      found[found.size - 1].1 = strip
+    } else {
+      found.push((strip, strip))
+    }
+  }
+
+  found
+}
+
+fn after_flight(before: [Noted], first: Size, count: Size, flight: Int) -> List<Noted> {
+  var notes: List<Noted> = before
+  for strip in first..first + count {
+    notes[strip].photos.push(flight)
+    is_next_covered = before.get(strip + 1)?.is_covered else false
+    if not is_next_covered or strip + 1 < first + count {
+      notes[strip].is_covered = true
+      notes[strip].is_rejected = false
+    }
+  }
+
+  notes
+}
+
+fn newly_covered(notes: [Noted], first: Size, count: Size) -> Int {
+  after_flight(notes, first, count, 0).count(it => it.is_covered) - notes.count(it => it.is_covered)
+}
+
+// The first strip and the count. No flight here counts toward the drain, so 1% is 12 seconds.
+fn expected_offer(notes: [Noted], field: Which, charge: Int) -> (Size, Size)? {
+  air = Air { airspeed: 10, wind: farm.weather.wind }
+  for (first, last) in runs(notes) {
+    course = Course { field: farm.fields[field], spacing: 40, first, air }
+    var best: Size = 0
+    for count in 1..=last - first + 1 {
+      route = course.route(count)
+      if [route.out, route.strips, route.home].sum(it => it.ceil_div(12)) + 20 > charge { break }
+      if newly_covered(notes, first, count) > newly_covered(notes, first, best) { best = count }
+    }
+
+    if best > 0 { return (first, best) }
+  }
+
+  none
+}
+
+fn Pilot.today(self) -> Day { @saved.outing?.day else panic("no day is under way") }
+
+fn Pilot.record(edit self, deed: Deed) {
+  @history.push((@saved.record(deed, @clock, 0) else panic("no day is under way"), @notebook))
+}
+
+fn Pilot.fly(edit self, trip: Trip) {
+  charge = 100 - trip.charge % 64
+  @clock += 15m
+  @record(:shelve(0, charge, true))
+  (today, notes) = (@today(), copy @notebook[trip.field])
+  offered = today.offer(trip.field, 0)
+  expect offered.map(it => (it.first(), it.sortie.count))
+    == expected_offer(notes, trip.field, charge)
+
+  launch = offered else return
+  (first, count) = (launch.first(), launch.sortie.count)
+  expect today.strips(trip.field).gain(first, first + count) == newly_covered(notes, first, count)
+
+  finished = if trip.is_cut_short { trip.strips % count } else { count }
+  @record(:launch(launch))
+  @record(:land(Report { finished, charge_left: 20, is_typical: false }))
+  @flights += 1
+  @notebook[trip.field] = after_flight(notes, first, finished, @flights)
+}
+
+// The range may be backward, or run off either side of the field.
+fn numbers(range: Range) -> (Int, Int) {
+  first = Int(range.first) % (blank[range.field].size + 1)
+  (first, first + [0, 1, 2, 0, 5, -1][range.more % 6])
+}
+
+fn Pilot.choose(self, range: Range, shown: Strips) -> Choice? {
+  ((first, last), notes) = (numbers(range), @notebook[range.field])
+  is_fair = 1 <= first <= last <= notes.size and notes[first - 1..last].any(it => it.is_covered)
+  choice = rejection.choose(farm.fields[range.field].id, shown, first, last) catch _ {
+    expect not is_fair
+    return none
+  }
+
+  expect is_fair
+  choice
+}
+
+fn Pilot.strike_out(edit self, range: Range) {
+  (first, last) = numbers(range)
+  for strip in first - 1..last {
+    if @notebook[range.field][strip].is_covered {
+      @notebook[range.field][strip] = Noted { is_rejected: true }
+    }
+  }
+}
+
+fn Pilot.reject(edit self, range: Range) {
+  before = @today()
+  @record(:reject(@choose(range, before.strips(range.field)) else return))
+  @strike_out(range)
+  expect @today().flights == before.flights and @today().packs == before.packs
+}
+
+fn Pilot.change_plan(edit self, change: Edit) {
+  match change {
+    :nothing => {}
+    :reject(range) => {
+      @saved.reject_in_plan(@choose(range, @saved.plan.strips(range.field)) else return)
+      @strike_out(range)
+    }
+    :rehearse(range, trip) => {
+      real = copy @notebook
+      @saved.begin_rehearsal()
+      @make(:reject_and_fly(range, trip))
+      @saved.close()
+      @notebook = real
+    }
+    :start_over => {
+      @saved.change_plan(plan => for edit field in plan.fields { field.earlier = none })
+      @notebook = blank
+    }
+  }
+}
+
+fn Pilot.make(edit self, move: Move) {
+  match move {
+    :fly(trip) => @fly(trip)
+    :reject_and_fly(range, trip) => {
+      @make(:reject(range))
+      @fly(Trip { ..trip, field: range.field })
+    }
+    :reject(range) => @reject(range)
+    :undo => if @history.pop() is some((earlier, notebook)) {
+      @saved.undo(earlier, @clock)
+      @notebook = notebook
+
+      // A landing is undone along with its launch, so that the day can go on.
+      if earlier.day.airborne is not none { @make(:undo) }
+    }
+    :next_day(change) => {
+      @saved.end_day()
+      @saved.close()
+      @change_plan(change)
+      @saved.begin_real_day(@clock, 0)
+      @history.clear()
+    }
+  }
+
+  @check()
+}
+
+fn Pilot.check(self) {
+  for field, notes in @notebook {
+    strips = @today().strips(field)
+    for strip, noted in notes {
+      expect strips.is_covered(strip) == noted.is_covered
+      expect strips.rejected.has(strip) == noted.is_rejected
+
+      // The harm: a covered strip has no good photos, or they don't join its neighbor's.
+      if not strips.is_covered(strip) { continue }
+      expect not noted.photos.is_empty()
+      if strips.is_covered(strip + 1) {
+        expect noted.photos.any(it => notes[strip + 1].photos.has(it))
+      }
+    }
+  }
+
+  expect (advice.advise(@today()).step == :hold(:finished))
+    == @notebook.all(notes => notes.all(it => it.is_covered))
+}
+
+test "whatever is flown, rejected or undone, the coverage and the offers agree with a notebook" (
+  moves: [Move; 40],
+) {
+  set_time_limit(120s)
+  var pilot = Pilot { saved: Saved(farm) }
+  pilot.saved.begin_real_day(pilot.clock, 0)
+  for move in moves {
+    pilot.make(move)
+    expect json.try_decode<Saved>(json.encode(pilot.saved)) == pilot.saved
+  }
+}

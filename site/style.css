@@ -164,7 +164,7 @@ h1 time { color: var(--primary-text); font-variant-numeric: tabular-nums }
 /* On a phone, the zoom buttons would cover the fields, and the map can be pinched. */
 @media (width < 40rem) {
   .map-panel button { display: none }
-  .tools button { padding-inline: 0.5rem }
+  .tools > button { padding-inline: 0.5rem }
 }
 
 @media (prefers-reduced-motion: reduce) {

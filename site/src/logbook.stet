@@ -5,6 +5,7 @@ import ./rules/day { Refusal }
 import ./rules/flight { Launch, Report }
 import ./rules/outing { Deed, Outing }
 import ./rules/plan { Percent, Seconds, Weather }
+import ./rules/rejection { Choice }
 import ./store
 
 var wall_clock = Clock.now()
@@ -107,6 +108,8 @@ pub fn shelve(battery: Size, charge: Percent, is_fit: Bool) {
 }
 
 pub fn set_weather(weather: Weather) { record(:set_weather(weather)) }
+
+pub fn reject(choice: Choice) { record(:reject(choice)) }
 
 // Runs a rehearsal's clock on, without saving at every tick.
 pub fn let_pass(time: Seconds) { @lead += time }

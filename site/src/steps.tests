@@ -60,10 +60,23 @@ pub fn fly(tab: BrowserTab, strip: Str, charge: Int) {
 pub fn after_first_landing(strip: Str, charge: Int) -> BrowserTab {
   tab = open_small_farm()
   start_at(tab, 10 * 60)
+  fly_for_real(tab, strip, charge)
+  tab
+}
+
+// Flies what's on offer, on a real day.
+pub fn fly_for_real(tab: BrowserTab, strip: Str, charge: Int) {
   launch(tab)
   tab.click("It has landed")
   report(tab, strip, charge)
-  tab
+}
+
+// Fills in the form for rejecting strips, and sends it.
+pub fn reject(tab: BrowserTab, first: Int, last: Int) {
+  tab.click("Reject strips")
+  tab.type("First strip", "{first}")
+  tab.type("Last strip", "{last}")
+  tab.click("Reject")
 }
 
 pub fn plan_next_day(tab: BrowserTab) {

@@ -22,6 +22,18 @@ pub fn strip_range(first: Int, count: Int) -> Text {
   if count == 1 { "{first + 1}" } else { "{first + 1}–{first + count}" }
 }
 
+// Strips that are in order, as in "5–7, 12–20".
+pub fn strip_list(listed: [Size]) -> Text {
+  var ranges = List<Text>(), start = 0
+  for at, strip in listed {
+    if listed.get(at + 1) == strip + 1 { continue }
+    ranges.push(strip_range(listed[start], at + 1 - start))
+    start = at + 1
+  }
+
+  if ranges.is_empty() { "none" } else { ranges.join(", ") }
+}
+
 pub fn mission(launch: Launch) -> Text {
   noun = if launch.sortie.count == 1 { "strip" } else { "strips" }
   "{launch.sortie.course.field.name}, {noun} {strip_range(launch.first(), launch.sortie.count)}"
@@ -59,6 +71,7 @@ pub fn wind(blowing: Wind) -> Text {
 expect [0, 9 * 3600 + 5 * 60 + 59, 25 * 3600].map(clock) == ["00:00", "09:05", "01:00"]
 expect [0, 1, 3540, 3541].map(duration) == ["0 min", "1 min", "59 min", "1 h 0 min"]
 expect (strip_range(0, 1), strip_range(10, 3)) == ("1", "11–13")
+expect (strip_list([]), strip_list([0, 2, 3, 4, 6])) == ("none", "1, 3–5, 7")
 expect (compass(22), compass(23), compass(250), compass(338)) == ("N", "NE", "W", "N")
 
 expect [99, 100, 140].map(drain)

@@ -6,8 +6,13 @@ import ../words
 
 // A labeled field for a number, with its unit inside the box.
 pub view Entry(label: Str, unit: Str, accepts: Accepted, children: view()) {
+  <RangeEntry label={label} unit={unit} low={accepts.low} high={accepts.high}>children()</RangeEntry>
+}
+
+// The same, for a number whose bounds aren't fixed.
+pub view RangeEntry(label: Str, unit: Str = "", low: Int, high: Int, children: view()) {
   var is_refused = false
-  live rule = words.whole_number(accepts.low, accepts.high)
+  live rule = words.whole_number(low, high)
 
   // Stet reads the number, but says only "This isn't valid" of one that it refuses. Its notice and
   // the browser's bubble both show the field's message, so that's reworded here.

@@ -1,7 +1,7 @@
 import test_tabs { BrowserTab, css, open_tab }
 import ../rules/helpers { small_farm }
 import ../steps {
-  after_first_landing, fly, launch, open_small_farm, plan_next_day, rehearse, report, start_at,
+  after_first_landing, fly, fly_for_real, launch, open_small_farm, plan_next_day, rehearse, report, start_at,
 }
 
 with test_tabs
@@ -108,9 +108,7 @@ test "an unfinished survey carries on, with its warm battery, until it's started
 test "a finished survey stays in the plan until it's started over" {
   set_time_limit(120s)
   tab = after_first_landing("Strip 11 (all of them)", 20)
-  launch(tab)
-  tab.click("It has landed")
-  report(tab, "Strip 20 (all of them)", 22)
+  fly_for_real(tab, "Strip 20 (all of them)", 22)
   plan_next_day(tab)
   expect tab.texts(css(".figures dd")) == ["0", "48.0 ha", "–"]
   expect tab.has_text(css(".verdict"), "The survey is complete.")

@@ -6,6 +6,7 @@ import ../rules/coverage
 import ../rules/day { Day }
 import ../rules/plan { Plan }
 import ../words
+import ./reject_button { RejectButton }
 import ./settings { WeatherFields }
 
 pub view Toolbar(today: Day) {
@@ -31,6 +32,7 @@ pub view Toolbar(today: Day) {
       <button class="ghost" on.click={@is_changing_weather = true}>
         <Icon name={icons.wind}/>"Weather"
       </button>
+      <RejectButton today={today} on.choose={logbook.reject(value)}/>
       if logbook.is_rehearsal {
         <button class="ghost" on.click={logbook.play_out()}>
           <Icon name={icons.fast_forward}/>"Play out the rest"

@@ -1,0 +1,89 @@
+// The button and the form for rejecting strips whose photos are bad.
+import icons { Icon }
+import widgets/dialog
+import ../rules/day { Day }
+import ../rules/rejection { Choice, Fault }
+import ../words
+import ./entry { RangeEntry }
+
+pub view RejectButton(today: Day, on.choose: Choice) {
+  var is_open = false
+
+  fn finish(choice: Choice) {
+    @is_open = false
+    on.choose(choice)
+  }
+
+  <button class="ghost" disabled={today.airborne is not none} on.click={@is_open = true}>
+    <Icon name={icons.image_off}/>"Reject strips"
+  </button>
+  if @is_open {
+    <RejectForm today={today} on.choose={finish(value)} on.close={@is_open = false}/>
+  }
+}
+
+// The photos that have just been checked are likeliest to be the last flight's.
+fn likeliest_field(today: Day) -> Int? {
+  fields = today.plan.fields
+  if today.flights.last() is some(flown) { return fields[flown.launch.field].id }
+  fields.first_where(field => field.strips(today.plan.gear.spacing).is_begun())?.id
+    else try fields.first()?.id
+}
+
+// The field goes by its id, since another tab may move or remove it.
+view RejectForm(today: Day, on.choose: Choice, on.close) {
+  var field_id = likeliest_field(today)
+  var first: Int? = none
+  var last: Int? = none
+  var fault: Fault? = none
+  live position = today.plan.fields.find_where(field => field.id == @field_id)
+
+  fn submit() {
+    (some(at), some(from), some(to)) = (@position, @first, @last) else return
+    choice = rejection.choose(today.plan.fields[at].id, today.strips(at), from, to) catch refused {
+      @fault = refused
+      return
+    }
+
+    on.choose(choice)
+  }
+
+  <dialog.Dialog aria-label="Strips to reject" on.close={on.close()}>
+    <h2>"Which strips have bad photos?"</h2>
+    <form on.submit={submit()} on.input={@fault = none}>
+      <label>
+        "In field"
+        <select required value={edit @field_id}>
+          for field in today.plan.fields { <option value={field.id}>{field.name}</option> }
+        </select>
+      </label>
+      if @position is some(at) {
+        strips = today.strips(at)
+        <div class="entries">
+          <RangeEntry label="First strip" low={1} high={strips.count}>
+            <input required autofocus inputmode="numeric" value={edit @first}/>
+          </RangeEntry>
+          <RangeEntry label="Last strip" low={1} high={strips.count}>
+            <input required inputmode="numeric" value={edit @last}/>
+          </RangeEntry>
+        </div>
+        if @fault is some(refused) {
+          <p class="danger" role="alert">{explain(refused, strips.count)}</p>
+        }
+        <p class="hint">"Covered now: {words.strip_list(strips.covered())}."</p>
+      }
+      <footer>
+        <button class="primary">"Reject"</button>
+        <button type="button" on.click={on.close()}>"Cancel"</button>
+      </footer>
+    </form>
+  </dialog.Dialog>
+}
+
+fn explain(fault: Fault, count: Size) -> Text {
+  match fault {
+    :backward => "That range is backward: its first strip comes after its last."
+    :outside_the_field => "That's outside the field, whose strips are from 1 to {count}."
+    :none_covered => "No strip in that range is covered, so there's nothing to reject."
+  }
+}

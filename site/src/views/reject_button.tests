@@ -1,0 +1,144 @@
+// Strips are rejected, and flown again.
+import test_tabs { BrowserTab, css, role }
+import ../rules/helpers { begun_farm, paddock }
+import ../rules/plan { Field, Plan }
+import ../steps {
+  after_first_landing, come_back_after, enter, fly_for_real, launch, rehearse, reject, report,
+}
+
+with test_tabs
+
+// A has flown strips 1–11 and landed with 20%, at 10:00 on a real day.
+fn after_eleven() -> BrowserTab { after_first_landing("Strip 11 (all of them)", 20) }
+
+fn offers(tab: BrowserTab, battery: Str, strips: Str) -> Bool {
+  tab.has_text(css(".step .eyebrow"), "take battery {battery}")
+    and tab.texts(css(".step h2")) == ["Paddock, strips {strips}"]
+}
+
+fn has_covered(tab: BrowserTab, count: Int) -> Bool {
+  tab.texts(css(".progress")) == ["{count} of 20 strips covered · light until 15:00"]
+}
+
+fn correct_b(tab: BrowserTab, charge: Int) {
+  tab.click("Correct battery B")
+  tab.type("Reading %", "{charge}")
+  tab.click("Save")
+}
+
+test "rejected strips are flown again, with an overlap on both sides" {
+  set_time_limit(120s)
+  var tab = after_eleven()
+  reject(tab, 5, 7)
+  expect has_covered(tab, 8) and tab.texts(css("tbody td"))[3] == "1–11"
+  expect tab.texts(css(".level, .stage-words"))[..2] == ["20%", "Cooling, 15 min to go"]
+
+  // That's 47% in all.
+  expect offers(tab, "B", "4–8")
+  expect tab.texts(css(".budget li"))[3..] == ["Reserve 20%", "Spare 33%"]
+
+  fly_for_real(tab, "Strip 8 (all of them)", 55)
+  expect has_covered(tab, 11)
+  tab = come_back_after(tab, 15m)
+  correct_b(tab, 100)
+  expect offers(tab, "B", "11–20")
+}
+
+test "nothing is rejected during a flight, and a strip that doesn't join up is flown again" {
+  set_time_limit(120s)
+  var tab = after_eleven()
+  reject(tab, 5, 7)
+  launch(tab)
+  expect tab.is_disabled("Reject strips")
+  tab.click("It has landed")
+  expect tab.is_disabled("Reject strips")
+  report(tab, "Strip 7", 65)
+  expect has_covered(tab, 10) and not tab.is_disabled("Reject strips")
+
+  tab = come_back_after(tab, 15m)
+  expect offers(tab, "B", "6–8")
+}
+
+test "a flight stops short of a strip that it couldn't join up" {
+  tab = after_eleven()
+  reject(tab, 5, 7)
+  correct_b(tab, 60)
+  expect offers(tab, "B", "4–6")
+}
+
+test "a low battery is recommended for a run that it finishes, and otherwise may fly the next" {
+  tab = after_eleven()
+  reject(tab, 5, 5)
+  correct_b(tab, 55)
+  expect offers(tab, "B", "4–6")
+  correct_b(tab, 54)
+  expect tab.texts(css(".step h2")) == ["No battery is ready"]
+  tab.click("Make a short flight now")
+  expect offers(tab, "B", "11–12")
+}
+
+test "gaps share a flight only if they're close" {
+  set_time_limit(120s)
+  (ranges, covered, offered) = each<(List<(Int, Int)>, Int, Text)>(
+    ([(3, 3), (6, 6)], 9, "2–7"),
+    ([(3, 3), (7, 7)], 9, "2–4"),
+    ([(1, 1)], 10, "1–2"),
+    ([(8, 8)], 10, "7–9"),
+    ([(9, 9)], 10, "8–17"),
+    ([(10, 14)], 9, "9–18"),
+  )
+
+  tab = after_eleven()
+  for (first, last) in ranges { reject(tab, first, last) }
+  expect has_covered(tab, covered) and offers(tab, "B", offered)
+}
+
+test "a range that's refused says why, and changes nothing" {
+  set_time_limit(120s)
+  tab = after_eleven()
+  saved = tab.stored(:local, "flight-day")
+  outside = "That's outside the field, whose strips are from 1 to 20."
+  for (first, last, reason) in [
+    (7, 5, "That range is backward: its first strip comes after its last."),
+    (0, 3, outside),
+    (11, 21, outside),
+    (12, 14, "No strip in that range is covered, so there's nothing to reject."),
+  ] {
+    reject(tab, first, last)
+    expect tab.texts(css("dialog [role=alert]")) == [reason]
+    expect tab.is_visible("Covered now: 1–11.")
+    tab.click("Cancel")
+  }
+
+  tab.click("Reject strips")
+  tab.type("Last strip", "7")
+  enter(tab, "First strip", "5.5")
+  expect tab.has_text(role(:alert), "It has to be a whole number from 1 to 20.")
+  expect tab.stored(:local, "flight-day") == saved
+}
+
+test "Undo takes a rejection back" {
+  tab = after_eleven()
+  reject(tab, 5, 7)
+  tab.click("Undo")
+  expect tab.is_visible("Undid the rejection.") and has_covered(tab, 11)
+  expect offers(tab, "B", "11–20")
+}
+
+test "the strips that are rejected are those of the field that was chosen" {
+  begun = begun_farm(11, [])
+  orchard = Field { ..begun_farm(20, []).fields[0], id: 2, name: "Orchard", east: -380 }
+  tab = rehearse(Plan {
+    ..begun,
+    fields: [Field { ..paddock, id: 3, name: "New" }, begun.fields[0], orchard],
+  })
+
+  tab.click("Reject strips")
+  expect tab.is_visible("Covered now: 1–11.")
+  tab.type("In field", "Orchard")
+  expect tab.is_visible("Covered now: 1–20.")
+  tab.type("First strip", "3")
+  enter(tab, "Last strip", "4")
+  expect tab.count(css("[data-field=Orchard] [data-mark=rejected]")) == 2
+  expect tab.count(css(".strip[data-mark=rejected]")) == 2
+}

@@ -34,6 +34,15 @@ pub fn strip_list(listed: [Size]) -> Text {
   if ranges.is_empty() { "none" } else { ranges.join(", ") }
 }
 
+pub fn named_strips(listed: [Size]) -> Text {
+  "{if listed.size == 1 { "strip" } else { "strips" }} {strip_list(listed)}"
+}
+
+pub fn unjoined(strip: Size) -> Text {
+  "Strip {strip + 1} was flown in full but isn't covered: its photos join up only if the same "
+    + "flight finishes strip {strip + 2}."
+}
+
 pub fn mission(launch: Launch) -> Text {
   noun = if launch.sortie.count == 1 { "strip" } else { "strips" }
   "{launch.sortie.course.field.name}, {noun} {strip_range(launch.first(), launch.sortie.count)}"

@@ -46,6 +46,16 @@ fn unflown_mark(today: Day, field: Size, strip: Size) -> Mark {
   if was_broken_off { :interrupted } else { :unflown }
 }
 
+// The strip that the last flight finished but left uncovered, since it didn't finish the next.
+pub fn unjoined_strip(today: Day) -> Size? {
+  flown = try today.flights.last()
+  if flown.report.finished == 0 { return none }
+
+  (field, last) = (flown.launch.field, flown.end() - 1)
+  is_kept = are_kept(today.rejections, field, last, today.flights.size - 1)
+  if is_kept and not today.strips(field).is_covered(last) { last } else { none }
+}
+
 pub data Tally { covered: Int, strips: Int, hectares: F64 }
 
 pub fn Tally.is_complete(self) -> Bool { @covered == @strips }

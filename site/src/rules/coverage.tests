@@ -28,3 +28,12 @@ test "a strip is marked as rejected until it's covered again, and its bad photos
   fly(edit today, 1, 4, 60)
   expect marks(today, 0)[1..6] == [:overlapped, :covered, :covered, :rejected, :covered]
 }
+
+test "a strip is called unjoined only if that's why the last flight left it uncovered" {
+  (finished, unjoined) = each<(Size, Size?)>((0, none), (3, none), (4, 6), (5, none))
+  var today = Day(begun_farm(11, [5, 6, 7]), nine_o_clock)
+  fly(edit today, 0, finished, 50)
+  expect unjoined_strip(today) == unjoined
+  reject(edit today, 1, 8)
+  expect unjoined_strip(today) is none
+}

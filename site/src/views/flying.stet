@@ -2,6 +2,7 @@
 import extra/zoomable { Zoomable }
 import ../logbook
 import ../rules/advice { Pick, Step }
+import ../rules/coverage
 import ../rules/day { Day }
 import ../rules/flight { Launch }
 import ../rules/forecast
@@ -45,6 +46,9 @@ pub view Flying(today: Day, this_minute: Day) {
   <div class="workspace is-under-way">
     <div class="side">
       <section id="step" class="panel padded step" tabindex="-1" aria-label="Next step">
+        if today.airborne is none and coverage.unjoined_strip(today) is some(strip) {
+          <p class="alert warning unjoined" role="status">{words.unjoined(strip)}</p>
+        }
         match @advised.step {
           :fly(launch) => <LaunchCard today={today} launch={launch} on.pick={choose(value)}/>
           :flying(launch) => <AirCard key={today.flights.size} today={today} launch={launch}/>

@@ -1,5 +1,6 @@
 // What the pilot reports after a landing, and the checks that go with it.
 import ../logbook
+import ../rules/coverage
 import ../rules/day { Day }
 import ../rules/flight { Launch, Report }
 import ../rules/plan { Percent }
@@ -89,7 +90,9 @@ fn outcome(take today: Day, launch: Launch, finished: Size) -> Text {
   strips = today.strips(launch.field)
   resume = strips.run_starts().first() else return "That finishes {name}."
   if strips.covered().is_empty() { return "{name} will start again at strip 1." }
-  "{name} will resume at strip {resume + 1}."
+
+  next = "{name} will resume at strip {resume + 1}."
+  if coverage.unjoined_strip(today) is some(strip) { "{words.unjoined(strip)} {next}" } else { next }
 }
 
 fn landing_checks(today: Day, launch: Launch) -> List<Text> {

@@ -7,6 +7,7 @@ import ../rules/day { Day }
 import ../rules/flight { Launch }
 import ../rules/pace { Pace, rated_drain }
 import ../rules/sortie { Limits, Sortie }
+import ../rules/strips { between }
 import ../words
 import ./checklist { Checklist }
 
@@ -34,14 +35,29 @@ pub view LaunchCard(today: Day, launch: Launch, on.pick: Launch?) {
 }
 
 fn resume_note(today: Day, launch: Launch) -> Text? {
-  covered = today.strips(launch.field).reached
-  if covered == 0 { return none }
+  strips = today.strips(launch.field)
+  if not strips.is_begun() { return none }
 
-  resume = "Resume at strip {launch.first() + 1}, as the overlap."
-  if coverage.marks(today, launch.field).get(covered) == :interrupted {
-    "{resume} Strip {covered + 1} wasn't finished, so it's flown again in full."
+  flown = between(launch.first(), launch.sortie.end())
+  again = flown.filter(strip => strips.rejected.has(strip))
+  overlap = flown.filter(strip => strips.is_covered(strip))
+  var notes = List<Text>()
+  if again.is_empty() {
+    notes.push("Resume at strip {launch.first() + 1}, as the overlap.")
   } else {
-    "{resume} New ground begins at strip {covered + 1}."
+    notes.push("Flown again: {words.named_strips(again)}.")
+    if not overlap.is_empty() { notes.push("Overlap: {words.named_strips(overlap)}.") }
+  }
+
+  if flown.has(strips.reached) { notes.push(new_ground_note(today, launch.field, strips.reached)) }
+  notes.join(" ")
+}
+
+fn new_ground_note(today: Day, field: Size, strip: Size) -> Text {
+  if coverage.marks(today, field)[strip] == :interrupted {
+    "Strip {strip + 1} wasn't finished, so it's flown again in full."
+  } else {
+    "New ground begins at strip {strip + 1}."
   }
 }
 

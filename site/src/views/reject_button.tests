@@ -36,9 +36,10 @@ test "rejected strips are flown again, with an overlap on both sides" {
   // That's 47% in all.
   expect offers(tab, "B", "4–8")
   expect tab.texts(css(".budget li"))[3..] == ["Reserve 20%", "Spare 33%"]
+  expect tab.texts(css(".resume")) == ["Flown again: strips 5–7. Overlap: strips 4, 8."]
 
   fly_for_real(tab, "Strip 8 (all of them)", 55)
-  expect has_covered(tab, 11)
+  expect has_covered(tab, 11) and tab.count(css(".unjoined")) == 0
   tab = come_back_after(tab, 15m)
   correct_b(tab, 100)
   expect offers(tab, "B", "11–20")
@@ -52,7 +53,13 @@ test "nothing is rejected during a flight, and a strip that doesn't join up is f
   expect tab.is_disabled("Reject strips")
   tab.click("It has landed")
   expect tab.is_disabled("Reject strips")
+
+  why = "Strip 7 was flown in full but isn't covered: its photos join up only if the same flight "
+    + "finishes strip 8."
+  tab.type("Last strip flown in full", "Strip 7")
+  expect tab.texts(css(".outcome")) == ["{why} Paddock will resume at strip 6."]
   report(tab, "Strip 7", 65)
+  expect tab.texts(css(".unjoined")) == [why]
   expect has_covered(tab, 10) and not tab.is_disabled("Reject strips")
 
   tab = come_back_after(tab, 15m)
@@ -91,6 +98,28 @@ test "gaps share a flight only if they're close" {
   tab = after_eleven()
   for (first, last) in ranges { reject(tab, first, last) }
   expect has_covered(tab, covered) and offers(tab, "B", offered)
+}
+
+test "the launch card says which strips are flown again, which are overlap and which are new" {
+  (reached, rejected, note) = each<(Size, List<Size>, Text)>(
+    (11, [1], "Flown again: strip 1. Overlap: strip 2."),
+    (11, [9], "Flown again: strip 9. Overlap: strips 8, 10–11. New ground begins at strip 12."),
+    (2, [1, 2], "Flown again: strips 1–2. New ground begins at strip 3."),
+  )
+
+  expect rehearse(begun_farm(reached, rejected)).texts(css(".resume")) == [note]
+}
+
+test "a landing finishes a field only if it leaves no gap" {
+  (rejected, outcome) = each<(List<Size>, Text)>(
+    ([5], "That finishes Paddock."),
+    ([5, 15], "Paddock will resume at strip 14."),
+  )
+
+  tab = rehearse(begun_farm(20, rejected))
+  launch(tab)
+  tab.click("Skip to the landing")
+  expect tab.texts(css(".outcome")) == [outcome]
 }
 
 test "a range that's refused says why, and changes nothing" {

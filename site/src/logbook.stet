@@ -3,7 +3,7 @@ import extra/undo
 import widgets/toasts
 import ./rules/day { Refusal }
 import ./rules/flight { Launch, Report }
-import ./rules/outing { Deed, Outing }
+import ./rules/outing { Deed, Outing, Timing }
 import ./rules/plan { Percent, Seconds, Weather }
 import ./rules/rejection { Choice }
 import ./store
@@ -42,11 +42,15 @@ pub fn begin_real_day() {
   store.change(saved => saved.begin_real_day(moment, utc_offset))
 }
 
-// The clock is read again here, since a phone that has been asleep hasn't been ticking.
-fn record(deed: Deed) {
+// The clock is read again here, since a phone that has been asleep hasn't been ticking. A deed
+// that's `meant_for` one day is refused if another tab has put that day away.
+fn record(deed: Deed, meant_for: Timing? = none) {
   @wall_clock = Clock.now()
   (moment, ahead) = (@wall_clock, @lead)
-  before = store.change(saved => saved.record(deed, moment, ahead)) catch refusal {
+  before = store.change(saved => {
+    if meant_for is not none and saved.outing?.timing != meant_for { fail Refusal.stale_rejection }
+    saved.record(deed, moment, ahead)
+  }) catch refusal {
     return toasts.show(explain(refusal), kind: :error)
   }
 
@@ -94,7 +98,7 @@ table explain(refusal: Refusal) -> Str {
   :another_day       => "That step was part of another day."
   :not_a_rehearsal   => "Only a rehearsal can skip ahead."
   :not_over          => "The day has been taken up again, so it wasn't cleared."
-  :strips_changed    => "That has been changed in another tab, so nothing was rejected."
+  :stale_rejection   => "That has been changed in another tab, so nothing was rejected."
 }
 
 pub fn launch(shown: Launch) { record(:launch(shown)) }
@@ -109,7 +113,9 @@ pub fn shelve(battery: Size, charge: Percent, is_fit: Bool) {
 
 pub fn set_weather(weather: Weather) { record(:set_weather(weather)) }
 
-pub fn reject(choice: Choice) { record(:reject(choice)) }
+pub fn reject(choice: Choice, meant_for: Timing? = none) {
+  record(:reject(choice), meant_for: meant_for)
+}
 
 // Runs a rehearsal's clock on, without saving at every tick.
 pub fn let_pass(time: Seconds) { @lead += time }

@@ -6,6 +6,7 @@ import ./rules/edits { Clash }
 import ./rules/example
 import ./rules/ground
 import ./rules/plan { Battery, Field, PastFlight, Plan }
+import ./rules/rejection { Choice }
 import ./rules/saved { Saved }
 
 live slot =
@@ -96,5 +97,11 @@ pub action remove_battery(battery: Battery) {
 pub fn forget_flights(shown: PastFlight) {
   @slot.change(it => it.forget_flights(shown)) catch _ {
     toasts.show("That has been changed in another tab, so nothing was forgotten.", kind: :error)
+  }
+}
+
+pub fn reject_in_plan(choice: Choice) {
+  @slot.change(it => it.reject_in_plan(choice)) catch _ {
+    toasts.show("That has been changed in another tab, so nothing was rejected.", kind: :error)
   }
 }

@@ -2,6 +2,7 @@
 import ./rules/flight { Flight, Launch }
 import ./rules/pace { rated_drain }
 import ./rules/plan { Bearing, Seconds, Wind }
+import ./rules/strips { Strips }
 
 pub fn clock(time: Seconds) -> Text {
   minute = time.floor_div(60).floor_mod(24 * 60)
@@ -37,6 +38,8 @@ pub fn strip_list(listed: [Size]) -> Text {
 pub fn named_strips(listed: [Size]) -> Text {
   "{if listed.size == 1 { "strip" } else { "strips" }} {strip_list(listed)}"
 }
+
+pub fn strips_left(field: Strips) -> Text { "Strips left: {strip_list(field.left())}" }
 
 pub fn unjoined(strip: Size) -> Text {
   "Strip {strip + 1} was flown in full but isn't covered: its photos join up only if the same "

@@ -22,7 +22,7 @@ pub type Refusal =
   | another_day
   | not_a_rehearsal
   | not_over
-  | strips_changed
+  | stale_rejection
 
 // A time that a battery spent on the charger, which is over.
 pub data Charge { battery: Size, from: Seconds, until: Seconds }
@@ -443,8 +443,8 @@ pub fn Day.reject(edit self, choice: Choice) {
   claim identical(self, Day { ..old self, rejected: @rejected, rejections: @rejections })
 
   if @airborne is not none { fail Refusal.in_the_air }
-  field = @plan.fields.find_where(it => it.id == choice.field_id) else fail Refusal.strips_changed
-  if @strips(field) != choice.shown { fail Refusal.strips_changed }
+  field = @plan.fields.find_where(it => it.id == choice.field_id) else fail Refusal.stale_rejection
+  if @strips(field) != choice.shown { fail Refusal.stale_rejection }
 
   (first, end) = (choice.first, choice.end)
   @rejected[field] = choice.shown.after_rejecting(first, end).rejected

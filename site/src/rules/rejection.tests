@@ -18,9 +18,9 @@ test "a range that's backward, outside the field or has no covered strip is refu
 test "nothing is rejected during a flight, or once the strips have changed" {
   var today = Day(begun_farm(11, []), nine_o_clock)
   choice = choose(1, eleven, 5, 7)
-  expect today.reject(choose(2, eleven, 5, 7)) fails Refusal.strips_changed
+  expect today.reject(choose(2, eleven, 5, 7)) fails Refusal.stale_rejection
   reject(edit today, 1, 1)
-  expect today.reject(choice) fails Refusal.strips_changed
+  expect today.reject(choice) fails Refusal.stale_rejection
   today.launch(today.offer(0, 0) else panic("no offer"))
   expect reject(edit today, 5, 7) fails Refusal.in_the_air
 }

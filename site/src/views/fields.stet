@@ -2,11 +2,14 @@
 import icons { Icon }
 import extra/sortable { Sortable }
 import widgets/dialog
+import ../rules/day { Day }
 import ../rules/edits
 import ../rules/plan { Field, Plan }
+import ../rules/rejection { Choice }
 import ../store
 import ../words
 import ./entry { Entry, NameEntry, RowButtons }
+import ./reject_button { RejectButton }
 
 pub view FieldList(plan: Plan) {
   var editing: Field? = none
@@ -23,15 +26,19 @@ pub view FieldList(plan: Plan) {
       on.move={store.change_plan(it => value.apply(edit it.fields, field => field.id))}
     >
       view row(field) {
+        strips = field.strips(plan.gear.spacing)
         <div class="plan-row">
           <div>
             <b>{field.name}</b>
             <small>
               "{field.length} × {field.width} m · {words.hectares(field.hectares())} · "
-              {words.strips(field.strip_count(plan.gear.spacing))}
-              earlier = field.strips(plan.gear.spacing).covered().size
+              {words.strips(strips.count)}
+              earlier = strips.covered().size
               if earlier > 0 { ", {earlier} covered already" }
             </small>
+            if strips.is_begun() and not strips.is_complete() {
+              <span class="hint left">{words.strips_left(strips)}</span>
+            }
           </div>
           <RowButtons
             name={field.name}
@@ -47,18 +54,27 @@ pub view FieldList(plan: Plan) {
     if plan.fields.size > 1 { <span class="hint">"They're flown in this order."</span> }
   </div>
   if plan.fields.any(field => field.strips(plan.gear.spacing).is_begun()) {
-    <button class="ghost" on.click={ask_to_start_over()}>"Start the survey over"</button>
+    <div class="heading">
+      <RejectButton today={Day(plan, 0)} on.choose={ask_to_reject(plan, value)}/>
+      <button class="ghost" on.click={ask_to_start_over()}>"Start the survey over"</button>
+    </div>
   }
   if @editing is some(field) {
     <FieldForm key={field.id} field={field} on.close={@editing = none}/>
   }
 }
 
+action ask_to_reject(shown: Plan, choice: Choice) {
+  skip if running
+
+  if await reject_button.confirm(shown, choice) { store.reject_in_plan(choice) }
+}
+
 action ask_to_start_over() {
   skip if running
 
   if await dialog.confirm(
-    "Forget the strips that are covered already?",
+    "Forget the strips that are covered or rejected?",
     accept: "Forget them",
     is_destructive: true,
   ) {

@@ -2,6 +2,7 @@
 import icons { Icon }
 import widgets/dialog
 import ../rules/day { Day }
+import ../rules/plan { Plan }
 import ../rules/rejection { Choice, Fault }
 import ../words
 import ./entry { RangeEntry }
@@ -20,6 +21,17 @@ pub view RejectButton(today: Day, on.choose: Choice) {
   if @is_open {
     <RejectForm today={today} on.choose={finish(value)} on.close={@is_open = false}/>
   }
+}
+
+// For the screens that have no Undo.
+pub fn confirm(plan: Plan, choice: Choice) -> Bool {
+  field = plan.fields.first_where(it => it.id == choice.field_id) else panic("it was just chosen")
+  await dialog.confirm(
+    "Reject {words.named_strips(choice.lost())} of {field.name}?",
+    detail: "A rejected strip isn't covered until it has been flown again.",
+    accept: "Reject them",
+    is_destructive: true,
+  )
 }
 
 // The photos that have just been checked are likeliest to be the last flight's.

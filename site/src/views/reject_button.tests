@@ -1,9 +1,10 @@
 // Strips are rejected, and flown again.
-import test_tabs { BrowserTab, css, role }
+import test_tabs { BrowserTab, css, open_tab, role }
 import ../rules/helpers { begun_farm, paddock }
 import ../rules/plan { Field, Plan }
 import ../steps {
-  after_first_landing, come_back_after, enter, fly_for_real, launch, rehearse, reject, report,
+  after_first_landing, come_back_after, enter, fly_for_real, launch, open_plan, plan_next_day,
+  rehearse, reject, report, start_at,
 }
 
 with test_tabs
@@ -170,4 +171,96 @@ test "the strips that are rejected are those of the field that was chosen" {
   enter(tab, "Last strip", "4")
   expect tab.count(css("[data-field=Orchard] [data-mark=rejected]")) == 2
   expect tab.count(css(".strip[data-mark=rejected]")) == 2
+}
+
+fn left(tab: BrowserTab) -> List<Text> { tab.texts(css(".left")) }
+
+fn rejected_on_map(tab: BrowserTab) -> Int { tab.count(css(".strip[data-mark=rejected]")) }
+
+test "a rejection on the coverage screen asks first, and outlasts the day and a rehearsal" {
+  set_time_limit(120s)
+  tab = after_eleven()
+  tab.click("End the day")
+  reject(tab, 5, 7)
+  expect tab.is_visible("Reject strips 5–7 of Paddock?")
+  tab.click("Cancel")
+  expect left(tab) == ["Strips left: 12–20"]
+  reject(tab, 5, 7)
+  tab.click("Reject them")
+  expect tab.texts(css(".figures dd"))[0] == "19.2 ha" and left(tab) == ["Strips left: 5–7, 12–20"]
+  expect tab.texts(css(".verdict, .standing"))
+    == ["Still to fly: 12 of 20 strips.", "8 of 20. Resume at strip 4"]
+
+  for button in ["Plan the next day", "Clear and plan"] { tab.click(button) }
+  tab.reload()
+  expect left(tab) == ["Strips left: 5–7, 12–20"]
+
+  tab.click("Rehearse it")
+  reject(tab, 1, 1)
+  expect rejected_on_map(tab) == 4
+  for button in ["Stop rehearsing", "Start the day"] { tab.click(button) }
+  expect has_covered(tab, 8) and offers(tab, "B", "4–8")
+}
+
+test "strips of a finished survey are rejected in the plan, on the next date" {
+  set_time_limit(120s)
+  var tab = after_eleven()
+  fly_for_real(tab, "Strip 20 (all of them)", 22)
+  plan_next_day(tab)
+  expect left(tab) == []
+  tab = come_back_after(tab, 23h + 59m + 50s)
+  reject(tab, 15, 16)
+  for button in ["Reject them", "Batteries", "They're all full", "Fields"] { tab.click(button) }
+  expect tab.texts(css(".figures dd"))[0] == "1" and left(tab) == ["Strips left: 15–16"]
+
+  if each(false, true) {
+    for button in ["Start the survey over", "Forget them"] { tab.click(button) }
+    start_at(tab, 10 * 60)
+    expect has_covered(tab, 0) and rejected_on_map(tab) == 0
+  } else {
+    start_at(tab, 10 * 60)
+    expect has_covered(tab, 18) and rejected_on_map(tab) == 2
+    expect offers(tab, "A", "14–17") and tab.has_text(css(".estimate"), "for 4% more drain")
+    tab.type("Battery", "B · 4 strips")
+    expect offers(tab, "B", "14–17") and tab.has_text(css(".estimate"), "for 6% more drain")
+  }
+}
+
+test "a survey whose strips are all rejected can still be started over" {
+  tab = open_plan(begun_farm(2, [1, 2]))
+  expect left(tab) == ["Strips left: 1–20"]
+  for button in ["Start the survey over", "Forget them"] { tab.click(button) }
+  expect left(tab) == [] and not tab.is_visible("Reject strips")
+}
+
+const changed_elsewhere = "That has been changed in another tab, so nothing was rejected."
+
+test "a rejection in the plan is refused if another tab begins a day while it's being confirmed" {
+  first = open_plan(begun_farm(11, []))
+  reject(first, 5, 7)
+  second = open_tab("/")
+  second.click("Start the day")
+  first.click("Reject them")
+  expect first.is_visible(changed_elsewhere)
+  expect has_covered(second, 11)
+}
+
+test "a rejection on the coverage screen is refused if another tab has moved on meanwhile" {
+  set_time_limit(120s)
+  first = after_eleven()
+  first.click("End the day")
+  reject(first, 5, 7)
+  second = open_tab("/")
+  (way, reason) = each(
+    ("Plan the next day, Clear and plan", changed_elsewhere),
+    ("Plan the next day, Clear and plan, Rehearse it", changed_elsewhere),
+    ("Back to flying, Launch", "Record the landing first."),
+  )
+
+  for button in way.split_text(", ") {
+    if button == "Launch" { launch(second) } else { second.click(button) }
+  }
+
+  first.click("Reject them")
+  expect first.is_visible(reason) and rejected_on_map(second) == 0
 }

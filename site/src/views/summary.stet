@@ -7,10 +7,12 @@ import ../logbook
 import ../rules/coverage
 import ../rules/day { Day }
 import ../rules/outing { Outing }
+import ../rules/rejection { Choice }
 import ../words
 import ./farm_map { CoverageKey, FarmMap }
 import ./flight_log { FlightLog }
 import ./frame
+import ./reject_button { RejectButton }
 import ./strip_diagram { StripDiagram }
 import ./timeline { Timeline }
 
@@ -31,6 +33,7 @@ pub view Summary(outing: Outing) {
       <button class="ghost" on.click={logbook.reopen()}>
         <Icon name={icons.undo_2}/>"Back to flying"
       </button>
+      <RejectButton today={today} on.choose={ask_to_reject(outing, value)}/>
       <button class="ghost" on.click={Window.print()}><Icon name={icons.printer}/>"Print"</button>
       if outing.is_rehearsal() {
         // This is where "End the day" was, so it would hear the second half of a double click.
@@ -69,6 +72,14 @@ pub view Summary(outing: Outing) {
     </div>
   </div>
   <FlightLog today={today}/>
+}
+
+action ask_to_reject(shown: Outing, choice: Choice) {
+  skip if running
+
+  if await reject_button.confirm(shown.day.plan, choice) {
+    logbook.reject(choice, meant_for: shown.timing)
+  }
 }
 
 action ask_to_close() {

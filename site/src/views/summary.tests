@@ -1,7 +1,8 @@
 import test_tabs { BrowserTab, css, open_tab }
 import ../rules/helpers { small_farm }
 import ../steps {
-  after_first_landing, fly, fly_for_real, launch, open_small_farm, plan_next_day, rehearse, report, start_at,
+  after_first_landing, fly, fly_for_real, launch, open_small_farm, plan_next_day, rehearse, report,
+  start_at,
 }
 
 with test_tabs

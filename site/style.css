@@ -25,9 +25,11 @@
 [data-mark="interrupted"] { --mark: var(--interrupted) }
 
 /* What's only planned is paler than what has been flown. */
-.is-forecast {
-  --covered: light-dark(#b5d49a, #3c6340);
-  --overlapped: light-dark(#6ba46a, #6fa870);
+[data-mark="planned"] { --mark: light-dark(#b5d49a, #3c6340) }
+
+/* The bands run across a strip, so that they show however narrow it is, and without color. */
+[data-mark="rejected"] {
+  --mark: repeating-linear-gradient(var(--foreground) 0 2px, var(--card) 2px 5px);
 }
 
 html, body { background: var(--paper) }

@@ -3,7 +3,7 @@ import ./day { Day }
 import ./rejection { are_kept, earlier_flight }
 import ./strips { Strips }
 
-pub type Mark = unflown | interrupted | rejected | covered | overlapped
+pub type Mark = unflown | interrupted | rejected | covered | overlapped | planned
 
 // A mark for each of a field's strips.
 pub fn marks(today: Day, field: Size) -> List<Mark> {
@@ -18,6 +18,22 @@ pub fn marks(today: Day, field: Size) -> List<Mark> {
     if strips.rejected.has(strip) { return :rejected }
     if not strips.is_covered(strip) { return unflown_mark(today, field, strip) }
     if passes(today, earlier, field, strip) > 1 { :overlapped } else { :covered }
+  })
+}
+
+// The same for a day that's only a forecast. What the earlier days left is marked as they left it.
+pub fn planned_marks(future: Day, field: Size) -> List<Mark> {
+  spec begun = future.plan.strips(field)
+  claim result.size == begun.count and every strip, mark in result {
+    (mark == :covered) == begun.is_covered(strip)
+      and if begun.rejected.has(strip) { mark == :rejected }
+  }
+
+  (earlier, forecast) = (future.plan.strips(field), marks(future, field))
+  List.filled_by(earlier.count, strip => {
+    if earlier.is_covered(strip) { return :covered }
+    if earlier.rejected.has(strip) { return :rejected }
+    if forecast[strip] == :covered { :planned } else { forecast[strip] }
   })
 }
 

@@ -7,6 +7,9 @@ text { fill: var(--foreground); font-size: calc(13px * var(--map-text, 1)); text
 
 .hedge { fill: var(--unflown); stroke: var(--hedge); stroke-width: 2.5 }
 .strip { fill: var(--mark); stroke: var(--furrow); stroke-width: 0.8; transition: fill 0.5s }
+.strip[data-mark="rejected"] { fill: url(#rejected-bands) }
+.rejected-band { fill: var(--foreground) }
+.between-bands { fill: var(--card) }
 .is-fine .strip { stroke: none }
 
 .field-name {

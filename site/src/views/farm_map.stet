@@ -1,5 +1,5 @@
 // The farm from above, with each strip colored by what has been flown over it.
-import ../rules/coverage
+import ../rules/coverage { Mark }
 import ../rules/day { Day }
 import ../rules/ground { pad }
 import ../rules/plan { Field, Wind }
@@ -7,11 +7,21 @@ import ../words
 import ./frame { Frame, map_height, map_width }
 
 // `children` are drawn over the fields.
-pub view FarmMap(today: Day, frame: Frame, label: Str, children: view(), ...svg) {
+pub view FarmMap(today: Day, frame: Frame, label: Str, is_forecast: Bool = false, children: view(), ...svg) {
   <svg class="farm-map" viewBox="0 0 {map_width} {map_height}" role="img" aria-label={label} ...>
+    <pattern id="rejected-bands" patternUnits="userSpaceOnUse" width="10" height="10">
+      <rect class="between-bands" width="10" height="10"/>
+      <rect class="rejected-band" width="10" height="4"/>
+    </pattern>
     <Rings frame={frame}/>
     for position, field in today.plan.fields {
-      <Strips today={today} position={position} frame={frame}/>
+      marks = if is_forecast {
+        coverage.planned_marks(today, position)
+      } else {
+        coverage.marks(today, position)
+      }
+
+      <Strips field={field} marks={marks} frame={frame}/>
     }
     <FlightNumbers today={today} frame={frame}/>
     <g class="pad" transform="translate({frame.x(pad)} {frame.y(pad)})">
@@ -38,12 +48,10 @@ view Rings(frame: Frame) {
   </g>
 }
 
-view Strips(today: Day, position: Size, frame: Frame) {
-  field = today.plan.fields[position]
-  count = today.plan.strip_count(position)
+view Strips(field: Field, marks: [Mark], frame: Frame) {
   middle = ground.point_in(field, 0.5, 0.5)
   (across, along) = (F64(field.width) * frame.scale, F64(field.length) * frame.scale)
-  strip_width = across / F64(count)
+  strip_width = across / F64(marks.size)
 
   <g
     class="field"
@@ -52,7 +60,7 @@ view Strips(today: Day, position: Size, frame: Frame) {
     transform="translate({frame.x(middle)} {frame.y(middle)}) rotate({field.heading}) translate({-across / 2.0} {-along / 2.0})"
   >
     <rect class="hedge" x="-2" y="-2" width={across + 4.0} height={along + 4.0} rx="3"/>
-    for strip, mark in coverage.marks(today, position) key strip {
+    for strip, mark in marks key strip {
       <rect
         class="strip"
         data-mark={mark.name}
@@ -102,6 +110,7 @@ pub view CoverageKey() {
     <li data-mark="covered">"Covered"</li>
     <li data-mark="overlapped">"Overlap, flown twice"</li>
     <li data-mark="interrupted">"Interrupted"</li>
+    <li data-mark="rejected">"Rejected"</li>
     <li data-mark="unflown">"Not flown"</li>
   </ul>
 }

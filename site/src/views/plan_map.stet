@@ -53,11 +53,12 @@ pub view PlanMap(today: Day, edit moved: Field?) {
 
   fn let_go() { (@grip, @moved) = (none, none) }
 
-  <div class="panel map-panel is-forecast">
+  <div class="panel map-panel">
     <FarmMap
       today={today}
       frame={@frame}
       label="The planned flights"
+      is_forecast={true}
       on.touchmove={if @drag.is_lifted { event.prevent_default() }}
     >
       for field in today.plan.fields {
@@ -72,7 +73,9 @@ pub view PlanMap(today: Day, edit moved: Field?) {
     </FarmMap>
     <footer class="heading map-key">
       <ul class="legend">
-        <li data-mark="covered">"Planned"</li>
+        <li data-mark="covered">"Covered"</li>
+        <li data-mark="rejected">"Rejected"</li>
+        <li data-mark="planned">"Planned"</li>
         <li data-mark="overlapped">"Overlap"</li>
         <li data-mark="unflown">"Won't be flown"</li>
       </ul>

@@ -1,5 +1,6 @@
 import test_tabs { BrowserTab, css, open_tab, wait }
-import ../steps { enter, open_small_farm }
+import ../rules/helpers { begun_farm }
+import ../steps { enter, open_plan, open_small_farm }
 
 with test_tabs
 
@@ -24,6 +25,25 @@ test "less light leaves strips unflown, and the plan outlasts a reload" {
   expect outlook(tab) == ["1", "24.0 ha", "09:13"]
   expect tab.is_visible("10 of 20 strips won't be flown. The light runs out first.")
   expect tab.count(css(".strip[data-mark=unflown]")) == 10
+}
+
+// How many strips there are for each entry of the legend.
+fn count_marks(tab: BrowserTab) -> List<Int> {
+  tab.texts(css(".map-key li")).map(entry => {
+    mark = tab.attribute(css(".map-key li", text: entry), "data-mark") else panic("no mark")
+    tab.count(css(".strip[data-mark={mark}]"))
+  })
+}
+
+test "the map tells strips that are covered or rejected from those that are planned" {
+  tab = open_plan(begun_farm(11, [5, 6, 7]))
+  expect tab.texts(css(".map-key li"))
+    == ["Covered", "Rejected", "Planned", "Overlap", "Won't be flown"]
+  expect count_marks(tab) == [8, 3, 9, 0, 0]
+
+  tab.click("Weather")
+  enter(tab, "Wind speed m/s", "7")
+  expect count_marks(tab) == [8, 3, 0, 0, 9]
 }
 
 test "too much wind grounds the plan" {

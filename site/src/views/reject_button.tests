@@ -193,7 +193,7 @@ test "a rejection on the coverage screen asks first, and outlasts the day and a 
 
   for button in ["Plan the next day", "Clear and plan"] { tab.click(button) }
   tab.reload()
-  expect left(tab) == ["Strips left: 5–7, 12–20"]
+  expect left(tab) == ["Strips left: 5–7, 12–20"] and rejected_on_map(tab) == 3
 
   tab.click("Rehearse it")
   reject(tab, 1, 1)
@@ -215,6 +215,7 @@ test "strips of a finished survey are rejected in the plan, on the next date" {
 
   if each(false, true) {
     for button in ["Start the survey over", "Forget them"] { tab.click(button) }
+    expect tab.count(css(".strip[data-mark=covered]")) == 0 and rejected_on_map(tab) == 0
     start_at(tab, 10 * 60)
     expect has_covered(tab, 0) and rejected_on_map(tab) == 0
   } else {
@@ -263,4 +264,21 @@ test "a rejection on the coverage screen is refused if another tab has moved on 
 
   first.click("Reject them")
   expect first.is_visible(reason) and rejected_on_map(second) == 0
+}
+
+test "on a phone, every screen marks rejected strips, and has room for the form" {
+  set_time_limit(120s)
+  tab = open_plan(begun_farm(11, [5, 6, 7]))
+  tab.resize(360, 640)
+  for next in ["Rehearse it", "End the day", "Back to the plan"] {
+    expect tab.texts(css(".legend [data-mark=rejected]")) == ["Rejected"]
+    expect rejected_on_map(tab) == 3
+    if next == "Back to the plan" { expect tab.count(css(".cells [data-mark=rejected]")) == 3 }
+
+    tab.click("Reject strips")
+    form = tab.bounding_box(css("dialog"))
+    expect form.x >= 0.0 and form.x + form.width <= 360.0
+    expect not tab.overflows_horizontally(css("html"))
+    for button in ["Cancel", next] { tab.click(button) }
+  }
 }

@@ -66,7 +66,8 @@ pub view Summary(outing: Outing) {
       <section class="panel padded" aria-label="Strips of each field">
         for position, field in today.plan.fields { <StripDiagram today={today} field={position}/> }
         <p class="hint">
-          "Each numbered bar is a flight, under the strips that it finished. Stripes show where it broke off."
+          "Each numbered bar is a flight, under the strips that it finished. Slanted stripes show "
+          "where it broke off. A strip that's banded black and white is rejected."
         </p>
       </section>
     </div>

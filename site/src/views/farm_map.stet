@@ -72,6 +72,18 @@ view Strips(field: Field, marks: [Mark], frame: Frame) {
   </g>
 }
 
+// How far along the strips a number goes. These keep clear of the field's name, in the middle.
+const number_rows = [0.15, 0.85, 0.32, 0.68]
+
+// How many earlier flights finished more than one of the same strips.
+fn flights_under(today: Day, index: Size) -> Int {
+  flown = today.flights[index]
+  today.flights[..index].count(it => {
+    shared = min(it.end(), flown.end()) - max(it.launch.first(), flown.launch.first())
+    it.launch.field == flown.launch.field and shared > 1
+  })
+}
+
 // Each flight's number, on the strips that it finished.
 view FlightNumbers(today: Day, frame: Frame) {
   for index, flown in today.flights key index {
@@ -80,7 +92,8 @@ view FlightNumbers(today: Day, frame: Frame) {
     room = F64(flown.report.finished * course.field.width) / strips * frame.scale
     if room < 20.0 { continue }
     across = (F64(course.first) + F64(flown.report.finished) / 2.0) / strips
-    spot = ground.point_in(course.field, across, 0.15)
+    along = number_rows[flights_under(today, index) % number_rows.size]
+    spot = ground.point_in(course.field, across, along)
     <g class="flight-number" transform="translate({frame.x(spot)} {frame.y(spot)})">
       <circle r="11"/>
       <text>"{index + 1}"</text>

@@ -282,3 +282,11 @@ test "on a phone, every screen marks rejected strips, and has room for the form"
     for button in ["Cancel", next] { tab.click(button) }
   }
 }
+
+test "a flight's number doesn't hide that of the flight whose strips it flew again" {
+  tab = after_eleven()
+  reject(tab, 5, 7)
+  fly_for_real(tab, "Strip 8 (all of them)", 55)
+  numbers = tab.bounding_boxes(css(".flight-number"))
+  expect numbers.size == 2 and not numbers[0].overlaps(numbers[1])
+}

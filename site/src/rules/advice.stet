@@ -1,7 +1,7 @@
 // What the pilot should do next. This only proposes, and the Day decides what's allowed.
 import ./day { Day }
 import ./flight { Launch }
-import ./pace { Drain, rated_drain }
+import ./pace { Pace, rated_drain }
 import ./plan { Seconds }
 import ./route
 import ./sortie { Limits }
@@ -138,20 +138,15 @@ fn is_in_reach(today: Day, field: Size, light_left: Seconds = whole_day) -> Bool
 
 // Whether some run is out of reach only because of what the flights have shown.
 pub fn is_held_back_by_drain(today: Day) -> Bool {
+  learned = today.fit_batteries()
+    .map(battery => Limits { ..today.limits(battery), charge: 100, light_left: whole_day })
+  as_rated =
+    learned.map(limits => Limits { ..limits, pace: Pace { ..limits.pace, drain: rated_drain } })
   today.open_fields().any(field => {
     today.strips(field).run_starts().any(first => {
-      not is_run_in_reach(today, field, first)
-        and is_run_in_reach(today, field, first, drain: rated_drain)
+      learned.all(limits => today.sortie_from(field, first, limits) is none)
+        and as_rated.any(limits => today.sortie_from(field, first, limits) is not none)
     })
-  })
-}
-
-// A `drain` takes the place of the one that was learned.
-fn is_run_in_reach(today: Day, field: Size, first: Size, drain: Drain? = none) -> Bool {
-  today.fit_batteries().any(battery => {
-    var limits = Limits { ..today.limits(battery), charge: 100, light_left: whole_day }
-    if drain is some(assumed) { limits.pace.drain = assumed }
-    today.sortie_from(field, first, limits) is not none
   })
 }
 

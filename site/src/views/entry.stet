@@ -6,7 +6,9 @@ import ../words
 
 // A labeled field for a number, with its unit inside the box.
 pub view Entry(label: Str, unit: Str, accepts: Accepted, children: view()) {
-  <RangeEntry label={label} unit={unit} low={accepts.low} high={accepts.high}>children()</RangeEntry>
+  <RangeEntry label={label} unit={unit} low={accepts.low} high={accepts.high}>
+    children()
+  </RangeEntry>
 }
 
 // The same, for a number whose bounds aren't fixed.

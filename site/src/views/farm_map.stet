@@ -7,7 +7,14 @@ import ../words
 import ./frame { Frame, map_height, map_width }
 
 // `children` are drawn over the fields.
-pub view FarmMap(today: Day, frame: Frame, label: Str, is_forecast: Bool = false, children: view(), ...svg) {
+pub view FarmMap(
+  today: Day,
+  frame: Frame,
+  label: Str,
+  is_forecast: Bool = false,
+  children: view(),
+  ...svg,
+) {
   <svg class="farm-map" viewBox="0 0 {map_width} {map_height}" role="img" aria-label={label} ...>
     <pattern id="rejected-bands" patternUnits="userSpaceOnUse" width="10" height="10">
       <rect class="between-bands" width="10" height="10"/>

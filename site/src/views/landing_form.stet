@@ -92,7 +92,11 @@ fn outcome(take today: Day, launch: Launch, finished: Size) -> Text {
   if strips.covered().is_empty() { return "{name} will start again at strip 1." }
 
   next = "{name} will resume at strip {resume + 1}."
-  if coverage.unjoined_strip(today) is some(strip) { "{words.unjoined(strip)} {next}" } else { next }
+  if coverage.unjoined_strip(today) is some(strip) {
+    "{words.unjoined(strip)} {next}"
+  } else {
+    next
+  }
 }
 
 fn landing_checks(today: Day, launch: Launch) -> List<Text> {

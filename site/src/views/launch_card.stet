@@ -49,7 +49,10 @@ fn resume_note(today: Day, launch: Launch) -> Text? {
     if not overlap.is_empty() { notes.push("Overlap: {words.named_strips(overlap)}.") }
   }
 
-  if flown.has(strips.reached) { notes.push(new_ground_note(today, launch.field, strips.reached)) }
+  if flown.has(strips.reached) {
+    notes.push(new_ground_note(today, launch.field, strips.reached))
+  }
+
   notes.join(" ")
 }
 

@@ -12,7 +12,9 @@ pub view StripDiagram(today: Day, field: Size) {
       <h2>{today.plan.fields[field].name}</h2>
       <span class="hint standing">{standing(today, field)}</span>
     </div>
-    if not tally.is_complete() { <p class="hint left">{words.strips_left(today.strips(field))}</p> }
+    if not tally.is_complete() {
+      <p class="hint left">{words.strips_left(today.strips(field))}</p>
+    }
     <div class="cells" class.is-fine={tally.strips > 80} aria-hidden="true">
       for strip, mark in coverage.marks(today, field) key strip {
         <span data-mark={mark.name} data-tip="Strip {strip + 1}"></span>

@@ -69,8 +69,7 @@ fn next_step(today: Day) -> Step {
 
   if today.airborne is some(launch) { return :flying(launch) }
   for field in today.open_fields() {
-    worthwhile = offers(today, field).filter(launch => is_worthwhile(today, launch))
-    if best_of(today, worthwhile) is some(launch) { return :fly(launch) }
+    if best_of(today, worthwhile_offers(today, field)) is some(launch) { return :fly(launch) }
   }
 
   :hold(reason_to_hold(today))
@@ -83,10 +82,25 @@ pub fn offers(today: Day, field: Size) -> List<Launch> {
   today.fit_batteries().filter_map(battery => today.offer(field, battery))
 }
 
+fn worthwhile_offers(today: Day, field: Size) -> List<Launch> {
+  claim every launch in result { is_offered(today, launch) }
+
+  possible = offers(today, field)
+  worthwhile = possible.filter(launch => is_worthwhile(today, launch))
+  prove every launch in possible { is_offered(today, launch) }
+  prove every launch in worthwhile {
+    any it in possible { identical(it, launch) }
+  }
+
+  worthwhile
+}
+
 // The most strips that are newly covered, and then the emptiest battery, which leaves a fuller one
 // for a longer flight.
 pub fn best_of(today: Day, launches: [Launch]) -> Launch? {
-  claim if result is some(launch) { launches.has(launch) }
+  claim if result is some(launch) {
+    any offered in launches { identical(offered, launch) }
+  }
 
   launches.min_by(launch => {
     gain = today.strips(launch.field).gain(launch.first(), launch.sortie.end())

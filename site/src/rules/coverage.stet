@@ -1,6 +1,6 @@
 // What the diagrams and the totals say about the strips.
 import ./day { Day }
-import ./rejection { are_kept, earlier_flight }
+import ./rejection { flights_before_last }
 import ./strips { Strips }
 
 pub type Mark = unflown | interrupted | rejected | covered | overlapped | planned
@@ -40,18 +40,9 @@ pub fn planned_marks(future: Day, field: Size) -> List<Mark> {
 // How many flights have finished a strip since it was last rejected. The `earlier` days count as
 // one.
 fn passes(today: Day, earlier: Strips, field: Size, strip: Size) -> Int {
-  var count = 0
-  if earlier.is_covered(strip) and are_kept(today.rejections, field, strip, earlier_flight) {
-    count += 1
-  }
-
-  for at, flown in today.flights {
-    if flown.finished_strip(field, strip) and are_kept(today.rejections, field, strip, at) {
-      count += 1
-    }
-  }
-
-  count
+  since = flights_before_last(today.rejections, field, strip)
+  earlier_passes = if since is none and earlier.is_covered(strip) { 1 } else { 0 }
+  earlier_passes + today.flights[(since else 0)..].count(it => it.finished_strip(field, strip))
 }
 
 fn unflown_mark(today: Day, field: Size, strip: Size) -> Mark {
@@ -68,8 +59,8 @@ pub fn unjoined_strip(today: Day) -> Size? {
   if flown.report.finished == 0 { return none }
 
   (field, last) = (flown.launch.field, flown.end() - 1)
-  is_kept = are_kept(today.rejections, field, last, today.flights.size - 1)
-  if is_kept and not today.strips(field).is_covered(last) { last } else { none }
+  is_rejected_since = flights_before_last(today.rejections, field, last) == today.flights.size
+  if is_rejected_since or today.strips(field).is_covered(last) { none } else { last }
 }
 
 pub data Tally { covered: Int, strips: Int, hectares: F64 }
@@ -87,7 +78,7 @@ pub fn field_tally(today: Day, field: Size) -> Tally {
 
 pub fn farm_tally(today: Day) -> Tally {
   claim result.covered
-    == range_list(0, today.plan.fields.size).sum(field => today.strips(field).covered().size)
+    == range_list(0, today.plan.fields.size).sum(field => field_tally(today, field).covered)
 
   // The harm: the pilot isn't told that every strip is covered, and sent home, with one left.
   claim result.is_complete() == today.is_all_covered()

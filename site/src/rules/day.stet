@@ -6,7 +6,7 @@ import ./history
 import ./pace { Pace }
 import ./pack { Pack }
 import ./plan { Percent, Plan, Seconds, Weather }
-import ./rejection { Choice, Rejection, are_kept, earlier_flight }
+import ./rejection { Choice, Rejection }
 import ./route { Course }
 import ./sortie { Limits, Sortie }
 import ./strips { Strips }
@@ -43,18 +43,18 @@ pub type Day {
   claim every field, count in @reached {
     @plan.strips(field).reached <= count <= @plan.strip_count(field)
   }
-  claim every field, strips in @rejected {
-    field < @reached.size and every strip in strips { strip < @reached[field] }
+  claim every field, count in @reached {
+    if @rejected.get(field) is some(strips) { strips.all(strip => strip < count) }
   }
   // A strip is covered only if it was flown in full since it was last rejected. If the next one is
   // covered too, one flight finished both, since either was.
   // allow(slow-guard): A day has tens of flights, and a field at most 600 strips.
   claim every field, count in @reached {
-    (earlier, strips) = (@plan.strips(field), strips_of(@plan, @reached, @rejected, field))
+    earlier = @plan.strips(field)
     every strip in 0..count {
-      if strips.is_covered(strip) {
+      if is_covered(@reached, @rejected, field, strip) {
         were_flown_together(earlier, @flights, @rejections, field, strip, strip)
-          and if strips.is_covered(strip + 1) {
+          and if is_covered(@reached, @rejected, field, strip + 1) {
             were_flown_together(earlier, @flights, @rejections, field, strip, strip + 1)
           }
       }
@@ -64,10 +64,11 @@ pub type Day {
   claim every flown in @flights {
     flown.launch.field < @reached.size and flown.end() <= @reached[flown.launch.field]
   }
-  // The flight in the air began on a run's first strip, and its battery is in the aircraft.
+  // The flight in the air began on a covered strip or the field's first, and its battery is in the
+  // aircraft.
   claim if @airborne is some(launch) {
     launch.field < @reached.size
-      and strips_of(@plan, @reached, @rejected, launch.field).starts_a_run(launch.first())
+      and (launch.first() == 0 or is_covered(@reached, @rejected, launch.field, launch.first()))
       and launch.sortie.end() <= @plan.strip_count(launch.field)
       and launch.battery < @packs.size
       and @packs[launch.battery].place == :aircraft
@@ -108,9 +109,19 @@ pub type Day {
 
 pub Day is Json { reached as "covered" }
 
+// The claims on a Day are tested when one is read back, so they can't call its methods.
+spec fn is_covered(
+  reached: [Size],
+  rejected: Map<Size, Set<Size>>,
+  field: Size,
+  strip: Int,
+) -> Bool {
+  0 <= strip < reached[field] and not (rejected.get(field) is some(strips) and strips.has(strip))
+}
+
 // One of the day's flights finished both strips, or the `earlier` days left both covered, and
 // neither has been rejected since.
-spec fn were_flown_together(
+fn were_flown_together(
   earlier: Strips,
   flights: [Flight],
   rejections: [Rejection],
@@ -118,16 +129,14 @@ spec fn were_flown_together(
   a: Int,
   b: Int,
 ) -> Bool {
-  (earlier.is_covered(a)
-      and earlier.is_covered(b)
-      and are_kept(rejections, field, a, earlier_flight)
-      and are_kept(rejections, field, b, earlier_flight))
-    or any at, flown in flights {
-      flown.finished_strip(field, a)
-        and flown.finished_strip(field, b)
-        and are_kept(rejections, field, a, at)
-        and are_kept(rejections, field, b, at)
-    }
+  claim never panics
+  claim terminates
+
+  since_a = rejection.flights_before_last(rejections, field, a)
+  since_b = rejection.flights_before_last(rejections, field, b)
+  since = min(max(since_a else 0, since_b else 0), flights.size)
+  (since_a is none and since_b is none and earlier.is_covered(a) and earlier.is_covered(b))
+    or flights[since..].any(it => it.finished_strip(field, a) and it.finished_strip(field, b))
 }
 
 // Nothing cools a battery but time. However one comes out of the aircraft, it has the whole cooling
@@ -191,14 +200,13 @@ pub fn Day.set_weather(edit self, weather: Weather) {
   @plan.weather = weather
 }
 
-pub fn Day.strips(self, field: Size) -> Strips { strips_of(@plan, @reached, @rejected, field) }
+pub fn Day.strips(self, field: Size) -> Strips {
+  require field < @plan.fields.size
 
-// The claims on a Day are tested when one is read back, so they can't call its methods.
-fn strips_of(plan: Plan, reached: [Size], rejected: Map<Size, Set<Size>>, field: Size) -> Strips {
   Strips {
-    count: plan.strip_count(field),
-    reached: reached[field],
-    rejected: rejected.get(field) else Set(),
+    count: @plan.strip_count(field),
+    reached: @reached[field],
+    rejected: @rejected.get(field) else Set(),
   }
 }
 
@@ -243,18 +251,49 @@ pub fn Day.pace(self, battery: Size) -> Pace {
 
 // The longest flight within some limits, over the lowest of a field's runs that it can add to.
 pub fn Day.sortie(self, field: Size, limits: Limits) -> Sortie? {
-  for first in @strips(field).run_starts() {
+  require field < @plan.fields.size
+  claim if result is some(found) {
+    @strips(field).starts_a_run(found.course.first)
+      and identical(@course(field, found.course.first), some(found.course))
+      and found.limits == limits
+      and found.route == found.course.route(found.count)
+      and found.course.has_every_leg(found.route, found.count)
+      and found.covers_what_fits(@strips(field))
+  }
+
+  claim @has_no_sortie_below(field, result?.course.first else @plan.strip_count(field), limits)
+
+  strips = @strips(field)
+  for first in 0..strips.count {
+    invariant @has_no_sortie_below(field, first, limits)
+
+    if not strips.starts_a_run(first) { continue }
     if @sortie_from(field, first, limits) is some(found) { return found }
   }
 
   none
 }
 
-// The same, over the run that starts at `first`. It's for the wind as it is now.
+// The same, over the run that starts at `first`.
 pub fn Day.sortie_from(self, field: Size, first: Size, limits: Limits) -> Sortie? {
+  require field < @plan.fields.size
+  claim if result is some(found) {
+    identical(@course(field, first), some(found.course))
+      and found.limits == limits
+      and found.route == found.course.route(found.count)
+      and found.course.has_every_leg(found.route, found.count)
+      and found.covers_what_fits(@strips(field))
+  } else {
+    not @can_add_to(field, first, limits)
+  }
+
+  sortie.longest(try @course(field, first), @strips(field), limits)
+}
+
+// There's none if the wind is now over the limit.
+fn Day.course(self, field: Size, first: Size) -> Course? {
   air = try route.flyable_air(@plan.gear.airspeed, @plan.weather.wind)
-  course = Course { field: @plan.fields[field], spacing: @plan.gear.spacing, first, air }
-  sortie.longest(course, @strips(field), limits)
+  Course { field: @plan.fields[field], spacing: @plan.gear.spacing, first, air }
 }
 
 pub fn Day.limits(self, battery: Size) -> Limits {
@@ -275,9 +314,10 @@ pub fn Day.offer(self, field: Size, battery: Size) -> Launch? {
   claim if result is some(launch) { @is_sound(launch) }
   claim if result is some(launch) { launch.field == field and launch.battery == battery }
 
-  // It passes over no run that the battery could add to.
-  claim every first in 0..(result?.first() else @plan.strip_count(field)) {
-    not @could_fly(field, battery, first)
+  // It covers as many new strips as fit, and passes over no run that the battery could add to.
+  claim if result is some(launch) { launch.sortie.covers_what_fits(@strips(field)) }
+  claim if @is_ready(battery) and @now >= @plan.weather.light.from * 60 {
+    @has_no_sortie_below(field, result?.first() else @plan.strip_count(field), @limits(battery))
   }
 
   // The harm, from the battery's side: it isn't sent up again while it's warm from any flight.
@@ -297,10 +337,16 @@ spec fn Day.is_ready(self, battery: Size) -> Bool {
   @airborne is none and @packs[battery].place == :shelf and @packs[battery].cool_at <= @now
 }
 
-// A run starts at `first`, and nothing stands in the way of a flight that would add a strip to it.
-spec fn Day.could_fly(self, field: Size, battery: Size, first: Size) -> Bool {
+spec fn Day.has_no_sortie_below(self, field: Size, strip: Size, limits: Limits) -> Bool {
+  every first in 0..strip {
+    not @strips(field).starts_a_run(first) or @sortie_from(field, first, limits) is none
+  }
+}
+
+// Nothing stands in the way of a flight from `first` that would add a strip.
+spec fn Day.can_add_to(self, field: Size, first: Size, limits: Limits) -> Bool {
   (gear, wind) = (@plan.gear, @plan.weather.wind)
-  if wind.speed * 3 > gear.airspeed * 2 or not @strips(field).starts_a_run(first) { return false }
+  if wind.speed * 3 > gear.airspeed * 2 { return false }
 
   course = Course {
     field: @plan.fields[field],
@@ -309,14 +355,12 @@ spec fn Day.could_fly(self, field: Size, battery: Size, first: Size) -> Bool {
     air: route.Air { airspeed: gear.airspeed, wind },
   }
 
-  @is_ready(battery)
-    and @now >= @plan.weather.light.from * 60
-    and not sortie.gains_nothing_after(course, @strips(field), @limits(battery), 0)
+  not sortie.gains_nothing_after(course, @strips(field), limits, 0)
 }
 
 // What every offer promises. Its estimate is for the real field, wind and battery, and leaves the
 // reserve and some light once it's home. It begins on a run's first strip, stays within that run,
-// and ends on the last strip that fits and that adds to the coverage.
+// and ends on a strip that adds to the coverage.
 pub spec fn Day.is_sound(self, launch: Launch) -> Bool {
   (course, limits) = (launch.sortie.course, launch.sortie.limits)
   strips = @strips(launch.field)
@@ -337,9 +381,7 @@ pub spec fn Day.is_sound(self, launch: Launch) -> Bool {
     and @now >= @plan.weather.light.from * 60
     and @now + limits.light_left == @plan.weather.light.until * 60
     and strips.starts_a_run(course.first)
-    and sortie.can_fly(course, strips, limits, launch.sortie.count)
-    and strips.is_worth_finishing(course.first + launch.sortie.count - 1)
-    and sortie.gains_nothing_after(course, strips, limits, launch.sortie.count)
+    and launch.sortie.adds_to_its_run(strips)
 }
 
 // Takes off on a flight that the pilot was shown. The offer is worked out again, since time has
@@ -418,25 +460,11 @@ pub fn Day.land(edit self, report: Report) {
 
 // Another tab may have changed the field's strips since the pilot was shown them.
 pub fn Day.reject(edit self, choice: Choice) {
-  spec position = (old @plan).fields.find_where(it => it.id == choice.field_id)
   claim succeeds
-    == (@airborne is none and position is some(at) and (old self).strips(at) == choice.shown)
-  claim if succeeds and position is some(at) {
-    choice.turns((old self).strips(at), @strips(at))
-      and (every other, _ in @plan.fields {
-        other == at or @strips(other) == (old self).strips(other)
-      })
-      and @rejections
-        == old @rejections + [
-          Rejection {
-            field: at,
-            first: choice.first,
-            end: choice.end,
-            flights_before: @flights.size,
-          },
-        ]
-  }
-
+    == (@airborne is none
+      and @plan.fields.find_where(it => it.id == choice.field_id) is some(at)
+      and (old self).strips(at) == choice.shown)
+  claim if succeeds { @has_rejected(choice, old self) }
   claim if fails { identical(self, old self) }
 
   // The log, the readings, the cooling and so the drain all stay as they were.
@@ -449,6 +477,16 @@ pub fn Day.reject(edit self, choice: Choice) {
   (first, end) = (choice.first, choice.end)
   @rejected[field] = choice.shown.after_rejecting(first, end).rejected
   @rejections.push(Rejection { field, first, end, flights_before: @flights.size })
+}
+
+// The chosen strips stop being covered, no others change, and the day has a record of it.
+pub spec fn Day.has_rejected(self, choice: Choice, before: Day) -> Bool {
+  field = before.plan.fields.find_where(it => it.id == choice.field_id) else return false
+  noted = Rejection { field, first: choice.first, end: choice.end, flights_before: @flights.size }
+  @plan == before.plan
+    and @rejections == before.rejections + [noted]
+    and choice.turns(before.strips(field), @strips(field))
+    and every other, _ in @plan.fields { other == field or @strips(other) == before.strips(other) }
 }
 
 pub fn Day.likely_charge(self, battery: Size) -> Percent {

@@ -26,11 +26,13 @@ pub fn choose(field_id: Int, shown: Strips, first: Int, last: Int) -> Choice {
 
   if first > last { fail Fault.backward }
   if first < 1 or last > shown.count { fail Fault.outside_the_field }
-  if not strips.between(first - 1, last).any(strip => shown.is_covered(strip)) {
-    fail Fault.none_covered
+  for strip in first - 1..last {
+    if shown.is_covered(strip) {
+      return Choice { field_id, shown, first: first - 1, end: last }
+    }
   }
 
-  Choice { field_id, shown, first: first - 1, end: last }
+  fail Fault.none_covered
 }
 
 // The strips that stop being covered.
@@ -51,14 +53,7 @@ pub spec fn Choice.turns(self, before: Strips, after: Strips) -> Bool {
 // A range that was rejected during a day, once `flights_before` flights had landed.
 pub data Rejection { field: Size, first: Size, end: Size, flights_before: Size }
 
-pub fn Rejection.has(self, field: Int, strip: Int) -> Bool {
-  @field == field and @first <= strip < @end
+// How many of the day's flights had landed when a strip was last rejected, if it has been today.
+pub fn flights_before_last(rejections: [Rejection], field: Int, strip: Int) -> Size? {
+  rejections.last_where(it => it.field == field and it.first <= strip < it.end)?.flights_before
 }
-
-// Whether the photos that one of the day's flights took of a strip haven't been rejected since.
-pub fn are_kept(rejections: [Rejection], field: Int, strip: Int, flight: Int) -> Bool {
-  rejections.all(it => it.flights_before <= flight or not it.has(field, strip))
-}
-
-// To `are_kept`, this is any flight of an earlier day.
-pub const earlier_flight = -1

@@ -124,6 +124,10 @@ pub fn Saved.record(edit self, deed: Deed, wall_clock: Moment, lead: Seconds) ->
       and if succeeds { after.has_just_the_entries_of(before, deed) }
   }
 
+  claim if succeeds and deed is :reject(choice) and old @outing is some(before) {
+    @outing is some(after) and after.day.has_rejected(choice, before.day)
+  }
+
   if edit @outing is some(current) { current.record(deed, wall_clock, lead) } else { none }
 }
 

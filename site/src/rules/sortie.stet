@@ -71,41 +71,59 @@ pub Sortie is Json
 // The strip after its last one.
 pub fn Sortie.end(self) -> Int { @course.first + @count }
 
-// The flight could go on for `count` strips. They're all in its run, and it could turn for home
-// after each of them.
-pub spec fn can_fly(course: Course, strips: Strips, limits: Limits, count: Int) -> Bool {
-  0 <= count <= strips.count - course.first and every nth in 0..count {
-    strips.is_in_a_run(course.first + nth) and fits(course.route(nth + 1), limits)
+// How far along its run a flight could go, while it could still turn for home after each strip.
+fn most_that_fit(course: Course, strips: Strips, limits: Limits) -> Size {
+  claim every strip in course.first..course.first + result { strips.is_in_a_run(strip) }
+  claim every count in 1..=result {
+    fits(course.route(count), limits) and is_safe(course.route(count), limits)
   }
+
+  claim not (strips.is_in_a_run(course.first + result) and fits(course.route(result + 1), limits))
+
+  var count: Size = 0
+  while strips.is_in_a_run(course.first + count) and limits.allow(course.route(count + 1)) {
+    count += 1
+  }
+
+  count
 }
 
-// No flight of more than `count` strips that it could make would cover any more.
+// Of the flights that fit, none of more than `count` strips would cover any more.
 pub spec fn gains_nothing_after(
   course: Course,
   strips: Strips,
   limits: Limits,
   count: Size,
 ) -> Bool {
-  every last in course.first + count..strips.count {
-    not (can_fly(course, strips, limits, last + 1 - course.first)
-      and strips.is_worth_finishing(last))
+  most = most_that_fit(course, strips, limits)
+  count <= most and every last in course.first + count..course.first + most {
+    not strips.is_worth_finishing(last)
   }
 }
 
-// Goes along the run for as long as the flight could still turn for home after each strip, and ends
-// on the last one that's worth finishing. Returns none if there's no such strip.
+// It stays within its run, and flies no further than the strips that it covers need.
+pub spec fn Sortie.adds_to_its_run(self, strips: Strips) -> Bool {
+  (every strip in @course.first..@end() { strips.is_in_a_run(strip) })
+    and strips.is_worth_finishing(@course.first + @count - 1)
+}
+
+// It also covers as many new strips as fit.
+pub spec fn Sortie.covers_what_fits(self, strips: Strips) -> Bool {
+  @adds_to_its_run(strips) and gains_nothing_after(@course, strips, @limits, @count)
+}
+
+// Ends on the last strip that fits and is worth finishing. Returns none if there's no such strip.
 pub fn longest(course: Course, strips: Strips, limits: Limits) -> Sortie? {
   require strips.count == course.field.strip_count(course.spacing)
   claim if result is some(sortie) {
-    sortie.course == course
+    identical(sortie.course, course)
       and sortie.limits == limits
       and sortie.route == course.route(sortie.count)
       and course.has_every_leg(sortie.route, sortie.count)
-      and can_fly(course, strips, limits, sortie.count)
-      and strips.is_worth_finishing(course.first + sortie.count - 1)
+      and sortie.covers_what_fits(strips)
   }
 
-  claim gains_nothing_after(course, strips, limits, result?.count else 0)
+  claim if result is none { gains_nothing_after(course, strips, limits, 0) }
   claim if result is some(sortie) { sortie.budget == limits.budget(sortie.route) }
 
   // The harm: whichever strip the pilot turns back after, the aircraft isn't left short.
@@ -113,12 +131,8 @@ pub fn longest(course: Course, strips: Strips, limits: Limits) -> Sortie? {
     every count in 1..=sortie.count { is_safe(course.route(count), limits) }
   }
 
-  var tried: Size = 0, count: Size = 0
-  while strips.is_in_a_run(course.first + tried) and limits.allow(course.route(tried + 1)) {
-    if strips.is_worth_finishing(course.first + tried) { count = tried + 1 }
-    tried += 1
-  }
-
+  var count = most_that_fit(course, strips, limits)
+  while count > 0 and not strips.is_worth_finishing(course.first + count - 1) { count -= 1 }
   if count == 0 { return none }
 
   route = course.route(count)

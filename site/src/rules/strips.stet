@@ -16,15 +16,23 @@ pub fn Strips.is_begun(self) -> Bool { @reached > 0 }
 pub fn Strips.is_complete(self) -> Bool {
   claim result == every strip in 0..@count { @is_covered(strip) }
 
+  prove @rejected.is_empty() or @is_left(@rejected.key_at(0))
   @reached == @count and @rejected.is_empty()
 }
 
-pub fn Strips.covered(self) -> List<Size> { between(0, @count).filter(it => @is_covered(it)) }
+pub fn Strips.covered(self) -> List<Size> {
+  claim result.size <= @count and (result.size == @count) == @is_complete()
+
+  between(0, @count).filter(it => @is_covered(it))
+}
 
 pub fn Strips.left(self) -> List<Size> { between(0, @count).filter(it => @is_left(it)) }
 
 // Here and below, `end` is the strip after the last.
 pub fn between(first: Size, end: Size) -> List<Size> {
+  require first <= end
+  claim result == range_list(first, end)
+
   List.filled_by(end - first, nth => first + nth)
 }
 
@@ -42,7 +50,7 @@ pub fn Strips.run_starts(self) -> List<Size> {
 }
 
 // Whether a flight that has come this far along a run covers more by finishing this strip.
-pub fn Strips.is_worth_finishing(self, strip: Size) -> Bool {
+pub fn Strips.is_worth_finishing(self, strip: Int) -> Bool {
   if @is_covered(strip) { @is_left(strip - 1) } else { not @is_covered(strip + 1) }
 }
 
@@ -50,6 +58,24 @@ pub fn Strips.is_worth_finishing(self, strip: Size) -> Bool {
 // covered one beyond it.
 pub fn Strips.is_gained(self, strip: Int, first: Size, end: Size) -> Bool {
   first <= strip < end and @is_left(strip) and (strip + 1 < end or not @is_covered(end))
+}
+
+// A longer flight along a run covers all that a shorter one does, and one strip longer covers more
+// just when that strip is worth finishing.
+pub proof fn going_on_gains_just_what_is_worth_finishing(strips: Strips, first: Size, next: Size) {
+  require strips.starts_a_run(first) and first <= next < strips.count
+  claim every strip in first..next {
+    if strips.is_gained(strip, first, next) { strips.is_gained(strip, first, next + 1) }
+  }
+
+  claim strips.is_worth_finishing(next) == any strip in first..=next {
+    strips.is_gained(strip, first, next + 1) and not strips.is_gained(strip, first, next)
+  }
+
+  prove if strips.is_worth_finishing(next) {
+    strip = if strips.is_covered(next) { next - 1 } else { next }
+    strips.is_gained(strip, first, next + 1) and not strips.is_gained(strip, first, next)
+  }
 }
 
 pub fn Strips.gain(self, first: Size, end: Size) -> Size {

@@ -71,11 +71,6 @@ pub proof fn going_on_gains_just_what_is_worth_finishing(strips: Strips, first: 
   claim strips.is_worth_finishing(next) == any strip in first..=next {
     strips.is_gained(strip, first, next + 1) and not strips.is_gained(strip, first, next)
   }
-
-  prove if strips.is_worth_finishing(next) {
-    strip = if strips.is_covered(next) { next - 1 } else { next }
-    strips.is_gained(strip, first, next + 1) and not strips.is_gained(strip, first, next)
-  }
 }
 
 pub fn Strips.gain(self, first: Size, end: Size) -> Size {

@@ -12,6 +12,16 @@ h2 { font-size: 1.05rem; margin: 0 }
 .cells span { background: var(--mark); box-shadow: inset -1px 0 var(--furrow); flex: 1 }
 .cells.is-fine span { box-shadow: none }
 
+/* A cell that's narrower than a pixel may not be drawn, and a rejected one has to be. */
+.cells.is-fine [data-mark="rejected"] { position: relative }
+
+.cells.is-fine [data-mark="rejected"]::after {
+  background: var(--mark);
+  content: "";
+  inset: 0 -0.5px;
+  position: absolute;
+}
+
 .pass {
   display: flex;
   font-size: 0.7rem;

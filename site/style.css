@@ -178,4 +178,8 @@ h1 time { color: var(--primary-text); font-variant-numeric: tabular-nums }
   main { print-color-adjust: exact }
   .masthead, .tools, main button { display: none }
   .panel { break-inside: avoid }
+
+  /* A heading of the log is inside the button that sorts by it, so just its words are printed. */
+  main button.table-sort { display: contents }
+  main button.table-sort > :not(:first-child) { display: none }
 }

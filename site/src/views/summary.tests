@@ -82,6 +82,26 @@ test "the log lists each flight as it was reported" {
   ]
 }
 
+test "the printed log has each heading over its column, and no buttons" {
+  set_time_limit(120s)
+  tab = after_first_landing("Strip 11 (all of them)", 20)
+  tab.click("End the day")
+  tab.resize(each(390, 718), 1000)
+  expect tab.texts(css("button:not(th *), th svg")) != []
+  tab.set_printing(true)
+  expect tab.texts(css("th"))
+    == ["Flight", "Time", "Field", "Strips finished", "Battery", "Used, %", "Left, %"]
+  expect tab.texts(css("tbody td")) == ["1", "10:00–10:00", "Paddock", "1–11", "A", "80", "20"]
+
+  (headings, cells) = (tab.bounding_boxes(css("th")), tab.bounding_boxes(css("tbody td")))
+  for at, cell in cells {
+    expect headings[at].x.is_near(cell.x, 1.0) and headings[at].width.is_near(cell.width, 1.0)
+    expect headings[at].y < cell.y
+  }
+
+  expect tab.texts(css("button:not(th *), th svg")) == []
+}
+
 // A real day on which battery A covered four strips and landed with 66%, just put away.
 fn between_days() -> BrowserTab {
   tab = open_small_farm()

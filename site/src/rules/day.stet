@@ -359,8 +359,8 @@ spec fn Day.can_add_to(self, field: Size, first: Size, limits: Limits) -> Bool {
 }
 
 // What every offer promises. Its estimate is for the real field, wind and battery, and leaves the
-// reserve and some light once it's home. It begins on a run's first strip, stays within that run,
-// and ends on a strip that adds to the coverage.
+// reserve and some light once it's home. It begins on a run's first strip, with one strip of
+// overlap, stays within that run, and ends on a strip that adds to the coverage.
 pub spec fn Day.is_sound(self, launch: Launch) -> Bool {
   (course, limits) = (launch.sortie.course, launch.sortie.limits)
   strips = @strips(launch.field)
@@ -382,6 +382,7 @@ pub spec fn Day.is_sound(self, launch: Launch) -> Bool {
     and @now + limits.light_left == @plan.weather.light.until * 60
     and strips.starts_a_run(course.first)
     and launch.sortie.adds_to_its_run(strips)
+    and launch.sortie.overlaps_by_one(strips)
 }
 
 // Takes off on a flight that the pilot was shown. The offer is worked out again, since time has

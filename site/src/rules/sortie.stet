@@ -112,6 +112,17 @@ pub spec fn Sortie.covers_what_fits(self, strips: Strips) -> Bool {
   @adds_to_its_run(strips) and gains_nothing_after(@course, strips, @limits, @count)
 }
 
+// It begins on the field's first strip, if that's uncovered, or else on just one covered strip
+// before an uncovered one. This doesn't go by runs, so that a slip in what a run is would show.
+pub spec fn Sortie.overlaps_by_one(self, strips: Strips) -> Bool {
+  first = @course.first
+  if strips.is_covered(first) {
+    @count > 1 and not strips.is_covered(first + 1)
+  } else {
+    first == 0
+  }
+}
+
 // Ends on the last strip that fits and is worth finishing. Returns none if there's no such strip.
 pub fn longest(course: Course, strips: Strips, limits: Limits) -> Sortie? {
   require strips.count == course.field.strip_count(course.spacing)

@@ -99,6 +99,7 @@ table explain(refusal: Refusal) -> Str {
   :not_a_rehearsal   => "Only a rehearsal can skip ahead."
   :not_over          => "The day has been taken up again, so it wasn't cleared."
   :stale_rejection   => "That has been changed in another tab, so nothing was rejected."
+  :stale_correction  => "That flight has been changed in another tab, so it wasn't corrected."
 }
 
 pub fn launch(shown: Launch) { record(:launch(shown)) }

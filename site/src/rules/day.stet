@@ -1,6 +1,7 @@
 // A day of flying. Other files can read a Day, but only the functions here can change one, and each
 // of them has to keep the claims below.
 import json { Json }
+import ./correction { Correction, Photos }
 import ./flight { Flight, Launch, Report }
 import ./history
 import ./pace { Pace }
@@ -23,6 +24,7 @@ pub type Refusal =
   | not_a_rehearsal
   | not_over
   | stale_rejection
+  | stale_correction
 
 // A time that a battery spent on the charger, which is over.
 pub data Charge { battery: Size, from: Seconds, until: Seconds }
@@ -61,8 +63,10 @@ pub type Day {
     }
   }
   claim every it in @rejections { it.flights_before <= @flights.size }
+  // A flight that finished nothing may have begun on a strip that a correction has since taken off.
   claim every flown in @flights {
-    flown.launch.field < @reached.size and flown.end() <= @reached[flown.launch.field]
+    flown.launch.field < @reached.size
+      and (flown.report.finished == 0 or flown.end() <= @reached[flown.launch.field])
   }
   // The flight in the air began on a covered strip or the field's first, and its battery is in the
   // aircraft.
@@ -95,9 +99,11 @@ pub type Day {
   }
   // The same goes for the weather, and for the flights and rejections that the coverage rests on.
   claim every method except [set_weather, rewind] { @plan.weather == old @plan.weather }
-  claim every method except [land, rewind] { @flights == old @flights and @reached == old @reached }
+  claim every method except [land, correct, rewind] {
+    @flights == old @flights and @reached == old @reached
+  }
   claim every method except [reject, rewind] { @rejections == old @rejections }
-  claim every method except [land, reject, rewind] { @rejected == old @rejected }
+  claim every method except [land, reject, correct, rewind] { @rejected == old @rejected }
   // The harm: a reading from before a flight isn't relied on after it. A battery that leaves the
   // aircraft without a landing report counts as empty.
   claim every method except [land] {
@@ -488,6 +494,38 @@ pub spec fn Day.has_rejected(self, choice: Choice, before: Day) -> Bool {
     and @rejections == before.rejections + [noted]
     and choice.turns(before.strips(field), @strips(field))
     and every other, _ in @plan.fields { other == field or @strips(other) == before.strips(other) }
+}
+
+// Another tab may have changed the flight since the pilot was shown it.
+pub fn Day.correct(edit self, fix: Correction) {
+  claim succeeds == (@airborne is none and (old @flights).get(fix.position) == fix.shown)
+  claim if fails or fix.finished == fix.shown.report.finished { identical(self, old self) }
+
+  // The readings, the cooling and the rejections all stay as they were.
+  claim identical(self, Day {
+    ..old self,
+    flights: @flights,
+    reached: @reached,
+    rejected: @rejected,
+  })
+
+  if @airborne is not none { fail Refusal.in_the_air }
+  if @flights.get(fix.position) != fix.shown { fail Refusal.stale_correction }
+  if fix.finished == fix.shown.report.finished { return }
+
+  field = fix.shown.launch.field
+  before = @strips(field)
+  @flights[fix.position] = fix.flight()
+  photos = Photos {
+    field,
+    earlier: @plan.strips(field),
+    flights: @flights,
+    rejections: @rejections,
+  }
+
+  strips = fix.strips_after(before, photos)
+  @reached[field] = strips.reached
+  @rejected[field] = strips.rejected
 }
 
 pub fn Day.likely_charge(self, battery: Size) -> Percent {

@@ -1,4 +1,5 @@
 // A farm whose figures can be worked out by hand.
+import ./correction { Correction }
 import ./day { Day }
 import ./flight { Report }
 import ./plan { Battery, Earlier, Field, Gear, Light, Percent, Plan, Seconds, Weather, Wind }
@@ -65,4 +66,11 @@ pub fn has_covered_first(today: Day, count: Size) -> Bool {
 // Rejects strips of the first field, as the pilot numbers them.
 pub fn reject(edit today: Day, first: Int, last: Int) {
   today.reject(rejection.choose(today.plan.fields[0].id, today.strips(0), first, last))
+}
+
+// Corrects a flight's last strip. The pilot numbers both from 1, and a `last` of 0 is None.
+pub fn correct(edit today: Day, number: Size, last: Size) {
+  shown = copy today.flights[number - 1]
+  finished = if last == 0 { 0 } else { last - shown.launch.first() }
+  today.correct(Correction { position: number - 1, shown, finished })
 }

@@ -1,7 +1,7 @@
 // Which of a field's strips are covered, and how the gaps between them are flown.
 
-// A flight carries on from covered ground, so the strips that have ever been covered are always the
-// first `reached`. The `rejected` ones are those among them that aren't covered now.
+// No strip has been flown beyond the first `reached`. The `rejected` ones are those among them that
+// aren't covered now, which includes any gap that a corrected flight has left.
 pub data Strips { count: Size, reached: Size = 0, rejected: Set<Size> = Set() }
   where reached <= count and rejected.all(strip => strip < reached)
 

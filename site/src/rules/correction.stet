@@ -11,6 +11,17 @@ pub fn Correction.flight(self) -> Flight {
   Flight { ..@shown, report: Report { ..@shown.report, finished: @finished } }
 }
 
+// The flight gets its new last strip, and nothing else in the log changes.
+pub spec fn Correction.turns(self, before: [Flight], after: [Flight]) -> Bool {
+  before.get(@position) == @shown and after.size == before.size and every at, flown in after {
+    was = before[at]
+    finished = if at == @position { @finished } else { was.report.finished }
+    flown.launch == was.launch
+      and flown.landed_at == was.landed_at
+      and flown.report == Report { ..was.report, finished }
+  }
+}
+
 // What the flight's field comes to, given the `photos` that it has once the log is corrected. A
 // strip has to join the next if that's covered, so this works down from the highest.
 pub fn Correction.strips_after(self, before: Strips, photos: Photos) -> Strips {

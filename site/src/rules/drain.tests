@@ -1,4 +1,5 @@
 // Compares every battery's drain, over several days, with a notebook that keeps every flight.
+import ./correction { Correction }
 import ./day { Day }
 import ./edits
 import ./flight { Report }
@@ -27,10 +28,11 @@ type Move =
   | fly(Trip)
   | fly_twice(Trip, Trip)
   | correct(battery: Which, is_fit: Bool)
+  | correct_flight(flight: u8, strips: u8)
   | undo
   | next_day(Edit, is_next_date: Bool)
 
-data Noted { id: Int, day: Int, time: Int, used: Int }
+data Noted { id: Int, day: Int, position: Size, time: Int, used: Int }
 
 data Pilot {
   saved: Saved,
@@ -69,9 +71,26 @@ fn Pilot.fly(edit self, trip: Trip) -> Noted? {
   finished = 1 + trip.strips % launch.sortie.count
   time = launch.sortie.course.route(finished).duration()
   used = min(time * (70 + Int(trip.drain) % 100) / (battery.minutes * 60), 100)
+  position = @today().flights.size
   @record(:launch(launch))
   @record(:land(Report { finished, charge_left: 100 - used, is_typical: not trip.did_hover }))
-  if trip.did_hover { none } else { Noted { id: battery.id, day: @day, time, used } }
+  if trip.did_hover { none } else { Noted { id: battery.id, day: @day, position, time, used } }
+}
+
+// The flight still finishes a strip, so it counts just as it did.
+fn Pilot.correct_flight(edit self, flight: u8, strips: u8) {
+  (day, flights) = (@day, @today().flights)
+  if flights.is_empty() { return }
+
+  position = flight % flights.size
+  shown = flights[position]
+  finished = 1 + strips % shown.launch.sortie.count
+  @record(:correct(Correction { position, shown, finished }))
+  for edit noted in @notebook {
+    if noted.day == day and noted.position == position {
+      noted.time = shown.launch.sortie.course.route(finished).duration()
+    }
+  }
 }
 
 fn Pilot.change_plan(edit self, change: Edit) {
@@ -115,6 +134,7 @@ fn Pilot.make(edit self, move: Move) {
     :correct(battery, is_fit) => if battery < @today().packs.size {
       @record(:shelve(battery, 50, is_fit))
     }
+    :correct_flight(flight, strips) => @correct_flight(flight, strips)
     :undo => if @history.pop() is some((earlier, notebook)) {
       @saved.undo(earlier, @clock)
       @notebook = notebook

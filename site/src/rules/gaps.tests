@@ -1,7 +1,8 @@
-// Flies and rejects strips over several days, and compares the coverage and every offer with a
+// Flies, rejects and corrects over several days, and compares the coverage and every offer with a
 // notebook that's kept by the pilot's own rules.
 import json
 import ./advice
+import ./correction { Correction }
 import ./day { Day }
 import ./flight { Report }
 import ./helpers { paddock, small_farm }
@@ -17,19 +18,36 @@ type Which = Int where 0 <= it <= 1
 // A flight that's cut short finishes `strips` of them, and any other finishes all.
 data Trip { field: Which, charge: u8, is_cut_short: Bool, strips: u8 }
 data Range { field: Which, first: u8, more: u8 }
+
+// A correction makes the flight `strips` long, or else one strip shorter than it was.
+data Fix { flight: u8, is_one_less: Bool, strips: u8 }
 type Edit = nothing | reject(Range) | rehearse(Range, Trip) | start_over
 
-type Move = fly(Trip) | reject_and_fly(Range, Trip) | reject(Range) | undo | next_day(Edit)
+type Move =
+  | fly(Trip)
+  | reject_and_fly(Range, Trip)
+  | reject(Range)
+  | correct(Fix)
+  | fly_and_correct(Trip, Fix, Fix)
+  | undo
+  | next_day(Edit)
 
-// `photos` has the flights that finished the strip since it was last rejected.
-data Noted { is_covered: Bool = false, is_rejected: Bool = false, photos: List<Int> = [] }
+// `passes` has the flights that finished the strip, and `photos` those since it was last rejected,
+// which was before the flight `good_from`.
+data Noted {
+  is_covered: Bool = false,
+  is_rejected: Bool = false,
+  passes: List<Int> = [],
+  photos: List<Int> = [],
+  good_from: Int = 0,
+}
 
 const blank: List<List<Noted>> = [List.filled(20, Noted {}), List.filled(9, Noted {})]
 
 data Pilot {
   saved: Saved,
   clock: Moment = Moment.from_seconds(20_000 * 24 * 3600),
-  flights: Int = 0,
+  day: Int = 0,
   notebook: List<List<Noted>> = blank,
   history: List<(Outing, List<List<Noted>>)> = [],
 }
@@ -63,12 +81,38 @@ fn runs(notes: [Noted]) -> List<(Size, Size)> {
 fn after_flight(before: [Noted], first: Size, count: Size, flight: Int) -> List<Noted> {
   var notes: List<Noted> = before
   for strip in first..first + count {
+    notes[strip].passes.push(flight)
     notes[strip].photos.push(flight)
     is_next_covered = before.get(strip + 1)?.is_covered else false
     if not is_next_covered or strip + 1 < first + count {
       notes[strip].is_covered = true
       notes[strip].is_rejected = false
     }
+  }
+
+  notes
+}
+
+// The flight was said to stop before the strip `said`, and really stopped before `end`.
+fn after_correction(before: [Noted], said: Size, end: Size, flight: Int) -> List<Noted> {
+  var notes: List<Noted> = before
+  for strip in min(said, end)..said {
+    notes[strip].passes.retain(it => it != flight)
+    notes[strip].photos.retain(it => it != flight)
+  }
+
+  for strip in min(said, end)..end {
+    notes[strip].passes.push(flight)
+    if flight >= notes[strip].good_from { notes[strip].photos.push(flight) }
+  }
+
+  for strip in reverse 0..notes.size {
+    (photos, next) = (copy notes[strip].photos, copy notes.get(strip + 1) else Noted {})
+    joins = not next.is_covered or photos.any(it => next.photos.has(it))
+    was_held_back = before.get(strip + 1)?.is_covered == true or said - 1 <= strip < end
+    is_covered = not photos.is_empty() and joins and (before[strip].is_covered or was_held_back)
+    notes[strip].is_covered = is_covered
+    notes[strip].is_rejected = not is_covered and notes[strip..].any(it => not it.passes.is_empty())
   }
 
   notes
@@ -98,6 +142,9 @@ fn expected_offer(notes: [Noted], field: Which, charge: Int) -> (Size, Size)? {
 
 fn Pilot.today(self) -> Day { @saved.outing?.day else panic("no day is under way") }
 
+// What the notebook calls the flight at a position in today's log.
+fn Pilot.flight(self, position: Size) -> Int { @day * 100 + position }
+
 fn Pilot.record(edit self, deed: Deed) {
   @history.push((@saved.record(deed, @clock, 0) else panic("no day is under way"), @notebook))
 }
@@ -118,8 +165,32 @@ fn Pilot.fly(edit self, trip: Trip) {
   finished = if trip.is_cut_short { trip.strips % count } else { count }
   @record(:launch(launch))
   @record(:land(Report { finished, charge_left: 20, is_typical: false }))
-  @flights += 1
-  @notebook[trip.field] = after_flight(notes, first, finished, @flights)
+  @notebook[trip.field] = after_flight(notes, first, finished, @flight(today.flights.size))
+}
+
+fn Pilot.correct(edit self, fix: Fix) {
+  before = @today()
+  if before.flights.is_empty() { return }
+
+  position = fix.flight % before.flights.size
+  shown = before.flights[position]
+  said = shown.report.finished
+  finished = if fix.is_one_less {
+    max(said - 1, 0)
+  } else {
+    fix.strips % (shown.launch.sortie.count + 1)
+  }
+
+  @record(:correct(Correction { position, shown, finished }))
+
+  var log = before.flights
+  log[position].report.finished = finished
+  expect @today().flights == log and @today().packs == before.packs
+
+  if finished == said { return }
+  (field, first) = (shown.launch.field, shown.launch.first())
+  @notebook[field] =
+    after_correction(@notebook[field], first + said, first + finished, @flight(position))
 }
 
 // The range may be backward, or run off either side of the field.
@@ -142,10 +213,11 @@ fn Pilot.choose(self, range: Range, shown: Strips) -> Choice? {
 
 fn Pilot.strike_out(edit self, range: Range) {
   (first, last) = numbers(range)
+  good_from = @flight(@saved.outing?.day.flights.size else 0)
   for strip in first - 1..last {
-    if @notebook[range.field][strip].is_covered {
-      @notebook[range.field][strip] = Noted { is_rejected: true }
-    }
+    was = copy @notebook[range.field][strip]
+    is_rejected = was.is_covered or was.is_rejected
+    @notebook[range.field][strip] = Noted { is_rejected, passes: was.passes, good_from }
   }
 }
 
@@ -185,6 +257,10 @@ fn Pilot.make(edit self, move: Move) {
       @fly(Trip { ..trip, field: range.field })
     }
     :reject(range) => @reject(range)
+    :correct(fix) => @correct(fix)
+    :fly_and_correct(trip, first, second) => {
+      for step in [Move.fly(trip), :correct(first), :correct(second)] { @make(step) }
+    }
     :undo => if @history.pop() is some((earlier, notebook)) {
       @saved.undo(earlier, @clock)
       @notebook = notebook
@@ -195,6 +271,15 @@ fn Pilot.make(edit self, move: Move) {
     :next_day(change) => {
       @saved.end_day()
       @saved.close()
+      @day += 1
+
+      // Of an earlier day's strips, only those that it covered count.
+      for edit notes in @notebook {
+        for edit noted in notes {
+          if not noted.is_covered { noted.photos.clear() }
+        }
+      }
+
       @change_plan(change)
       @saved.begin_real_day(@clock, 0)
       @history.clear()
@@ -224,7 +309,7 @@ fn Pilot.check(self) {
     == @notebook.all(notes => notes.all(it => it.is_covered))
 }
 
-test "whatever is flown, rejected or undone, the coverage and the offers agree with a notebook" (
+test "whatever is flown, rejected, corrected or undone, coverage and offers agree with a notebook" (
   moves: [Move; 40],
 ) {
   set_time_limit(120s)

@@ -1,5 +1,6 @@
 // A day that's under way, and the clock that it goes by.
 import json { Json }
+import ./correction { Correction }
 import ./day { Day, Refusal }
 import ./flight { Flight, Launch, Report }
 import ./forecast
@@ -17,6 +18,7 @@ pub type Deed =
   | shelve(battery: Size, charge: Percent, is_fit: Bool)
   | set_weather(Weather)
   | reject(Choice)
+  | correct(Correction)
   | skip_to(Seconds)
   | play_out
 
@@ -50,6 +52,8 @@ pub fn Outing.record(edit self, deed: Deed, wall_clock: Moment, lead: Seconds) -
       and if succeeds and deed is :land(report) {
         old @day.airborne is some(launch)
           and @day.flights == old @day.flights + [Flight { launch, landed_at: @day.now, report }]
+      } else if succeeds and deed is :correct(fix) {
+        fix.turns(old @day.flights, @day.flights)
       } else {
         @day.flights == old @day.flights
       }
@@ -75,6 +79,7 @@ pub fn Outing.record(edit self, deed: Deed, wall_clock: Moment, lead: Seconds) -
     :shelve(battery, charge, is_fit) => @day.shelve(battery, charge, is_fit: is_fit)
     :set_weather(weather) => @day.set_weather(weather)
     :reject(choice) => @day.reject(choice)
+    :correct(fix) => @day.correct(fix)
     :skip_to(time) => @day.advance_to(time)
     :play_out => @day = forecast.forecast(@day).day
   }
@@ -90,6 +95,7 @@ table name_of(deed: Deed) -> Str {
   :shelve(_, _, _)  => "the battery's reading"
   :set_weather(_)   => "the change of weather"
   :reject(_)        => "the rejection"
+  :correct(_)       => "the correction"
   :skip_to(_)       => "the wait"
   :play_out         => "playing out the rest"
 }

@@ -177,6 +177,7 @@ h1 time { color: var(--primary-text); font-variant-numeric: tabular-nums }
   html, body { background: none }
   main { print-color-adjust: exact }
   .masthead, .tools, main button { display: none }
+  .table-actions, table:has(.table-actions) th:last-child { display: none }
   .panel { break-inside: avoid }
 
   /* A heading of the log is inside the button that sorts by it, so just its words are printed. */

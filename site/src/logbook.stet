@@ -1,6 +1,7 @@
 // The day that's under way: its clock, and the one path by which the pilot's steps are recorded.
 import extra/undo
 import widgets/toasts
+import ./rules/correction { Correction }
 import ./rules/day { Refusal }
 import ./rules/flight { Launch, Report }
 import ./rules/outing { Deed, Outing, Timing }
@@ -116,6 +117,11 @@ pub fn set_weather(weather: Weather) { record(:set_weather(weather)) }
 
 pub fn reject(choice: Choice, meant_for: Timing? = none) {
   record(:reject(choice), meant_for: meant_for)
+}
+
+// Choosing the strip that's recorded already isn't a step, so it leaves nothing to undo.
+pub fn correct(fix: Correction) {
+  if store.outing?.day.flights.get(fix.position) != fix.flight() { record(:correct(fix)) }
 }
 
 // Runs a rehearsal's clock on, without saving at every tick.

@@ -64,6 +64,9 @@ pub fn after_first_landing(strip: Str, charge: Int) -> BrowserTab {
   tab
 }
 
+// A has flown strips 1–11 and landed with 20%, at 10:00 on a real day.
+pub fn after_eleven() -> BrowserTab { after_first_landing("Strip 11 (all of them)", 20) }
+
 // Flies what's on offer, on a real day.
 pub fn fly_for_real(tab: BrowserTab, strip: Str, charge: Int) {
   launch(tab)
@@ -88,4 +91,13 @@ pub fn come_back_after(tab: BrowserTab, time: Duration) -> BrowserTab {
   tab.close()
   wait(time)
   open_tab("/")
+}
+
+pub fn offers(tab: BrowserTab, battery: Str, strips: Str) -> Bool {
+  tab.has_text(css(".step .eyebrow"), "take battery {battery}")
+    and tab.texts(css(".step h2")) == ["Paddock, strips {strips}"]
+}
+
+pub fn has_covered(tab: BrowserTab, count: Int) -> Bool {
+  tab.texts(css(".progress")) == ["{count} of 20 strips covered · light until 15:00"]
 }

@@ -1,4 +1,5 @@
 // What the diagrams and the totals say about the strips.
+import ./correction { Correction }
 import ./day { Day }
 import ./rejection { flights_before_last }
 import ./strips { Strips }
@@ -61,6 +62,34 @@ pub fn unjoined_strip(today: Day) -> Size? {
   (field, last) = (flown.launch.field, flown.end() - 1)
   is_rejected_since = flights_before_last(today.rejections, field, last) == today.flights.size
   if is_rejected_since or today.strips(field).is_covered(last) { none } else { last }
+}
+
+// What a correction does to its field. The last two have the strips that it adds or uncovers and
+// that aren't covered, though they were flown in full.
+pub data Effect {
+  gained: List<Size>,
+  lost: List<Size>,
+  unjoined: List<Size>,
+  still_rejected: List<Size>,
+}
+
+// Tries it on a copy of the day, so that this can't differ from what recording it does.
+pub fn effect_of(take today: Day, fix: Correction) -> Effect? {
+  field = fix.shown.launch.field
+  before = today.strips(field)
+  today.correct(fix) catch _ { return none }
+
+  (earlier, after) = (today.plan.strips(field), today.strips(field))
+  lost = after.left().filter(strip => before.is_covered(strip))
+  added = after.left().filter(strip => fix.shown.end() <= strip < fix.flight().end())
+  Effect {
+    gained: after.covered().filter(strip => before.is_left(strip)),
+    lost,
+    unjoined: after.left().filter(strip => {
+      (lost.has(strip) or added.has(strip)) and passes(today, earlier, field, strip) > 0
+    }),
+    still_rejected: added.filter(strip => passes(today, earlier, field, strip) == 0),
+  }
 }
 
 pub data Tally { covered: Int, strips: Int, hectares: F64 }

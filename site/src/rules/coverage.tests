@@ -37,3 +37,12 @@ test "a strip is called unjoined only if that's why the last flight left it unco
   reject(edit today, 1, 8)
   expect unjoined_strip(today) is none
 }
+
+test "a correction's effect names an added strip that doesn't join up" {
+  var today = Day(begun_farm(11, [5, 6, 7]), nine_o_clock)
+  fly(edit today, 0, 2, 50)
+  fix = Correction { position: 0, shown: today.flights[0], finished: 4 }
+  expect effect_of(today, fix)
+    == Effect { gained: [5], lost: [], unjoined: [6], still_rejected: [] }
+  expect effect_of(today, Correction { ..fix, position: 1 }) is none
+}

@@ -75,7 +75,7 @@ pub view Flying(today: Day, this_minute: Day) {
       <Timeline today={@future.day} now={today.now}/>
     </div>
   </div>
-  if not today.flights.is_empty() { <FlightLog today={this_minute}/> }
+  if not today.flights.is_empty() { <FlightLog today={this_minute} is_under_way={true}/> }
 }
 
 table way_out(is_rehearsal: Bool) -> Str {

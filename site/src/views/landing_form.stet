@@ -38,7 +38,10 @@ pub view LandingForm(today: Day, launch: Launch, finished_so_far: Size) {
     <div class="entries has-long-choices">
       <label>
         "Last strip flown in full"
-        <select autofocus value={edit @finished}><StripOptions launch={launch}/></select>
+        <select autofocus value={edit @finished}>
+          <option value="">"Choose…"</option>
+          <StripOptions launch={launch}/>
+        </select>
       </label>
       <Entry label="Charge left" unit="%" accepts={:percent}>
         <input inputmode="numeric" value={edit @charge} on.input={@has_typed_charge = true}/>
@@ -74,8 +77,7 @@ pub view LandingForm(today: Day, launch: Launch, finished_so_far: Size) {
   </form>
 }
 
-view StripOptions(launch: Launch) {
-  <option value="">"Choose…"</option>
+pub view StripOptions(launch: Launch) {
   <option value={launch.sortie.count}>"Strip {launch.sortie.end()} (all of them)"</option>
   for count in reverse 1..launch.sortie.count {
     <option value={count}>"Strip {launch.first() + count}"</option>

@@ -3,23 +3,11 @@ import test_tabs { BrowserTab, css, open_tab, role }
 import ../rules/helpers { begun_farm, paddock }
 import ../rules/plan { Field, Plan }
 import ../steps {
-  after_first_landing, come_back_after, enter, fly_for_real, launch, open_plan, plan_next_day,
-  rehearse, reject, report, start_at,
+  after_eleven, come_back_after, enter, fly_for_real, has_covered, launch, offers, open_plan,
+  plan_next_day, rehearse, reject, report, start_at,
 }
 
 with test_tabs
-
-// A has flown strips 1–11 and landed with 20%, at 10:00 on a real day.
-fn after_eleven() -> BrowserTab { after_first_landing("Strip 11 (all of them)", 20) }
-
-fn offers(tab: BrowserTab, battery: Str, strips: Str) -> Bool {
-  tab.has_text(css(".step .eyebrow"), "take battery {battery}")
-    and tab.texts(css(".step h2")) == ["Paddock, strips {strips}"]
-}
-
-fn has_covered(tab: BrowserTab, count: Int) -> Bool {
-  tab.texts(css(".progress")) == ["{count} of 20 strips covered · light until 15:00"]
-}
 
 fn correct_b(tab: BrowserTab, charge: Int) {
   tab.click("Correct battery B")

@@ -85,7 +85,7 @@ test "the log lists each flight as it was reported" {
 test "the printed log has each heading over its column, and no buttons" {
   set_time_limit(120s)
   tab = after_first_landing("Strip 11 (all of them)", 20)
-  tab.click("End the day")
+  if each(true, false) { tab.click("End the day") }
   tab.resize(each(390, 718), 1000)
   expect tab.texts(css("button:not(th *), th svg")) != []
   tab.set_printing(true)

@@ -25,9 +25,21 @@ pub spec fn Correction.turns(self, before: [Flight], after: [Flight]) -> Bool {
 // What the flight's field comes to, given the `photos` that it has once the log is corrected. A
 // strip has to join the next if that's covered, so this works down from the highest.
 pub fn Correction.strips_after(self, before: Strips, photos: Photos) -> Strips {
+  claim result.count == before.count and result.reached == photos.reach()
+  claim every strip in 0..result.reached {
+    neighbor = if result.is_covered(strip + 1) { strip + 1 } else { strip }
+    result.is_covered(strip) == (@may_cover(before, strip) and photos.show_both(strip, neighbor))
+  }
+
   reached = photos.reach()
   var rejected = Set<Size>()
   for strip in reverse 0..reached {
+    invariant every it in rejected { strip <= it < reached }
+    invariant every done in strip..reached {
+      neighbor = if done + 1 < reached and not rejected.has(done + 1) { done + 1 } else { done }
+      rejected.has(done) != (@may_cover(before, done) and photos.show_both(done, neighbor))
+    }
+
     is_next_covered = strip + 1 < reached and not rejected.has(strip + 1)
     has_photos = photos.show_both(strip, if is_next_covered { strip + 1 } else { strip })
     if not (has_photos and @may_cover(before, strip)) { rejected.add(strip) }
@@ -49,6 +61,13 @@ pub data Photos { field: Size, earlier: Strips, flights: [Flight], rejections: [
 
 // The strip after the highest that was ever finished.
 fn Photos.reach(self) -> Size {
+  claim result >= @earlier.reached and every flown in @flights {
+    if flown.launch.field == @field and flown.report.finished > 0 { result >= flown.end() }
+  }
+
+  claim result == @earlier.reached
+    or any flown in @flights { flown.finished_strip(@field, result - 1) }
+
   var reached = @earlier.reached
   for flown in @flights {
     if flown.launch.field == @field and flown.report.finished > 0 {
@@ -60,7 +79,9 @@ fn Photos.reach(self) -> Size {
 }
 
 // Whether some flight has good photos of both strips.
-fn Photos.show_both(self, a: Size, b: Size) -> Bool {
+pub fn Photos.show_both(self, a: Size, b: Size) -> Bool {
+  claim result == any number in 0..=@flights.size { @are_good(number, a) and @are_good(number, b) }
+
   for number in 0..=@flights.size {
     if @are_good(number, a) and @are_good(number, b) { return true }
   }

@@ -145,6 +145,13 @@ fn were_flown_together(
     or flights[since..].any(it => it.finished_strip(field, a) and it.finished_strip(field, b))
 }
 
+// A correction works that out in its own way.
+proof fn photos_show_what_was_flown_together(photos: Photos, a: Size, b: Size) {
+  require every it in photos.rejections { it.flights_before <= photos.flights.size }
+  claim photos.show_both(a, b)
+    == were_flown_together(photos.earlier, photos.flights, photos.rejections, photos.field, a, b)
+}
+
 // Nothing cools a battery but time. However one comes out of the aircraft, it has the whole cooling
 // time ahead of it, and that's never brought forward.
 pub spec fn Day.keeps_warmth_of(self, before: Day) -> Bool {
@@ -499,6 +506,7 @@ pub spec fn Day.has_rejected(self, choice: Choice, before: Day) -> Bool {
 // Another tab may have changed the flight since the pilot was shown it.
 pub fn Day.correct(edit self, fix: Correction) {
   claim succeeds == (@airborne is none and (old @flights).get(fix.position) == fix.shown)
+  claim if succeeds { @has_corrected(fix, old self) }
   claim if fails or fix.finished == fix.shown.report.finished { identical(self, old self) }
 
   // The readings, the cooling and the rejections all stay as they were.
@@ -508,6 +516,18 @@ pub fn Day.correct(edit self, fix: Correction) {
     reached: @reached,
     rejected: @rejected,
   })
+
+  // The harm: the pilot goes home without a strip that was only said to be flown.
+  claim if succeeds {
+    field = fix.shown.launch.field
+    every strip in fix.shown.launch.first() + fix.finished..fix.shown.end() {
+      if @strips(field).is_covered(strip) {
+        @plan.strips(field).is_covered(strip) or any at, flown in old @flights {
+          at != fix.position and flown.finished_strip(field, strip)
+        }
+      }
+    }
+  }
 
   if @airborne is not none { fail Refusal.in_the_air }
   if @flights.get(fix.position) != fix.shown { fail Refusal.stale_correction }
@@ -524,8 +544,42 @@ pub fn Day.correct(edit self, fix: Correction) {
   }
 
   strips = fix.strips_after(before, photos)
+  prove every a in 0..strips.count {
+    photos.show_both(a, a)
+        == were_flown_together(photos.earlier, @flights, @rejections, field, a, a)
+      and photos.show_both(a, a + 1)
+        == were_flown_together(photos.earlier, @flights, @rejections, field, a, a + 1)
+  } by {
+    photos_show_what_was_flown_together(photos, a, a)
+    photos_show_what_was_flown_together(photos, a, a + 1)
+  }
+
   @reached[field] = strips.reached
   @rejected[field] = strips.rejected
+}
+
+// The log has the correction, and no other field changes. A strip that was covered, or is added to
+// the flight, is covered just if it has good photos that join any covered strip after it. The same
+// goes for the flight's old last strip if it gets longer, and for one just below a covered strip,
+// which may have been waiting to join up. No other becomes covered.
+pub spec fn Day.has_corrected(self, fix: Correction, before: Day) -> Bool {
+  (field, first) = (fix.shown.launch.field, fix.shown.launch.first())
+  if not fix.turns(before.flights, @flights) or @packs != before.packs { return false }
+  if fix.finished == fix.shown.report.finished {
+    return every at, _ in @plan.fields { @strips(at) == before.strips(at) }
+  }
+
+  (earlier, was, now) = (@plan.strips(field), before.strips(field), @strips(field))
+  (every other, _ in @plan.fields { other == field or @strips(other) == before.strips(other) })
+    and every strip in 0..now.count {
+      is_at_stake = was.is_covered(strip)
+        or was.is_covered(strip + 1)
+        or fix.shown.report.finished - 1 <= strip - first < fix.finished
+      neighbor = if now.is_covered(strip + 1) { strip + 1 } else { strip }
+      now.is_covered(strip)
+        == (is_at_stake
+          and were_flown_together(earlier, @flights, @rejections, field, strip, neighbor))
+    }
 }
 
 pub fn Day.likely_charge(self, battery: Size) -> Percent {

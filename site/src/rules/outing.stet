@@ -62,6 +62,7 @@ pub fn Outing.record(edit self, deed: Deed, wall_clock: Moment, lead: Seconds) -
   claim if succeeds and deed is :shelve(battery, charge, _) { @day.packs[battery].charge == charge }
   claim if succeeds { @has_just_the_entries_of(old self, deed) }
   claim if succeeds and deed is :reject(choice) { @day.has_rejected(choice, old @day) }
+  claim if succeeds and deed is :correct(fix) { @day.has_corrected(fix, old @day) }
 
   @day.advance_to(@time(wall_clock, lead))
   if deed is :skip_to(_) | :play_out and not @is_rehearsal() { fail Refusal.not_a_rehearsal }

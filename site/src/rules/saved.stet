@@ -128,6 +128,10 @@ pub fn Saved.record(edit self, deed: Deed, wall_clock: Moment, lead: Seconds) ->
     @outing is some(after) and after.day.has_rejected(choice, before.day)
   }
 
+  claim if succeeds and deed is :correct(fix) and old @outing is some(before) {
+    @outing is some(after) and after.day.has_corrected(fix, before.day)
+  }
+
   if edit @outing is some(current) { current.record(deed, wall_clock, lead) } else { none }
 }
 

@@ -68,3 +68,67 @@ I saw each of these, and each could hurt a pilot, though they look deliberate.
     the first to None. Strip 8 has to be flown again.
   - A gap is drawn as rejected with no covered strip beyond it. Fly 1–11 and 11–20, reject 11–20, and
     correct the first flight to 8.
+
+## 2027-01-09, of 7696cba
+
+This is the same program, and I looked where the review above didn't. Its three bugs aren't repeated
+here. The examples are again in Chromium, on the small farm, with a real day started at 10:00 unless
+they say otherwise.
+
+I saved plans, days and rehearsals in five older builds, from the first to the one before corrections.
+All of them opened, and the older flights that I tried could be corrected. I took about 4,000 random
+steps in rehearsals of 90 random farms, with wind and slanted fields. Nothing panicked, and none of 369
+offers broke the reserve or the light by a separate model of the routes. I found nothing wrong with
+a double click on *Back to flying*, a refused wind, German or Arabic numbers, a tab that was frozen or
+reached by Back, a sorted log, a phone on its side, printing in dark mode, or a forecast of 144 flights.
+
+### Bugs, worst first
+
+**1. A real day stops following the device's clock once that's put right, and doesn't say so.**
+- *Set back.* Start the day with the device an hour fast, at 11:00, and set it to 10:00. Launch A on
+  1–11, a 16-minute flight. At 10:30 the page should say "It's overdue, and may be using its reserve",
+  as it does otherwise. It shows 11:00, "Flying out" and "Home by 11:16". Record the landing, and the
+  log says 11:00–11:00. At 10:59 A still has 15 minutes of cooling to go.
+- *Another time zone.* Start the day at 14:10, move the device's zone an hour east, and reload. It's
+  15:10 and the light ended at 15:00, so no flight should be offered. The page shows 14:10, offers A
+  on 1–11, "home by 14:26", and launches it.
+
+The plan's screen and the README both say that a real day follows the device's clock. The README's
+only limit on that is that setting it forward cools the batteries.
+
+**2. Strips beside the pad are said to be out of a full battery's reach.** Make Paddock 2,400 m wide,
+with its middle at −1,300 east and 300 north, and give both batteries 12 minutes. Its edge is then
+100 m from the pad, and strip 1 is on the far side.
+- The plan says "60 of 60 strips won't be flown. Even a full battery can't reach them and come home."
+  A day says "The rest is out of reach".
+- That's false of more than half of them. With a bearing of 180, which is the same ground, 33 strips
+  are covered before the light ends, and the first six take 9 minutes.
+
+The README does have a flight begin on its run's first strip. But the page should then say that it's
+strip 1 that can't be reached. A pilot who believed it would give up on the field.
+
+**3. *Put it back* seems to do nothing once the day has begun.** Add a second field, remove it, start
+the day, and press *Put it back*, which is still showing. The field should join the day, or the page
+should say that it's left for the next one. There's no notice, and after Paddock's two flights the
+coverage screen says "Every strip is covered." The field turns up, unflown, in the next plan.
+
+### For the owner to decide
+
+I saw each of these too.
+
+- **Putting a mistyped charge right on the battery's card leaves the drain too hopeful.** A lands after
+  strip 8 with 20%, which is typed as 80. Reload, so that Undo is gone, and correct A's reading to 20.
+  B is offered 8–19 at 10% less drain than rated, with no warning. At the real drain six strips fit,
+  and those twelve take more than a whole battery. The log still says 80, and *Correct* can't change it.
+- **The day's last flight can't be held long enough to launch.** Start at 14:44. From then on the offer
+  loses a strip every 10 seconds to 2 minutes, and each time the checks are cleared and the mission has
+  to be loaded again. A shorter flight can't be chosen. So a pilot who needs the three minutes that the
+  forecast allows can launch only by entering a later end of the light.
+- **Light that's cut short during a flight gets no warning,** though wind does. Launch at 13:55, and
+  change *Light until* to 14:00. At 14:05 the card says "Home by 14:11", and not to come home.
+- **A rehearsal fills in each landing at the rated drain.** With 40% more drain learned, a flight is
+  estimated to leave 31%, and its form says 52. Accepting that makes the later flights too long.
+- **The page may not open in a field with no signal.** Reloaded offline, from a server that has the
+  browser check its cache, it gives the browser's error. The README doesn't mention this.
+- **One slip can move or lose a field.** A drag on the plan's map moves it at once, with no Undo, and
+  the estimates go by the new place. *Remove* doesn't ask, and *Put it back* lasts ten seconds.

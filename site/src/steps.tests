@@ -82,6 +82,12 @@ pub fn reject(tab: BrowserTab, first: Int, last: Int) {
   tab.click("Reject")
 }
 
+pub fn give_reading(tab: BrowserTab, battery: Str, charge: Int) {
+  tab.click("Correct battery {battery}")
+  tab.type("Reading %", "{charge}")
+  tab.click("Save")
+}
+
 pub fn plan_next_day(tab: BrowserTab) {
   for button in ["End the day", "Plan the next day", "Clear and plan"] { tab.click(button) }
 }

@@ -2,7 +2,8 @@ import test_tabs { BrowserTab, css, open_tab, wait }
 import ../rules/helpers { small_farm }
 import ../rules/plan { Battery, Plan }
 import ../steps {
-  come_back_after, fly, launch, open_plan, open_small_farm, rehearse, report, start_at,
+  after_first_landing, come_back_after, fly, give_reading, has_covered, launch, offers, open_plan,
+  open_small_farm, plan_next_day, rehearse, report, start_at,
 }
 
 with test_tabs
@@ -100,4 +101,41 @@ test "the battery that the pilot has chosen to fly isn't sent to the charger" {
   expect tab.texts(css(".eyebrow, .is-due b")) == ["Flight 1 · take battery B", "Battery A"]
   expect tab.texts(css(".chores li"))
     == ["Check by hand that battery A is cool, then put it on charge."]
+}
+
+fn used_and_left(tab: BrowserTab) -> List<Text> {
+  tab.texts(css("tbody td:nth-child(6), tbody td:nth-child(7)"))
+}
+
+test "a mistyped landing charge is put right by a lower reading, even after a reload" {
+  set_time_limit(120s)
+  tab = after_first_landing("Strip 8", 80)
+  tab.reload()
+  give_reading(tab, "A", 20)
+  expect used_and_left(tab) == ["80", "20"] and offers(tab, "B", "8–13")
+  expect tab.has_text(css(".estimate"), "Revised for 40% more drain than rated")
+  expect has_covered(tab, 8) and cards(tab)[..2] == ["20%", "Cooling, 15 min to go"]
+
+  tab.click("Undo")
+  expect used_and_left(tab) == ["20", "80"] and offers(tab, "B", "8–19")
+
+  give_reading(tab, "A", 20)
+  plan_next_day(tab)
+  tab.click("Batteries")
+  expect tab.is_visible("Last flight: 40% more drain than rated")
+}
+
+test "a higher reading changes no flight, and nor does a lower one after a charge" {
+  set_time_limit(120s)
+  var tab = after_first_landing("Strip 8", 20)
+  give_reading(tab, "A", 60)
+  expect used_and_left(tab) == ["80", "20"] and offers(tab, "B", "8–13")
+
+  tab = come_back_after(tab, 16m)
+  tab.click("Charge A")
+  tab.click("Unplug A")
+  tab.type("Reading %", "15")
+  tab.click("Save")
+  expect cards(tab)[0] == "15%"
+  expect used_and_left(tab) == ["80", "20"] and offers(tab, "B", "8–13")
 }

@@ -6,7 +6,7 @@ import ./flight { Report }
 import ./helpers { small_farm }
 import ./history { last_of }
 import ./outing { Deed, Outing }
-import ./plan { Battery, Light, Plan, Weather }
+import ./plan { Battery, Light, Percent, Plan, Weather }
 import ./saved { Saved }
 
 type Which = Int where 0 <= it <= 3
@@ -27,18 +27,31 @@ type Edit =
 type Move =
   | fly(Trip)
   | fly_twice(Trip, Trip)
-  | correct(battery: Which, is_fit: Bool)
+  | read(battery: Which, charge: Percent, is_fit: Bool)
+  | charge(battery: Which)
   | correct_flight(flight: u8, strips: u8)
   | undo
   | next_day(Edit, is_next_date: Bool)
 
-data Noted { id: Int, day: Int, position: Size, time: Int, used: Int }
+// Every flight takes off full. `launch` is its place among all the launches.
+data Noted {
+  id: Int,
+  day: Int,
+  position: Size,
+  launch: Size,
+  time: Int,
+  used: Int,
+  did_hover: Bool,
+  is_charged_since: Bool = false,
+}
 
+// `launches` has the id of each battery that was launched, and is never taken back.
 data Pilot {
   saved: Saved,
   clock: Moment,
   day: Int = 0,
   notebook: List<Noted> = [],
+  launches: List<Int> = [],
   removed: List<Battery> = [],
   history: List<(Outing, List<Noted>)> = [],
 }
@@ -62,7 +75,7 @@ fn Pilot.record(edit self, deed: Deed) {
   @history.push((before, @notebook))
 }
 
-// Returns the flight if it counts. It finishes a strip, so it's never a hop.
+// The flight finishes a strip, so it's never a hop.
 fn Pilot.fly(edit self, trip: Trip) -> Noted? {
   battery = copy try @saved.plan.batteries.get(trip.battery)
   @clock += 15m
@@ -74,7 +87,38 @@ fn Pilot.fly(edit self, trip: Trip) -> Noted? {
   position = @today().flights.size
   @record(:launch(launch))
   @record(:land(Report { finished, charge_left: 100 - used, is_typical: not trip.did_hover }))
-  if trip.did_hover { none } else { Noted { id: battery.id, day: @day, position, time, used } }
+  @launches.push(battery.id)
+  Noted {
+    id: battery.id,
+    day: @day,
+    position,
+    launch: @launches.size - 1,
+    time,
+    used,
+    did_hover: trip.did_hover,
+  }
+}
+
+fn Pilot.read(edit self, battery: Size, charge: Percent, is_fit: Bool) {
+  (id, day) = (@today().plan.batteries[battery].id, @day)
+  last_launch = @launches.find_last_where(it => it == id)
+  @record(:shelve(battery, charge, is_fit))
+  for edit noted in @notebook {
+    if noted.day == day and noted.launch == last_launch and not noted.is_charged_since {
+      noted.used = max(noted.used, 100 - charge)
+    }
+  }
+}
+
+fn Pilot.charge(edit self, battery: Size) {
+  today = @today()
+  if today.packs[battery].place != :shelf or today.free_bays() == 0 { return }
+
+  @clock += 15m
+  @record(:put_on_charge(battery))
+  for edit noted in @notebook {
+    if noted.id == today.plan.batteries[battery].id { noted.is_charged_since = true }
+  }
 }
 
 // The flight still finishes a strip, so it counts just as it did.
@@ -117,7 +161,9 @@ fn Pilot.change_plan(edit self, change: Edit) {
       id = @saved.plan.batteries.get(position)?.id else return
       last = last_of(@saved.plan.past_flights, id)
       expect last.map(it => (it.time, it.used))
-        == @notebook.last_where(it => it.id == id).map(it => (it.time, it.used))
+        == @notebook
+          .last_where(it => it.id == id and not it.did_hover)
+          .map(it => (it.time, it.used))
       @saved.forget_flights(last else return)
       @notebook.retain(it => it.id != id)
     }
@@ -131,9 +177,10 @@ fn Pilot.make(edit self, move: Move) {
   match move {
     :fly(trip) => if @fly(trip) is some(noted) { @notebook.push(noted) }
     :fly_twice(first, second) => for trip in [first, second] { @make(:fly(trip)) }
-    :correct(battery, is_fit) => if battery < @today().packs.size {
-      @record(:shelve(battery, 50, is_fit))
+    :read(battery, charge, is_fit) => if battery < @today().packs.size {
+      @read(battery, charge, is_fit)
     }
+    :charge(battery) => if battery < @today().packs.size { @charge(battery) }
     :correct_flight(flight, strips) => @correct_flight(flight, strips)
     :undo => if @history.pop() is some((earlier, notebook)) {
       @saved.undo(earlier, @clock)
@@ -167,7 +214,7 @@ fn Pilot.is_in_use(self, id: Int) -> Bool {
 }
 
 fn Pilot.expected_drain(self, id: Int) -> Int {
-  counted = @notebook.filter(it => it.id == id or @is_in_use(it.id))
+  counted = @notebook.filter(it => not it.did_hover and (it.id == id or @is_in_use(it.id)))
   latest = counted[max(counted.size - 3, 0)..]
   average = latest.sum(it => @measured(it)).ceil_div(max(latest.size, 1))
   own = counted.last_where(it => it.id == id).map(it => @measured(it)) else 0
@@ -177,15 +224,37 @@ fn Pilot.expected_drain(self, id: Int) -> Int {
 
 fn Pilot.check(self) {
   today = @today()
+  expect today.flights.map(flown => flown.report.charge_left)
+    == @notebook.filter(it => it.day == @day).map(it => 100 - it.used)
   for position, battery in today.plan.batteries {
     expect today.pace(position).drain == @expected_drain(battery.id)
   }
 }
 
-test "on every day, each battery's drain is the one that all the flights so far give" (
-  moves: [Move; 40],
-) {
+fn Pilot.new() -> Pilot {
   var pilot = Pilot { saved: Saved(farm), clock: Moment.from_seconds(20_000 * 24 * 3600) }
   pilot.saved.begin_real_day(pilot.clock, 0)
+  pilot
+}
+
+test "on every day, each battery's drain is the one that all the flights and readings so far give" (
+  moves: [Move; 40],
+) {
+  var pilot = Pilot()
   for move in moves { pilot.make(move) }
+}
+
+test "whichever three steps follow a landing, a low reading goes to the flight that it should" {
+  trip = Trip { battery: 0, strips: 3, drain: 30, did_hover: false }
+  steps = [
+    Move.fly(trip), :fly(Trip { ..trip, battery: 1 }), :charge(0), :charge(1), :read(0, 90, true),
+    :read(0, 50, false), :undo, :next_day(:nothing, false),
+  ]
+
+  for n in 0..steps.size.pow(3) {
+    var pilot = Pilot()
+    pilot.make(:fly(trip))
+    for digit in 0..3 { pilot.make(steps[n / steps.size.pow(digit) % steps.size]) }
+    pilot.make(:read(0, 40, true))
+  }
 }

@@ -99,9 +99,8 @@ pub type Day {
   }
   // The same goes for the weather, and for the flights and rejections that the coverage rests on.
   claim every method except [set_weather, rewind] { @plan.weather == old @plan.weather }
-  claim every method except [land, correct, rewind] {
-    @flights == old @flights and @reached == old @reached
-  }
+  claim every method except [land, correct, shelve, rewind] { @flights == old @flights }
+  claim every method except [land, correct, rewind] { @reached == old @reached }
   claim every method except [reject, rewind] { @rejections == old @rejections }
   claim every method except [land, reject, correct, rewind] { @rejected == old @rejected }
   // The harm: a reading from before a flight isn't relied on after it. A battery that leaves the
@@ -609,6 +608,36 @@ pub fn Day.put_on_charge(edit self, battery: Size) {
   @packs[battery].place = :charger(@now)
 }
 
+// The flight that a reading would put right: the battery's last, if it landed with more than that,
+// and hasn't gone on charge or flown since.
+pub fn Day.flight_revised_by(self, battery: Size, charge: Percent) -> Size? {
+  position = try @flights.find_last_where(it => it.launch.battery == battery)
+  (flown, pack) = (@flights[position], @packs[battery])
+  has_charged =
+    pack.is_charging() or @charges.any(it => it.battery == battery and it.from > flown.landed_at)
+
+  // A launch that was undone may have flown, and all that it leaves is a later cooling time.
+  has_flown = pack.place == :aircraft or pack.cool_at > flown.landed_at + @plan.gear.cooling_time()
+  if charge < flown.report.charge_left and not has_charged and not has_flown {
+    position
+  } else {
+    none
+  }
+}
+
+// The flight that a reading puts right has it as its charge left, and nothing else in the log
+// changes.
+pub spec fn Day.has_logged_reading(self, battery: Size, charge: Percent, before: Day) -> Bool {
+  @flights.size == before.flights.size and every at, flown in @flights {
+    was = before.flights[at]
+    is_revised = before.flight_revised_by(battery, charge) == at
+    flown.launch == was.launch
+      and flown.landed_at == was.landed_at
+      and flown.report
+        == (if is_revised { Report { ..was.report, charge_left: charge } } else { was.report })
+  }
+}
+
 // Puts a battery on the shelf with the charge that it reads, or sets it aside as unfit to use. This
 // is also how one comes off the charger.
 pub fn Day.shelve(edit self, battery: Size, charge: Percent, is_fit: Bool = true) {
@@ -618,12 +647,21 @@ pub fn Day.shelve(edit self, battery: Size, charge: Percent, is_fit: Bool = true
     @packs[battery].charge == charge
       and @packs[battery].place == (if is_fit { :shelf } else { :set_aside })
       and every other, pack in old @packs { other == battery or @packs[other] == pack }
+      and @has_logged_reading(battery, charge, old self)
   }
 
   claim if fails { identical(self, old self) }
 
+  // The harm: a reading makes a flight look lighter than it was, or changes another battery's.
+  claim every at, was in old @flights {
+    left = @flights[at].report.charge_left
+    left == was.report.charge_left
+      or (was.launch.battery == battery and left < was.report.charge_left)
+  }
+
   before = @packs[battery]
   if before.place == :aircraft { fail Refusal.in_the_air }
+  if @flight_revised_by(battery, charge) is some(at) { @flights[at].report.charge_left = charge }
   if before.place is :charger(since) { @charges.push(Charge { battery, from: since, until: @now }) }
   @packs[battery] = Pack { ..before, charge, place: if is_fit { :shelf } else { :set_aside } }
 }

@@ -54,6 +54,8 @@ pub fn Outing.record(edit self, deed: Deed, wall_clock: Moment, lead: Seconds) -
           and @day.flights == old @day.flights + [Flight { launch, landed_at: @day.now, report }]
       } else if succeeds and deed is :correct(fix) {
         fix.turns(old @day.flights, @day.flights)
+      } else if succeeds and deed is :shelve(battery, charge, _) {
+        @day.has_logged_reading(battery, charge, old @day)
       } else {
         @day.flights == old @day.flights
       }

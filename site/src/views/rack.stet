@@ -144,6 +144,12 @@ view ReadingForm(today: Day, battery: Size, on.close) {
       <Entry label="Reading" unit="%" accepts={:percent}>
         <input required autofocus inputmode="numeric" value={edit @charge}/>
       </Entry>
+      if @charge is some(left) and today.flight_revised_by(battery, left) is some(at) {
+        <p class="callout outcome" role="status">
+          "Flight {at + 1} is logged as landing with {today.flights[at].report.charge_left}%. Saving "
+          "makes that {left}%, and the estimates will go by it."
+        </p>
+      }
       <label>
         <input type="checkbox" checked={edit @is_unfit}/>"Set it aside: it's swollen or damaged"
       </label>

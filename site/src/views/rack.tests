@@ -139,3 +139,16 @@ test "a higher reading changes no flight, and nor does a lower one after a charg
   expect cards(tab)[0] == "15%"
   expect used_and_left(tab) == ["80", "20"] and offers(tab, "B", "8–13")
 }
+
+test "the form says when a reading will change a flight, which it does in a rehearsal too" {
+  tab = rehearse(small_farm)
+  fly(tab, "Strip 8", 80)
+  tab.click("Correct battery A")
+  expect tab.count(css("dialog .outcome")) == 0
+  tab.type("Reading %", "20")
+  expect tab.texts(css("dialog .outcome")) == [
+    "Flight 1 is logged as landing with 80%. Saving makes that 20%, and the estimates will go by it.",
+  ]
+  tab.click("Save")
+  expect used_and_left(tab) == ["80", "20"] and offers(tab, "B", "8–13")
+}

@@ -8,7 +8,9 @@ import ./rules/saved { Saved }
 import ./store
 import ./views/flying { Flying }
 import ./views/planning { Planning }
+import ./views/rack { ReadingDialog }
 import ./views/summary { Summary }
+import ./views/toolbar { WeatherDialog }
 
 // A step goes by the clock as it is, and not by its last tick, which may be from before a phone
 // slept.
@@ -44,6 +46,10 @@ view Page() {
       <Planning/>
     }
   </main>
+
+  // These outlast their screen, so that if another tab puts the day away, Save can say so.
+  <WeatherDialog/>
+  <ReadingDialog/>
   <dialog.ConfirmDialog/>
   <toasts.ToastList/>
   <tooltips.Tooltips/>

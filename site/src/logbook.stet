@@ -56,7 +56,7 @@ fn record(deed: Deed, meant_for: Timing? = none) {
   }
 
   @lead = 0
-  @history.record(before else return)
+  @history.record(before)
 }
 
 pub fn undo_step() {
@@ -101,6 +101,8 @@ table explain(refusal: Refusal) -> Str {
   :not_over          => "The day has been taken up again, so it wasn't cleared."
   :stale_rejection   => "That has been changed in another tab, so nothing was rejected."
   :stale_correction  => "That flight has been changed in another tab, so it wasn't corrected."
+  :stale_form        => "That has been changed in another tab, so nothing was saved."
+  :put_away          => "That day has been put away in another tab, so nothing was saved."
 }
 
 pub fn launch(shown: Launch) { record(:launch(shown)) }
@@ -109,11 +111,14 @@ pub fn land(report: Report) { record(:land(report)) }
 
 pub fn put_on_charge(battery: Size) { record(:put_on_charge(battery)) }
 
-pub fn shelve(battery: Size, charge: Percent, is_fit: Bool) {
-  record(:shelve(battery, charge, is_fit))
+// What a form opens on, and hands back as `shown` when it's saved.
+pub fn snapshot() -> Outing? { Outing { ..try store.outing, day: try @today } }
+
+pub fn shelve(battery: Size, charge: Percent, is_fit: Bool, shown: Outing) {
+  record(:shelve(battery, charge, is_fit, shown))
 }
 
-pub fn set_weather(weather: Weather) { record(:set_weather(weather)) }
+pub fn set_weather(weather: Weather, shown: Outing) { record(:set_weather(weather, shown)) }
 
 pub fn reject(choice: Choice, meant_for: Timing? = none) {
   record(:reject(choice), meant_for: meant_for)

@@ -3,7 +3,7 @@
 import ./day { Day }
 import ./edits
 import ./flight { Report }
-import ./helpers { small_farm }
+import ./helpers { reading, small_farm }
 import ./outing { Deed }
 import ./plan { Battery }
 import ./saved { Saved }
@@ -92,7 +92,7 @@ fn Pilot.change_plan(edit self, change: Edit) {
 fn Pilot.spend_day(edit self, round: Round) {
   batteries = copy @saved.plan.batteries
   if round.fly is some(battery) and battery < batteries.size {
-    @record(:shelve(battery, 100, true))
+    @record(reading(@saved, battery, 100))
     before = copy @saved.outing else panic("no day is under way")
     @record(:launch(@today().offer(0, battery) else return))
     if round.is_undone {
@@ -137,7 +137,7 @@ test "a battery is cool just when it is, and every one whose name it took would 
     pilot.apply_cooling_time()
     pilot.check()
     if round.set_aside is some(position) and position < pilot.saved.plan.batteries.size {
-      pilot.record(:shelve(position, 50, false))
+      pilot.record(reading(pilot.saved, position, 50, is_fit: false))
       pilot.note_leaving(copy pilot.saved.plan.batteries[position])
     }
 

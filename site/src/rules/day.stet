@@ -25,6 +25,8 @@ pub type Refusal =
   | not_over
   | stale_rejection
   | stale_correction
+  | stale_form
+  | put_away
 
 // A time that a battery spent on the charger, which is over.
 pub data Charge { battery: Size, from: Seconds, until: Seconds }

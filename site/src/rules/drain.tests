@@ -3,7 +3,7 @@ import ./correction { Correction }
 import ./day { Day }
 import ./edits
 import ./flight { Report }
-import ./helpers { small_farm }
+import ./helpers { reading, small_farm }
 import ./history { last_of }
 import ./outing { Deed, Outing }
 import ./plan { Battery, Light, Percent, Plan, Weather }
@@ -71,7 +71,7 @@ const farm = Plan {
 fn Pilot.today(self) -> Day { @saved.outing?.day else panic("no day is under way") }
 
 fn Pilot.record(edit self, deed: Deed) {
-  before = @saved.record(deed, @clock, 0) else panic("no day is under way")
+  before = @saved.record(deed, @clock, 0)
   @history.push((before, @notebook))
 }
 
@@ -79,7 +79,7 @@ fn Pilot.record(edit self, deed: Deed) {
 fn Pilot.fly(edit self, trip: Trip) -> Noted? {
   battery = copy try @saved.plan.batteries.get(trip.battery)
   @clock += 15m
-  @record(:shelve(trip.battery, 100, true))
+  @record(reading(@saved, trip.battery, 100))
   launch = try @today().offer(0, trip.battery)
   finished = 1 + trip.strips % launch.sortie.count
   time = launch.sortie.course.route(finished).duration()
@@ -102,7 +102,7 @@ fn Pilot.fly(edit self, trip: Trip) -> Noted? {
 fn Pilot.read(edit self, battery: Size, charge: Percent, is_fit: Bool) {
   (id, day) = (@today().plan.batteries[battery].id, @day)
   last_launch = @launches.find_last_where(it => it == id)
-  @record(:shelve(battery, charge, is_fit))
+  @record(reading(@saved, battery, charge, is_fit: is_fit))
   for edit noted in @notebook {
     if noted.day == day and noted.launch == last_launch and not noted.is_charged_since {
       noted.used = max(noted.used, 100 - charge)

@@ -146,13 +146,13 @@ fn Pilot.today(self) -> Day { @saved.outing?.day else panic("no day is under way
 fn Pilot.flight(self, position: Size) -> Int { @day * 100 + position }
 
 fn Pilot.record(edit self, deed: Deed) {
-  @history.push((@saved.record(deed, @clock, 0) else panic("no day is under way"), @notebook))
+  @history.push((@saved.record(deed, @clock, 0), @notebook))
 }
 
 fn Pilot.fly(edit self, trip: Trip) {
   charge = 100 - trip.charge % 64
   @clock += 15m
-  @record(:shelve(0, charge, true))
+  @record(helpers.reading(@saved, 0, charge))
   (today, notes) = (@today(), copy @notebook[trip.field])
   offered = today.offer(trip.field, 0)
   expect offered.map(it => (it.first(), it.sortie.count))

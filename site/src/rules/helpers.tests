@@ -2,8 +2,10 @@
 import ./correction { Correction }
 import ./day { Day }
 import ./flight { Report }
+import ./outing { Deed }
 import ./plan { Battery, Earlier, Field, Gear, Light, Percent, Plan, Seconds, Weather, Wind }
 import ./rejection
+import ./saved { Saved }
 
 pub const nine_o_clock: Seconds = 9 * 3600
 
@@ -73,4 +75,9 @@ pub fn correct(edit today: Day, number: Size, last: Size) {
   shown = copy today.flights[number - 1]
   finished = if last == 0 { 0 } else { last - shown.launch.first() }
   today.correct(Correction { position: number - 1, shown, finished })
+}
+
+// A reading from a form that has only just been opened.
+pub fn reading(kept: Saved, battery: Size, charge: Percent, is_fit: Bool = true) -> Deed {
+  :shelve(battery, charge, is_fit, kept.outing else panic("no day is under way"))
 }

@@ -10,20 +10,33 @@ import ./rejection { Choice }
 // A real day counts its seconds from `midnight`. A rehearsal's clock moves only when it's told to.
 pub type Timing = rehearsal | real(midnight: Moment)
 
-// What the pilot can record. The last two are only for a rehearsal.
+// What the pilot can record. A reading and the weather come from a form, which opened on the outing
+// as it was `shown`. The last two are only for a rehearsal.
 pub type Deed =
   | launch(Launch)
   | land(Report)
   | put_on_charge(battery: Size)
-  | shelve(battery: Size, charge: Percent, is_fit: Bool)
-  | set_weather(Weather)
+  | shelve(battery: Size, charge: Percent, is_fit: Bool, shown: Outing)
+  | set_weather(Weather, shown: Outing)
   | reject(Choice)
   | correct(Correction)
   | skip_to(Seconds)
   | play_out
 
-// `last_step` names what was recorded last, for Undo to say what it took back.
-pub data Outing { day: Day, timing: Timing, last_step: Text = "", is_over: Bool = false }
+// What a form is about.
+pub type Topic = weather | battery(Size)
+
+// `last_step` names what was recorded last, for Undo to say what it took back. `number` tells this
+// outing from any other. `entries` has every form that was saved, even if that was then undone.
+pub data Outing {
+  day: Day,
+  timing: Timing,
+  last_step: Text = "",
+  is_over: Bool = false,
+  number: Int = 0,
+  entries: List<Topic> = [],
+}
+
 pub Outing is Json
 
 pub fn Outing.is_rehearsal(self) -> Bool { @timing == :rehearsal }
@@ -54,17 +67,26 @@ pub fn Outing.record(edit self, deed: Deed, wall_clock: Moment, lead: Seconds) -
           and @day.flights == old @day.flights + [Flight { launch, landed_at: @day.now, report }]
       } else if succeeds and deed is :correct(fix) {
         fix.turns(old @day.flights, @day.flights)
-      } else if succeeds and deed is :shelve(battery, charge, _) {
+      } else if succeeds and deed is :shelve(battery, charge, _, _) {
         @day.has_logged_reading(battery, charge, old @day)
       } else {
         @day.flights == old @day.flights
       }
   }
 
-  claim if succeeds and deed is :shelve(battery, charge, _) { @day.packs[battery].charge == charge }
+  claim if succeeds and deed is :shelve(battery, charge, _, _) { @day.packs[battery].charge == charge }
   claim if succeeds { @has_just_the_entries_of(old self, deed) }
   claim if succeeds and deed is :reject(choice) { @day.has_rejected(choice, old @day) }
   claim if succeeds and deed is :correct(fix) { @day.has_corrected(fix, old @day) }
+  claim if succeeds { @has_replaced_nothing_newer(old self, deed) }
+
+  // Nothing else stands in a form's way, such as the time that has passed.
+  claim if deed is :set_weather(_, shown) { succeeds == (old self).is_as_shown(:weather, shown) }
+  claim if deed is :shelve(battery, _, _, shown) {
+    succeeds
+      == ((old self).is_as_shown(:battery(battery), shown)
+        and old @day.packs[battery].place != :aircraft)
+  }
 
   @day.advance_to(@time(wall_clock, lead))
   if deed is :skip_to(_) | :play_out and not @is_rehearsal() { fail Refusal.not_a_rehearsal }
@@ -79,8 +101,14 @@ pub fn Outing.record(edit self, deed: Deed, wall_clock: Moment, lead: Seconds) -
       if @is_rehearsal() { @day.advance_to(@day.now + forecast.turnaround) }
     }
     :put_on_charge(battery) => @day.put_on_charge(battery)
-    :shelve(battery, charge, is_fit) => @day.shelve(battery, charge, is_fit: is_fit)
-    :set_weather(weather) => @day.set_weather(weather)
+    :shelve(battery, charge, is_fit, shown) => {
+      @admit_form(:battery(battery), shown)
+      @day.shelve(battery, charge, is_fit: is_fit)
+    }
+    :set_weather(weather, shown) => {
+      @admit_form(:weather, shown)
+      @day.set_weather(weather)
+    }
     :reject(choice) => @day.reject(choice)
     :correct(fix) => @day.correct(fix)
     :skip_to(time) => @day.advance_to(time)
@@ -91,12 +119,29 @@ pub fn Outing.record(edit self, deed: Deed, wall_clock: Moment, lead: Seconds) -
   before
 }
 
+fn Outing.admit_form(edit self, topic: Topic, shown: Outing) {
+  if @number != shown.number { fail Refusal.put_away }
+  if not @is_as_shown(topic, shown) { fail Refusal.stale_form }
+  @entries.push(topic)
+}
+
+// It's the outing that a form opened on, and nothing has happened to the form's topic. An entry
+// counts even if it changed nothing, or has been changed back, since it's still the newer one.
+fn Outing.is_as_shown(self, topic: Topic, shown: Outing) -> Bool {
+  @number == shown.number and @entries_on(topic) == shown.entries_on(topic) and match topic {
+    :weather => @day.plan.weather == shown.day.plan.weather
+    :battery(at) => @day.packs.get(at) == shown.day.packs.get(at)
+  }
+}
+
+fn Outing.entries_on(self, topic: Topic) -> Size { @entries.count(it => it == topic) }
+
 table name_of(deed: Deed) -> Str {
   :launch(_)        => "the launch"
   :land(_)          => "the landing"
   :put_on_charge(_) => "putting a battery on charge"
-  :shelve(_, _, _)  => "the battery's reading"
-  :set_weather(_)   => "the change of weather"
+  :shelve(_, _, _, _)  => "the battery's reading"
+  :set_weather(_, _)   => "the change of weather"
   :reject(_)        => "the rejection"
   :correct(_)       => "the correction"
   :skip_to(_)       => "the wait"
@@ -121,17 +166,52 @@ pub fn Outing.go_back_to(edit self, earlier: Outing, wall_clock: Moment) {
 
 // It's still the same outing, and if that's a real day, nothing but time has cooled a battery.
 pub spec fn Outing.follows(self, before: Outing) -> Bool {
-  @timing == before.timing and if @timing is :real(_) { @day.keeps_warmth_of(before.day) }
+  @timing == before.timing
+    and @number == before.number
+    and (every topic: Topic { @entries_on(topic) >= before.entries_on(topic) })
+    and if @timing is :real(_) { @day.keeps_warmth_of(before.day) }
+}
+
+spec fn Deed.form(self) -> (Topic, Outing)? {
+  match self {
+    :shelve(battery, _, _, shown) => (Topic.battery(battery), shown)
+    :set_weather(_, shown) => (Topic.weather, shown)
+    else => none
+  }
+}
+
+// A form is saved only over what it opened on, and then counts as an entry.
+pub spec fn Outing.has_replaced_nothing_newer(self, before: Outing, deed: Deed) -> Bool {
+  (topic, shown) = deed.form() else return @entries == before.entries
+  before.is_as_shown(topic, shown) and @entries == before.entries + [topic]
+}
+
+// The harm: once one form is saved, another on its topic that was open by then is never saved,
+// whatever steps come before or after.
+pub proof fn an_open_form_never_replaces_a_newer_entry(
+  topic: Topic,
+  opened: Outing,
+  before: Outing,
+  newer: Deed,
+  after: Outing,
+  later: Outing,
+  older: Deed,
+  last: Outing,
+) {
+  require newer.form()?.0 == topic and older.form() == some((topic, opened))
+  require before.follows(opened) and after.has_replaced_nothing_newer(before, newer)
+  require later.follows(after)
+  claim not last.has_replaced_nothing_newer(later, older)
 }
 
 // On a real day, a deed sets the reading or the weather that it gives, and changes no other.
 pub spec fn Outing.has_just_the_entries_of(self, before: Outing, deed: Deed) -> Bool {
   if @timing == :rehearsal { return true }
 
-  weather = if deed is :set_weather(entered) { entered } else { before.day.plan.weather }
+  weather = if deed is :set_weather(entered, _) { entered } else { before.day.plan.weather }
   @day.plan.weather == weather and every battery, was in before.day.packs {
     @day.packs[battery].charge == match deed {
-      :shelve(which, charge, _) if which == battery => charge
+      :shelve(which, charge, _, _) if which == battery => charge
       :land(report) if was.place == :aircraft => report.charge_left
       else => was.charge
     }

@@ -9,7 +9,19 @@ import ./outing { Deed, Outing }
 import ./plan { Field, PastFlight, Plan, Seconds }
 import ./rejection { Choice }
 
-pub type Saved { pub readonly plan: Plan, pub readonly outing: Outing? = none }
+pub type Saved {
+  pub readonly plan: Plan,
+  pub readonly outing: Outing? = none,
+  outings_begun: Int = 0,
+}
+  // No two outings have the same number.
+  claim every method {
+    if old @outing is none and @outing is some(begun) {
+      begun.number == @outings_begun and @outings_begun > old @outings_begun
+    } else {
+      @outings_begun == old @outings_begun
+    }
+  }
   // An outing is never replaced, and on a real day nothing but time cools a battery.
   claim every method {
     if old @outing is some(before) and @outing is some(after) { after.follows(before) }
@@ -98,9 +110,11 @@ pub fn Saved.reject_in_plan(edit self, choice: Choice) {
 
 // Here and below, a day that another tab has just begun is left as it is.
 pub fn Saved.begin_rehearsal(edit self) {
-  if @outing is none {
-    @outing = Outing { day: Day(@plan, @plan.weather.light.start()), timing: :rehearsal }
-  }
+  if @outing is not none { return }
+
+  @outings_begun += 1
+  day = Day(@plan, @plan.weather.light.start())
+  @outing = Outing { day, timing: :rehearsal, number: @outings_begun }
 }
 
 pub fn Saved.begin_real_day(edit self, wall_clock: Moment, utc_offset_minutes: Int) {
@@ -114,15 +128,20 @@ pub fn Saved.begin_real_day(edit self, wall_clock: Moment, utc_offset_minutes: I
 
   now = (wall_clock.seconds() + utc_offset_minutes * 60).floor_mod(24 * 3600)
   midnight = Moment.from_seconds(wall_clock.seconds() - now)
-  @outing = Outing { day: Day(@plan, now, midnight: midnight.seconds()), timing: :real(midnight) }
+  @outings_begun += 1
+  day = Day(@plan, now, midnight: midnight.seconds())
+  @outing = Outing { day, timing: :real(midnight), number: @outings_begun }
 }
 
-// Returns the outing as it was just before, or none if no day is under way.
-pub fn Saved.record(edit self, deed: Deed, wall_clock: Moment, lead: Seconds) -> Outing? {
+// Returns the outing as it was just before.
+pub fn Saved.record(edit self, deed: Deed, wall_clock: Moment, lead: Seconds) -> Outing {
   claim if old @outing is some(before) and @outing is some(after) {
     after.goes_by_clock(before, wall_clock)
       and if succeeds { after.has_just_the_entries_of(before, deed) }
+      and if succeeds { after.has_replaced_nothing_newer(before, deed) }
   }
+
+  claim if old @outing is none { fails }
 
   claim if succeeds and deed is :reject(choice) and old @outing is some(before) {
     @outing is some(after) and after.day.has_rejected(choice, before.day)
@@ -132,7 +151,8 @@ pub fn Saved.record(edit self, deed: Deed, wall_clock: Moment, lead: Seconds) ->
     @outing is some(after) and after.day.has_corrected(fix, before.day)
   }
 
-  if edit @outing is some(current) { current.record(deed, wall_clock, lead) } else { none }
+  if edit @outing is some(current) { return current.record(deed, wall_clock, lead) }
+  fail Refusal.put_away
 }
 
 pub fn Saved.undo(edit self, earlier: Outing, wall_clock: Moment) {

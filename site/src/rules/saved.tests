@@ -65,7 +65,7 @@ fn Pilot.known_charge(self, battery: Size) -> Int {
 fn Pilot.record(edit self, deed: Deed) -> Bool {
   var changed = @saved
   before = changed.record(deed, @clock, 0) catch _ { return false }
-  @history.push((before else panic("no day is under way"), @entries))
+  @history.push((before, @entries))
   @saved = changed
   true
 }
@@ -96,7 +96,7 @@ fn Pilot.make(edit self, move: Move) {
       is_charging = @record(:put_on_charge(battery))
       expect is_charging == (has_room and not @is_warm(battery))
     }
-    :read(battery, charge) => if @record(:shelve(battery, charge, true)) { @read(battery, charge) }
+    :read(battery, charge) => if @record(helpers.reading(@saved, battery, charge)) { @read(battery, charge) }
     :undo => if @history.pop() is some((earlier, entries)) {
       @saved.undo(earlier, @clock)
       @entries = entries

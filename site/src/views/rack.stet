@@ -4,22 +4,23 @@ import widgets/dialog
 import ../logbook
 import ../rules/advice { Chore }
 import ../rules/day { Day }
+import ../rules/outing { Outing }
 import ../rules/plan { Percent, Seconds }
 import ../words
 import ./entry { Entry }
 
-pub view Rack(today: Day, chores: [Chore]) {
-  var reading: Size? = none
+// The battery whose form is open, and the outing as it was when that opened.
+var reading: (Size, Outing)? = none
 
+fn open_form(battery: Size) { @reading = logbook.snapshot().map(shown => (battery, shown)) }
+
+pub view Rack(today: Day, chores: [Chore]) {
   <ul class="rack" aria-label="Batteries">
     for battery, entered in today.plan.batteries {
       is_due = chores.has(:charge(battery)) or chores.has(:unplug(battery))
-      <BatteryCard today={today} battery={battery} is_due={is_due} on.read={@reading = battery}/>
+      <BatteryCard today={today} battery={battery} is_due={is_due} on.read={open_form(battery)}/>
     }
   </ul>
-  if @reading is some(battery) and battery < today.packs.size {
-    <ReadingForm key={battery} today={today} battery={battery} on.close={@reading = none}/>
-  }
 }
 
 // The same chores that the rack highlights, in words.
@@ -122,21 +123,29 @@ view ChargeButton(today: Day, battery: Size, is_due: Bool) {
   </button>
 }
 
+pub view ReadingDialog() {
+  if @reading is some((battery, shown)) {
+    <ReadingForm key={battery} shown={shown} battery={battery} on.close={@reading = none}/>
+  }
+}
+
 // On a real day, a battery that comes off the charger has to be read, since its flight rests on
 // that.
-view ReadingForm(today: Day, battery: Size, on.close) {
-  var charge: Percent? = if today.packs[battery].is_charging() and not logbook.is_rehearsal {
+view ReadingForm(shown: Outing, battery: Size, on.close) {
+  var charge: Percent? = if shown.day.packs[battery].is_charging() and not shown.is_rehearsal() {
     none
   } else {
-    today.likely_charge(battery)
+    shown.day.likely_charge(battery)
   }
 
-  var is_unfit = today.packs[battery].place == :set_aside
+  var is_unfit = shown.day.packs[battery].place == :set_aside
 
   fn save() {
-    logbook.shelve(battery, @charge else return, not @is_unfit)
+    logbook.shelve(battery, @charge else return, not @is_unfit, shown)
     on.close()
   }
+
+  today = shown.day
 
   <dialog.Dialog aria-label="Battery reading" on.close={on.close()}>
     <h2>"What does battery {today.plan.batteries[battery].name} read?"</h2>

@@ -4,14 +4,15 @@ import widgets/dialog
 import ../logbook
 import ../rules/coverage
 import ../rules/day { Day }
-import ../rules/plan { Plan }
+import ../rules/outing { Outing }
 import ../words
 import ./reject_button { RejectButton }
 import ./settings { WeatherFields }
 
-pub view Toolbar(today: Day) {
-  var is_changing_weather = false
+// The outing as it was when the weather form opened, for as long as that's open.
+var weather_shown: Outing? = none
 
+pub view Toolbar(today: Day) {
   tally = coverage.farm_tally(today)
 
   <div class="heading">
@@ -29,7 +30,7 @@ pub view Toolbar(today: Day) {
       <button class="ghost" disabled={not logbook.can_undo} on.click={logbook.undo_step()}>
         <Icon name={icons.undo_2}/>"Undo"
       </button>
-      <button class="ghost" on.click={@is_changing_weather = true}>
+      <button class="ghost" on.click={@weather_shown = logbook.snapshot()}>
         <Icon name={icons.wind}/>"Weather"
       </button>
       <RejectButton today={today} on.choose={logbook.reject(value)}/>
@@ -43,23 +44,26 @@ pub view Toolbar(today: Day) {
       </button>
     </div>
   </div>
-  if @is_changing_weather {
-    <WeatherForm plan={today.plan} on.close={@is_changing_weather = false}/>
+}
+
+pub view WeatherDialog() {
+  if @weather_shown is some(shown) {
+    <WeatherForm shown={shown} on.close={@weather_shown = none}/>
   }
 }
 
-view WeatherForm(plan: Plan, on.close) {
-  var draft = plan.weather
+view WeatherForm(shown: Outing, on.close) {
+  var draft = shown.day.plan.weather
 
   fn save() {
-    logbook.set_weather(@draft)
+    logbook.set_weather(@draft, shown)
     on.close()
   }
 
   <dialog.Dialog aria-label="The weather now" on.close={on.close()}>
     <h2>"The weather now"</h2>
     <form on.submit={save()}>
-      <WeatherFields weather={@draft} gear={plan.gear} on.change={@draft = value}/>
+      <WeatherFields weather={@draft} gear={shown.day.plan.gear} on.change={@draft = value}/>
       <footer>
         <button class="primary">"Save"</button>
         <button type="button" on.click={on.close()}>"Cancel"</button>

@@ -27,8 +27,8 @@ view Page() {
 
   <header id="masthead" class="masthead">
     <span class="title"><Icon name={icons.drone}/>"Survey Flight Day"</span>
-    if logbook.is_rehearsal and store.outing?.is_over == false {
-      <button class="small" on.click={logbook.close()}>"Stop rehearsing"</button>
+    if store.outing is some(outing) and outing.is_rehearsal() and not outing.is_over {
+      <button class="small" on.click={logbook.close(outing.number)}>"Stop rehearsing"</button>
     }
   </header>
   <main>

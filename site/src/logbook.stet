@@ -4,7 +4,7 @@ import widgets/toasts
 import ./rules/correction { Correction }
 import ./rules/day { Refusal }
 import ./rules/flight { Launch, Report }
-import ./rules/outing { Deed, Outing, Timing }
+import ./rules/outing { Deed, Outing }
 import ./rules/plan { Percent, Seconds, Weather }
 import ./rules/rejection { Choice }
 import ./store
@@ -44,12 +44,12 @@ pub fn begin_real_day() {
 }
 
 // The clock is read again here, since a phone that has been asleep hasn't been ticking. A deed
-// that's `meant_for` one day is refused if another tab has put that day away.
-fn record(deed: Deed, meant_for: Timing? = none) {
+// that's `meant_for` the outing with some number is refused if another tab has put that away.
+fn record(deed: Deed, meant_for: Int? = none) {
   @wall_clock = Clock.now()
   (moment, ahead) = (@wall_clock, @lead)
   before = store.change(saved => {
-    if meant_for is not none and saved.outing?.timing != meant_for { fail Refusal.stale_rejection }
+    if meant_for is not none and saved.outing?.number != meant_for { fail Refusal.stale_rejection }
     saved.record(deed, moment, ahead)
   }) catch refusal {
     return toasts.show(explain(refusal), kind: :error)
@@ -120,7 +120,7 @@ pub fn shelve(battery: Size, charge: Percent, is_fit: Bool, shown: Outing) {
 
 pub fn set_weather(weather: Weather, shown: Outing) { record(:set_weather(weather, shown)) }
 
-pub fn reject(choice: Choice, meant_for: Timing? = none) {
+pub fn reject(choice: Choice, meant_for: Int? = none) {
   record(:reject(choice), meant_for: meant_for)
 }
 
@@ -148,9 +148,13 @@ pub fn reopen() {
   store.change(saved => saved.reopen())
 }
 
-// Puts the day away, and goes back to the plan.
-pub fn close() {
-  store.change(saved => saved.close()) catch refusal {
+// Puts the outing with this number away, and goes back to the plan. Another tab may have begun the
+// next one while the pilot was being asked.
+pub fn close(number: Int) {
+  store.change(saved => {
+    if saved.outing is some(current) and current.number != number { fail Refusal.put_away }
+    saved.close()
+  }) catch refusal {
     return toasts.show(explain(refusal), kind: :error)
   }
 

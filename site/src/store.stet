@@ -100,6 +100,16 @@ pub fn forget_flights(shown: PastFlight) {
   }
 }
 
+// A day that another tab has begun meanwhile would bring its own coverage back.
+pub fn start_over(shown: [Field]) {
+  @slot.change(it => {
+    if it.outing is not none { fail Clash.changed_elsewhere }
+    it.change_plan(plan => edits.start_over(edit plan, shown))
+  }) catch _ {
+    toasts.show("That has been changed in another tab, so nothing was forgotten.", kind: :error)
+  }
+}
+
 pub fn reject_in_plan(choice: Choice) {
   @slot.change(it => it.reject_in_plan(choice)) catch _ {
     toasts.show("That has been changed in another tab, so nothing was rejected.", kind: :error)

@@ -84,6 +84,23 @@ pub fn change_battery(edit plan: Plan, shown: Battery, entered: Battery) {
   }
 }
 
+// Another tab may have flown or rejected strips since the pilot was asked about the `shown` fields.
+pub fn start_over(edit plan: Plan, shown: [Field]) {
+  // The harm: it forgets coverage that the pilot hadn't been shown.
+  claim every at, field in old plan.fields {
+    plan.fields[at] == field or any seen in shown { seen.id == field.id and seen.earlier == field.earlier }
+  }
+
+  claim if succeeds { every field in plan.fields { field.earlier is none } }
+
+  is_as_shown = plan.fields.all(field => {
+    field.earlier is none or shown.any(seen => seen.id == field.id and seen.earlier == field.earlier)
+  })
+
+  if not is_as_shown { fail Clash.changed_elsewhere }
+  for edit field in plan.fields { field.earlier = none }
+}
+
 pub fn reject(edit plan: Plan, choice: Choice) {
   at = plan.fields.find_where(it => it.id == choice.field_id) else fail Clash.changed_elsewhere
   if plan.strips(at) != choice.shown { fail Clash.changed_elsewhere }

@@ -56,7 +56,7 @@ pub view FieldList(plan: Plan) {
   if plan.fields.any(field => field.strips(plan.gear.spacing).is_begun()) {
     <div class="heading">
       <RejectButton today={Day(plan, 0)} on.choose={ask_to_reject(plan, value)}/>
-      <button class="ghost" on.click={ask_to_start_over()}>"Start the survey over"</button>
+      <button class="ghost" on.click={ask_to_start_over(plan)}>"Start the survey over"</button>
     </div>
   }
   if @editing is some(field) {
@@ -70,7 +70,7 @@ action ask_to_reject(shown: Plan, choice: Choice) {
   if await reject_button.confirm(shown, choice) { store.reject_in_plan(choice) }
 }
 
-action ask_to_start_over() {
+action ask_to_start_over(shown: Plan) {
   skip if running
 
   if await dialog.confirm(
@@ -78,7 +78,7 @@ action ask_to_start_over() {
     accept: "Forget them",
     is_destructive: true,
   ) {
-    store.change_plan(plan => for edit field in plan.fields { field.earlier = none })
+    store.start_over(shown.fields)
   }
 }
 

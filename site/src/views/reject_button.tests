@@ -243,6 +243,7 @@ test "a rejection on the coverage screen is refused if another tab has moved on 
   (way, reason) = each(
     ("Plan the next day, Clear and plan", changed_elsewhere),
     ("Plan the next day, Clear and plan, Rehearse it", changed_elsewhere),
+    ("Plan the next day, Clear and plan, Start the day", changed_elsewhere),
     ("Back to flying, Launch", "Record the landing first."),
   )
 

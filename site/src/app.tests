@@ -1,7 +1,10 @@
 import test_tabs { BrowserTab, css, open_tab }
 import ./rules/example
 import ./rules/plan { Battery, Field, Gear, Light, Plan, Weather }
-import ./steps { come_back_after, launch, open_plan, open_small_farm, start_at, tick_checks }
+import ./steps {
+  come_back_after, has_covered, launch, offers, open_plan, open_small_farm, report, start_at,
+  tick_checks,
+}
 
 with test_tabs
 
@@ -53,6 +56,20 @@ test "a day that was left open overnight offers nothing the next morning" {
   start_at(tab, 10 * 60)
   morning = come_back_after(tab, 24h)
   expect morning.is_visible("This day was begun on an earlier date. End it, and plan the next.")
+}
+
+test "with no connection, the page opens as it was, and a landing can be recorded" {
+  set_time_limit(120s)
+  tab = open_small_farm()
+  start_at(tab, 10 * 60)
+  launch(tab)
+  tab.set_network(:offline)
+  tab.reload()
+  expect tab.texts(css(".step .eyebrow")) == ["Flight 1 · battery A · in the air"]
+  tab.click("It has landed")
+  report(tab, "Strip 11 (all of them)", 20)
+  tab.reload()
+  expect has_covered(tab, 11) and offers(tab, "B", "11–20")
 }
 
 fn fits(tab: BrowserTab) -> Bool { not tab.overflows_horizontally(css("html")) }

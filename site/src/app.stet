@@ -1,5 +1,6 @@
 // A field guide for a day of crop survey flights.
 import icons { Icon }
+import site
 import widgets/dialog
 import widgets/toasts
 import widgets/tooltips
@@ -11,6 +12,11 @@ import ./views/planning { Planning }
 import ./views/rack { ReadingDialog }
 import ./views/summary { Summary }
 import ./views/toolbar { WeatherDialog }
+
+// A field may have no signal, so the browser keeps a copy of the page.
+const config = site.Config {
+  offline: site.Offline { routes: ["", "index.html"], files: ["icon.svg"] },
+}
 
 // A step goes by the clock as it is, and not by its last tick, which may be from before a phone
 // slept.

@@ -1,6 +1,7 @@
 import ./example
+import ./flight { Flight }
 import ./helpers { begun_farm, has_covered_first, nine_o_clock, paddock, small_farm }
-import ./plan { Battery, Field, Gear, Light, Percent, Plan, Weather, Wind }
+import ./plan { Battery, Earlier, Field, Gear, Light, Percent, Plan, Weather, Wind }
 
 test "two batteries fly the paddock back to back" {
   future = forecast(Day(small_farm, 8 * 3600))
@@ -48,6 +49,84 @@ test "any plan's forecast ends, and its flights keep to the light" (
   for flown in future.day.flights {
     expect weather.light.start() <= flown.launch.at < flown.landed_at <= weather.light.end()
   }
+}
+
+// A pilot who looks at the page every second, and so needn't know when the advice will change.
+fn flights_when_watching(take today: Day) -> List<Flight> {
+  while today.now < today.plan.weather.light.end() or today.airborne is not none {
+    next = advice.advise(today)
+    if today.airborne is some(launch) and today.now >= launch.due_at() {
+      charge_left = launch.sortie.limits.charge - launch.sortie.budget.used()
+      today.land(Report { finished: launch.sortie.count, charge_left, is_typical: false })
+      today.advance_to(today.now + 3 * 60)
+    } else if next.chores.first() is some(:charge(battery)) {
+      today.put_on_charge(battery)
+    } else if next.chores.first() is some(:unplug(battery)) {
+      today.shelve(battery, today.likely_charge(battery))
+    } else if next.step is :fly(launch) {
+      today.launch(launch)
+    } else {
+      today.advance_to(today.now + 1)
+    }
+  }
+
+  today.flights
+}
+
+// The small farm, toward the end of the light.
+data Evening {
+  start: u16,
+  reached: u8,
+  rejected: u8,
+  batteries: [(u8, u8); 2],
+  charging_minutes: u8,
+  bays: Few,
+}
+
+fn Evening.day(self) -> Day {
+  reached = @reached % 20
+  batteries = List.filled_by(2, id => {
+    (minutes, charge) = @batteries[id]
+    Battery { id, name: "{id}", minutes: 12 + minutes % 30, charge: charge % 70 }
+  })
+
+  plan = Plan {
+    ..begun_farm(reached, if @rejected < reached { [@rejected + 1] } else { [] }),
+    batteries,
+    gear: Gear { ..small_farm.gear, charging_minutes: 120 - @charging_minutes % 120, bays: @bays },
+  }
+
+  Day(plan, 14 * 3600 + Int(@start) % 3600)
+}
+
+test "the forecast has just the flights that following the advice leads to" (evening: Evening) {
+  set_time_limit(120s)
+  today = evening.day()
+  expect forecast(today).day.flights == flights_when_watching(today)
+}
+
+test "the forecast has a flight that's advised only once a longer one no longer fits the light" {
+  // The aircraft is slow, and A can't finish strips 1–5. It can finish 19–20, but is offered those
+  // only when there's no longer the light for strip 1. B has the only bay until dark.
+  far_side = Field { ..paddock, length: 3000, width: 3000, east: -1425, north: 1500 }
+  earlier = Earlier { reached: 19, layout: far_side.layout(150), rejected: Set.of([0, 1, 2, 3]) }
+  var today = Day(
+    Plan {
+      ..small_farm,
+      fields: [Field { ..far_side, earlier }],
+      batteries: [
+        Battery { id: 1, name: "A", minutes: 200, charge: 50 },
+        Battery { id: 2, name: "B", minutes: 20, charge: 0 },
+      ],
+      gear: Gear { ..small_farm.gear, airspeed: 3, spacing: 150, charging_minutes: 240 },
+    },
+    13 * 3600,
+  )
+
+  today.put_on_charge(1)
+  watched = flights_when_watching(today)
+  expect watched.map(flown => flown.launch.first() + 1) == [19]
+  expect forecast(today).day.flights == watched
 }
 
 type Few = Int where 0 <= it <= 2

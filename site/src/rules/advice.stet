@@ -175,10 +175,13 @@ fn batteries_to_unplug(today: Day, step: Step) -> List<Chore> {
     full_at = try pack.full_at(today.plan.gear)
     limits = Limits { ..today.limits(battery), charge: today.likely_charge(battery) }
 
-    is_needed =
-      is_last_chance and today.open_fields().any(it => today.sortie(it, limits) is not none)
+    is_needed = is_last_chance and can_add_a_strip(today, limits)
     if full_at <= today.now or is_needed { Chore.unplug(battery) } else { none }
   })
+}
+
+fn can_add_a_strip(today: Day, limits: Limits) -> Bool {
+  today.open_fields().any(field => today.sortie(field, limits) is not none)
 }
 
 // The fullest go on first, since they'll be ready soonest.
@@ -204,5 +207,34 @@ pub fn next_change(today: Day) -> Seconds? {
   light = today.plan.weather.light
   var times: List<Seconds> = [light.start(), light.end() - last_call]
   for pack in today.packs { times.push(pack.full_at(today.plan.gear) else pack.cool_at) }
-  times.filter(time => today.now < time < light.end()).min()
+  times.retain(time => today.now < time < light.end())
+  if today.airborne is not none { return times.min() }
+
+  horizon = times.min() else light.end()
+  sooner = if can_recharge(today) {
+    // When a low battery's flight no longer fits the light, it may be offered a run that it can
+    // finish.
+    today.open_fields()
+      .flat_map(field => offers(today, field))
+      .map(launch => light.end() - launch.sortie.route.duration() + 1)
+  } else {
+    today.fit_batteries().filter_map(battery => first_able_to_fly(today, battery, horizon))
+  }
+
+  (times + sooner.filter(time => time < horizon)).min()
+}
+
+// When a battery on the charger will first hold enough for a flight that then fits the light, if
+// that's before `horizon`.
+fn first_able_to_fly(today: Day, battery: Size, horizon: Seconds) -> Seconds? {
+  limits = today.limits(battery)
+  for charge in today.likely_charge(battery) + 1..=100 {
+    time = try today.packs[battery].charged_at(today.plan.gear, charge)
+    if time >= horizon { break }
+
+    light_left = today.plan.weather.light.end() - time
+    if can_add_a_strip(today, Limits { ..limits, charge, light_left }) { return time }
+  }
+
+  none
 }

@@ -13,9 +13,12 @@ pub fn Pack.is_charging(self) -> Bool { @place is :charger(_) }
 pub fn Pack.is_rested(self, now: Seconds) -> Bool { @place == :shelf and @cool_at <= now }
 
 // When it should be full, if it's on charge.
-pub fn Pack.full_at(self, gear: Gear) -> Seconds? {
+pub fn Pack.full_at(self, gear: Gear) -> Seconds? { @charged_at(gear, 100) }
+
+// When it should first read `level`, if it's on charge.
+pub fn Pack.charged_at(self, gear: Gear, level: Percent) -> Seconds? {
   :charger(since) = @place else return none
-  since + ((100 - @charge) * gear.charging_time()).ceil_div(100)
+  since + ((level - @charge) * gear.charging_time()).ceil_div(100)
 }
 
 // What it should read by now, if the charger fills it at an even rate.

@@ -20,7 +20,10 @@ const config = site.Config {
 
 // A step goes by the clock as it is, and not by its last tick, which may be from before a phone
 // slept.
-claim before Saved.record(_, _, time, _) { Clock.now returned time }
+claim before Saved.record(_, _, time, utc_offset, _) {
+  Clock.now returned time and Window.utc_offset_minutes returned utc_offset
+}
+
 claim before Saved.undo(_, _, time) { Clock.now returned time }
 
 view Page() {

@@ -47,10 +47,10 @@ pub fn begin_real_day() {
 // that's `meant_for` the outing with some number is refused if another tab has put that away.
 fn record(deed: Deed, meant_for: Int? = none) {
   @wall_clock = Clock.now()
-  (moment, ahead) = (@wall_clock, @lead)
+  (moment, utc_offset, ahead) = (@wall_clock, Window.utc_offset_minutes(), @lead)
   before = store.change(saved => {
     if meant_for is not none and saved.outing?.number != meant_for { fail Refusal.stale_rejection }
-    saved.record(deed, moment, ahead)
+    saved.record(deed, moment, utc_offset, ahead)
   }) catch refusal {
     return toasts.show(explain(refusal), kind: :error)
   }

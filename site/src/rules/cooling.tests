@@ -38,7 +38,7 @@ data Pilot {
 
 fn Pilot.today(self) -> Day { @saved.outing?.day else panic("no day is under way") }
 
-fn Pilot.record(edit self, deed: Deed) { _ = @saved.record(deed, @clock, 0) }
+fn Pilot.record(edit self, deed: Deed) { _ = @saved.record(deed, @clock, 0, 0) }
 
 fn Pilot.noted(self, id: Int) -> Noted { @by_id.get(id) else Noted {} }
 

@@ -71,7 +71,7 @@ const farm = Plan {
 fn Pilot.today(self) -> Day { @saved.outing?.day else panic("no day is under way") }
 
 fn Pilot.record(edit self, deed: Deed) {
-  before = @saved.record(deed, @clock, 0)
+  before = @saved.record(deed, @clock, 0, 0)
   @history.push((before, @notebook))
 }
 

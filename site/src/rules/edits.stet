@@ -88,13 +88,17 @@ pub fn change_battery(edit plan: Plan, shown: Battery, entered: Battery) {
 pub fn start_over(edit plan: Plan, shown: [Field]) {
   // The harm: it forgets coverage that the pilot hadn't been shown.
   claim every at, field in old plan.fields {
-    plan.fields[at] == field or any seen in shown { seen.id == field.id and seen.earlier == field.earlier }
+    plan.fields[at] == field
+      or any seen in shown { seen.id == field.id and seen.earlier == field.earlier }
   }
 
-  claim if succeeds { every field in plan.fields { field.earlier is none } }
+  claim if succeeds {
+    every field in plan.fields { field.earlier is none }
+  }
 
   is_as_shown = plan.fields.all(field => {
-    field.earlier is none or shown.any(seen => seen.id == field.id and seen.earlier == field.earlier)
+    field.earlier is none
+      or shown.any(seen => seen.id == field.id and seen.earlier == field.earlier)
   })
 
   if not is_as_shown { fail Clash.changed_elsewhere }

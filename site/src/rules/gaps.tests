@@ -146,7 +146,7 @@ fn Pilot.today(self) -> Day { @saved.outing?.day else panic("no day is under way
 fn Pilot.flight(self, position: Size) -> Int { @day * 100 + position }
 
 fn Pilot.record(edit self, deed: Deed) {
-  @history.push((@saved.record(deed, @clock, 0), @notebook))
+  @history.push((@saved.record(deed, @clock, 0, 0), @notebook))
 }
 
 fn Pilot.fly(edit self, trip: Trip) {

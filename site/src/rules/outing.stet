@@ -74,7 +74,10 @@ pub fn Outing.record(edit self, deed: Deed, wall_clock: Moment, lead: Seconds) -
       }
   }
 
-  claim if succeeds and deed is :shelve(battery, charge, _, _) { @day.packs[battery].charge == charge }
+  claim if succeeds and deed is :shelve(battery, charge, _, _) {
+    @day.packs[battery].charge == charge
+  }
+
   claim if succeeds { @has_just_the_entries_of(old self, deed) }
   claim if succeeds and deed is :reject(choice) { @day.has_rejected(choice, old @day) }
   claim if succeeds and deed is :correct(fix) { @day.has_corrected(fix, old @day) }
@@ -137,15 +140,15 @@ fn Outing.is_as_shown(self, topic: Topic, shown: Outing) -> Bool {
 fn Outing.entries_on(self, topic: Topic) -> Size { @entries.count(it => it == topic) }
 
 table name_of(deed: Deed) -> Str {
-  :launch(_)        => "the launch"
-  :land(_)          => "the landing"
-  :put_on_charge(_) => "putting a battery on charge"
-  :shelve(_, _, _, _)  => "the battery's reading"
-  :set_weather(_, _)   => "the change of weather"
-  :reject(_)        => "the rejection"
-  :correct(_)       => "the correction"
-  :skip_to(_)       => "the wait"
-  :play_out         => "playing out the rest"
+  :launch(_)          => "the launch"
+  :land(_)            => "the landing"
+  :put_on_charge(_)   => "putting a battery on charge"
+  :shelve(_, _, _, _) => "the battery's reading"
+  :set_weather(_, _)  => "the change of weather"
+  :reject(_)          => "the rejection"
+  :correct(_)         => "the correction"
+  :skip_to(_)         => "the wait"
+  :play_out           => "playing out the rest"
 }
 
 // Undo. A rehearsal goes back in time as well, since nothing was really flown.

@@ -134,7 +134,13 @@ pub fn Saved.begin_real_day(edit self, wall_clock: Moment, utc_offset_minutes: I
 }
 
 // Returns the outing as it was just before.
-pub fn Saved.record(edit self, deed: Deed, wall_clock: Moment, lead: Seconds) -> Outing {
+pub fn Saved.record(
+  edit self,
+  deed: Deed,
+  wall_clock: Moment,
+  utc_offset_minutes: Int,
+  lead: Seconds,
+) -> Outing {
   claim if old @outing is some(before) and @outing is some(after) {
     after.goes_by_clock(before, wall_clock)
       and if succeeds { after.has_just_the_entries_of(before, deed) }
@@ -142,6 +148,13 @@ pub fn Saved.record(edit self, deed: Deed, wall_clock: Moment, lead: Seconds) ->
   }
 
   claim if old @outing is none { fails }
+
+  // The harm: a real flight is timed, and fitted into the light, by a time of day that isn't the
+  // device's. It can be up to a minute ahead.
+  claim if succeeds and deed is :launch(_) and @outing is some(after) and not after.is_rehearsal() {
+    after.day.airborne is some(launch)
+      and (launch.at - wall_clock.seconds() - utc_offset_minutes * 60).floor_mod(24 * 3600) <= 60
+  }
 
   claim if succeeds and deed is :reject(choice) and old @outing is some(before) {
     @outing is some(after) and after.day.has_rejected(choice, before.day)

@@ -24,6 +24,7 @@ data Entries { covered: Int = 0, readings: List<Reading> = [Reading {}, Reading 
 data Pilot {
   saved: Saved,
   clock: Moment,
+  utc_offset: Int = 0,
   entries: Entries = Entries {},
   history: List<(Outing, Entries)> = [],
   last_in_aircraft: List<Moment?> = [none, none],
@@ -64,7 +65,7 @@ fn Pilot.known_charge(self, battery: Size) -> Int {
 // Returns false if the deed is refused.
 fn Pilot.record(edit self, deed: Deed) -> Bool {
   var changed = @saved
-  before = changed.record(deed, @clock, 0) catch _ { return false }
+  before = changed.record(deed, @clock, @utc_offset, 0) catch _ { return false }
   @history.push((before, @entries))
   @saved = changed
   true
@@ -96,7 +97,9 @@ fn Pilot.make(edit self, move: Move) {
       is_charging = @record(:put_on_charge(battery))
       expect is_charging == (has_room and not @is_warm(battery))
     }
-    :read(battery, charge) => if @record(helpers.reading(@saved, battery, charge)) { @read(battery, charge) }
+    :read(battery, charge) => if @record(helpers.reading(@saved, battery, charge)) {
+      @read(battery, charge)
+    }
     :undo => if @history.pop() is some((earlier, entries)) {
       @saved.undo(earlier, @clock)
       @entries = entries
@@ -105,7 +108,8 @@ fn Pilot.make(edit self, move: Move) {
       @saved.end_day()
       @saved.close()
       @saved.change_plan(plan => plan.gear.cooling_minutes += more_cooling % 5)
-      @saved.begin_real_day(@clock, Int(utc_offset) * 5)
+      @utc_offset = Int(utc_offset) * 5
+      @saved.begin_real_day(@clock, @utc_offset)
       @history.clear()
     }
   }

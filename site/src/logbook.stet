@@ -10,6 +10,7 @@ import ./rules/rejection { Choice }
 import ./store
 
 var wall_clock = Clock.now()
+var utc_offset = Window.utc_offset_minutes()
 var lead: Seconds = 0
 var history = undo.History<Outing>.new(max_steps: 50)
 
@@ -17,16 +18,22 @@ pub live can_undo = @history.can_undo()
 pub live is_rehearsal = store.outing?.is_rehearsal() else false
 
 pub live today = store.outing.map(outing => outing.day_at(outing.time(@wall_clock, @lead)))
+pub live clock_slip = store.outing?.clock_slip(@wall_clock, @utc_offset)
 
 // The map and the forecast are costly to work out, so they follow the clock only by the minute.
 live minute = (@today?.now else 0) / 60
 pub live this_minute = store.outing?.day_at(@minute * 60)
 
+fn read_clock() {
+  @wall_clock = Clock.now()
+  @utc_offset = Window.utc_offset_minutes()
+}
+
 task tick {
   run while store.outing?.is_over == false and not @is_rehearsal
 
   loop {
-    @wall_clock = Clock.now()
+    read_clock()
     await sleep(1s)
   }
 }
@@ -38,19 +45,18 @@ pub fn begin_rehearsal() {
 
 pub fn begin_real_day() {
   start_afresh()
-  @wall_clock = Clock.now()
-  (moment, utc_offset) = (@wall_clock, Window.utc_offset_minutes())
-  store.change(saved => saved.begin_real_day(moment, utc_offset))
+  (moment, offset) = (@wall_clock, @utc_offset)
+  store.change(saved => saved.begin_real_day(moment, offset))
 }
 
 // The clock is read again here, since a phone that has been asleep hasn't been ticking. A deed
 // that's `meant_for` the outing with some number is refused if another tab has put that away.
 fn record(deed: Deed, meant_for: Int? = none) {
-  @wall_clock = Clock.now()
-  (moment, utc_offset, ahead) = (@wall_clock, Window.utc_offset_minutes(), @lead)
+  read_clock()
+  (moment, offset, ahead) = (@wall_clock, @utc_offset, @lead)
   before = store.change(saved => {
     if meant_for is not none and saved.outing?.number != meant_for { fail Refusal.stale_rejection }
-    saved.record(deed, moment, utc_offset, ahead)
+    saved.record(deed, moment, offset, ahead)
   }) catch refusal {
     return toasts.show(explain(refusal), kind: :error)
   }
@@ -65,7 +71,7 @@ pub fn undo_step() {
   was_flying = outing.day.airborne?.battery
   if not @history.undo(edit outing) { return }
 
-  @wall_clock = Clock.now()
+  read_clock()
   moment = @wall_clock
   store.change(saved => saved.undo(outing, moment)) catch refusal {
     return toasts.show(explain(refusal), kind: :error)
@@ -82,8 +88,10 @@ pub fn undo_step() {
   }
 }
 
-// Called when the day is replaced, or changed by another tab, whose work Undo would erase.
+// Called when the day is replaced, or changed by another tab, whose work Undo would erase. The clock
+// is read too, or a tab that has slept would seem to be behind the other's last step.
 pub fn start_afresh() {
+  read_clock()
   @lead = 0
   @history.clear()
 }
@@ -103,6 +111,7 @@ table explain(refusal: Refusal) -> Str {
   :stale_correction  => "That flight has been changed in another tab, so it wasn't corrected."
   :stale_form        => "That has been changed in another tab, so nothing was saved."
   :put_away          => "That day has been put away in another tab, so nothing was saved."
+  :wrong_clock       => "This device's clock has been changed, so don't take off."
 }
 
 pub fn launch(shown: Launch) { record(:launch(shown)) }
@@ -144,7 +153,7 @@ pub fn play_out() {
 pub fn end() { store.change(saved => saved.end_day()) }
 
 pub fn reopen() {
-  @wall_clock = Clock.now()
+  read_clock()
   store.change(saved => saved.reopen())
 }
 

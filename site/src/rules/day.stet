@@ -27,6 +27,7 @@ pub type Refusal =
   | stale_correction
   | stale_form
   | put_away
+  | wrong_clock
 
 // A time that a battery spent on the charger, which is over.
 pub data Charge { battery: Size, from: Seconds, until: Seconds }

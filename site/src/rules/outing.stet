@@ -23,6 +23,9 @@ pub type Deed =
   | skip_to(Seconds)
   | play_out
 
+// How the device's clock has parted from a real day's, and the time of day that it now gives.
+pub type Slip = set_back(device_time: Seconds) | new_zone(device_time: Seconds)
+
 // What a form is about.
 pub type Topic = weather | battery(Size)
 
@@ -47,6 +50,15 @@ pub fn Outing.time(self, wall_clock: Moment, lead: Seconds) -> Seconds {
     :rehearsal => @day.now + lead
     :real(midnight) => wall_clock.seconds() - midnight.seconds()
   }
+}
+
+// A day's midnight is the device's only while that has the offset that the day began with.
+pub fn Outing.clock_slip(self, wall_clock: Moment, utc_offset_minutes: Int) -> Slip? {
+  :real(midnight) = @timing else return none
+  time = @time(wall_clock, 0)
+  shift = (midnight.seconds() + utc_offset_minutes * 60).floor_mod(24 * 3600)
+  if shift != 0 { return :new_zone(time + shift) }
+  if time < @day.now - 60 { :set_back(time) } else { none }
 }
 
 pub fn Outing.day_at(self, time: Seconds) -> Day {

@@ -124,6 +124,11 @@ pub fn Saved.begin_real_day(edit self, wall_clock: Moment, utc_offset_minutes: I
       and midnight.seconds() + begun.day.now == wall_clock.seconds()
   }
 
+  // Whatever was done to the device's clock, a new day agrees with it.
+  claim if old @outing is none and @outing is some(begun) {
+    begun.clock_slip(wall_clock, utc_offset_minutes) is none
+  }
+
   if @outing is not none { return }
 
   now = (wall_clock.seconds() + utc_offset_minutes * 60).floor_mod(24 * 3600)
@@ -164,7 +169,14 @@ pub fn Saved.record(
     @outing is some(after) and after.day.has_corrected(fix, before.day)
   }
 
-  if edit @outing is some(current) { return current.record(deed, wall_clock, lead) }
+  if edit @outing is some(current) {
+    if deed is :launch(_) and current.clock_slip(wall_clock, utc_offset_minutes) is not none {
+      fail Refusal.wrong_clock
+    }
+
+    return current.record(deed, wall_clock, lead)
+  }
+
   fail Refusal.put_away
 }
 

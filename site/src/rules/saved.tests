@@ -189,3 +189,18 @@ test "a shorter cooling time doesn't cool a battery that has already landed" {
   pilot.saved.begin_real_day(pilot.clock, 0)
   expect pilot.today().packs[0].cool_at - pilot.today().now == 15 * 60
 }
+
+test "a launch is refused just if the clock is over a minute behind, or is in another zone" {
+  began_in = each(-210, 0, 345, 780)
+  moved_by = each(-720, -60, 0, 15, 60)
+  behind = each(-1h, 0s, 60s, 61s, 24h)
+  start = Moment.from_seconds((20_000 * 24 + 10) * 3600) - 1m * began_in
+  var kept = Saved(small_farm)
+  kept.begin_real_day(start, began_in)
+  deed = Deed.launch(kept.outing?.day.offer(0, 0) else panic("no flight is offered"))
+  if moved_by == 0 and behind <= 60s {
+    expect kept.record(deed, start - behind, began_in, 0) succeeds
+  } else {
+    expect kept.record(deed, start - behind, began_in + moved_by, 0) fails Refusal.wrong_clock
+  }
+}

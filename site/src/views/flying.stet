@@ -5,7 +5,8 @@ import ../rules/advice { Pick, Step }
 import ../rules/coverage
 import ../rules/day { Day }
 import ../rules/flight { Launch }
-import ../rules/forecast
+import ../rules/forecast { Forecast }
+import ../rules/outing { Slip }
 import ../rules/plan { Seconds }
 import ../words
 import ./air_card { AirCard }
@@ -22,8 +23,13 @@ import ./track { Track }
 
 pub view Flying(today: Day, this_minute: Day) {
   var pick: Pick? = none
-  live advised = advice.advise(today, pick: @pick)
-  live future = forecast.forecast(this_minute)
+  live is_clock_wrong = logbook.clock_slip is not none
+  live advised = advice.advise(today, pick: @pick, is_clock_wrong: @is_clock_wrong)
+  live future = if @is_clock_wrong {
+    Forecast { day: this_minute, ending: :wrong_clock }
+  } else {
+    forecast.forecast(this_minute)
+  }
 
   // The buttons that launch and land are at the foot of a tall card, which then changes under them.
   task show_new_step {
@@ -46,6 +52,7 @@ pub view Flying(today: Day, this_minute: Day) {
   <div class="workspace is-under-way">
     <div class="side">
       <section id="step" class="panel padded step" tabindex="-1" aria-label="Next step">
+        if logbook.clock_slip is some(slip) { <ClockWarning today={today} slip={slip}/> }
         if today.airborne is none and coverage.unjoined_strip(today) is some(strip) {
           <p class="alert warning unjoined" role="status">{words.unjoined(strip)}</p>
         }
@@ -65,7 +72,7 @@ pub view Flying(today: Day, this_minute: Day) {
         }
         <ChoreList today={today} chores={@advised.chores}/>
       </section>
-      if @advised.step is not :hold(:finished) {
+      if @advised.step is not :hold(:finished) and not @is_clock_wrong {
         <Verdict future={@future} way_out={way_out(logbook.is_rehearsal)}/>
       }
     </div>
@@ -76,6 +83,24 @@ pub view Flying(today: Day, this_minute: Day) {
     </div>
   </div>
   if not today.flights.is_empty() { <FlightLog today={this_minute} is_under_way={true}/> }
+}
+
+view ClockWarning(today: Day, slip: Slip) {
+  <p class="alert danger" role="alert">
+    match slip {
+      :set_back(time) => {
+        "This device's clock says {words.clock(time)}, which is {words.duration(today.now - time)} "
+        "before the day's last step, at {words.clock(today.now)}."
+      }
+      :new_zone(time) => {
+        "This device's time zone has changed. Its clock says {words.clock(time)}, and the day's says "
+        "{words.clock(today.now)}."
+      }
+    }
+    if today.airborne is not none {
+      " This flight's times can't be trusted. Record its landing, then end the day and plan the next."
+    }
+  </p>
 }
 
 table way_out(is_rehearsal: Bool) -> Str {

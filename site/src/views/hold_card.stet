@@ -26,7 +26,7 @@ pub view HoldCard(today: Day, hold: Hold, has_chores: Bool, next: Launch?, on.pi
   if hold is :finished | :out_of_reach | :too_dark {
     <button class="primary big" on.click={logbook.end()}>"See the coverage"</button>
   }
-  if advice.short_flight(today) is some(hop) {
+  if hold != :wrong_clock and advice.short_flight(today) is some(hop) {
     <button class="ghost" on.click={on.pick(hop)}>"Make a short flight now"</button>
   }
 }
@@ -38,6 +38,7 @@ table title(hold: Hold) -> Str {
   :too_dark     => "Not enough light"
   :too_early    => "Waiting for the light"
   :no_battery   => "No battery is ready"
+  :wrong_clock  => "The clock has changed"
 }
 
 fn detail(today: Day, hold: Hold, next: Launch?) -> Text {
@@ -54,6 +55,7 @@ fn detail(today: Day, hold: Hold, next: Launch?) -> Text {
       "This day was begun on an earlier date. End it, and plan the next."
     :too_dark =>
       "No flight would be home by {words.clock(weather.light.end())}, when the light ends."
+    :wrong_clock => "No flight is offered. End the day, and plan the next."
     :too_early | :no_battery => {
       launch = next else return "No battery will be ready while there's light."
       name = today.plan.batteries[launch.battery].name

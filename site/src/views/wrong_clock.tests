@@ -1,6 +1,7 @@
 // The device's clock is put right during a day.
 import json
 import test_tabs { BrowserTab, css, open_blank_tab, wait }
+import ../rules/helpers { small_farm }
 import ../rules/outing { Outing }
 import ../rules/saved { Saved }
 import ../steps {
@@ -78,4 +79,17 @@ test "a flight's card warns of a clock that's set back, and its landing can be r
 test "a new time zone stops the offers" {
   tab = move_to(started_at(14 * 60 + 10), "Australia/Brisbane")
   expect says_both(tab, "14:10", "15:10") and offers_nothing(tab)
+}
+
+test "the warning goes once the clock is within a minute of the last step" {
+  tab = set_clock_back(started_at(11 * 60), 65s)
+  expect says_both(tab, "11:00", "10:58") and offers_nothing(tab)
+  wait(6s)
+  expect tab.count(css(".alert")) == 0 and offers(tab, "A", "1–11")
+}
+
+test "a rehearsal goes on in a new time zone" {
+  tab = move_to(steps.rehearse(small_farm), "Australia/Brisbane")
+  launch(tab)
+  expect tab.count(css(".alert")) == 0 and tab.is_visible("Skip to the landing")
 }

@@ -88,8 +88,8 @@ pub fn undo_step() {
   }
 }
 
-// Called when the day is replaced, or changed by another tab, whose work Undo would erase. The clock
-// is read too, or a tab that has slept would seem to be behind the other's last step.
+// Called when the day is replaced, or changed by another tab, whose work Undo would erase. The
+// clock is read too, or a tab that has slept would seem to be behind the other's last step.
 pub fn start_afresh() {
   read_clock()
   @lead = 0

@@ -12,7 +12,14 @@ const last_call = 30 * 60
 const whole_day = 24 * 3600
 
 // Why no flight is recommended. Only `too_early` and `no_battery` pass with time.
-pub type Hold = finished | too_windy | out_of_reach | too_dark | too_early | no_battery | wrong_clock
+pub type Hold =
+  | finished
+  | too_windy
+  | out_of_reach
+  | too_dark
+  | too_early
+  | no_battery
+  | wrong_clock
 
 pub type Step = fly(Launch) | flying(Launch) | hold(Hold)
 pub type Chore = unplug(battery: Size) | charge(battery: Size)
@@ -30,7 +37,9 @@ pub fn advise(today: Day, pick: Pick? = none, is_clock_wrong: Bool = false) -> A
   // The harm: the pilot isn't told to fly a battery and to charge it.
   claim if result.step is :fly(launch) { not result.chores.has(:charge(launch.battery)) }
 
-  if is_clock_wrong and today.airborne is none { return Advice { step: :hold(:wrong_clock), chores: [] } }
+  if is_clock_wrong and today.airborne is none {
+    return Advice { step: :hold(:wrong_clock), chores: [] }
+  }
 
   step: Step = if picked_flight(today, pick) is some(launch) {
     :fly(launch)

@@ -124,9 +124,9 @@ pub fn Saved.begin_real_day(edit self, wall_clock: Moment, utc_offset_minutes: I
       and midnight.seconds() + begun.day.now == wall_clock.seconds()
   }
 
-  // Whatever was done to the device's clock, a new day agrees with it.
+  // Whatever was done to the device's clock, a new day begins at its time of day.
   claim if old @outing is none and @outing is some(begun) {
-    begun.clock_slip(wall_clock, utc_offset_minutes) is none
+    begun.day.now == (wall_clock.seconds() + utc_offset_minutes * 60).floor_mod(24 * 3600)
   }
 
   if @outing is not none { return }
@@ -159,6 +159,14 @@ pub fn Saved.record(
   claim if succeeds and deed is :launch(_) and @outing is some(after) and not after.is_rehearsal() {
     after.day.airborne is some(launch)
       and (launch.at - wall_clock.seconds() - utc_offset_minutes * 60).floor_mod(24 * 3600) <= 60
+  }
+
+  // A launch is refused if the clock is over a minute behind the last step, or if the day's
+  // midnight is no longer the device's.
+  claim if deed is :launch(_) and old @outing is some(before) and before.timing is :real(midnight) {
+    is_behind = wall_clock.seconds() < midnight.seconds() + before.day.now - 60
+    is_elsewhere = (midnight.seconds() + utc_offset_minutes * 60).floor_mod(24 * 3600) != 0
+    if is_behind or is_elsewhere { fails }
   }
 
   claim if succeeds and deed is :reject(choice) and old @outing is some(before) {

@@ -24,6 +24,10 @@ claim before Saved.record(_, _, time, utc_offset, _) {
   Clock.now returned time and Window.utc_offset_minutes returned utc_offset
 }
 
+claim before Saved.begin_real_day(_, time, utc_offset) {
+  Clock.now returned time and Window.utc_offset_minutes returned utc_offset
+}
+
 claim before Saved.undo(_, _, time) { Clock.now returned time }
 
 view Page() {

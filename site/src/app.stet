@@ -24,7 +24,7 @@ claim before Saved.record(_, _, time, utc_offset, _) {
   Clock.now returned time and Window.utc_offset_minutes returned utc_offset
 }
 
-claim before Saved.begin_real_day(_, time, utc_offset) {
+claim before Saved.begin_real_day(_, _, time, utc_offset) {
   Clock.now returned time and Window.utc_offset_minutes returned utc_offset
 }
 
@@ -41,7 +41,7 @@ view Page() {
   <header id="masthead" class="masthead">
     <span class="title"><Icon name={icons.drone}/>"Survey Flight Day"</span>
     if store.outing is some(outing) and outing.is_rehearsal() and not outing.is_over {
-      <button class="small" on.click={logbook.close(outing.number)}>"Stop rehearsing"</button>
+      <button class="small" on.click={logbook.close(outing.id)}>"Stop rehearsing"</button>
     }
   </header>
   <main>

@@ -40,22 +40,23 @@ task tick {
 
 pub fn begin_rehearsal() {
   start_afresh()
-  store.change(saved => saved.begin_rehearsal())
+  id = store.new_id()
+  store.change(saved => saved.begin_rehearsal(id))
 }
 
 pub fn begin_real_day() {
   start_afresh()
-  (moment, offset) = (@wall_clock, @utc_offset)
-  store.change(saved => saved.begin_real_day(moment, offset))
+  (id, moment, offset) = (store.new_id(), @wall_clock, @utc_offset)
+  store.change(saved => saved.begin_real_day(id, moment, offset))
 }
 
 // The clock is read again here, since a phone that has been asleep hasn't been ticking. A deed
-// that's `meant_for` the outing with some number is refused if another tab has put that away.
+// that's `meant_for` the outing with some id is refused if another tab has put that away.
 fn record(deed: Deed, meant_for: Int? = none) {
   read_clock()
   (moment, offset, ahead) = (@wall_clock, @utc_offset, @lead)
   before = store.change(saved => {
-    if meant_for is not none and saved.outing?.number != meant_for { fail Refusal.stale_rejection }
+    if meant_for is not none and saved.outing?.id != meant_for { fail Refusal.stale_rejection }
     saved.record(deed, moment, offset, ahead)
   }) catch refusal {
     return toasts.show(explain(refusal), kind: :error)
@@ -157,11 +158,11 @@ pub fn reopen() {
   store.change(saved => saved.reopen())
 }
 
-// Puts the outing with this number away, and goes back to the plan. Another tab may have begun the
+// Puts the outing with this id away, and goes back to the plan. Another tab may have begun the
 // next one while the pilot was being asked.
-pub fn close(number: Int) {
+pub fn close(id: Int) {
   store.change(saved => {
-    if saved.outing is some(current) and current.number != number { fail Refusal.put_away }
+    if saved.outing is some(current) and current.id != id { fail Refusal.put_away }
     saved.close()
   }) catch refusal {
     return toasts.show(explain(refusal), kind: :error)

@@ -24,7 +24,7 @@ pub fn change<R: Owned, E>(step: pure fn(edit Saved) -> R fails E) -> R fails E 
 pub fn change_plan(alter: pure fn(edit Plan)) { @slot.change(it => it.change_plan(alter)) }
 
 // Ids are random, so that neither another tab nor an undone removal can bring in the same one.
-fn new_id() -> Int { Random.below(1 << 48) }
+pub fn new_id() -> Int { Random.below(1 << 48) }
 
 // A field that lies just east of the others.
 pub fn new_field() -> Field {

@@ -132,7 +132,7 @@ test "a battery is cool just when it is, and every one whose name it took would 
 ) {
   var pilot = Pilot {}
   for round in rounds {
-    pilot.saved.begin_real_day(pilot.clock, 0)
+    pilot.saved.begin_real_day(1, pilot.clock, 0)
     pilot.spend_day(round)
     pilot.apply_cooling_time()
     pilot.check()

@@ -141,7 +141,7 @@ fn Pilot.change_plan(edit self, change: Edit) {
   match change {
     :nothing => {}
     :rehearse(trip) => {
-      @saved.begin_rehearsal()
+      @saved.begin_rehearsal(2)
       @check()
       _ = @fly(trip)
       @saved.close()
@@ -195,7 +195,7 @@ fn Pilot.make(edit self, move: Move) {
       @day += 1
       @change_plan(change)
       if is_next_date { @clock = Moment.from_seconds((20_000 + @day) * 24 * 3600) }
-      @saved.begin_real_day(@clock, 0)
+      @saved.begin_real_day(1, @clock, 0)
       @history.clear()
     }
   }
@@ -233,7 +233,7 @@ fn Pilot.check(self) {
 
 fn Pilot.new() -> Pilot {
   var pilot = Pilot { saved: Saved(farm), clock: Moment.from_seconds(20_000 * 24 * 3600) }
-  pilot.saved.begin_real_day(pilot.clock, 0)
+  pilot.saved.begin_real_day(1, pilot.clock, 0)
   pilot
 }
 

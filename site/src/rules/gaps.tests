@@ -237,7 +237,7 @@ fn Pilot.change_plan(edit self, change: Edit) {
     }
     :rehearse(range, trip) => {
       real = copy @notebook
-      @saved.begin_rehearsal()
+      @saved.begin_rehearsal(2)
       @make(:reject_and_fly(range, trip))
       @saved.close()
       @notebook = real
@@ -281,7 +281,7 @@ fn Pilot.make(edit self, move: Move) {
       }
 
       @change_plan(change)
-      @saved.begin_real_day(@clock, 0)
+      @saved.begin_real_day(1, @clock, 0)
       @history.clear()
     }
   }
@@ -314,7 +314,7 @@ test "whatever is flown, rejected, corrected or undone, coverage and offers agre
 ) {
   set_time_limit(120s)
   var pilot = Pilot { saved: Saved(farm) }
-  pilot.saved.begin_real_day(pilot.clock, 0)
+  pilot.saved.begin_real_day(1, pilot.clock, 0)
   for move in moves {
     pilot.make(move)
     expect json.try_decode<Saved>(json.encode(pilot.saved)) == pilot.saved

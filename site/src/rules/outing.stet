@@ -29,14 +29,14 @@ pub type Slip = set_back(device_time: Seconds) | new_zone(device_time: Seconds)
 // What a form is about.
 pub type Topic = weather | battery(Size)
 
-// `last_step` names what was recorded last, for Undo to say what it took back. `number` tells this
+// `last_step` names what was recorded last, for Undo to say what it took back. `id` tells this
 // outing from any other. `entries` has every form that was saved, even if that was then undone.
 pub data Outing {
   day: Day,
   timing: Timing,
   last_step: Text = "",
   is_over: Bool = false,
-  number: Int = 0,
+  id: Int = 0,
   entries: List<Topic> = [],
 }
 
@@ -135,7 +135,7 @@ pub fn Outing.record(edit self, deed: Deed, wall_clock: Moment, lead: Seconds) -
 }
 
 fn Outing.admit_form(edit self, topic: Topic, shown: Outing) {
-  if @number != shown.number { fail Refusal.put_away }
+  if @id != shown.id { fail Refusal.put_away }
   if not @is_as_shown(topic, shown) { fail Refusal.stale_form }
   @entries.push(topic)
 }
@@ -143,7 +143,7 @@ fn Outing.admit_form(edit self, topic: Topic, shown: Outing) {
 // It's the outing that a form opened on, and nothing has happened to the form's topic. An entry
 // counts even if it changed nothing, or has been changed back, since it's still the newer one.
 fn Outing.is_as_shown(self, topic: Topic, shown: Outing) -> Bool {
-  @number == shown.number and @entries_on(topic) == shown.entries_on(topic) and match topic {
+  @id == shown.id and @entries_on(topic) == shown.entries_on(topic) and match topic {
     :weather => @day.plan.weather == shown.day.plan.weather
     :battery(at) => @day.packs.get(at) == shown.day.packs.get(at)
   }
@@ -182,7 +182,7 @@ pub fn Outing.go_back_to(edit self, earlier: Outing, wall_clock: Moment) {
 // It's still the same outing, and if that's a real day, nothing but time has cooled a battery.
 pub spec fn Outing.follows(self, before: Outing) -> Bool {
   @timing == before.timing
-    and @number == before.number
+    and @id == before.id
     and (every topic: Topic { @entries_on(topic) >= before.entries_on(topic) })
     and if @timing is :real(_) { @day.keeps_warmth_of(before.day) }
 }

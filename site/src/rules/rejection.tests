@@ -46,7 +46,7 @@ test "a saved day doesn't read back if it calls a rejected strip covered" {
 test "strips are rejected in the plan only as they were shown, and with no day under way" {
   var kept = Saved(begun_farm(11, []))
   choice = choose(1, eleven, 5, 7)
-  kept.begin_rehearsal()
+  kept.begin_rehearsal(1)
   expect kept.reject_in_plan(choice) fails Clash.changed_elsewhere
   kept.close()
   kept.reject_in_plan(choice)

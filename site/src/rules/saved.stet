@@ -9,19 +9,7 @@ import ./outing { Deed, Outing }
 import ./plan { Field, PastFlight, Plan, Seconds }
 import ./rejection { Choice }
 
-pub type Saved {
-  pub readonly plan: Plan,
-  pub readonly outing: Outing? = none,
-  outings_begun: Int = 0,
-}
-  // No two outings have the same number.
-  claim every method {
-    if old @outing is none and @outing is some(begun) {
-      begun.number == @outings_begun and @outings_begun > old @outings_begun
-    } else {
-      @outings_begun == old @outings_begun
-    }
-  }
+pub type Saved { pub readonly plan: Plan, pub readonly outing: Outing? = none }
   // An outing is never replaced, and on a real day nothing but time cools a battery.
   claim every method {
     if old @outing is some(before) and @outing is some(after) { after.follows(before) }
@@ -109,15 +97,13 @@ pub fn Saved.reject_in_plan(edit self, choice: Choice) {
 }
 
 // Here and below, a day that another tab has just begun is left as it is.
-pub fn Saved.begin_rehearsal(edit self) {
-  if @outing is not none { return }
-
-  @outings_begun += 1
-  day = Day(@plan, @plan.weather.light.start())
-  @outing = Outing { day, timing: :rehearsal, number: @outings_begun }
+pub fn Saved.begin_rehearsal(edit self, id: Int) {
+  if @outing is none {
+    @outing = Outing { day: Day(@plan, @plan.weather.light.start()), timing: :rehearsal, id }
+  }
 }
 
-pub fn Saved.begin_real_day(edit self, wall_clock: Moment, utc_offset_minutes: Int) {
+pub fn Saved.begin_real_day(edit self, id: Int, wall_clock: Moment, utc_offset_minutes: Int) {
   claim if old @outing is none {
     @outing is some(begun)
       and begun.timing is :real(midnight)
@@ -133,9 +119,8 @@ pub fn Saved.begin_real_day(edit self, wall_clock: Moment, utc_offset_minutes: I
 
   now = (wall_clock.seconds() + utc_offset_minutes * 60).floor_mod(24 * 3600)
   midnight = Moment.from_seconds(wall_clock.seconds() - now)
-  @outings_begun += 1
   day = Day(@plan, now, midnight: midnight.seconds())
-  @outing = Outing { day, timing: :real(midnight), number: @outings_begun }
+  @outing = Outing { day, timing: :real(midnight), id }
 }
 
 // Returns the outing as it was just before.

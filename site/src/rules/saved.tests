@@ -39,7 +39,7 @@ const all_day = Plan {
 // The first day begins half an hour before midnight.
 fn Pilot.new() -> Pilot {
   var pilot = Pilot { saved: Saved(all_day), clock: Moment.from_seconds(20_000 * 24 * 3600) - 30m }
-  pilot.saved.begin_real_day(pilot.clock, 0)
+  pilot.saved.begin_real_day(1, pilot.clock, 0)
   pilot
 }
 
@@ -109,7 +109,7 @@ fn Pilot.make(edit self, move: Move) {
       @saved.close()
       @saved.change_plan(plan => plan.gear.cooling_minutes += more_cooling % 5)
       @utc_offset = Int(utc_offset) * 5
-      @saved.begin_real_day(@clock, @utc_offset)
+      @saved.begin_real_day(1, @clock, @utc_offset)
       @history.clear()
     }
   }
@@ -166,7 +166,7 @@ test "a longer cooling time applies to a battery that has already landed, and on
   pilot.saved.end_day()
   pilot.saved.close()
   pilot.saved.change_plan(plan => plan.gear.cooling_minutes = 30)
-  pilot.saved.begin_real_day(pilot.clock, 0)
+  pilot.saved.begin_real_day(1, pilot.clock, 0)
   expect pilot.today().packs[0].cool_at - pilot.today().now == 30 * 60
   expect pilot.today().packs[1].is_rested(pilot.today().now)
 }
@@ -174,8 +174,8 @@ test "a longer cooling time applies to a battery that has already landed, and on
 test "a day that's under way is neither replaced nor put away" {
   var pilot = Pilot()
   before = copy pilot.saved
-  pilot.saved.begin_rehearsal()
-  pilot.saved.begin_real_day(pilot.clock + 1h, 0)
+  pilot.saved.begin_rehearsal(2)
+  pilot.saved.begin_real_day(1, pilot.clock + 1h, 0)
   expect pilot.saved.close() fails Refusal.not_over
   expect pilot.saved == before
 }
@@ -186,7 +186,7 @@ test "a shorter cooling time doesn't cool a battery that has already landed" {
   pilot.saved.end_day()
   pilot.saved.close()
   pilot.saved.change_plan(plan => plan.gear.cooling_minutes = 5)
-  pilot.saved.begin_real_day(pilot.clock, 0)
+  pilot.saved.begin_real_day(1, pilot.clock, 0)
   expect pilot.today().packs[0].cool_at - pilot.today().now == 15 * 60
 }
 
@@ -196,7 +196,7 @@ test "a launch is refused just if the clock is over a minute behind, or is in an
   behind = each(-1h, 0s, 60s, 61s, 24h)
   start = Moment.from_seconds((20_000 * 24 + 10) * 3600) - 1m * began_in
   var kept = Saved(small_farm)
-  kept.begin_real_day(start, began_in)
+  kept.begin_real_day(1, start, began_in)
   deed = Deed.launch(kept.outing?.day.offer(0, 0) else panic("no flight is offered"))
   if moved_by == 0 and behind <= 60s {
     expect kept.record(deed, start - behind, began_in, 0) succeeds

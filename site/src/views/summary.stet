@@ -37,14 +37,11 @@ pub view Summary(outing: Outing) {
       <button class="ghost" on.click={Window.print()}><Icon name={icons.printer}/>"Print"</button>
       if outing.is_rehearsal() {
         // This is where "End the day" was, so it would hear the second half of a double click.
-        <button
-          class="primary"
-          on.click={if event.click_count < 2 { logbook.close(outing.number) }}
-        >
+        <button class="primary" on.click={if event.click_count < 2 { logbook.close(outing.id) }}>
           "Back to the plan"
         </button>
       } else {
-        <button class="primary" on.click={ask_to_close(outing.number)}>"Plan the next day"</button>
+        <button class="primary" on.click={ask_to_close(outing.id)}>"Plan the next day"</button>
       }
     </div>
   </div>
@@ -82,18 +79,18 @@ action ask_to_reject(shown: Outing, choice: Choice) {
   skip if running
 
   if await reject_button.confirm(shown.day.plan, choice) {
-    logbook.reject(choice, meant_for: shown.number)
+    logbook.reject(choice, meant_for: shown.id)
   }
 }
 
-action ask_to_close(number: Int) {
+action ask_to_close(id: Int) {
   skip if running
 
   detail = "Today's log will be cleared, so print it first if you need it. The survey stays in "
     + "the plan until you start it over, and a battery that you set aside is taken off the list. "
     + "What the other batteries' flights have shown still counts toward the estimates."
   if await dialog.confirm("Plan the next day?", detail: detail, accept: "Clear and plan") {
-    logbook.close(number)
+    logbook.close(id)
   }
 }
 

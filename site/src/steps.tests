@@ -26,9 +26,13 @@ pub fn rehearse(plan: Plan) -> BrowserTab {
   tab
 }
 
+pub fn wait_until(minute: Int) {
+  wait(1s * (minute * 60 - 9 * 3600 - Clock.now().seconds()).floor_mod(24 * 3600))
+}
+
 // Waits for a minute of the day, and then begins a real day.
 pub fn start_at(tab: BrowserTab, minute: Int) {
-  wait(1s * (minute * 60 - 9 * 3600 - Clock.now().seconds()).floor_mod(24 * 3600))
+  wait_until(minute)
   tab.click("Start the day")
 }
 

@@ -1,7 +1,8 @@
 // A form is left open in one tab, while the pilot goes on in another.
 import test_tabs { BrowserTab, css, open_tab, wait }
 import ../steps {
-  after_eleven, fly_for_real, give_reading, launch, open_small_farm, plan_next_day, start_at,
+  after_eleven, fly_for_real, give_reading, has_covered, launch, open_small_farm, plan_next_day,
+  start_at,
 }
 
 with test_tabs
@@ -146,4 +147,29 @@ test "a question that was left open doesn't wipe out a later day's work" {
     if each(false, true) { plan_next_day(other) }
     expect not is_saved_by(first, "Forget them")
   }
+}
+
+test "a weather form whose day has been put away closes, says so, and leaves the plan calm" {
+  (first, second) = two_tabs()
+  first.click("Weather")
+  plan_next_day(second)
+  first.type("Wind speed m/s", "3")
+  first.click("Save")
+  expect first.count(css("dialog")) == 0
+  expect first.is_visible("That day has been put away in another tab, so nothing was saved.")
+  for tab in [first, second] {
+    expect tab.texts(css("h1, .wind-words")) == ["Plan the day", "calm"]
+  }
+}
+
+test "the survey isn't started over if another tab has begun a day meanwhile" {
+  set_time_limit(120s)
+  first = after_eleven()
+  plan_next_day(first)
+  first.click("Start the survey over")
+  second = open_tab("/")
+  second.click("Start the day")
+  first.click("Forget them")
+  expect first.is_visible("That has been changed in another tab, so nothing was forgotten.")
+  expect has_covered(first, 11) and has_covered(second, 11)
 }

@@ -1,6 +1,7 @@
 import test_tabs { BrowserTab, css, open_tab, wait }
-import ../rules/helpers { begun_farm }
-import ../steps { enter, open_plan, open_small_farm }
+import ../rules/helpers { begun_farm, paddock, small_farm }
+import ../rules/plan { Field, Plan }
+import ../steps { enter, has_covered, open_plan, open_small_farm, plan_next_day, wait_until }
 
 with test_tabs
 
@@ -123,6 +124,18 @@ test "a removed field can be put back where it was" {
   tab.click("Put it back")
   expect tab.texts(css(".plan-row b"))
     == ["Long Acre", "Mill Field", "Brook Meadow", "Church Piece"]
+}
+
+test "a field that's put back after the day has begun waits for the next plan" {
+  orchard = Field { ..paddock, id: 2, name: "Orchard", width: 80, east: -200 }
+  tab = open_plan(Plan { ..small_farm, fields: [paddock, orchard] })
+
+  // The notice with the button would be gone after a wait.
+  wait_until(10 * 60)
+  for button in ["Remove Orchard", "Start the day", "Put it back"] { tab.click(button) }
+  expect has_covered(tab, 0) and tab.texts(css(".field-name")) == ["Paddock"]
+  plan_next_day(tab)
+  expect tab.texts(css(".plan-row b")) == ["Paddock", "Orchard"]
 }
 
 test "a plan with no fields or no batteries says what's missing" {

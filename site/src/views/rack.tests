@@ -199,3 +199,27 @@ test "the plan forecasts a flight on a battery that's unplugged early, and a reh
   for button in ["Unplug A", "Save"] { tab.click(button) }
   expect tab.texts(css(".step h2")) == ["Paddock, strip 1"]
 }
+
+test "a reading that puts a flight right leaves the one in the air as it was launched" {
+  set_time_limit(120s)
+  tab = after_first_landing("Strip 8", 80)
+  launch(tab)
+  card = tab.texts(css(".step"))
+  give_reading(tab, "A", 20)
+  expect used_and_left(tab) == ["80", "20"] and tab.texts(css(".step")) == card
+  expect tab.texts(css(".step h2, .step dd, .step .callout, .step .alert")) == [
+    "Paddock, strips 8–19",
+    "Flying out",
+    "10:17",
+    "From the worst point, it needs 33% to come home with its reserve.",
+  ]
+}
+
+test "once a battery should be full, its card says so, and the page says to read it" {
+  set_time_limit(120s)
+  var tab = come_back_after(after_first_landing("Strip 11 (all of them)", 20), 15m)
+  tab.click("Charge A")
+  tab = come_back_after(tab, 40m)
+  expect tab.texts(css("h1 time")) == ["10:55"] and cards(tab)[..2] == ["≈100%", "Should be full"]
+  expect tab.texts(css(".chores li")) == ["Take battery A off the charger, and read it."]
+}

@@ -1,7 +1,9 @@
 import test_tabs { BrowserTab, css, open_tab, wait }
 import ../rules/helpers { small_farm }
 import ../rules/plan { Battery, Plan }
-import ../steps { come_back_after, fly, launch, open_plan, rehearse, report, start_at, tick_checks }
+import ../steps {
+  come_back_after, fly, give_reading, launch, open_plan, rehearse, report, start_at, tick_checks,
+}
 
 with test_tabs
 
@@ -114,4 +116,21 @@ test "a wind that's entered during a flight revises what it takes to come home" 
 
   enter_southerly(tab, 7)
   expect tab.texts(warnings) == ["The wind is now over the limit. Bring it home."]
+}
+
+test "Undo names each step that it takes back" {
+  set_time_limit(120s)
+  tab = open_plan(small_farm)
+  start_at(tab, 10 * 60)
+  tab.click("Weather")
+  tab.type("Wind speed m/s", "2")
+  tab.click("Save")
+  give_reading(tab, "B", 90)
+  tab.click("Charge B")
+  for step in ["putting a battery on charge", "the battery's reading", "the change of weather"] {
+    tab.click("Undo")
+    expect tab.is_visible("Undid {step}.")
+  }
+
+  expect tab.texts(css(".level, .wind-words")) == ["100%", "100%", "calm"]
 }

@@ -3,9 +3,11 @@ import json
 import test_tabs { BrowserTab, css, open_blank_tab, wait }
 import ../rules/helpers { small_farm }
 import ../rules/outing { Outing }
+import ../rules/plan { Battery, Plan }
 import ../rules/saved { Saved }
 import ../steps {
-  come_back_after, has_covered, launch, offers, open_small_farm, plan_next_day, report, start_at,
+  come_back_after, has_covered, launch, offers, open_plan, open_small_farm, plan_next_day, report,
+  start_at,
 }
 
 with test_tabs
@@ -92,4 +94,39 @@ test "a rehearsal goes on in a new time zone" {
   tab = move_to(steps.rehearse(small_farm), "Australia/Brisbane")
   launch(tab)
   expect tab.count(css(".alert")) == 0 and tab.is_visible("Skip to the landing")
+}
+
+const charge_a = "Check by hand that battery A is cool, then put it on charge."
+
+test "on the ground, a new zone hides the chores and the short flight, but a battery still charges" {
+  set_time_limit(120s)
+  var tab =
+    open_plan(Plan { ..small_farm, batteries: [Battery { ..small_farm.batteries[0], charge: 43 }] })
+  start_at(tab, 10 * 60)
+  expect tab.texts(css(".chores li")) == [charge_a] and tab.is_visible("Make a short flight now")
+
+  tab = move_to(tab, "Asia/Shanghai")
+  expect tab.texts(css(".step h2")) == ["The clock has changed"]
+  expect says_both(tab, "10:00", "09:00") and offers_nothing(tab)
+  expect tab.count(css(".chores, .is-due, .bar")) == 0
+  tab.click("Charge A")
+
+  tab = move_to(tab, "Asia/Tokyo")
+  expect tab.count(css(".alert")) == 0
+  expect tab.texts(css(".reason, .step .hint")) == [
+    "The next flight should be at about 10:28, on battery A.",
+    "Coming up: Paddock, strips 1–11.",
+  ]
+}
+
+test "during a flight, a new zone hides the verdict, and leaves the chores" {
+  batteries = [Battery { ..small_farm.batteries[0], charge: 90 }, small_farm.batteries[1]]
+  var tab = open_plan(Plan { ..small_farm, batteries: batteries[..] })
+  start_at(tab, 10 * 60)
+  expect offers(tab, "B", "1–11")
+  launch(tab)
+
+  tab = move_to(tab, "Asia/Shanghai")
+  expect tab.has_text(css(".step .alert"), "This flight's times can't be trusted.")
+  expect tab.count(css(".verdict")) == 0 and tab.texts(css(".chores li")) == [charge_a]
 }

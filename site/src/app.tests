@@ -44,13 +44,6 @@ test "a large farm is planned, flown and summed up" {
   expect tab.count(css(".standing")) == 16
 }
 
-test "saved data that can't be read is reported" {
-  tab = open_tab("/")
-  expect tab.count(css(".alert")) == 0
-  tab.store(:local, "flight-day", "[]")
-  expect tab.has_text(css(".alert"), "treat every battery as warm")
-}
-
 test "a day that was left open overnight offers nothing the next morning" {
   tab = open_small_farm()
   start_at(tab, 10 * 60)

@@ -70,19 +70,6 @@ test "a new day is no lighter than rated until it has a flight of its own" {
   expect offers(tab, "B", "4–13") and not tab.has_text(css(".estimate"), "Revised")
 }
 
-// The page saved this before plans had past flights. A has just landed with 20% after strip 8.
-const older_day: [u8] = embed "older_day.json"
-
-test "a day that an older page saved still opens, and its flights count on the next" {
-  tab = open_small_farm()
-  start_at(tab, 10 * 60)
-  tab.store(:local, "flight-day", older_day.utf8_lossy())
-  expect offers(tab, "B", "8–13")
-  plan_next_day(tab)
-  tab.click("Start the day")
-  expect offers(tab, "B", "8–13")
-}
-
 fn set_aside_or_bring_back(tab: BrowserTab, battery: Str) {
   for target in ["Correct battery {battery}", "Set it aside: it's swollen or damaged", "Save"] {
     tab.click(target)

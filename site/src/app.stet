@@ -41,7 +41,7 @@ view Page() {
   <header id="masthead" class="masthead">
     <span class="title"><Icon name={icons.drone}/>"Survey Flight Day"</span>
     if store.outing is some(outing) and outing.is_rehearsal() and not outing.is_over {
-      <button class="small" on.click={logbook.close(outing.id)}>"Stop rehearsing"</button>
+      <button class="small" on.click={logbook.close(outing)}>"Stop rehearsing"</button>
     }
   </header>
   <main>

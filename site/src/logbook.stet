@@ -2,7 +2,6 @@
 import extra/undo
 import widgets/toasts
 import ./rules/correction { Correction }
-import ./rules/day { Refusal }
 import ./rules/flight { Launch, Report }
 import ./rules/outing { Deed, Outing }
 import ./rules/plan { Percent, Seconds, Weather }
@@ -50,18 +49,11 @@ pub fn begin_real_day() {
   store.change(saved => saved.begin_real_day(id, moment, offset))
 }
 
-// The clock is read again here, since a phone that has been asleep hasn't been ticking. A deed
-// that's `meant_for` the outing with some id is refused if another tab has put that away.
-fn record(deed: Deed, meant_for: Int? = none) {
+// The clock is read again here, since a phone that has been asleep hasn't been ticking.
+fn record(deed: Deed) {
   read_clock()
   (moment, offset, ahead) = (@wall_clock, @utc_offset, @lead)
-  before = store.change(saved => {
-    if meant_for is not none and saved.outing?.id != meant_for { fail Refusal.stale_rejection }
-    saved.record(deed, moment, offset, ahead)
-  }) catch refusal {
-    return toasts.show(explain(refusal), kind: :error)
-  }
-
+  before = store.attempt(saved => saved.record(deed, moment, offset, ahead)) else return
   @lead = 0
   @history.record(before)
 }
@@ -74,9 +66,7 @@ pub fn undo_step() {
 
   read_clock()
   moment = @wall_clock
-  store.change(saved => saved.undo(outing, moment)) catch refusal {
-    return toasts.show(explain(refusal), kind: :error)
-  }
+  if store.attempt(saved => saved.undo(outing, moment)) is none { return }
 
   @lead = 0
   if not @is_rehearsal and was_flying is some(battery) and outing.day.airborne is none {
@@ -97,24 +87,6 @@ pub fn start_afresh() {
   @history.clear()
 }
 
-table explain(refusal: Refusal) -> Str {
-  :not_offered       => "That flight no longer fits, so don't take off. Look at the new one first."
-  :not_flying        => "That landing has been recorded already."
-  :impossible_report => "That report doesn't match the flight."
-  :not_on_shelf      => "That battery isn't on the shelf."
-  :still_warm        => "That battery hasn't cooled yet."
-  :no_free_bay       => "The charger has no free bay."
-  :in_the_air        => "Record the landing first."
-  :another_day       => "That step was part of another day."
-  :not_a_rehearsal   => "Only a rehearsal can skip ahead."
-  :not_over          => "The day has been taken up again, so it wasn't cleared."
-  :stale_rejection   => "That has been changed in another tab, so nothing was rejected."
-  :stale_correction  => "That flight has been changed in another tab, so it wasn't corrected."
-  :stale_form        => "That has been changed in another tab, so nothing was saved."
-  :put_away          => "That day has been put away in another tab, so nothing was saved."
-  :wrong_clock       => "This device's clock has been changed, so don't take off."
-}
-
 pub fn launch(shown: Launch) { record(:launch(shown)) }
 
 pub fn land(report: Report) { record(:land(report)) }
@@ -130,8 +102,10 @@ pub fn shelve(battery: Size, charge: Percent, is_fit: Bool, shown: Outing) {
 
 pub fn set_weather(weather: Weather, shown: Outing) { record(:set_weather(weather, shown)) }
 
-pub fn reject(choice: Choice, meant_for: Int? = none) {
-  record(:reject(choice), meant_for: meant_for)
+pub fn reject(choice: Choice) { record(:reject(choice)) }
+
+pub fn confirm_rejection(choice: Choice, shown: Outing) {
+  record(:confirm_rejection(choice, shown))
 }
 
 // Choosing the strip that's recorded already isn't a step, so it leaves nothing to undo.
@@ -158,15 +132,7 @@ pub fn reopen() {
   store.change(saved => saved.reopen())
 }
 
-// Puts the outing with this id away, and goes back to the plan. Another tab may have begun the
-// next one while the pilot was being asked.
-pub fn close(id: Int) {
-  store.change(saved => {
-    if saved.outing is some(current) and current.id != id { fail Refusal.put_away }
-    saved.close()
-  }) catch refusal {
-    return toasts.show(explain(refusal), kind: :error)
-  }
-
-  start_afresh()
+// Puts the outing away, and goes back to the plan.
+pub fn close(shown: Outing) {
+  if store.attempt(saved => saved.close(shown)) is not none { start_afresh() }
 }

@@ -2,10 +2,11 @@
 import storage
 import widgets/toasts
 import ./logbook
-import ./rules/edits { Clash }
+import ./rules/edits
 import ./rules/example
 import ./rules/ground
 import ./rules/plan { Battery, Field, PastFlight, Plan }
+import ./rules/refusal { Refusal }
 import ./rules/rejection { Choice }
 import ./rules/saved { Saved }
 
@@ -16,9 +17,14 @@ pub live plan = @slot.value.plan
 pub live outing = @slot.value.outing
 pub live is_unreadable = @slot.is_unreadable
 
-// Nothing is saved if the step fails.
-pub fn change<R: Owned, E>(step: pure fn(edit Saved) -> R fails E) -> R fails E {
-  @slot.change(step)
+pub fn change(step: pure fn(edit Saved)) { @slot.change(step) }
+
+// If the step is refused, this saves nothing, tells the pilot why, and returns none.
+pub fn attempt<R: Owned>(step: pure fn(edit Saved) -> R fails Refusal) -> ignorable R? {
+  @slot.change(step) catch refusal {
+    toasts.show(refusal.notice, kind: :error)
+    return none
+  }
 }
 
 pub fn change_plan(alter: pure fn(edit Plan)) { @slot.change(it => it.change_plan(alter)) }
@@ -60,18 +66,8 @@ pub fn save_battery(shown: Battery, entered: Battery) -> Bool {
   try_edit(plan => edits.change_battery(edit plan, shown, entered))
 }
 
-fn try_edit(alter: pure fn(edit Plan) fails Clash) -> ignorable Bool {
-  @slot.change(it => it.change_plan(alter)) catch clash {
-    toasts.show(explain(clash), kind: :error)
-    return false
-  }
-
-  true
-}
-
-table explain(clash: Clash) -> Str {
-  :changed_elsewhere => "That has been changed in another tab. Cancel, and open it again."
-  :name_taken        => "Another one has that name now."
+fn try_edit(alter: pure fn(edit Plan) fails Refusal) -> ignorable Bool {
+  attempt(it => it.change_plan(alter)) is not none
 }
 
 pub action remove_field(field: Field) {
@@ -94,24 +90,8 @@ pub action remove_battery(battery: Battery) {
   }
 }
 
-pub fn forget_flights(shown: PastFlight) {
-  @slot.change(it => it.forget_flights(shown)) catch _ {
-    toasts.show("That has been changed in another tab, so nothing was forgotten.", kind: :error)
-  }
-}
+pub fn forget_flights(shown: PastFlight) { attempt(it => it.forget_flights(shown)) }
 
-// A day that another tab has begun meanwhile would bring its own coverage back.
-pub fn start_over(shown: [Field]) {
-  @slot.change(it => {
-    if it.outing is not none { fail Clash.changed_elsewhere }
-    it.change_plan(plan => edits.start_over(edit plan, shown))
-  }) catch _ {
-    toasts.show("That has been changed in another tab, so nothing was forgotten.", kind: :error)
-  }
-}
+pub fn start_over(shown: [Field]) { attempt(it => it.start_over(shown)) }
 
-pub fn reject_in_plan(choice: Choice) {
-  @slot.change(it => it.reject_in_plan(choice)) catch _ {
-    toasts.show("That has been changed in another tab, so nothing was rejected.", kind: :error)
-  }
-}
+pub fn reject_in_plan(choice: Choice) { attempt(it => it.reject_in_plan(choice)) }

@@ -6,6 +6,7 @@ import ./flight { Report }
 import ./helpers { reading, small_farm }
 import ./outing { Deed }
 import ./plan { Battery }
+import ./refusal { Refusal }
 import ./saved { Saved }
 
 type Which = Int where 0 <= it <= 2
@@ -119,7 +120,7 @@ fn Pilot.check(self) {
     var today = @today()
     noted = @noted(battery.id)
     if @clock.seconds() < noted.cool_at {
-      expect today.put_on_charge(position) fails day.Refusal.still_warm
+      expect today.put_on_charge(position) fails Refusal.still_warm
     } else if noted.landed_at == 0 or not @has_shortened_cooling {
       // A cooling time that's shortened and then made longer again errs toward waiting.
       expect today.put_on_charge(position) succeeds
@@ -142,7 +143,7 @@ test "a battery is cool just when it is, and every one whose name it took would 
     }
 
     pilot.saved.end_day()
-    pilot.saved.close()
+    helpers.close(edit pilot.saved)
     for change in round.edits { pilot.change_plan(change) }
     pilot.clock += 1m * Int(round.minutes % 9)
   }

@@ -1,6 +1,7 @@
 import json
-import ./day { Day, Refusal }
+import ./day { Day }
 import ./helpers { begun_farm, correct, fly, nine_o_clock, reject, small_farm }
+import ./refusal { Refusal }
 
 // In a picture of the field, # is a covered strip, x one that's drawn as rejected, and . any other.
 fn picture(today: Day) -> Text {

@@ -7,27 +7,11 @@ import ./history
 import ./pace { Pace }
 import ./pack { Pack }
 import ./plan { Percent, Plan, Seconds, Weather }
+import ./refusal { Refusal }
 import ./rejection { Choice, Rejection }
 import ./route { Course }
 import ./sortie { Limits, Sortie }
 import ./strips { Strips }
-
-pub type Refusal =
-  | not_offered
-  | not_flying
-  | impossible_report
-  | not_on_shelf
-  | still_warm
-  | no_free_bay
-  | in_the_air
-  | another_day
-  | not_a_rehearsal
-  | not_over
-  | stale_rejection
-  | stale_correction
-  | stale_form
-  | put_away
-  | wrong_clock
 
 // A time that a battery spent on the charger, which is over.
 pub data Charge { battery: Size, from: Seconds, until: Seconds }

@@ -144,7 +144,7 @@ fn Pilot.change_plan(edit self, change: Edit) {
       @saved.begin_rehearsal(2)
       @check()
       _ = @fly(trip)
-      @saved.close()
+      helpers.close(edit @saved)
     }
     :rate(position, minutes) => {
       shown = copy @saved.plan.batteries.get(position) else return
@@ -191,7 +191,7 @@ fn Pilot.make(edit self, move: Move) {
     }
     :next_day(change, is_next_date) => {
       @saved.end_day()
-      @saved.close()
+      helpers.close(edit @saved)
       @day += 1
       @change_plan(change)
       if is_next_date { @clock = Moment.from_seconds((20_000 + @day) * 24 * 3600) }

@@ -1,9 +1,8 @@
 // The pilot's changes to the plan's fields and batteries.
 import unicode
 import ./plan { Battery, Earlier, Field, Plan }
+import ./refusal { Refusal }
 import ./rejection { Choice }
-
-pub type Clash = changed_elsewhere | name_taken
 
 // Two names that look alike would let the pilot pick up the wrong battery, or fly the wrong field.
 pub fn can_name_field(plan: Plan, id: Int, name: Str) -> Bool {
@@ -18,14 +17,14 @@ fn are_alike(a: Str, b: Str) -> Bool { unicode.name_key(a) == unicode.name_key(b
 
 // Adds a new field at the end, or puts a removed one back at `position`.
 pub fn add_field(edit plan: Plan, field: Field, position: Size? = none) {
-  if plan.fields.any(it => it.id == field.id) { fail Clash.changed_elsewhere }
-  if not can_name_field(plan, field.id, field.name) { fail Clash.name_taken }
+  if plan.fields.any(it => it.id == field.id) { fail Refusal.stale_edit }
+  if not can_name_field(plan, field.id, field.name) { fail Refusal.name_taken }
   plan.fields.insert(min(position else plan.fields.size, plan.fields.size), field)
 }
 
 pub fn add_battery(edit plan: Plan, battery: Battery, position: Size? = none) {
-  if plan.batteries.any(it => it.id == battery.id) { fail Clash.changed_elsewhere }
-  if not can_name_battery(plan, battery.id, battery.name) { fail Clash.name_taken }
+  if plan.batteries.any(it => it.id == battery.id) { fail Refusal.stale_edit }
+  if not can_name_battery(plan, battery.id, battery.name) { fail Refusal.name_taken }
   at = min(position else plan.batteries.size, plan.batteries.size)
   plan.batteries.insert(at, with_cooling_of_namesakes(battery, plan.departed))
 }
@@ -59,8 +58,8 @@ pub fn change_field(edit plan: Plan, shown: Field, entered: Field) {
   claim succeeds
     == ((old plan.fields).has(shown) and can_name_field(old plan, shown.id, entered.name))
 
-  at = plan.fields.find(shown) else fail Clash.changed_elsewhere
-  if not can_name_field(plan, shown.id, entered.name) { fail Clash.name_taken }
+  at = plan.fields.find(shown) else fail Refusal.stale_edit
+  if not can_name_field(plan, shown.id, entered.name) { fail Refusal.name_taken }
   plan.fields[at] = Field { ..entered, id: shown.id, earlier: shown.earlier }
 }
 
@@ -68,8 +67,8 @@ pub fn change_battery(edit plan: Plan, shown: Battery, entered: Battery) {
   claim succeeds
     == ((old plan.batteries).has(shown) and can_name_battery(old plan, shown.id, entered.name))
 
-  at = plan.batteries.find(shown) else fail Clash.changed_elsewhere
-  if not can_name_battery(plan, shown.id, entered.name) { fail Clash.name_taken }
+  at = plan.batteries.find(shown) else fail Refusal.stale_edit
+  if not can_name_battery(plan, shown.id, entered.name) { fail Refusal.name_taken }
   changed = Battery {
     ..shown,
     name: entered.name,
@@ -101,13 +100,13 @@ pub fn start_over(edit plan: Plan, shown: [Field]) {
       or shown.any(seen => seen.id == field.id and seen.earlier == field.earlier)
   })
 
-  if not is_as_shown { fail Clash.changed_elsewhere }
+  if not is_as_shown { fail Refusal.stale_forgetting }
   for edit field in plan.fields { field.earlier = none }
 }
 
 pub fn reject(edit plan: Plan, choice: Choice) {
-  at = plan.fields.find_where(it => it.id == choice.field_id) else fail Clash.changed_elsewhere
-  if plan.strips(at) != choice.shown { fail Clash.changed_elsewhere }
+  at = plan.fields.find_where(it => it.id == choice.field_id) else fail Refusal.stale_rejection
+  if plan.strips(at) != choice.shown { fail Refusal.stale_rejection }
 
   strips = choice.shown.after_rejecting(choice.first, choice.end)
   plan.fields[at].earlier = Earlier {

@@ -239,7 +239,7 @@ fn Pilot.change_plan(edit self, change: Edit) {
       real = copy @notebook
       @saved.begin_rehearsal(2)
       @make(:reject_and_fly(range, trip))
-      @saved.close()
+      helpers.close(edit @saved)
       @notebook = real
     }
     :start_over => {
@@ -270,7 +270,7 @@ fn Pilot.make(edit self, move: Move) {
     }
     :next_day(change) => {
       @saved.end_day()
-      @saved.close()
+      helpers.close(edit @saved)
       @day += 1
 
       // Of an earlier day's strips, only those that it covered count.

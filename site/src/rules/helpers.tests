@@ -81,3 +81,8 @@ pub fn correct(edit today: Day, number: Size, last: Size) {
 pub fn reading(kept: Saved, battery: Size, charge: Percent, is_fit: Bool = true) -> Deed {
   :shelve(battery, charge, is_fit, kept.outing else panic("no day is under way"))
 }
+
+// Puts away whatever is under way.
+pub fn close(edit kept: Saved) {
+  kept.close(copy kept.outing else panic("no day is under way"))
+}

@@ -1,6 +1,6 @@
 import ./coverage
-import ./day { Refusal }
 import ./helpers { begun_farm, fly, nine_o_clock, paddock, small_farm }
+import ./refusal { Refusal }
 
 const midnight = 1_800_000_000
 

@@ -1,17 +1,18 @@
 // A day that's under way, and the clock that it goes by.
 import json { Json }
 import ./correction { Correction }
-import ./day { Day, Refusal }
+import ./day { Day }
 import ./flight { Flight, Launch, Report }
 import ./forecast
 import ./plan { Percent, Seconds, Weather }
+import ./refusal { Refusal }
 import ./rejection { Choice }
 
 // A real day counts its seconds from `midnight`. A rehearsal's clock moves only when it's told to.
 pub type Timing = rehearsal | real(midnight: Moment)
 
-// What the pilot can record. A reading and the weather come from a form, which opened on the outing
-// as it was `shown`. The last two are only for a rehearsal.
+// What the pilot can record. A deed from a form or a question that outlasts its screen has the
+// outing as it was `shown` when that opened. The last two are only for a rehearsal.
 pub type Deed =
   | launch(Launch)
   | land(Report)
@@ -19,6 +20,7 @@ pub type Deed =
   | shelve(battery: Size, charge: Percent, is_fit: Bool, shown: Outing)
   | set_weather(Weather, shown: Outing)
   | reject(Choice)
+  | confirm_rejection(Choice, shown: Outing)
   | correct(Correction)
   | skip_to(Seconds)
   | play_out
@@ -91,7 +93,10 @@ pub fn Outing.record(edit self, deed: Deed, wall_clock: Moment, lead: Seconds) -
   }
 
   claim if succeeds { @has_just_the_entries_of(old self, deed) }
-  claim if succeeds and deed is :reject(choice) { @day.has_rejected(choice, old @day) }
+  claim if succeeds and deed is :reject(choice) | :confirm_rejection(choice, _) {
+    @day.has_rejected(choice, old @day)
+  }
+
   claim if succeeds and deed is :correct(fix) { @day.has_corrected(fix, old @day) }
   claim if succeeds { @has_replaced_nothing_newer(old self, deed) }
 
@@ -124,7 +129,7 @@ pub fn Outing.record(edit self, deed: Deed, wall_clock: Moment, lead: Seconds) -
       @admit_form(:weather, shown)
       @day.set_weather(weather)
     }
-    :reject(choice) => @day.reject(choice)
+    :reject(choice) | :confirm_rejection(choice, _) => @day.reject(choice)
     :correct(fix) => @day.correct(fix)
     :skip_to(time) => @day.advance_to(time)
     :play_out => @day = forecast.forecast(@day).day
@@ -135,8 +140,7 @@ pub fn Outing.record(edit self, deed: Deed, wall_clock: Moment, lead: Seconds) -
 }
 
 fn Outing.admit_form(edit self, topic: Topic, shown: Outing) {
-  if @id != shown.id { fail Refusal.put_away }
-  if not @is_as_shown(topic, shown) { fail Refusal.stale_form }
+  if not @is_as_shown(topic, shown) { fail Refusal.stale_entry }
   @entries.push(topic)
 }
 
@@ -152,15 +156,15 @@ fn Outing.is_as_shown(self, topic: Topic, shown: Outing) -> Bool {
 fn Outing.entries_on(self, topic: Topic) -> Size { @entries.count(it => it == topic) }
 
 table name_of(deed: Deed) -> Str {
-  :launch(_)          => "the launch"
-  :land(_)            => "the landing"
-  :put_on_charge(_)   => "putting a battery on charge"
-  :shelve(_, _, _, _) => "the battery's reading"
-  :set_weather(_, _)  => "the change of weather"
-  :reject(_)          => "the rejection"
-  :correct(_)         => "the correction"
-  :skip_to(_)         => "the wait"
-  :play_out           => "playing out the rest"
+  :launch(_)                             => "the launch"
+  :land(_)                               => "the landing"
+  :put_on_charge(_)                      => "putting a battery on charge"
+  :shelve(_, _, _, _)                    => "the battery's reading"
+  :set_weather(_, _)                     => "the change of weather"
+  :reject(_) or :confirm_rejection(_, _) => "the rejection"
+  :correct(_)                            => "the correction"
+  :skip_to(_)                            => "the wait"
+  :play_out                              => "playing out the rest"
 }
 
 // Undo. A rehearsal goes back in time as well, since nothing was really flown.

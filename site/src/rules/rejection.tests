@@ -1,7 +1,7 @@
 import json
-import ./day { Day, Refusal }
-import ./edits { Clash }
+import ./day { Day }
 import ./helpers { begun_farm, fly, has_covered_first, nine_o_clock, reject, small_farm }
+import ./refusal { Refusal }
 import ./saved { Saved }
 
 const eleven = Strips { count: 20, reached: 11 }
@@ -47,9 +47,9 @@ test "strips are rejected in the plan only as they were shown, and with no day u
   var kept = Saved(begun_farm(11, []))
   choice = choose(1, eleven, 5, 7)
   kept.begin_rehearsal(1)
-  expect kept.reject_in_plan(choice) fails Clash.changed_elsewhere
-  kept.close()
+  expect kept.reject_in_plan(choice) fails Refusal.stale_rejection
+  helpers.close(edit kept)
   kept.reject_in_plan(choice)
   expect kept.plan == begun_farm(11, [5, 6, 7])
-  expect kept.reject_in_plan(choice) fails Clash.changed_elsewhere
+  expect kept.reject_in_plan(choice) fails Refusal.stale_rejection
 }

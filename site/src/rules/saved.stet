@@ -1,12 +1,19 @@
 // All that the page keeps. Only the methods here can change it, so the claims below cover each step
 // of a real day, from the plan that it begins with to the one that it leaves.
+//
+// Another tab may get here first while a form or a question is open. So a form keeps what it was
+// `shown`, and hands that to its step. The step checks that it's on the same day, by
+// `check_outing`. Then the rule that makes the change compares `shown` with what's there now, and
+// fails with one of the `stale_` refusals. The page checks nothing itself, and runs the step by
+// `store.attempt`.
 import json { Json }
-import ./day { Day, Refusal }
-import ./edits { Clash }
+import ./day { Day }
+import ./edits
 import ./history
 import ./next_day
 import ./outing { Deed, Outing }
 import ./plan { Field, PastFlight, Plan, Seconds }
+import ./refusal { Refusal }
 import ./rejection { Choice }
 
 pub type Saved { pub readonly plan: Plan, pub readonly outing: Outing? = none }
@@ -26,7 +33,7 @@ pub type Saved { pub readonly plan: Plan, pub readonly outing: Outing? = none }
   }
   // It's put away only with the aircraft down, and then leaves them in the plan, with its flights
   // and its last weather. Nothing else changes the plan but the pilot, so a rehearsal doesn't.
-  claim every method except [change_plan, forget_flights, reject_in_plan] {
+  claim every method except [change_plan, forget_flights, start_over, reject_in_plan] {
     if old @outing is some(ended) and ended.timing is :real(midnight) and @outing is none {
       ended.day.airborne is none
         and next_day.keeps_batteries(ended.day, midnight.seconds(), @plan)
@@ -43,6 +50,12 @@ pub Saved is Json
 
 pub fn Saved.new(plan: Plan) -> Saved { Saved { plan } }
 
+// A step is only for the outing that it was asked about. An `id` of none is for the plan, since a
+// day that has begun meanwhile would put its own coverage and flights over the change.
+fn Saved.check_outing(self, id: Int?, refusal: Refusal) {
+  if @outing?.id != id { fail refusal }
+}
+
 pub fn Saved.change_plan<E>(edit self, change: pure fn(edit Plan) fails E) fails E {
   claim @outing == old @outing
   claim edits.keeps_what_was_flown(old @plan, @plan)
@@ -54,8 +67,7 @@ pub fn Saved.change_plan<E>(edit self, change: pure fn(edit Plan) fails E) fails
   change(edit @plan)
 }
 
-// Forgets every flight of the battery whose last one the pilot was `shown`. Another tab may have
-// begun a day on them, or flown more, while the pilot was being asked.
+// Forgets every flight of the battery whose last one the pilot was `shown`.
 pub fn Saved.forget_flights(edit self, shown: PastFlight) {
   spec before = old @plan.past_flights
   claim succeeds == (old @outing is none and history.last_of(before, shown.battery_id) == shown)
@@ -67,14 +79,30 @@ pub fn Saved.forget_flights(edit self, shown: PastFlight) {
 
   claim @outing == old @outing and @plan == Plan { ..old @plan, past_flights: @plan.past_flights }
 
-  if @outing is not none or history.last_of(@plan.past_flights, shown.battery_id) != shown {
-    fail Clash.changed_elsewhere
+  @check_outing(none, :stale_forgetting)
+  if history.last_of(@plan.past_flights, shown.battery_id) != shown {
+    fail Refusal.stale_forgetting
   }
 
   @plan.past_flights.retain(it => it.battery_id != shown.battery_id)
 }
 
-// A day that another tab has begun meanwhile would put its own coverage over the rejection.
+// Forgets the coverage of the fields that the pilot was `shown`.
+pub fn Saved.start_over(edit self, shown: [Field]) {
+  spec before = old @plan
+  claim if old @outing is not none { fails }
+  claim @outing == old @outing and @plan == Plan { ..before, fields: @plan.fields }
+  claim if succeeds {
+    @plan.fields.size == before.fields.size
+      and every at, field in @plan.fields { field == Field { ..before.fields[at], earlier: none } }
+  } else {
+    @plan == before
+  }
+
+  @check_outing(none, :stale_forgetting)
+  edits.start_over(edit @plan, shown)
+}
+
 pub fn Saved.reject_in_plan(edit self, choice: Choice) {
   spec before = old @plan
   spec position = before.fields.find_where(it => it.id == choice.field_id)
@@ -92,7 +120,7 @@ pub fn Saved.reject_in_plan(edit self, choice: Choice) {
     @plan == before
   }
 
-  if @outing is not none { fail Clash.changed_elsewhere }
+  @check_outing(none, :stale_rejection)
   edits.reject(edit @plan, choice)
 }
 
@@ -154,12 +182,22 @@ pub fn Saved.record(
     if is_behind or is_elsewhere { fails }
   }
 
-  claim if succeeds and deed is :reject(choice) and old @outing is some(before) {
-    @outing is some(after) and after.day.has_rejected(choice, before.day)
+  claim if succeeds and deed is :reject(choice) | :confirm_rejection(choice, _) {
+    old @outing is some(before)
+      and @outing is some(after)
+      and after.day.has_rejected(choice, before.day)
   }
+
+  claim if succeeds and deed is :confirm_rejection(_, shown) { old @outing?.id == shown.id }
 
   claim if succeeds and deed is :correct(fix) and old @outing is some(before) {
     @outing is some(after) and after.day.has_corrected(fix, before.day)
+  }
+
+  match deed {
+    :shelve(_, _, _, shown) | :set_weather(_, shown) => @check_outing(shown.id, :put_away)
+    :confirm_rejection(_, shown) => @check_outing(shown.id, :stale_rejection)
+    else => {}
   }
 
   if edit @outing is some(current) {
@@ -189,14 +227,15 @@ pub fn Saved.reopen(edit self) {
   if edit @outing is some(current) { current.is_over = false }
 }
 
-// Puts the day away. Another tab may have taken it up again while the pilot was being asked.
-pub fn Saved.close(edit self) {
+// Puts the `shown` outing away, unless another tab has done that already, or has taken it up again.
+pub fn Saved.close(edit self, shown: Outing) {
   claim fails
     == (old @outing is some(it)
-      and it.timing is :real(_)
-      and not (it.is_over and it.day.airborne is none))
+      and (it.id != shown.id
+        or (it.timing is :real(_) and not (it.is_over and it.day.airborne is none))))
   claim if succeeds { @outing is none }
 
+  if @outing is not none { @check_outing(shown.id, :put_away) }
   if @outing is some(closed) and closed.timing is :real(midnight) {
     if not closed.is_over or closed.day.airborne is not none { fail Refusal.not_over }
     next_day.carry_over(closed.day, midnight.seconds(), edit @plan)

@@ -106,7 +106,7 @@ fn Pilot.make(edit self, move: Move) {
     }
     :plan_next_day(utc_offset, more_cooling) => if today.airborne is none {
       @saved.end_day()
-      @saved.close()
+      helpers.close(edit @saved)
       @saved.change_plan(plan => plan.gear.cooling_minutes += more_cooling % 5)
       @utc_offset = Int(utc_offset) * 5
       @saved.begin_real_day(1, @clock, @utc_offset)
@@ -164,7 +164,7 @@ test "a longer cooling time applies to a battery that has already landed, and on
   var pilot = Pilot()
   for move in [Move.launch(0), :wait(9), :land(4, 34)] { pilot.make(move) }
   pilot.saved.end_day()
-  pilot.saved.close()
+  helpers.close(edit pilot.saved)
   pilot.saved.change_plan(plan => plan.gear.cooling_minutes = 30)
   pilot.saved.begin_real_day(1, pilot.clock, 0)
   expect pilot.today().packs[0].cool_at - pilot.today().now == 30 * 60
@@ -176,7 +176,7 @@ test "a day that's under way is neither replaced nor put away" {
   before = copy pilot.saved
   pilot.saved.begin_rehearsal(2)
   pilot.saved.begin_real_day(1, pilot.clock + 1h, 0)
-  expect pilot.saved.close() fails Refusal.not_over
+  expect helpers.close(edit pilot.saved) fails Refusal.not_over
   expect pilot.saved == before
 }
 
@@ -184,7 +184,7 @@ test "a shorter cooling time doesn't cool a battery that has already landed" {
   var pilot = Pilot()
   for move in [Move.launch(0), :wait(9), :land(4, 34)] { pilot.make(move) }
   pilot.saved.end_day()
-  pilot.saved.close()
+  helpers.close(edit pilot.saved)
   pilot.saved.change_plan(plan => plan.gear.cooling_minutes = 5)
   pilot.saved.begin_real_day(1, pilot.clock, 0)
   expect pilot.today().packs[0].cool_at - pilot.today().now == 15 * 60
@@ -203,4 +203,28 @@ test "a launch is refused just if the clock is over a minute behind, or is in an
   } else {
     expect kept.record(deed, start - behind, began_in + moved_by, 0) fails Refusal.wrong_clock
   }
+}
+
+test "a step that was asked about an earlier day is refused, with its own notice" {
+  var kept = Saved(helpers.begun_farm(11, []))
+  kept.begin_rehearsal(1)
+  shown = copy kept.outing else panic("no day is under way")
+  choice = rejection.choose(1, shown.day.strips(0), 5, 7)
+  kept.close(shown)
+  is_another_begun = each(false, true)
+  if is_another_begun { kept.begin_rehearsal(2) }
+
+  (before, clock) = (copy kept, Moment.from_seconds(0))
+  expect kept.record(:set_weather(small_farm.weather, shown), clock, 0, 0) fails Refusal.put_away
+  expect kept.record(:shelve(0, 50, true, shown), clock, 0, 0) fails Refusal.put_away
+  expect kept.record(:confirm_rejection(choice, shown), clock, 0, 0) fails Refusal.stale_rejection
+  if is_another_begun {
+    expect kept.close(shown) fails Refusal.put_away
+    expect kept.start_over(before.plan.fields) fails Refusal.stale_forgetting
+  } else {
+    expect kept.close(shown) succeeds
+    expect kept.record(:reject(choice), clock, 0, 0) fails Refusal.put_away
+  }
+
+  expect kept == before
 }

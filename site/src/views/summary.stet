@@ -37,11 +37,11 @@ pub view Summary(outing: Outing) {
       <button class="ghost" on.click={Window.print()}><Icon name={icons.printer}/>"Print"</button>
       if outing.is_rehearsal() {
         // This is where "End the day" was, so it would hear the second half of a double click.
-        <button class="primary" on.click={if event.click_count < 2 { logbook.close(outing.id) }}>
+        <button class="primary" on.click={if event.click_count < 2 { logbook.close(outing) }}>
           "Back to the plan"
         </button>
       } else {
-        <button class="primary" on.click={ask_to_close(outing.id)}>"Plan the next day"</button>
+        <button class="primary" on.click={ask_to_close(outing)}>"Plan the next day"</button>
       }
     </div>
   </div>
@@ -79,18 +79,18 @@ action ask_to_reject(shown: Outing, choice: Choice) {
   skip if running
 
   if await reject_button.confirm(shown.day.plan, choice) {
-    logbook.reject(choice, meant_for: shown.id)
+    logbook.confirm_rejection(choice, shown)
   }
 }
 
-action ask_to_close(id: Int) {
+action ask_to_close(shown: Outing) {
   skip if running
 
   detail = "Today's log will be cleared, so print it first if you need it. The survey stays in "
     + "the plan until you start it over, and a battery that you set aside is taken off the list. "
     + "What the other batteries' flights have shown still counts toward the estimates."
   if await dialog.confirm("Plan the next day?", detail: detail, accept: "Clear and plan") {
-    logbook.close(id)
+    logbook.close(shown)
   }
 }
 

@@ -20,15 +20,15 @@ const config = site.Config {
 
 // A step goes by the clock as it is, and not by its last tick, which may be from before a phone
 // slept.
-claim before Saved.record(_, _, time, utc_offset, _) {
-  Clock.now returned time and Window.utc_offset_minutes returned utc_offset
+claim before Saved.record(_, _, clock, _) {
+  Clock.now returned clock.moment and Window.utc_offset_minutes returned clock.utc_offset_minutes
 }
 
-claim before Saved.begin_real_day(_, _, time, utc_offset) {
-  Clock.now returned time and Window.utc_offset_minutes returned utc_offset
+claim before Saved.begin_real_day(_, _, clock) {
+  Clock.now returned clock.moment and Window.utc_offset_minutes returned clock.utc_offset_minutes
 }
 
-claim before Saved.undo(_, _, time) { Clock.now returned time }
+claim before Saved.undo(_, _, clock) { Clock.now returned clock.moment }
 
 view Page() {
   // Each screen opens at its top, wherever the last one was left.

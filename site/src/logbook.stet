@@ -2,30 +2,35 @@
 import extra/undo
 import widgets/toasts
 import ./rules/correction { Correction }
+import ./rules/device_clock { DeviceClock }
 import ./rules/flight { Launch, Report }
 import ./rules/outing { Deed, Outing }
 import ./rules/plan { Percent, Seconds, Weather }
 import ./rules/rejection { Choice }
 import ./store
 
-var wall_clock = Clock.now()
-var utc_offset = Window.utc_offset_minutes()
+var last_tick = device_time()
 var lead: Seconds = 0
 var history = undo.History<Outing>.new(max_steps: 50)
 
 pub live can_undo = @history.can_undo()
 pub live is_rehearsal = store.outing?.is_rehearsal() else false
 
-pub live today = store.outing.map(outing => outing.day_at(outing.time(@wall_clock, @lead)))
-pub live clock_slip = store.outing?.clock_slip(@wall_clock, @utc_offset)
+pub live today = store.outing.map(outing => outing.day_at(outing.time(@last_tick, lead: @lead)))
+pub live clock_slip = store.outing?.clock_slip(@last_tick)
 
 // The map and the forecast are costly to work out, so they follow the clock only by the minute.
 live minute = (@today?.now else 0) / 60
 pub live this_minute = store.outing?.day_at(@minute * 60)
 
-fn read_clock() {
-  @wall_clock = Clock.now()
-  @utc_offset = Window.utc_offset_minutes()
+fn device_time() -> DeviceClock {
+  DeviceClock { moment: Clock.now(), utc_offset_minutes: Window.utc_offset_minutes() }
+}
+
+// A step reads the clock again, since a phone that has been asleep hasn't been ticking.
+fn read_clock() -> ignorable DeviceClock {
+  @last_tick = device_time()
+  @last_tick
 }
 
 task tick {
@@ -45,15 +50,13 @@ pub fn begin_rehearsal() {
 
 pub fn begin_real_day() {
   start_afresh()
-  (id, moment, offset) = (store.new_id(), @wall_clock, @utc_offset)
-  store.change(saved => saved.begin_real_day(id, moment, offset))
+  (id, clock) = (store.new_id(), read_clock())
+  store.change(saved => saved.begin_real_day(id, clock))
 }
 
-// The clock is read again here, since a phone that has been asleep hasn't been ticking.
 fn record(deed: Deed) {
-  read_clock()
-  (moment, offset, ahead) = (@wall_clock, @utc_offset, @lead)
-  before = store.attempt(saved => saved.record(deed, moment, offset, ahead)) else return
+  (clock, ahead) = (read_clock(), @lead)
+  before = store.attempt(saved => saved.record(deed, clock, lead: ahead)) else return
   @lead = 0
   @history.record(before)
 }
@@ -64,9 +67,8 @@ pub fn undo_step() {
   was_flying = outing.day.airborne?.battery
   if not @history.undo(edit outing) { return }
 
-  read_clock()
-  moment = @wall_clock
-  if store.attempt(saved => saved.undo(outing, moment)) is none { return }
+  clock = read_clock()
+  if store.attempt(saved => saved.undo(outing, clock)) is none { return }
 
   @lead = 0
   if not @is_rehearsal and was_flying is some(battery) and outing.day.airborne is none {

@@ -3,7 +3,7 @@
 import ./day { Day }
 import ./edits
 import ./flight { Report }
-import ./helpers { reading, small_farm }
+import ./helpers { in_utc, reading, small_farm }
 import ./outing { Deed }
 import ./plan { Battery }
 import ./refusal { Refusal }
@@ -39,7 +39,7 @@ data Pilot {
 
 fn Pilot.today(self) -> Day { @saved.outing?.day else panic("no day is under way") }
 
-fn Pilot.record(edit self, deed: Deed) { _ = @saved.record(deed, @clock, 0, 0) }
+fn Pilot.record(edit self, deed: Deed) { _ = @saved.record(deed, in_utc(@clock)) }
 
 fn Pilot.noted(self, id: Int) -> Noted { @by_id.get(id) else Noted {} }
 
@@ -97,7 +97,7 @@ fn Pilot.spend_day(edit self, round: Round) {
     before = copy @saved.outing else panic("no day is under way")
     @record(:launch(@today().offer(0, battery) else return))
     if round.is_undone {
-      @saved.undo(before, @clock)
+      @saved.undo(before, in_utc(@clock))
     } else {
       @record(:land(Report { finished: 0, charge_left: 50, is_typical: false }))
     }
@@ -133,7 +133,7 @@ test "a battery is cool just when it is, and every one whose name it took would 
 ) {
   var pilot = Pilot {}
   for round in rounds {
-    pilot.saved.begin_real_day(1, pilot.clock, 0)
+    pilot.saved.begin_real_day(1, in_utc(pilot.clock))
     pilot.spend_day(round)
     pilot.apply_cooling_time()
     pilot.check()

@@ -3,7 +3,7 @@ import ./correction { Correction }
 import ./day { Day }
 import ./edits
 import ./flight { Report }
-import ./helpers { reading, small_farm }
+import ./helpers { in_utc, reading, small_farm }
 import ./history { last_of }
 import ./outing { Deed, Outing }
 import ./plan { Battery, Light, Percent, Plan, Weather }
@@ -71,7 +71,7 @@ const farm = Plan {
 fn Pilot.today(self) -> Day { @saved.outing?.day else panic("no day is under way") }
 
 fn Pilot.record(edit self, deed: Deed) {
-  before = @saved.record(deed, @clock, 0, 0)
+  before = @saved.record(deed, in_utc(@clock))
   @history.push((before, @notebook))
 }
 
@@ -183,7 +183,7 @@ fn Pilot.make(edit self, move: Move) {
     :charge(battery) => if battery < @today().packs.size { @charge(battery) }
     :correct_flight(flight, strips) => @correct_flight(flight, strips)
     :undo => if @history.pop() is some((earlier, notebook)) {
-      @saved.undo(earlier, @clock)
+      @saved.undo(earlier, in_utc(@clock))
       @notebook = notebook
 
       // A landing is undone along with its launch, so that the day can be ended.
@@ -195,7 +195,7 @@ fn Pilot.make(edit self, move: Move) {
       @day += 1
       @change_plan(change)
       if is_next_date { @clock = Moment.from_seconds((20_000 + @day) * 24 * 3600) }
-      @saved.begin_real_day(1, @clock, 0)
+      @saved.begin_real_day(1, in_utc(@clock))
       @history.clear()
     }
   }
@@ -233,7 +233,7 @@ fn Pilot.check(self) {
 
 fn Pilot.new() -> Pilot {
   var pilot = Pilot { saved: Saved(farm), clock: Moment.from_seconds(20_000 * 24 * 3600) }
-  pilot.saved.begin_real_day(1, pilot.clock, 0)
+  pilot.saved.begin_real_day(1, in_utc(pilot.clock))
   pilot
 }
 

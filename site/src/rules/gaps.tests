@@ -5,7 +5,7 @@ import ./advice
 import ./correction { Correction }
 import ./day { Day }
 import ./flight { Report }
-import ./helpers { paddock, small_farm }
+import ./helpers { in_utc, paddock, small_farm }
 import ./outing { Deed, Outing }
 import ./plan { Field, Light, Plan, Weather }
 import ./rejection { Choice }
@@ -146,7 +146,7 @@ fn Pilot.today(self) -> Day { @saved.outing?.day else panic("no day is under way
 fn Pilot.flight(self, position: Size) -> Int { @day * 100 + position }
 
 fn Pilot.record(edit self, deed: Deed) {
-  @history.push((@saved.record(deed, @clock, 0, 0), @notebook))
+  @history.push((@saved.record(deed, in_utc(@clock)), @notebook))
 }
 
 fn Pilot.fly(edit self, trip: Trip) {
@@ -262,7 +262,7 @@ fn Pilot.make(edit self, move: Move) {
       for step in [Move.fly(trip), :correct(first), :correct(second)] { @make(step) }
     }
     :undo => if @history.pop() is some((earlier, notebook)) {
-      @saved.undo(earlier, @clock)
+      @saved.undo(earlier, in_utc(@clock))
       @notebook = notebook
 
       // A landing is undone along with its launch, so that the day can go on.
@@ -281,7 +281,7 @@ fn Pilot.make(edit self, move: Move) {
       }
 
       @change_plan(change)
-      @saved.begin_real_day(1, @clock, 0)
+      @saved.begin_real_day(1, in_utc(@clock))
       @history.clear()
     }
   }
@@ -314,7 +314,7 @@ test "whatever is flown, rejected, corrected or undone, coverage and offers agre
 ) {
   set_time_limit(120s)
   var pilot = Pilot { saved: Saved(farm) }
-  pilot.saved.begin_real_day(1, pilot.clock, 0)
+  pilot.saved.begin_real_day(1, in_utc(pilot.clock))
   for move in moves {
     pilot.make(move)
     expect json.try_decode<Saved>(json.encode(pilot.saved)) == pilot.saved

@@ -1,6 +1,7 @@
 // A farm whose figures can be worked out by hand.
 import ./correction { Correction }
 import ./day { Day }
+import ./device_clock { DeviceClock }
 import ./flight { Report }
 import ./outing { Deed }
 import ./plan { Battery, Earlier, Field, Gear, Light, Percent, Plan, Seconds, Weather, Wind }
@@ -41,6 +42,8 @@ pub const small_farm = Plan {
     light: Light { from: 9 * 60, until: 15 * 60 },
   },
 }
+
+pub fn in_utc(moment: Moment) -> DeviceClock { DeviceClock { moment, utc_offset_minutes: 0 } }
 
 // Flies a field for ten minutes.
 pub fn fly(edit today: Day, battery: Size, finished: Size, charge_left: Percent, field: Size = 0) {

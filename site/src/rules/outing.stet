@@ -2,6 +2,7 @@
 import json { Json }
 import ./correction { Correction }
 import ./day { Day }
+import ./device_clock { DeviceClock, Slip }
 import ./flight { Flight, Launch, Report }
 import ./forecast
 import ./plan { Percent, Seconds, Weather }
@@ -25,9 +26,6 @@ pub type Deed =
   | skip_to(Seconds)
   | play_out
 
-// How the device's clock has parted from a real day's, and the time of day that it now gives.
-pub type Slip = set_back(device_time: Seconds) | new_zone(device_time: Seconds)
-
 // What a form is about.
 pub type Topic = weather | battery(Size)
 
@@ -47,18 +45,18 @@ pub Outing is Json
 pub fn Outing.is_rehearsal(self) -> Bool { @timing == :rehearsal }
 
 // `lead` is how far a rehearsal has run on since the day was last saved.
-pub fn Outing.time(self, wall_clock: Moment, lead: Seconds) -> Seconds {
+pub fn Outing.time(self, clock: DeviceClock, lead: Seconds = 0) -> Seconds {
   match @timing {
     :rehearsal => @day.now + lead
-    :real(midnight) => wall_clock.seconds() - midnight.seconds()
+    :real(midnight) => clock.moment.seconds() - midnight.seconds()
   }
 }
 
 // A day's midnight is the device's only while that has the offset that the day began with.
-pub fn Outing.clock_slip(self, wall_clock: Moment, utc_offset_minutes: Int) -> Slip? {
+pub fn Outing.clock_slip(self, clock: DeviceClock) -> Slip? {
   :real(midnight) = @timing else return none
-  time = @time(wall_clock, 0)
-  shift = (midnight.seconds() + utc_offset_minutes * 60).floor_mod(24 * 3600)
+  time = @time(clock)
+  shift = clock.time_of_day(midnight)
   if shift != 0 { return :new_zone(time + shift) }
   if time < @day.now - 60 { :set_back(time) } else { none }
 }
@@ -70,12 +68,12 @@ pub fn Outing.day_at(self, time: Seconds) -> Day {
 }
 
 // Returns the outing as it was just before the deed, for Undo.
-pub fn Outing.record(edit self, deed: Deed, wall_clock: Moment, lead: Seconds) -> Outing {
-  claim @follows(old self) and @goes_by_clock(old self, wall_clock)
+pub fn Outing.record(edit self, deed: Deed, clock: DeviceClock, lead: Seconds = 0) -> Outing {
+  claim @follows(old self) and @goes_by_clock(old self, clock)
 
   // A real day's time is the device's, and its flights are just the ones that the pilot reported.
   claim if @timing is :real(midnight) {
-    @day.now == max(old @day.now, wall_clock.seconds() - midnight.seconds())
+    @day.now == max(old @day.now, clock.moment.seconds() - midnight.seconds())
       and if succeeds and deed is :land(report) {
         old @day.airborne is some(launch)
           and @day.flights == old @day.flights + [Flight { launch, landed_at: @day.now, report }]
@@ -108,7 +106,7 @@ pub fn Outing.record(edit self, deed: Deed, wall_clock: Moment, lead: Seconds) -
         and old @day.packs[battery].place != :aircraft)
   }
 
-  @day.advance_to(@time(wall_clock, lead))
+  @day.advance_to(@time(clock, lead: lead))
   if deed is :skip_to(_) | :play_out and not @is_rehearsal() { fail Refusal.not_a_rehearsal }
 
   before = copy self
@@ -168,15 +166,15 @@ table name_of(deed: Deed) -> Str {
 }
 
 // Undo. A rehearsal goes back in time as well, since nothing was really flown.
-pub fn Outing.go_back_to(edit self, earlier: Outing, wall_clock: Moment) {
-  claim @follows(old self) and if succeeds { @goes_by_clock(old self, wall_clock) }
+pub fn Outing.go_back_to(edit self, earlier: Outing, clock: DeviceClock) {
+  claim @follows(old self) and if succeeds { @goes_by_clock(old self, clock) }
   claim if succeeds { @day.flights == earlier.day.flights }
 
   if earlier.timing != @timing { fail Refusal.another_day }
   if @is_rehearsal() {
     @day = earlier.day
   } else {
-    @day.advance_to(@time(wall_clock, 0))
+    @day.advance_to(@time(clock))
     @day.rewind(earlier.day)
   }
 
@@ -239,13 +237,13 @@ pub spec fn Outing.has_just_the_entries_of(self, before: Outing, deed: Deed) -> 
 
 // On a real day, a battery that has just come out of the aircraft is warm for the whole cooling
 // time by the device's clock, however long ago the step before was.
-pub spec fn Outing.goes_by_clock(self, before: Outing, wall_clock: Moment) -> Bool {
+pub spec fn Outing.goes_by_clock(self, before: Outing, clock: DeviceClock) -> Bool {
   :real(midnight) = @timing else return true
   every battery, was in before.day.packs {
     pack = @day.packs[battery]
     if was.place == :aircraft and pack.place != :aircraft {
       midnight.seconds() + pack.cool_at
-        >= wall_clock.seconds() + @day.plan.gear.cooling_minutes * 60
+        >= clock.moment.seconds() + @day.plan.gear.cooling_minutes * 60
     }
   }
 }

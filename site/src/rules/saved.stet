@@ -8,6 +8,7 @@
 // `store.attempt`.
 import json { Json }
 import ./day { Day }
+import ./device_clock { DeviceClock }
 import ./edits
 import ./history
 import ./next_day
@@ -131,36 +132,30 @@ pub fn Saved.begin_rehearsal(edit self, id: Int) {
   }
 }
 
-pub fn Saved.begin_real_day(edit self, id: Int, wall_clock: Moment, utc_offset_minutes: Int) {
+pub fn Saved.begin_real_day(edit self, id: Int, clock: DeviceClock) {
   claim if old @outing is none {
     @outing is some(begun)
       and begun.timing is :real(midnight)
-      and midnight.seconds() + begun.day.now == wall_clock.seconds()
+      and midnight.seconds() + begun.day.now == clock.moment.seconds()
   }
 
   // Whatever was done to the device's clock, a new day begins at its time of day.
   claim if old @outing is none and @outing is some(begun) {
-    begun.day.now == (wall_clock.seconds() + utc_offset_minutes * 60).floor_mod(24 * 3600)
+    begun.day.now == (clock.moment.seconds() + clock.utc_offset_minutes * 60).floor_mod(24 * 3600)
   }
 
   if @outing is not none { return }
 
-  now = (wall_clock.seconds() + utc_offset_minutes * 60).floor_mod(24 * 3600)
-  midnight = Moment.from_seconds(wall_clock.seconds() - now)
+  now = clock.time_of_day(clock.moment)
+  midnight = Moment.from_seconds(clock.moment.seconds() - now)
   day = Day(@plan, now, midnight: midnight.seconds())
   @outing = Outing { day, timing: :real(midnight), id }
 }
 
-// Returns the outing as it was just before.
-pub fn Saved.record(
-  edit self,
-  deed: Deed,
-  wall_clock: Moment,
-  utc_offset_minutes: Int,
-  lead: Seconds,
-) -> Outing {
+// Returns the outing as it was just before. Only a rehearsal has a `lead` (see `Outing.time`).
+pub fn Saved.record(edit self, deed: Deed, clock: DeviceClock, lead: Seconds = 0) -> Outing {
   claim if old @outing is some(before) and @outing is some(after) {
-    after.goes_by_clock(before, wall_clock)
+    after.goes_by_clock(before, clock)
       and if succeeds { after.has_just_the_entries_of(before, deed) }
       and if succeeds { after.has_replaced_nothing_newer(before, deed) }
   }
@@ -171,14 +166,15 @@ pub fn Saved.record(
   // device's. It can be up to a minute ahead.
   claim if succeeds and deed is :launch(_) and @outing is some(after) and not after.is_rehearsal() {
     after.day.airborne is some(launch)
-      and (launch.at - wall_clock.seconds() - utc_offset_minutes * 60).floor_mod(24 * 3600) <= 60
+      and (launch.at - clock.moment.seconds() - clock.utc_offset_minutes * 60).floor_mod(24 * 3600)
+        <= 60
   }
 
   // A launch is refused if the clock is over a minute behind the last step, or if the day's
   // midnight is no longer the device's.
   claim if deed is :launch(_) and old @outing is some(before) and before.timing is :real(midnight) {
-    is_behind = wall_clock.seconds() < midnight.seconds() + before.day.now - 60
-    is_elsewhere = (midnight.seconds() + utc_offset_minutes * 60).floor_mod(24 * 3600) != 0
+    is_behind = clock.moment.seconds() < midnight.seconds() + before.day.now - 60
+    is_elsewhere = (midnight.seconds() + clock.utc_offset_minutes * 60).floor_mod(24 * 3600) != 0
     if is_behind or is_elsewhere { fails }
   }
 
@@ -201,22 +197,20 @@ pub fn Saved.record(
   }
 
   if edit @outing is some(current) {
-    if deed is :launch(_) and current.clock_slip(wall_clock, utc_offset_minutes) is not none {
-      fail Refusal.wrong_clock
-    }
+    if deed is :launch(_) and current.clock_slip(clock) is not none { fail Refusal.wrong_clock }
 
-    return current.record(deed, wall_clock, lead)
+    return current.record(deed, clock, lead: lead)
   }
 
   fail Refusal.put_away
 }
 
-pub fn Saved.undo(edit self, earlier: Outing, wall_clock: Moment) {
+pub fn Saved.undo(edit self, earlier: Outing, clock: DeviceClock) {
   claim if succeeds and old @outing is some(before) and @outing is some(after) {
-    after.goes_by_clock(before, wall_clock) and after.day.flights == earlier.day.flights
+    after.goes_by_clock(before, clock) and after.day.flights == earlier.day.flights
   }
 
-  if edit @outing is some(current) { current.go_back_to(earlier, wall_clock) }
+  if edit @outing is some(current) { current.go_back_to(earlier, clock) }
 }
 
 pub fn Saved.end_day(edit self) {

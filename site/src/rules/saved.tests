@@ -1,5 +1,5 @@
 import ./flight { Report }
-import ./helpers { has_covered_first, small_farm }
+import ./helpers { has_covered_first, in_utc, small_farm }
 import ./plan { Light, Percent, Weather }
 
 type Which = Int where 0 <= it <= 1
@@ -39,13 +39,17 @@ const all_day = Plan {
 // The first day begins half an hour before midnight.
 fn Pilot.new() -> Pilot {
   var pilot = Pilot { saved: Saved(all_day), clock: Moment.from_seconds(20_000 * 24 * 3600) - 30m }
-  pilot.saved.begin_real_day(1, pilot.clock, 0)
+  pilot.saved.begin_real_day(1, pilot.device())
   pilot
+}
+
+fn Pilot.device(self) -> DeviceClock {
+  DeviceClock { moment: @clock, utc_offset_minutes: @utc_offset }
 }
 
 fn Pilot.today(self) -> Day {
   outing = @saved.outing else panic("no day is under way")
-  outing.day_at(outing.time(@clock, 0))
+  outing.day_at(outing.time(@device()))
 }
 
 fn Pilot.is_warm(self, battery: Size) -> Bool {
@@ -65,7 +69,7 @@ fn Pilot.known_charge(self, battery: Size) -> Int {
 // Returns false if the deed is refused.
 fn Pilot.record(edit self, deed: Deed) -> Bool {
   var changed = @saved
-  before = changed.record(deed, @clock, @utc_offset, 0) catch _ { return false }
+  before = changed.record(deed, @device()) catch _ { return false }
   @history.push((before, @entries))
   @saved = changed
   true
@@ -101,7 +105,7 @@ fn Pilot.make(edit self, move: Move) {
       @read(battery, charge)
     }
     :undo => if @history.pop() is some((earlier, entries)) {
-      @saved.undo(earlier, @clock)
+      @saved.undo(earlier, @device())
       @entries = entries
     }
     :plan_next_day(utc_offset, more_cooling) => if today.airborne is none {
@@ -109,7 +113,7 @@ fn Pilot.make(edit self, move: Move) {
       helpers.close(edit @saved)
       @saved.change_plan(plan => plan.gear.cooling_minutes += more_cooling % 5)
       @utc_offset = Int(utc_offset) * 5
-      @saved.begin_real_day(1, @clock, @utc_offset)
+      @saved.begin_real_day(1, @device())
       @history.clear()
     }
   }
@@ -166,7 +170,7 @@ test "a longer cooling time applies to a battery that has already landed, and on
   pilot.saved.end_day()
   helpers.close(edit pilot.saved)
   pilot.saved.change_plan(plan => plan.gear.cooling_minutes = 30)
-  pilot.saved.begin_real_day(1, pilot.clock, 0)
+  pilot.saved.begin_real_day(1, pilot.device())
   expect pilot.today().packs[0].cool_at - pilot.today().now == 30 * 60
   expect pilot.today().packs[1].is_rested(pilot.today().now)
 }
@@ -175,7 +179,7 @@ test "a day that's under way is neither replaced nor put away" {
   var pilot = Pilot()
   before = copy pilot.saved
   pilot.saved.begin_rehearsal(2)
-  pilot.saved.begin_real_day(1, pilot.clock + 1h, 0)
+  pilot.saved.begin_real_day(1, in_utc(pilot.clock + 1h))
   expect helpers.close(edit pilot.saved) fails Refusal.not_over
   expect pilot.saved == before
 }
@@ -186,7 +190,7 @@ test "a shorter cooling time doesn't cool a battery that has already landed" {
   pilot.saved.end_day()
   helpers.close(edit pilot.saved)
   pilot.saved.change_plan(plan => plan.gear.cooling_minutes = 5)
-  pilot.saved.begin_real_day(1, pilot.clock, 0)
+  pilot.saved.begin_real_day(1, pilot.device())
   expect pilot.today().packs[0].cool_at - pilot.today().now == 15 * 60
 }
 
@@ -196,12 +200,13 @@ test "a launch is refused just if the clock is over a minute behind, or is in an
   behind = each(-1h, 0s, 60s, 61s, 24h)
   start = Moment.from_seconds((20_000 * 24 + 10) * 3600) - 1m * began_in
   var kept = Saved(small_farm)
-  kept.begin_real_day(1, start, began_in)
+  kept.begin_real_day(1, DeviceClock { moment: start, utc_offset_minutes: began_in })
   deed = Deed.launch(kept.outing?.day.offer(0, 0) else panic("no flight is offered"))
+  clock = DeviceClock { moment: start - behind, utc_offset_minutes: began_in + moved_by }
   if moved_by == 0 and behind <= 60s {
-    expect kept.record(deed, start - behind, began_in, 0) succeeds
+    expect kept.record(deed, clock) succeeds
   } else {
-    expect kept.record(deed, start - behind, began_in + moved_by, 0) fails Refusal.wrong_clock
+    expect kept.record(deed, clock) fails Refusal.wrong_clock
   }
 }
 
@@ -214,16 +219,16 @@ test "a step that was asked about an earlier day is refused, with its own notice
   is_another_begun = each(false, true)
   if is_another_begun { kept.begin_rehearsal(2) }
 
-  (before, clock) = (copy kept, Moment.from_seconds(0))
-  expect kept.record(:set_weather(small_farm.weather, shown), clock, 0, 0) fails Refusal.put_away
-  expect kept.record(:shelve(0, 50, true, shown), clock, 0, 0) fails Refusal.put_away
-  expect kept.record(:confirm_rejection(choice, shown), clock, 0, 0) fails Refusal.stale_rejection
+  (before, clock) = (copy kept, in_utc(Moment.from_seconds(0)))
+  expect kept.record(:set_weather(small_farm.weather, shown), clock) fails Refusal.put_away
+  expect kept.record(:shelve(0, 50, true, shown), clock) fails Refusal.put_away
+  expect kept.record(:confirm_rejection(choice, shown), clock) fails Refusal.stale_rejection
   if is_another_begun {
     expect kept.close(shown) fails Refusal.put_away
     expect kept.start_over(before.plan.fields) fails Refusal.stale_forgetting
   } else {
     expect kept.close(shown) succeeds
-    expect kept.record(:reject(choice), clock, 0, 0) fails Refusal.put_away
+    expect kept.record(:reject(choice), clock) fails Refusal.put_away
   }
 
   expect kept == before

@@ -4,9 +4,9 @@ import ../logbook
 import ../rules/advice { Pick, Step }
 import ../rules/coverage
 import ../rules/day { Day }
+import ../rules/device_clock { Slip }
 import ../rules/flight { Launch }
 import ../rules/forecast { Forecast }
-import ../rules/outing { Slip }
 import ../rules/plan { Seconds }
 import ../words
 import ./air_card { AirCard }

@@ -12,14 +12,7 @@ const last_call = 30 * 60
 const whole_day = 24 * 3600
 
 // Why no flight is recommended. Only `too_early` and `no_battery` pass with time.
-pub type Hold =
-  | finished
-  | too_windy
-  | out_of_reach
-  | too_dark
-  | too_early
-  | no_battery
-  | wrong_clock
+pub type Hold = finished | too_windy | out_of_reach | too_dark | too_early | no_battery
 
 pub type Step = fly(Launch) | flying(Launch) | hold(Hold)
 pub type Chore = unplug(battery: Size) | charge(battery: Size)
@@ -28,18 +21,13 @@ pub data Advice { step: Step, chores: List<Chore> }
 // A field and a battery that the pilot prefers to the recommended ones, for one flight.
 pub data Pick { flights_before: Size, field: Size, battery: Size }
 
-pub fn advise(today: Day, pick: Pick? = none, is_clock_wrong: Bool = false) -> Advice {
-  claim if is_clock_wrong { result.step is not :fly(_) }
+pub fn advise(today: Day, pick: Pick? = none) -> Advice {
   claim if result.step is :fly(launch) { is_offered(today, launch) }
   claim every chore in result.chores { is_safe_chore(today, chore) }
   claim if result.step == :hold(:finished) { today.is_all_covered() }
 
   // The harm: the pilot isn't told to fly a battery and to charge it.
   claim if result.step is :fly(launch) { not result.chores.has(:charge(launch.battery)) }
-
-  if is_clock_wrong and today.airborne is none {
-    return Advice { step: :hold(:wrong_clock), chores: [] }
-  }
 
   step: Step = if picked_flight(today, pick) is some(launch) {
     :fly(launch)

@@ -2,11 +2,10 @@
 import extra/zoomable { Zoomable }
 import ../logbook
 import ../rules/advice { Pick, Step }
+import ../rules/briefing
 import ../rules/coverage
 import ../rules/day { Day }
-import ../rules/device_clock { Slip }
 import ../rules/flight { Launch }
-import ../rules/forecast { Forecast }
 import ../rules/plan { Seconds }
 import ../words
 import ./air_card { AirCard }
@@ -20,16 +19,13 @@ import ./rack { ChoreList, Rack }
 import ./timeline { Timeline }
 import ./toolbar { Toolbar }
 import ./track { Track }
+import ./wrong_clock { ClockWarning, WrongClockCard }
 
 pub view Flying(today: Day, this_minute: Day) {
   var pick: Pick? = none
-  live is_clock_wrong = logbook.clock_slip is not none
-  live advised = advice.advise(today, pick: @pick, is_clock_wrong: @is_clock_wrong)
-  live future = if @is_clock_wrong {
-    Forecast { day: this_minute, ending: :wrong_clock }
-  } else {
-    forecast.forecast(this_minute)
-  }
+  live advised = briefing.advise(today, logbook.clock_slip, @pick)
+  live chores = @advised?.chores else []
+  live future = briefing.look_ahead(this_minute, logbook.clock_slip)
 
   // The buttons that launch and land are at the foot of a tall card, which then changes under them.
   task show_new_step {
@@ -56,51 +52,31 @@ pub view Flying(today: Day, this_minute: Day) {
         if today.airborne is none and coverage.unjoined_strip(today) is some(strip) {
           <p class="alert warning unjoined" role="status">{words.unjoined(strip)}</p>
         }
-        match @advised.step {
-          :fly(launch) => <LaunchCard today={today} launch={launch} on.pick={choose(value)}/>
-          :flying(launch) => <AirCard key={today.flights.size} today={today} launch={launch}/>
-          :hold(hold) => {
-            next = @future.day.flights.get(today.flights.size)?.launch
-            <HoldCard
-              today={today}
-              hold={hold}
-              has_chores={not @advised.chores.is_empty()}
-              next={next}
-              on.pick={choose(value)}
-            />
-          }
+        match @advised?.step {
+          some(:fly(launch)) => <LaunchCard today={today} launch={launch} on.pick={choose(value)}/>
+          some(:flying(launch)) => <AirCard key={today.flights.size} today={today} launch={launch}/>
+          some(:hold(hold)) => <HoldCard
+            today={today}
+            hold={hold}
+            has_chores={not @chores.is_empty()}
+            next={@future?.day.flights.get(today.flights.size)?.launch}
+            on.pick={choose(value)}
+          />
+          none => <WrongClockCard/>
         }
-        <ChoreList today={today} chores={@advised.chores}/>
+        <ChoreList today={today} chores={@chores}/>
       </section>
-      if @advised.step is not :hold(:finished) and not @is_clock_wrong {
-        <Verdict future={@future} way_out={way_out(logbook.is_rehearsal)}/>
+      if @future is some(future) and @advised?.step is not some(:hold(:finished)) {
+        <Verdict future={future} way_out={way_out(logbook.is_rehearsal)}/>
       }
     </div>
     <div class="stage">
-      <Rack today={today} chores={@advised.chores}/>
-      <ProgressMap today={this_minute} step={@advised.step} now={today.now}/>
-      <Timeline today={@future.day} now={today.now}/>
+      <Rack today={today} chores={@chores}/>
+      <ProgressMap today={this_minute} step={@advised?.step} now={today.now}/>
+      <Timeline today={@future?.day else this_minute} now={today.now}/>
     </div>
   </div>
   if not today.flights.is_empty() { <FlightLog today={this_minute} is_under_way={true}/> }
-}
-
-view ClockWarning(today: Day, slip: Slip) {
-  <p class="alert danger" role="alert">
-    match slip {
-      :set_back(time) => {
-        "This device's clock says {words.clock(time)}, which is {words.duration(today.now - time)} "
-        "before the day's last step, at {words.clock(today.now)}."
-      }
-      :new_zone(time) => {
-        "This device's time zone has changed. Its clock says {words.clock(time)}, and the day's says "
-        "{words.clock(today.now)}."
-      }
-    }
-    if today.airborne is not none {
-      " This flight's times can't be trusted. Record its landing, then end the day and plan the next."
-    }
-  </p>
 }
 
 table way_out(is_rehearsal: Bool) -> Str {
@@ -108,13 +84,13 @@ table way_out(is_rehearsal: Bool) -> Str {
   false => "end the day, plan the next, and forget that battery's flights, under Batteries"
 }
 
-view ProgressMap(today: Day, step: Step, now: Seconds) {
+view ProgressMap(today: Day, step: Step?, now: Seconds) {
   live fitted = frame.around(today.plan.fields)
 
   <div class="panel map-panel">
     <Zoomable label="Map">
       <FarmMap today={today} frame={@fitted} label="The strips covered so far">
-        if step is :fly(launch) | :flying(launch) {
+        if step is some(:fly(launch) | :flying(launch)) {
           <Track launch={launch} frame={@fitted} now={now}/>
         }
       </FarmMap>

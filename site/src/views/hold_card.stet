@@ -9,11 +9,7 @@ import ../words
 
 // `next` is the first flight of the forecast.
 pub view HoldCard(today: Day, hold: Hold, has_chores: Bool, next: Launch?, on.pick: Launch?) {
-  <header>
-    <p class="eyebrow">"On the ground"</p>
-    <h2>{title(hold)}</h2>
-  </header>
-  <p class="reason">{detail(today, hold, next)}</p>
+  <OnTheGround title={title(hold)} reason={detail(today, hold, next)}/>
   if next is some(launch) { <p class="hint">"Coming up: {words.mission(launch)}."</p> }
   if not has_chores
       and logbook.is_rehearsal
@@ -26,9 +22,17 @@ pub view HoldCard(today: Day, hold: Hold, has_chores: Bool, next: Launch?, on.pi
   if hold is :finished | :out_of_reach | :too_dark {
     <button class="primary big" on.click={logbook.end()}>"See the coverage"</button>
   }
-  if hold != :wrong_clock and advice.short_flight(today) is some(hop) {
+  if advice.short_flight(today) is some(hop) {
     <button class="ghost" on.click={on.pick(hop)}>"Make a short flight now"</button>
   }
+}
+
+pub view OnTheGround(title: Str, reason: Str) {
+  <header>
+    <p class="eyebrow">"On the ground"</p>
+    <h2>{title}</h2>
+  </header>
+  <p class="reason">{reason}</p>
 }
 
 table title(hold: Hold) -> Str {
@@ -38,7 +42,6 @@ table title(hold: Hold) -> Str {
   :too_dark     => "Not enough light"
   :too_early    => "Waiting for the light"
   :no_battery   => "No battery is ready"
-  :wrong_clock  => "The clock has changed"
 }
 
 fn detail(today: Day, hold: Hold, next: Launch?) -> Text {
@@ -55,7 +58,6 @@ fn detail(today: Day, hold: Hold, next: Launch?) -> Text {
       "This day was begun on an earlier date. End it, and plan the next."
     :too_dark =>
       "No flight would be home by {words.clock(weather.light.end())}, when the light ends."
-    :wrong_clock => "No flight is offered. End the day, and plan the next."
     :too_early | :no_battery => {
       launch = next else return "No battery will be ready while there's light."
       name = today.plan.batteries[launch.battery].name

@@ -98,8 +98,8 @@ pub fn put_on_charge(battery: Size) { record(:put_on_charge(battery)) }
 // What a form opens on, and hands back as `shown` when it's saved.
 pub fn snapshot() -> Outing? { Outing { ..try store.outing, day: try @today } }
 
-pub fn shelve(battery: Size, charge: Percent, is_fit: Bool, shown: Outing) {
-  record(:shelve(battery, charge, is_fit, shown))
+pub fn take_reading(battery: Size, charge: Percent, is_fit: Bool, shown: Outing) {
+  record(:take_reading(battery, charge, is_fit, shown))
 }
 
 pub fn set_weather(weather: Weather, shown: Outing) { record(:set_weather(weather, shown)) }

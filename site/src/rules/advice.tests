@@ -40,7 +40,7 @@ test "a low battery flies if it can finish its run" {
   plan = Plan { ..with_charges([55]), fields: begun_farm(11, [5]).fields }
   var today = Day(plan, nine_o_clock)
   expect recommended(today) == (0, 0)
-  today.shelve(0, 54)
+  today.take_reading(0, 54)
   expect recommended(today) is none and short_flight(today)?.first() == 10
 }
 
@@ -65,7 +65,7 @@ test "a battery that turned out to be tired is passed over" {
   fly(edit today, 0, 2, 65)
   fly(edit today, 1, 2, 78)
   today.advance_to(today.now + 900)
-  for battery in [0, 1] { today.shelve(battery, 100) }
+  for battery in [0, 1] { today.take_reading(battery, 100) }
   expect recommended(today) == (0, 1)
 }
 

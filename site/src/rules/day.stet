@@ -11,7 +11,7 @@ import ./refusal { Refusal }
 import ./rejection { Choice, Rejection }
 import ./route { Course }
 import ./sortie { Limits, Sortie }
-import ./strips { Strips }
+import ./strips { Strips, between }
 
 // A time that a battery spent on the charger, which is over.
 pub data Charge { battery: Size, from: Seconds, until: Seconds }
@@ -80,13 +80,13 @@ pub type Day {
   claim @packs.count(pack => pack.is_charging()) <= @plan.gear.bays
   claim every method { @keeps_warmth_of(old self) }
   // A battery's reading changes only when the pilot gives a new one, or takes one back.
-  claim every method except [land, shelve, rewind] {
+  claim every method except [land, take_reading, rewind] {
     @packs.size == old @packs.size
       and every battery, pack in old @packs { @packs[battery].charge == pack.charge }
   }
   // The same goes for the weather, and for the flights and rejections that the coverage rests on.
   claim every method except [set_weather, rewind] { @plan.weather == old @plan.weather }
-  claim every method except [land, correct, shelve, rewind] { @flights == old @flights }
+  claim every method except [land, correct, take_reading, rewind] { @flights == old @flights }
   claim every method except [land, correct, rewind] { @reached == old @reached }
   claim every method except [reject, rewind] { @rejections == old @rejections }
   claim every method except [land, reject, correct, rewind] { @rejected == old @rejected }
@@ -185,8 +185,8 @@ pub fn Day.new(plan: Plan, now: Seconds, midnight: Int? = none) -> Day {
     Pack { charge: battery.charge, place: :shelf, cool_at }
   })
 
-  reached = positions(plan.fields.size).map(field => plan.strips(field).reached)
-  rejected = Map.of(positions(plan.fields.size), field => (field, plan.strips(field).rejected))
+  reached = between(0, plan.fields.size).map(field => plan.strips(field).reached)
+  rejected = Map.of(between(0, plan.fields.size), field => (field, plan.strips(field).rejected))
   Day { plan, now, packs, reached, rejected }
 }
 
@@ -214,7 +214,7 @@ pub fn Day.open_fields(self) -> List<Size> {
   claim every field in result { field < @plan.fields.size }
   claim every field, _ in @plan.fields { result.has(field) == not @strips(field).is_complete() }
 
-  positions(@plan.fields.size).filter(field => not @strips(field).is_complete())
+  between(0, @plan.fields.size).filter(field => not @strips(field).is_complete())
 }
 
 pub spec fn Day.is_all_covered(self) -> Bool {
@@ -225,10 +225,8 @@ pub spec fn Day.is_all_covered(self) -> Bool {
 
 // The batteries that haven't been set aside.
 pub fn Day.fit_batteries(self) -> List<Size> {
-  positions(@packs.size).filter(battery => @packs[battery].place != :set_aside)
+  between(0, @packs.size).filter(battery => @packs[battery].place != :set_aside)
 }
-
-fn positions(size: Size) -> List<Size> { List.filled_by(size, position => position) }
 
 pub fn Day.pace(self, battery: Size) -> Pace {
   claim result.minutes == @plan.batteries[battery].minutes
@@ -625,14 +623,14 @@ pub spec fn Day.has_logged_reading(self, battery: Size, charge: Percent, before:
   }
 }
 
-// Puts a battery on the shelf with the charge that it reads, or sets it aside as unfit to use. This
-// is also how one comes off the charger.
-pub fn Day.shelve(edit self, battery: Size, charge: Percent, is_fit: Bool = true) {
+// The pilot has the battery in hand, and says what it holds. So it ends up on the shelf, even if it
+// was charging or set aside, and the reading may put its last flight right.
+pub fn Day.take_reading(edit self, battery: Size, charge: Percent) {
   claim fails == (old @packs[battery].place == :aircraft)
   claim @packs[battery].cool_at == old @packs[battery].cool_at
   claim if succeeds {
     @packs[battery].charge == charge
-      and @packs[battery].place == (if is_fit { :shelf } else { :set_aside })
+      and @packs[battery].place == :shelf
       and every other, pack in old @packs { other == battery or @packs[other] == pack }
       and @has_logged_reading(battery, charge, old self)
   }
@@ -646,11 +644,33 @@ pub fn Day.shelve(edit self, battery: Size, charge: Percent, is_fit: Bool = true
       or (was.launch.battery == battery and left < was.report.charge_left)
   }
 
-  before = @packs[battery]
-  if before.place == :aircraft { fail Refusal.in_the_air }
+  if @packs[battery].place == :aircraft { fail Refusal.in_the_air }
   if @flight_revised_by(battery, charge) is some(at) { @flights[at].report.charge_left = charge }
-  if before.place is :charger(since) { @charges.push(Charge { battery, from: since, until: @now }) }
-  @packs[battery] = Pack { ..before, charge, place: if is_fit { :shelf } else { :set_aside } }
+  @return_to_shelf(battery)
+  @packs[battery].charge = charge
+}
+
+// If it comes off the charger, the day notes how long it was on.
+fn Day.return_to_shelf(edit self, battery: Size) {
+  proved require @packs[battery].place != :aircraft
+
+  if @packs[battery].place is :charger(since) {
+    @charges.push(Charge { battery, from: since, until: @now })
+  }
+
+  @packs[battery].place = :shelf
+}
+
+// The battery is unfit to use, until a new reading brings it back.
+pub fn Day.set_aside(edit self, battery: Size) {
+  spec before = old @packs[battery]
+  claim succeeds == (before.place == :shelf)
+  claim if succeeds { @packs[battery] == Pack { ..before, place: :set_aside } }
+  claim every other, pack in old @packs { (succeeds and other == battery) or @packs[other] == pack }
+  claim identical(self, Day { ..old self, packs: @packs })
+
+  if @packs[battery].place != :shelf { fail Refusal.not_on_shelf }
+  @packs[battery].place = :set_aside
 }
 
 // Takes back what was recorded since `earlier`, for Undo on a real day. The time has still passed,

@@ -73,14 +73,14 @@ test "a flight goes no further than the strips that it covers need" {
   var today = Day(begun_farm(11, [5, 6, 7]), nine_o_clock)
 
   // Strips 4 to 7 would fit, but 7 wouldn't join up with 8.
-  today.shelve(0, 60)
+  today.take_reading(0, 60)
   expect today.offered_strips(0) == (4, 6)
 }
 
 test "a battery that can add nothing to a run is offered the next" {
   var today = Day(begun_farm(11, [5]), nine_o_clock)
-  today.shelve(0, 55)
-  today.shelve(1, 54)
+  today.take_reading(0, 55)
+  today.take_reading(1, 54)
   expect today.offered_strips(0) == (4, 6) and today.offered_strips(1) == (11, 12)
 }
 
@@ -104,7 +104,7 @@ test "a heavy flight late in the day shortens the next one too" {
   for battery in [0, 1, 0, 1, 0] {
     // The first four flights are lighter than rated.
     fly(edit today, battery, 2, if today.flights.size < 4 { 80 } else { 50 })
-    today.shelve(battery, 100)
+    today.take_reading(battery, 100)
     today.advance_to(today.now + 900)
   }
 
@@ -190,38 +190,40 @@ test "a battery goes on charge only once it has cooled" {
 test "a new reading, or being set aside, doesn't cool a battery" {
   var today = Day(small_farm, nine_o_clock)
   fly(edit today, 0, 4, 60)
-  today.shelve(0, 55, is_fit: false)
-  today.shelve(0, 55)
+  today.take_reading(0, 55)
+  today.set_aside(0)
+  today.take_reading(0, 55)
   expect today.put_on_charge(0) fails Refusal.still_warm
 }
 
 test "a battery fills at an even rate, and flies on what it reads afterward" {
   var today = Day(small_farm, nine_o_clock)
-  today.shelve(0, 40)
+  today.take_reading(0, 40)
   today.put_on_charge(0)
   expect today.packs[0].full_at(small_farm.gear) == nine_o_clock + 30 * 60
   today.advance_to(nine_o_clock + 15 * 60)
   expect today.packs[0].likely_charge(small_farm.gear, today.now) == 70
   expect today.offer(0, 0) is none
-  today.shelve(0, 43)
+  today.take_reading(0, 43)
   expect today.offered_strips(0) == (1, 2)
   expect today.charges == [Charge { battery: 0, from: nine_o_clock, until: today.now }]
 }
 
 test "a battery that's set aside neither flies nor charges" {
   var today = Day(small_farm, nine_o_clock)
-  today.shelve(0, 90, is_fit: false)
+  today.take_reading(0, 90)
+  today.set_aside(0)
   expect today.offer(0, 0) is none
   expect today.put_on_charge(0) fails Refusal.not_on_shelf
 }
 
 test "going back past a flight leaves its battery warm, unread and off the charger" {
   var today = Day(small_farm, nine_o_clock)
-  today.shelve(0, 40)
+  today.take_reading(0, 40)
   today.put_on_charge(0)
   while_charging = copy today
   today.advance_to(nine_o_clock + 1800)
-  today.shelve(0, 100)
+  today.take_reading(0, 100)
   fly(edit today, 0, 4, 66)
 
   today.rewind(while_charging)
@@ -235,7 +237,7 @@ test "going back past an unplugging, or a change of weather, restores the day as
   today.put_on_charge(0)
   today.launch(today.offer(0, 1) else panic("no offer"))
   before = copy today
-  today.shelve(0, 100)
+  today.take_reading(0, 100)
   today.set_weather(Weather { ..small_farm.weather, wind: Wind { speed: 7, from: 0 } })
   today.rewind(before)
   expect today == before

@@ -40,7 +40,7 @@ fn follow_advice(edit today: Day) -> Hold? {
 fn do_chore(edit today: Day, chore: Chore) {
   match chore {
     :charge(battery) => today.put_on_charge(battery)
-    :unplug(battery) => today.shelve(battery, today.likely_charge(battery))
+    :unplug(battery) => today.take_reading(battery, today.likely_charge(battery))
   }
 }
 

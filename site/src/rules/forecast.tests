@@ -62,7 +62,7 @@ fn flights_when_watching(take today: Day) -> List<Flight> {
     } else if next.chores.first() is some(:charge(battery)) {
       today.put_on_charge(battery)
     } else if next.chores.first() is some(:unplug(battery)) {
-      today.shelve(battery, today.likely_charge(battery))
+      today.take_reading(battery, today.likely_charge(battery))
     } else if next.step is :fly(launch) {
       today.launch(launch)
     } else {
@@ -137,7 +137,7 @@ type Deed =
   | launch(field: Few, battery: Few)
   | land(strips: u8, used: Percent)
   | charge(battery: Few)
-  | shelve(battery: Few, charge: Percent)
+  | take_reading(battery: Few, charge: Percent)
   | blow(speed: Few, from: u8)
 
 // What someone with a notebook would have written down.
@@ -179,7 +179,7 @@ fn act(edit today: Day, edit notes: Notebook, deed: Deed) {
       today.put_on_charge(battery)
       expect today.now - (notes.landed_at.get(battery) else 0) >= 15 * 60
     }
-    :shelve(battery, charge) => today.shelve(battery, charge)
+    :take_reading(battery, charge) => today.take_reading(battery, charge)
     :blow(speed, from) => {
       today.set_weather(Weather { ..today.plan.weather, wind: Wind { speed: speed * 3, from } })
     }

@@ -82,7 +82,7 @@ pub fn correct(edit today: Day, number: Size, last: Size) {
 
 // A reading from a form that has only just been opened.
 pub fn reading(kept: Saved, battery: Size, charge: Percent, is_fit: Bool = true) -> Deed {
-  :shelve(battery, charge, is_fit, kept.outing else panic("no day is under way"))
+  :take_reading(battery, charge, is_fit, kept.outing else panic("no day is under way"))
 }
 
 // Puts away whatever is under way.

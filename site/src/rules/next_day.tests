@@ -52,7 +52,8 @@ test "a finished farm stays covered, without the battery that was set aside" {
   var today = Day(small_farm, nine_o_clock), plan = small_farm
   fly(edit today, 0, 11, 21)
   fly(edit today, 1, 10, 26)
-  today.shelve(0, 21, is_fit: false)
+  today.take_reading(0, 21)
+  today.set_aside(0)
   carry_over(today, midnight, edit plan)
   expect plan.strips(0).covered().size == 20
     and plan.batteries.map(battery => battery.name) == ["B"]

@@ -18,7 +18,7 @@ pub type Deed =
   | launch(Launch)
   | land(Report)
   | put_on_charge(battery: Size)
-  | shelve(battery: Size, charge: Percent, is_fit: Bool, shown: Outing)
+  | take_reading(battery: Size, charge: Percent, is_fit: Bool, shown: Outing)
   | set_weather(Weather, shown: Outing)
   | reject(Choice)
   | confirm_rejection(Choice, shown: Outing)
@@ -79,15 +79,16 @@ pub fn Outing.record(edit self, deed: Deed, clock: DeviceClock, lead: Seconds = 
           and @day.flights == old @day.flights + [Flight { launch, landed_at: @day.now, report }]
       } else if succeeds and deed is :correct(fix) {
         fix.turns(old @day.flights, @day.flights)
-      } else if succeeds and deed is :shelve(battery, charge, _, _) {
+      } else if succeeds and deed is :take_reading(battery, charge, _, _) {
         @day.has_logged_reading(battery, charge, old @day)
       } else {
         @day.flights == old @day.flights
       }
   }
 
-  claim if succeeds and deed is :shelve(battery, charge, _, _) {
+  claim if succeeds and deed is :take_reading(battery, charge, is_fit, _) {
     @day.packs[battery].charge == charge
+      and @day.packs[battery].place == (if is_fit { :shelf } else { :set_aside })
   }
 
   claim if succeeds { @has_just_the_entries_of(old self, deed) }
@@ -100,7 +101,7 @@ pub fn Outing.record(edit self, deed: Deed, clock: DeviceClock, lead: Seconds = 
 
   // Nothing else stands in a form's way, such as the time that has passed.
   claim if deed is :set_weather(_, shown) { succeeds == (old self).is_as_shown(:weather, shown) }
-  claim if deed is :shelve(battery, _, _, shown) {
+  claim if deed is :take_reading(battery, _, _, shown) {
     succeeds
       == ((old self).is_as_shown(:battery(battery), shown)
         and old @day.packs[battery].place != :aircraft)
@@ -119,9 +120,10 @@ pub fn Outing.record(edit self, deed: Deed, clock: DeviceClock, lead: Seconds = 
       if @is_rehearsal() { @day.advance_to(@day.now + forecast.turnaround) }
     }
     :put_on_charge(battery) => @day.put_on_charge(battery)
-    :shelve(battery, charge, is_fit, shown) => {
+    :take_reading(battery, charge, is_fit, shown) => {
       @admit_form(:battery(battery), shown)
-      @day.shelve(battery, charge, is_fit: is_fit)
+      @day.take_reading(battery, charge)
+      if not is_fit { @day.set_aside(battery) }
     }
     :set_weather(weather, shown) => {
       @admit_form(:weather, shown)
@@ -157,7 +159,7 @@ table name_of(deed: Deed) -> Str {
   :launch(_)                             => "the launch"
   :land(_)                               => "the landing"
   :put_on_charge(_)                      => "putting a battery on charge"
-  :shelve(_, _, _, _)                    => "the battery's reading"
+  :take_reading(_, _, _, _)              => "the battery's reading"
   :set_weather(_, _)                     => "the change of weather"
   :reject(_) or :confirm_rejection(_, _) => "the rejection"
   :correct(_)                            => "the correction"
@@ -191,7 +193,7 @@ pub spec fn Outing.follows(self, before: Outing) -> Bool {
 
 spec fn Deed.form(self) -> (Topic, Outing)? {
   match self {
-    :shelve(battery, _, _, shown) => (Topic.battery(battery), shown)
+    :take_reading(battery, _, _, shown) => (Topic.battery(battery), shown)
     :set_weather(_, shown) => (Topic.weather, shown)
     else => none
   }
@@ -228,7 +230,7 @@ pub spec fn Outing.has_just_the_entries_of(self, before: Outing, deed: Deed) -> 
   weather = if deed is :set_weather(entered, _) { entered } else { before.day.plan.weather }
   @day.plan.weather == weather and every battery, was in before.day.packs {
     @day.packs[battery].charge == match deed {
-      :shelve(which, charge, _, _) if which == battery => charge
+      :take_reading(which, charge, _, _) if which == battery => charge
       :land(report) if was.place == :aircraft => report.charge_left
       else => was.charge
     }

@@ -191,7 +191,7 @@ pub fn Saved.record(edit self, deed: Deed, clock: DeviceClock, lead: Seconds = 0
   }
 
   match deed {
-    :shelve(_, _, _, shown) | :set_weather(_, shown) => @check_outing(shown.id, :put_away)
+    :take_reading(_, _, _, shown) | :set_weather(_, shown) => @check_outing(shown.id, :put_away)
     :confirm_rejection(_, shown) => @check_outing(shown.id, :stale_rejection)
     else => {}
   }

@@ -221,7 +221,7 @@ test "a step that was asked about an earlier day is refused, with its own notice
 
   (before, clock) = (copy kept, in_utc(Moment.from_seconds(0)))
   expect kept.record(:set_weather(small_farm.weather, shown), clock) fails Refusal.put_away
-  expect kept.record(:shelve(0, 50, true, shown), clock) fails Refusal.put_away
+  expect kept.record(:take_reading(0, 50, true, shown), clock) fails Refusal.put_away
   expect kept.record(:confirm_rejection(choice, shown), clock) fails Refusal.stale_rejection
   if is_another_begun {
     expect kept.close(shown) fails Refusal.put_away

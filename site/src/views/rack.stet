@@ -141,7 +141,7 @@ view ReadingForm(shown: Outing, battery: Size, on.close) {
   var is_unfit = shown.day.packs[battery].place == :set_aside
 
   fn save() {
-    logbook.shelve(battery, @charge else return, not @is_unfit, shown)
+    logbook.take_reading(battery, @charge else return, not @is_unfit, shown)
     on.close()
   }
 

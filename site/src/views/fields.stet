@@ -2,7 +2,6 @@
 import icons { Icon }
 import extra/sortable { Sortable }
 import widgets/dialog
-import ../rules/day { Day }
 import ../rules/edits
 import ../rules/plan { Field, Plan }
 import ../rules/rejection { Choice }
@@ -55,7 +54,11 @@ pub view FieldList(plan: Plan) {
   </div>
   if plan.fields.any(field => field.strips(plan.gear.spacing).is_begun()) {
     <div class="heading">
-      <RejectButton today={Day(plan, 0)} on.choose={ask_to_reject(plan, value)}/>
+      <RejectButton
+        fields={plan.fields}
+        strips_of={at => plan.strips(at)}
+        on.choose={ask_to_reject(plan, value)}
+      />
       <button class="ghost" on.click={ask_to_start_over(plan)}>"Start the survey over"</button>
     </div>
   }

@@ -2,12 +2,31 @@
 import icons { Icon }
 import widgets/dialog
 import ../rules/day { Day }
-import ../rules/plan { Plan }
+import ../rules/flight { Flight }
+import ../rules/plan { Field, Plan }
 import ../rules/rejection { Choice, Fault }
+import ../rules/strips { Strips }
 import ../words
 import ./entry { RangeEntry }
 
-pub view RejectButton(today: Day, on.choose: Choice) {
+pub view DayRejectButton(today: Day, on.choose: Choice) {
+  <RejectButton
+    fields={today.plan.fields}
+    strips_of={at => today.strips(at)}
+    flights={today.flights}
+    is_disabled={today.airborne is not none}
+    on.choose={on.choose(value)}
+  />
+}
+
+// `strips_of` takes a position in `fields`.
+pub view RejectButton(
+  fields: [Field],
+  strips_of: fn(Size) -> Strips,
+  flights: [Flight] = [],
+  is_disabled: Bool = false,
+  on.choose: Choice,
+) {
   var is_open = false
 
   fn finish(choice: Choice) {
@@ -15,11 +34,17 @@ pub view RejectButton(today: Day, on.choose: Choice) {
     on.choose(choice)
   }
 
-  <button class="ghost" disabled={today.airborne is not none} on.click={@is_open = true}>
+  <button class="ghost" disabled={is_disabled} on.click={@is_open = true}>
     <Icon name={icons.image_off}/>"Reject strips"
   </button>
   if @is_open {
-    <RejectForm today={today} on.choose={finish(value)} on.close={@is_open = false}/>
+    <RejectForm
+      fields={fields}
+      strips_of={strips_of}
+      flights={flights}
+      on.choose={finish(value)}
+      on.close={@is_open = false}
+    />
   }
 }
 
@@ -35,24 +60,32 @@ pub fn confirm(plan: Plan, choice: Choice) -> Bool {
 }
 
 // The photos that have just been checked are likeliest to be the last flight's.
-fn likeliest_field(today: Day) -> Int? {
-  fields = today.plan.fields
-  if today.flights.last() is some(flown) { return fields[flown.launch.field].id }
-  fields.first_where(field => field.strips(today.plan.gear.spacing).is_begun())?.id
-    else try fields.first()?.id
+fn likeliest_field(fields: [Field], strips_of: fn(Size) -> Strips, flights: [Flight]) -> Int? {
+  if flights.last() is some(flown) { return fields[flown.launch.field].id }
+  for at, field in fields {
+    if strips_of(at).is_begun() { return field.id }
+  }
+
+  fields.first()?.id
 }
 
 // The field goes by its id, since another tab may move or remove it.
-view RejectForm(today: Day, on.choose: Choice, on.close) {
-  var field_id = likeliest_field(today)
+view RejectForm(
+  fields: [Field],
+  strips_of: fn(Size) -> Strips,
+  flights: [Flight],
+  on.choose: Choice,
+  on.close,
+) {
+  var field_id = likeliest_field(fields, strips_of, flights)
   var first: Int? = none
   var last: Int? = none
   var fault: Fault? = none
-  live position = today.plan.fields.find_where(field => field.id == @field_id)
+  live position = fields.find_where(field => field.id == @field_id)
 
   fn submit() {
     (some(at), some(from), some(to)) = (@position, @first, @last) else return
-    choice = rejection.choose(today.plan.fields[at].id, today.strips(at), from, to) catch refused {
+    choice = rejection.choose(fields[at].id, strips_of(at), from, to) catch refused {
       @fault = refused
       return
     }
@@ -66,11 +99,11 @@ view RejectForm(today: Day, on.choose: Choice, on.close) {
       <label>
         "In field"
         <select required value={edit @field_id}>
-          for field in today.plan.fields { <option value={field.id}>{field.name}</option> }
+          for field in fields { <option value={field.id}>{field.name}</option> }
         </select>
       </label>
       if @position is some(at) {
-        strips = today.strips(at)
+        strips = strips_of(at)
         <div class="entries">
           <RangeEntry label="First strip" low={1} high={strips.count}>
             <input required autofocus inputmode="numeric" value={edit @first}/>

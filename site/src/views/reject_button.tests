@@ -161,6 +161,17 @@ test "the strips that are rejected are those of the field that was chosen" {
   expect tab.count(css(".strip[data-mark=rejected]")) == 2
 }
 
+test "an open form shows the strips as another tab leaves them, in the plan and during a day" {
+  first = open_plan(begun_farm(11, []))
+  is_in_plan = each(true, false)
+  if not is_in_plan { first.click("Start the day") }
+  first.click("Reject strips")
+  second = open_tab("/")
+  reject(second, 5, 7)
+  if is_in_plan { second.click("Reject them") }
+  expect first.is_visible("Covered now: 1–4, 8–11.")
+}
+
 fn left(tab: BrowserTab) -> List<Text> { tab.texts(css(".left")) }
 
 fn rejected_on_map(tab: BrowserTab) -> Int { tab.count(css(".strip[data-mark=rejected]")) }

@@ -12,7 +12,7 @@ import ../words
 import ./farm_map { CoverageKey, FarmMap }
 import ./flight_log { FlightLog }
 import ./frame
-import ./reject_button { RejectButton }
+import ./reject_button { DayRejectButton }
 import ./strip_diagram { StripDiagram }
 import ./timeline { Timeline }
 
@@ -33,7 +33,7 @@ pub view Summary(outing: Outing) {
       <button class="ghost" on.click={logbook.reopen()}>
         <Icon name={icons.undo_2}/>"Back to flying"
       </button>
-      <RejectButton today={today} on.choose={ask_to_reject(outing, value)}/>
+      <DayRejectButton today={today} on.choose={ask_to_reject(outing, value)}/>
       <button class="ghost" on.click={Window.print()}><Icon name={icons.printer}/>"Print"</button>
       if outing.is_rehearsal() {
         // This is where "End the day" was, so it would hear the second half of a double click.

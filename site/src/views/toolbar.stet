@@ -6,7 +6,7 @@ import ../rules/coverage
 import ../rules/day { Day }
 import ../rules/outing { Outing }
 import ../words
-import ./reject_button { RejectButton }
+import ./reject_button { DayRejectButton }
 import ./settings { WeatherFields }
 
 // The outing as it was when the weather form opened, for as long as that's open.
@@ -33,7 +33,7 @@ pub view Toolbar(today: Day) {
       <button class="ghost" on.click={@weather_shown = logbook.snapshot()}>
         <Icon name={icons.wind}/>"Weather"
       </button>
-      <RejectButton today={today} on.choose={logbook.reject(value)}/>
+      <DayRejectButton today={today} on.choose={logbook.reject(value)}/>
       if logbook.is_rehearsal {
         <button class="ghost" on.click={logbook.play_out()}>
           <Icon name={icons.fast_forward}/>"Play out the rest"

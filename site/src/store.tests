@@ -39,7 +39,14 @@ test "a saved day's gaps are read back, and so are its plan's" {
   expect json.decode<Saved>(day_with_gaps).plan.strips(0).covered() == [0, 1, 2, 3, 7, 8, 9, 10]
 }
 
+// The order of an object's members means nothing to a reader.
+fn sorted(text: [u8]) -> json.Tree {
+  var tree = json.decode<json.Tree>(text)
+  tree.sort()
+  tree
+}
+
 // A tab that's left open stays on its release, and has to read what a newer one saves.
 test "a day is saved just as an earlier release saved it" {
-  expect json.encode(json.decode<Saved>(day_with_gaps)) == day_with_gaps.utf8_lossy().trim()
+  expect sorted(json.encode(json.decode<Saved>(day_with_gaps))) == sorted(day_with_gaps)
 }

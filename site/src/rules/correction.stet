@@ -1,7 +1,7 @@
 // The pilot's word that a flight's last strip isn't the one that was reported.
 import ./flight { Flight, Report }
 import ./rejection { Rejection, flights_before_last }
-import ./strips { Strips }
+import ./strips { Coverage, Strips }
 
 // The flight at `position` in the day's log, which was as `shown`, really `finished` this many.
 pub data Correction { position: Size, shown: Flight, finished: Size }
@@ -25,27 +25,27 @@ pub spec fn Correction.turns(self, before: [Flight], after: [Flight]) -> Bool {
 // What the flight's field comes to, given the `photos` that it has once the log is corrected. A
 // strip has to join the next if that's covered, so this works down from the highest.
 pub fn Correction.strips_after(self, before: Strips, photos: Photos) -> Strips {
-  claim result.count == before.count and result.reached == photos.reach()
-  claim every strip in 0..result.reached {
+  claim result.count == before.count and result.coverage.reached == photos.reach()
+  claim every strip in 0..result.coverage.reached {
     neighbor = if result.is_covered(strip + 1) { strip + 1 } else { strip }
     result.is_covered(strip) == (@may_cover(before, strip) and photos.show_both(strip, neighbor))
   }
 
   reached = photos.reach()
-  var rejected = Set<Size>()
+  var gaps = Set<Size>()
   for strip in reverse 0..reached {
-    invariant every it in rejected { strip <= it < reached }
+    invariant every it in gaps { strip <= it < reached }
     invariant every done in strip..reached {
-      neighbor = if done + 1 < reached and not rejected.has(done + 1) { done + 1 } else { done }
-      rejected.has(done) != (@may_cover(before, done) and photos.show_both(done, neighbor))
+      neighbor = if done + 1 < reached and not gaps.has(done + 1) { done + 1 } else { done }
+      gaps.has(done) != (@may_cover(before, done) and photos.show_both(done, neighbor))
     }
 
-    is_next_covered = strip + 1 < reached and not rejected.has(strip + 1)
+    is_next_covered = strip + 1 < reached and not gaps.has(strip + 1)
     has_photos = photos.show_both(strip, if is_next_covered { strip + 1 } else { strip })
-    if not (has_photos and @may_cover(before, strip)) { rejected.add(strip) }
+    if not (has_photos and @may_cover(before, strip)) { gaps.add(strip) }
   }
 
-  Strips { count: before.count, reached, rejected }
+  Strips { count: before.count, coverage: Coverage { reached, gaps } }
 }
 
 // A strip that didn't join up stays uncovered when the next one is rejected, and a correction
@@ -61,14 +61,14 @@ pub data Photos { field: Size, earlier: Strips, flights: [Flight], rejections: [
 
 // The strip after the highest that was ever finished.
 fn Photos.reach(self) -> Size {
-  claim result >= @earlier.reached and every flown in @flights {
+  claim result >= @earlier.coverage.reached and every flown in @flights {
     if flown.launch.field == @field and flown.report.finished > 0 { result >= flown.end() }
   }
 
-  claim result == @earlier.reached
+  claim result == @earlier.coverage.reached
     or any flown in @flights { flown.finished_strip(@field, result - 1) }
 
-  var reached = @earlier.reached
+  var reached = @earlier.coverage.reached
   for flown in @flights {
     if flown.launch.field == @field and flown.report.finished > 0 {
       reached = max(reached, flown.end())

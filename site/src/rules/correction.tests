@@ -9,7 +9,7 @@ fn picture(today: Day) -> Text {
   now = today.strips(0)
   List
     .filled_by(now.count, strip => {
-      if now.is_covered(strip) { "#" } else if now.rejected.has(strip) { "x" } else { "." }
+      if now.is_covered(strip) { "#" } else if now.is_gap(strip) { "x" } else { "." }
     })
     .join("")
 }

@@ -11,12 +11,12 @@ pub fn marks(today: Day, field: Size) -> List<Mark> {
   spec now = today.strips(field)
   claim result.size == now.count and every strip, mark in result {
     (mark is :covered | :overlapped) == now.is_covered(strip)
-      and (mark == :rejected) == now.rejected.has(strip)
+      and (mark == :rejected) == now.is_gap(strip)
   }
 
   (earlier, strips) = (today.plan.strips(field), today.strips(field))
   List.filled_by(strips.count, strip => {
-    if strips.rejected.has(strip) { return :rejected }
+    if strips.is_gap(strip) { return :rejected }
     if not strips.is_covered(strip) { return unflown_mark(today, field, strip) }
     if passes(today, earlier, field, strip) > 1 { :overlapped } else { :covered }
   })
@@ -26,14 +26,13 @@ pub fn marks(today: Day, field: Size) -> List<Mark> {
 pub fn planned_marks(future: Day, field: Size) -> List<Mark> {
   spec begun = future.plan.strips(field)
   claim result.size == begun.count and every strip, mark in result {
-    (mark == :covered) == begun.is_covered(strip)
-      and if begun.rejected.has(strip) { mark == :rejected }
+    (mark == :covered) == begun.is_covered(strip) and if begun.is_gap(strip) { mark == :rejected }
   }
 
   (earlier, forecast) = (future.plan.strips(field), marks(future, field))
   List.filled_by(earlier.count, strip => {
     if earlier.is_covered(strip) { return :covered }
-    if earlier.rejected.has(strip) { return :rejected }
+    if earlier.is_gap(strip) { return :rejected }
     if forecast[strip] == :covered { :planned } else { forecast[strip] }
   })
 }

@@ -1,6 +1,6 @@
 // The pilot's changes to the plan's fields and batteries.
 import unicode
-import ./plan { Battery, Earlier, Field, Plan }
+import ./plan { Battery, Field, Plan }
 import ./refusal { Refusal }
 import ./rejection { Choice }
 
@@ -109,11 +109,7 @@ pub fn reject(edit plan: Plan, choice: Choice) {
   if plan.strips(at) != choice.shown { fail Refusal.stale_rejection }
 
   strips = choice.shown.after_rejecting(choice.first, choice.end)
-  plan.fields[at].earlier = Earlier {
-    reached: strips.reached,
-    layout: plan.fields[at].layout(plan.gear.spacing),
-    rejected: strips.rejected,
-  }
+  plan.fields[at].earlier = plan.fields[at].earlier_from(strips, plan.gear.spacing)
 }
 
 // Only flying covers a strip, and only time cools a battery. So whatever else is changed, a field

@@ -1,7 +1,8 @@
 import ./example
 import ./flight { Flight }
 import ./helpers { begun_farm, has_covered_first, nine_o_clock, paddock, small_farm }
-import ./plan { Battery, Earlier, Field, Gear, Light, Percent, Plan, Weather, Wind }
+import ./plan { Battery, Field, Gear, Light, Percent, Plan, Weather, Wind }
+import ./strips { Coverage, Strips }
 
 test "two batteries fly the paddock back to back" {
   future = forecast(Day(small_farm, 8 * 3600))
@@ -109,7 +110,8 @@ test "the forecast has a flight that's advised only once a longer one no longer 
   // The aircraft is slow, and A can't finish strips 1–5. It can finish 19–20, but is offered those
   // only when there's no longer the light for strip 1. B has the only bay until dark.
   far_side = Field { ..paddock, length: 3000, width: 3000, east: -1425, north: 1500 }
-  earlier = Earlier { reached: 19, layout: far_side.layout(150), rejected: Set.of([0, 1, 2, 3]) }
+  coverage = Coverage { reached: 19, gaps: Set.of([0, 1, 2, 3]) }
+  earlier = far_side.earlier_from(Strips { count: 20, coverage }, 150)
   var today = Day(
     Plan {
       ..small_farm,

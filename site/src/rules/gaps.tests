@@ -294,7 +294,7 @@ fn Pilot.check(self) {
     strips = @today().strips(field)
     for strip, noted in notes {
       expect strips.is_covered(strip) == noted.is_covered
-      expect strips.rejected.has(strip) == noted.is_rejected
+      expect strips.is_gap(strip) == noted.is_rejected
 
       // The harm: a covered strip has no good photos, or they don't join its neighbor's.
       if not strips.is_covered(strip) { continue }

@@ -4,9 +4,10 @@ import ./day { Day }
 import ./device_clock { DeviceClock }
 import ./flight { Report }
 import ./outing { Deed }
-import ./plan { Battery, Earlier, Field, Gear, Light, Percent, Plan, Seconds, Weather, Wind }
+import ./plan { Battery, Field, Gear, Light, Percent, Plan, Seconds, Weather, Wind }
 import ./rejection
 import ./saved { Saved }
+import ./strips { Coverage, Strips }
 
 pub const nine_o_clock: Seconds = 9 * 3600
 
@@ -54,12 +55,8 @@ pub fn fly(edit today: Day, battery: Size, finished: Size, charge_left: Percent,
 
 // The small farm, after earlier days that covered the first strips. The pilot numbers them from 1.
 pub fn begun_farm(reached: Size, rejected: [Size]) -> Plan {
-  earlier = Earlier {
-    reached,
-    layout: paddock.layout(40),
-    rejected: Set.of(rejected.map(strip => strip - 1)),
-  }
-
+  coverage = Coverage { reached, gaps: Set.of(rejected.map(strip => strip - 1)) }
+  earlier = paddock.earlier_from(Strips { count: 20, coverage }, 40)
   Plan { ..small_farm, fields: [Field { ..paddock, earlier }] }
 }
 

@@ -39,9 +39,7 @@ fn remember_flights(today: Day, edit past_flights: List<PastFlight>) {
 // A field can be put back in the plan just after the day has begun without it.
 fn coverage_of(today: Day, field: Field) -> Earlier? {
   position = today.plan.fields.find_where(it => it.id == field.id) else return field.earlier
-  layout = today.plan.fields[position].layout(today.plan.gear.spacing)
-  strips = today.strips(position)
-  Earlier { reached: strips.reached, layout, rejected: strips.rejected }
+  today.plan.fields[position].earlier_from(today.strips(position), today.plan.gear.spacing)
 }
 
 fn after_use(today: Day, midnight: Int, battery: Battery) -> Battery? {
@@ -98,8 +96,7 @@ spec fn has_coverage(today: Day, field: Field, earlier: Earlier?) -> Bool {
   any at, flown in today.plan.fields {
     flown.id == field.id
       and earlier is some(it)
-      and it.reached == today.strips(at).reached
-      and it.rejected == today.strips(at).rejected
+      and it.coverage.value == today.strips(at).coverage
       and it.layout == flown.layout(today.plan.gear.spacing)
   }
 }

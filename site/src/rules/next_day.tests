@@ -25,7 +25,7 @@ test "rejections carry over until they're covered, and count only while the cove
   fly(edit today, 0, 2, 75)
   carry_over(today, midnight, edit plan)
   expect plan.strips(0) == begun_farm(11, [6, 7]).strips(0)
-  expect plan.fields[0].strips(50).rejected.is_empty()
+  expect plan.fields[0].strips(50).coverage.gaps.is_empty()
 }
 
 test "beginning a new day doesn't cool a battery" {

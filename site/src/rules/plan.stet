@@ -1,6 +1,7 @@
 // What the pilot enters before the day begins.
+import format { Flat }
 import json { Json }
-import ./strips { Strips }
+import ./strips { Coverage, Strips }
 
 // A length of time, or a time of day counted from midnight.
 pub type Seconds = Int
@@ -33,11 +34,11 @@ pub data Field {
 // All that decides where a field's strips lie in it.
 pub data Layout { length: Side, width: Side, heading: Bearing, strips: Size }
 
-// A field's `Strips` after the earlier days, and how they were laid out then.
-pub data Earlier { reached: Size, layout: Layout, rejected: Set<Size> = Set() }
-  where reached <= layout.strips and rejected.all(strip => strip < reached)
+// A field's coverage after the earlier days, and how its strips were laid out then.
+pub data Earlier { coverage: Flat<Coverage>, layout: Layout }
+  where coverage.value.reached <= layout.strips
 
-pub Earlier is Json { reached as "covered" }
+pub Earlier is Json
 
 // `minutes` is how long the pilot expects it to fly, from full to empty. Its last flight on an
 // earlier day was over by `landed_at`, and the cooling time that was set then ran until `cool_at`.
@@ -106,17 +107,22 @@ pub fn Field.strips(self, spacing: Spacing) -> Strips {
 
   claim result.count == layout.strips
   claim if @earlier is some(it) and it.layout == layout {
-    result.reached == it.reached and result.rejected == it.rejected
+    result.coverage == it.coverage.value
   } else {
-    result.reached == 0
+    result.coverage.reached == 0
   }
 
   count = @strip_count(spacing)
   if @earlier is some(it) and it.layout == @layout(spacing) {
-    return Strips { count, reached: it.reached, rejected: it.rejected }
+    return Strips { count, coverage: it.coverage.value }
   }
 
   Strips { count }
+}
+
+// What the plan keeps of a field's strips, which `Field.strips` gives back.
+pub fn Field.earlier_from(self, strips: Strips, spacing: Spacing) -> Earlier {
+  Earlier { coverage: Flat(strips.coverage), layout: @layout(spacing) }
 }
 
 pub fn Field.hectares(self) -> F64 { F64(@length * @width) / 10_000.0 }

@@ -44,7 +44,7 @@ pub fn Choice.lost(self) -> List<Size> {
 pub spec fn Choice.turns(self, before: Strips, after: Strips) -> Bool {
   before == @shown
     and after.count == before.count
-    and after.reached == before.reached
+    and after.coverage.reached == before.coverage.reached
     and every strip in 0..before.count {
       after.is_covered(strip) == (before.is_covered(strip) and not (@first <= strip < @end))
     }

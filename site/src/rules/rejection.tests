@@ -1,10 +1,12 @@
 import json
 import ./day { Day }
 import ./helpers { begun_farm, fly, has_covered_first, nine_o_clock, reject, small_farm }
+import ./plan { Plan }
 import ./refusal { Refusal }
 import ./saved { Saved }
+import ./strips { Coverage }
 
-const eleven = Strips { count: 20, reached: 11 }
+const eleven = Strips { count: 20, coverage: Coverage { reached: 11 } }
 
 test "a range that's backward, outside the field or has no covered strip is refused" {
   expect choose(1, eleven, 7, 5) fails Fault.backward
@@ -41,6 +43,13 @@ test "a saved day doesn't read back if it calls a rejected strip covered" {
   text = json.encode(today)
   expect json.try_decode<Day>(text) == today
   expect json.try_decode<Day>(text.replace("[[0,[4]]]", "[]")) is none
+}
+
+test "a saved day or plan doesn't read back with a gap beyond the strips that were flown" {
+  plan = begun_farm(11, [5])
+  expect json.try_decode<Plan>(json.encode(plan).replace("[4]", "[11]")) is none
+  day_text = json.encode(Day(plan, nine_o_clock))
+  expect json.try_decode<Day>(day_text.replace("[[0,[4]]]", "[[0,[4,11]]]")) is none
 }
 
 test "strips are rejected in the plan only as they were shown, and with no day under way" {

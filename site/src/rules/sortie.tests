@@ -1,5 +1,6 @@
 import ./plan { Field, Wind }
 import ./route { Air }
+import ./strips { Coverage }
 
 // Strips of 60 seconds, with 9 for each turn. On a twenty-minute battery, 1% is 12 seconds.
 const course = Course {
@@ -45,11 +46,12 @@ test "a flight has to be home before the light goes" {
 test "a flight stops at the edge of the field" {
   expect longest(
     Course { ..course, first: 7 },
-    Strips { count: 10, reached: 8 },
+    Strips { count: 10, coverage: Coverage { reached: 8 } },
     limits(100),
   )?.count == 3
 }
 
 test "a flight that would only be the overlap isn't offered" {
-  expect longest(course, Strips { count: 10, reached: 1 }, limits(42)) is none
+  expect longest(course, Strips { count: 10, coverage: Coverage { reached: 1 } }, limits(42))
+    is none
 }

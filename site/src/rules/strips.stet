@@ -1,23 +1,32 @@
 // Which of a field's strips are covered, and how the gaps between them are flown.
+import json { Json }
 
-// No strip has been flown beyond the first `reached`. The `rejected` ones are those among them that
-// aren't covered now, which includes any gap that a corrected flight has left.
-pub data Strips { count: Size, reached: Size = 0, rejected: Set<Size> = Set() }
-  where reached <= count and rejected.all(strip => strip < reached)
+// No strip has been flown beyond the first `reached`. The `gaps` are those among them that aren't
+// covered now, because of a rejection or a correction. The page draws them all as rejected.
+pub data Coverage { reached: Size, gaps: Set<Size> = Set() }
+  where gaps.all(strip => strip < reached)
+
+pub Coverage is Json { reached as "covered", gaps as "rejected" }
+
+// A plan and a day keep just the coverage, and make this when they're asked about a field.
+pub data Strips { count: Size, coverage: Coverage = Coverage { reached: 0 } }
+  where coverage.reached <= count
 
 pub fn Strips.is_covered(self, strip: Int) -> Bool {
-  0 <= strip < @reached and not @rejected.has(strip)
+  0 <= strip < @coverage.reached and not @coverage.gaps.has(strip)
 }
+
+pub fn Strips.is_gap(self, strip: Size) -> Bool { @coverage.gaps.has(strip) }
 
 pub fn Strips.is_left(self, strip: Int) -> Bool { 0 <= strip < @count and not @is_covered(strip) }
 
-pub fn Strips.is_begun(self) -> Bool { @reached > 0 }
+pub fn Strips.is_begun(self) -> Bool { @coverage.reached > 0 }
 
 pub fn Strips.is_complete(self) -> Bool {
   claim result == every strip in 0..@count { @is_covered(strip) }
 
-  prove @rejected.is_empty() or @is_left(@rejected.key_at(0))
-  @reached == @count and @rejected.is_empty()
+  prove @coverage.gaps.is_empty() or @is_left(@coverage.gaps.key_at(0))
+  @coverage.reached == @count and @coverage.gaps.is_empty()
 }
 
 pub fn Strips.covered(self) -> List<Size> {
@@ -78,30 +87,32 @@ pub fn Strips.gain(self, first: Size, end: Size) -> Size {
 }
 
 pub fn Strips.after_flying(self, first: Size, end: Size) -> Strips {
-  require first <= @reached and end <= @count
-  claim result.count == @count and result.reached == max(@reached, end)
+  require first <= @coverage.reached and end <= @count
+  claim result.count == @count and result.coverage.reached == max(@coverage.reached, end)
   claim every strip in 0..@count {
     result.is_covered(strip) == (@is_covered(strip) or @is_gained(strip, first, end))
   }
 
-  Strips {
-    count: @count,
-    reached: max(@reached, end),
-    rejected: @rejected.filter(strip => not @is_gained(strip, first, end)),
-  }
+  gaps = @coverage.gaps.filter(strip => not @is_gained(strip, first, end))
+  Strips { count: @count, coverage: Coverage { reached: max(@coverage.reached, end), gaps } }
 }
 
 pub fn Strips.after_rejecting(self, first: Size, end: Size) -> Strips {
   require first <= end
-  claim result.count == @count and result.reached == @reached
+  claim result.count == @count and result.coverage.reached == @coverage.reached
   claim every strip in 0..@count {
     result.is_covered(strip) == (@is_covered(strip) and not (first <= strip < end))
   }
 
-  var rejected = @rejected
+  var gaps = @coverage.gaps
   for strip in first..end {
-    if @is_covered(strip) { rejected.add(strip) }
+    invariant every it in gaps { it < @coverage.reached }
+    invariant every it in 0..@coverage.reached {
+      gaps.has(it) == (@is_gap(it) or first <= it < strip)
+    }
+
+    if @is_covered(strip) { gaps.add(strip) }
   }
 
-  Strips { ..self, rejected }
+  Strips { count: @count, coverage: Coverage { ..@coverage, gaps } }
 }

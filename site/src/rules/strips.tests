@@ -1,7 +1,8 @@
-// In a picture of a field, # is a covered strip, x a rejected one, and . one that was never flown.
+// In a picture of a field, # is a covered strip, x a gap, and . one that was never flown.
 fn drawn(picture: Str) -> Strips {
-  rejected = between(0, picture.size).filter(strip => picture[strip] == 'x')
-  Strips { count: picture.size, reached: picture.cut('.').0.size, rejected: Set.of(rejected) }
+  gaps = between(0, picture.size).filter(strip => picture[strip] == 'x')
+  coverage = Coverage { reached: picture.cut('.').0.size, gaps: Set.of(gaps) }
+  Strips { count: picture.size, coverage }
 }
 
 fn Strips.runs(self) -> Text {

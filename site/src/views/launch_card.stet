@@ -39,7 +39,7 @@ fn resume_note(today: Day, launch: Launch) -> Text? {
   if not strips.is_begun() { return none }
 
   flown = between(launch.first(), launch.sortie.end())
-  again = flown.filter(strip => strips.rejected.has(strip))
+  again = flown.filter(strip => strips.is_gap(strip))
   overlap = flown.filter(strip => strips.is_covered(strip))
   var notes = List<Text>()
   if again.is_empty() {
@@ -49,8 +49,8 @@ fn resume_note(today: Day, launch: Launch) -> Text? {
     if not overlap.is_empty() { notes.push("Overlap: {words.named_strips(overlap)}.") }
   }
 
-  if flown.has(strips.reached) {
-    notes.push(new_ground_note(today, launch.field, strips.reached))
+  if flown.has(strips.coverage.reached) {
+    notes.push(new_ground_note(today, launch.field, strips.coverage.reached))
   }
 
   notes.join(" ")

@@ -2,7 +2,7 @@ import test_tabs { BrowserTab, css, open_tab }
 import ./rules/example
 import ./rules/plan { Battery, Field, Gear, Light, Plan, Weather }
 import ./steps {
-  come_back_after, has_covered, launch, offers, open_plan, open_small_farm, report, start_at,
+  come_back_after, has_covered, land, launch, offers, open_plan, open_small_farm, real_day,
   tick_checks,
 }
 
@@ -45,22 +45,19 @@ test "a large farm is planned, flown and summed up" {
 }
 
 test "a day that was left open overnight offers nothing the next morning" {
-  tab = open_small_farm()
-  start_at(tab, 10 * 60)
+  tab = real_day()
   morning = come_back_after(tab, 24h)
   expect morning.is_visible("This day was begun on an earlier date. End it, and plan the next.")
 }
 
 test "with no connection, the page opens as it was, and a landing can be recorded" {
   set_time_limit(120s)
-  tab = open_small_farm()
-  start_at(tab, 10 * 60)
+  tab = real_day()
   launch(tab)
   tab.set_network(:offline)
   tab.reload()
   expect tab.texts(css(".step .eyebrow")) == ["Flight 1 · battery A · in the air"]
-  tab.click("It has landed")
-  report(tab, "Strip 11 (all of them)", 20)
+  land(tab, "Strip 11 (all of them)", 20)
   tab.reload()
   expect has_covered(tab, 11) and offers(tab, "B", "11–20")
 }

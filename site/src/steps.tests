@@ -36,6 +36,13 @@ pub fn start_at(tab: BrowserTab, minute: Int) {
   tab.click("Start the day")
 }
 
+// A real day that has just begun.
+pub fn real_day(plan: Plan = small_farm, minute: Int = 10 * 60) -> BrowserTab {
+  tab = open_plan(plan)
+  start_at(tab, minute)
+  tab
+}
+
 pub fn tick_checks(tab: BrowserTab) {
   for check in tab.texts(css(".checklist label")) { tab.click(check) }
 }
@@ -62,8 +69,7 @@ pub fn fly(tab: BrowserTab, strip: Str, charge: Int) {
 
 // A real day on the small farm, where battery A's first flight is recorded at 10:00.
 pub fn after_first_landing(strip: Str, charge: Int) -> BrowserTab {
-  tab = open_small_farm()
-  start_at(tab, 10 * 60)
+  tab = real_day()
   fly_for_real(tab, strip, charge)
   tab
 }
@@ -71,11 +77,23 @@ pub fn after_first_landing(strip: Str, charge: Int) -> BrowserTab {
 // A has flown strips 1–11 and landed with 20%, at 10:00 on a real day.
 pub fn after_eleven() -> BrowserTab { after_first_landing("Strip 11 (all of them)", 20) }
 
+// A has covered four strips and landed with 66%, and that day has just been put away.
+pub fn between_days() -> BrowserTab {
+  tab = after_first_landing("Strip 4", 66)
+  plan_next_day(tab)
+  tab
+}
+
+// Records a landing, on a real day.
+pub fn land(tab: BrowserTab, strip: Str, charge: Int) {
+  tab.click("It has landed")
+  report(tab, strip, charge)
+}
+
 // Flies what's on offer, on a real day.
 pub fn fly_for_real(tab: BrowserTab, strip: Str, charge: Int) {
   launch(tab)
-  tab.click("It has landed")
-  report(tab, strip, charge)
+  land(tab, strip, charge)
 }
 
 // Fills in the form for rejecting strips, and sends it.
@@ -89,6 +107,20 @@ pub fn reject(tab: BrowserTab, first: Int, last: Int) {
 pub fn give_reading(tab: BrowserTab, battery: Str, charge: Int) {
   tab.click("Correct battery {battery}")
   tab.type("Reading %", "{charge}")
+  tab.click("Save")
+}
+
+pub fn set_aside_or_bring_back(tab: BrowserTab, battery: Str) {
+  for target in ["Correct battery {battery}", "Set it aside: it's swollen or damaged", "Save"] {
+    tab.click(target)
+  }
+}
+
+// Enters a wind during a day. With no bearing, it blows from where it did.
+pub fn enter_wind(tab: BrowserTab, speed: Int, from: Int? = none) {
+  tab.click("Weather")
+  tab.type("Wind speed m/s", "{speed}")
+  if from is some(bearing) { tab.type("Wind from °", "{bearing}") }
   tab.click("Save")
 }
 
@@ -111,3 +143,8 @@ pub fn offers(tab: BrowserTab, battery: Str, strips: Str) -> Bool {
 pub fn has_covered(tab: BrowserTab, count: Int) -> Bool {
   tab.texts(css(".progress")) == ["{count} of 20 strips covered · light until 15:00"]
 }
+
+// Each battery's charge, and then what it's doing.
+pub fn cards(tab: BrowserTab) -> List<Text> { tab.texts(css(".level, .stage-words")) }
+
+pub fn rejected_on_map(tab: BrowserTab) -> Int { tab.count(css(".strip[data-mark=rejected]")) }

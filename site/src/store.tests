@@ -1,7 +1,7 @@
 // What the browser has saved, which may be from another release of the page.
 import json
 import test_tabs { css, open_tab }
-import ./steps { offers, open_small_farm, plan_next_day, start_at }
+import ./steps { offers, plan_next_day, real_day, rejected_on_map }
 
 with test_tabs
 
@@ -16,8 +16,7 @@ test "saved data that can't be read is reported" {
 const older_day: [u8] = embed "older_day.json"
 
 test "a day that an older page saved still opens, and its flights count on the next" {
-  tab = open_small_farm()
-  start_at(tab, 10 * 60)
+  tab = real_day()
   tab.store(:local, "flight-day", older_day.utf8_lossy())
   expect offers(tab, "B", "8–13")
   plan_next_day(tab)
@@ -30,10 +29,9 @@ test "a day that an older page saved still opens, and its flights count on the n
 const day_with_gaps: [u8] = embed "day_with_gaps.json"
 
 test "a saved day's gaps are read back, and so are its plan's" {
-  tab = open_small_farm()
-  start_at(tab, 10 * 60)
+  tab = real_day()
   tab.store(:local, "flight-day", day_with_gaps.utf8_lossy())
-  expect tab.count(css(".strip[data-mark=rejected]")) == 2
+  expect rejected_on_map(tab) == 2
   tab.click("End the day")
   expect tab.texts(css(".left")) == ["Strips left: 2, 7, 12–20", "Strips left: 1–2"]
   expect json.decode<Saved>(day_with_gaps).plan.strips(0).covered() == [0, 1, 2, 3, 7, 8, 9, 10]

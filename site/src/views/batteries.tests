@@ -3,16 +3,11 @@ import test_tabs { BrowserTab, css, open_tab }
 import ../rules/helpers { paddock, small_farm }
 import ../rules/plan { Field, PastFlight, Plan }
 import ../steps {
-  after_first_landing, come_back_after, launch, open_plan, open_small_farm, plan_next_day, report,
-  start_at,
+  after_first_landing, cards, come_back_after, fly_for_real, has_covered, offers, open_plan,
+  plan_next_day, set_aside_or_bring_back,
 }
 
 with test_tabs
-
-fn offers(tab: BrowserTab, battery: Str, strips: Str) -> Bool {
-  tab.has_text(css(".step .eyebrow"), "take battery {battery}")
-    and tab.texts(css(".step h2")) == ["Paddock, strips {strips}"]
-}
 
 test "a heavy flight shortens the next day's flights, and a rehearsal's, whatever the date" {
   set_time_limit(120s)
@@ -47,9 +42,7 @@ test "a battery's flights are measured against its new flying time" {
 test "in a new survey on the next date, each battery still has its own drain" {
   set_time_limit(120s)
   var tab = after_first_landing("Strip 8", 20)
-  launch(tab)
-  tab.click("It has landed")
-  report(tab, "Strip 13 (all of them)", 51)
+  fly_for_real(tab, "Strip 13 (all of them)", 51)
   plan_next_day(tab)
   tab = come_back_after(tab, 24h)
   for button in ["Start the survey over", "Forget them", "Batteries", "They're all full"] {
@@ -68,12 +61,6 @@ test "a new day is no lighter than rated until it has a flight of its own" {
   plan_next_day(tab)
   tab.click("Start the day")
   expect offers(tab, "B", "4–13") and not tab.has_text(css(".estimate"), "Revised")
-}
-
-fn set_aside_or_bring_back(tab: BrowserTab, battery: Str) {
-  for target in ["Correct battery {battery}", "Set it aside: it's swollen or damaged", "Save"] {
-    tab.click(target)
-  }
 }
 
 fn is_grounded(tab: BrowserTab) -> Bool { tab.is_visible("The rest is out of reach") }
@@ -116,8 +103,8 @@ test "a battery's flights are shown in the plan, and forgotten once that's confi
   expect tab.texts(css(".plan-row small")) == [a, b]
   tab.click("Start the day")
   expect offers(tab, "B", "8–17")
-  expect tab.texts(css(".progress")) == ["8 of 20 strips covered · light until 15:00"]
-  expect tab.texts(css(".level, .stage-words"))[..2] == ["20%", "Cooling, 15 min to go"]
+  expect has_covered(tab, 8)
+  expect cards(tab)[..2] == ["20%", "Cooling, 15 min to go"]
 }
 
 test "flights aren't forgotten if another tab has begun a day on them meanwhile" {

@@ -1,8 +1,8 @@
 // A flight's last strip is corrected in the log.
 import test_tabs { BrowserTab, css, open_tab, role }
 import ../steps {
-  after_eleven, after_first_landing, come_back_after, fly, fly_for_real, has_covered, launch,
-  offers, open_small_farm, plan_next_day, reject, report,
+  after_eleven, after_first_landing, cards, come_back_after, fly, fly_for_real, give_reading,
+  has_covered, launch, offers, open_small_farm, plan_next_day, reject, rejected_on_map, report,
 }
 
 with test_tabs
@@ -34,11 +34,7 @@ fn strips_left(tab: BrowserTab) -> List<Text> {
 
 fn with_both_ready(warm: BrowserTab) -> BrowserTab {
   tab = come_back_after(warm, 15m)
-  for battery in ["A", "B"] {
-    tab.click("Correct battery {battery}")
-    tab.type("Reading %", "100")
-    tab.click("Save")
-  }
+  for battery in ["A", "B"] { give_reading(tab, battery, 100) }
 
   tab
 }
@@ -50,8 +46,8 @@ test "a flight that's corrected to fewer strips makes the next one shorter, even
   correct(tab, 1, "Strip 8")
   for _ in 0..2 {
     expect has_covered(tab, 8) and logged(tab) == ["1–8, landed early"]
-    expect tab.texts(css(".level, .stage-words"))[..2] == ["20%", "Cooling, 15 min to go"]
-    expect tab.count(css(".strip[data-mark=rejected]")) == 0
+    expect cards(tab)[..2] == ["20%", "Cooling, 15 min to go"]
+    expect rejected_on_map(tab) == 0
 
     // That's 69% in all.
     expect offers(tab, "B", "8–13") and has_drain(tab, 40)

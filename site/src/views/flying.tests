@@ -1,6 +1,7 @@
 import test_tabs { BrowserTab, css, wait }
 import ../steps {
-  come_back_after, fly, launch, open_plan, open_small_farm, rehearse, report, start_at, tick_checks,
+  come_back_after, fly, has_covered, launch, open_plan, real_day, rehearse, report, start_at,
+  tick_checks,
 }
 import ../rules/helpers { paddock, small_farm }
 import ../rules/plan { Battery, Field, Plan, Weather, Wind }
@@ -80,8 +81,7 @@ test "the battery that's launched is the one that was chosen, and its reading is
 }
 
 test "a real day waits for the light, and shortens its offer as the light goes" {
-  tab = open_small_farm()
-  start_at(tab, 9 * 60 - 1)
+  tab = real_day(minute: 9 * 60 - 1)
   expect headline(tab)[1] == "Waiting for the light"
   expect tab.is_visible("The next flight should be at about 09:00, on battery A.")
   wait(61s)
@@ -129,7 +129,7 @@ test "after an early landing, the page says which strip to resume" {
   tab.click("Record the landing")
   expect tab.texts(css(".resume"))
     == ["Resume at strip 3, as the overlap. Strip 4 wasn't finished, so it's flown again in full."]
-  expect tab.texts(css(".progress")) == ["3 of 20 strips covered · light until 15:00"]
+  expect has_covered(tab, 3)
   expect tab.count(css(".strip[data-mark=covered]")) == 3
   expect tab.attribute(css(".strip:nth-of-type(5)"), "data-mark") == "interrupted"
   expect tab.texts(css(".start")) == ["Strip 3"]
@@ -180,8 +180,7 @@ test "a real landing assumes nothing, and isn't recorded until it's complete and
 }
 
 test "a real flight outlasts a reload, and is overdue once its time is up" {
-  var tab = open_small_farm()
-  start_at(tab, 10 * 60)
+  var tab = real_day()
   launch(tab)
   tab = come_back_after(tab, 15m)
   overdue = "It's overdue, and may be using its reserve. Bring it home."
@@ -214,15 +213,13 @@ test "halfway along a strip, the aircraft is drawn over the middle of that strip
 }
 
 test "a flight of 16 minutes at 10:00 is home by 10:16" {
-  tab = open_small_farm()
-  start_at(tab, 10 * 60)
+  tab = real_day()
   expect tab.texts(css(".estimate")) == ["16 min in the air, home by 10:16."]
 }
 
 test "at any second, \"home by\" is the first whole minute that the flight is home by" {
   set_time_limit(120s)
-  tab = open_small_farm()
-  start_at(tab, 10 * 60)
+  tab = real_day()
 
   // The flight takes 954 seconds.
   for second in 0..60 {

@@ -1,8 +1,8 @@
 // A form is left open in one tab, while the pilot goes on in another.
 import test_tabs { BrowserTab, css, open_tab, wait }
 import ../steps {
-  after_eleven, fly_for_real, give_reading, has_covered, launch, open_small_farm, plan_next_day,
-  start_at,
+  after_eleven, cards, enter_wind, fly_for_real, give_reading, has_covered, launch, plan_next_day,
+  real_day, set_aside_or_bring_back,
 }
 
 with test_tabs
@@ -10,21 +10,8 @@ with test_tabs
 const stale_form = "That has been changed in another tab, so nothing was saved."
 
 fn two_tabs() -> (BrowserTab, BrowserTab) {
-  first = open_small_farm()
-  start_at(first, 10 * 60)
+  first = real_day()
   (first, open_tab("/"))
-}
-
-fn enter_wind(tab: BrowserTab, speed: Int) {
-  tab.click("Weather")
-  tab.type("Wind speed m/s", "{speed}")
-  tab.click("Save")
-}
-
-fn set_aside(tab: BrowserTab, battery: Str) {
-  for target in ["Correct battery {battery}", "Set it aside: it's swollen or damaged", "Save"] {
-    tab.click(target)
-  }
 }
 
 test "a weather form doesn't calm a wind that another tab has entered" {
@@ -60,10 +47,10 @@ test "a reading form doesn't fill a battery that has flown, or bring back one th
   expect first.texts(css(".level")) == ["20%", "100%"] and first.is_visible(stale_form)
 
   first.click("Correct battery A")
-  set_aside(second, "A")
+  set_aside_or_bring_back(second, "A")
   first.type("Reading %", "98")
   first.click("Save")
-  expect first.texts(css(".level, .stage-words"))[..2] == ["20%", "Set aside"]
+  expect cards(first)[..2] == ["20%", "Set aside"]
 }
 
 // What another tab does, and whether that leaves the weather and battery A as they were.

@@ -2,24 +2,20 @@ import test_tabs { BrowserTab, css, open_tab, wait }
 import ../rules/helpers { small_farm }
 import ../rules/plan { Battery, Light, Plan, Weather }
 import ../steps {
-  after_first_landing, come_back_after, fly, give_reading, has_covered, launch, offers, open_plan,
-  open_small_farm, plan_next_day, rehearse, report, start_at,
+  after_first_landing, cards, come_back_after, fly, give_reading, has_covered, land, launch, offers,
+  open_plan, plan_next_day, real_day, rehearse, report, set_aside_or_bring_back,
 }
 
 with test_tabs
 
 const lone_battery = Plan { ..small_farm, batteries: small_farm.batteries[..1] }
 
-fn cards(tab: BrowserTab) -> List<Text> { tab.texts(css(".level, .stage-words")) }
-
 test "on a real day, a battery can't be charged until fifteen minutes after it lands" {
-  var tab = open_small_farm()
-  start_at(tab, 10 * 60)
+  var tab = real_day()
   launch(tab)
   expect cards(tab) == ["100%", "In the aircraft", "100%", "Full"] and tab.is_disabled("Charge A")
   tab = come_back_after(tab, 2m)
-  tab.click("It has landed")
-  report(tab, "Strip 1", 80)
+  land(tab, "Strip 1", 80)
   expect cards(tab)[..2] == ["80%", "Cooling, 15 min to go"]
   tab = come_back_after(tab, 14m + 58s)
   expect cards(tab)[..2] == ["80%", "Cooling, 1 min to go"] and tab.is_disabled("Charge A")
@@ -57,15 +53,11 @@ test "a rehearsal goes through use, cooling and charging, and back to use" {
 
 test "a corrected reading changes the offer, and a battery that's set aside isn't offered" {
   tab = rehearse(lone_battery)
-  tab.click("Correct battery A")
-  tab.type("Reading %", "43")
-  tab.click("Save")
+  give_reading(tab, "A", 43)
   expect tab.is_visible("No battery is ready")
   tab.click("Make a short flight now")
   expect tab.is_visible("Paddock, strips 1–2")
-  tab.click("Correct battery A")
-  tab.click("Set it aside: it's swollen or damaged")
-  tab.click("Save")
+  set_aside_or_bring_back(tab, "A")
   expect cards(tab) == ["43%", "Set aside"] and tab.is_disabled("Charge A")
   expect tab.is_visible("No battery will be ready while there's light.")
 }
@@ -82,14 +74,12 @@ test "two tabs share one charger and one aircraft" {
   second.click("Land early")
   report(first, "Strip 2", 68)
   expect not second.is_visible("Record the landing")
-  expect second.texts(css(".progress")) == ["2 of 20 strips covered · light until 15:00"]
+  expect has_covered(second, 2)
 }
 
 test "a reading goes to the battery that it was given for" {
   tab = rehearse(small_farm)
-  tab.click("Correct battery B")
-  tab.type("Reading %", "43")
-  tab.click("Save")
+  give_reading(tab, "B", 43)
   expect cards(tab) == ["100%", "Full", "43%", "Cool"]
 }
 
@@ -155,15 +145,13 @@ test "the form says when a reading will change a flight, which it does in a rehe
 
 fn land_after(flying: BrowserTab, time: Duration, strip: Str, charge: Int) -> BrowserTab {
   tab = come_back_after(flying, time)
-  tab.click("It has landed")
-  report(tab, strip, charge)
+  land(tab, strip, charge)
   tab
 }
 
 test "the forecast has the last flight, on a battery that will be unplugged early for it" {
   set_time_limit(120s)
-  var tab = open_small_farm()
-  start_at(tab, 13 * 60 + 55)
+  var tab = real_day(minute: 13 * 60 + 55)
   launch(tab)
   tab = land_after(tab, 16m, "Strip 11 (all of them)", 20)
   launch(tab)

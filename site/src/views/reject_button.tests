@@ -3,24 +3,18 @@ import test_tabs { BrowserTab, css, open_tab, role }
 import ../rules/helpers { begun_farm, paddock }
 import ../rules/plan { Field, Plan }
 import ../steps {
-  after_eleven, come_back_after, enter, fly_for_real, has_covered, launch, offers, open_plan,
-  plan_next_day, rehearse, reject, report, start_at,
+  after_eleven, cards, come_back_after, enter, fly_for_real, give_reading, has_covered, launch,
+  offers, open_plan, plan_next_day, rehearse, reject, rejected_on_map, report, start_at,
 }
 
 with test_tabs
-
-fn correct_b(tab: BrowserTab, charge: Int) {
-  tab.click("Correct battery B")
-  tab.type("Reading %", "{charge}")
-  tab.click("Save")
-}
 
 test "rejected strips are flown again, with an overlap on both sides" {
   set_time_limit(120s)
   var tab = after_eleven()
   reject(tab, 5, 7)
   expect has_covered(tab, 8) and tab.texts(css("tbody td"))[3] == "1–11"
-  expect tab.texts(css(".level, .stage-words"))[..2] == ["20%", "Cooling, 15 min to go"]
+  expect cards(tab)[..2] == ["20%", "Cooling, 15 min to go"]
 
   // That's 47% in all.
   expect offers(tab, "B", "4–8")
@@ -30,7 +24,7 @@ test "rejected strips are flown again, with an overlap on both sides" {
   fly_for_real(tab, "Strip 8 (all of them)", 55)
   expect has_covered(tab, 11) and tab.count(css(".unjoined")) == 0
   tab = come_back_after(tab, 15m)
-  correct_b(tab, 100)
+  give_reading(tab, "B", 100)
   expect offers(tab, "B", "11–20")
 }
 
@@ -58,16 +52,16 @@ test "nothing is rejected during a flight, and a strip that doesn't join up is f
 test "a flight stops short of a strip that it couldn't join up" {
   tab = after_eleven()
   reject(tab, 5, 7)
-  correct_b(tab, 60)
+  give_reading(tab, "B", 60)
   expect offers(tab, "B", "4–6")
 }
 
 test "a low battery is recommended for a run that it finishes, and otherwise may fly the next" {
   tab = after_eleven()
   reject(tab, 5, 5)
-  correct_b(tab, 55)
+  give_reading(tab, "B", 55)
   expect offers(tab, "B", "4–6")
-  correct_b(tab, 54)
+  give_reading(tab, "B", 54)
   expect tab.texts(css(".step h2")) == ["No battery is ready"]
   tab.click("Make a short flight now")
   expect offers(tab, "B", "11–12")
@@ -158,7 +152,7 @@ test "the strips that are rejected are those of the field that was chosen" {
   tab.type("First strip", "3")
   enter(tab, "Last strip", "4")
   expect tab.count(css("[data-field=Orchard] [data-mark=rejected]")) == 2
-  expect tab.count(css(".strip[data-mark=rejected]")) == 2
+  expect rejected_on_map(tab) == 2
 }
 
 test "an open form shows the strips as another tab leaves them, in the plan and during a day" {
@@ -173,8 +167,6 @@ test "an open form shows the strips as another tab leaves them, in the plan and 
 }
 
 fn left(tab: BrowserTab) -> List<Text> { tab.texts(css(".left")) }
-
-fn rejected_on_map(tab: BrowserTab) -> Int { tab.count(css(".strip[data-mark=rejected]")) }
 
 test "a rejection on the coverage screen asks first, and outlasts the day and a rehearsal" {
   set_time_limit(120s)

@@ -1,8 +1,8 @@
 import test_tabs { BrowserTab, css, open_tab }
 import ../rules/helpers { small_farm }
 import ../steps {
-  after_first_landing, fly, fly_for_real, launch, open_small_farm, plan_next_day, rehearse, report,
-  start_at,
+  after_first_landing, between_days, cards, fly, fly_for_real, has_covered, launch, open_small_farm,
+  plan_next_day, real_day, rehearse,
 }
 
 with test_tabs
@@ -41,7 +41,7 @@ test "a day that was ended too soon can be taken up again, even after a reload" 
   tab = broken_day()
   tab.reload()
   tab.click("Back to flying")
-  expect tab.texts(css(".progress")) == ["9 of 20 strips covered · light until 15:00"]
+  expect has_covered(tab, 9)
 }
 
 test "a rehearsal can be played out, and leaves the plan as it was" {
@@ -54,16 +54,14 @@ test "a rehearsal can be played out, and leaves the plan as it was" {
 }
 
 test "a real day can't be played out, or ended with the aircraft in the air" {
-  tab = open_small_farm()
-  start_at(tab, 10 * 60)
+  tab = real_day()
   expect not tab.is_visible("Play out the rest") and not tab.is_disabled("End the day")
   launch(tab)
   expect tab.is_disabled("End the day")
 }
 
 test "a real day is cleared only once that's confirmed" {
-  tab = open_small_farm()
-  start_at(tab, 10 * 60)
+  tab = real_day()
   tab.click("End the day")
   expect tab.texts(css(".standing")) == ["None of 20 strips"]
   tab.click("Plan the next day")
@@ -102,17 +100,6 @@ test "the printed log has each heading over its column, and no buttons" {
   expect tab.texts(css("button:not(th *), th svg")) == []
 }
 
-// A real day on which battery A covered four strips and landed with 66%, just put away.
-fn between_days() -> BrowserTab {
-  tab = open_small_farm()
-  start_at(tab, 10 * 60)
-  launch(tab)
-  tab.click("It has landed")
-  report(tab, "Strip 4", 66)
-  for button in ["End the day", "Plan the next day", "Clear and plan"] { tab.click(button) }
-  tab
-}
-
 test "an unfinished survey carries on, with its warm battery, until it's started over" {
   tab = between_days()
   expect tab.texts(css(".plan-row small"))
@@ -120,7 +107,7 @@ test "an unfinished survey carries on, with its warm battery, until it's started
 
   tab.click("Start the day")
   expect tab.is_visible("Paddock, strips 4–13") and tab.is_disabled("Charge A")
-  for button in ["End the day", "Plan the next day", "Clear and plan"] { tab.click(button) }
+  plan_next_day(tab)
   tab.click("Start the survey over")
   tab.click("Forget them")
   expect tab.texts(css(".plan-row small")) == ["600 × 800 m · 48.0 ha · 20 strips"]
@@ -142,8 +129,7 @@ test "a finished survey stays in the plan until it's started over" {
 }
 
 test "a day that another tab has taken up again isn't cleared with its battery in the air" {
-  first = open_small_farm()
-  start_at(first, 10 * 60)
+  first = real_day()
   for button in ["End the day", "Plan the next day"] { first.click(button) }
   second = open_tab("/")
   second.click("Back to flying")
@@ -171,16 +157,13 @@ test "editing the plan between days keeps a battery warm, and a field's coverage
 }
 
 test "the next day begins with the weather that was entered last" {
-  tab = open_small_farm()
-  start_at(tab, 10 * 60)
+  tab = real_day()
   tab.click("Weather")
   tab.type("Wind speed m/s", "9")
   tab.type("Light until", "12:00")
   tab.click("Save")
-  for button in ["End the day", "Plan the next day", "Clear and plan", "Start the day"] {
-    tab.click(button)
-  }
-
+  plan_next_day(tab)
+  tab.click("Start the day")
   expect tab.texts(css(".step h2")) == ["Too windy to fly"]
   expect tab.texts(css(".progress")) == ["0 of 20 strips covered · light until 12:00"]
 }
@@ -211,5 +194,5 @@ test "a form that was left open doesn't cool or fill a battery that has flown si
 
   other = open_tab("/")
   other.click("Start the day")
-  expect other.texts(css(".level, .stage-words"))[..2] == ["66%", "Cooling, 15 min to go"]
+  expect cards(other)[..2] == ["66%", "Cooling, 15 min to go"]
 }

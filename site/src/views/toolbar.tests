@@ -1,8 +1,9 @@
-import test_tabs { BrowserTab, css, open_tab, wait }
+import test_tabs { css, open_tab, wait }
 import ../rules/helpers { small_farm }
 import ../rules/plan { Battery, Plan }
 import ../steps {
-  come_back_after, fly, give_reading, launch, open_plan, rehearse, report, start_at, tick_checks,
+  come_back_after, enter_wind, fly, fly_for_real, give_reading, launch, real_day, rehearse, report,
+  tick_checks,
 }
 
 with test_tabs
@@ -10,10 +11,7 @@ with test_tabs
 test "new weather revises the offer, and starts the checks over" {
   tab = rehearse(small_farm)
   tick_checks(tab)
-  tab.click("Weather")
-  tab.type("Wind speed m/s", "6")
-  tab.type("Wind from °", "270")
-  tab.click("Save")
+  enter_wind(tab, 6, from: 270)
 
   // Each strip now takes 75 seconds. Nine take 6% out, 62% over the field and 17% home.
   expect tab.texts(css(".step h2")) == ["Paddock, strips 1–8"] and tab.is_disabled("Launch")
@@ -54,8 +52,7 @@ const part_charged = Plan {
 
 test "on a real day, a battery whose launch is undone cools as if it had just landed" {
   set_time_limit(120s)
-  tab = open_plan(part_charged)
-  start_at(tab, 10 * 60)
+  tab = real_day(plan: part_charged)
   launch(tab)
   tab.hide()
   wait(9m)
@@ -77,54 +74,38 @@ test "in a rehearsal, undoing a launch turns the clock back, and leaves the batt
 }
 
 test "a battery whose flight is undone isn't offered another until it has been read" {
-  var tab = open_plan(part_charged)
-  start_at(tab, 10 * 60)
-  launch(tab)
-  tab.click("It has landed")
-  report(tab, "Strip 5", 21)
+  var tab = real_day(plan: part_charged)
+  fly_for_real(tab, "Strip 5", 21)
   for _ in 0..2 { tab.click("Undo") }
 
   tab = come_back_after(tab, 16m)
   expect tab.texts(css(".step h2")) == ["No battery is ready"]
-  tab.click("Correct battery A")
-  tab.type("Reading %", "100")
-  tab.click("Save")
+  give_reading(tab, "A", 100)
   expect tab.texts(css(".step h2")) == ["Paddock, strips 1–11"]
 }
 
-fn enter_southerly(tab: BrowserTab, speed: Int) {
-  tab.click("Weather")
-  tab.type("Wind speed m/s", "{speed}")
-  tab.type("Wind from °", "180")
-  tab.click("Save")
-}
-
 test "a wind that's entered during a flight revises what it takes to come home" {
-  tab = open_plan(part_charged)
-  start_at(tab, 10 * 60)
+  tab = real_day(plan: part_charged)
   launch(tab)
   warnings = css(".step .alert, .step .callout")
   expect tab.texts(warnings)
     == ["From the worst point, it needs 32% to come home with its reserve."]
 
   // The far end of strip 6 is 922 m out, which is 227 + 45 seconds against this wind, or 23%.
-  enter_southerly(tab, 6)
+  enter_wind(tab, 6, from: 180)
   expect tab.texts(warnings) == [
     "The wind has changed since the launch, so these times are off, and it may not finish.",
     "From the worst point, it needs 43% to come home with its reserve.",
   ]
 
-  enter_southerly(tab, 7)
+  enter_wind(tab, 7, from: 180)
   expect tab.texts(warnings) == ["The wind is now over the limit. Bring it home."]
 }
 
 test "Undo names each step that it takes back" {
   set_time_limit(120s)
-  tab = open_plan(small_farm)
-  start_at(tab, 10 * 60)
-  tab.click("Weather")
-  tab.type("Wind speed m/s", "2")
-  tab.click("Save")
+  tab = real_day()
+  enter_wind(tab, 2)
   give_reading(tab, "B", 90)
   tab.click("Charge B")
   for step in ["putting a battery on charge", "the battery's reading", "the change of weather"] {

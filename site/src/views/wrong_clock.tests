@@ -6,7 +6,7 @@ import ../rules/outing { Outing }
 import ../rules/plan { Battery, Plan }
 import ../rules/saved { Saved }
 import ../steps {
-  come_back_after, has_covered, launch, offers, open_plan, open_small_farm, plan_next_day, report,
+  come_back_after, has_covered, land, launch, offers, open_plan, plan_next_day, real_day, rehearse,
   start_at,
 }
 
@@ -36,12 +36,6 @@ fn move_to(before: BrowserTab, zone: Str) -> BrowserTab {
   tab
 }
 
-fn started_at(minute: Int) -> BrowserTab {
-  tab = open_small_farm()
-  start_at(tab, minute)
-  tab
-}
-
 fn says_both(tab: BrowserTab, day_time: Str, device_time: Str) -> Bool {
   tab.texts(css(".step .alert")).any(text => text.contains(day_time) and text.contains(device_time))
 }
@@ -51,7 +45,7 @@ fn offers_nothing(tab: BrowserTab) -> Bool {
 }
 
 test "a clock that's set back stops the offers, until the next day is begun" {
-  tab = set_clock_back(started_at(11 * 60), 1h)
+  tab = set_clock_back(real_day(minute: 11 * 60), 1h)
   expect says_both(tab, "11:00", "10:00") and offers_nothing(tab)
   expect tab.has_text(css(".step"), "End the day, and plan the next.")
 
@@ -62,14 +56,13 @@ test "a clock that's set back stops the offers, until the next day is begun" {
 
 test "a flight's card warns of a clock that's set back, and its landing can be recorded" {
   set_time_limit(120s)
-  var tab = started_at(11 * 60)
+  var tab = real_day(minute: 11 * 60)
   launch(tab)
   tab = come_back_after(set_clock_back(tab, 1h), 30m)
   expect says_both(tab, "11:00", "10:30")
   expect tab.has_text(css(".step .alert"), "This flight's times can't be trusted.")
 
-  tab.click("It has landed")
-  report(tab, "Strip 11 (all of them)", 20)
+  land(tab, "Strip 11 (all of them)", 20)
   expect has_covered(tab, 11) and offers_nothing(tab)
 
   // The next day doesn't cool it any sooner.
@@ -79,19 +72,19 @@ test "a flight's card warns of a clock that's set back, and its landing can be r
 }
 
 test "a new time zone stops the offers" {
-  tab = move_to(started_at(14 * 60 + 10), "Australia/Brisbane")
+  tab = move_to(real_day(minute: 14 * 60 + 10), "Australia/Brisbane")
   expect says_both(tab, "14:10", "15:10") and offers_nothing(tab)
 }
 
 test "the warning goes once the clock is within a minute of the last step" {
-  tab = set_clock_back(started_at(11 * 60), 65s)
+  tab = set_clock_back(real_day(minute: 11 * 60), 65s)
   expect says_both(tab, "11:00", "10:58") and offers_nothing(tab)
   wait(6s)
   expect tab.count(css(".alert")) == 0 and offers(tab, "A", "1–11")
 }
 
 test "a rehearsal goes on in a new time zone" {
-  tab = move_to(steps.rehearse(small_farm), "Australia/Brisbane")
+  tab = move_to(rehearse(small_farm), "Australia/Brisbane")
   launch(tab)
   expect tab.count(css(".alert")) == 0 and tab.is_visible("Skip to the landing")
 }

@@ -104,6 +104,16 @@ pub fn reject(tab: BrowserTab, first: Int, last: Int) {
   tab.click("Reject")
 }
 
+pub fn open_correction(tab: BrowserTab, flight: Int, strip: Str) {
+  tab.click("Correct flight {flight}")
+  tab.type("Last strip flown in full", strip)
+}
+
+pub fn correct(tab: BrowserTab, flight: Int, strip: Str) {
+  open_correction(tab, flight, strip)
+  tab.click("Save")
+}
+
 pub fn give_reading(tab: BrowserTab, battery: Str, charge: Int) {
   tab.click("Correct battery {battery}")
   tab.type("Reading %", "{charge}")
@@ -148,3 +158,6 @@ pub fn has_covered(tab: BrowserTab, count: Int) -> Bool {
 pub fn cards(tab: BrowserTab) -> List<Text> { tab.texts(css(".level, .stage-words")) }
 
 pub fn rejected_on_map(tab: BrowserTab) -> Int { tab.count(css(".strip[data-mark=rejected]")) }
+
+// The plan's flights, area and last landing.
+pub fn outlook(tab: BrowserTab) -> List<Text> { tab.texts(css(".figures dd")) }

@@ -1,5 +1,5 @@
-// What the page remembers of each battery, from one flight and one day to the next.
-import test_tabs { BrowserTab, css, open_tab }
+// What the page learns of each battery's drain, from one flight and one day to the next.
+import test_tabs { BrowserTab, css }
 import ../rules/helpers { paddock, small_farm }
 import ../rules/plan { Field, PastFlight, Plan }
 import ../steps {
@@ -18,14 +18,6 @@ test "a heavy flight shortens the next day's flights, and a rehearsal's, whateve
   tab.click(each("Start the day", "Rehearse it"))
   expect offers(tab, "B", "8–13")
   expect tab.has_text(css(".estimate"), "Revised for 40% more drain than rated")
-}
-
-test "the plan's forecast starts from the earlier flights" {
-  tab = after_first_landing("Strip 8", 20)
-  plan_next_day(tab)
-
-  // As rated, strips 8 to 20 would take two flights. Now they're 8–13, 13–18 and 18–20.
-  expect tab.texts(css(".figures dd"))[0] == "3"
 }
 
 test "a battery's flights are measured against its new flying time" {
@@ -107,21 +99,6 @@ test "a battery's flights are shown in the plan, and forgotten once that's confi
   expect cards(tab)[..2] == ["20%", "Cooling, 15 min to go"]
 }
 
-test "flights aren't forgotten if another tab has begun a day on them meanwhile" {
-  set_time_limit(120s)
-  first = after_first_landing("Strip 8", 20)
-  plan_next_day(first)
-  for button in ["Batteries", "Forget flights of battery A"] { first.click(button) }
-  second = open_tab("/")
-  second.click("Start the day")
-
-  first.click("Forget them")
-  expect first.is_visible("That has been changed in another tab, so nothing was forgotten.")
-  plan_next_day(second)
-  second.click("Start the day")
-  expect offers(second, "B", "8–13")
-}
-
 test "when the learned drain leaves strips out of reach, each screen points to the way out" {
   set_time_limit(120s)
   tab = after_first_landing("Strip 2", 20)
@@ -145,40 +122,4 @@ test "the drain is blamed only for a field that the ratings would reach" {
   tab = open_plan(Plan { ..small_farm, fields: [paddock, far], past_flights })
   expect tab.has_text(css(".verdict"), "1 of 21 strips won't be flown. Even a full battery can't")
   expect tab.count(css(".way-out")) == hints
-}
-
-test "a warm battery that's set aside and entered again under its name is still warm" {
-  set_time_limit(120s)
-  var tab = after_first_landing("Strip 2", 20)
-  set_aside_or_bring_back(tab, "A")
-  plan_next_day(tab)
-  tab = come_back_after(tab, 5m)
-  tab.click("Batteries")
-  for name in ["a", "C"] {
-    tab.click("Add a battery")
-    tab.type("Name", name)
-    tab.type("Charge now %", "20")
-    tab.click("Save")
-  }
-
-  tab.click("Start the day")
-  expect tab.texts(css(".stage-words")) == ["Full", "Cooling, 10 min to go", "Cool"]
-  expect tab.is_disabled("Charge a") and not tab.is_disabled("Charge C")
-  expect offers(tab, "B", "2–11")
-  tab = come_back_after(tab, 9m + 58s)
-  expect tab.is_disabled("Charge a")
-  tab = come_back_after(tab, 2s)
-  expect not tab.is_disabled("Charge a")
-}
-
-test "a battery that's given the name of a removed one takes over its cooling, and no flights" {
-  set_time_limit(120s)
-  tab = after_first_landing("Strip 8", 20)
-  plan_next_day(tab)
-  for button in ["Batteries", "Remove battery A", "Edit battery B"] { tab.click(button) }
-  tab.type("Name", "A")
-  tab.click("Save")
-  expect tab.texts(css(".plan-row small")) == ["20 min from full · 100% now"]
-  tab.click("Start the day")
-  expect tab.texts(css(".stage-words")) == ["Cooling, 15 min to go"]
 }

@@ -1,21 +1,12 @@
 // A flight's last strip is corrected in the log.
-import test_tabs { BrowserTab, css, open_tab, role }
+import test_tabs { BrowserTab, css, role }
 import ../steps {
-  after_eleven, after_first_landing, cards, come_back_after, fly, fly_for_real, give_reading,
-  has_covered, launch, offers, open_small_farm, plan_next_day, reject, rejected_on_map, report,
+  after_eleven, after_first_landing, cards, come_back_after, correct, fly, fly_for_real,
+  give_reading, has_covered, launch, offers, open_correction, open_small_farm, plan_next_day,
+  reject, rejected_on_map, report,
 }
 
 with test_tabs
-
-fn choose(tab: BrowserTab, flight: Int, strip: Str) {
-  tab.click("Correct flight {flight}")
-  tab.type("Last strip flown in full", strip)
-}
-
-fn correct(tab: BrowserTab, flight: Int, strip: Str) {
-  choose(tab, flight, strip)
-  tab.click("Save")
-}
 
 // The log's column of strips.
 fn logged(tab: BrowserTab) -> List<Text> { tab.texts(css("tbody td:nth-child(4)")) }
@@ -90,7 +81,7 @@ test "correcting the flight that finished the farm opens it again" {
   var tab = after_eleven()
   fly_for_real(tab, "Strip 20 (all of them)", 22)
   expect tab.texts(css(".step h2")) == ["Every strip is covered"]
-  choose(tab, 2, "Strip 17")
+  open_correction(tab, 2, "Strip 17")
   expect tab.texts(css("dialog option"))
     == ["Strip 20 (all of them)"] + List.filled_by(9, nth => "Strip {19 - nth}") + ["None"]
   tab.click("Save")
@@ -125,7 +116,7 @@ test "the form opens on the strip that's recorded, and saving that changes nothi
   set_time_limit(120s)
   tab = come_back_after(after_first_landing("Strip 8", 20), 1m)
   saved = tab.stored(:local, "flight-day")
-  choose(tab, 1, "Strip 3")
+  open_correction(tab, 1, "Strip 3")
   for button in ["Cancel", "Correct flight 1"] { tab.click(button) }
   expect tab.texts(css("dialog option:checked")) == ["Strip 8"]
   tab.click("Save")
@@ -162,25 +153,6 @@ test "the form says which added strips would be covered, and which stay rejected
   expect has_covered(tab, 7)
 }
 
-test "a correction is refused if another tab has moved on meanwhile" {
-  set_time_limit(120s)
-  second = after_eleven()
-  fly_for_real(second, "Strip 15", 55)
-  first = open_tab("/")
-  choose(first, 2, "Strip 12")
-  reason = if each(true, false) {
-    correct(second, 2, "Strip 14")
-    "That flight has been changed in another tab, so it wasn't corrected."
-  } else {
-    second.click("Undo")
-    "Record the landing first."
-  }
-
-  saved = second.stored(:local, "flight-day")
-  first.click("Save")
-  expect first.is_visible(reason) and first.stored(:local, "flight-day") == saved
-}
-
 test "on a phone, the right flight is corrected, however the log is sorted" {
   set_time_limit(120s)
   tab = open_small_farm()
@@ -192,7 +164,7 @@ test "on a phone, the right flight is corrected, however the log is sorted" {
   button = tab.bounding_box("Correct flight 1")
   expect button.x >= 0.0 and button.x + button.width <= 360.0
 
-  choose(tab, 1, "Strip 5")
+  open_correction(tab, 1, "Strip 5")
   form = tab.bounding_box(css("dialog"))
   expect form.x >= 0.0 and form.x + form.width <= 360.0
   expect not tab.overflows_horizontally(css("html"))

@@ -1,13 +1,17 @@
-// A form is left open in one tab, while the pilot goes on in another.
+// A form or a question is left open in one tab, while the pilot goes on in another.
 import test_tabs { BrowserTab, css, open_tab, wait }
+import ../rules/helpers { begun_farm }
 import ../steps {
-  after_eleven, cards, enter_wind, fly_for_real, give_reading, has_covered, launch, plan_next_day,
-  real_day, set_aside_or_bring_back,
+  after_eleven, after_first_landing, between_days, cards, correct, enter_wind, fly_for_real,
+  give_reading, has_covered, launch, offers, open_correction, open_plan, open_small_farm,
+  plan_next_day, real_day, reject, rejected_on_map, set_aside_or_bring_back,
 }
 
 with test_tabs
 
-const stale_form = "That has been changed in another tab, so nothing was saved."
+const stale_entry = "That has been changed in another tab, so nothing was saved."
+const stale_edit = "That has been changed in another tab. Cancel, and open it again."
+const stale_rejection = "That has been changed in another tab, so nothing was rejected."
 
 fn two_tabs() -> (BrowserTab, BrowserTab) {
   first = real_day()
@@ -25,7 +29,7 @@ test "a weather form doesn't calm a wind that another tab has entered" {
       == ["0 of 20 strips covered · light until 15:00", "Too windy to fly"]
   }
 
-  expect first.is_visible(stale_form)
+  expect first.is_visible(stale_entry)
 }
 
 test "a weather form is saved if another tab has only given a reading" {
@@ -44,7 +48,7 @@ test "a reading form doesn't fill a battery that has flown, or bring back one th
   first.click("Correct battery A")
   fly_for_real(second, "Strip 11 (all of them)", 20)
   first.click("Save")
-  expect first.texts(css(".level")) == ["20%", "100%"] and first.is_visible(stale_form)
+  expect first.texts(css(".level")) == ["20%", "100%"] and first.is_visible(stale_entry)
 
   first.click("Correct battery A")
   set_aside_or_bring_back(second, "A")
@@ -159,4 +163,119 @@ test "the survey isn't started over if another tab has begun a day meanwhile" {
   first.click("Forget them")
   expect first.is_visible("That has been changed in another tab, so nothing was forgotten.")
   expect has_covered(first, 11) and has_covered(second, 11)
+}
+
+test "a day that another tab has taken up again isn't cleared with its battery in the air" {
+  first = real_day()
+  for button in ["End the day", "Plan the next day"] { first.click(button) }
+  second = open_tab("/")
+  second.click("Back to flying")
+  launch(second)
+
+  first.click("Clear and plan")
+  expect second.texts(css(".stage-words")) == ["In the aircraft", "Full"]
+  expect first.is_visible("The day has been taken up again, so it wasn't cleared.")
+}
+
+test "flights aren't forgotten if another tab has begun a day on them meanwhile" {
+  set_time_limit(120s)
+  first = after_first_landing("Strip 8", 20)
+  plan_next_day(first)
+  for button in ["Batteries", "Forget flights of battery A"] { first.click(button) }
+  second = open_tab("/")
+  second.click("Start the day")
+
+  first.click("Forget them")
+  expect first.is_visible("That has been changed in another tab, so nothing was forgotten.")
+  plan_next_day(second)
+  second.click("Start the day")
+  expect offers(second, "B", "8–13")
+}
+
+test "a rejection in the plan is refused if another tab begins a day while it's being confirmed" {
+  first = open_plan(begun_farm(11, []))
+  reject(first, 5, 7)
+  second = open_tab("/")
+  second.click("Start the day")
+  first.click("Reject them")
+  expect first.is_visible(stale_rejection)
+  expect has_covered(second, 11)
+}
+
+test "a rejection on the coverage screen is refused if another tab has moved on meanwhile" {
+  set_time_limit(120s)
+  first = after_eleven()
+  first.click("End the day")
+  reject(first, 5, 7)
+  second = open_tab("/")
+  (way, reason) = each(
+    ("Plan the next day, Clear and plan", stale_rejection),
+    ("Plan the next day, Clear and plan, Rehearse it", stale_rejection),
+    ("Plan the next day, Clear and plan, Start the day", stale_rejection),
+    ("Back to flying, Launch", "Record the landing first."),
+  )
+
+  for button in way.split_text(", ") {
+    if button == "Launch" { launch(second) } else { second.click(button) }
+  }
+
+  first.click("Reject them")
+  expect first.is_visible(reason) and rejected_on_map(second) == 0
+}
+
+test "an open rejection form shows the strips as another tab leaves them, in the plan and during a day" {
+  first = open_plan(begun_farm(11, []))
+  is_in_plan = each(true, false)
+  if not is_in_plan { first.click("Start the day") }
+  first.click("Reject strips")
+  second = open_tab("/")
+  reject(second, 5, 7)
+  if is_in_plan { second.click("Reject them") }
+  expect first.is_visible("Covered now: 1–4, 8–11.")
+}
+
+test "a correction is refused if another tab has moved on meanwhile" {
+  set_time_limit(120s)
+  second = after_eleven()
+  fly_for_real(second, "Strip 15", 55)
+  first = open_tab("/")
+  open_correction(first, 2, "Strip 12")
+  reason = if each(true, false) {
+    correct(second, 2, "Strip 14")
+    "That flight has been changed in another tab, so it wasn't corrected."
+  } else {
+    second.click("Undo")
+    "Record the landing first."
+  }
+
+  saved = second.stored(:local, "flight-day")
+  first.click("Save")
+  expect first.is_visible(reason) and first.stored(:local, "flight-day") == saved
+}
+
+test "a form that was left open doesn't bring back the strips of a survey that was started over" {
+  first = between_days()
+  first.click("Edit Paddock")
+  second = open_tab("/")
+  for button in ["Start the survey over", "Forget them"] { second.click(button) }
+
+  first.click("Save")
+  expect second.texts(css(".plan-row small")) == ["600 × 800 m · 48.0 ha · 20 strips"]
+  expect first.is_visible(stale_edit)
+}
+
+test "a form that was left open doesn't cool or fill a battery that has flown since" {
+  flown = between_days()
+  after_the_day = flown.stored(:local, "flight-day") else panic("nothing was saved")
+  flown.close()
+
+  // A tab that's asleep through a day hears only how it ended.
+  asleep = open_small_farm()
+  for button in ["Batteries", "Edit battery A"] { asleep.click(button) }
+  asleep.store(:local, "flight-day", after_the_day)
+  asleep.click("Save")
+
+  other = open_tab("/")
+  other.click("Start the day")
+  expect cards(other)[..2] == ["66%", "Cooling, 15 min to go"]
 }

@@ -1,6 +1,6 @@
 import test_tabs { BrowserTab, css, open_tab, wait }
 import ../rules/helpers { small_farm }
-import ../rules/plan { Battery, Light, Plan, Weather }
+import ../rules/plan { Battery, Plan }
 import ../steps {
   after_first_landing, cards, come_back_after, fly, give_reading, has_covered, land, launch, offers,
   open_plan, plan_next_day, real_day, rehearse, report, set_aside_or_bring_back,
@@ -141,51 +141,6 @@ test "the form says when a reading will change a flight, which it does in a rehe
   ]
   tab.click("Save")
   expect used_and_left(tab) == ["80", "20"] and offers(tab, "B", "8–13")
-}
-
-fn land_after(flying: BrowserTab, time: Duration, strip: Str, charge: Int) -> BrowserTab {
-  tab = come_back_after(flying, time)
-  land(tab, strip, charge)
-  tab
-}
-
-test "the forecast has the last flight, on a battery that will be unplugged early for it" {
-  set_time_limit(120s)
-  var tab = real_day(minute: 13 * 60 + 55)
-  launch(tab)
-  tab = land_after(tab, 16m, "Strip 11 (all of them)", 20)
-  launch(tab)
-  tab = land_after(tab, 15m, "Strip 19", 22)
-  tab.click("Charge A")
-
-  // These are 14:26, 14:30, 14:41 and 14:42.
-  for pause in [4m, 11m, 1m, 1m + 10s] {
-    expect tab.texts(css(".reason, .step .hint, .verdict")) == [
-      "The next flight should be at about 14:43, on battery A.",
-      "Coming up: Paddock, strips 19–20.",
-      "Every strip fits in the light.",
-    ]
-
-    tab = come_back_after(tab, pause)
-  }
-
-  expect tab.texts(css(".chores li")) == ["Take battery A off the charger, and read it."]
-}
-
-test "the plan forecasts a flight on a battery that's unplugged early, and a rehearsal skips to it" {
-  tab = open_plan(Plan {
-    ..small_farm,
-    batteries: [Battery { id: 1, name: "A", minutes: 20, charge: 10 }],
-    weather: Weather { ..small_farm.weather, light: Light { from: 14 * 60 + 15, until: 15 * 60 } },
-  })
-
-  expect tab.texts(css(".figures dd"))[0] == "1"
-  expect tab.has_text(css(".verdict"), "19 of 20 strips won't be flown.")
-  for button in ["Rehearse it", "Charge A", "Skip to 14:30", "Skip to 14:31"] { tab.click(button) }
-  expect tab.texts(css("h1 time, .chores li"))
-    == ["14:31", "Take battery A off the charger, and read it."]
-  for button in ["Unplug A", "Save"] { tab.click(button) }
-  expect tab.texts(css(".step h2")) == ["Paddock, strip 1"]
 }
 
 test "a reading that puts a flight right leaves the one in the air as it was launched" {

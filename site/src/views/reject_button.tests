@@ -1,5 +1,5 @@
 // Strips are rejected, and flown again.
-import test_tabs { BrowserTab, css, open_tab, role }
+import test_tabs { BrowserTab, css, role }
 import ../rules/helpers { begun_farm, paddock }
 import ../rules/plan { Field, Plan }
 import ../steps {
@@ -155,17 +155,6 @@ test "the strips that are rejected are those of the field that was chosen" {
   expect rejected_on_map(tab) == 2
 }
 
-test "an open form shows the strips as another tab leaves them, in the plan and during a day" {
-  first = open_plan(begun_farm(11, []))
-  is_in_plan = each(true, false)
-  if not is_in_plan { first.click("Start the day") }
-  first.click("Reject strips")
-  second = open_tab("/")
-  reject(second, 5, 7)
-  if is_in_plan { second.click("Reject them") }
-  expect first.is_visible("Covered now: 1–4, 8–11.")
-}
-
 fn left(tab: BrowserTab) -> List<Text> { tab.texts(css(".left")) }
 
 test "a rejection on the coverage screen asks first, and outlasts the day and a rehearsal" {
@@ -223,39 +212,6 @@ test "a survey whose strips are all rejected can still be started over" {
   expect left(tab) == ["Strips left: 1–20"]
   for button in ["Start the survey over", "Forget them"] { tab.click(button) }
   expect left(tab) == [] and not tab.is_visible("Reject strips")
-}
-
-const changed_elsewhere = "That has been changed in another tab, so nothing was rejected."
-
-test "a rejection in the plan is refused if another tab begins a day while it's being confirmed" {
-  first = open_plan(begun_farm(11, []))
-  reject(first, 5, 7)
-  second = open_tab("/")
-  second.click("Start the day")
-  first.click("Reject them")
-  expect first.is_visible(changed_elsewhere)
-  expect has_covered(second, 11)
-}
-
-test "a rejection on the coverage screen is refused if another tab has moved on meanwhile" {
-  set_time_limit(120s)
-  first = after_eleven()
-  first.click("End the day")
-  reject(first, 5, 7)
-  second = open_tab("/")
-  (way, reason) = each(
-    ("Plan the next day, Clear and plan", changed_elsewhere),
-    ("Plan the next day, Clear and plan, Rehearse it", changed_elsewhere),
-    ("Plan the next day, Clear and plan, Start the day", changed_elsewhere),
-    ("Back to flying, Launch", "Record the landing first."),
-  )
-
-  for button in way.split_text(", ") {
-    if button == "Launch" { launch(second) } else { second.click(button) }
-  }
-
-  first.click("Reject them")
-  expect first.is_visible(reason) and rejected_on_map(second) == 0
 }
 
 test "on a phone, every screen marks rejected strips, and has room for the form" {

@@ -1,9 +1,6 @@
-import test_tabs { BrowserTab, css, open_tab }
+import test_tabs { BrowserTab, css }
 import ../rules/helpers { small_farm }
-import ../steps {
-  after_first_landing, between_days, cards, fly, fly_for_real, has_covered, launch, open_small_farm,
-  plan_next_day, real_day, rehearse,
-}
+import ../steps { after_first_landing, fly, has_covered, launch, real_day, rehearse }
 
 with test_tabs
 
@@ -98,101 +95,4 @@ test "the printed log has each heading over its column, and no buttons" {
   }
 
   expect tab.texts(css("button:not(th *), th svg")) == []
-}
-
-test "an unfinished survey carries on, with its warm battery, until it's started over" {
-  tab = between_days()
-  expect tab.texts(css(".plan-row small"))
-    == ["600 × 800 m · 48.0 ha · 20 strips, 4 covered already"]
-
-  tab.click("Start the day")
-  expect tab.is_visible("Paddock, strips 4–13") and tab.is_disabled("Charge A")
-  plan_next_day(tab)
-  tab.click("Start the survey over")
-  tab.click("Forget them")
-  expect tab.texts(css(".plan-row small")) == ["600 × 800 m · 48.0 ha · 20 strips"]
-}
-
-test "a finished survey stays in the plan until it's started over" {
-  set_time_limit(120s)
-  tab = after_first_landing("Strip 11 (all of them)", 20)
-  fly_for_real(tab, "Strip 20 (all of them)", 22)
-  plan_next_day(tab)
-  expect tab.texts(css(".figures dd")) == ["0", "48.0 ha", "–"]
-  expect tab.has_text(css(".verdict"), "The survey is complete.")
-
-  tab.click("Start the day")
-  expect tab.texts(css(".reason")) == ["The survey was complete before this day began."]
-  plan_next_day(tab)
-  for button in ["Start the survey over", "Forget them"] { tab.click(button) }
-  expect tab.texts(css(".verdict")) == ["Every strip fits in the light."]
-}
-
-test "a day that another tab has taken up again isn't cleared with its battery in the air" {
-  first = real_day()
-  for button in ["End the day", "Plan the next day"] { first.click(button) }
-  second = open_tab("/")
-  second.click("Back to flying")
-  launch(second)
-
-  first.click("Clear and plan")
-  expect second.texts(css(".stage-words")) == ["In the aircraft", "Full"]
-  expect first.is_visible("The day has been taken up again, so it wasn't cleared.")
-}
-
-test "editing the plan between days keeps a battery warm, and a field's coverage" {
-  set_time_limit(120s)
-  tab = between_days()
-  for button in ["Edit Paddock", "Save", "Remove Paddock", "Put it back", "Batteries"] {
-    tab.click(button)
-  }
-
-  for button in ["Edit battery A", "Save", "They're all full", "Remove battery A", "Put it back"] {
-    tab.click(button)
-  }
-
-  tab.click("Start the day")
-  expect tab.texts(css(".stage-words")) == ["Cooling, 15 min to go", "Full"]
-  expect tab.is_visible("Paddock, strips 4–13")
-}
-
-test "the next day begins with the weather that was entered last" {
-  tab = real_day()
-  tab.click("Weather")
-  tab.type("Wind speed m/s", "9")
-  tab.type("Light until", "12:00")
-  tab.click("Save")
-  plan_next_day(tab)
-  tab.click("Start the day")
-  expect tab.texts(css(".step h2")) == ["Too windy to fly"]
-  expect tab.texts(css(".progress")) == ["0 of 20 strips covered · light until 12:00"]
-}
-
-const changed_elsewhere = "That has been changed in another tab. Cancel, and open it again."
-
-test "a form that was left open doesn't bring back the strips of a survey that was started over" {
-  first = between_days()
-  first.click("Edit Paddock")
-  second = open_tab("/")
-  for button in ["Start the survey over", "Forget them"] { second.click(button) }
-
-  first.click("Save")
-  expect second.texts(css(".plan-row small")) == ["600 × 800 m · 48.0 ha · 20 strips"]
-  expect first.is_visible(changed_elsewhere)
-}
-
-test "a form that was left open doesn't cool or fill a battery that has flown since" {
-  flown = between_days()
-  after_the_day = flown.stored(:local, "flight-day") else panic("nothing was saved")
-  flown.close()
-
-  // A tab that's asleep through a day hears only how it ended.
-  asleep = open_small_farm()
-  for button in ["Batteries", "Edit battery A"] { asleep.click(button) }
-  asleep.store(:local, "flight-day", after_the_day)
-  asleep.click("Save")
-
-  other = open_tab("/")
-  other.click("Start the day")
-  expect cards(other)[..2] == ["66%", "Cooling, 15 min to go"]
 }

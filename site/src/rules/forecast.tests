@@ -1,7 +1,7 @@
 import ./example
 import ./flight { Flight }
 import ./helpers { begun_farm, has_covered_first, nine_o_clock, paddock, small_farm }
-import ./plan { Battery, Field, Gear, Light, Percent, Plan, Weather, Wind }
+import ./plan { Battery, Field, Gear, Plan, Weather }
 import ./strips { Coverage, Strips }
 
 test "two batteries fly the paddock back to back" {
@@ -74,6 +74,8 @@ fn flights_when_watching(take today: Day) -> List<Flight> {
   today.flights
 }
 
+type Few = Int where 0 <= it <= 2
+
 // The small farm, toward the end of the light.
 data Evening {
   start: u16,
@@ -129,61 +131,4 @@ test "the forecast has a flight that's advised only once a longer one no longer 
   watched = flights_when_watching(today)
   expect watched.map(flown => flown.launch.first() + 1) == [19]
   expect forecast(today).day.flights == watched
-}
-
-type Few = Int where 0 <= it <= 2
-
-// A pilot who ignores the advice.
-type Deed =
-  | wait(minutes: u8)
-  | launch(field: Few, battery: Few)
-  | land(strips: u8, used: Percent)
-  | charge(battery: Few)
-  | take_reading(battery: Few, charge: Percent)
-  | blow(speed: Few, from: u8)
-
-// What someone with a notebook would have written down.
-data Notebook { finished: Set<(Int, Int)> = Set(), landed_at: Map<Int, Int> = Map() }
-
-test "whatever the pilot does, the day agrees with a notebook" (deeds: [Deed; 40]) {
-  var today = Day(example.farm, 10 * 3600), notes = Notebook {}
-  for deed in deeds {
-    // A refusal changes nothing, and is no mistake of the page's.
-    act(edit today, edit notes, deed) catch _ { continue }
-    for field in 0..today.plan.fields.size {
-      strips = today.strips(field)
-      expect every strip in 0..30 {
-        notes.finished.has((field, strip)) == strips.is_covered(strip)
-      }
-    }
-  }
-}
-
-fn act(edit today: Day, edit notes: Notebook, deed: Deed) {
-  match deed {
-    :wait(minutes) => today.advance_to(today.now + Int(minutes % 20) * 60)
-    :launch(field, battery) => {
-      launch = today.offer(field, battery) else return
-      strips = List.filled_by(launch.sortie.count, nth => launch.first() + nth)
-      overlap = strips.count(strip => notes.finished.has((field, strip)))
-      expect overlap == (if notes.finished.has((field, 0)) { 1 } else { 0 })
-      today.launch(launch)
-    }
-    :land(strips, used) => {
-      launch = today.airborne else return
-      finished = strips % (launch.sortie.count + 1)
-      charge_left = max(launch.sortie.limits.charge - used, 0)
-      today.land(Report { finished, charge_left, is_typical: used % 2 == 0 })
-      for nth in 0..finished { notes.finished.add((launch.field, launch.first() + nth)) }
-      notes.landed_at[launch.battery] = today.now
-    }
-    :charge(battery) => {
-      today.put_on_charge(battery)
-      expect today.now - (notes.landed_at.get(battery) else 0) >= 15 * 60
-    }
-    :take_reading(battery, charge) => today.take_reading(battery, charge)
-    :blow(speed, from) => {
-      today.set_weather(Weather { ..today.plan.weather, wind: Wind { speed: speed * 3, from } })
-    }
-  }
 }

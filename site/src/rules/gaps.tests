@@ -3,11 +3,10 @@
 import json
 import ./advice
 import ./correction { Correction }
-import ./day { Day }
 import ./flight { Report }
-import ./helpers { in_utc, paddock, small_farm }
-import ./outing { Deed, Outing }
-import ./plan { Field, Light, Plan, Weather }
+import ./helpers { paddock }
+import ./pilot { Pilot, all_day }
+import ./plan { Field, Plan }
 import ./rejection { Choice }
 import ./route { Air, Course }
 import ./saved { Saved }
@@ -44,19 +43,13 @@ data Noted {
 
 const blank: List<List<Noted>> = [List.filled(20, Noted {}), List.filled(9, Noted {})]
 
-data Pilot {
-  saved: Saved,
-  clock: Moment = Moment.from_seconds(20_000 * 24 * 3600),
-  day: Int = 0,
-  notebook: List<List<Noted>> = blank,
-  history: List<(Outing, List<List<Noted>>)> = [],
-}
+// The notebook has a note for each strip of each field.
+data Trial { pilot: Pilot<List<List<Noted>>> }
 
 // The ids differ from the positions, so that a slip between the two would show.
 const farm = Plan {
-  ..small_farm,
+  ..all_day,
   fields: [paddock, Field { ..paddock, id: 0, name: "Orchard", width: 360, east: -200 }],
-  weather: Weather { ..small_farm.weather, light: Light { from: 0, until: 24 * 60 - 1 } },
 }
 
 fn is_uncovered(notes: [Noted], strip: Int) -> Bool {
@@ -140,20 +133,14 @@ fn expected_offer(notes: [Noted], field: Which, charge: Int) -> (Size, Size)? {
   none
 }
 
-fn Pilot.today(self) -> Day { @saved.outing?.day else panic("no day is under way") }
-
 // What the notebook calls the flight at a position in today's log.
-fn Pilot.flight(self, position: Size) -> Int { @day * 100 + position }
+fn Trial.flight(self, position: Size) -> Int { @pilot.day * 100 + position }
 
-fn Pilot.record(edit self, deed: Deed) {
-  @history.push((@saved.record(deed, in_utc(@clock)), @notebook))
-}
-
-fn Pilot.fly(edit self, trip: Trip) {
+fn Trial.fly(edit self, trip: Trip) {
   charge = 100 - trip.charge % 64
-  @clock += 15m
-  @record(helpers.reading(@saved, 0, charge))
-  (today, notes) = (@today(), copy @notebook[trip.field])
+  @pilot.wait(15m)
+  @pilot.give_reading(0, charge)
+  (today, notes) = (@pilot.today(), copy @pilot.notes[trip.field])
   offered = today.offer(trip.field, 0)
   expect offered.map(it => (it.first(), it.sortie.count))
     == expected_offer(notes, trip.field, charge)
@@ -163,13 +150,13 @@ fn Pilot.fly(edit self, trip: Trip) {
   expect today.strips(trip.field).gain(first, first + count) == newly_covered(notes, first, count)
 
   finished = if trip.is_cut_short { trip.strips % count } else { count }
-  @record(:launch(launch))
-  @record(:land(Report { finished, charge_left: 20, is_typical: false }))
-  @notebook[trip.field] = after_flight(notes, first, finished, @flight(today.flights.size))
+  @pilot.record(:launch(launch))
+  @pilot.record(:land(Report { finished, charge_left: 20, is_typical: false }))
+  @pilot.notes[trip.field] = after_flight(notes, first, finished, @flight(today.flights.size))
 }
 
-fn Pilot.correct(edit self, fix: Fix) {
-  before = @today()
+fn Trial.correct(edit self, fix: Fix) {
+  before = @pilot.today()
   if before.flights.is_empty() { return }
 
   position = fix.flight % before.flights.size
@@ -181,16 +168,16 @@ fn Pilot.correct(edit self, fix: Fix) {
     fix.strips % (shown.launch.sortie.count + 1)
   }
 
-  @record(:correct(Correction { position, shown, finished }))
+  @pilot.record(:correct(Correction { position, shown, finished }))
 
   var log = before.flights
   log[position].report.finished = finished
-  expect @today().flights == log and @today().packs == before.packs
+  expect @pilot.today().flights == log and @pilot.today().packs == before.packs
 
   if finished == said { return }
   (field, first) = (shown.launch.field, shown.launch.first())
-  @notebook[field] =
-    after_correction(@notebook[field], first + said, first + finished, @flight(position))
+  @pilot.notes[field] =
+    after_correction(@pilot.notes[field], first + said, first + finished, @flight(position))
 }
 
 // The range may be backward, or run off either side of the field.
@@ -199,8 +186,8 @@ fn numbers(range: Range) -> (Int, Int) {
   (first, first + [0, 1, 2, 0, 5, -1][range.more % 6])
 }
 
-fn Pilot.choose(self, range: Range, shown: Strips) -> Choice? {
-  ((first, last), notes) = (numbers(range), @notebook[range.field])
+fn Trial.choose(self, range: Range, shown: Strips) -> Choice? {
+  ((first, last), notes) = (numbers(range), @pilot.notes[range.field])
   is_fair = 1 <= first <= last <= notes.size and notes[first - 1..last].any(it => it.is_covered)
   choice = rejection.choose(farm.fields[range.field].id, shown, first, last) catch _ {
     expect not is_fair
@@ -211,45 +198,45 @@ fn Pilot.choose(self, range: Range, shown: Strips) -> Choice? {
   choice
 }
 
-fn Pilot.strike_out(edit self, range: Range) {
+fn Trial.strike_out(edit self, range: Range) {
   (first, last) = numbers(range)
-  good_from = @flight(@saved.outing?.day.flights.size else 0)
+  good_from = @flight(@pilot.saved.outing?.day.flights.size else 0)
   for strip in first - 1..last {
-    was = copy @notebook[range.field][strip]
+    was = copy @pilot.notes[range.field][strip]
     is_rejected = was.is_covered or was.is_rejected
-    @notebook[range.field][strip] = Noted { is_rejected, passes: was.passes, good_from }
+    @pilot.notes[range.field][strip] = Noted { is_rejected, passes: was.passes, good_from }
   }
 }
 
-fn Pilot.reject(edit self, range: Range) {
-  before = @today()
-  @record(:reject(@choose(range, before.strips(range.field)) else return))
+fn Trial.reject(edit self, range: Range) {
+  before = @pilot.today()
+  @pilot.record(:reject(@choose(range, before.strips(range.field)) else return))
   @strike_out(range)
-  expect @today().flights == before.flights and @today().packs == before.packs
+  expect @pilot.today().flights == before.flights and @pilot.today().packs == before.packs
 }
 
-fn Pilot.change_plan(edit self, change: Edit) {
+fn Trial.change_plan(edit self, change: Edit) {
   match change {
     :nothing => {}
     :reject(range) => {
-      @saved.reject_in_plan(@choose(range, @saved.plan.strips(range.field)) else return)
+      @pilot.saved.reject_in_plan(@choose(range, @pilot.saved.plan.strips(range.field)) else return)
       @strike_out(range)
     }
     :rehearse(range, trip) => {
-      real = copy @notebook
-      @saved.begin_rehearsal(2)
+      real = copy @pilot.notes
+      @pilot.begin_rehearsal()
       @make(:reject_and_fly(range, trip))
-      helpers.close(edit @saved)
-      @notebook = real
+      @pilot.put_away()
+      @pilot.notes = real
     }
     :start_over => {
-      @saved.change_plan(plan => for edit field in plan.fields { field.earlier = none })
-      @notebook = blank
+      @pilot.saved.change_plan(plan => for edit field in plan.fields { field.earlier = none })
+      @pilot.notes = blank
     }
   }
 }
 
-fn Pilot.make(edit self, move: Move) {
+fn Trial.make(edit self, move: Move) {
   match move {
     :fly(trip) => @fly(trip)
     :reject_and_fly(range, trip) => {
@@ -261,37 +248,28 @@ fn Pilot.make(edit self, move: Move) {
     :fly_and_correct(trip, first, second) => {
       for step in [Move.fly(trip), :correct(first), :correct(second)] { @make(step) }
     }
-    :undo => if @history.pop() is some((earlier, notebook)) {
-      @saved.undo(earlier, in_utc(@clock))
-      @notebook = notebook
-
-      // A landing is undone along with its launch, so that the day can go on.
-      if earlier.day.airborne is not none { @make(:undo) }
-    }
+    :undo => @pilot.undo_to_the_ground()
     :next_day(change) => {
-      @saved.end_day()
-      helpers.close(edit @saved)
-      @day += 1
+      @pilot.end_day()
 
       // Of an earlier day's strips, only those that it covered count.
-      for edit notes in @notebook {
+      for edit notes in @pilot.notes {
         for edit noted in notes {
           if not noted.is_covered { noted.photos.clear() }
         }
       }
 
       @change_plan(change)
-      @saved.begin_real_day(1, in_utc(@clock))
-      @history.clear()
+      @pilot.begin_day()
     }
   }
 
   @check()
 }
 
-fn Pilot.check(self) {
-  for field, notes in @notebook {
-    strips = @today().strips(field)
+fn Trial.check(self) {
+  for field, notes in @pilot.notes {
+    strips = @pilot.today().strips(field)
     for strip, noted in notes {
       expect strips.is_covered(strip) == noted.is_covered
       expect strips.is_gap(strip) == noted.is_rejected
@@ -305,18 +283,17 @@ fn Pilot.check(self) {
     }
   }
 
-  expect (advice.advise(@today()).step == :hold(:finished))
-    == @notebook.all(notes => notes.all(it => it.is_covered))
+  expect (advice.advise(@pilot.today()).step == :hold(:finished))
+    == @pilot.notes.all(notes => notes.all(it => it.is_covered))
 }
 
 test "whatever is flown, rejected, corrected or undone, coverage and offers agree with a notebook" (
   moves: [Move; 40],
 ) {
   set_time_limit(120s)
-  var pilot = Pilot { saved: Saved(farm) }
-  pilot.saved.begin_real_day(1, in_utc(pilot.clock))
+  var trial = Trial { pilot: pilot.start(farm, blank) }
   for move in moves {
-    pilot.make(move)
-    expect json.try_decode<Saved>(json.encode(pilot.saved)) == pilot.saved
+    trial.make(move)
+    expect json.try_decode<Saved>(json.encode(trial.pilot.saved)) == trial.pilot.saved
   }
 }

@@ -3,10 +3,8 @@ import ./correction { Correction }
 import ./day { Day }
 import ./device_clock { DeviceClock }
 import ./flight { Report }
-import ./outing { Deed }
 import ./plan { Battery, Field, Gear, Light, Percent, Plan, Seconds, Weather, Wind }
 import ./rejection
-import ./saved { Saved }
 import ./strips { Coverage, Strips }
 
 pub const nine_o_clock: Seconds = 9 * 3600
@@ -75,14 +73,4 @@ pub fn correct(edit today: Day, number: Size, last: Size) {
   shown = copy today.flights[number - 1]
   finished = if last == 0 { 0 } else { last - shown.launch.first() }
   today.correct(Correction { position: number - 1, shown, finished })
-}
-
-// A reading from a form that has only just been opened.
-pub fn reading(kept: Saved, battery: Size, charge: Percent, is_fit: Bool = true) -> Deed {
-  :take_reading(battery, charge, is_fit, kept.outing else panic("no day is under way"))
-}
-
-// Puts away whatever is under way.
-pub fn close(edit kept: Saved) {
-  kept.close(copy kept.outing else panic("no day is under way"))
 }

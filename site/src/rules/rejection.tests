@@ -57,7 +57,7 @@ test "strips are rejected in the plan only as they were shown, and with no day u
   choice = choose(1, eleven, 5, 7)
   kept.begin_rehearsal(1)
   expect kept.reject_in_plan(choice) fails Refusal.stale_rejection
-  helpers.close(edit kept)
+  kept.close(copy kept.outing else panic("no day is under way"))
   kept.reject_in_plan(choice)
   expect kept.plan == begun_farm(11, [5, 6, 7])
   expect kept.reject_in_plan(choice) fails Refusal.stale_rejection

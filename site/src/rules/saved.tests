@@ -1,6 +1,7 @@
 import ./flight { Report }
 import ./helpers { has_covered_first, in_utc, small_farm }
-import ./plan { Light, Percent, Weather }
+import ./pilot { Pilot, all_day, first_midnight }
+import ./plan { Percent }
 
 type Which = Int where 0 <= it <= 1
 
@@ -19,114 +20,84 @@ data Reading { charge: Int = 100, launches: Int = 0 }
 // What Undo takes back.
 data Entries { covered: Int = 0, readings: List<Reading> = [Reading {}, Reading {}] }
 
-// A pilot on real days, with a notebook and a watch. `last_in_aircraft` and `launches` are never
-// taken back.
-data Pilot {
-  saved: Saved,
-  clock: Moment,
-  utc_offset: Int = 0,
-  entries: Entries = Entries {},
-  history: List<(Outing, Entries)> = [],
+// The rest of the notebook is never taken back.
+data Trial {
+  pilot: Pilot<Entries>,
   last_in_aircraft: List<Moment?> = [none, none],
   launches: List<Int> = [0, 0],
 }
 
-const all_day = Plan {
-  ..small_farm,
-  weather: Weather { ..small_farm.weather, light: Light { from: 0, until: 24 * 60 - 1 } },
-}
-
 // The first day begins half an hour before midnight.
-fn Pilot.new() -> Pilot {
-  var pilot = Pilot { saved: Saved(all_day), clock: Moment.from_seconds(20_000 * 24 * 3600) - 30m }
-  pilot.saved.begin_real_day(1, pilot.device())
-  pilot
+fn Trial.new() -> Trial {
+  Trial { pilot: pilot.start(all_day, Entries {}, at: first_midnight - 30m) }
 }
 
-fn Pilot.device(self) -> DeviceClock {
-  DeviceClock { moment: @clock, utc_offset_minutes: @utc_offset }
+fn Trial.is_warm(self, battery: Size) -> Bool {
+  @last_in_aircraft[battery] is some(time)
+    and @pilot.clock.moment - time < 1m * @pilot.saved.plan.gear.cooling_minutes
 }
 
-fn Pilot.today(self) -> Day {
-  outing = @saved.outing else panic("no day is under way")
-  outing.day_at(outing.time(@device()))
-}
-
-fn Pilot.is_warm(self, battery: Size) -> Bool {
-  @last_in_aircraft[battery] is some(time) and @clock - time < 1m * @saved.plan.gear.cooling_minutes
-}
-
-fn Pilot.read(edit self, battery: Size, charge: Int) {
-  @entries.readings[battery] = Reading { charge, launches: @launches[battery] }
+fn Trial.read(edit self, battery: Size, charge: Int) {
+  @pilot.notes.readings[battery] = Reading { charge, launches: @launches[battery] }
 }
 
 // A reading says nothing of a battery that has been launched since.
-fn Pilot.known_charge(self, battery: Size) -> Int {
-  reading = @entries.readings[battery]
+fn Trial.known_charge(self, battery: Size) -> Int {
+  reading = @pilot.notes.readings[battery]
   if reading.launches == @launches[battery] { reading.charge } else { 0 }
 }
 
-// Returns false if the deed is refused.
-fn Pilot.record(edit self, deed: Deed) -> Bool {
-  var changed = @saved
-  before = changed.record(deed, @device()) catch _ { return false }
-  @history.push((before, @entries))
-  @saved = changed
-  true
-}
-
-fn Pilot.make(edit self, move: Move) {
-  today = @today()
-  if today.airborne is some(launch) { @last_in_aircraft[launch.battery] = @clock }
+fn Trial.make(edit self, move: Move) {
+  today = @pilot.today()
+  if today.airborne is some(launch) { @last_in_aircraft[launch.battery] = @pilot.clock.moment }
 
   match move {
-    :wait(minutes) => @clock += 1m * Int(minutes % 17)
+    :wait(minutes) => @pilot.wait(1m * Int(minutes % 17))
     :launch(battery) => if today.offer(0, battery) is some(launch) {
       expect not @is_warm(battery) and launch.sortie.limits.charge == @known_charge(battery)
-      expect launch.first() == max(@entries.covered - 1, 0)
-      is_launched = @record(:launch(launch))
-      expect is_launched
+      expect launch.first() == max(@pilot.notes.covered - 1, 0)
+      @pilot.record(:launch(launch))
       @launches[battery] += 1
     }
     :land(strips, used) => if today.airborne is some(launch) {
       finished = strips % (launch.sortie.count + 1)
-      charge_left = max(@entries.readings[launch.battery].charge - used % 40, 0)
-      is_landed = @record(:land(Report { finished, charge_left, is_typical: false }))
-      expect is_landed
-      @entries.covered = max(@entries.covered, launch.first() + finished)
+      charge_left = max(@pilot.notes.readings[launch.battery].charge - used % 40, 0)
+      @pilot.record(:land(Report { finished, charge_left, is_typical: false }))
+      @pilot.notes.covered = max(@pilot.notes.covered, launch.first() + finished)
       @read(launch.battery, charge_left)
     }
     :charge(battery) => {
       has_room = today.packs[battery].place == :shelf and today.free_bays() > 0
-      is_charging = @record(:put_on_charge(battery))
-      expect is_charging == (has_room and not @is_warm(battery))
+      if has_room and not @is_warm(battery) {
+        @pilot.record(:put_on_charge(battery))
+      } else {
+        expect @pilot.record(:put_on_charge(battery)) fails _
+      }
     }
-    :read(battery, charge) => if @record(helpers.reading(@saved, battery, charge)) {
+    :read(battery, charge) => if today.airborne?.battery == battery {
+      expect @pilot.give_reading(battery, charge) fails Refusal.in_the_air
+    } else {
+      @pilot.give_reading(battery, charge)
       @read(battery, charge)
     }
-    :undo => if @history.pop() is some((earlier, entries)) {
-      @saved.undo(earlier, @device())
-      @entries = entries
-    }
+    :undo => @pilot.undo()
     :plan_next_day(utc_offset, more_cooling) => if today.airborne is none {
-      @saved.end_day()
-      helpers.close(edit @saved)
-      @saved.change_plan(plan => plan.gear.cooling_minutes += more_cooling % 5)
-      @utc_offset = Int(utc_offset) * 5
-      @saved.begin_real_day(1, @device())
-      @history.clear()
+      @pilot.end_day()
+      @pilot.saved.change_plan(plan => plan.gear.cooling_minutes += more_cooling % 5)
+      @pilot.clock.utc_offset_minutes = Int(utc_offset) * 5
+      @pilot.begin_day()
     }
   }
 
   // What's saved has to read back, or a reload would lose the day.
-  expect json.try_decode<Saved>(json.encode(@saved)) == @saved
+  expect json.try_decode<Saved>(json.encode(@pilot.saved)) == @pilot.saved
 
-  later = @today()
-  expect has_covered_first(later, @entries.covered)
+  later = @pilot.today()
+  expect has_covered_first(later, @pilot.notes.covered)
   for battery, pack in later.packs {
     is_flying = pack.place == :aircraft
     expect pack.charge
-      == (if is_flying { @entries.readings[battery].charge } else { @known_charge(battery) })
+      == (if is_flying { @pilot.notes.readings[battery].charge } else { @known_charge(battery) })
     expect not (pack.is_charging() and @is_warm(battery))
     expect is_flying or (pack.cool_at > later.now) == @is_warm(battery)
   }
@@ -135,63 +106,62 @@ fn Pilot.make(edit self, move: Move) {
 test "whatever the pilot does, undoes or carries over, the days agree with a notebook" (
   moves: [Move; 40],
 ) {
-  var pilot = Pilot()
-  for move in moves { pilot.make(move) }
+  var trial = Trial()
+  for move in moves { trial.make(move) }
 }
 
 test "a battery that lands just before midnight is still warm on the next date" {
-  var pilot = Pilot()
+  var trial = Trial()
   for move in [
     Move.launch(0), :wait(12), :wait(12), :land(4, 34), :wait(14), :plan_next_day(0, 0), :charge(0),
   ] {
-    pilot.make(move)
+    trial.make(move)
   }
 
-  expect pilot.today().now == 8 * 60 and pilot.today().packs[0].place == :shelf
+  expect trial.pilot.today().now == 8 * 60 and trial.pilot.today().packs[0].place == :shelf
 
-  for move in [Move.wait(1), :charge(0)] { pilot.make(move) }
-  expect pilot.today().packs[0].is_charging()
+  for move in [Move.wait(1), :charge(0)] { trial.make(move) }
+  expect trial.pilot.today().packs[0].is_charging()
 }
 
 test "undoing a whole flight doesn't put its battery back on the charger" {
-  var pilot = Pilot()
+  var trial = Trial()
   for move in [Move.charge(0), :read(0, 100), :launch(0), :wait(9), :land(4, 34)] {
-    pilot.make(move)
+    trial.make(move)
   }
 
-  for _ in 0..3 { pilot.make(:undo) }
-  expect pilot.saved.outing?.last_step == "putting a battery on charge"
-  expect pilot.today().packs[0].place == :shelf and pilot.is_warm(0)
+  for _ in 0..3 { trial.make(:undo) }
+  expect trial.pilot.saved.outing?.last_step == "putting a battery on charge"
+  expect trial.pilot.today().packs[0].place == :shelf and trial.is_warm(0)
 }
 
 test "a longer cooling time applies to a battery that has already landed, and only to that" {
-  var pilot = Pilot()
-  for move in [Move.launch(0), :wait(9), :land(4, 34)] { pilot.make(move) }
-  pilot.saved.end_day()
-  helpers.close(edit pilot.saved)
-  pilot.saved.change_plan(plan => plan.gear.cooling_minutes = 30)
-  pilot.saved.begin_real_day(1, pilot.device())
-  expect pilot.today().packs[0].cool_at - pilot.today().now == 30 * 60
-  expect pilot.today().packs[1].is_rested(pilot.today().now)
+  var trial = Trial()
+  for move in [Move.launch(0), :wait(9), :land(4, 34)] { trial.make(move) }
+  trial.pilot.end_day()
+  trial.pilot.saved.change_plan(plan => plan.gear.cooling_minutes = 30)
+  trial.pilot.begin_day()
+  expect trial.pilot.today().packs[0].cool_at - trial.pilot.today().now == 30 * 60
+  expect trial.pilot.today().packs[1].is_rested(trial.pilot.today().now)
 }
 
 test "a day that's under way is neither replaced nor put away" {
-  var pilot = Pilot()
-  before = copy pilot.saved
-  pilot.saved.begin_rehearsal(2)
-  pilot.saved.begin_real_day(1, in_utc(pilot.clock + 1h))
-  expect helpers.close(edit pilot.saved) fails Refusal.not_over
-  expect pilot.saved == before
+  var trial = Trial()
+  before = copy trial.pilot.saved
+  trial.pilot.begin_rehearsal()
+  trial.pilot.wait(1h)
+  trial.pilot.begin_day()
+  expect trial.pilot.put_away() fails Refusal.not_over
+  expect trial.pilot.saved == before
 }
 
 test "a shorter cooling time doesn't cool a battery that has already landed" {
-  var pilot = Pilot()
-  for move in [Move.launch(0), :wait(9), :land(4, 34)] { pilot.make(move) }
-  pilot.saved.end_day()
-  helpers.close(edit pilot.saved)
-  pilot.saved.change_plan(plan => plan.gear.cooling_minutes = 5)
-  pilot.saved.begin_real_day(1, pilot.device())
-  expect pilot.today().packs[0].cool_at - pilot.today().now == 15 * 60
+  var trial = Trial()
+  for move in [Move.launch(0), :wait(9), :land(4, 34)] { trial.make(move) }
+  trial.pilot.end_day()
+  trial.pilot.saved.change_plan(plan => plan.gear.cooling_minutes = 5)
+  trial.pilot.begin_day()
+  expect trial.pilot.today().packs[0].cool_at - trial.pilot.today().now == 15 * 60
 }
 
 test "a launch is refused just if the clock is over a minute behind, or is in another zone" {

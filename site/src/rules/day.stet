@@ -1,9 +1,7 @@
 // A day of flying. Other files can read a Day, but only the functions here and in its parts can
 // change one, and each of them has to keep the claims below.
-import format { Flat }
 import json { Json }
 import ./correction { Correction, Photos }
-import ./farm_coverage { FarmCoverage }
 import ./flight { Flight, Launch, Report }
 import ./history
 import ./pace { Pace }
@@ -24,28 +22,31 @@ pub type Day {
   pub readonly plan: Plan,
   pub readonly now: Seconds,
   pub readonly packs: List<Pack>,
-  // Being flat, this is saved among the day's own fields. `Day.strips` gives a field's.
-  coverage: Flat<FarmCoverage>,
+  // Each field's `Coverage`, in the form that days are saved in. Read it by `Day.strips`, and write
+  // it by `set_coverage`. The oldest saved days have no `gaps`.
+  reached: List<Size>,
+  gaps: Map<Size, Set<Size>> = Map(),
   pub readonly airborne: Launch? = none,
   pub readonly flights: List<Flight> = [],
   pub readonly charges: List<Charge> = [],
   pub readonly rejections: List<Rejection> = [],
 }
-  claim @packs.size == @plan.batteries.size and @coverage.value.size() == @plan.fields.size
-  claim every field, _ in @plan.fields {
-    @plan.strips(field).coverage.reached
-      <= @coverage.value.reached_in(field)
-      <= @plan.strip_count(field)
+  claim @packs.size == @plan.batteries.size and @reached.size == @plan.fields.size
+  claim every field, count in @reached {
+    @plan.strips(field).coverage.reached <= count <= @plan.strip_count(field)
+  }
+  claim every field, count in @reached {
+    if @gaps.get(field) is some(strips) { strips.all(strip => strip < count) }
   }
   // A strip is covered only if it was flown in full since it was last rejected. If the next one is
   // covered too, one flight finished both, since either was.
   // allow(slow-guard): A day has tens of flights, and a field at most 600 strips.
-  claim every field, _ in @plan.fields {
-    (earlier, covered) = (@plan.strips(field), @coverage.value.of(field))
-    every strip in 0..covered.reached {
-      if is_covered(covered, strip) {
+  claim every field, count in @reached {
+    earlier = @plan.strips(field)
+    every strip in 0..count {
+      if is_covered(@reached, @gaps, field, strip) {
         were_flown_together(earlier, @flights, @rejections, field, strip, strip)
-          and if is_covered(covered, strip + 1) {
+          and if is_covered(@reached, @gaps, field, strip + 1) {
             were_flown_together(earlier, @flights, @rejections, field, strip, strip + 1)
           }
       }
@@ -54,15 +55,14 @@ pub type Day {
   claim every it in @rejections { it.flights_before <= @flights.size }
   // A flight that finished nothing may have begun on a strip that a correction has since taken off.
   claim every flown in @flights {
-    flown.launch.field < @plan.fields.size
-      and (flown.report.finished == 0
-        or flown.end() <= @coverage.value.reached_in(flown.launch.field))
+    flown.launch.field < @reached.size
+      and (flown.report.finished == 0 or flown.end() <= @reached[flown.launch.field])
   }
   // The flight in the air began on a covered strip or the field's first, and its battery is in the
   // aircraft.
   claim if @airborne is some(launch) {
-    launch.field < @plan.fields.size
-      and (launch.first() == 0 or is_covered(@coverage.value.of(launch.field), launch.first()))
+    launch.field < @reached.size
+      and (launch.first() == 0 or is_covered(@reached, @gaps, launch.field, launch.first()))
       and launch.sortie.end() <= @plan.strip_count(launch.field)
       and launch.battery < @packs.size
       and @packs[launch.battery].place == :aircraft
@@ -90,13 +90,9 @@ pub type Day {
   // The same goes for the weather, and for the flights and rejections that the coverage rests on.
   claim every method except [set_weather, rewind] { @plan.weather == old @plan.weather }
   claim every method except [land, correct, take_reading, rewind] { @flights == old @flights }
-  claim every method except [land, correct, rewind] {
-    every field, _ in @plan.fields {
-      @coverage.value.reached_in(field) == (old @coverage).value.reached_in(field)
-    }
-  }
+  claim every method except [land, correct, rewind] { @reached == old @reached }
   claim every method except [reject, rewind] { @rejections == old @rejections }
-  claim every method except [land, reject, correct, rewind] { @coverage == old @coverage }
+  claim every method except [land, reject, correct, rewind] { @gaps == old @gaps }
   // The harm: a reading from before a flight isn't relied on after it. A battery that leaves the
   // aircraft without a landing report counts as empty.
   claim every method except [land] {
@@ -106,11 +102,11 @@ pub type Day {
     }
   }
 
-pub Day is Json
+pub Day is Json { reached as "covered", gaps as "rejected" }
 
-// The claims have their own wording of this, so that a slip in `Strips.is_covered` would show.
-spec fn is_covered(covered: Coverage, strip: Int) -> Bool {
-  0 <= strip < covered.reached and not covered.gaps.has(strip)
+// The claims on a Day are tested when one is read back, so they can't call its methods.
+spec fn is_covered(reached: [Size], gaps: Map<Size, Set<Size>>, field: Size, strip: Int) -> Bool {
+  0 <= strip < reached[field] and not (gaps.get(field) is some(strips) and strips.has(strip))
 }
 
 // Nothing cools a battery but time. However one comes out of the aircraft, it has the whole cooling
@@ -160,8 +156,9 @@ pub fn Day.new(plan: Plan, now: Seconds, midnight: Int? = none) -> Day {
     Pack { charge: battery.charge, place: :shelf, cool_at }
   })
 
-  fields = plan.fields.map(field => field.strips(plan.gear.spacing).coverage)
-  Day { plan, now, packs, coverage: Flat(FarmCoverage(fields)) }
+  reached = between(0, plan.fields.size).map(field => plan.strips(field).coverage.reached)
+  gaps = Map.of(between(0, plan.fields.size), field => (field, plan.strips(field).coverage.gaps))
+  Day { plan, now, packs, reached, gaps }
 }
 
 // The day's clock never runs backward, even if the device's does.
@@ -176,7 +173,21 @@ pub fn Day.set_weather(edit self, weather: Weather) {
 pub fn Day.strips(self, field: Size) -> Strips {
   require field < @plan.fields.size
 
-  Strips { count: @plan.strip_count(field), coverage: @coverage.value.of(field) }
+  Strips {
+    count: @plan.strip_count(field),
+    coverage: Coverage { reached: @reached[field], gaps: @gaps.get(field) else Set() },
+  }
+}
+
+// This isn't a method, since the day's claims don't hold until the rest of the step is done.
+fn set_coverage(
+  edit reached: List<Size>,
+  edit gaps: Map<Size, Set<Size>>,
+  field: Size,
+  covered: Coverage,
+) {
+  reached[field] = covered.reached
+  gaps[field] = covered.gaps
 }
 
 // The fields that still have strips to fly.

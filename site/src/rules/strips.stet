@@ -8,7 +8,7 @@ pub data Coverage { reached: Size, gaps: Set<Size> = Set() }
 
 pub Coverage is Json { reached as "covered", gaps as "rejected" }
 
-// A plan and a day keep just the coverage, and make this when they're asked about a field.
+// A plan and a day keep just the coverage, and add the count when they're asked about a field.
 pub data Strips { count: Size, coverage: Coverage = Coverage { reached: 0 } }
   where coverage.reached <= count
 

@@ -38,26 +38,15 @@ pub fn Day.reject(edit self, choice: Choice) {
   claim if fails { identical(self, old self) }
 
   // The log, the readings, the cooling and so the drain all stay as they were.
-  claim identical(self, Day { ..old self, coverage: @coverage, rejections: @rejections })
+  claim identical(self, Day { ..old self, reached: @reached, gaps: @gaps, rejections: @rejections })
 
   if @airborne is not none { fail Refusal.in_the_air }
   field = @plan.fields.find_where(it => it.id == choice.field_id) else fail Refusal.stale_rejection
   if @strips(field) != choice.shown { fail Refusal.stale_rejection }
 
   (first, end) = (choice.first, choice.end)
-  @coverage.value.set(field, choice.shown.after_rejecting(first, end).coverage)
+  set_coverage(edit @reached, edit @gaps, field, choice.shown.after_rejecting(first, end).coverage)
   @rejections.push(Rejection { field, first, end, flights_before: @flights.size })
-
-  // A strip that's still covered has the same evidence as before.
-  prove every at, _ in @plan.fields {
-    every strip in 0..@plan.strip_count(at) {
-      if is_covered(@coverage.value.of(at), strip) {
-        is_covered((old @coverage).value.of(at), strip)
-          and rejection.flights_before_last(@rejections, at, strip)
-            == rejection.flights_before_last(old @rejections, at, strip)
-      }
-    }
-  }
 }
 
 // The chosen strips stop being covered, no others change, and the day has a record of it.
@@ -77,7 +66,7 @@ pub fn Day.correct(edit self, fix: Correction) {
   claim if fails or fix.finished == fix.shown.report.finished { identical(self, old self) }
 
   // The readings, the cooling and the rejections all stay as they were.
-  claim identical(self, Day { ..old self, flights: @flights, coverage: @coverage })
+  claim identical(self, Day { ..old self, flights: @flights, reached: @reached, gaps: @gaps })
 
   // The harm: the pilot goes home without a strip that was only said to be flown.
   claim if succeeds {
@@ -116,7 +105,7 @@ pub fn Day.correct(edit self, fix: Correction) {
     photos_show_what_was_flown_together(photos, a, a + 1)
   }
 
-  @coverage.value.set(field, strips.coverage)
+  set_coverage(edit @reached, edit @gaps, field, strips.coverage)
 }
 
 // The log has the correction, and no other field changes. A strip that was covered, or is added to

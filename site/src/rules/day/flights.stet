@@ -69,7 +69,7 @@ pub fn Day.land(edit self, report: Report) {
   strips = @strips(launch.field).after_flying(launch.first(), flown.end())
   cool_at = max(@packs[launch.battery].cool_at, @now + @plan.gear.cooling_time())
   @packs[launch.battery] = Pack { charge: report.charge_left, place: :shelf, cool_at }
-  @coverage.value.set(launch.field, strips.coverage)
+  set_coverage(edit @reached, edit @gaps, launch.field, strips.coverage)
   @flights.push(flown)
   @airborne = none
 }
